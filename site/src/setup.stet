@@ -1,0 +1,36 @@
+// What a student enters: a file, the links that it crosses, and how it's sent.
+
+// The IP and TCP headers, without options. A message that carries no data is just this long.
+pub const header_bytes = 40
+
+pub type Positive = Int where it >= 1
+
+pub data Link {
+  name: Text,
+  bits_per_second: Positive,
+  // How long a signal takes to cross the link, one way.
+  delay_microseconds: Int where it >= 0,
+}
+
+// The links, in order from the server to the student.
+pub type Links = List<Link> where it.size >= 1
+
+// What has to be agreed before the file can be asked for.
+pub table Handshake | label: Str            | round_trips: Size {
+  open              | "None (already open)" | 0
+  tcp               | "TCP"                 | 1
+  tls13             | "TCP and TLS 1.3"     | 2
+  tls12             | "TCP and TLS 1.2"     | 3
+}
+
+pub data Setup {
+  file_bytes: Positive,
+  links: Links,
+  // The size of a full packet, with its header.
+  packet_bytes: Int where it > header_bytes,
+  // How much of the file may be sent and not yet acknowledged.
+  window_bytes: Positive,
+  // With slow start, the window begins at this many packets. Without it, the window begins full.
+  starting_packets: Positive?,
+  handshake: Handshake,
+}
