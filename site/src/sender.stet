@@ -115,3 +115,10 @@ pub proof fn waits_only_for_replies(sender: Sender, packet: Int) {
       and sender.sent_at(packet) == sender.sent_at(needed - 1) + sender.round_trip
   }
 }
+
+pub proof fn never_beats_the_pace(sender: Sender, packet: Int) {
+  require 0 <= packet < sender.packets.count
+  claim plain_sent_at(sender, packet) >= packet * sender.pace
+
+  if packet > 0 { never_beats_the_pace(sender, packet - 1) }
+}

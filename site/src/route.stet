@@ -1,0 +1,110 @@
+// How long packets take to cross a chain of links. Each router takes in a whole packet before it
+// passes it on, and each link sends one packet at a time in each direction.
+import ./packets { Packets }
+import ./picos { Picos, microsecond, second }
+import ./setup { Link, header_bytes }
+
+// How long a link takes to send some bytes, rounded up so that it never beats its speed.
+pub spec fn exact_time(link: Link, bytes: Int) -> Int {
+  claim 0 <= result * link.bits_per_second - bytes * 8 * second < link.bits_per_second
+
+  (bytes * 8 * Int(second)).ceil_div(link.bits_per_second)
+}
+
+pub fn sending_time(link: Link, bytes: Int) -> Picos {
+  require bytes >= 0
+  claim result == exact_time(link, bytes) and result >= 0
+
+  (i128(bytes) * 8 * second + link.bits_per_second - 1) / link.bits_per_second
+}
+
+// How long one link takes to send each size of message.
+pub data Hop { full: Picos, last: Picos, bare: Picos } where full >= 0 and last >= 0 and bare >= 0
+
+pub fn Hop.new(link: Link, packets: Packets) -> Hop {
+  Hop {
+    full: sending_time(link, packets.full_bytes + header_bytes),
+    last: sending_time(link, packets.last_bytes + header_bytes),
+    bare: sending_time(link, header_bytes),
+  }
+}
+
+// Each trip is from when a message starts to leave until all of it has arrived.
+pub type Route {
+  // The links' delays, added up.
+  pub readonly delay: Picos = 0,
+  // How long the slowest link takes to send a full packet.
+  pub readonly pace: Picos = 0,
+  pub readonly full_trip: Picos = 0,
+  // The trip of a reply, a request or a handshake, which is only a header.
+  pub readonly bare_trip: Picos = 0,
+  // The last packet's trip, if nothing is in its way.
+  pub readonly last_trip: Picos = 0,
+  // A short packet catches up with the one before it and has to queue. This is the soonest that
+  // the last packet can arrive, from when that one starts to leave.
+  pub readonly queued_trip: Picos = 0,
+}
+  claim 0 <= @delay and 0 <= @pace and @delay + @pace <= @full_trip
+  claim @delay <= @bare_trip and @delay <= @last_trip and @delay <= @queued_trip
+
+// Whether a route's times allow for what one of its links takes.
+pub spec fn allows_for(route: Route, link: Link, packets: Packets) -> Bool {
+  full = exact_time(link, packets.full_bytes + header_bytes)
+  last = exact_time(link, packets.last_bytes + header_bytes)
+  route.pace >= full
+    and route.bare_trip >= route.delay + exact_time(link, header_bytes)
+    and route.last_trip >= route.delay + last
+    and route.queued_trip >= route.delay + full + last
+}
+
+// How long a link is busy with all of a file's packets.
+pub spec fn busy_time(link: Link, packets: Packets) -> Int {
+  (packets.count - 1) * exact_time(link, packets.full_bytes + header_bytes)
+    + exact_time(link, packets.last_bytes + header_bytes)
+}
+
+pub fn Route.new(links: [Link], packets: Packets) -> Route {
+  claim every link in links { allows_for(result, link, packets) }
+
+  var route = Route {}
+  for at, link in links {
+    invariant every done in links[..at] { allows_for(route, done, packets) }
+
+    route = route.extended(Hop(link, packets), link.delay_microseconds * microsecond)
+  }
+
+  route
+}
+
+fn Route.extended(self, hop: Hop, delay: Picos) -> Route {
+  require delay >= 0
+
+  Route {
+    delay: @delay + delay,
+    pace: max(@pace, hop.full),
+    full_trip: @full_trip + hop.full + delay,
+    bare_trip: @bare_trip + hop.bare + delay,
+    last_trip: @last_trip + hop.last + delay,
+    queued_trip: max(@queued_trip, @full_trip + hop.full) + hop.last + delay,
+  }
+}
+
+// From when a full packet starts to leave until its reply is back.
+pub fn Route.round_trip(self) -> Picos { @full_trip + @bare_trip }
+
+// Sent one after another, the packets keep a link busy for at least as long as the bare file would.
+pub proof fn packets_take_as_long_as_the_file(link: Link, packets: Packets) {
+  claim busy_time(link, packets) * link.bits_per_second >= packets.file_bytes * 8 * second
+
+  spec full = exact_time(link, packets.full_bytes + header_bytes)
+  spec last = exact_time(link, packets.last_bytes + header_bytes)
+  times_add_up(packets, full, last, link.bits_per_second)
+}
+
+proof fn times_add_up(packets: Packets, full: Int, last: Int, speed: Int) {
+  require full * speed >= packets.full_bytes * 8 * second
+  require last * speed >= packets.last_bytes * 8 * second
+  claim ((packets.count - 1) * full + last) * speed >= packets.file_bytes * 8 * second
+
+  mul_monotonic(packets.full_bytes * 8 * second, full * speed, packets.count - 1)
+}

@@ -1,0 +1,98 @@
+// A slow, plain download to compare the calculator with. It follows every packet and every reply
+// through every link, and shares no code with the calculator. Its server doesn't pace itself, but
+// sends as fast as its own link and the window allow.
+import ./setup { Handshake, Link, Setup }
+
+pub data Simulated {
+  total: i128,
+  // When each packet arrives.
+  arrivals: List<i128>,
+  // How long the server's link stood idle while the window held a packet back.
+  idle: i128,
+}
+
+// One direction of one link.
+data Wire { link: Link, free_at: i128 = 0 }
+
+fn carry(edit wires: List<Wire>, bytes: Int, from: i128) -> i128 {
+  var now = from
+  for edit wire in wires {
+    speed = wire.link.bits_per_second
+    wire.free_at = max(now, wire.free_at) + (i128(bytes) * 8_000_000_000_000 + speed - 1) / speed
+    now = wire.free_at + i128(wire.link.delay_microseconds) * 1_000_000
+  }
+
+  now
+}
+
+table handshake_trips(handshake: Handshake) -> Int {
+  :open  => 0
+  :tcp   => 1
+  :tls13 => 2
+  :tls12 => 3
+}
+
+pub fn simulate_download(setup: Setup) -> Simulated {
+  var down = setup.links.map(link => Wire { link }), up = down.reversed()
+  var now: i128 = 0
+  for _ in 0..handshake_trips(setup.handshake) {
+    now = carry(edit down, 40, carry(edit up, 40, now))
+  }
+
+  now = carry(edit up, 40, now)
+
+  most = min(setup.packet_bytes - 40, setup.window_bytes)
+  var window = if setup.starting_packets is some(count) { count * most } else { setup.window_bytes }
+  var replies = Deque<(i128, Int)>(), arrivals = List<i128>()
+  var left: Int = setup.file_bytes, in_flight = 0, idle: i128 = 0
+  while left > 0 {
+    bytes = min(left, most)
+    now = max(now, down[0].free_at)
+    while in_flight + bytes > min(window, setup.window_bytes) {
+      (replied_at, acknowledged) = replies.pop_front() else panic("a reply is on its way")
+      idle += max(replied_at - now, 0)
+      now = max(now, replied_at)
+      in_flight -= acknowledged
+      window += acknowledged
+    }
+
+    arrived_at = carry(edit down, bytes + 40, now)
+    arrivals.push(arrived_at)
+    replies.push_back((carry(edit up, 40, arrived_at), bytes))
+    in_flight += bytes
+    left -= bytes
+  }
+
+  Simulated { total: arrivals[arrivals.size - 1], arrivals, idle }
+}
+
+pub type FewPackets = Int where 1 <= it <= 12
+pub data SmallLink { kilobits: Int where 1 <= it <= 20_000, delay: Int where 0 <= it <= 60_000 }
+
+// A setup that's small enough to simulate.
+pub data Small {
+  first_link: SmallLink,
+  other_links: List<SmallLink> where it.size <= 4,
+  full_packets: Int where 0 <= it <= 150,
+  extra_bytes: Int where 1 <= it <= 200,
+  contents: Int where 1 <= it <= 200,
+  window_packets: Int where 0 <= it <= 40,
+  window_extra: Int where 1 <= it <= 200,
+  starting_packets: FewPackets?,
+  handshake: Handshake,
+}
+
+pub fn Small.setup(self) -> Setup {
+  Setup {
+    file_bytes: @full_packets * @contents + @extra_bytes,
+    links: ([@first_link] + @other_links).map(link => Link {
+      name: "Link",
+      bits_per_second: link.kilobits * 1000,
+      delay_microseconds: link.delay,
+    }),
+    packet_bytes: @contents + 40,
+    window_bytes: @window_packets * @contents + @window_extra,
+    starting_packets: @starting_packets.map(count => count),
+    handshake: @handshake,
+  }
+}

@@ -1,0 +1,92 @@
+// A whole download, from the first handshake until the last byte arrives.
+part proofs/transfer
+
+import ./packets { Packets }
+import ./picos { Picos, second }
+import ./route { Route, allows_for, busy_time, exact_time, packets_take_as_long_as_the_file }
+import ./sender { Sender, never_beats_the_pace, plain_sent_at }
+import ./setup { Link, Setup, header_bytes }
+
+pub type Transfer {
+  pub readonly setup: Setup,
+  pub readonly route: Route,
+  pub readonly sender: Sender,
+  // From when the first packet starts to leave until the last has arrived.
+  pub readonly delivery: Picos,
+}
+  claim @sender.packets.file_bytes == @setup.file_bytes and @sender.pace == @route.pace
+  claim every link in @setup.links { allows_for(@route, link, @sender.packets) }
+  claim @delivery == plain_arrival(@sender, @route)
+
+pub fn Transfer.new(setup: Setup) -> Transfer {
+  claim result.setup == setup
+
+  packets = Packets(setup)
+  route = Route(setup.links, packets)
+  sender = Sender {
+    packets,
+    window_bytes: setup.window_bytes,
+    starting_packets: setup.starting_packets else packets.count,
+    pace: route.pace,
+    round_trip: route.round_trip(),
+  }
+
+  Transfer { setup, route, sender, delivery: arrival(sender, route, packets.last()) }
+}
+
+pub fn Transfer.handshake_time(self) -> Picos {
+  @setup.handshake.round_trips * 2 * @route.bare_trip
+}
+
+// When the request reaches the server, which then starts on the file.
+pub fn Transfer.started_at(self) -> Picos { @handshake_time() + @route.bare_trip }
+
+pub fn Transfer.total(self) -> Picos { @started_at() + @delivery }
+
+// When the last packet reaches the end of a route, from when the first one started to leave.
+pub spec fn plain_arrival(sender: Sender, route: Route) -> Int {
+  last = sender.packets.count - 1
+  if last == 0 { return route.last_trip }
+  max(
+    plain_sent_at(sender, last) + route.last_trip,
+    plain_sent_at(sender, last - 1) + route.queued_trip,
+  )
+}
+
+// When a packet reaches the end of a route, from when the first one started to leave.
+pub fn arrival(sender: Sender, route: Route, packet: Int) -> Picos {
+  require 0 <= packet < sender.packets.count
+  claim if packet == sender.packets.last() { result == plain_arrival(sender, route) }
+
+  if packet < sender.packets.last() { return sender.sent_at(packet) + route.full_trip }
+  alone = sender.sent_at(packet) + route.last_trip
+  if packet == 0 { alone } else { max(alone, sender.sent_at(packet - 1) + route.queued_trip) }
+}
+
+// The bits of the file that arrive in a second, over the whole download.
+pub fn Transfer.throughput(self) -> Int {
+  claim result == @setup.file_bytes * 8 * second / @total()
+  claim every link in @setup.links { result <= link.bits_per_second }
+
+  total = @total()
+  scaled_bits = i128(@setup.file_bytes) * 8 * second
+  prove every link in @setup.links {
+    total > 0 and scaled_bits / total <= link.bits_per_second
+  } by {
+    never_beats_a_link(self, link)
+    longer_is_slower(scaled_bits, @delivery, total, link.bits_per_second)
+  }
+
+  Int(scaled_bits / total)
+}
+
+// Even leaving out the handshakes and the request, the file never comes faster than any one link.
+pub proof fn never_beats_a_link(transfer: Transfer, link: Link) {
+  require transfer.setup.links.has(link)
+  claim transfer.setup.file_bytes * 8 * second <= transfer.delivery * link.bits_per_second
+
+  spec busy = busy_time(link, transfer.sender.packets)
+  delivery_outlasts(transfer, link)
+  packets_take_as_long_as_the_file(link, transfer.sender.packets)
+  mul_monotonic(busy, transfer.delivery, link.bits_per_second)
+}

@@ -1,0 +1,43 @@
+import ./picos { microsecond }
+import ./samples { link, simple }
+import ./simulation { Small, simulate_download }
+
+test "a download with two pauses takes what a hand count gives" {
+  // The handshake takes 20.08 ms and the request 10.04. Two rounds of 21.04 ms follow, then 2 ms
+  // for the last two packets and 10 ms for them to cross.
+  transfer = Transfer(simple())
+  expect transfer.total() == 84_200 * microsecond
+  expect transfer.throughput() == 912_114
+}
+
+test "a short last packet queues behind the one before it" {
+  // The full packet takes 1 ms on each link. The short one follows it, and takes 0.1 ms more.
+  links = [link(8, 0), link(8, 0), link(8, 0)]
+  transfer = Transfer(Setup { ..simple(), links, file_bytes: 1020, handshake: :open })
+  expect transfer.total() - transfer.started_at() == 3100 * microsecond
+}
+
+test "the total is that of a simulation of every packet" (small: Small) {
+  expect Transfer(small.setup()).total() == simulate_download(small.setup()).total
+}
+
+test "the total is the simulation's for every small file, window and start" {
+  chains: List<List<Link>> = [[link(8, 2)], [link(80, 1), link(8, 0), link(16, 1)]]
+  for links in chains {
+    for file_bytes in 480..=14_400 by 480 {
+      for window_bytes in 480..=6720 by 480 {
+        for starting_packets in [none, some(1), some(2), some(3)] {
+          setup = Setup {
+            ..simple(),
+            links,
+            file_bytes,
+            window_bytes,
+            starting_packets: starting_packets.map(count => count),
+          }
+
+          expect Transfer(setup).total() == simulate_download(setup).total
+        }
+      }
+    }
+  }
+}
