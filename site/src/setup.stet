@@ -34,3 +34,27 @@ pub data Setup {
   starting_packets: Positive?,
   handshake: Handshake,
 }
+
+// The position of the slowest link, or of the first of them if several tie.
+pub fn Setup.slowest_at(self) -> Size {
+  claim result < @links.size
+  claim every link in @links { @links[result].bits_per_second <= link.bits_per_second }
+
+  var slowest: Size = 0
+  for at, link in @links {
+    invariant slowest < @links.size
+    invariant every seen in @links[..at] { @links[slowest].bits_per_second <= seen.bits_per_second }
+
+    if link.bits_per_second < @links[slowest].bits_per_second { slowest = at }
+  }
+
+  slowest
+}
+
+pub fn Setup.slowest(self) -> Link { @links[@slowest_at()] }
+
+// The same setup, with every link this many times as fast.
+pub fn Setup.sped_up(self, factor: Positive) -> Setup {
+  links = @links.map(link => Link { ..link, bits_per_second: link.bits_per_second * factor })
+  Setup { ..self, links }
+}

@@ -1,0 +1,44 @@
+import ./samples { link, simple }
+import ./simulation { Small, simulate_download }
+
+fn bottleneck(setup: Setup) -> Bottleneck { find_bottleneck(Transfer(setup)) }
+
+test "each cause is named where it matters most" {
+  large = Setup { ..simple(), file_bytes: 960_000 }
+  expect bottleneck(large) == :window
+  expect bottleneck(Setup { ..large, window_bytes: 30_000 }) == :link
+  expect bottleneck(Setup { ..large, window_bytes: 30_000, packet_bytes: 64 }) == :headers
+  expect bottleneck(Setup { ..simple(), window_bytes: 30_000, starting_packets: 1 }) == :slow_start
+  expect bottleneck(Setup { ..simple(), file_bytes: 500, handshake: :tls13 }) == :handshakes
+  expect bottleneck(Setup { ..simple(), file_bytes: 500, handshake: :open }) == :distance
+}
+
+test "the window is named when a faster link wouldn't help, though sending is the larger share" {
+  setup = Setup { ..simple(), file_bytes: 960_000, window_bytes: 960 * 15 }
+  shares = Shares(Transfer(setup))
+  expect shares.file > 2 * shares.waiting
+  expect bottleneck(setup) == :window
+}
+
+test "a server that idles behind a busy link doesn't get the window blamed" {
+  links = [link(1000, 1), link(8, 1)]
+  setup = Setup { ..simple(), links, file_bytes: 96_000, window_bytes: 9600 }
+  expect simulate_download(setup).idle > 0
+  expect bottleneck(setup) == :link
+}
+
+test "the window is blamed only if the simulated server idles, and a larger one helps" (
+  small: Small,
+) {
+  setup = small.setup()
+  simulated = simulate_download(setup)
+  match bottleneck(setup) {
+    :window => {
+      expect simulated.idle > 0
+      larger = Setup { ..setup, window_bytes: 1_000_000 }
+      expect simulate_download(larger).total < simulated.total
+    }
+    :slow_start => expect simulated.idle > 0 and setup.starting_packets is not none
+    else => {}
+  }
+}

@@ -1,0 +1,39 @@
+import ./picos { microsecond }
+import ./samples { link, simple }
+import ./setup { Setup }
+import ./simulation { Small, simulate_download }
+
+fn microseconds(setup: Setup) -> List<Int> {
+  shares = Shares(Transfer(setup))
+  Share.all.map(share => Int(shares.of(share) / microsecond))
+}
+
+test "each share is what a hand count gives" {
+  // There are eleven headers with the request's, and two pauses of 21.04 ms less 4 ms of sending.
+  expect microseconds(simple()) == [9600, 440, 0, 20_000, 20_080, 34_080]
+}
+
+test "a faster link after the slowest adds only the time to relay the request and one packet" {
+  setup = Setup { ..simple(), links: [link(8, 10), link(16, 0)], window_bytes: 9600 }
+  expect microseconds(setup) == [9600, 440, 520, 20_000, 20_120, 0]
+}
+
+test "waiting is what the simulation saves when no reply is needed" (small: Small) {
+  setup = small.setup()
+  simulated = simulate_download(setup)
+  waiting = Shares(Transfer(setup)).waiting
+  expect waiting <= simulated.idle
+
+  unlimited = Setup {
+    ..setup,
+    packet_bytes: min(setup.packet_bytes, setup.window_bytes + 40),
+    window_bytes: 1_000_000,
+    starting_packets: none,
+  }
+
+  expect waiting == simulated.total - simulate_download(unlimited).total
+}
+
+test "one link has no relaying" (small: Small) {
+  expect Shares(Transfer(Small { ..small, other_links: [] }.setup())).relaying == 0
+}
