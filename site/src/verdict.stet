@@ -1,0 +1,54 @@
+// Puts a download's bottleneck into words.
+import ./bottleneck { Bottleneck, find_bottleneck }
+import ./setup { header_bytes }
+import ./shares { Shares }
+import ./transfer { Transfer }
+import ./units {
+  ample_size_text, bytes_text, count_text, packets_text, percent_text, size_text, speed_text,
+  time_text,
+}
+
+pub data Verdict { bottleneck: Bottleneck, culprit: Text, reason: Text }
+
+pub fn Verdict.new(transfer: Transfer) -> Verdict {
+  bottleneck = find_bottleneck(transfer)
+  culprit = match bottleneck {
+    :link => "the slowest link"
+    :headers => "headers"
+    :distance => "distance"
+    :handshakes => "the handshake"
+    :window => "the window"
+    :slow_start => "slow start"
+  }
+
+  Verdict { bottleneck, culprit, reason: reason(bottleneck, transfer) }
+}
+
+fn reason(bottleneck: Bottleneck, transfer: Transfer) -> Text {
+  (setup, sender, shares) = (transfer.setup, transfer.sender, Shares(transfer))
+  slowest = setup.slowest()
+  idle = "The server sits idle for {time_text(sender.idle())}, waiting for replies."
+
+  match bottleneck {
+    :link => "At {speed_text(slowest.bits_per_second)}, {slowest.name} needs "
+      + "{time_text(shares.file)} just to send the file. More speed would help."
+    :headers => "Each packet has {bytes_text(header_bytes)} of header for at most "
+      + "{bytes_text(sender.packets.full_bytes)} of the file, so most of what {slowest.name} "
+      + "sends isn't the file at all."
+    :distance => "The request's trip there and the file's trip back take "
+      + "{time_text(shares.distance)}, however fast the links are. A nearer server would help."
+    :handshakes => "Saying hello takes "
+      + "{count_text(setup.handshake.round_trips, "round trip", "round trips")}, or "
+      + "{time_text(shares.handshakes)}, before the file can even be asked for."
+    :window => "{idle} It may send only {size_text(setup.window_bytes)} ahead of them, and it "
+      + "would take {ample_size_text(window_to_fill(transfer))} to keep the route full."
+    :slow_start => "{idle} Its window starts at {packets_text(sender.first_window())}, and can "
+      + "only double once in each round trip of {time_text(sender.round_trip)}."
+  }
+}
+
+// The smallest window of full packets that lasts until the first of them is acknowledged.
+pub fn window_to_fill(transfer: Transfer) -> Int {
+  sender = transfer.sender
+  Int((sender.round_trip + sender.pace - 1) / sender.pace) * sender.packets.full_bytes
+}

@@ -1,0 +1,21 @@
+import ./examples { Example }
+import ./setup { Setup }
+import ./simulation { Small }
+
+test "the examples show every bottleneck" {
+  expect Example.all.map(example => Verdict(Transfer(example.setup())).bottleneck)
+    == [:window, :link, :handshakes, :slow_start, :distance, :headers, :window]
+}
+
+test "the advised window ends the waiting, and a packet less doesn't" (small: Small) {
+  setup = Setup {
+    ..small.setup(),
+    file_bytes: 1_000_000_000,
+    window_bytes: small.contents,
+    starting_packets: none,
+  }
+
+  advised = window_to_fill(Transfer(setup))
+  expect Transfer(Setup { ..setup, window_bytes: advised }).sender.idle() == 0
+  expect Transfer(Setup { ..setup, window_bytes: advised - small.contents }).sender.idle() > 0
+}

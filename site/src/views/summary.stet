@@ -1,0 +1,96 @@
+// The total time, the bottleneck, and where the time goes.
+import ../shares { Share, Shares }
+import ../transfer { Transfer }
+import ../units {
+  bytes_text, fraction, packets_text, percent_text, seconds_text, size_text, speed_text,
+  throughput_text, time_text,
+}
+import ../packets { Packets }
+import ../picos { Picos }
+import ../verdict { Verdict }
+
+pub view Summary(transfer: Transfer) {
+  live verdict = Verdict(transfer)
+  live shares = Shares(transfer)
+
+  <section class="panel summary" aria-label="Result">
+    <div class="headline" role="status">
+      <div class="total">
+        <span>"{size_text(transfer.setup.file_bytes)} takes"</span>
+        <strong id="total">{time_text(@shares.total)}</strong>
+        <small id="exact-total">{seconds_text(@shares.total)}</small>
+      </div>
+      <div class="verdict blame-{@verdict.bottleneck.name}">
+        <h2>"The bottleneck is " <mark>{@verdict.culprit}</mark></h2>
+        <p>{@verdict.reason}</p>
+      </div>
+    </div>
+    <TimeBar shares={@shares} full_width={@shares.total}/>
+    <Legend shares={@shares}/>
+    <Facts transfer={transfer}/>
+  </section>
+}
+
+// The shares side by side, on a scale where `full_width` fills the bar.
+pub view TimeBar(shares: Shares, full_width: Picos) {
+  <div class="time-bar" aria-hidden="true">
+    for share in Share.all {
+      <span
+        class="share-{share.name}"
+        style.width="{100.0 * fraction(shares.of(share), full_width)}%"
+      ></span>
+    }
+  </div>
+}
+
+view Legend(shares: Shares) {
+  <dl class="legend">
+    for share in Share.all {
+      <div class="share-{share.name}" class.nothing={shares.of(share) == 0}>
+        <dt>{share.label}</dt>
+        <dd class="amount">
+          <b>{time_text(shares.of(share))}</b>
+          " "
+          <span>{percent_text(shares.of(share), shares.total)}</span>
+        </dd>
+        <dd class="meaning">{share.meaning}</dd>
+      </div>
+    }
+  </dl>
+}
+
+view Facts(transfer: Transfer) {
+  packets = transfer.sender.packets
+  slowest = transfer.setup.slowest()
+
+  <dl class="facts">
+    <div id="throughput">
+      <dt>"Throughput"</dt>
+      <dd><b>{throughput_text(transfer.throughput())}</b></dd>
+      <dd>"of {speed_text(slowest.bits_per_second)} on {slowest.name}"</dd>
+    </div>
+    <div id="round-trip">
+      <dt>"Round trip"</dt>
+      <dd><b>{time_text(transfer.route.round_trip())}</b></dd>
+      <dd>"for a full packet and its reply"</dd>
+    </div>
+    <div id="packets">
+      <dt>"Sent as"</dt>
+      <dd><b>{packets_text(packets.count)}</b></dd>
+      <dd>{contents_text(packets)}</dd>
+    </div>
+  </dl>
+}
+
+// The sum that shows where every byte of the file goes.
+fn contents_text(packets: Packets) -> Text {
+  if packets.count == 1 { return "holding {bytes_text(packets.last_bytes)}" }
+  full = bytes_text(packets.full_bytes)
+  sum = if packets.last_bytes == packets.full_bytes {
+    "{packets.count.with_commas()} × {full}"
+  } else {
+    "{(packets.count - 1).with_commas()} × {full} + {bytes_text(packets.last_bytes)}"
+  }
+
+  "{sum} = {bytes_text(packets.file_bytes)}"
+}

@@ -1,0 +1,52 @@
+import test_tabs { css, open_tab }
+
+with test_tabs
+
+// A full packet takes 2.08 ms on the first link and 4.16 ms on the second, and a bare header takes
+// 0.08 and 0.16 ms. So a bare message's trip is 25.24 ms, and a round trip is 56.48 ms. The 31
+// packets go in rounds of 1, 2 and then 4, with eight pauses.
+test "the blackboard exercise reads as it's worked out by hand" {
+  tab = open_tab("/")
+  tab.click("Blackboard exercise")
+
+  // 75.72 ms to ask, 8 × 56.48 for the rounds, then 2 × 4.16 + 31.24 + 2.16 for the last round.
+  expect tab.texts(css("#exact-total")) == ["0.569280 s"]
+  expect tab.texts(css("#total")) == ["569 ms"]
+  expect tab.texts(css(".legend dt"))
+    == ["The file itself", "Headers", "Relaying", "Distance", "Handshakes", "Waiting for replies"]
+  expect tab.texts(css(".legend .amount"))
+    == ["122 ms 21%", "5.12 ms 1%", "2.16 ms <1%", "50 ms 9%", "50.5 ms 9%", "340 ms 60%"]
+  expect tab.texts(css("#throughput dd")) == ["428 kbps", "of 2 Mbps on Second link"]
+  expect tab.texts(css("#round-trip b")) == ["56.5 ms"]
+  expect tab.texts(css("#packets dd")) == ["31 packets", "30 × 1,000 B + 500 B = 30,500 B"]
+  expect tab.texts(css(".verdict p")) == [
+    "The server sits idle for 340 ms, waiting for replies. It may send only 4 KB ahead of them, "
+      + "and it would take 14 KB to keep the route full.",
+  ]
+}
+
+test "the bar gives each share its part of the width" {
+  tab = open_tab("/")
+  tab.click("Blackboard exercise")
+  expect (tab.attribute(css(".summary .time-bar .share-file"), "style") else "").contains("21.43")
+  expect (tab.attribute(css(".summary .time-bar .share-waiting"), "style") else "").contains(
+    "59.64"
+  )
+}
+
+test "each example's verdict gives its own figures" {
+  tab = open_tab("/")
+  tab.click("Video on mobile data")
+  expect tab.has_text(css(".verdict"), "At 8 Mbps, 4G needs 50 s just to send the file.")
+  tab.click("A login page")
+  expect tab.has_text(css(".verdict"), "takes 3 round trips, or 474 ms, before")
+  tab.click("Photo from California")
+  expect tab.has_text(
+    css(".verdict"),
+    "starts at 10 packets, and can only double once in each round trip of 160 ms.",
+  )
+  tab.click("Satellite to Batanes")
+  expect tab.has_text(css(".verdict"), "trip back take 500 ms,")
+  tab.click("Tiny packets")
+  expect tab.has_text(css(".verdict"), "40 B of header for at most 24 B of the file")
+}
