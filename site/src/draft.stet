@@ -1,0 +1,83 @@
+// The form as it's been typed, which may not make a setup yet.
+import ./entry { Entry, Mistake, Quantity }
+import ./setup { Handshake, Link, Links, Positive, Setup }
+
+// More than this can't be told apart in the ladder.
+pub const max_links = 8
+
+pub data LinkDraft { key id: Int, name: Text, speed: Entry, delay: Entry }
+
+pub data Draft {
+  file: Entry,
+  links: List<LinkDraft>,
+  packet: Entry,
+  window: Entry,
+  has_slow_start: Bool,
+  starting: Entry,
+  handshake: Handshake,
+}
+
+pub fn Draft.new(setup: Setup) -> Draft {
+  Draft {
+    file: Quantity.size.entry(setup.file_bytes),
+    links: List.filled_by(setup.links.size, at => LinkDraft(at, setup.links[at])),
+    packet: Quantity.packet.entry(setup.packet_bytes),
+    window: Quantity.size.entry(setup.window_bytes),
+    has_slow_start: setup.starting_packets is not none,
+    starting: Quantity.count.entry(setup.starting_packets else 10),
+    handshake: setup.handshake,
+  }
+}
+
+fn LinkDraft.new(id: Int, link: Link) -> LinkDraft {
+  LinkDraft {
+    id,
+    name: link.name,
+    speed: Quantity.speed.entry(link.bits_per_second),
+    delay: Quantity.delay.entry(link.delay_microseconds),
+  }
+}
+
+// This is none while any field has a mistake.
+pub fn Draft.setup(self) -> Setup? {
+  if @links.size > max_links { return none }
+  {
+    Setup {
+      file_bytes: Quantity.size.read(@file),
+      links: try Links.of(List.filled_by(@links.size, at => @links[at].read(at))),
+      packet_bytes: Quantity.packet.read(@packet),
+      window_bytes: Quantity.size.read(@window),
+      starting_packets: if @has_slow_start {
+        Positive(Quantity.count.read(@starting))
+      } else {
+        none
+      },
+      handshake: @handshake,
+    }
+  } catch _ {
+    none
+  }
+}
+
+fn LinkDraft.read(self, position: Int) -> Link fails Mistake {
+  Link {
+    name: if @name.is_blank() { "Link {position + 1}" } else { @name.trim() },
+    bits_per_second: Quantity.speed.read(@speed),
+    delay_microseconds: Quantity.delay.read(@delay),
+  }
+}
+
+// Whether a setup is within the form's limits.
+pub fn can_enter(setup: Setup) -> Bool { Draft(setup).setup() is not none }
+
+pub fn Draft.add_link(edit self) {
+  if @links.size >= max_links { return }
+  id = (@links.map(link => link.id).max() else 0) + 1
+  link = Link { name: "", bits_per_second: 100_000_000, delay_microseconds: 2000 }
+  @links.push(LinkDraft(id, link))
+}
+
+// The only link can't be removed.
+pub fn Draft.remove_link(edit self, id: Int) {
+  if @links.size > 1 { @links.retain(link => link.id != id) }
+}
