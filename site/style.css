@@ -41,7 +41,16 @@ body { background: var(--paper) }
 .examples button { border-radius: 2rem; white-space: nowrap }
 .examples [aria-pressed="true"] { background: var(--foreground); color: var(--background) }
 
-.results { display: grid; gap: 1rem; min-width: 0 }
+.workbench { display: grid; grid-template-columns: 22rem 1fr; gap: 1rem; align-items: start }
+.results { position: relative; display: grid; gap: 1rem; min-width: 0 }
+.stale > .panel { opacity: 0.45 }
+
+/* It lies over the results, so that they don't jump each time a field is cleared. */
+.results > .alert { position: fixed; z-index: 2; inset: 1rem 1rem auto; width: fit-content; margin: 0 auto }
+
+@media (max-width: 60rem) {
+  .workbench { grid-template-columns: minmax(0, 1fr) }
+}
 
 .panel {
   min-width: 0;

@@ -1,5 +1,6 @@
 import ./examples { Example }
 import ./state
+import ./views/inputs { Inputs }
 import ./views/summary { Summary }
 
 view Page() {
@@ -10,7 +11,13 @@ view Page() {
       <Examples/>
     </header>
     <main class="workbench">
-      <div class="results">
+      <Inputs/>
+      <div class="results" class.stale={state.has_mistake}>
+        if state.has_mistake {
+          <p class="alert warning" role="alert">
+            "A field has a mistake, so these results are for the last numbers that worked."
+          </p>
+        }
         <Summary transfer={state.download}/>
       </div>
     </main>
@@ -21,7 +28,7 @@ view Examples() {
   <div class="examples" role="group" aria-label="Examples">
     for example in Example.all {
       <button
-        aria-pressed={state.current == example.setup()}
+        aria-pressed={state.form.setup() == example.setup()}
         on.click={state.load(example.setup())}
       >
         {example.label}

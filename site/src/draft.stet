@@ -61,11 +61,22 @@ pub fn Draft.setup(self) -> Setup? {
 
 fn LinkDraft.read(self, position: Int) -> Link fails Mistake {
   Link {
-    name: if @name.is_blank() { "Link {position + 1}" } else { @name.trim() },
+    name: @name_at(position),
     bits_per_second: Quantity.speed.read(@speed),
     delay_microseconds: Quantity.delay.read(@delay),
   }
 }
+
+fn LinkDraft.name_at(self, position: Int) -> Text {
+  if @name.is_blank() { "Link {position + 1}" } else { @name.trim() }
+}
+
+// A link that's just been removed counts as being after the others.
+pub fn Draft.position_of(self, link: LinkDraft) -> Int {
+  @links.find_where(other => other.id == link.id) else @links.size
+}
+
+pub fn Draft.name_of(self, link: LinkDraft) -> Text { link.name_at(@position_of(link)) }
 
 // Whether a setup is within the form's limits.
 pub fn can_enter(setup: Setup) -> Bool { Draft(setup).setup() is not none }

@@ -1,0 +1,74 @@
+// Everything that the student enters.
+import ../setup { Handshake, header_bytes }
+import ../state
+import ../units { bytes_text, packets_text }
+import ./chain { Chain }
+import ./field { Field }
+
+pub view Inputs() {
+  <section class="panel inputs" aria-label="The download">
+    <Field
+      label="File size"
+      quantity={:size}
+      entry={state.form.file}
+      on.edit={state.change(it => it.file = value)}
+    />
+    <Chain/>
+    <div class="pair">
+      <Field
+        label="Packet size"
+        quantity={:packet}
+        entry={state.form.packet}
+        hint="With its {bytes_text(header_bytes)} header."
+        on.edit={state.change(it => it.packet = value)}
+      />
+      <Field
+        label="Window"
+        quantity={:size}
+        entry={state.form.window}
+        hint={window_hint()}
+        on.edit={state.change(it => it.window = value)}
+      />
+    </div>
+    <Opening/>
+  </section>
+}
+
+fn window_hint() -> Text {
+  if state.has_mistake { return "Sent before a reply." }
+  if state.current.window_bytes < state.current.packet_bytes - header_bytes {
+    return "Packets shrink to fit it."
+  }
+
+  "{packets_text(state.download.sender.full_window())} before a reply."
+}
+
+view Opening() {
+  <div class="pair">
+    <label class="switch">
+      <input
+        type="checkbox"
+        role="switch"
+        checked={state.form.has_slow_start}
+        on.change={state.change(it => it.has_slow_start = checked)}
+      />
+      "Slow start"
+    </label>
+    if state.form.has_slow_start {
+      <Field
+        label="Starting window"
+        quantity={:count}
+        entry={state.form.starting}
+        on.edit={state.change(it => it.starting = value)}
+      />
+    }
+  </div>
+  <label class="handshake">
+    "Handshake"
+    <select value={state.form.handshake} on.change={state.change(it => it.handshake = value)}>
+      for handshake in Handshake.all {
+        <option value={handshake.name}>{handshake.label}</option>
+      }
+    </select>
+  </label>
+}

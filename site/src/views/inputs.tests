@@ -1,0 +1,102 @@
+import test_tabs { BrowserTab, css, open_tab, role }
+
+with test_tabs
+
+fn blackboard() -> BrowserTab {
+  tab = open_tab("/")
+  tab.click("Blackboard exercise")
+  tab
+}
+
+fn total(tab: BrowserTab) -> Text { tab.texts(css("#exact-total")).join("") }
+
+test "a textbook problem, typed in, gives the textbook's answer" {
+  tab = blackboard()
+  tab.click("Remove Second link")
+  tab.type("File size", "9.6")
+  tab.type("Speed of First link", "8")
+  tab.type("Packet size", "1,000")
+  tab.type("Window, unit", "B")
+  tab.type("Window", "3840")
+  tab.click("Slow start")
+  expect total(tab) == "0.084200 s"
+  expect tab.is_visible("4 packets before a reply.")
+  expect tab.is_disabled("Remove First link")
+  expect tab.attribute("Blackboard exercise", "aria-pressed") == "false"
+
+  tab.type("Handshake", "None (already open)")
+  expect total(tab) == "0.064120 s"
+  tab.type("Delay of First link", "0")
+  expect total(tab) == "0.010040 s"
+}
+
+test "a larger starting window skips a round" {
+  // Rounds of 2 and then 4 leave seven pauses and a lone last packet, which takes 28.24 ms.
+  tab = blackboard()
+  tab.type("Starting window", "2")
+  expect total(tab) == "0.555800 s"
+}
+
+test "a mistake is pointed out, and the results are marked as old until it's mended" {
+  tab = blackboard()
+  tab.type("File size", "")
+  tab.type("Packet size", "40")
+  expect tab.texts(css(".problem"))
+    == ["Enter a number, in digits.", "A packet must be larger than its header of 40 B."]
+  expect tab.is_visible(role(:alert)) and total(tab) == "0.569280 s"
+
+  tab.type("File size", "1")
+  expect tab.is_visible(role(:alert)) and tab.value("Packet size") == "40"
+  tab.type("Packet size", "1040")
+  expect not tab.is_visible(role(:alert)) and total(tab) == "0.106960 s"
+}
+
+test "an example replaces a form that has a mistake" {
+  tab = blackboard()
+  tab.type("Window", "lots")
+  tab.click("Blackboard exercise")
+  expect tab.value("Window") == "4" and tab.count(css(".problem")) == 0
+}
+
+test "a window smaller than a packet shrinks the packets, and says so" {
+  tab = blackboard()
+  tab.type("Window", "0.5")
+  expect tab.is_visible("Packets shrink to fit it.")
+  expect tab.texts(css("#packets dd")) == ["61 packets", "61 × 500 B = 30,500 B"]
+}
+
+test "links can be added up to eight, and named, and the slowest is marked" {
+  tab = blackboard()
+  expect tab.count(css("li:nth-child(2) .badge")) == 1 and tab.count(css(".chain .badge")) == 1
+  tab.click("Add a link")
+  tab.type("Speed of Link 3, unit", "kbps")
+  tab.type("Name of link 3", "Modem")
+  expect tab.count(css("li:nth-child(3) .badge")) == 1 and tab.count(css(".chain .badge")) == 1
+  expect tab.has_text(css("#throughput"), "of 100 kbps on Modem")
+
+  for _ in 3..8 { tab.click("Add a link") }
+  expect tab.is_disabled("Add a link")
+}
+
+test "a link keeps its numbers when it's moved" {
+  tab = blackboard()
+  tab.focus(css(".chain li:first-child > button"))
+  tab.press("space")
+  tab.press("down")
+  tab.press("space")
+  expect tab.value("Name of link 1") == "Second link" and tab.value("Speed of Second link") == "2"
+}
+
+test "the longest download that can be entered is still worked out" {
+  tab = blackboard()
+  tab.click("Remove Second link")
+  tab.type("Speed of First link", "1")
+  tab.type("Speed of First link, unit", "kbps")
+  tab.type("Delay of First link", "3600000")
+  tab.type("File size", "1000")
+  tab.type("File size, unit", "GB")
+  tab.type("Window", "0.001")
+
+  // Each of a trillion bytes takes a round trip of 7,200.648 s, and the opening adds one more.
+  expect total(tab) == "7,200,648,000,007,200.640000 s"
+}
