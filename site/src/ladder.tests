@@ -1,0 +1,36 @@
+import ./examples { Example }
+import ./simulation { Small }
+import ./stretch { last_stretch }
+import ./transfer { Transfer }
+import ./units { fraction }
+
+test "a crowded round is thinned out, but keeps its ends" {
+  expect sample(10, 20, 4) == [10, 14, 18, 19] and sample(10, 11, 4) == [10]
+}
+
+test "each stretch shades just the time that the server is idle in it" (small: Small) {
+  transfer = Transfer(small.setup())
+  timeline = Timeline(transfer)
+  for number in 0..=last_stretch(transfer) {
+    stretch = Stretch(transfer, number)
+    var idle: Picos = 0
+    for packet in 1..transfer.sender.packets.count {
+      free_at = timeline.sent_at(packet - 1) + transfer.sender.pace
+      idle += max(min(timeline.sent_at(packet), stretch.to) - max(free_at, stretch.from), 0)
+    }
+
+    var shaded = 0.0
+    for pause in Ladder(timeline, stretch).pauses { shaded += pause.bottom - pause.top }
+    expect (shaded - 100.0 * fraction(idle, stretch.length())).abs() < 0.000001
+  }
+}
+
+test "a long download's ladder stays small" {
+  for example in Example.all {
+    var setup = example.setup()
+    setup.file_bytes = 1_000_000_000_000
+    transfer = Transfer(setup)
+    ladder = Ladder(Timeline(transfer), Stretch(transfer, last_stretch(transfer) / 2))
+    expect 0 < ladder.bursts.sum(burst => burst.packets.size) < 200
+  }
+}
