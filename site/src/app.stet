@@ -1,6 +1,7 @@
 import ./examples { Example }
 import ./state
 import ./views/inputs { Inputs }
+import ./views/ladder_panel { LadderPanel }
 import ./views/summary { Summary }
 
 view Page() {
@@ -19,6 +20,7 @@ view Page() {
           </p>
         }
         <Summary transfer={state.download}/>
+        <LadderPanel/>
       </div>
     </main>
   </div>

@@ -2,7 +2,7 @@
 .field label { font-size: 0.85rem }
 .input { min-width: 0 }
 .input input { flex: 1; width: 100%; min-width: 0 }
-.input select { flex: none; width: auto; padding-right: 1.2rem; background-position: right center }
+.input select { flex: none; width: auto; padding-right: 1.7rem; field-sizing: content }
 .input:has([aria-invalid="true"]) { border-color: var(--destructive) }
 
 small { color: var(--muted-foreground); font-size: 0.78rem }

@@ -1,0 +1,55 @@
+import test_tabs { css, open_tab }
+
+with test_tabs
+
+test "the ladder shows each message, round and pause of the blackboard exercise" {
+  tab = open_tab("/")
+  tab.click("Blackboard exercise")
+  expect tab.texts(css(".greeting")) == ["← SYN", "SYN-ACK →", "← Request"]
+  expect tab.texts(css(".round b")) == ["1 packet", "2 packets"] + List.filled(7, Text("4 packets"))
+  expect tab.texts(css(".pause"))
+    == ["idle 52.3 ms", "idle 48.2 ms"] + List.filled(6, Text("idle 39.8 ms"))
+  expect tab.count(css(".packets polyline")) == 31
+  expect tab.is_disabled("Earlier") and tab.is_disabled("Later")
+}
+
+test "lines pass each stop at the right height" {
+  tab = open_tab("/")
+  tab.click("Blackboard exercise")
+
+  // The ladder is 569.28 ms tall. The first packet is at 75.72, 87.8 and 106.96 ms, and its reply
+  // is at the router at 122.12 ms and the server at 132.2.
+  expect tab.attribute(css(".packets > polyline:only-child"), "points")
+    == "0.00,13.30 50.00,15.42 100.00,18.79"
+  expect tab.attribute(css(".replies > polyline:only-child"), "points")
+    == "0.00,23.22 50.00,21.45 100.00,18.79"
+  expect tab.attribute(css("polyline.request"), "points") == "0.00,13.30 50.00,11.53 100.00,8.87"
+}
+
+test "widening the window closes the gaps, and fills in the form" {
+  tab = open_tab("/")
+  tab.click("Blackboard exercise")
+  tab.click("Slow start")
+  expect tab.count(css(".pause")) == 7
+  tab.type("Resize the window", "7")
+  expect tab.value("Window") == "16" and tab.count(css(".pause")) == 0
+  expect tab.texts(css(".window-slider b")) == ["16 KB → 230 ms"]
+  expect tab.texts(css(".verdict h2")) == ["The bottleneck is the slowest link"]
+}
+
+test "a long download is shown a stretch at a time, and starts over when it's changed" {
+  tab = open_tab("/")
+  expect tab.texts(css("#stretch")) == ["0 ms to 529 ms"]
+  expect tab.is_visible("Packets, with a line for 1 in 8")
+  tab.click("Later")
+  expect tab.texts(css("#stretch")) == ["0.529 s to 1.058 s"] and tab.count(css(".greeting")) == 0
+
+  // After rounds of 10, 20 and 40, there are 46 rounds of 43 packets, and 7 are left over.
+  tab.click("To the end")
+  expect tab.texts(css(".round")).last() == "Round 50 7 packets" and tab.is_disabled("Later")
+  tab.click("Earlier")
+  expect tab.texts(css("#stretch")) == ["1.587 s to 2.116 s"]
+
+  tab.type("File size", "4")
+  expect tab.texts(css("#stretch")) == ["0 ms to 529 ms"]
+}
