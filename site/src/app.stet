@@ -1,3 +1,4 @@
+import widgets/tooltips { Tooltips }
 import ./examples { Example }
 import ./state
 import ./views/inputs { Inputs }
@@ -23,6 +24,7 @@ view Page() {
         <LadderPanel/>
       </div>
     </main>
+    <Tooltips/>
   </div>
 }
 

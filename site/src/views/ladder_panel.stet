@@ -2,11 +2,12 @@
 import icons { Icon }
 import ../entry { Quantity }
 import ../ladder { Ladder }
+import ../playback
 import ../state
-import ../stretch { Stretch, last_stretch }
 import ../timeline { Timeline }
 import ../units { size_text, time_text }
 import ./ladder_picture { LadderPicture }
+import ./player { Player }
 
 // The slider's stops, in kilobytes.
 const window_stops: List<Int> = [
@@ -15,25 +16,23 @@ const window_stops: List<Int> = [
 ]
 
 pub view LadderPanel() {
-  var number = 0
   live timeline = Timeline(state.download)
-  live last = last_stretch(state.download)
-  live stretch = Stretch(state.download, @number)
-  live ladder = Ladder(@timeline, @stretch)
-
-  task rewind {
-    restart on state.current
-    @number = 0
-  }
+  live ladder = Ladder(@timeline, playback.shown)
 
   <section class="panel" aria-labelledby="ladder-title">
     <h2 id="ladder-title">"Messages and replies"</h2>
     <p class="lead">"Time runs down. Widen the window, and watch the orange gaps close."</p>
     <div class="controls">
       <WindowSlider/>
-      <Pager number={@number} last={@last} stretch={@stretch} on.turn={@number = value}/>
+      <Pager/>
     </div>
-    <LadderPicture ladder={@ladder} stretch={@stretch} links={state.current.links}/>
+    <Player timeline={@timeline}/>
+    <LadderPicture
+      ladder={@ladder}
+      stretch={playback.shown}
+      links={state.current.links}
+      playhead={playback.playhead}
+    />
     <Key stride={@ladder.stride}/>
   </section>
 }
@@ -62,44 +61,30 @@ view WindowSlider() {
   </div>
 }
 
-view Pager(number: Int, last: Int, stretch: Stretch, on.turn: Int) {
+view Pager() {
+  (number, stretch) = (playback.stretch_number, playback.shown)
+
   <div class="pager">
-    <button
-      class="ghost icon"
-      aria-label="To the start"
-      disabled={number == 0}
-      on.click={on.turn(0)}
-    >
-      <Icon name={icons.chevrons_up}/>
-    </button>
-    <button
-      class="ghost icon"
-      aria-label="Earlier"
-      disabled={number == 0}
-      on.click={on.turn(number - 1)}
-    >
-      <Icon name={icons.chevron_up}/>
-    </button>
+    <Turn label="To the start" to={0}><Icon name={icons.chevrons_up}/></Turn>
+    <Turn label="Earlier" to={number - 1}><Icon name={icons.chevron_up}/></Turn>
     <span id="stretch">
       "{stretch.clock_text(stretch.from)} to {stretch.clock_text(stretch.to)}"
     </span>
-    <button
-      class="ghost icon"
-      aria-label="Later"
-      disabled={number >= last}
-      on.click={on.turn(number + 1)}
-    >
-      <Icon name={icons.chevron_down}/>
-    </button>
-    <button
-      class="ghost icon"
-      aria-label="To the end"
-      disabled={number >= last}
-      on.click={on.turn(last)}
-    >
-      <Icon name={icons.chevrons_down}/>
-    </button>
+    <Turn label="Later" to={number + 1}><Icon name={icons.chevron_down}/></Turn>
+    <Turn label="To the end" to={playback.final_stretch}><Icon name={icons.chevrons_down}/></Turn>
   </div>
+}
+
+view Turn(label: Str, to: Int, children: view()) {
+  <button
+    class="ghost icon"
+    aria-label={label}
+    data-tip={label}
+    disabled={to == playback.stretch_number or not 0 <= to <= playback.final_stretch}
+    on.click={playback.turn_to(to)}
+  >
+    children()
+  </button>
 }
 
 view Key(stride: Int) {

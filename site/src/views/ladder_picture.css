@@ -54,3 +54,23 @@ line, polyline { fill: none; vector-effect: non-scaling-stroke }
 @media (max-width: 40rem) {
   .ladder { grid-template-columns: 5rem minmax(0, 1fr) 3.2rem; font-size: 0.7rem }
 }
+
+/* It veils what hasn't happened yet. */
+.playhead {
+  position: absolute;
+  inset: auto -6px 0;
+  border-top: 2px solid var(--foreground);
+  background: color-mix(in srgb, var(--card) 85%, transparent);
+}
+
+.playhead span {
+  position: absolute;
+  z-index: 1;
+  left: 100%;
+  padding: 0.15rem 0.3rem;
+  border-radius: 4px;
+  translate: 0 -55%;
+  background: var(--foreground);
+  color: var(--background);
+  white-space: nowrap;
+}

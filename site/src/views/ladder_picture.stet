@@ -1,6 +1,7 @@
 // Draws one stretch of the ladder. The lines are an SVG that's stretched to fit, and the words lie
 // over it as HTML, so that they keep their size on a phone.
 import ../ladder { Burst, Ladder, Line, Opener, Pause }
+import ../picos { Picos }
 import ../setup { Link }
 import ../stretch { Stretch }
 import ../units { packets_text, speed_text, time_text }
@@ -8,7 +9,7 @@ import ../units { packets_text, speed_text, time_text }
 // The least height, out of 100, that a line of words fits in.
 const room_for_words = 2.2
 
-pub view LadderPicture(ladder: Ladder, stretch: Stretch, links: [Link]) {
+pub view LadderPicture(ladder: Ladder, stretch: Stretch, links: [Link], playhead: Picos?) {
   live most_packets = ladder.bursts.map(burst => burst.round.count()).max() else 1
 
   <div class="ladder">
@@ -51,6 +52,11 @@ pub view LadderPicture(ladder: Ladder, stretch: Stretch, links: [Link]) {
       </svg>
       for opener in ladder.openers key opener.name { <OpenerLabel opener={opener}/> }
       for at, pause in ladder.pauses key at { <PauseMark pause={pause}/> }
+      if playhead is some(time) {
+        <div class="playhead" style.top="{stretch.y(time)}%">
+          <span>{stretch.clock_text(time)}</span>
+        </div>
+      }
     </div>
     <div class="clock" aria-hidden="true">
       for tick in stretch.ticks() {

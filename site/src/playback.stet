@@ -1,0 +1,67 @@
+// Which stretch of the ladder is showing, and where its playhead is.
+import ./picos { Picos }
+import ./state
+import ./stretch { Stretch, last_stretch }
+
+// Playing takes this long to go down one stretch.
+const stretch_milliseconds = 14_000
+
+pub var stretch_number = 0
+pub var playhead: Picos? = none
+pub var is_playing = false
+
+pub live final_stretch = last_stretch(state.download)
+pub live shown = Stretch(state.download, @stretch_number)
+
+pub fn turn_to(number: Int) {
+  @stretch_number = number.clamp(0, @final_stretch)
+  show_all()
+}
+
+// Takes the playhead away.
+pub fn show_all() {
+  @playhead = none
+  @is_playing = false
+}
+
+// Stops the playhead part of the way down the stretch.
+pub fn seek(thousandths: Int) {
+  @playhead = @shown.from + @shown.length() * thousandths / 1000
+  @is_playing = false
+}
+
+pub fn play_or_pause() {
+  if @playhead == state.download.total() { turn_to(0) }
+  @playhead = @playhead else @shown.from
+  @is_playing = not @is_playing
+}
+
+task rewind {
+  restart on state.current
+
+  turn_to(0)
+}
+
+task play {
+  run while @is_playing
+
+  var last_frame = await Window.next_frame()
+  loop {
+    now = await Window.next_frame()
+
+    // A hidden tab gets no frames, so a long gap counts as a short one.
+    advance((1000.0 * (now - last_frame)).to_int_clamped(0, 250_000))
+    last_frame = now
+  }
+}
+
+fn advance(microseconds: Int) {
+  from = @playhead else return
+
+  // It's rounded up, so that even the briefest download moves on.
+  step = @shown.length() * microseconds / (1000 * stretch_milliseconds) + 1
+  time = min(from + step, state.download.total())
+  @playhead = time
+  if time > @shown.to { @stretch_number += 1 }
+  if time == state.download.total() { @is_playing = false }
+}

@@ -1,0 +1,43 @@
+// What the server is doing at one instant of a download.
+import ./picos { Picos }
+import ./timeline { Timeline }
+
+pub table Activity | description: Str {
+  greeting         | "Shaking hands. None of the file can move yet."
+  asking           | "The request is on its way to the server."
+  sending          | "The window has room, so the server is sending."
+  idle             | "The window is full. The server is waiting for a reply."
+  finishing        | "Everything is sent, and the last packets are on their way."
+  done             | "The whole file has arrived."
+}
+
+pub data Snapshot {
+  activity: Activity,
+  // What has been sent, and not yet acknowledged.
+  in_flight_bytes: Int,
+  // What the window has grown to.
+  window_bytes: Int,
+  arrived_bytes: Int,
+}
+
+pub fn Snapshot.new(timeline: Timeline, time: Picos) -> Snapshot {
+  (setup, packets) = (timeline.transfer.setup, timeline.transfer.sender.packets)
+  (sent, acknowledged) = (timeline.sent_by(time), timeline.acknowledged_by(time))
+  grown = setup.starting_packets.map(count => (count + acknowledged) * packets.full_bytes)
+
+  Snapshot {
+    activity: activity(timeline, time, sent),
+    in_flight_bytes: packets.bytes_in_first(sent) - packets.bytes_in_first(acknowledged),
+    window_bytes: min(grown else setup.window_bytes, setup.window_bytes),
+    arrived_bytes: packets.bytes_in_first(timeline.arrived_by(time)),
+  }
+}
+
+fn activity(timeline: Timeline, time: Picos, sent: Int) -> Activity {
+  transfer = timeline.transfer
+  if time >= transfer.total() { return :done }
+  if time < transfer.handshake_time() { return :greeting }
+  if sent == 0 { return :asking }
+  if time < timeline.sent_at(sent - 1) + transfer.sender.pace { return :sending }
+  if sent == transfer.sender.packets.count { :finishing } else { :idle }
+}

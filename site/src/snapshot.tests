@@ -1,0 +1,27 @@
+import ./examples { Example }
+import ./picos { millisecond }
+import ./simulation { Small }
+import ./transfer { Transfer }
+
+test "the blackboard exercise goes through each activity" {
+  timeline = Timeline(Transfer(Example.blackboard.setup()))
+  expect [50, 51, 76, 80, 560, 570].map(ms => Snapshot(timeline, ms * millisecond).activity)
+    == [:greeting, :asking, :sending, :idle, :finishing, :done]
+  expect Snapshot(timeline, 165 * millisecond)
+    == Snapshot { activity: :idle, in_flight_bytes: 2000, window_bytes: 2000, arrived_bytes: 2000 }
+}
+
+test "the window is never overfilled, and the server idles only when it's full" (small: Small) {
+  transfer = Transfer(small.setup())
+  (timeline, packets) = (Timeline(transfer), transfer.sender.packets)
+  for step in 0..=40 {
+    time = transfer.total() * step / 40
+    now = Snapshot(timeline, time)
+    expect now.in_flight_bytes <= now.window_bytes
+    if now.activity == :idle {
+      expect now.in_flight_bytes + packets.bytes_in(timeline.sent_by(time)) > now.window_bytes
+    }
+  }
+
+  expect Snapshot(timeline, transfer.total()).arrived_bytes == transfer.setup.file_bytes
+}

@@ -1,0 +1,34 @@
+.player {
+  position: sticky;
+  z-index: 1;
+  top: 0;
+  display: grid;
+  gap: 0.4rem;
+  margin-bottom: 0.9rem;
+  padding: 0.6rem 0.75rem;
+  border-radius: 10px;
+  background: var(--paper);
+}
+
+.transport { display: flex; align-items: center; gap: 0.7rem }
+.transport .primary { min-width: 5.6rem }
+.transport input { flex: 1; min-width: 0 }
+
+p { margin: 0 }
+.invitation, .readout { min-height: 2rem; align-content: center; font-size: 0.85rem; line-height: 1.25 }
+.invitation { color: var(--muted-foreground) }
+
+.readout { display: grid; grid-template-columns: 1.8fr 1fr 1fr; gap: 0.2rem 1rem; align-items: center }
+.readout p { font-weight: 600 }
+.idle p { color: var(--waiting-text) }
+
+.gauge { min-width: 0; font-size: 0.75rem }
+.gauge span { display: block; overflow: hidden; text-overflow: ellipsis; white-space: nowrap }
+.gauge div { height: 6px; margin-top: 3px; overflow: hidden; border-radius: 3px; background: var(--accent) }
+.gauge i { display: block; height: 100%; background: var(--file) }
+.idle p + .gauge i { background: var(--waiting) }
+
+@media (max-width: 40rem) {
+  .invitation, .readout { min-height: 5.4rem }
+  .readout { grid-template-columns: 1fr }
+}

@@ -1,0 +1,60 @@
+import test_tabs { BrowserTab, css, open_tab, wait }
+
+with test_tabs
+
+fn open_example(name: Str) -> BrowserTab {
+  tab = open_tab("/")
+  tab.set_frame_rate(5)
+  tab.click(name)
+  tab
+}
+
+fn clock(tab: BrowserTab) -> List<Text> { tab.texts(css(".playhead")) }
+
+test "dragging through time shows the window at that instant" {
+  tab = open_example("Blackboard exercise")
+  tab.type("Time", "290")
+  expect clock(tab) == ["165 ms"]
+  expect tab.texts(css("#activity")) == ["The window is full. The server is waiting for a reply."]
+  expect tab.texts(css(".gauge")) == ["Window: 2 KB of 2 KB", "Arrived: 2 KB of 30.5 KB"]
+
+  tab.type("Time", "235")
+  expect tab.texts(css(".gauge")) == ["Window: 1 KB of 2 KB", "Arrived: 1 KB of 30.5 KB"]
+  tab.click("Show all")
+  expect clock(tab).is_empty()
+}
+
+test "playing can be paused, stops at the end, and starts again from the top" {
+  tab = open_example("Blackboard exercise")
+  tab.click("Play")
+  wait(3s)
+  tab.click("Pause")
+  paused_at = clock(tab)
+  wait(3s)
+  expect clock(tab) == paused_at and paused_at != ["0 ms"]
+
+  tab.click("Play")
+  wait(12s)
+  expect clock(tab) == ["569 ms"] and tab.is_visible("The whole file has arrived.")
+  tab.click("Play")
+  expect tab.is_visible("Shaking hands. None of the file can move yet.")
+}
+
+test "playing goes on into the next stretch, and a change to the download stops it" {
+  tab = open_example("Slides from Singapore")
+  tab.click("Play")
+  wait(15s)
+  expect tab.texts(css("#stretch")) == ["0.529 s to 1.058 s"] and tab.is_visible("Pause")
+  tab.type("File size", "0.001")
+  wait(1s)
+  expect clock(tab).is_empty() and tab.is_visible("Play")
+}
+
+test "dragging through time while it plays takes over" {
+  tab = open_example("Blackboard exercise")
+  tab.click("Play")
+  wait(1s)
+  tab.type("Time", "500")
+  wait(1s)
+  expect clock(tab) == ["285 ms"] and tab.is_visible("Play")
+}
