@@ -3,6 +3,7 @@ import ./examples { Example }
 import ./state
 import ./views/inputs { Inputs }
 import ./views/ladder_panel { LadderPanel }
+import ./views/savings { Savings }
 import ./views/summary { Summary }
 
 view Page() {
@@ -22,6 +23,7 @@ view Page() {
         }
         <Summary transfer={state.download}/>
         <LadderPanel/>
+        <Savings/>
       </div>
     </main>
     <Tooltips/>

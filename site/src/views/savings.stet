@@ -1,0 +1,97 @@
+// A table of what doubling each input would save, with a button to try each.
+import fields
+import extra/data_table
+import ../doubling { Input, inputs_of }
+import ../draft { can_enter }
+import ../picos { Picos }
+import ../state
+import ../transfer { Transfer }
+import ../units { fraction, percent_text, time_text }
+
+data Row {
+  // The position among `inputs_of`, which stays unique even if two links share a name.
+  position: Int,
+  input: Text,
+  doubled: Text,
+  total: Text,
+  // The part of the present time that's saved, which is negative if it takes longer.
+  saving: F64,
+  saving_text: Text,
+  can_try: Bool,
+}
+
+Row is fields.Fields
+
+const columns: List<data_table.Column> = [
+  data_table.column("input", "Double this"),
+  data_table.column("doubled", "To", sortable: false),
+  data_table.column("total", "Total", sortable: false, numeric: true),
+  data_table.column("saving", "Effect"),
+  data_table.actions_column("Try it", width: 72),
+]
+
+fn rows_for(transfer: Transfer) -> List<Row> {
+  (setup, before) = (transfer.setup, transfer.total())
+  inputs = inputs_of(setup)
+
+  List.filled_by(inputs.size, position => {
+    input = inputs[position]
+    doubled = input.doubled_in(copy setup)
+    after = Transfer(doubled).total()
+    Row {
+      position,
+      input: input.label(setup),
+      doubled: input.value_text(doubled),
+      total: time_text(after),
+      saving: fraction(before - after, before),
+      saving_text: saving_text(before, after),
+      can_try: doubled != setup and can_enter(doubled),
+    }
+  })
+}
+
+fn saving_text(before: Picos, after: Picos) -> Text {
+  if after == before { return "no change" }
+  difference = (before - after).abs()
+  "{if after < before { "saves" } else { "adds" }} {time_text(difference)} ({percent_text(difference, before)})"
+}
+
+fn try_doubling(position: Int) {
+  state.load(inputs_of(state.current)[position].doubled_in(state.current))
+}
+
+pub view Savings() {
+  live rows = rows_for(state.download)
+  live table = data_table.table(@rows, row => "{row.position}", columns, default_sort: "-saving")
+
+  <section class="panel savings" aria-labelledby="savings-title">
+    <h2 id="savings-title">"What would doubling save?"</h2>
+    <p class="lead">
+      "Each row doubles one input and leaves the rest. It takes {time_text(state.download.total())} now."
+    </p>
+    <data_table.Table table={@table} label="What doubling each input would save">
+      view cell(row, field) {
+        match field {
+          "saving" => <Effect row={row}/>
+          "actions" => <button
+            class="small"
+            aria-label="Try doubling: {row.input}"
+            disabled={state.has_mistake or not row.can_try}
+            on.click={try_doubling(row.position)}
+          >
+            "Try"
+          </button>
+          else => "{@table.cell_text(row, field)}"
+        }
+      }
+    </data_table.Table>
+  </section>
+}
+
+// A full bar is the whole of the present time.
+view Effect(row: Row) {
+  <div class="effect" class.saves={row.saving > 0.0} class.slight={row.saving.abs() < 0.005}>
+    <span class="track"><i style.width="{100.0 * min(row.saving.abs(), 1.0)}%"></i></span>
+    <span>{row.saving_text}</span>
+  </div>
+}

@@ -1,0 +1,51 @@
+import test_tabs { BrowserTab, css, open_tab }
+
+with test_tabs
+
+fn column(tab: BrowserTab, number: Int) -> List<Text> {
+  tab.texts(css(".savings tbody tr > :nth-child({number})"))
+}
+
+fn blackboard() -> BrowserTab {
+  tab = open_tab("/")
+  tab.click("Blackboard exercise")
+  tab
+}
+
+// Each total is the opening, the rounds that end in a pause, and the last round. With the window
+// doubled, for one, that's 75.72 + 5 × 56.48 + (6 × 4.16 + 33.4) = 416.48 ms.
+test "each input's doubling is listed, with the best first" {
+  tab = blackboard()
+  rows = List.filled_by(9, at => [1, 2, 3, 4].map(number => column(tab, number)[at]).join(" | "))
+  expect column(tab, 1).size == 9
+  expect rows == [
+    "Window | 8 KB | 416 ms | saves 153 ms (27%)",
+    "Every link's speed | 4 Mbps and up | 535 ms | saves 34.6 ms (6%)",
+    "Speed of Second link | 4 Mbps | 544 ms | saves 24.8 ms (4%)",
+    "Starting window | 2 packets | 556 ms | saves 13.5 ms (2%)",
+    "Speed of First link | 8 Mbps | 559 ms | saves 9.8 ms (2%)",
+    "Delay of First link | 20 ms | 769 ms | adds 200 ms (35%)",
+    "Delay of Second link | 30 ms | 869 ms | adds 300 ms (53%)",
+    "Packet size | 2,080 B | 936 ms | adds 367 ms (65%)",
+    "File size | 61 KB | 1.01 s | adds 446 ms (78%)",
+  ]
+}
+
+test "trying a doubling gives the total that its row promised" {
+  tab = blackboard()
+  tab.click("Try doubling: Window")
+  expect tab.value("Window") == "8" and tab.texts(css("#exact-total")) == ["0.416480 s"]
+  tab.click("Try doubling: Window")
+  tab.click("Try doubling: Window")
+  expect tab.value("Window") == "32"
+  expect column(tab, 4)[column(tab, 1).find("Window") else 0] == "no change"
+}
+
+test "a doubling can't be tried past a limit, or over a mistake" {
+  tab = blackboard()
+  tab.type("Packet size", "40000")
+  expect tab.is_disabled("Try doubling: Packet size")
+    and not tab.is_disabled("Try doubling: Window")
+  tab.type("File size", "x")
+  expect tab.is_disabled("Try doubling: Window")
+}
