@@ -1,6 +1,7 @@
 import widgets/tooltips { Tooltips }
 import ./examples { Example }
 import ./state
+import ./views/faster_links { FasterLinks }
 import ./views/inputs { Inputs }
 import ./views/ladder_panel { LadderPanel }
 import ./views/savings { Savings }
@@ -23,6 +24,7 @@ view Page() {
         }
         <Summary transfer={state.download}/>
         <LadderPanel/>
+        <FasterLinks transfer={state.download}/>
         <Savings/>
       </div>
     </main>

@@ -62,8 +62,14 @@ view Legend(shares: Shares) {
 view Facts(transfer: Transfer) {
   packets = transfer.sender.packets
   slowest = transfer.setup.slowest()
+  saved = transfer.total() - Transfer(transfer.setup.sped_up(2)).total()
 
   <dl class="facts">
+    <div id="twice-as-fast">
+      <dt>"Links twice as fast"</dt>
+      <dd><b>"save {percent_text(saved, transfer.total())}"</b></dd>
+      <dd>"which is {time_text(saved)}"</dd>
+    </div>
     <div id="throughput">
       <dt>"Throughput"</dt>
       <dd><b>{throughput_text(transfer.throughput())}</b></dd>
@@ -72,7 +78,7 @@ view Facts(transfer: Transfer) {
     <div id="round-trip">
       <dt>"Round trip"</dt>
       <dd><b>{time_text(transfer.route.round_trip())}</b></dd>
-      <dd>"for a full packet and its reply"</dd>
+      <dd>"for a packet and its reply"</dd>
     </div>
     <div id="packets">
       <dt>"Sent as"</dt>

@@ -16,6 +16,7 @@ test "the blackboard exercise reads as it's worked out by hand" {
     == ["The file itself", "Headers", "Relaying", "Distance", "Handshakes", "Waiting for replies"]
   expect tab.texts(css(".legend .amount"))
     == ["122 ms 21%", "5.12 ms 1%", "2.16 ms <1%", "50 ms 9%", "50.5 ms 9%", "340 ms 60%"]
+  expect tab.texts(css("#twice-as-fast dd")) == ["save 6%", "which is 34.6 ms"]
   expect tab.texts(css("#throughput dd")) == ["428 kbps", "of 2 Mbps on Second link"]
   expect tab.texts(css("#round-trip b")) == ["56.5 ms"]
   expect tab.texts(css("#packets dd")) == ["31 packets", "30 × 1,000 B + 500 B = 30,500 B"]
