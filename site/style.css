@@ -62,3 +62,4 @@ body { background: var(--paper) }
 
 .panel h2 { margin: 0; font-size: 1.35rem }
 .panel .lead { margin: 0.2rem 0 1rem; color: var(--muted-foreground) }
+.panel > header { display: flex; flex-wrap: wrap; justify-content: space-between; align-items: center; --gap: 0 }

@@ -36,8 +36,8 @@ pub view Chain() {
 view LinkFields(link: LinkDraft) {
   live name = state.form.name_of(link)
 
-  fn change(make_change: fn(edit LinkDraft)) {
-    state.change(it => {
+  fn change(field: Str, make_change: fn(edit LinkDraft)) {
+    state.change_in("{field} of link {link.id}", it => {
       if edit it.links.first_where(other => other.id == link.id) is some(found) {
         make_change(edit found)
       }
@@ -51,7 +51,7 @@ view LinkFields(link: LinkDraft) {
         placeholder={@name}
         maxlength="24"
         value={link.name}
-        on.input={change(it => it.name = value)}
+        on.input={change("name", it => it.name = value)}
       />
       if is_slowest(link) { <span class="badge">"slowest"</span> }
       <button
@@ -68,14 +68,14 @@ view LinkFields(link: LinkDraft) {
       owner={@name}
       quantity={:speed}
       entry={link.speed}
-      on.edit={change(it => it.speed = value)}
+      on.edit={change("speed", it => it.speed = value)}
     />
     <Field
       label="Delay"
       owner={@name}
       quantity={:delay}
       entry={link.delay}
-      on.edit={change(it => it.delay = value)}
+      on.edit={change("delay", it => it.delay = value)}
     />
   </div>
 }

@@ -2,3 +2,4 @@
 .pair { display: grid; grid-template-columns: 1fr 1fr; gap: 0.6rem }
 .switch { align-self: center }
 .handshake { gap: 0.2rem; font-size: 0.85rem }
+.inputs h2 { font-size: 1.1rem }

@@ -4,14 +4,16 @@ import ../state
 import ../units { bytes_text, packets_text }
 import ./chain { Chain }
 import ./field { Field }
+import ./undo_buttons { UndoButtons }
 
 pub view Inputs() {
-  <section class="panel inputs" aria-label="The download">
+  <section class="panel inputs" aria-labelledby="inputs-title">
+    <header><h2 id="inputs-title">"Your download"</h2><UndoButtons/></header>
     <Field
       label="File size"
       quantity={:size}
       entry={state.form.file}
-      on.edit={state.change(it => it.file = value)}
+      on.edit={state.change_in("file", it => it.file = value)}
     />
     <Chain/>
     <div class="pair">
@@ -20,14 +22,14 @@ pub view Inputs() {
         quantity={:packet}
         entry={state.form.packet}
         hint="With its {bytes_text(header_bytes)} header."
-        on.edit={state.change(it => it.packet = value)}
+        on.edit={state.change_in("packet", it => it.packet = value)}
       />
       <Field
         label="Window"
         quantity={:size}
         entry={state.form.window}
         hint={window_hint()}
-        on.edit={state.change(it => it.window = value)}
+        on.edit={state.change_in("window", it => it.window = value)}
       />
     </div>
     <Opening/>
@@ -59,7 +61,7 @@ view Opening() {
         label="Starting window"
         quantity={:count}
         entry={state.form.starting}
-        on.edit={state.change(it => it.starting = value)}
+        on.edit={state.change_in("starting", it => it.starting = value)}
       />
     }
   </div>

@@ -42,7 +42,7 @@ view WindowSlider() {
   live stop: Int = window_stops.find_last_where(kilobytes => kilobytes * 1000 <= @bytes) else 0
 
   fn resize(to: Int) {
-    state.change(it => it.window = Quantity.size.entry(window_stops[to] * 1000))
+    state.change_in("window slider", it => it.window = Quantity.size.entry(window_stops[to] * 1000))
   }
 
   <div class="window-slider">

@@ -7,6 +7,7 @@ import ../picos { Picos }
 import ../state
 import ../transfer { Transfer }
 import ../units { fraction, percent_text, time_text }
+import ./undo_buttons { UndoButtons }
 
 data Row {
   // The position among `inputs_of`, which stays unique even if two links share a name.
@@ -65,7 +66,7 @@ pub view Savings() {
   live table = data_table.table(@rows, row => "{row.position}", columns, default_sort: "-saving")
 
   <section class="panel savings" aria-labelledby="savings-title">
-    <h2 id="savings-title">"What would doubling save?"</h2>
+    <header><h2 id="savings-title">"What would doubling save?"</h2><UndoButtons/></header>
     <p class="lead">
       "Each row doubles one input and leaves the rest. It takes {time_text(state.download.total())} now."
     </p>

@@ -1,0 +1,39 @@
+import test_tabs { css, open_tab }
+
+with test_tabs
+
+const undo = css(".inputs button", text: "Undo")
+const redo = css(".inputs button", text: "Redo")
+
+test "an example that replaces someone's numbers can be undone, and redone" {
+  tab = open_tab("/")
+  expect tab.is_disabled(undo) and tab.is_disabled(redo)
+  tab.type("File size", "7")
+  tab.click("Blackboard exercise")
+  tab.click("Blackboard exercise")
+  tab.click(undo)
+  expect tab.value("File size") == "7" and tab.has_text(css(".total"), "7 MB takes")
+  tab.click(redo)
+  expect tab.texts(css("#total")) == ["569 ms"]
+}
+
+test "typing in one field is one step, and another field starts a new one" {
+  tab = open_tab("/")
+  for text in ["1", "12", "128"] { tab.type("Window", text) }
+  tab.type("Delay of Data center", "5")
+  tab.type("Delay of Undersea cable", "5")
+  tab.click(undo)
+  expect tab.value("Delay of Data center") == "5" and tab.value("Delay of Undersea cable") == "18"
+  tab.click(undo)
+  tab.click(undo)
+  expect tab.value("Window") == "64" and tab.is_disabled(undo)
+}
+
+test "a removed link and a doubling can each be taken back" {
+  tab = open_tab("/")
+  tab.click("Remove Undersea cable")
+  tab.click("Try doubling: File size")
+  tab.click(css(".savings button", text: "Undo"))
+  tab.click(undo)
+  expect tab.attribute("Slides from Singapore", "aria-pressed") == "true"
+}
