@@ -34,6 +34,7 @@ body { background: var(--paper) }
 }
 
 .masthead { margin-bottom: 1.25rem }
+.masthead .title { display: flex; justify-content: space-between; align-items: center; gap: 1rem }
 .masthead h1 { margin: 0; font-size: clamp(1.7rem, 4vw, 2.5rem); line-height: 1.15 }
 .masthead p { margin: 0.35rem 0 1rem; color: var(--muted-foreground); font-size: 1.05rem }
 

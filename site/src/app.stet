@@ -1,3 +1,4 @@
+import widgets/toasts { ToastList }
 import widgets/tooltips { Tooltips }
 import ./examples { Example }
 import ./state
@@ -5,12 +6,13 @@ import ./views/faster_links { FasterLinks }
 import ./views/inputs { Inputs }
 import ./views/ladder_panel { LadderPanel }
 import ./views/savings { Savings }
+import ./views/share_button { ShareButton }
 import ./views/summary { Summary }
 
 view Page() {
   <div class="page">
     <header class="masthead">
-      <h1>"Why downloads take longer"</h1>
+      <div class="title"><h1>"Why downloads take longer"</h1><ShareButton/></div>
       <p>"A link twice as fast doesn't halve every download. See where the time really goes."</p>
       <Examples/>
     </header>
@@ -29,6 +31,7 @@ view Page() {
       </div>
     </main>
     <Tooltips/>
+    <ToastList/>
   </div>
 }
 

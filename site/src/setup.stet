@@ -1,4 +1,5 @@
 // What a student enters: a file, the links that it crosses, and how it's sent.
+import json { Json }
 
 // The IP and TCP headers, without options. A message that carries no data is just this long.
 pub const header_bytes = 40
@@ -23,7 +24,7 @@ pub table Handshake | label: Str            | round_trips: Size {
   tls12             | "TCP and TLS 1.2"     | 3
 }
 
-pub data Setup {
+pub data Setup is Json {
   file_bytes: Positive,
   links: Links,
   // The size of a full packet, with its header.

@@ -1,15 +1,18 @@
 // The form, and the download that it describes.
+import router
 import extra/undo
 import ./draft { Draft }
 import ./examples { Example }
 import ./setup { Setup }
+import ./sharing
 import ./transfer { Transfer }
 
-pub var form = Draft(Example.slides.setup())
+pub var had_bad_link = router.query("download") is not none and shared_setup() is none
 
 // The last setup that had no mistake, so that the results don't vanish while a number is retyped.
-pub var current = Example.slides.setup()
+pub var current = shared_setup() else Example.slides.setup()
 
+pub var form = Draft(@current)
 pub var history = undo.History<Draft>.new()
 
 // The field that the last change was made in, or "" if it wasn't made in one.
@@ -17,6 +20,8 @@ var last_field = ""
 
 pub live has_mistake = @form.setup() is none
 pub live download = Transfer(@current)
+
+fn shared_setup() -> Setup? { sharing.read_shared(try router.query("download")) }
 
 // A run of changes in one field is a single step to undo.
 pub fn change_in(field: Str, make_change: fn(edit Draft)) {

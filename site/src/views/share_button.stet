@@ -1,0 +1,44 @@
+// Keeps the address up to date, and offers to copy it.
+import browser
+import icons { Icon }
+import router
+import widgets/toasts
+import ../sharing { address_of }
+import ../state
+
+task follow_download {
+  restart on state.current
+
+  // Browsers limit how often the address may change, and a slider changes the download constantly.
+  await sleep(300ms)
+  if state.history.can_undo() or state.history.can_redo() {
+    router.replace(address_of(state.current))
+  }
+}
+
+task report_bad_link {
+  if state.had_bad_link {
+    toasts.show(
+      "That link couldn't be read, so this is an example instead.",
+      kind: :error,
+      duration: 0s,
+    )
+  }
+}
+
+action copy_link() {
+  skip if running
+
+  router.replace(address_of(state.current))
+  if await Clipboard.write(browser.window.location.href) {
+    toasts.show("Copied a link to this download.", kind: :success)
+  } else {
+    toasts.show("This browser wouldn't copy it. The link is in the address bar.", kind: :error)
+  }
+}
+
+pub view ShareButton() {
+  <button disabled={state.has_mistake} on.click={copy_link()}>
+    <Icon name={icons.link}/>"Copy link"
+  </button>
+}
