@@ -43,14 +43,19 @@ body { background: var(--paper) }
 .examples [aria-pressed="true"] { background: var(--foreground); color: var(--background) }
 
 .workbench { display: grid; grid-template-columns: 22rem 1fr; gap: 1rem; align-items: start }
-.results { position: relative; display: grid; gap: 1rem; min-width: 0 }
+.results { display: grid; gap: 1rem; min-width: 0 }
 .stale > .panel { opacity: 0.45 }
 
 /* It lies over the results, so that they don't jump each time a field is cleared. */
-.results > .alert { position: fixed; z-index: 2; inset: 1rem 1rem auto; width: fit-content; margin: 0 auto }
+.results > .alert { position: fixed; z-index: 2; inset: auto 1rem 1rem; width: fit-content; margin: 0 0 0 auto; border: 1px solid var(--warning-mark) }
 
-@media (max-width: 60rem) {
+/* In one column, the answer comes before the form. */
+@media (width <= 60rem) {
   .workbench { grid-template-columns: minmax(0, 1fr) }
+  .results { display: contents }
+  .summary { order: -1 }
+  .examples { flex-wrap: nowrap; overflow-x: auto; padding-bottom: 0.3rem }
+  .examples button { flex: none }
 }
 
 .panel {
@@ -64,3 +69,6 @@ body { background: var(--paper) }
 .panel h2 { margin: 0; font-size: 1.35rem }
 .panel .lead { margin: 0.2rem 0 1rem; color: var(--muted-foreground) }
 .panel > header { display: flex; flex-wrap: wrap; justify-content: space-between; align-items: center; --gap: 0 }
+
+.savings table { --background: var(--card) }
+.savings th:nth-child(4) { text-align: start }

@@ -2,6 +2,7 @@ import widgets/toasts { ToastList }
 import widgets/tooltips { Tooltips }
 import ./examples { Example }
 import ./state
+import ./views/assumptions { Assumptions }
 import ./views/faster_links { FasterLinks }
 import ./views/inputs { Inputs }
 import ./views/ladder_panel { LadderPanel }
@@ -28,6 +29,7 @@ view Page() {
         <LadderPanel/>
         <FasterLinks transfer={state.download}/>
         <Savings/>
+        <Assumptions/>
       </div>
     </main>
     <Tooltips/>

@@ -1,7 +1,8 @@
 // Everything that the student enters.
 import ../setup { Handshake, header_bytes }
 import ../state
-import ../units { bytes_text, packets_text }
+import ../units { bytes_text, packets_text, time_text }
+import ../verdict { Verdict }
 import ./chain { Chain }
 import ./field { Field }
 import ./undo_buttons { UndoButtons }
@@ -9,6 +10,10 @@ import ./undo_buttons { UndoButtons }
 pub view Inputs() {
   <section class="panel inputs" aria-labelledby="inputs-title">
     <header><h2 id="inputs-title">"Your download"</h2><UndoButtons/></header>
+    <p class="running-total" aria-hidden="true">
+      <b>{time_text(state.download.total())}</b>
+      ", held back by {Verdict(state.download).culprit}"
+    </p>
     <Field
       label="File size"
       quantity={:size}

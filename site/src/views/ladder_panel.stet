@@ -3,8 +3,10 @@ import icons { Icon }
 import ../entry { Quantity }
 import ../ladder { Ladder }
 import ../playback
+import ../setup { Setup }
 import ../state
 import ../timeline { Timeline }
+import ../transfer { Transfer }
 import ../units { size_text, time_text }
 import ./ladder_picture { LadderPicture }
 import ./player { Player }
@@ -21,7 +23,7 @@ pub view LadderPanel() {
 
   <section class="panel" aria-labelledby="ladder-title">
     <h2 id="ladder-title">"Messages and replies"</h2>
-    <p class="lead">"Time runs down. Widen the window, and watch the orange gaps close."</p>
+    <p class="lead">"Time runs down. {suggestion()}"</p>
     <div class="controls">
       <WindowSlider/>
       <Pager/>
@@ -35,6 +37,16 @@ pub view LadderPanel() {
     />
     <Key stride={@ladder.stride}/>
   </section>
+}
+
+fn suggestion() -> Text {
+  if state.download.sender.idle() == 0 { return "The server never has to wait for a reply." }
+  wider = Transfer(Setup { ..state.current, window_bytes: state.current.file_bytes })
+  if wider.sender.idle() < state.download.sender.idle() {
+    "Widen the window, and watch the orange gaps close."
+  } else {
+    "The orange gaps come from slow start, so a wider window won't close them."
+  }
 }
 
 view WindowSlider() {

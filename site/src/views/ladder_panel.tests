@@ -53,3 +53,12 @@ test "a long download is shown a stretch at a time, and starts over when it's ch
   tab.type("File size", "4")
   expect tab.texts(css("#stretch")) == ["0 ms to 529 ms"]
 }
+
+test "a wider window is suggested only where it would close a gap" {
+  tab = open_tab("/")
+  expect tab.is_visible("Time runs down. Widen the window, and watch the orange gaps close.")
+  tab.click("Photo from California")
+  expect tab.has_text(css("main"), "a wider window won't close them.")
+  tab.click("Satellite to Batanes")
+  expect tab.is_visible("Time runs down. The server never has to wait for a reply.")
+}

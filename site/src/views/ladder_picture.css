@@ -11,9 +11,9 @@ p { margin: 0 }
 
 .stops { grid-column: 2; padding-bottom: 0.6rem }
 .ends { display: flex; justify-content: space-between; margin: 0 -0.8rem 0.2rem -1.3rem; font-size: 0.9rem }
-.spans { display: flex }
+.spans { display: flex; align-items: end }
 .spans p { flex: 1; min-width: 0; padding: 0 0.2rem; text-align: center }
-.spans span { display: block; overflow: hidden; text-overflow: ellipsis; white-space: nowrap }
+.spans span { display: block; overflow: hidden; text-overflow: ellipsis }
 .spans span + span { color: var(--muted-foreground) }
 
 .rounds, .plot, .clock { position: relative; grid-row: 2 }
@@ -30,14 +30,15 @@ line, polyline { fill: none; vector-effect: non-scaling-stroke }
 .replies polyline { stroke: var(--relaying); stroke-width: 0.75; opacity: 0.75 }
 .replies polygon { fill: var(--relaying); opacity: 0.08 }
 
-.round { position: absolute; inset-inline: 0 0.8rem; display: grid; justify-items: end; margin-top: -0.4em; white-space: nowrap }
+.round { position: absolute; inset-inline: 0 0.8rem; display: grid; justify-items: end; margin-top: -0.4em; text-align: right }
 .round span { color: var(--muted-foreground) }
 .round i { min-width: 2px; height: 4px; margin-top: 2px; border-radius: 2px; background: var(--file) }
 
 .greeting { position: absolute; right: calc(100% + 0.6rem); translate: 0 -50%; color: var(--muted-foreground); white-space: nowrap }
 .greeting:not(.from-server) { right: 0.4rem; padding: 0 0.2rem; border-radius: 3px; background: var(--card) }
 
-.pause { position: absolute; left: -5px; display: flex; align-items: center; border-left: 8px solid var(--waiting) }
+.pause { position: absolute; left: -5px; display: flex; align-items: center }
+.pause::before { content: ""; width: 8px; height: 100%; border-radius: 4px; background: var(--waiting) }
 
 .pause span {
   margin-left: 0.25rem;

@@ -1,8 +1,6 @@
 .player {
-  position: sticky;
-  z-index: 1;
-  top: 0;
   display: grid;
+  grid-template-columns: minmax(0, 1fr);
   gap: 0.4rem;
   margin-bottom: 0.9rem;
   padding: 0.6rem 0.75rem;
@@ -10,9 +8,11 @@
   background: var(--paper);
 }
 
+.player:has(.readout) { position: sticky; z-index: 2; top: 0 }
+
 .transport { display: flex; align-items: center; gap: 0.7rem }
 .transport .primary { min-width: 5.6rem }
-.transport input { flex: 1; min-width: 0 }
+.transport input { flex: 1; width: 0; min-width: 0 }
 
 p { margin: 0 }
 .invitation, .readout { min-height: 2rem; align-content: center; font-size: 0.85rem; line-height: 1.25 }
@@ -29,6 +29,5 @@ p { margin: 0 }
 .idle p + .gauge i { background: var(--waiting) }
 
 @media (max-width: 40rem) {
-  .invitation, .readout { min-height: 5.4rem }
-  .readout { grid-template-columns: 1fr }
+  .readout { min-height: 5.6rem; grid-template-columns: minmax(0, 1fr) }
 }

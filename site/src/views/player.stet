@@ -45,7 +45,7 @@ view Readout(timeline: Timeline, time: Picos) {
 
   <div class="readout" class.idle={@now.activity == :idle}>
     <p id="activity">{@now.activity.description}</p>
-    <Gauge label="Window" part={@now.in_flight_bytes} whole={@now.window_bytes}/>
+    <Gauge label="In flight" part={@now.in_flight_bytes} whole={@now.window_bytes}/>
     <Gauge label="Arrived" part={@now.arrived_bytes} whole={timeline.transfer.setup.file_bytes}/>
   </div>
 }

@@ -16,10 +16,10 @@ test "dragging through time shows the window at that instant" {
   tab.type("Time", "290")
   expect clock(tab) == ["165 ms"]
   expect tab.texts(css("#activity")) == ["The window is full. The server is waiting for a reply."]
-  expect tab.texts(css(".gauge")) == ["Window: 2 KB of 2 KB", "Arrived: 2 KB of 30.5 KB"]
+  expect tab.texts(css(".gauge")) == ["In flight: 2 KB of 2 KB", "Arrived: 2 KB of 30.5 KB"]
 
   tab.type("Time", "235")
-  expect tab.texts(css(".gauge")) == ["Window: 1 KB of 2 KB", "Arrived: 1 KB of 30.5 KB"]
+  expect tab.texts(css(".gauge")) == ["In flight: 1 KB of 2 KB", "Arrived: 1 KB of 30.5 KB"]
   tab.click("Show all")
   expect clock(tab).is_empty()
 }

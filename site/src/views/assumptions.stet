@@ -1,0 +1,38 @@
+// What the calculator takes for granted, for someone who wants to check its answers by hand.
+pub view Assumptions() {
+  <section class="panel assumptions" aria-labelledby="assumptions-title">
+    <h2 id="assumptions-title">"How it's worked out"</h2>
+    <ul>
+      <li>
+        <b>"The clock"</b>
+        " runs from your first message until the last byte reaches you. A link's delay is one way, "
+        "and 1 KB is 1,000 bytes."
+      </li>
+      <li>
+        <b>"Every packet gets a reply,"</b>
+        " called an acknowledgment. Replies, handshakes and the request are each a bare 40-byte "
+        "header."
+      </li>
+      <li>
+        <b>"The window"</b>
+        " is how much of the file may be sent before a reply is needed. With slow start, it grows "
+        "by a packet for each reply."
+      </li>
+      <li>
+        <b>"The server"</b>
+        " spaces its packets to suit the slowest link. Sending sooner would only queue them at a "
+        "router, and none would arrive earlier."
+      </li>
+      <li>
+        <b>"The bottleneck"</b>
+        " is whatever would save the most time if it were gone. That may not be the largest share, "
+        "since a faster link can just turn sending into waiting."
+      </li>
+      <li>
+        <b>"Nothing goes wrong."</b>
+        " No packet is lost, nobody shares the links, and computers take no time to think. Real "
+        "downloads take longer still."
+      </li>
+    </ul>
+  </section>
+}
