@@ -1,7 +1,5 @@
-// Names what holds a download back: the thing whose removal would save the most time.
-//
-// That isn't always the largest share. While the window is the limit, each round lasts a round trip
-// however fast it's sent, so a faster link would only turn sending into waiting.
+// Names what holds a download back, by weighing the waiting, the handshakes, the distance and the
+// sending against each other.
 import ./picos { Picos }
 import ./setup { Link, Setup }
 import ./shares { Shares }
@@ -13,8 +11,11 @@ pub fn find_bottleneck(transfer: Transfer) -> Bottleneck {
   // The window, whether it's full or still growing, is blamed only if the sender sits idle.
   claim if result is :window | :slow_start { transfer.sender.idle() > 0 }
 
+  // Nobody is told to buy a faster link for a download that's mostly spent waiting.
+  claim if 2 * Shares(transfer).waiting > transfer.total() { result is :window | :slow_start }
+
   shares = Shares(transfer)
-  sending = shares.total - with_instant_links(transfer.setup).total()
+  sending = sending_that_counts(transfer.setup, shares)
   if shares.waiting > max(sending, max(shares.handshakes, shares.distance)) {
     return if 2 * slow_start_waiting(transfer.setup) > shares.waiting {
       :slow_start
@@ -30,9 +31,12 @@ pub fn find_bottleneck(transfer: Transfer) -> Bottleneck {
   if shares.handshakes > shares.distance { :handshakes } else { :distance }
 }
 
-fn with_instant_links(setup: Setup) -> Transfer {
+// Sending counts only for what instant links would save. While the window is the limit, a round
+// lasts a round trip however fast it's sent, so more speed would just turn sending into waiting.
+fn sending_that_counts(setup: Setup, shares: Shares) -> Picos {
   links = setup.links.map(link => Link { ..link, bits_per_second: Int.max_value() })
-  Transfer(Setup { ..setup, links })
+  saved = shares.total - Transfer(Setup { ..setup, links }).total()
+  min(saved, shares.file + shares.headers + shares.relaying)
 }
 
 // The waiting that would be left if the window could grow without limit.

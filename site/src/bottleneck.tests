@@ -42,3 +42,13 @@ test "the window is blamed only if the simulated server idles, and a larger one 
     else => {}
   }
 }
+
+test "the window is named when it keeps a chain of equal links mostly empty" {
+  links = List.filled(6, link(8, 0))
+  expect bottleneck(Setup { ..simple(), links, file_bytes: 96_000, window_bytes: 960 }) == :window
+}
+
+test "two equally slow links are blamed, though speeding up either alone wouldn't help" {
+  links = [link(8, 1), link(8, 1)]
+  expect bottleneck(Setup { ..simple(), links, file_bytes: 960_000, window_bytes: 9600 }) == :link
+}

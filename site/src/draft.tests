@@ -1,3 +1,11 @@
+import ./doubling { inputs_of }
+import ./ladder { Ladder }
+import ./snapshot { Snapshot }
+import ./stretch { Stretch, last_stretch }
+import ./timeline { Timeline }
+import ./transfer { Transfer }
+import ./units { time_text }
+import ./verdict { Verdict }
 import ./examples { Example }
 import ./samples { simple }
 import ./simulation { Small }
@@ -23,4 +31,49 @@ test "a chain has from one link to eight, each with its own id" {
   expect draft.links.map(link => link.id) == [0, 1, 2, 4, 5, 6, 7, 8]
   for id in 0..20 { draft.remove_link(id) }
   expect draft.setup()?.links[0].name == "Link 1"
+}
+
+// A place between a quantity's limits, which is as likely to be near the least as near the most.
+data Place { halvings: Int where 0 <= it <= 42 }
+
+fn Place.of(self, quantity: Quantity) -> Int { max(quantity.most >> @halvings, quantity.least) }
+
+test "anything that the form allows can be worked out and drawn" (
+  sizes: (Place, Place, Place),
+  first_link: (Place, Place),
+  other_links: List<(Place, Place)>,
+  starting: Place?,
+  handshake: Handshake,
+) {
+  links = ([first_link] + other_links[..min(other_links.size, max_links - 1)]).map(
+    ((speed, delay)) => Link {
+      name: "Link",
+      bits_per_second: speed.of(:speed),
+      delay_microseconds: delay.of(:delay),
+    }
+  )
+  setup = Setup {
+    file_bytes: sizes.0.of(:size),
+    links,
+    packet_bytes: sizes.1.of(:packet),
+    window_bytes: sizes.2.of(:size),
+    starting_packets: starting.map(place => place.of(:count)),
+    handshake,
+  }
+
+  expect can_enter(setup)
+
+  transfer = Transfer(setup)
+  expect not Verdict(transfer).reason.is_empty() and transfer.throughput() >= 0
+  for input in inputs_of(setup) {
+    expect not time_text(Transfer(input.doubled_in(copy setup)).total()).is_empty()
+  }
+
+  for number in [0, last_stretch(transfer) / 2, last_stretch(transfer)] {
+    stretch = Stretch(transfer, number)
+    expect 0 < Ladder(Timeline(transfer), stretch).bursts.sum(burst => burst.packets.size) < 250
+    labels = stretch.ticks().map(tick => stretch.clock_text(tick))
+    expect 3 <= labels.size <= 11 and Set.of(labels).size == labels.size
+    expect Snapshot(Timeline(transfer), stretch.to).arrived_bytes <= setup.file_bytes
+  }
 }

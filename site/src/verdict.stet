@@ -1,6 +1,6 @@
 // Puts a download's bottleneck into words.
 import ./bottleneck { Bottleneck, find_bottleneck }
-import ./setup { header_bytes }
+import ./setup { Setup, header_bytes }
 import ./shares { Shares }
 import ./transfer { Transfer }
 import ./units {
@@ -32,9 +32,9 @@ fn reason(bottleneck: Bottleneck, transfer: Transfer) -> Text {
   match bottleneck {
     :link => "At {speed_text(slowest.bits_per_second)}, {slowest.name} needs "
       + "{time_text(shares.file)} just to send the file. More speed would help."
-    :headers => "Each packet has {bytes_text(header_bytes)} of header for at most "
-      + "{bytes_text(sender.packets.full_bytes)} of the file, so most of what {slowest.name} "
-      + "sends isn't the file at all."
+    :headers => "At {bytes_text(header_bytes)} a message, the headers come to "
+      + "{size_text((sender.packets.count + 1) * header_bytes)} for a file of "
+      + "{size_text(setup.file_bytes)}. Most of what {slowest.name} sends isn't the file at all."
     :distance => "The request's trip there and the file's trip back take "
       + "{time_text(shares.distance)}, however fast the links are. A nearer server would help."
     :handshakes => "Saying hello takes "
@@ -49,6 +49,7 @@ fn reason(bottleneck: Bottleneck, transfer: Transfer) -> Text {
 
 // The smallest window of full packets that lasts until the first of them is acknowledged.
 pub fn window_to_fill(transfer: Transfer) -> Int {
-  sender = transfer.sender
+  // The present window may be so small that it shrinks the packets, which a larger one wouldn't.
+  sender = Transfer(Setup { ..transfer.setup, window_bytes: Int.max_value() }).sender
   Int((sender.round_trip + sender.pace - 1) / sender.pace) * sender.packets.full_bytes
 }

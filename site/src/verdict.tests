@@ -1,5 +1,4 @@
 import ./examples { Example }
-import ./setup { Setup }
 import ./simulation { Small }
 
 test "the examples show every bottleneck" {
@@ -8,12 +7,7 @@ test "the examples show every bottleneck" {
 }
 
 test "the advised window ends the waiting, and a packet less doesn't" (small: Small) {
-  setup = Setup {
-    ..small.setup(),
-    file_bytes: 1_000_000_000,
-    window_bytes: small.contents,
-    starting_packets: none,
-  }
+  setup = Setup { ..small.setup(), file_bytes: 1_000_000_000, starting_packets: none }
 
   advised = window_to_fill(Transfer(setup))
   expect Transfer(Setup { ..setup, window_bytes: advised }).sender.idle() == 0

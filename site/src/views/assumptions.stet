@@ -25,8 +25,8 @@ pub view Assumptions() {
       </li>
       <li>
         <b>"The bottleneck"</b>
-        " is whatever would save the most time if it were gone. That may not be the largest share, "
-        "since a faster link can just turn sending into waiting."
+        " is the largest cost. But sending counts only for what faster links could save, since "
+        "more speed can just turn sending into waiting."
       </li>
       <li>
         <b>"Nothing goes wrong."</b>

@@ -49,5 +49,5 @@ test "each example's verdict gives its own figures" {
   tab.click("Satellite to Batanes")
   expect tab.has_text(css(".verdict"), "trip back take 500 ms,")
   tab.click("Tiny packets")
-  expect tab.has_text(css(".verdict"), "40 B of header for at most 24 B of the file")
+  expect tab.has_text(css(".verdict"), "the headers come to 33.4 KB for a file of 20 KB.")
 }
