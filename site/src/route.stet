@@ -67,9 +67,7 @@ pub fn Route.new(links: [Link], packets: Packets) -> Route {
   claim every link in links { allows_for(result, link, packets) }
 
   var route = Route {}
-  for at, link in links {
-    invariant every done in links[..at] { allows_for(route, done, packets) }
-
+  for link in links {
     route = route.extended(Hop(link, packets), link.delay_microseconds * microsecond)
   }
 
@@ -95,16 +93,4 @@ pub fn Route.round_trip(self) -> Picos { @full_trip + @bare_trip }
 // Sent one after another, the packets keep a link busy for at least as long as the bare file would.
 pub proof fn packets_take_as_long_as_the_file(link: Link, packets: Packets) {
   claim busy_time(link, packets) * link.bits_per_second >= packets.file_bytes * 8 * second
-
-  spec full = exact_time(link, packets.full_bytes + header_bytes)
-  spec last = exact_time(link, packets.last_bytes + header_bytes)
-  times_add_up(packets, full, last, link.bits_per_second)
-}
-
-proof fn times_add_up(packets: Packets, full: Int, last: Int, speed: Int) {
-  require full * speed >= packets.full_bytes * 8 * second
-  require last * speed >= packets.last_bytes * 8 * second
-  claim ((packets.count - 1) * full + last) * speed >= packets.file_bytes * 8 * second
-
-  mul_monotonic(packets.full_bytes * 8 * second, full * speed, packets.count - 1)
 }

@@ -43,9 +43,6 @@ pub fn Setup.slowest_at(self) -> Size {
 
   var slowest: Size = 0
   for at, link in @links {
-    invariant slowest < @links.size
-    invariant every seen in @links[..at] { @links[slowest].bits_per_second <= seen.bits_per_second }
-
     if link.bits_per_second < @links[slowest].bits_per_second { slowest = at }
   }
 

@@ -48,7 +48,6 @@ pub fn Shares.new(transfer: Transfer) -> Shares {
   unhindered = delivery_without_waits(transfer)
   proof packets_outlast_the_file(slowest, packets)
   proof waits_only_add(transfer)
-  proof pace_allows_for(transfer, slowest)
 
   Shares {
     total: transfer.total(),

@@ -74,7 +74,6 @@ pub fn Transfer.throughput(self) -> Int {
     total > 0 and scaled_bits / total <= link.bits_per_second
   } by {
     never_beats_a_link(self, link)
-    longer_is_slower(scaled_bits, @delivery, total, link.bits_per_second)
   }
 
   Int(scaled_bits / total)
@@ -85,8 +84,6 @@ pub proof fn never_beats_a_link(transfer: Transfer, link: Link) {
   require transfer.setup.links.has(link)
   claim transfer.setup.file_bytes * 8 * second <= transfer.delivery * link.bits_per_second
 
-  spec busy = busy_time(link, transfer.sender.packets)
   delivery_outlasts(transfer, link)
   packets_take_as_long_as_the_file(link, transfer.sender.packets)
-  mul_monotonic(busy, transfer.delivery, link.bits_per_second)
 }

@@ -15,10 +15,7 @@ proof fn full_rounds_are_alike(sender: Sender, packet: Int) {
   claim pauses(sender, packet, window)
     == packet / window * max(sender.round_trip - window * sender.pace, 0)
 
-  if packet >= window {
-    full_rounds_are_alike(sender, packet - window)
-    prove (packet - window) / window == packet / window - 1
-  }
+  if packet >= window { full_rounds_are_alike(sender, packet - window) }
 }
 
 // The packet whose reply makes room for this one.
@@ -37,13 +34,9 @@ proof fn pauses_follow_replies(sender: Sender, packet: Int, window: Int) {
   )
 
   spec next = min(2 * window, sender.full_window())
-  if packet < window + next {
-    prove 0 <= other < window
-    mul_monotonic(window, packet - other, sender.pace)
-  } else {
-    pauses_follow_replies(sender, packet - window, next)
-    prove awaited(sender, packet - window, next) == other - window
-  }
+
+  // Past the second round, it's the same question with the first round left out.
+  if packet >= window + next { pauses_follow_replies(sender, packet - window, next) }
 }
 
 proof fn rounds_match_packets(sender: Sender, packet: Int) {
@@ -57,7 +50,6 @@ proof fn rounds_match_packets(sender: Sender, packet: Int) {
     prove (sender.window_bytes - sender.packets.full_bytes) / sender.packets.full_bytes
       == sender.full_window() - 1
     if packet >= sender.first_window() {
-      prove sender.replies_needed(packet) - 1 == awaited(sender, packet, sender.first_window())
       rounds_match_packets(sender, sender.replies_needed(packet) - 1)
       pauses_follow_replies(sender, packet, sender.first_window())
     }
