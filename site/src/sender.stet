@@ -61,15 +61,25 @@ pub fn Sender.sent_at(self, packet: Int) -> Picos {
   if needed == 0 { ready } else { max(ready, @full_sent_at(needed - 1) + @round_trip) }
 }
 
+pub spec fn plain_idle_before(sender: Sender, packet: Int) -> Int {
+  plain_sent_at(sender, packet) - plain_sent_at(sender, packet - 1) - sender.pace
+}
+
 // How long the sender sits idle just before it sends a packet.
 pub fn Sender.idle_before(self, packet: Int) -> Picos {
   require 0 <= packet < @packets.count
+  claim if packet > 0 { result == plain_idle_before(self, packet) }
 
   if packet == 0 { 0 } else { @sent_at(packet) - @sent_at(packet - 1) - @pace }
 }
 
 // How long the sender sits idle in all.
-pub fn Sender.idle(self) -> Picos { @sent_at(@packets.last()) - @packets.last() * @pace }
+pub fn Sender.idle(self) -> Picos {
+  claim result == range_list(1, @packets.count).sum(packet => plain_idle_before(self, packet))
+
+  proof idle_times_add_up(self, @packets.count)
+  @sent_at(@packets.last()) - @packets.last() * @pace
+}
 
 // How many full packets the window holds, once it has finished growing.
 pub fn Sender.full_window(self) -> Positive { @window_bytes / @packets.full_bytes }

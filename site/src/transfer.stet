@@ -14,7 +14,9 @@ pub type Transfer {
   // From when the first packet starts to leave until the last has arrived.
   pub readonly delivery: Picos,
 }
-  claim @sender.packets.file_bytes == @setup.file_bytes and @sender.pace == @route.pace
+  claim @sender.packets.file_bytes == @setup.file_bytes
+  claim @sender.window_bytes == @setup.window_bytes
+  claim @sender.pace == @route.pace and @sender.round_trip == @route.full_trip + @route.bare_trip
   claim every link in @setup.links { allows_for(@route, link, @sender.packets) }
   claim @delivery == plain_arrival(@sender, @route)
 
