@@ -70,5 +70,5 @@ body { background: var(--paper) }
 .panel .lead { margin: 0.2rem 0 1rem; color: var(--muted-foreground) }
 .panel > header { display: flex; flex-wrap: wrap; justify-content: space-between; align-items: center; --gap: 0 }
 
-.savings table { --background: var(--card) }
+.savings { --background: var(--card) }
 .savings th:nth-child(4) { text-align: start }

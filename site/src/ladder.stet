@@ -29,8 +29,8 @@ pub data Ladder {
   openers: List<Opener>,
   bursts: List<Burst>,
   pauses: List<Pause>,
-  // One packet in this many has a line.
-  stride: Int,
+  // Whether the packets are so close that only some have lines.
+  is_thinned: Bool,
 }
 
 pub fn Ladder.new(timeline: Timeline, stretch: Stretch) -> Ladder {
@@ -53,7 +53,7 @@ pub fn Ladder.new(timeline: Timeline, stretch: Stretch) -> Ladder {
       )
     ),
     pauses: rounds.filter_map(round => pause_before(timeline, stretch, round.first)),
-    stride,
+    is_thinned: stride > 1,
   }
 }
 

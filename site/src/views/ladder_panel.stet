@@ -35,7 +35,7 @@ pub view LadderPanel() {
       links={state.current.links}
       playhead={playback.playhead}
     />
-    <Key stride={@ladder.stride}/>
+    <Key is_thinned={@ladder.is_thinned}/>
   </section>
 }
 
@@ -99,12 +99,12 @@ view Turn(label: Str, to: Int, children: view()) {
   </button>
 }
 
-view Key(stride: Int) {
+view Key(is_thinned: Bool) {
   <ul class="key">
     <li class="share-handshakes">"Handshake"</li>
     <li class="share-distance">"Request"</li>
     <li class="share-file">
-      if stride == 1 { "Packet" } else { "Packets, with a line for 1 in {stride.with_commas()}" }
+      if is_thinned { "Packets, not all drawn" } else { "Packet" }
     </li>
     <li class="share-relaying">"Reply"</li>
     <li class="share-waiting">"Server idle"</li>

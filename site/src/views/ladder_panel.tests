@@ -40,7 +40,7 @@ test "widening the window closes the gaps, and fills in the form" {
 test "a long download is shown a stretch at a time, and starts over when it's changed" {
   tab = open_tab("/")
   expect tab.texts(css("#stretch")) == ["0 ms to 529 ms"]
-  expect tab.is_visible("Packets, with a line for 1 in 8")
+  expect tab.is_visible("Packets, not all drawn")
   tab.click("Later")
   expect tab.texts(css("#stretch")) == ["0.529 s to 1.058 s"] and tab.count(css(".greeting")) == 0
 

@@ -54,6 +54,7 @@ line, polyline { fill: none; vector-effect: non-scaling-stroke }
 
 @media (max-width: 40rem) {
   .ladder { grid-template-columns: 5rem minmax(0, 1fr) 3.2rem; font-size: 0.7rem }
+  .crowded p { display: grid; align-content: center; max-height: 6rem; padding: 0; writing-mode: vertical-rl; text-align: end; white-space: nowrap }
 }
 
 /* It veils what hasn't happened yet. */

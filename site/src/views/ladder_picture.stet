@@ -69,7 +69,7 @@ pub view LadderPicture(ladder: Ladder, stretch: Stretch, links: [Link], playhead
 view Stops(links: [Link]) {
   <div class="stops">
     <p class="ends"><b>"Server"</b><b>"You"</b></p>
-    <div class="spans">
+    <div class="spans" class.crowded={links.size > 3}>
       for at, link in links key at {
         <p title="{link.name}, {speed_text(link.bits_per_second)}">
           <span>{link.name}</span>
