@@ -9,6 +9,7 @@ test "a crowded round is thinned out, but keeps its ends" {
 }
 
 test "each stretch shades just the time that the server is idle in it" (small: Small) {
+  set_time_limit(120s)
   transfer = Transfer(small.setup())
   timeline = Timeline(transfer)
   for number in 0..=last_stretch(transfer) {

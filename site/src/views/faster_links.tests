@@ -1,4 +1,5 @@
 import test_tabs { css, open_tab }
+import ../measuring { percent }
 
 with test_tabs
 
@@ -19,9 +20,8 @@ test "the bars share one scale" {
   tab.click("Blackboard exercise")
 
   // At twice the speed the file takes 61 ms, out of the 569.28 that fill a bar.
-  expect (tab.attribute(css(".faster li:nth-child(2) .share-file"), "style") else "").contains(
-    "10.71"
-  )
+  expect percent(tab, ".faster li:nth-child(2) .share-file", "width") == "10.7"
+  expect percent(tab, ".faster li:nth-child(3) .expected", "left") == "25.0"
 }
 
 // Its 51.37 s of sending are halved, but some 0.45 s of round trips aren't.

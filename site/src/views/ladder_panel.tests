@@ -1,4 +1,5 @@
 import test_tabs { css, open_tab }
+import ../measuring { percent }
 
 with test_tabs
 
@@ -61,4 +62,17 @@ test "a wider window is suggested only where it would close a gap" {
   expect tab.has_text(css("main"), "a wider window won't close them.")
   tab.click("Satellite to Batanes")
   expect tab.is_visible("Time runs down. The server never has to wait for a reply.")
+}
+
+test "labels, pauses and ticks are beside the times that they name" {
+  tab = open_tab("/")
+  tab.click("Blackboard exercise")
+
+  // The first pause runs from 79.88 ms until the second round starts, at 132.2.
+  expect percent(tab, ".greeting + .pause", "top") == "14.0"
+  expect percent(tab, ".greeting + .pause", "height") == "9.2"
+  expect percent(tab, ".round:nth-child(2)", "top") == "23.2"
+  expect percent(tab, ".round:nth-child(2) i", "width") == "50.0"
+  expect tab.texts(css(".clock span")) == ["0 ms", "100 ms", "200 ms", "300 ms", "400 ms", "500 ms"]
+  expect percent(tab, ".clock span:last-child", "top") == "87.8"
 }

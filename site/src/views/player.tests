@@ -1,4 +1,5 @@
 import test_tabs { BrowserTab, css, open_tab, wait }
+import ../measuring { percent }
 
 with test_tabs
 
@@ -20,6 +21,8 @@ test "dragging through time shows the window at that instant" {
 
   tab.type("Time", "235")
   expect tab.texts(css(".gauge")) == ["In flight: 1 KB of 2 KB", "Arrived: 1 KB of 30.5 KB"]
+  expect percent(tab, ".playhead", "top") == "23.5"
+  expect percent(tab, "#activity + .gauge i", "width") == "50.0"
   tab.click("Show all")
   expect clock(tab).is_empty()
 }

@@ -1,4 +1,5 @@
 import test_tabs { BrowserTab, css, open_tab }
+import ../measuring { percent }
 
 with test_tabs
 
@@ -48,4 +49,11 @@ test "a doubling can't be tried past a limit, or over a mistake" {
     and not tab.is_disabled("Try doubling: Window")
   tab.type("File size", "x")
   expect tab.is_disabled("Try doubling: Window")
+}
+
+test "each bar is as long as its effect, and only a saving is marked as one" {
+  tab = blackboard()
+  expect percent(tab, ".savings tbody tr:first-child .track i", "width") == "26.8"
+  expect percent(tab, ".savings tbody tr:last-child .track i", "width") == "78.3"
+  expect tab.count(css(".effect.saves")) == 5
 }

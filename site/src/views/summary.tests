@@ -1,4 +1,5 @@
 import test_tabs { css, open_tab }
+import ../measuring { percent }
 
 with test_tabs
 
@@ -29,10 +30,8 @@ test "the blackboard exercise reads as it's worked out by hand" {
 test "the bar gives each share its part of the width" {
   tab = open_tab("/")
   tab.click("Blackboard exercise")
-  expect (tab.attribute(css(".summary .time-bar .share-file"), "style") else "").contains("21.43")
-  expect (tab.attribute(css(".summary .time-bar .share-waiting"), "style") else "").contains(
-    "59.64"
-  )
+  expect Share.all.map(share => percent(tab, ".summary .time-bar .share-{share.name}", "width"))
+    == ["21.4", "0.9", "0.4", "8.8", "8.9", "59.6"]
 }
 
 test "each example's verdict gives its own figures" {
