@@ -1,4 +1,5 @@
 import ./examples { Example }
+import ./picos { millisecond }
 import ./simulation { Small }
 import ./stretch { last_stretch }
 import ./transfer { Transfer }
@@ -34,4 +35,11 @@ test "a long download's ladder stays small" {
     ladder = Ladder(Timeline(transfer), Stretch(transfer, last_stretch(transfer) / 2))
     expect 0 < ladder.bursts.sum(burst => burst.packets.size) < 200
   }
+}
+
+test "a packet that's in flight as a stretch begins is drawn in it" {
+  // At 90 ms, the first packet is between the router and the student.
+  timeline = Timeline(Transfer(Example.blackboard.setup()))
+  ladder = Ladder(timeline, Stretch { from: 90 * millisecond, to: 190 * millisecond })
+  expect ladder.bursts[0].packets[0].map(y => y.to_fixed(2)) == ["-14.28", "-2.20", "16.96"]
 }

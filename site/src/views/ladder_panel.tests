@@ -11,6 +11,7 @@ test "the ladder shows each message, round and pause of the blackboard exercise"
   expect tab.texts(css(".pause"))
     == ["idle 52.3 ms", "idle 48.2 ms"] + List.filled(6, Text("idle 39.8 ms"))
   expect tab.count(css(".packets polyline")) == 31
+  expect tab.texts(css(".spans span")) == ["First link", "4 Mbps", "Second link", "2 Mbps"]
   expect tab.is_disabled("Earlier") and tab.is_disabled("Later")
 }
 
