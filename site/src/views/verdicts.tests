@@ -1,0 +1,70 @@
+// Reads back the bottleneck and its reason, for downloads that are entered as a student would.
+import test_tabs { BrowserTab, css, open_tab }
+
+with test_tabs
+
+fn example(label: Str) -> BrowserTab {
+  tab = open_tab("/")
+  tab.click(label)
+  tab
+}
+
+// The exact total, and the bottleneck's name.
+fn headline(tab: BrowserTab) -> List<Text> { tab.texts(css("#exact-total, .verdict mark")) }
+
+fn reason(tab: BrowserTab) -> Text { tab.texts(css(".verdict p")).join("") }
+
+test "each example has its own total, bottleneck and reason" {
+  tab = example("Slides from Singapore")
+  expect headline(tab) == ["2.628154 s", "the window"]
+  expect reason(tab)
+    == "The server sits idle for 1.49 s, waiting for replies. It may send only "
+      + "64 KB ahead of them, and it would take 155 KB to keep the route full."
+
+  tab.click("Video on mobile data")
+  expect headline(tab) == ["51.797756 s", "the slowest link"]
+  expect reason(tab) == "At 8 Mbps, 4G needs 50 s just to send the file. More speed would help."
+
+  tab.click("A login page")
+  expect headline(tab) == ["0.632507 s", "the handshake"]
+  expect reason(tab)
+    == "Saying hello takes 3 round trips, or 474 ms, before the file can even be asked for."
+
+  tab.click("Photo from California")
+  expect headline(tab) == ["1.606541 s", "slow start"]
+  expect reason(tab)
+    == "The server sits idle for 1.04 s, waiting for replies. Its window starts "
+      + "at 10 packets, and can only double once in each round trip of 160 ms."
+
+  tab.click("Satellite to Batanes")
+  expect headline(tab) == ["0.550216 s", "distance"]
+  expect reason(tab)
+    == "The request's trip there and the file's trip back take 500 ms, however "
+      + "fast the links are. A nearer server would help."
+
+  tab.click("Tiny packets")
+  expect headline(tab) == ["1.723361 s", "headers"]
+  expect reason(tab)
+    == "At 40 B a message, the headers come to 33.4 KB for a file of 20 KB. Most "
+      + "of what Radio sends isn't the file at all."
+
+  tab.click("Blackboard exercise")
+  expect headline(tab) == ["0.569280 s", "the window"]
+  expect reason(tab)
+    == "The server sits idle for 340 ms, waiting for replies. It may send only "
+      + "4 KB ahead of them, and it would take 14 KB to keep the route full."
+}
+
+test "a window that's a little too small is blamed, though most of the time is sending" {
+  tab = example("Slides from Singapore")
+  tab.type("Window", "128")
+  expect headline(tab) == ["1.450082 s", "the window"]
+}
+
+test "the handshake is blamed while sending is under half of the time" {
+  tab = example("Photo from California")
+  tab.type("File size", "10")
+  tab.type("Window", "3.9")
+  tab.click("Slow start")
+  expect headline(tab) == ["0.890983 s", "the handshake"]
+}
