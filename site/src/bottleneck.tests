@@ -52,3 +52,22 @@ test "two equally slow links are blamed, though speeding up either alone wouldn'
   links = [link(8, 1), link(8, 1)]
   expect bottleneck(Setup { ..simple(), links, file_bytes: 960_000, window_bytes: 9600 }) == :link
 }
+
+test "sending outranks the handshake from just over half of the time" {
+  // The handshakes take 60.24 ms and the distance 20. The request, 80 full packets and a last one
+  // of 200 bytes take 80.24 ms to send.
+  half = Setup { ..simple(), file_bytes: 76_960, window_bytes: 22 * 960, handshake: :tls12 }
+  shares = Shares(Transfer(half))
+  expect 2 * (shares.file + shares.headers + shares.relaying) == shares.total
+  expect bottleneck(half) == :handshakes
+  expect bottleneck(Setup { ..half, file_bytes: 76_961 }) == :link
+}
+
+test "sending outranks distance from just over half of the time" {
+  // The distance takes 20 ms and one pause 1.04. The request and 21 packets take 21.04 ms to send.
+  half = Setup { ..simple(), file_bytes: 20_160, window_bytes: 20 * 960, handshake: :open }
+  shares = Shares(Transfer(half))
+  expect 2 * (shares.file + shares.headers + shares.relaying) == shares.total
+  expect bottleneck(half) == :distance
+  expect bottleneck(Setup { ..half, file_bytes: 20_161 }) == :link
+}

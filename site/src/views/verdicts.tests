@@ -68,3 +68,36 @@ test "the handshake is blamed while sending is under half of the time" {
   tab.click("Slow start")
   expect headline(tab) == ["0.890983 s", "the handshake"]
 }
+
+test "a large file with the advised window is held back by the slowest link" {
+  tab = example("Photo from California")
+  tab.type("File size", "300")
+  tab.type("Window", "1")
+  expect tab.has_text(css(".verdict"), "it would take 3.9 MB to keep the route full.")
+
+  tab.type("Window", "3.9")
+  expect headline(tab) == ["13.942867 s", "the slowest link"]
+  tab.click("Slow start")
+  expect headline(tab) == ["12.808791 s", "the slowest link"]
+}
+
+test "slides with the advised window, or more, are held back by the slowest link" {
+  tab = example("Slides from Singapore")
+  tab.type("Window", "155")
+  expect headline(tab) == ["1.266408 s", "the slowest link"]
+  tab.type("Window", "192")
+  expect headline(tab) == ["1.266408 s", "the slowest link"]
+}
+
+test "tiny packets that fill the route are held back by their headers" {
+  tab = example("Blackboard exercise")
+  tab.click("Remove Second link")
+  tab.type("File size", "50")
+  tab.type("Speed of First link", "1")
+  tab.type("Delay of First link", "50")
+  tab.type("Packet size", "64")
+  tab.type("Window", "4.8")
+  tab.click("Slow start")
+  tab.type("Handshake", "TCP and TLS 1.3")
+  expect headline(tab) == ["1.368480 s", "headers"]
+}
