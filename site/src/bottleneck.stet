@@ -14,6 +14,15 @@ pub fn find_bottleneck(transfer: Transfer) -> Bottleneck {
   // Nobody is told to buy a faster link for a download that's mostly spent waiting.
   claim if 2 * Shares(transfer).waiting > transfer.total() { result is :window | :slow_start }
 
+  // A download that's mostly sending is never blamed on the handshake, distance or slow start.
+  spec time = Shares(transfer)
+  claim if 2 * (time.file + time.headers + time.relaying) > transfer.total() {
+    result is :link | :headers | :window
+  }
+
+  // Sending is put down to headers if they outweigh the file, and otherwise to the slowest link.
+  claim if result is :link | :headers { (result is :headers) == (time.headers > time.file) }
+
   shares = Shares(transfer)
   sending = sending_that_counts(transfer.setup, shares)
   if shares.waiting > max(sending, max(shares.handshakes, shares.distance)) {
