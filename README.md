@@ -30,9 +30,14 @@ The brief leaves these open, so they're this page's choices.
   smaller than a packet shrinks the packets. With slow start, it grows by a packet for each reply.
 - The server spaces its packets to suit the slowest link, which changes no arrival time. So "idle"
   means that the window held a packet back, and not that a fast server is ahead of a slow link.
-- The bottleneck is the largest of waiting, handshakes, distance and sending, where sending counts
-  only for what instant links would save. Waiting is put down to slow start if most of it would be
-  left with an unlimited window, and sending to headers if they outweigh the file.
+- Sending is the file itself, headers and relaying together. The bottleneck is the largest of
+  waiting, handshakes, distance and sending, where sending counts only for what instant links would
+  save. Waiting is put down to slow start if most of it would be left with an unlimited window, and
+  otherwise to the window. Sending is put down to headers if they outweigh the file, and otherwise
+  to the slowest link.
+- But when all of the sending is more than half of the total, it's named in place of the handshake,
+  distance or slow start. The window may still be named. The exact times are compared, and exactly
+  half isn't more than half.
 - The form takes sizes up to 1,000 GB, and up to eight links of 1 kbps to 1,000 Gbps with delays of
   up to an hour. While a field has a mistake, the last good results stay, dimmed.
 
@@ -46,6 +51,7 @@ overflowing, is only tested, across the form's whole range.
 | **The packets' contents add up to the file's size, to the byte.** None is empty, and only the last can be short. | `packets.stet` |
 | **Throughput never exceeds any link's speed,** even with the handshakes and the request left out. | `transfer.stet` |
 | **The window, or slow start, is blamed only if the server sits idle.** One of them is always blamed if most of the time is waiting. | `bottleneck.stet` |
+| **A download that's mostly sending is never blamed on the handshake, distance or slow start.** When sending is blamed, headers are named if they outweigh the file, and otherwise the slowest link. | `bottleneck.stet` |
 | The server is idle only while the window has no room, and the reply that makes room ends the wait. It never sends more than the window allows. | `sender.stet` |
 | The quick calculation of when a packet is sent equals following the packets one by one. | `sender.stet` |
 | The six shares add up to the total, and none is negative. No more is put down to waiting than the server's idle time. | `shares.stet` |

@@ -24,20 +24,26 @@ pub fn find_bottleneck(transfer: Transfer) -> Bottleneck {
   claim if result is :link | :headers { (result is :headers) == (time.headers > time.file) }
 
   shares = Shares(transfer)
-  sending = sending_that_counts(transfer.setup, shares)
+  largest = largest_cost(transfer.setup, shares)
+
+  // A window that only just fills the route leaves faster links almost nothing to save, so a small
+  // cost can outweigh sending even though the links are busy nearly all the time.
+  if largest != :window and 2 * shares.sending() > shares.total { return cause_of_sending(shares) }
+  largest
+}
+
+fn largest_cost(setup: Setup, shares: Shares) -> Bottleneck {
+  sending = sending_that_counts(setup, shares)
   if shares.waiting > max(sending, max(shares.handshakes, shares.distance)) {
-    return if 2 * slow_start_waiting(transfer.setup) > shares.waiting {
-      :slow_start
-    } else {
-      :window
-    }
+    return if 2 * slow_start_waiting(setup) > shares.waiting { :slow_start } else { :window }
   }
 
-  if sending >= max(shares.handshakes, shares.distance) {
-    return if shares.headers > shares.file { :headers } else { :link }
-  }
-
+  if sending >= max(shares.handshakes, shares.distance) { return cause_of_sending(shares) }
   if shares.handshakes > shares.distance { :handshakes } else { :distance }
+}
+
+fn cause_of_sending(shares: Shares) -> Bottleneck {
+  if shares.headers > shares.file { :headers } else { :link }
 }
 
 // Sending counts only for what instant links would save. While the window is the limit, a round
@@ -45,7 +51,7 @@ pub fn find_bottleneck(transfer: Transfer) -> Bottleneck {
 fn sending_that_counts(setup: Setup, shares: Shares) -> Picos {
   links = setup.links.map(link => Link { ..link, bits_per_second: Int.max_value() })
   saved = shares.total - Transfer(Setup { ..setup, links }).total()
-  min(saved, shares.file + shares.headers + shares.relaying)
+  min(saved, shares.sending())
 }
 
 // The waiting that would be left if the window could grow without limit.

@@ -77,3 +77,6 @@ pub fn Shares.of(self, share: Share) -> Picos {
     :waiting => @waiting
   }
 }
+
+// The file itself, headers and relaying are together called sending.
+pub fn Shares.sending(self) -> Picos { @file + @headers + @relaying }

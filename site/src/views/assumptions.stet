@@ -25,8 +25,15 @@ pub view Assumptions() {
       </li>
       <li>
         <b>"The bottleneck"</b>
-        " is the largest cost. But sending counts only for what faster links could save, since "
-        "more speed can just turn sending into waiting."
+        " is the largest cost. Sending is the file itself, headers and relaying together. It "
+        "counts only for what faster links could save, since more speed can just turn sending "
+        "into waiting."
+      </li>
+      <li>
+        <b>"When sending is more than half"</b>
+        " of the total, the handshake, distance and slow start are never named, though the window "
+        "still may be. In their place, it's headers if they outweigh the file, and otherwise the "
+        "slowest link."
       </li>
       <li>
         <b>"Nothing goes wrong."</b>
