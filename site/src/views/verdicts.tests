@@ -3,6 +3,9 @@ import test_tabs { BrowserTab, css, open_tab }
 
 with test_tabs
 
+const saves_little =
+  "Faster links alone would save little, since the server would wait longer for replies."
+
 fn example(label: Str) -> BrowserTab {
   tab = open_tab("/")
   tab.click(label)
@@ -77,8 +80,10 @@ test "a large file with the advised window is held back by the slowest link" {
 
   tab.type("Window", "3.9")
   expect headline(tab) == ["13.942867 s", "the slowest link"]
+  expect reason(tab) == "At 200 Mbps, Home fiber needs 12 s just to send the file. {saves_little}"
   tab.click("Slow start")
   expect headline(tab) == ["12.808791 s", "the slowest link"]
+  expect reason(tab) == "At 200 Mbps, Home fiber needs 12 s just to send the file. {saves_little}"
 }
 
 test "slides with the advised window, or more, are held back by the slowest link" {
@@ -87,6 +92,24 @@ test "slides with the advised window, or more, are held back by the slowest link
   expect headline(tab) == ["1.266408 s", "the slowest link"]
   tab.type("Window", "192")
   expect headline(tab) == ["1.266408 s", "the slowest link"]
+}
+
+test "more speed is advised only if the window leaves room to use it" {
+  tab = example("Slides from Singapore")
+  tab.type("Window", "192")
+  expect tab.texts(css("#twice-as-fast b")) == ["save 15%"]
+  expect reason(tab)
+    == "At 25 Mbps, Home broadband needs 960 ms just to send the file. More speed would help."
+
+  tab.type("Window", "155")
+  expect reason(tab)
+    == "At 25 Mbps, Home broadband needs 960 ms just to send the file. {saves_little}"
+
+  tab.type("File size", "30")
+  expect headline(tab) == ["10.143119 s", "the slowest link"]
+  expect tab.texts(css("#twice-as-fast b")) == ["save 1%"]
+  expect reason(tab)
+    == "At 25 Mbps, Home broadband needs 9.6 s just to send the file. {saves_little}"
 }
 
 test "tiny packets that fill the route are held back by their headers" {
