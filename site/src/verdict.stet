@@ -11,6 +11,23 @@ import ./units {
 pub data Verdict { bottleneck: Bottleneck, culprit: Text, reason: Text }
 
 pub fn Verdict.new(transfer: Transfer) -> Verdict {
+  claim result.bottleneck == find_bottleneck(transfer)
+
+  // No reason ends by advising more speed unless links twice as fast save a tenth of the total.
+  spec saved = transfer.total() - Transfer(transfer.setup.sped_up(2)).total()
+  claim if result.reason.ends_with("More speed would help.") { 10 * saved >= transfer.total() }
+
+  // The slowest link's reason always says whether more speed is worth having.
+  claim if result.bottleneck is :link {
+    if 10 * saved >= transfer.total() {
+      result.reason.ends_with("More speed would help.")
+    } else {
+      result.reason.ends_with(
+        "Faster links alone would save little, since the server would wait longer for replies."
+      )
+    }
+  }
+
   bottleneck = find_bottleneck(transfer)
   culprit = match bottleneck {
     :link => "the slowest link"

@@ -1,7 +1,8 @@
 import ./examples { Example }
 import ./picos { microsecond }
-import ./samples { simple }
-import ./simulation { Small }
+import ./samples { link, simple }
+import ./setup { Handshake, Link }
+import ./simulation { Small, simulate_download }
 
 test "the examples show every bottleneck" {
   expect Example.all.map(example => Verdict(Transfer(example.setup())).bottleneck)
@@ -26,4 +27,40 @@ test "more speed is advised when it saves exactly a tenth, and not for a byte le
   expect Verdict(Transfer(Setup { ..tenth, file_bytes: 73_279 })).reason.ends_with(
     " Faster links alone would save little, since the server would wait longer for replies."
   )
+}
+
+data ShortLink { megabits: Int where 1 <= it <= 16, milliseconds: Int where 1 <= it <= 15 }
+
+// A download that lasts some rounds, with a window that's near the advised one.
+data NearlyFull {
+  links: List<ShortLink> where 1 <= it.size <= 3,
+  rounds: Int where 1 <= it <= 12,
+  spare_packets: Int where -1 <= it <= 20,
+  has_slow_start: Bool,
+  handshake: Handshake,
+}
+
+fn NearlyFull.setup(self) -> Setup {
+  var setup = Setup { ..simple(), handshake: @handshake }
+  setup.links = @links.map(short => link(short.megabits, short.milliseconds))
+  if @has_slow_start { setup.starting_packets = 10 }
+  setup.window_bytes = window_to_fill(Transfer(setup)) + @spare_packets * 960
+  setup.file_bytes = @rounds * setup.window_bytes
+  setup
+}
+
+test "what's said about more speed is what the simulation finds" (download: NearlyFull) {
+  setup = download.setup()
+  links = setup.links.map(slow => Link { ..slow, bits_per_second: 2 * slow.bits_per_second })
+  faster = Setup { ..setup, links }
+  total = simulate_download(setup).total
+  saves_a_tenth = 10 * (total - simulate_download(faster).total) >= total
+
+  verdict = Verdict(Transfer(setup))
+  is_link = verdict.bottleneck == :link
+  expect verdict.reason.contains("More speed would help") == (is_link and saves_a_tenth)
+  expect verdict.reason.contains("would save little") == (is_link and not saves_a_tenth)
+  if is_link and not saves_a_tenth {
+    expect Transfer(faster).sender.idle() > Transfer(setup).sender.idle()
+  }
 }
