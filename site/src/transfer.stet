@@ -45,6 +45,11 @@ pub fn Transfer.started_at(self) -> Picos { @handshake_time() + @route.bare_trip
 
 pub fn Transfer.total(self) -> Picos { @started_at() + @delivery }
 
+// The time that making every link twice as fast would save.
+pub fn Transfer.saved_at_twice_the_speed(self) -> Picos {
+  @total() - Transfer(@setup.sped_up(2)).total()
+}
+
 // When the last packet reaches the end of a route, from when the first one started to leave.
 pub spec fn plain_arrival(sender: Sender, route: Route) -> Int {
   last = sender.packets.count - 1

@@ -67,6 +67,9 @@ fn third_digit(number: i128) -> i128 {
 
 // A time to three digits, or from a minute up in the two largest units that it has.
 pub fn time_text(time: Picos) -> Text {
+  // It always ends with its unit.
+  claim result.ends_with("s") or result.ends_with("min") or result.ends_with("h")
+
   step = third_digit(time)
   rounded = (time + step / 2) / step * step
   if time == 0 { return "0 ms" }

@@ -1,4 +1,6 @@
 // Puts a download's bottleneck into words.
+part proofs/verdict
+
 import ./bottleneck { Bottleneck, find_bottleneck }
 import ./setup { Setup, header_bytes }
 import ./shares { Shares }
@@ -38,17 +40,22 @@ pub fn Verdict.new(transfer: Transfer) -> Verdict {
     :slow_start => "slow start"
   }
 
-  Verdict { bottleneck, culprit, reason: reason(bottleneck, transfer) }
+  words = reason(bottleneck, transfer)
+  proof advice_has_its_letters(words)
+  Verdict { bottleneck, culprit, reason: words }
 }
 
 fn reason(bottleneck: Bottleneck, transfer: Transfer) -> Text {
+  claim if bottleneck is :link { result.ends_with(speed_advice(transfer)) }
+  claim if bottleneck is not :link { not could_advise_speed(result) }
+
   (setup, sender, shares) = (transfer.setup, transfer.sender, Shares(transfer))
   slowest = setup.slowest()
   idle = "The server sits idle for {time_text(sender.idle())}, waiting for replies."
 
   match bottleneck {
     :link => "At {speed_text(slowest.bits_per_second)}, {slowest.name} needs "
-      + "{time_text(shares.file)} just to send the file. More speed would help."
+      + "{time_text(shares.file)} just to send the file. {speed_advice(transfer)}"
     :headers => "At {bytes_text(header_bytes)} a message, the headers come to "
       + "{size_text((sender.packets.count + 1) * header_bytes)} for a file of "
       + "{size_text(setup.file_bytes)}. Most of what {slowest.name} sends isn't the file at all."
@@ -61,6 +68,14 @@ fn reason(bottleneck: Bottleneck, transfer: Transfer) -> Text {
       + "would take {ample_size_text(window_to_fill(transfer))} to keep the route full."
     :slow_start => "{idle} Its window starts at {packets_text(sender.first_window())}, and can "
       + "only double once in each round trip of {time_text(sender.round_trip)}."
+  }
+}
+
+fn speed_advice(transfer: Transfer) -> Str {
+  if 10 * transfer.saved_at_twice_the_speed() >= transfer.total() {
+    "More speed would help."
+  } else {
+    "Faster links alone would save little, since the server would wait longer for replies."
   }
 }
 

@@ -36,6 +36,11 @@ pub view Assumptions() {
         "slowest link."
       </li>
       <li>
+        <b>"More speed"</b>
+        " is advised for the slowest link only if making every link twice as fast saves at least "
+        "a tenth of the total. Times are compared before they're rounded."
+      </li>
+      <li>
         <b>"Nothing goes wrong."</b>
         " No packet is lost, nobody shares the links, and computers take no time to think. Real "
         "downloads take longer still."

@@ -9,7 +9,7 @@ const factors: List<Int> = [1, 2, 4, 8, 16]
 
 pub view FasterLinks(transfer: Transfer) {
   live total = transfer.total()
-  live saved = @total - Transfer(transfer.setup.sped_up(2)).total()
+  live saved = transfer.saved_at_twice_the_speed()
 
   <section class="panel faster" aria-labelledby="faster-title">
     <h2 id="faster-title">"Twice as fast, half the time?"</h2>

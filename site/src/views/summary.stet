@@ -62,7 +62,7 @@ view Legend(shares: Shares) {
 view Facts(transfer: Transfer) {
   packets = transfer.sender.packets
   slowest = transfer.setup.slowest()
-  saved = transfer.total() - Transfer(transfer.setup.sped_up(2)).total()
+  saved = transfer.saved_at_twice_the_speed()
 
   <dl class="facts">
     <div id="twice-as-fast">
