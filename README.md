@@ -68,9 +68,9 @@ The rest is only tested:
 - **What links twice as fast save.** The proof about the advice takes that figure as given. The
   advice is compared with the simulation for windows near the one that fills the route.
 - **Which share the rest of the time goes to, and which cause is named** in the other cases.
-- **Everything else that's shown:** reading typed numbers, rounding, the ladder, playback, the doublings,
-  undo and links. Page tests compare the figures with ones worked out by hand. Times are shown to
-  three digits, so the shown shares may not add up exactly.
+- **Everything else that's shown:** reading typed numbers, rounding, the ladder, playback, the
+  doublings, undo and links. Page tests compare the figures with ones worked out by hand. Times are
+  shown to three digits, so the shown shares may not add up exactly.
 
 ## The code
 

@@ -124,3 +124,16 @@ test "tiny packets that fill the route are held back by their headers" {
   tab.type("Handshake", "TCP and TLS 1.3")
   expect headline(tab) == ["1.368480 s", "headers"]
 }
+
+test "the page explains when sending is blamed, and when more speed is advised" {
+  notes = open_tab("/").texts(css(".assumptions li"))
+  expect notes.has(
+    "When sending is more than half of the total, the handshake, distance and slow start are "
+      + "never named, though the window still may be. In their place, it's headers if they "
+      + "outweigh the file, and otherwise the slowest link."
+  )
+  expect notes.has(
+    "More speed is advised for the slowest link only if making every link twice as fast saves at "
+      + "least a tenth of the total. Times are compared before they're rounded."
+  )
+}
