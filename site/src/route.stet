@@ -57,6 +57,39 @@ pub spec fn allows_for(route: Route, link: Link, packets: Packets) -> Bool {
     and route.queued_trip >= route.delay + full + last
 }
 
+// How long a signal takes to cross some links.
+pub spec fn signal_time(links: [Link]) -> Int {
+  links.sum(link => link.delay_microseconds * Int(microsecond))
+}
+
+// How long a message takes to cross some links, with nothing in its way.
+pub spec fn lone_trip(links: [Link], bytes: Int) -> Int {
+  links.sum(link => exact_time(link, bytes)) + signal_time(links)
+}
+
+// When the second of two messages has crossed some links, if both are ready to leave at once. It
+// starts on each link when it has reached that link and the first has been sent on it.
+pub spec fn second_trip(links: [Link], first_bytes: Int, second_bytes: Int) -> Int {
+  link = links.last() else return 0
+  earlier = links[..links.size - 1]
+  free_at = lone_trip(earlier, first_bytes) + exact_time(link, first_bytes)
+  max(second_trip(earlier, first_bytes, second_bytes), free_at)
+    + exact_time(link, second_bytes)
+    + link.delay_microseconds * Int(microsecond)
+}
+
+// Whether a route's times are just what its links take, and no longer.
+pub spec fn is_route_of(route: Route, links: [Link], packets: Packets) -> Bool {
+  (full, last) = (packets.full_bytes + header_bytes, packets.last_bytes + header_bytes)
+  route.delay == signal_time(links)
+    and route.full_trip == lone_trip(links, full)
+    and route.bare_trip == lone_trip(links, header_bytes)
+    and route.last_trip == lone_trip(links, last)
+    and route.queued_trip == second_trip(links, full, last)
+    and (every link in links { route.pace >= exact_time(link, full) })
+    and (route.pace == 0 or any link in links { route.pace == exact_time(link, full) })
+}
+
 // How long a link is busy with all of a file's packets.
 pub spec fn busy_time(link: Link, packets: Packets) -> Int {
   (packets.count - 1) * exact_time(link, packets.full_bytes + header_bytes)
@@ -65,6 +98,7 @@ pub spec fn busy_time(link: Link, packets: Packets) -> Int {
 
 pub fn Route.new(links: [Link], packets: Packets) -> Route {
   claim every link in links { allows_for(result, link, packets) }
+  claim is_route_of(result, links, packets)
 
   var route = Route {}
   for link in links {

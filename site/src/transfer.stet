@@ -3,7 +3,9 @@ part proofs/transfer
 
 import ./packets { Packets }
 import ./picos { Picos, second }
-import ./route { Route, allows_for, busy_time, exact_time, packets_take_as_long_as_the_file }
+import ./route {
+  Route, allows_for, busy_time, exact_time, is_route_of, packets_take_as_long_as_the_file,
+}
 import ./sender { Sender, never_beats_the_pace, plain_sent_at }
 import ./setup { Link, Setup, header_bytes }
 
@@ -16,6 +18,7 @@ pub type Transfer {
 }
   claim @sender.packets.file_bytes == @setup.file_bytes
   claim @sender.window_bytes == @setup.window_bytes
+  claim is_route_of(@route, @setup.links, @sender.packets)
   claim @sender.pace == @route.pace and @sender.round_trip == @route.full_trip + @route.bare_trip
   claim every link in @setup.links { allows_for(@route, link, @sender.packets) }
   claim @delivery == plain_arrival(@sender, @route)
