@@ -132,3 +132,25 @@ pub proof fn never_beats_the_pace(sender: Sender, packet: Int) {
 
   if packet > 0 { never_beats_the_pace(sender, packet - 1) }
 }
+
+// A window that starts with room for the whole file, or for a round trip's worth of packets, never
+// holds a packet back.
+pub proof fn ample_window_keeps_the_pace(sender: Sender, packet: Int) {
+  require 0 <= packet < sender.packets.count
+  require has_room(sender, sender.packets.count - 1, 0)
+    or sender.first_window() * sender.pace >= sender.round_trip
+  decreases packet
+  claim plain_sent_at(sender, packet) == packet * sender.pace
+
+  if packet > 0 {
+    ample_window_keeps_the_pace(sender, packet - 1)
+    spec needed = sender.replies_needed(packet)
+    if needed > 0 {
+      ample_window_keeps_the_pace(sender, needed - 1)
+      prove not has_room(sender, packet, 0)
+      prove not has_room(sender, sender.packets.count - 1, 0)
+      prove packet - (needed - 1) >= sender.first_window()
+      prove (packet - (needed - 1)) * sender.pace >= sender.first_window() * sender.pace
+    }
+  }
+}

@@ -4,11 +4,12 @@ part proofs/shares
 import ./picos { Picos }
 import ./packets { Packets }
 import ./route {
-  Hop, allows_for, busy_time, exact_time, packets_take_as_long_as_the_file, sending_time,
+  Hop, allows_for, busy_time, exact_time, lone_trip, signal_time, packets_take_as_long_as_the_file,
+  sending_time,
 }
-import ./sender { never_beats_the_pace, plain_sent_at }
+import ./sender { Sender, ample_window_keeps_the_pace, never_beats_the_pace, plain_sent_at }
 import ./setup { Link, header_bytes }
-import ./transfer { Transfer }
+import ./transfer { Transfer, plain_arrival }
 
 pub table Share | label: Str            | meaning: Str {
   file          | "The file itself"     | "The slowest link sending the file's own bytes"
@@ -35,6 +36,26 @@ pub type Shares {
 pub fn Shares.new(transfer: Transfer) -> Shares {
   claim result.total == transfer.total()
 
+  // The file's share is what the slowest link needs for its bytes, and the headers' is all else
+  // that keeps that link busy. Relaying is what's left once the others are known.
+  spec links = transfer.setup.links
+  spec narrowest = transfer.setup.slowest()
+  claim result.file == exact_time(narrowest, transfer.setup.file_bytes)
+  claim result.file + result.headers
+    == exact_time(narrowest, header_bytes) + busy_time(narrowest, transfer.sender.packets)
+  claim result.distance == 2 * signal_time(links)
+  claim result.handshakes
+    == 2 * transfer.setup.handshake.round_trips * lone_trip(links, header_bytes)
+
+  // Waiting is what would be saved by a server that never had to wait.
+  spec unhindered_sender = Sender {
+    ..transfer.sender,
+    window_bytes: max(transfer.setup.file_bytes, transfer.setup.window_bytes),
+    starting_packets: transfer.sender.packets.count,
+  }
+
+  claim result.waiting == transfer.delivery - plain_arrival(unhindered_sender, transfer.route)
+
   // No more time is put down to waiting than the sender really sits idle.
   claim result.waiting <= transfer.sender.idle()
 
@@ -48,6 +69,8 @@ pub fn Shares.new(transfer: Transfer) -> Shares {
   unhindered = delivery_without_waits(transfer)
   proof packets_outlast_the_file(slowest, packets)
   proof waits_only_add(transfer)
+  proof ample_window_keeps_the_pace(unhindered_sender, packets.count - 1)
+  proof ample_window_keeps_the_pace(unhindered_sender, max(packets.count - 2, 0))
 
   Shares {
     total: transfer.total(),

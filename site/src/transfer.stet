@@ -4,7 +4,8 @@ part proofs/transfer
 import ./packets { Packets }
 import ./picos { Picos, second }
 import ./route {
-  Route, allows_for, busy_time, exact_time, is_route_of, packets_take_as_long_as_the_file,
+  Route, allows_for, busy_time, exact_time, is_route_of, lone_trip,
+  packets_take_as_long_as_the_file,
 }
 import ./sender { Sender, never_beats_the_pace, plain_sent_at }
 import ./setup { Link, Setup, header_bytes }
@@ -17,7 +18,10 @@ pub type Transfer {
   pub readonly delivery: Picos,
 }
   claim @sender.packets.file_bytes == @setup.file_bytes
+  claim @sender.packets.full_bytes == min(@setup.packet_bytes - header_bytes, @setup.window_bytes)
   claim @sender.window_bytes == @setup.window_bytes
+  // The window starts as it was entered. Without slow start, it has nothing to grow into.
+  claim @sender.starting_packets == (@setup.starting_packets else @sender.packets.count)
   claim is_route_of(@route, @setup.links, @sender.packets)
   claim @sender.pace == @route.pace and @sender.round_trip == @route.full_trip + @route.bare_trip
   claim every link in @setup.links { allows_for(@route, link, @sender.packets) }
@@ -46,7 +50,13 @@ pub fn Transfer.handshake_time(self) -> Picos {
 // When the request reaches the server, which then starts on the file.
 pub fn Transfer.started_at(self) -> Picos { @handshake_time() + @route.bare_trip }
 
-pub fn Transfer.total(self) -> Picos { @started_at() + @delivery }
+pub fn Transfer.total(self) -> Picos {
+  // Each handshake is a bare message both ways, and the request is one more.
+  spec bare_messages = 2 * @setup.handshake.round_trips + 1
+  claim result == bare_messages * lone_trip(@setup.links, header_bytes) + @delivery
+
+  @started_at() + @delivery
+}
 
 // The time that making every link twice as fast would save.
 pub fn Transfer.saved_at_twice_the_speed(self) -> Picos {
