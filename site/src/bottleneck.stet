@@ -1,15 +1,37 @@
 // Names what holds a download back, by weighing the waiting, the handshakes, the distance and the
 // sending against each other.
+part proofs/bottleneck
+
 import ./picos { Picos }
-import ./setup { Link, Setup }
+import ./route { exact_time, lone_trip }
+import ./sender { ample_window_keeps_the_pace, wider_window_changes_nothing }
+import ./setup { Link, Setup, header_bytes }
 import ./shares { Shares }
 import ./transfer { Transfer }
 
 pub type Bottleneck = link | headers | distance | handshakes | window | slow_start
 
+// Whether a window holds the whole file, or enough packets to keep some link busy until the first
+// one's reply is back. It looks only at what was entered.
+spec fn is_enough(setup: Setup, window_bytes: Int) -> Bool {
+  packets = window_bytes / (setup.packet_bytes - header_bytes)
+  round_trip = lone_trip(setup.links, setup.packet_bytes) + lone_trip(setup.links, header_bytes)
+  window_bytes >= setup.file_bytes
+    or any link in setup.links { packets * exact_time(link, setup.packet_bytes) >= round_trip }
+}
+
 pub fn find_bottleneck(transfer: Transfer) -> Bottleneck {
   // The window, whether it's full or still growing, is blamed only if the sender sits idle.
   claim if result is :window | :slow_start { transfer.sender.idle() > 0 }
+
+  // Nobody is told to widen a window that's already enough, or that slow start is to blame when
+  // it's off or starts with enough.
+  spec setup = transfer.setup
+  claim if result is :window { not is_enough(setup, setup.window_bytes) }
+  claim if result is :slow_start {
+    setup.starting_packets is some(count)
+      and not is_enough(setup, count * (setup.packet_bytes - header_bytes))
+  }
 
   // Nobody is told to buy a faster link for a download that's mostly spent waiting.
   claim if 2 * Shares(transfer).waiting > transfer.total() { result is :window | :slow_start }
@@ -25,6 +47,9 @@ pub fn find_bottleneck(transfer: Transfer) -> Bottleneck {
 
   shares = Shares(transfer)
   largest = largest_cost(transfer.setup, shares)
+  spec unlimited = Transfer(Setup { ..setup, window_bytes: Int.max_value() })
+  proof enough_window_costs_nothing(transfer, unlimited)
+  proof enough_start_costs_nothing(unlimited)
 
   // A window that only just fills the route leaves faster links almost nothing to save, so a small
   // cost can outweigh sending even though the links are busy nearly all the time.

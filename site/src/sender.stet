@@ -154,3 +154,38 @@ pub proof fn ample_window_keeps_the_pace(sender: Sender, packet: Int) {
     }
   }
 }
+
+// Once a window holds the whole file, or a round trip's worth of packets, widening it sends no
+// packet sooner.
+pub proof fn wider_window_changes_nothing(sender: Sender, wider: Sender, packet: Int) {
+  require wider.window_bytes >= sender.window_bytes
+  require wider == Sender { ..sender, window_bytes: wider.window_bytes }
+  require sender.window_bytes >= sender.packets.file_bytes
+    or sender.full_window() * sender.pace >= sender.round_trip
+  require 0 <= packet < sender.packets.count
+  decreases packet
+  claim plain_sent_at(sender, packet) == plain_sent_at(wider, packet)
+
+  if packet > 0 {
+    wider_window_changes_nothing(sender, wider, packet - 1)
+    spec needed = sender.replies_needed(packet)
+    spec fewer = wider.replies_needed(packet)
+    prove fewer <= needed
+    if fewer > 0 { wider_window_changes_nothing(sender, wider, fewer - 1) }
+    if fewer < needed {
+      prove packet - (needed - 1) >= sender.full_window()
+      prove sender.window_bytes < sender.packets.file_bytes
+      prove (packet - (needed - 1)) * sender.pace >= sender.round_trip
+      packets_are_spaced(sender, needed - 1, packet - 1)
+      if fewer > 0 { packets_are_spaced(sender, fewer - 1, needed - 1) }
+    }
+  }
+}
+
+pub proof fn packets_are_spaced(sender: Sender, earlier: Int, later: Int) {
+  require 0 <= earlier <= later < sender.packets.count
+  claim plain_sent_at(sender, later)
+    >= plain_sent_at(sender, earlier) + (later - earlier) * sender.pace
+
+  if later > earlier { packets_are_spaced(sender, earlier, later - 1) }
+}

@@ -15,6 +15,10 @@ pub data Verdict { bottleneck: Bottleneck, culprit: Text, reason: Text }
 pub fn Verdict.new(transfer: Transfer) -> Verdict {
   claim result.bottleneck == find_bottleneck(transfer)
 
+  // The words blame the window, or slow start, just when that's the bottleneck.
+  claim (result.culprit == "the window") == (result.bottleneck is :window)
+  claim (result.culprit == "slow start") == (result.bottleneck is :slow_start)
+
   // No reason ends by advising more speed unless links twice as fast save a tenth of the total.
   spec saved = transfer.total() - Transfer(transfer.setup.sped_up(2)).total()
   claim if result.reason.ends_with("More speed would help.") { 10 * saved >= transfer.total() }
