@@ -1,3 +1,4 @@
+import ./lifelike { Lifelike }
 import ./samples { link, simple }
 import ./simulation { Small, simulate_download }
 
@@ -30,12 +31,19 @@ test "a server that idles behind a busy link doesn't get the window blamed" {
 test "the window is blamed only if the simulated server idles, and a larger one helps" (
   small: Small,
 ) {
-  setup = small.setup()
+  check_blame(small.setup())
+}
+
+test "the window is blamed only if the simulated server idles, at real sizes" (lifelike: Lifelike) {
+  check_blame(lifelike.setup())
+}
+
+fn check_blame(setup: Setup) {
   simulated = simulate_download(setup)
   match bottleneck(setup) {
     :window => {
       expect simulated.idle > 0
-      larger = Setup { ..setup, window_bytes: 1_000_000 }
+      larger = Setup { ..setup, window_bytes: 1_000_000_000 }
       expect simulate_download(larger).total < simulated.total
     }
     :slow_start => expect simulated.idle > 0 and setup.starting_packets is not none

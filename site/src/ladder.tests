@@ -1,4 +1,5 @@
 import ./examples { Example }
+import ./lifelike { Lifelike }
 import ./picos { millisecond }
 import ./simulation { Small }
 import ./stretch { last_stretch }
@@ -13,18 +14,25 @@ test "each stretch shades just the time that the server is idle in it" (small: S
   set_time_limit(120s)
   transfer = Transfer(small.setup())
   timeline = Timeline(transfer)
-  for number in 0..=last_stretch(transfer) {
-    stretch = Stretch(transfer, number)
-    var idle: Picos = 0
-    for packet in 1..transfer.sender.packets.count {
-      free_at = timeline.sent_at(packet - 1) + transfer.sender.pace
-      idle += max(min(timeline.sent_at(packet), stretch.to) - max(free_at, stretch.from), 0)
-    }
+  for number in 0..=last_stretch(transfer) { check_shading(timeline, Stretch(transfer, number)) }
+}
 
-    var shaded = 0.0
-    for pause in Ladder(timeline, stretch).pauses { shaded += pause.bottom - pause.top }
-    expect (shaded - 100.0 * fraction(idle, stretch.length())).abs() < 0.000001
+test "a stretch shades just the idle time, at real sizes" (lifelike: Lifelike, number: Size) {
+  transfer = Transfer(lifelike.setup())
+  check_shading(Timeline(transfer), Stretch(transfer, number % (last_stretch(transfer) + 1)))
+}
+
+fn check_shading(timeline: Timeline, stretch: Stretch) {
+  sender = timeline.transfer.sender
+  var idle: Picos = 0
+  for packet in 1..sender.packets.count {
+    free_at = timeline.sent_at(packet - 1) + sender.pace
+    idle += max(min(timeline.sent_at(packet), stretch.to) - max(free_at, stretch.from), 0)
   }
+
+  var shaded = 0.0
+  for pause in Ladder(timeline, stretch).pauses { shaded += pause.bottom - pause.top }
+  expect (shaded - 100.0 * fraction(idle, stretch.length())).abs() < 0.000001
 }
 
 test "a long download's ladder stays small" {

@@ -1,3 +1,4 @@
+import ./lifelike { Lifelike }
 import ./samples { simple }
 import ./setup { Setup }
 import ./simulation { Small }
@@ -18,7 +19,15 @@ test "a short last packet joins the round that has room for it" {
 }
 
 test "each packet is in one round, and the sender idles only between rounds" (small: Small) {
-  sender = Transfer(small.setup()).sender
+  check_rounds(small.setup())
+}
+
+test "each packet is in one round, at real sizes" (lifelike: Lifelike) {
+  check_rounds(lifelike.setup())
+}
+
+fn check_rounds(setup: Setup) {
+  sender = Transfer(setup).sender
   rounds = rounds_between(sender, 0, sender.packets.count)
   expect rounds.sum(round => round.count()) == sender.packets.count
   for at, round in rounds {

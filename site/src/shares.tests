@@ -1,3 +1,4 @@
+import ./lifelike { Lifelike }
 import ./picos { microsecond }
 import ./samples { link, simple }
 import ./setup { Setup }
@@ -19,7 +20,14 @@ test "a faster link after the slowest adds only the time to relay the request an
 }
 
 test "waiting is what the simulation saves when no reply is needed" (small: Small) {
-  setup = small.setup()
+  check_waiting(small.setup())
+}
+
+test "waiting is what the simulation saves, at real sizes" (lifelike: Lifelike) {
+  check_waiting(lifelike.setup())
+}
+
+fn check_waiting(setup: Setup) {
   simulated = simulate_download(setup)
   waiting = Shares(Transfer(setup)).waiting
   expect waiting <= simulated.idle
@@ -27,7 +35,7 @@ test "waiting is what the simulation saves when no reply is needed" (small: Smal
   unlimited = Setup {
     ..setup,
     packet_bytes: min(setup.packet_bytes, setup.window_bytes + 40),
-    window_bytes: 1_000_000,
+    window_bytes: 1_000_000_000,
     starting_packets: none,
   }
 

@@ -1,5 +1,7 @@
 import ./examples { Example }
+import ./lifelike { Lifelike }
 import ./picos { millisecond }
+import ./setup { Setup }
 import ./simulation { Small }
 import ./transfer { Transfer }
 
@@ -12,7 +14,15 @@ test "the blackboard exercise goes through each activity" {
 }
 
 test "the window is never overfilled, and the server idles only when it's full" (small: Small) {
-  transfer = Transfer(small.setup())
+  check_window(small.setup())
+}
+
+test "the window is never overfilled, at real sizes" (lifelike: Lifelike) {
+  check_window(lifelike.setup())
+}
+
+fn check_window(setup: Setup) {
+  transfer = Transfer(setup)
   (timeline, packets) = (Timeline(transfer), transfer.sender.packets)
   for step in 0..=40 {
     time = transfer.total() * step / 40

@@ -1,4 +1,5 @@
 import ./examples { Example }
+import ./lifelike { Lifelike }
 import ./picos { microsecond }
 import ./simulation { Small, simulate_download }
 
@@ -17,5 +18,14 @@ test "every packet arrives just when it does in the simulation" (small: Small) {
   for packet, time in simulate_download(small.setup()).arrivals {
     expect timeline.packet_times(packet).last() == time
     expect timeline.arrived_by(time - 1) == packet and timeline.arrived_by(time) == packet + 1
+  }
+}
+
+test "every packet arrives just when it does in the simulation, at real sizes" (
+  lifelike: Lifelike,
+) {
+  timeline = Timeline(Transfer(lifelike.setup()))
+  for packet, time in simulate_download(lifelike.setup()).arrivals {
+    expect timeline.arrived_at(packet) == time
   }
 }

@@ -1,3 +1,5 @@
+import ./examples { Example }
+import ./lifelike { Lifelike }
 import ./picos { microsecond }
 import ./samples { link, simple }
 import ./simulation { Small, simulate_download }
@@ -19,6 +21,45 @@ test "a short last packet queues behind the one before it" {
 
 test "the total is that of a simulation of every packet" (small: Small) {
   expect Transfer(small.setup()).total() == simulate_download(small.setup()).total
+}
+
+test "the total is the simulation's for downloads of real sizes" (lifelike: Lifelike) {
+  setup = lifelike.setup()
+  expect Transfer(setup).total() == simulate_download(setup).total
+}
+
+test "the total is the simulation's for each example" {
+  setup = Example.all[each(0..Example.all.size)].setup()
+  expect Transfer(setup).total() == simulate_download(setup).total
+}
+
+test "the total is the simulation's for a gigabyte over links of gigabits" {
+  // It takes about 34.2 MB to fill this route.
+  links = [link(40_000, 1), link(400_000, 50), link(2500, 3), link(10_000, 0)]
+  setup = Setup {
+    ..simple(),
+    file_bytes: 1_000_000_000,
+    links,
+    packet_bytes: 1500,
+    window_bytes: each(65_535, 16_000_000, 64_000_000),
+    starting_packets: 10,
+  }
+
+  expect Transfer(setup).total() == simulate_download(setup).total
+}
+
+test "the total is the simulation's for 5 GB in the largest packets, on eight of the fastest links" {
+  links = List.filled_by(8, at => link(1_000_000 - 7 * at, at))
+  setup = Setup {
+    ..simple(),
+    file_bytes: 5_000_000_001,
+    links,
+    packet_bytes: 65_535,
+    window_bytes: each(1_000_000_000, 1_000_000_000_000),
+    starting_packets: 1000,
+  }
+
+  expect Transfer(setup).total() == simulate_download(setup).total
 }
 
 test "the total is the simulation's for every small file, window and start" {

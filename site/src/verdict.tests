@@ -1,4 +1,5 @@
 import ./examples { Example }
+import ./lifelike { Lifelike }
 import ./picos { microsecond }
 import ./samples { link, simple }
 import ./setup { Handshake, Link }
@@ -50,7 +51,16 @@ fn NearlyFull.setup(self) -> Setup {
 }
 
 test "what's said about more speed is what the simulation finds" (download: NearlyFull) {
-  setup = download.setup()
+  check_speed_advice(download.setup())
+}
+
+test "what's said about more speed is what the simulation finds, at real sizes" (
+  lifelike: Lifelike,
+) {
+  check_speed_advice(lifelike.setup())
+}
+
+fn check_speed_advice(setup: Setup) {
   links = setup.links.map(slow => Link { ..slow, bits_per_second: 2 * slow.bits_per_second })
   faster = Setup { ..setup, links }
   total = simulate_download(setup).total
