@@ -7,6 +7,8 @@ pub data Simulated {
   total: i128,
   // When each packet arrives.
   arrivals: List<i128>,
+  // How much of the file each packet holds.
+  contents: List<Int>,
   // How long the server's link stood idle while the window held a packet back.
   idle: i128,
 }
@@ -43,7 +45,7 @@ pub fn simulate_download(setup: Setup) -> Simulated {
 
   most = min(setup.packet_bytes - 40, setup.window_bytes)
   var window = if setup.starting_packets is some(count) { count * most } else { setup.window_bytes }
-  var replies = Deque<(i128, Int)>(), arrivals = List<i128>()
+  var replies = Deque<(i128, Int)>(), arrivals = List<i128>(), contents = List<Int>()
   var left: Int = setup.file_bytes, in_flight = 0, idle: i128 = 0
   while left > 0 {
     bytes = min(left, most)
@@ -58,12 +60,13 @@ pub fn simulate_download(setup: Setup) -> Simulated {
 
     arrived_at = carry(edit down, bytes + 40, now)
     arrivals.push(arrived_at)
+    contents.push(bytes)
     replies.push_back((carry(edit up, 40, arrived_at), bytes))
     in_flight += bytes
     left -= bytes
   }
 
-  Simulated { total: arrivals[arrivals.size - 1], arrivals, idle }
+  Simulated { total: arrivals[arrivals.size - 1], arrivals, contents, idle }
 }
 
 pub type FewPackets = Int where 1 <= it <= 12

@@ -49,7 +49,15 @@ pub fn packets_text(count: Int) -> Text { count_text(count, "packet", "packets")
 // It's rounded down, so that it never reads as more than the slowest link's speed.
 pub fn throughput_text(bits_per_second: Int) -> Text {
   if bits_per_second == 0 { return "under 1 bps" }
-  speed_text(bits_per_second - bits_per_second % Int(third_digit(bits_per_second)))
+  speed_text(rounded_down(bits_per_second))
+}
+
+// A number to three digits.
+pub fn rounded_down(number: Int) -> Int {
+  require number >= 0
+  claim result <= number and 100 * (number - result) <= number
+
+  number - number % Int(third_digit(number))
 }
 
 // It's rounded up, for a size that has to be enough.
@@ -60,6 +68,8 @@ pub fn ample_size_text(bytes: Int) -> Text {
 
 // What the third digit of a number is worth.
 fn third_digit(number: i128) -> i128 {
+  claim result == 1 or 100 <= 100 * result <= number
+
   var worth: i128 = 1
   while number / worth >= 1000 { worth *= 10 }
   worth

@@ -1,3 +1,5 @@
+import ./reading { figure, shows_time }
+
 test "a size or a speed is written exactly, in the unit that suits it" {
   expect size_text(999) == "999 B" and size_text(65_536) == "65.536 KB"
   expect size_text(3_000_000) == "3 MB" and size_text(1_000_001) == "1.000001 MB"
@@ -24,4 +26,26 @@ test "a percentage is 0 or 100 only when that's exact" {
   expect percent_text(0, 1000) == "0%" and percent_text(1, 1000) == "<1%"
   expect percent_text(999, 1000) == ">99%" and percent_text(1000, 1000) == "100%"
   expect percent_text(2, 3) == "67%"
+}
+
+// Generated numbers lean small, so this gives every length of number its turn.
+data AnyLength {
+  digits: Int where 0 <= it < 1_000_000,
+  zeros: Int where 0 <= it <= 7,
+  is_nines: Bool,
+}
+
+fn AnyLength.number(self) -> Int { (@digits + 1) * 10.pow(@zeros) - Int(@is_nines) }
+
+test "any size, speed or delay reads back exactly" (any_length: AnyLength) {
+  number = any_length.number()
+  expect figure(size_text(number)) == number and figure(bytes_text(number)) == number
+  expect figure(speed_text(number)) == number and figure(packets_text(number)) == number
+  expect figure(delay_text(number)) == i128(number) * microsecond
+}
+
+test "any time reads back to within its rounding" (any_length: AnyLength, is_long: Bool) {
+  time = i128(any_length.number()) * if is_long { millisecond } else { 1 }
+  expect shows_time(time_text(time), time)
+  expect 2 * (figure(seconds_text(time)) - time).abs() <= microsecond
 }

@@ -1,11 +1,10 @@
 // The total time, the bottleneck, and where the time goes.
+import ../facts { contents_text, throughput_of }
 import ../shares { Share, Shares }
 import ../transfer { Transfer }
 import ../units {
-  bytes_text, fraction, packets_text, percent_text, seconds_text, size_text, speed_text,
-  throughput_text, time_text,
+  fraction, packets_text, percent_text, seconds_text, size_text, speed_text, time_text,
 }
-import ../packets { Packets }
 import ../picos { Picos }
 import ../verdict { Verdict }
 
@@ -72,7 +71,7 @@ view Facts(transfer: Transfer) {
     </div>
     <div id="throughput">
       <dt>"Throughput"</dt>
-      <dd><b>{throughput_text(transfer.throughput())}</b></dd>
+      <dd><b>{throughput_of(transfer)}</b></dd>
       <dd>"of {speed_text(slowest.bits_per_second)} on {slowest.name}"</dd>
     </div>
     <div id="round-trip">
@@ -86,17 +85,4 @@ view Facts(transfer: Transfer) {
       <dd>{contents_text(packets)}</dd>
     </div>
   </dl>
-}
-
-// The sum that shows where every byte of the file goes.
-fn contents_text(packets: Packets) -> Text {
-  if packets.count == 1 { return "holding {bytes_text(packets.last_bytes)}" }
-  full = bytes_text(packets.full_bytes)
-  sum = if packets.last_bytes == packets.full_bytes {
-    "{packets.count.with_commas()} × {full}"
-  } else {
-    "{(packets.count - 1).with_commas()} × {full} + {bytes_text(packets.last_bytes)}"
-  }
-
-  "{sum} = {bytes_text(packets.file_bytes)}"
 }
