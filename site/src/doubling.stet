@@ -1,17 +1,107 @@
 // What doubling each input would do to a download.
+import ./picos { Picos }
 import ./setup { Setup }
-import ./units { bytes_text, delay_text, packets_text, size_text, speed_text }
+import ./transfer { Transfer }
+import ./units {
+  bytes_text, delay_text, packets_text, percent_text, size_text, speed_text, time_text,
+}
 
 // A link's speed and delay are known by the link's position.
 pub type Input = window | starting_window | every_speed | speed(Size) | packet | delay(Size) | file
 
+// Whether a setup has an input. With one link, every speed is the same as that link's.
+spec fn has_input(setup: Setup, input: Input) -> Bool {
+  match input {
+    :starting_window => setup.starting_packets is not none
+    :every_speed => setup.links.size > 1
+    :speed(at) | :delay(at) => at < setup.links.size
+    :window | :packet | :file => true
+  }
+}
+
+// Whether one input is twice what it was, and all the others are as they were.
+spec fn doubles_only(input: Input, before: Setup, after: Setup) -> Bool {
+  after.file_bytes == twice_if(input is :file, before.file_bytes)
+    and after.packet_bytes == twice_if(input is :packet, before.packet_bytes)
+    and after.window_bytes == twice_if(input is :window, before.window_bytes)
+    and (after.starting_packets else 0)
+      == twice_if(input is :starting_window, before.starting_packets else 0)
+    and after.handshake == before.handshake
+    and after.links.size == before.links.size
+    and every at, link in before.links {
+      after.links[at].name == link.name
+        and after.links[at].bits_per_second
+          == twice_if(input is :every_speed or input == :speed(at), link.bits_per_second)
+        and after.links[at].delay_microseconds
+          == twice_if(input == :delay(at), link.delay_microseconds)
+    }
+}
+
+spec fn twice_if(is_doubled: Bool, value: Int) -> Int {
+  if is_doubled { 2 * value } else { value }
+}
+
+// One row of the table: a download with one input doubled, and how long it then takes.
+pub data Doubling { input: Input, setup: Setup, total: Picos }
+
+pub fn doublings_of(setup: Setup) -> List<Doubling> {
+  // There's a row for each input, in order.
+  claim result.map(row => row.input) == inputs_of(setup)
+
+  // A row doubles its own input and no other, and its total is that download's.
+  claim every row in result {
+    doubles_only(row.input, setup, row.setup) and row.total == Transfer(row.setup).total()
+  }
+
+  inputs_of(setup).map(input => {
+    doubled = input.doubled_in(copy setup)
+    Doubling { input, total: Transfer(doubled).total(), setup: doubled }
+  })
+}
+
+pub fn effect_text(before: Picos, after: Picos) -> Text {
+  // A doubling is said to save time only if it does, and by the true difference.
+  claim result.starts_with("saves") == (after < before)
+  claim if after < before { result.starts_with("saves {time_text(before - after)} (") }
+  claim if after > before { result.starts_with("adds {time_text(after - before)} (") }
+  claim (result == "no change") == (after == before)
+
+  if after == before { return "no change" }
+  difference = (before - after).abs()
+  verb = if after < before { "saves" } else { "adds" }
+  "{verb} {time_text(difference)} ({percent_text(difference, before)})"
+}
+
 pub fn inputs_of(setup: Setup) -> List<Input> {
+  // Every input is listed, and just once.
+  claim every input: Input {
+    result.count_of(input) == if has_input(setup, input) { 1 } else { 0 }
+  }
+
   var inputs: List<Input> = [:window]
   if setup.starting_packets is not none { inputs.push(:starting_window) }
   if setup.links.size > 1 { inputs.push(:every_speed) }
-  for at in 0..setup.links.size { inputs.push(:speed(at)) }
+  spec before_speeds = inputs
+  for at in 0..setup.links.size {
+    invariant every input: Input {
+      inputs.count_of(input)
+        == before_speeds.count_of(input) + Int(input is :speed(link) and link < at)
+    }
+
+    inputs.push(:speed(at))
+  }
+
   inputs.push(:packet)
-  for at in 0..setup.links.size { inputs.push(:delay(at)) }
+  spec before_delays = inputs
+  for at in 0..setup.links.size {
+    invariant every input: Input {
+      inputs.count_of(input)
+        == before_delays.count_of(input) + Int(input is :delay(link) and link < at)
+    }
+
+    inputs.push(:delay(at))
+  }
+
   inputs.push(:file)
   inputs
 }

@@ -68,10 +68,11 @@ pub data Lifelike {
 }
 
 pub fn Lifelike.setup(self) -> Setup {
-  links = ([@first_link] + @other_links).map(link => Link {
-    name: link.medium.name,
-    bits_per_second: link.medium.bits_per_second / 1000 * (1000 + link.speed_nudge),
-    delay_microseconds: link.reach.microseconds + link.delay_nudge,
+  drawn = [@first_link] + @other_links
+  links = List.filled_by(drawn.size, at => Link {
+    name: "Link {at + 1}",
+    bits_per_second: drawn[at].medium.bits_per_second / 1000 * (1000 + drawn[at].speed_nudge),
+    delay_microseconds: drawn[at].reach.microseconds + drawn[at].delay_nudge,
   })
 
   contents = @packet.bytes - 40

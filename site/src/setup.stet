@@ -53,6 +53,12 @@ pub fn Setup.slowest(self) -> Link { @links[@slowest_at()] }
 
 // The same setup, with every link this many times as fast.
 pub fn Setup.sped_up(self, factor: Positive) -> Setup {
+  claim result == Setup { ..self, links: result.links } and result.links.size == @links.size
+  claim every at, link in @links {
+    result.links[at].bits_per_second == factor * link.bits_per_second
+      and result.links[at].delay_microseconds == link.delay_microseconds
+  }
+
   links = @links.map(link => Link { ..link, bits_per_second: link.bits_per_second * factor })
   Setup { ..self, links }
 }

@@ -1,16 +1,15 @@
 // A table of what doubling each input would save, with a button to try each.
 import fields
 import extra/data_table
-import ../doubling { Input, inputs_of }
+import ../doubling { doublings_of, effect_text }
 import ../draft { can_enter }
-import ../picos { Picos }
 import ../state
 import ../transfer { Transfer }
-import ../units { fraction, percent_text, time_text }
+import ../units { fraction, time_text }
 import ./undo_buttons { UndoButtons }
 
 data Row {
-  // The position among `inputs_of`, which stays unique even if two links share a name.
+  // The position among `doublings_of`, which stays unique even if two links share a name.
   position: Int,
   input: Text,
   doubled: Text,
@@ -33,33 +32,23 @@ const columns: List<data_table.Column> = [
 
 fn rows_for(transfer: Transfer) -> List<Row> {
   (setup, before) = (transfer.setup, transfer.total())
-  inputs = inputs_of(setup)
+  doublings = doublings_of(setup)
 
-  List.filled_by(inputs.size, position => {
-    input = inputs[position]
-    doubled = input.doubled_in(copy setup)
-    after = Transfer(doubled).total()
+  List.filled_by(doublings.size, position => {
+    doubled = doublings[position]
     Row {
       position,
-      input: input.label(setup),
-      doubled: input.value_text(doubled),
-      total: time_text(after),
-      saving: fraction(before - after, before),
-      saving_text: saving_text(before, after),
-      can_try: doubled != setup and can_enter(doubled),
+      input: doubled.input.label(setup),
+      doubled: doubled.input.value_text(doubled.setup),
+      total: time_text(doubled.total),
+      saving: fraction(before - doubled.total, before),
+      saving_text: effect_text(before, doubled.total),
+      can_try: doubled.setup != setup and can_enter(doubled.setup),
     }
   })
 }
 
-fn saving_text(before: Picos, after: Picos) -> Text {
-  if after == before { return "no change" }
-  difference = (before - after).abs()
-  "{if after < before { "saves" } else { "adds" }} {time_text(difference)} ({percent_text(difference, before)})"
-}
-
-fn try_doubling(position: Int) {
-  state.load(inputs_of(state.current)[position].doubled_in(state.current))
-}
+fn try_doubling(position: Int) { state.load(doublings_of(state.current)[position].setup) }
 
 pub view Savings() {
   live rows = rows_for(state.download)
