@@ -1,0 +1,120 @@
+// Opens downloads in the page, and compares the figures that it shows with the simulation.
+import test_tabs { BrowserTab, css, open_tab }
+import ./doubling { doubled_by_hand }
+import ./lifelike { Lifelike }
+import ./reading { figure, listed_contents, shows_throughput, shows_time, whole_number }
+import ./setup { Link, Setup }
+import ./sharing { address_of }
+import ./simulation { simulate_download }
+
+with test_tabs
+
+test "the summary and the doublings are the simulation's, at real sizes" (lifelike: Lifelike) {
+  set_time_limit(120s)
+  setup = lifelike.setup()
+  tab = open_tab("/{address_of(setup)}")
+  check_summary(tab, setup)
+  check_doublings(tab, setup)
+}
+
+// Typing is too slow to do for every drawn download. No two numbers here are alike, so one that
+// went to the wrong field would show.
+test "the summary and the doublings are the simulation's for a download that's typed in" {
+  set_time_limit(120s)
+  setup = Setup {
+    file_bytes: 9_876_543,
+    links: List.filled_by(8, at => Link {
+      name: "Link {at + 1}",
+      bits_per_second: 2_500_000_001 + (at + 3) % 8 * 1_111_111_111,
+      delay_microseconds: 17 + at * 301,
+    }),
+    packet_bytes: 1500,
+    window_bytes: 2_000_007,
+    starting_packets: each(none, some(1), some(46)).map(count => count),
+    handshake: :tls12,
+  }
+
+  tab = entered(setup)
+  check_summary(tab, setup)
+  check_doublings(tab, setup)
+}
+
+fn thousandths(number: Int) -> Text { "{number / 1000}.{(number % 1000).zero_pad(3)}" }
+
+fn entered(setup: Setup) -> BrowserTab {
+  tab = open_tab("/")
+  tab.click("Blackboard exercise")
+  tab.click("Remove Second link")
+  tab.type("Name of link 1", "Link 1")
+  for _ in 1..setup.links.size { tab.click("Add a link") }
+  for link in setup.links {
+    tab.type("Speed of {link.name}, unit", "kbps")
+    tab.type("Speed of {link.name}", thousandths(link.bits_per_second))
+    tab.type("Delay of {link.name}", thousandths(link.delay_microseconds))
+  }
+
+  tab.type("File size", thousandths(setup.file_bytes))
+  tab.type("Packet size", "{setup.packet_bytes}")
+  tab.type("Window", thousandths(setup.window_bytes))
+  tab.type("Handshake", setup.handshake.label)
+  if setup.starting_packets is some(count) {
+    tab.type("Starting window", "{count}")
+  } else {
+    tab.click("Slow start")
+  }
+
+  tab
+}
+
+fn text_of(tab: BrowserTab, selector: Str) -> Text { tab.texts(css(selector)).join("") }
+
+fn check_summary(tab: BrowserTab, setup: Setup) {
+  simulated = simulate_download(setup)
+  expect shows_time(text_of(tab, "#total"), simulated.total)
+  expect (figure(text_of(tab, "#exact-total")) - simulated.total).abs() <= 500_000
+
+  [count, sum] = tab.texts(css("#packets dd")) else panic("the packets have two lines")
+  expect figure(count) == simulated.contents.size
+  expect listed_contents(sum) == (simulated.contents, Int(setup.file_bytes))
+
+  [throughput, limit] = tab.texts(css("#throughput dd")) else panic("the throughput has two lines")
+  slowest = setup.links.sorted_by(link => link.bits_per_second)[0]
+  expect shows_throughput(throughput, setup.file_bytes, simulated.total)
+  expect limit.starts_with("of ") and limit.ends_with(" on {slowest.name}")
+  expect figure(throughput) <= figure(limit[3..].cut_text(" on ").0) == slowest.bits_per_second
+}
+
+fn check_doublings(tab: BrowserTab, setup: Setup) {
+  [labels, values, totals, effects] = [1, 2, 3, 4].map(
+    column => tab.texts(css(".savings tbody tr > :nth-child({column})"))
+  ) else panic("there are four columns")
+  before = simulate_download(setup).total
+  expected = doubled_by_hand(setup)
+  expect labels.sorted() == expected.map(row => row.label).sorted()
+
+  var shortest: i128 = 0
+  for at, label in labels {
+    row = expected.first_where(other => other.label == label) else panic("the labels match")
+    after = simulate_download(row.setup).total
+    expect figure(values[at].replace(" and up", "")) == row.value
+    expect shows_time(totals[at], after)
+    expect shows_effect(effects[at], before, after)
+
+    // The best come first.
+    expect after >= shortest
+    shortest = after
+  }
+}
+
+// Reads a text such as "saves 153 ms (27%)".
+fn shows_effect(text: Str, before: i128, after: i128) -> Bool {
+  if after == before { return text == "no change" }
+  rest = text.strip_prefix(if after < before { "saves " } else { "adds " }) else return false
+  (time, some(percent)) = rest.cut_text(" (") else return false
+  difference = (before - after).abs()
+  shows_time(time, difference) and match percent {
+    "<1%)" => 200 * difference < before
+    ">99%)" => 199 * before <= 200 * difference < 200 * before
+    else => 2 * (whole_number(percent.cut('%').0) * before - 100 * difference).abs() <= before
+  }
+}
