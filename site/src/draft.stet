@@ -40,6 +40,21 @@ fn LinkDraft.new(id: Int, link: Link) -> LinkDraft {
 
 // This is none while any field has a mistake.
 pub fn Draft.setup(self) -> Setup? {
+  // Each number comes from its own field, and slow start is on just when its switch is.
+  claim if result is some(setup) {
+    setup.file_bytes == Quantity.size.read(@file)
+      and setup.packet_bytes == Quantity.packet.read(@packet)
+      and setup.window_bytes == Quantity.size.read(@window)
+      and (setup.starting_packets is not none) == @has_slow_start
+      and (if setup.starting_packets is some(count) { count == Quantity.count.read(@starting) })
+      and setup.handshake == @handshake
+      and setup.links.size == @links.size
+      and every at, link in setup.links {
+        link.bits_per_second == Quantity.speed.read(@links[at].speed)
+          and link.delay_microseconds == Quantity.delay.read(@links[at].delay)
+      }
+  }
+
   if @links.size > max_links { return none }
   {
     Setup {

@@ -73,6 +73,14 @@ fn check_summary(tab: BrowserTab, setup: Setup) {
   expect shows_time(text_of(tab, "#total"), simulated.total)
   expect (figure(text_of(tab, "#exact-total")) - simulated.total).abs() <= 500_000
 
+  links = setup.links.map(link => Link { ..link, bits_per_second: 2 * link.bits_per_second })
+  [percent, saved] = tab.texts(css("#twice-as-fast dd")) else panic("the saving has two lines")
+  expect shows_effect(
+    "saves {saved.replace("which is ", "")} ({percent.replace("save ", "")})",
+    simulated.total,
+    simulate_download(Setup { ..setup, links }).total,
+  )
+
   [count, sum] = tab.texts(css("#packets dd")) else panic("the packets have two lines")
   expect figure(count) == simulated.contents.size
   expect listed_contents(sum) == (simulated.contents, Int(setup.file_bytes))

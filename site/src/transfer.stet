@@ -4,7 +4,7 @@ part proofs/transfer
 import ./packets { Packets }
 import ./picos { Picos, second }
 import ./route {
-  Route, allows_for, busy_time, exact_time, is_route_of, lone_trip,
+  Route, allows_for, busy_time, exact_time, is_route_of, second_trip, lone_trip,
   packets_take_as_long_as_the_file,
 }
 import ./sender { Sender, never_beats_the_pace, plain_sent_at }
@@ -60,6 +60,12 @@ pub fn Transfer.total(self) -> Picos {
 
 // The time that making every link twice as fast would save.
 pub fn Transfer.saved_at_twice_the_speed(self) -> Picos {
+  // Faster links never make a download longer, and at best they halve it.
+  claim 0 <= 2 * result <= @total()
+
+  spec faster = Transfer(@setup.sped_up(2))
+  proof total_scales(self, faster, 1)
+  proof total_scales(faster, self, 2)
   @total() - Transfer(@setup.sped_up(2)).total()
 }
 
