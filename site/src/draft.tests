@@ -1,5 +1,7 @@
-import ./doubling { inputs_of }
+import ./doubling { doublings_of, effect_text }
+import ./facts { contents_text, throughput_of }
 import ./ladder { Ladder }
+import ./shares { Shares }
 import ./snapshot { Snapshot }
 import ./stretch { Stretch, last_stretch }
 import ./timeline { Timeline }
@@ -61,12 +63,36 @@ test "anything that the form allows can be worked out and drawn" (
     handshake,
   }
 
+  work_out_and_draw(setup)
+}
+
+// An overflow needs several limits at once, which drawn values seldom reach.
+test "every mix of the form's limits can be worked out and drawn" {
+  link = Link { name: "Link", bits_per_second: limit(:speed), delay_microseconds: limit(:delay) }
+  others = List.filled(each(0, max_links - 1), Link { ..link, bits_per_second: limit(:speed) })
+  work_out_and_draw(Setup {
+    file_bytes: limit(:size),
+    links: [link] + others,
+    packet_bytes: limit(:packet),
+    window_bytes: limit(:size),
+    starting_packets: if each(false, true) { Positive(limit(:count)) } else { none },
+    handshake: each(Handshake.open, :tls12),
+  })
+}
+
+fn limit(quantity: Quantity) -> Int { each(quantity.least, quantity.most) }
+
+fn work_out_and_draw(setup: Setup) {
   expect can_enter(setup)
 
   transfer = Transfer(setup)
   expect not Verdict(transfer).reason.is_empty() and transfer.throughput() >= 0
-  for input in inputs_of(setup) {
-    expect not time_text(Transfer(input.doubled_in(copy setup)).total()).is_empty()
+  expect not throughput_of(transfer).is_empty()
+  expect not contents_text(transfer.sender.packets).is_empty()
+  expect Shares(Transfer(setup.sped_up(16))).total <= transfer.total()
+  for row in doublings_of(setup) {
+    expect not time_text(row.total).is_empty() and not row.input.value_text(row.setup).is_empty()
+    expect not effect_text(transfer.total(), row.total).is_empty()
   }
 
   for number in [0, last_stretch(transfer) / 2, last_stretch(transfer)] {
