@@ -147,10 +147,9 @@ pub proof fn ample_window_keeps_the_pace(sender: Sender, packet: Int) {
     spec needed = sender.replies_needed(packet)
     if needed > 0 {
       ample_window_keeps_the_pace(sender, needed - 1)
-      prove not has_room(sender, packet, 0)
-      prove not has_room(sender, sender.packets.count - 1, 0)
+
+      // The awaited packet left a whole window ago, so its reply is already back.
       prove packet - (needed - 1) >= sender.first_window()
-      prove (packet - (needed - 1)) * sender.pace >= sender.first_window() * sender.pace
     }
   }
 }
@@ -174,7 +173,6 @@ pub proof fn wider_window_changes_nothing(sender: Sender, wider: Sender, packet:
     if fewer > 0 { wider_window_changes_nothing(sender, wider, fewer - 1) }
     if fewer < needed {
       prove packet - (needed - 1) >= sender.full_window()
-      prove sender.window_bytes < sender.packets.file_bytes
       prove (packet - (needed - 1)) * sender.pace >= sender.round_trip
       packets_are_spaced(sender, needed - 1, packet - 1)
       if fewer > 0 { packets_are_spaced(sender, fewer - 1, needed - 1) }

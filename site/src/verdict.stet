@@ -45,6 +45,8 @@ pub fn Verdict.new(transfer: Transfer) -> Verdict {
   }
 
   words = reason(bottleneck, transfer)
+
+  // A reason without the advice's two letters can't end with that advice.
   proof advice_has_its_letters(words)
   Verdict { bottleneck, culprit, reason: words }
 }

@@ -41,10 +41,8 @@ proof fn total_scales(transfer: Transfer, other: Transfer, factor: Int) {
     time_scales(transfer.setup.links[at], link, factor, full)
   }
 
-  prove other.route.pace <= factor * transfer.route.pace
   sending_scales(transfer.sender, other.sender, factor, packets.count - 1)
   sending_scales(transfer.sender, other.sender, factor, max(packets.count - 2, 0))
-  prove other.delivery <= factor * transfer.delivery
 }
 
 proof fn time_scales(link: Link, other: Link, factor: Int, bytes: Int) {
