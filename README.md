@@ -19,6 +19,14 @@ It's written in Stet, whose pages are experimental. It has only been tried in Ch
     stet test --thorough --scripts
     stet release                      # writes the site to site/dist
 
+## An open question
+
+Should slow start be named when turning it off would save nothing? Take 50 KB in packets of 1,500
+bytes, on an open connection over one link of 25 Mbps and 25 ms, with a window of 16 KB that starts
+at 10 packets. It takes 204 ms with slow start or without, and 153 ms with a wider window. Yet slow
+start is named, as the rule below says, since most of the waiting would be left with an unlimited
+window.
+
 ## The model
 
 The brief leaves these open, so they're this page's choices.
@@ -47,35 +55,55 @@ The brief leaves these open, so they're this page's choices.
 ## Its rules
 
 These are proved for every input on which the calculation returns. That it does return, without
-overflowing, is only tested, across the form's whole range.
+overflowing, is only tested, across the form's whole range and at mixes of its limits.
 
 | Rule | Where |
 |-|-|
 | **The packets' contents add up to the file's size, to the byte.** None is empty, and only the last can be short. | `packets.stet` |
+| The sum under "Sent as" is true, comes to the file's size, and counts every packet. | `facts.stet` |
 | **Throughput never exceeds any link's speed,** even with the handshakes and the request left out. | `transfer.stet` |
+| Nor does the rounded throughput that's shown. It's at most 1% below the true one, in whole bits a second. | `facts.stet` |
 | **The window, or slow start, is blamed only if the server sits idle.** One of them is always blamed if most of the time is waiting. | `bottleneck.stet` |
+| **A window that holds the whole file, or lasts a round trip, is never blamed.** Nor is slow start, if it's off or starts with that much. | `bottleneck.stet` |
 | **A download that's mostly sending is never blamed on the handshake, distance or slow start.** When sending is blamed, headers are named if they outweigh the file, and otherwise the slowest link. | `bottleneck.stet` |
 | **No reason ends "More speed would help." when links twice as fast save less than a tenth.** The slowest link's reason ends that way whenever they save a tenth or more, and otherwise says that they'd save little. | `verdict.stet` |
+| Links twice as fast never make a download longer, and at best they halve it. | `transfer.stet` |
+| The table of doublings has one row for each input. A row doubles that input and no other, and its total is that download's. Its effect says "saves" just when the time is shorter, and gives the difference. | `doubling.stet` |
+| Each number comes from its own field of the form. The server's window, starting window and packet size are those, except that packets shrink to fit the window. | `draft.stet`, `transfer.stet` |
+| The server's pace and round trip are just what the links take, and no longer. | `route.stet`, `transfer.stet` |
+| Each packet arrives, and each awaited reply is back, just when following it over every link says. The total is the handshakes, the request and the time until the last packet arrives. | `journey.stet`, `transfer.stet` |
 | The server is idle only while the window has no room, and the reply that makes room ends the wait. It never sends more than the window allows. | `sender.stet` |
 | The quick calculation of when a packet is sent equals following the packets one by one. | `sender.stet` |
-| The six shares add up to the total, and none is negative. No more is put down to waiting than the server's idle time. | `shares.stet` |
+| The six shares add up to the total, and none is negative. Each is what its label says, and relaying is what's left. Waiting is what a server that never waited would save, and no more than the idle time. | `shares.stet` |
 
-The rest is only tested:
+The proofs stop at these places, and the rest is only tested:
 
-- **That the times are right.** The proofs about the server take its pace and round trip as given.
-  The total, each packet's arrival and the time lost to waiting are compared, to the picosecond,
-  with a separate simulation of every packet on every link (`simulation.tests`).
-- **What links twice as fast save.** The proof about the advice takes that figure as given. The
-  advice is compared with the simulation for windows near the one that fills the route.
-- **Which share the rest of the time goes to, and which cause is named** in the other cases.
-- **Everything else that's shown:** reading typed numbers, rounding, the ladder, playback, the
-  doublings, undo and links. Page tests compare the figures with ones worked out by hand. Times are
-  shown to three digits, so the shown shares may not add up exactly.
+- **That spacing the packets changes no arrival.** The proofs are about a server that does space
+  them. The total, each packet's arrival and the time lost to waiting are compared, to the
+  picosecond, with a separate simulation whose server doesn't (`simulation.tests`). That also checks
+  the constants that the claims share with the code, such as the header's size and each handshake's
+  round trips.
+- **Turning text into numbers and back.** The claims say which field is read and which number is
+  shown, but not that its digits and unit are right. Tests read back sizes, speeds and times of many
+  lengths, and the doublings' labels, values and percentages.
+- **What the views draw.** No claim covers a view. `figures.tests` opens drawn downloads in the page,
+  and compares the total, the throughput, the packets' sum, the saving at twice the speed and the
+  whole table of doublings, in its order, with the simulation.
+- **Which cause is named** in the cases that the rules above leave open, and the window that's
+  advised.
+- **The ladder, playback, the chart of faster links, undo and links.** Page tests compare their
+  figures with ones worked out by hand. Times are shown to three digits, so the shown shares may not
+  add up exactly.
+
+The simulation gets small downloads, and lifelike ones (`lifelike.tests`) of up to 7,000 packets of
+576 to 65,535 bytes, over up to eight links of 56 kbps to 800 Gbps. It also gets the examples, and
+files of 1 GB and 5 GB. Larger ones rest on the proofs.
 
 ## The code
 
-In site/src, `setup`, `packets`, `sender`, `route`, `transfer`, `shares` and `bottleneck` are the
-rules, and `verdict` puts the bottleneck into words. Their longer proofs are in `proofs/`.
+In site/src, `setup`, `packets`, `sender`, `route`, `transfer`, `shares`, `bottleneck` and
+`doubling` are the rules, and `verdict` and `facts` put them into words. `journey` is a model that
+only the prover uses. Their longer proofs are in `proofs/`.
 `timeline`, `rounds`, `stretch`, `ladder` and `snapshot` lay out the ladder. `entry` and `draft`
 read the form. `state` and `playback` hold the vars, and `views/` draws the page.
 
