@@ -137,3 +137,50 @@ test "the page explains when sending is blamed, and when more speed is advised" 
       + "least a tenth of the total. Times are compared before they're rounded."
   )
 }
+
+test "the window is blamed, and not slow start, when only a wider window saves a round" {
+  tab = example("Blackboard exercise")
+  tab.click("Remove Second link")
+  tab.type("File size", "50")
+  tab.type("Speed of First link", "25")
+  tab.type("Delay of First link", "25")
+  tab.type("Packet size", "1500")
+  tab.type("Window", "16")
+  tab.type("Starting window", "10")
+  tab.type("Handshake", "None (already open)")
+
+  // The 35 packets go in rounds of 10, 10, 10 and 5, with slow start or without.
+  expect headline(tab) == ["0.203539 s", "the window"]
+  tab.click("Slow start")
+  expect headline(tab) == ["0.203539 s", "the window"]
+  tab.click("Slow start")
+
+  // With room for 11 packets, slow start costs only one packet's time.
+  tab.type("Window", "16.1")
+  expect headline(tab) == ["0.202579 s", "the window"]
+
+  // Now the rounds are 10, 20 and 5.
+  tab.type("Window", "155")
+  expect headline(tab) == ["0.153046 s", "slow start"]
+}
+
+test "slow start's reason says so when the window would have to be wider too" {
+  // The 35 packets take four rounds, unless slow start is off and the window is wider as well.
+  tab = example("Satellite to Batanes")
+  tab.type("File size", "50")
+  tab.type("Window", "17")
+  tab.type("Starting window", "4")
+  expect tab.texts(css("#total, .verdict mark")) == ["2.09 s", "slow start"]
+  expect reason(tab)
+    == "The server sits idle for 1.38 s, waiting for replies. Its window starts at 4 packets, and "
+      + "can only double once in each round trip of 507 ms. Turning it off would leave most of the "
+      + "waiting, unless the window were wider too."
+
+  tab.click("Slow start")
+  expect tab.texts(css("#total, .verdict mark")) == ["2.03 s", "the window"]
+  tab.type("Window", "64")
+  expect tab.texts(css("#total, .verdict mark")) == ["706 ms", "distance"]
+  tab.click("Slow start")
+  expect tab.texts(css("#total, .verdict mark")) == ["2.06 s", "slow start"]
+  expect reason(tab).ends_with("in each round trip of 507 ms.")
+}
