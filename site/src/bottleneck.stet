@@ -33,6 +33,11 @@ pub fn find_bottleneck(transfer: Transfer) -> Bottleneck {
       and not is_enough(setup, count * (setup.packet_bytes - header_bytes))
   }
 
+  // Slow start is never blamed when lifting the window's limit would save more than turning it off.
+  spec unlimited = Transfer(Setup { ..setup, window_bytes: Int.max_value() })
+  spec turned_off = Transfer(Setup { ..setup, starting_packets: none })
+  claim if result is :slow_start { turned_off.total() <= unlimited.total() }
+
   // Nobody is told to buy a faster link for a download that's mostly spent waiting.
   claim if 2 * Shares(transfer).waiting > transfer.total() { result is :window | :slow_start }
 
@@ -47,7 +52,6 @@ pub fn find_bottleneck(transfer: Transfer) -> Bottleneck {
 
   shares = Shares(transfer)
   largest = largest_cost(transfer.setup, shares)
-  spec unlimited = Transfer(Setup { ..setup, window_bytes: Int.max_value() })
   proof enough_window_costs_nothing(transfer, unlimited)
   proof enough_start_costs_nothing(unlimited)
 

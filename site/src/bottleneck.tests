@@ -40,13 +40,17 @@ test "the window is blamed only if the simulated server idles, at real sizes" (l
 
 fn check_blame(setup: Setup) {
   simulated = simulate_download(setup)
+  larger = Setup { ..setup, window_bytes: 1_000_000_000 }
   match bottleneck(setup) {
     :window => {
       expect simulated.idle > 0
-      larger = Setup { ..setup, window_bytes: 1_000_000_000 }
       expect simulate_download(larger).total < simulated.total
     }
-    :slow_start => expect simulated.idle > 0 and setup.starting_packets is not none
+    :slow_start => {
+      expect simulated.idle > 0 and setup.starting_packets is not none
+      turned_off = Setup { ..setup, starting_packets: none }
+      expect simulate_download(turned_off).total <= simulate_download(larger).total
+    }
     else => {}
   }
 }

@@ -34,6 +34,13 @@ pub fn Verdict.new(transfer: Transfer) -> Verdict {
     }
   }
 
+  // Slow start's reason warns just when turning it off would leave most of the waiting.
+  spec turned_off = Transfer(Setup { ..transfer.setup, starting_packets: none })
+  claim if result.bottleneck is :slow_start {
+    result.reason.ends_with("unless the window were wider too.")
+      == (2 * Shares(turned_off).waiting > Shares(transfer).waiting)
+  }
+
   bottleneck = find_bottleneck(transfer)
   culprit = match bottleneck {
     :link => "the slowest link"
