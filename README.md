@@ -19,14 +19,6 @@ It's written in Stet, whose pages are experimental. It has only been tried in Ch
     stet test --thorough --scripts
     stet release                      # writes the site to site/dist
 
-## An open question
-
-Should slow start be named when turning it off would save nothing? Take 50 KB in packets of 1,500
-bytes, on an open connection over one link of 25 Mbps and 25 ms, with a window of 16 KB that starts
-at 10 packets. It takes 204 ms with slow start or without, and 153 ms with a wider window. Yet slow
-start is named, as the rule below says, since most of the waiting would be left with an unlimited
-window.
-
 ## The model
 
 The brief leaves these open, so they're this page's choices.
@@ -46,6 +38,9 @@ The brief leaves these open, so they're this page's choices.
 - But when all of the sending is more than half of the total, it's named in place of the handshake,
   distance or slow start. The window may still be named. The exact times are compared, and exactly
   half isn't more than half.
+- Where slow start would still be named, the window is named in its place if an unlimited window
+  saves more than turning slow start off. If the one that's named would leave most of the waiting
+  when it's changed alone, its reason says that the other has to change too.
 - The slowest link's reason ends "More speed would help." if making every link twice as fast saves
   at least a tenth of the total, and otherwise says that faster links alone would save little. This
   compares exact times too, so a saving that's shown as 10% may fall just short.
@@ -65,6 +60,7 @@ overflowing, is only tested, across the form's whole range and at mixes of its l
 | Nor does the rounded throughput that's shown. It's at most 1% below the true one, in whole bits a second. | `facts.stet` |
 | **The window, or slow start, is blamed only if the server sits idle.** One of them is always blamed if most of the time is waiting. | `bottleneck.stet` |
 | **A window that holds the whole file, or lasts a round trip, is never blamed.** Nor is slow start, if it's off or starts with that much. | `bottleneck.stet` |
+| **Slow start is never blamed if an unlimited window would save more than turning it off.** The reason for either warns just when changing it alone would leave most of the waiting. | `bottleneck.stet`, `verdict.stet` |
 | **A download that's mostly sending is never blamed on the handshake, distance or slow start.** When sending is blamed, headers are named if they outweigh the file, and otherwise the slowest link. | `bottleneck.stet` |
 | **No reason ends "More speed would help." when links twice as fast save less than a tenth.** The slowest link's reason ends that way whenever they save a tenth or more, and otherwise says that they'd save little. | `verdict.stet` |
 | Links twice as fast never make a download longer, and at best they halve it. | `transfer.stet` |

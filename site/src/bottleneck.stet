@@ -4,7 +4,9 @@ part proofs/bottleneck
 
 import ./picos { Picos }
 import ./route { exact_time, lone_trip }
-import ./sender { ample_window_keeps_the_pace, wider_window_changes_nothing }
+import ./sender {
+  ample_window_keeps_the_pace, full_start_is_never_later, wider_window_changes_nothing,
+}
 import ./setup { Link, Setup, header_bytes }
 import ./shares { Shares }
 import ./transfer { Transfer }
@@ -54,10 +56,14 @@ pub fn find_bottleneck(transfer: Transfer) -> Bottleneck {
   largest = largest_cost(transfer.setup, shares)
   proof enough_window_costs_nothing(transfer, unlimited)
   proof enough_start_costs_nothing(unlimited)
+  proof slow_start_only_adds(transfer, turned_off)
 
   // A window that only just fills the route leaves faster links almost nothing to save, so a small
   // cost can outweigh sending even though the links are busy nearly all the time.
   if largest != :window and 2 * shares.sending() > shares.total { return cause_of_sending(shares) }
+
+  // A narrow window leaves slow start little room to grow in, and so little to cost.
+  if largest == :slow_start and is_widening_better(transfer.setup) { return :window }
   largest
 }
 
@@ -85,5 +91,10 @@ fn sending_that_counts(setup: Setup, shares: Shares) -> Picos {
 
 // The waiting that would be left if the window could grow without limit.
 fn slow_start_waiting(setup: Setup) -> Picos {
-  Shares(Transfer(Setup { ..setup, window_bytes: Int.max_value() })).waiting
+  Shares(Transfer(setup.with_unlimited_window())).waiting
+}
+
+// Whether a window without a limit would save more than turning slow start off.
+fn is_widening_better(setup: Setup) -> Bool {
+  Transfer(setup.with_unlimited_window()).total() < Transfer(setup.without_slow_start()).total()
 }

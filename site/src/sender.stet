@@ -180,6 +180,23 @@ pub proof fn wider_window_changes_nothing(sender: Sender, wider: Sender, packet:
   }
 }
 
+// Starting with room for every packet sends none of them later.
+pub proof fn full_start_is_never_later(sender: Sender, eager: Sender, packet: Int) {
+  require eager == Sender { ..sender, starting_packets: sender.packets.count }
+  require 0 <= packet < sender.packets.count
+  decreases packet
+  claim plain_sent_at(eager, packet) <= plain_sent_at(sender, packet)
+
+  if packet > 0 {
+    full_start_is_never_later(sender, eager, packet - 1)
+    spec fewer = eager.replies_needed(packet)
+    if fewer > 0 {
+      full_start_is_never_later(sender, eager, fewer - 1)
+      packets_are_spaced(sender, fewer - 1, sender.replies_needed(packet) - 1)
+    }
+  }
+}
+
 pub proof fn packets_are_spaced(sender: Sender, earlier: Int, later: Int) {
   require 0 <= earlier <= later < sender.packets.count
   claim plain_sent_at(sender, later)

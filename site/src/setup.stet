@@ -62,3 +62,9 @@ pub fn Setup.sped_up(self, factor: Positive) -> Setup {
   links = @links.map(link => Link { ..link, bits_per_second: link.bits_per_second * factor })
   Setup { ..self, links }
 }
+
+pub fn Setup.with_unlimited_window(self) -> Setup {
+  Setup { ..self, window_bytes: Int.max_value() }
+}
+
+pub fn Setup.without_slow_start(self) -> Setup { Setup { ..self, starting_packets: none } }

@@ -41,6 +41,13 @@ pub fn Verdict.new(transfer: Transfer) -> Verdict {
       == (2 * Shares(turned_off).waiting > Shares(transfer).waiting)
   }
 
+  // So does the window's, when no widening would end most of it.
+  spec unlimited = Transfer(Setup { ..transfer.setup, window_bytes: Int.max_value() })
+  claim if result.bottleneck is :window {
+    result.reason.ends_with("unless slow start were off too.")
+      == (2 * Shares(unlimited).waiting > Shares(transfer).waiting)
+  }
+
   bottleneck = find_bottleneck(transfer)
   culprit = match bottleneck {
     :link => "the slowest link"
@@ -61,6 +68,15 @@ pub fn Verdict.new(transfer: Transfer) -> Verdict {
 fn reason(bottleneck: Bottleneck, transfer: Transfer) -> Text {
   claim if bottleneck is :link { result.ends_with(speed_advice(transfer)) }
   claim if bottleneck is not :link { not could_advise_speed(result) }
+  claim if bottleneck is :slow_start {
+    result.ends_with("unless the window were wider too.")
+      == keeps_most_waiting(transfer, transfer.setup.without_slow_start())
+  }
+
+  claim if bottleneck is :window {
+    result.ends_with("unless slow start were off too.")
+      == keeps_most_waiting(transfer, transfer.setup.with_unlimited_window())
+  }
 
   (setup, sender, shares) = (transfer.setup, transfer.sender, Shares(transfer))
   slowest = setup.slowest()
@@ -79,9 +95,24 @@ fn reason(bottleneck: Bottleneck, transfer: Transfer) -> Text {
       + "{time_text(shares.handshakes)}, before the file can even be asked for."
     :window => "{idle} It may send only {size_text(setup.window_bytes)} ahead of them, and it "
       + "would take {ample_size_text(window_to_fill(transfer))} to keep the route full."
+      + if keeps_most_waiting(transfer, setup.with_unlimited_window()) {
+        " Widening it would leave most of the waiting, unless slow start were off too."
+      } else {
+        ""
+      }
     :slow_start => "{idle} Its window starts at {packets_text(sender.first_window())}, and can "
       + "only double once in each round trip of {time_text(sender.round_trip)}."
+      + if keeps_most_waiting(transfer, setup.without_slow_start()) {
+        " Turning it off would leave most of the waiting, unless the window were wider too."
+      } else {
+        ""
+      }
   }
+}
+
+// The window and slow start can cause the same waiting, and then both have to change.
+fn keeps_most_waiting(transfer: Transfer, changed: Setup) -> Bool {
+  2 * Shares(Transfer(changed)).waiting > Shares(transfer).waiting
 }
 
 fn speed_advice(transfer: Transfer) -> Str {
@@ -95,6 +126,6 @@ fn speed_advice(transfer: Transfer) -> Str {
 // The smallest window of full packets that lasts until the first of them is acknowledged.
 pub fn window_to_fill(transfer: Transfer) -> Int {
   // The present window may be so small that it shrinks the packets, which a larger one wouldn't.
-  sender = Transfer(Setup { ..transfer.setup, window_bytes: Int.max_value() }).sender
+  sender = Transfer(transfer.setup.with_unlimited_window()).sender
   Int((sender.round_trip + sender.pace - 1) / sender.pace) * sender.packets.full_bytes
 }

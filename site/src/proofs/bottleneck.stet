@@ -4,7 +4,7 @@ part of bottleneck
 proof fn enough_window_costs_nothing(transfer: Transfer, unlimited: Transfer) {
   require unlimited.setup == Setup { ..transfer.setup, window_bytes: Int.max_value() }
   claim if is_enough(transfer.setup, transfer.setup.window_bytes) {
-    Shares(transfer).waiting <= Shares(unlimited).waiting
+    Shares(transfer).waiting <= Shares(unlimited).waiting and transfer.total() <= unlimited.total()
   }
 
   spec setup = transfer.setup
@@ -32,4 +32,15 @@ proof fn enough_start_costs_nothing(unlimited: Transfer) {
   if starts_with_enough {
     ample_window_keeps_the_pace(unlimited.sender, unlimited.sender.packets.count - 1)
   }
+}
+
+proof fn slow_start_only_adds(transfer: Transfer, turned_off: Transfer) {
+  require turned_off.setup == Setup { ..transfer.setup, starting_packets: none }
+  claim turned_off.total() <= transfer.total()
+
+  spec last = transfer.sender.packets.count - 1
+  prove transfer.sender.packets == turned_off.sender.packets
+  prove transfer.route == turned_off.route
+  full_start_is_never_later(transfer.sender, turned_off.sender, last)
+  full_start_is_never_later(transfer.sender, turned_off.sender, max(last - 1, 0))
 }

@@ -30,6 +30,11 @@ pub view Assumptions() {
         "into waiting."
       </li>
       <li>
+        <b>"Slow start"</b>
+        " is named for the waiting if an unlimited window would leave most of it, and would save "
+        "no more than turning slow start off. Otherwise, it's the window."
+      </li>
+      <li>
         <b>"When sending is more than half"</b>
         " of the total, the handshake, distance and slow start are never named, though the window "
         "still may be. In their place, it's headers if they outweigh the file, and otherwise the "

@@ -125,12 +125,16 @@ test "tiny packets that fill the route are held back by their headers" {
   expect headline(tab) == ["1.368480 s", "headers"]
 }
 
-test "the page explains when sending is blamed, and when more speed is advised" {
+test "the page explains when sending or slow start is blamed, and when more speed is advised" {
   notes = open_tab("/").texts(css(".assumptions li"))
   expect notes.has(
     "When sending is more than half of the total, the handshake, distance and slow start are "
       + "never named, though the window still may be. In their place, it's headers if they "
       + "outweigh the file, and otherwise the slowest link."
+  )
+  expect notes.has(
+    "Slow start is named for the waiting if an unlimited window would leave most of it, and would "
+      + "save no more than turning slow start off. Otherwise, it's the window."
   )
   expect notes.has(
     "More speed is advised for the slowest link only if making every link twice as fast saves at "
@@ -151,8 +155,11 @@ test "the window is blamed, and not slow start, when only a wider window saves a
 
   // The 35 packets go in rounds of 10, 10, 10 and 5, with slow start or without.
   expect headline(tab) == ["0.203539 s", "the window"]
+  expect reason(tab).ends_with(
+    "route full. Widening it would leave most of the waiting, unless slow start were off too."
+  )
   tab.click("Slow start")
-  expect headline(tab) == ["0.203539 s", "the window"]
+  expect headline(tab) == ["0.203539 s", "the window"] and reason(tab).ends_with("route full.")
   tab.click("Slow start")
 
   // With room for 11 packets, slow start costs only one packet's time.
