@@ -61,3 +61,13 @@ test "dragging through time while it plays takes over" {
   wait(1s)
   expect clock(tab) == ["285 ms"] and tab.is_visible("Play")
 }
+
+test "the server has finished as soon as a short last packet is sent" {
+  // The last packet starts to leave at 540.04 ms, and its 540 bytes take 2.16 ms.
+  tab = open_example("Blackboard exercise")
+  tab.type("Time", "950")
+  expect tab.texts(css("#activity")) == ["The window has room, so the server is sending."]
+  tab.type("Time", "954")
+  expect tab.texts(css("#activity"))
+    == ["Everything is sent, and the last packets are on their way."]
+}

@@ -50,3 +50,13 @@ test "each example's verdict gives its own figures" {
   tab.click("Tiny packets")
   expect tab.has_text(css(".verdict"), "the headers come to 33.4 KB for a file of 20 KB.")
 }
+
+test "a file that's smaller than a packet has its own packet's round trip" {
+  tab = open_tab("/")
+  tab.click("Blackboard exercise")
+  tab.type("File size", "0.06")
+  tab.type("Packet size", each("100", "4,000"))
+
+  // The packet's 100 bytes take 0.6 ms to send, the reply 0.24, and the distance 50.
+  expect tab.texts(css("#round-trip b")) == ["50.8 ms"]
+}
