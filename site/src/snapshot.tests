@@ -1,8 +1,8 @@
 import ./examples { Example }
 import ./lifelike { Lifelike }
-import ./picos { millisecond }
+import ./picos { millisecond, second }
 import ./setup { Setup }
-import ./simulation { Small }
+import ./simulation { Small, simulate_download }
 import ./transfer { Transfer }
 
 test "the blackboard exercise goes through each activity" {
@@ -34,4 +34,19 @@ fn check_window(setup: Setup) {
   }
 
   expect Snapshot(timeline, transfer.total()).arrived_bytes == transfer.setup.file_bytes
+}
+
+test "the server is sending for just as long as the slowest link needs for each packet" (
+  small: Small,
+) {
+  setup = small.setup()
+  timeline = Timeline(Transfer(setup))
+  speed = setup.links.map(link => link.bits_per_second).min() else panic("there's a link")
+  contents = simulate_download(setup).contents
+  for packet, bytes in contents {
+    end = timeline.sent_at(packet) + (i128(bytes + 40) * 8 * second + speed - 1) / speed
+    is_followed_at_once = packet + 1 < contents.size and timeline.sent_at(packet + 1) == end
+    expect Snapshot(timeline, end - 1).activity == :sending
+    expect (Snapshot(timeline, end).activity == :sending) == is_followed_at_once
+  }
 }

@@ -58,6 +58,18 @@ pub fn Transfer.total(self) -> Picos {
   @started_at() + @delivery
 }
 
+// From when the first packet starts to leave until its reply is back.
+pub fn Transfer.first_round_trip(self) -> Picos {
+  spec contents = min(@setup.file_bytes, @sender.packets.full_bytes)
+  claim result
+    == lone_trip(@setup.links, contents + header_bytes) + lone_trip(@setup.links, header_bytes)
+
+  // No packet takes longer to arrive than the whole file does.
+  claim result <= @delivery + @route.bare_trip
+
+  @route.round_trip()
+}
+
 // The time that making every link twice as fast would save.
 pub fn Transfer.saved_at_twice_the_speed(self) -> Picos {
   // Faster links never make a download longer, and at best they halve it.

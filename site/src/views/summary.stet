@@ -76,7 +76,7 @@ view Facts(transfer: Transfer) {
     </div>
     <div id="round-trip">
       <dt>"Round trip"</dt>
-      <dd><b>{time_text(transfer.route.round_trip())}</b></dd>
+      <dd><b>{time_text(transfer.first_round_trip())}</b></dd>
       <dd>"for a packet and its reply"</dd>
     </div>
     <div id="packets">
