@@ -67,6 +67,7 @@ overflowing, is only tested, across the form's whole range and at mixes of its l
 | The table of doublings has one row for each input. A row doubles that input and no other, and its total is that download's. Its effect says "saves" just when the time is shorter, and gives the difference. | `doubling.stet` |
 | Each number comes from its own field of the form. The server's window, starting window and packet size are those, except that packets shrink to fit the window. | `draft.stet`, `transfer.stet` |
 | The server's pace and round trip are just what the links take, and no longer. | `route.stet`, `transfer.stet` |
+| The round trip that's shown is the first packet's, even if the file doesn't fill it. | `transfer.stet` |
 | Each packet arrives, and each awaited reply is back, just when following it over every link says. The total is the handshakes, the request and the time until the last packet arrives. | `journey.stet`, `transfer.stet` |
 | The server is idle only while the window has no room, and the reply that makes room ends the wait. It never sends more than the window allows. | `sender.stet` |
 | The quick calculation of when a packet is sent equals following the packets one by one. | `sender.stet` |

@@ -1,5 +1,7 @@
 // What the server is doing at one instant of a download.
 import ./picos { Picos }
+import ./route { sending_time }
+import ./setup { header_bytes }
 import ./timeline { Timeline }
 
 pub table Activity | description: Str {
@@ -38,6 +40,8 @@ fn activity(timeline: Timeline, time: Picos, sent: Int) -> Activity {
   if time >= transfer.total() { return :done }
   if time < transfer.handshake_time() { return :greeting }
   if sent == 0 { return :asking }
-  if time < timeline.sent_at(sent - 1) + transfer.sender.pace { return :sending }
+  bytes = transfer.sender.packets.bytes_in(sent - 1) + header_bytes
+  finished_at = timeline.sent_at(sent - 1) + sending_time(transfer.setup.slowest(), bytes)
+  if time < finished_at { return :sending }
   if sent == transfer.sender.packets.count { :finishing } else { :idle }
 }

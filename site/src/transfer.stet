@@ -67,7 +67,7 @@ pub fn Transfer.first_round_trip(self) -> Picos {
   // No packet takes longer to arrive than the whole file does.
   claim result <= @delivery + @route.bare_trip
 
-  @route.round_trip()
+  arrival(@sender, @route, 0) + @route.bare_trip
 }
 
 // The time that making every link twice as fast would save.
