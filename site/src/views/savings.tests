@@ -57,3 +57,18 @@ test "each bar is as long as its effect, and only a saving is marked as one" {
   expect percent(tab, ".savings tbody tr:last-child .track i", "width") == "78.3"
   expect tab.count(css(".effect.saves")) == 5
 }
+
+test "trying a doubling keeps a starting window that's switched off, and a link without a name" {
+  tab = open_tab("/")
+  tab.type("Starting window", "46")
+  tab.click("Slow start")
+  tab.click("Add a link")
+  tab.click("Try doubling: Window")
+  tab.click("Slow start")
+  expect tab.value("Starting window") == "46"
+
+  tab.click("Remove Data center")
+  tab.click("Add a link")
+  expect tab.texts(css(".spans span:first-child"))
+    == ["Undersea cable", "Home broadband", "Link 3", "Link 4"]
+}
