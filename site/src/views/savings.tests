@@ -72,3 +72,34 @@ test "trying a doubling keeps a starting window that's switched off, and a link 
   expect tab.texts(css(".spans span:first-child"))
     == ["Undersea cable", "Home broadband", "Link 3", "Link 4"]
 }
+
+const form_fields: List<Text> = [
+  "File size", "File size, unit", "Packet size", "Window", "Window, unit", "Starting window",
+  "Handshake", "Name of link 1", "Speed of Link 1", "Speed of Link 1, unit", "Delay of Link 1",
+  "Name of link 2", "Speed of Modem", "Speed of Modem, unit", "Delay of Modem",
+]
+
+// Each number is written in a way that the page wouldn't write it.
+test "trying any doubling changes its own fields, and leaves the rest as they were typed" {
+  set_time_limit(120s)
+  tab = blackboard()
+  typed = [
+    "0.50", "MB", "1,040", "0.004", "MB", "03", "TCP", "", "4,000", "kbps", "10.0", " Modem",
+    "0.002", "Gbps", "15.",
+  ]
+  for at, field in form_fields { tab.type(field, typed[at]) }
+  before = form_fields.map(field => tab.value(field))
+
+  row = each(column(tab, 1))
+  is_switched_off = row != "Starting window" and each(false, true)
+  if is_switched_off { tab.click("Slow start") }
+  tab.click("Try doubling: {row}")
+  if is_switched_off { tab.click("Slow start") }
+
+  own = if row == "Every link's speed" { Text("Speed of") } else { row }
+  for at, field in form_fields {
+    is_kept = tab.value(field) == before[at]
+    if not field.starts_with(own) { expect is_kept }
+    if field.starts_with(own) and not field.ends_with(", unit") { expect not is_kept }
+  }
+}
