@@ -9,7 +9,7 @@ Pick an example, or enter a file size, a chain of links, the packet size and the
 - Read the ladder of messages and replies. Drag the window's slider to close its gaps, or play it
   in slow motion to watch the window fill.
 - See what faster links would really do, and what doubling each input would save. **Try** makes
-  that change, and **Undo** takes it back.
+  that change and no other, and **Undo** takes it back.
 - **Copy link** gives an address that opens the same download for someone else.
 
 It's written in Stet, whose pages are experimental. It has only been tried in Chromium.

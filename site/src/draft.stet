@@ -96,6 +96,20 @@ pub fn Draft.name_of(self, link: LinkDraft) -> Text { link.name_at(@position_of(
 // Whether a setup is within the form's limits.
 pub fn can_enter(setup: Setup) -> Bool { Draft(setup).setup() is not none }
 
+// Fills in the numbers of a setup that has the same links, and leaves all else as it was typed.
+pub fn Draft.set_numbers(edit self, setup: Setup) {
+  require setup.links.size == @links.size
+
+  Quantity.size.set(edit @file, setup.file_bytes)
+  Quantity.packet.set(edit @packet, setup.packet_bytes)
+  Quantity.size.set(edit @window, setup.window_bytes)
+  if setup.starting_packets is some(count) { Quantity.count.set(edit @starting, count) }
+  for at, link in setup.links {
+    Quantity.speed.set(edit @links[at].speed, link.bits_per_second)
+    Quantity.delay.set(edit @links[at].delay, link.delay_microseconds)
+  }
+}
+
 pub fn Draft.add_link(edit self) {
   if @links.size >= max_links { return }
   id = (@links.map(link => link.id).max() else 0) + 1

@@ -17,6 +17,14 @@ test "a setup comes back from its form unchanged" (small: Small, example: Exampl
   expect Draft(example.setup()).setup() == example.setup()
 }
 
+test "a form that's given a doubling's numbers makes that very download" (small: Small) {
+  for row in doublings_of(small.setup()) {
+    var draft = Draft(small.setup())
+    draft.set_numbers(row.setup)
+    expect draft.setup() == row.setup
+  }
+}
+
 test "the starting window's mistake counts only while slow start is on" {
   var draft = Draft(simple())
   draft.starting.text = ""

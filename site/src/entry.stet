@@ -32,6 +32,12 @@ pub fn Quantity.entry(self, value: Int) -> Entry {
   Entry { text: decimal_text(value, unit.scale).replace(",", ""), unit }
 }
 
+// An entry that already holds the value stays as it was typed.
+pub fn Quantity.set(self, edit entry: Entry, value: Int) {
+  holds_value = (@read(entry) == value) catch _ { false }
+  if not holds_value { entry = @entry(value) }
+}
+
 // The digits are read one by one, since a float would make 1.1 MB a little more or less than that.
 pub fn Quantity.read(self, entry: Entry) -> Int fails Mistake {
   claim if succeeds { @least <= result <= @most }

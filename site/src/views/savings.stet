@@ -48,7 +48,10 @@ fn rows_for(transfer: Transfer) -> List<Row> {
   })
 }
 
-fn try_doubling(position: Int) { state.load(doublings_of(state.current)[position].setup) }
+fn try_doubling(position: Int) {
+  doubled = doublings_of(state.current)[position].setup
+  state.change(it => it.set_numbers(doubled))
+}
 
 pub view Savings() {
   live rows = rows_for(state.download)
