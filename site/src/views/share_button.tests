@@ -33,3 +33,20 @@ test "a broken link opens an example, and says so" {
   tab = open_tab("/?download=oops")
   expect tab.is_visible(apology) and tab.value("File size") == "3"
 }
+
+test "a reload asks first while a mistake keeps the form out of the address" {
+  tab = open_tab("/")
+  tab.type("Window", "")
+  tab.type("File size", "7")
+  tab.click("Add a link")
+  is_mended = each(true, false)
+  if is_mended { tab.type("Window", "32") }
+  wait(1s)
+  tab.reload()
+  if is_mended {
+    expect tab.browser_messages().is_empty()
+    expect tab.value("File size") == "7" and tab.value("Speed of Link 4") == "100"
+  } else {
+    expect tab.browser_messages() == ["Leave site?"]
+  }
+}
