@@ -46,6 +46,8 @@ The brief leaves these open, so they're this page's choices.
   compares exact times too, so a saving that's shown as 10% may fall just short.
 - The form takes sizes up to 1,000 GB, and up to eight links of 1 kbps to 1,000 Gbps with delays of
   up to an hour. While a field has a mistake, the last good results stay, dimmed.
+- The address holds the last download that had no mistake, and a reload opens that. So while a field
+  has a mistake, the browser asks before it reloads or leaves.
 
 ## Its rules
 

@@ -16,6 +16,15 @@ task follow_download {
   }
 }
 
+// The address can't hold a form that has a mistake, nor anything that's been entered since.
+task guard_unfinished_form {
+  run while state.has_mistake
+
+  await router.ask_before_leaving(
+    "A field has a mistake, so your last changes will be lost. Leave?"
+  )
+}
+
 task report_bad_link {
   if state.had_bad_link {
     toasts.show(

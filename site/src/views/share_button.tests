@@ -50,3 +50,12 @@ test "a reload asks first while a mistake keeps the form out of the address" {
     expect tab.browser_messages() == ["Leave site?"]
   }
 }
+
+test "the address catches up without asking, though a mistake comes just after a change" {
+  tab = open_tab("/")
+  tab.type("File size", "7")
+  tab.type("Window", "")
+  wait(1s)
+  expect tab.browser_messages().is_empty()
+  expect open_tab(tab.address(), browser: "phone").value("File size") == "7"
+}
