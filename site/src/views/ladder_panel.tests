@@ -77,3 +77,11 @@ test "labels, pauses and ticks are beside the times that they name" {
   expect tab.texts(css(".clock span")) == ["0 ms", "100 ms", "200 ms", "300 ms", "400 ms", "500 ms"]
   expect percent(tab, ".clock span:last-child", "top") == "87.8"
 }
+
+test "the key doesn't say that packets are missing when each has a line" {
+  tab = open_tab("/")
+  tab.type("File size", "0.005")
+  tab.type("Window", "1.46")
+  expect tab.texts(css("#packets b")) == ["4 packets"] and tab.count(css(".packets polyline")) == 4
+  expect tab.texts(css(".key .share-file")) == ["Packet"]
+}
