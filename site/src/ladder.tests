@@ -51,3 +51,24 @@ test "a packet that's in flight as a stretch begins is drawn in it" {
   ladder = Ladder(timeline, Stretch { from: 90 * millisecond, to: 190 * millisecond })
   expect ladder.bursts[0].packets[0].map(y => y.to_fixed(2)) == ["-14.28", "-2.20", "16.96"]
 }
+
+test "a ladder is called thinned just when a packet in view has no line" (
+  small: Small,
+  number: Size,
+) {
+  transfer = Transfer(small.setup())
+  timeline = Timeline(transfer)
+  stretch = Stretch(transfer, number % (last_stretch(transfer) + 1))
+  ladder = Ladder(timeline, stretch)
+  lines = ladder.bursts.flat_map(burst => burst.packets)
+
+  var is_any_missing = false
+  for packet in 0..transfer.sender.packets.count {
+    (sent_at, replied_at) = (timeline.sent_at(packet), timeline.reply_times(packet)[0])
+    is_in_view = sent_at <= stretch.to and replied_at > stretch.from
+    has_line = lines.has(line(stretch, timeline.packet_times(packet)))
+    if is_in_view and not has_line { is_any_missing = true }
+  }
+
+  expect ladder.is_thinned == is_any_missing
+}
