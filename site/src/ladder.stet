@@ -41,19 +41,16 @@ pub fn Ladder.new(timeline: Timeline, stretch: Stretch) -> Ladder {
   // One more packet is taken, since the pause before it may begin in view.
   end = min(timeline.sent_by(stretch.to) + 1, sender.packets.count)
   rounds = rounds_between(sender, first, end)
+  bursts = rounds.map(round => {
+    drawn = sample(max(round.first, first), min(round.end, end), stride)
+    burst(timeline, stretch, round, drawn)
+  })
 
   Ladder {
     openers: openers(timeline, stretch),
-    bursts: rounds.map(
-      round => burst(
-        timeline,
-        stretch,
-        round,
-        sample(max(round.first, first), min(round.end, end), stride),
-      )
-    ),
+    bursts,
     pauses: rounds.filter_map(round => pause_before(timeline, stretch, round.first)),
-    is_thinned: stride > 1,
+    is_thinned: bursts.sum(shown => shown.packets.size) < end - first,
   }
 }
 
