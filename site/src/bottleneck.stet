@@ -49,6 +49,16 @@ pub fn find_bottleneck(transfer: Transfer) -> Bottleneck {
     result is :link | :headers | :window
   }
 
+  // The handshake or distance is blamed only if it takes some time, and no less than the other or
+  // the waiting does.
+  claim if result is :handshakes {
+    time.handshakes > 0 and time.handshakes >= max(time.distance, time.waiting)
+  }
+
+  claim if result is :distance {
+    time.distance > 0 and time.distance >= max(time.handshakes, time.waiting)
+  }
+
   // Sending is put down to headers if they outweigh the file, and otherwise to the slowest link.
   claim if result is :link | :headers { (result is :headers) == (time.headers > time.file) }
 
