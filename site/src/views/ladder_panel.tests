@@ -65,6 +65,21 @@ test "a wider window is suggested only where it would close a gap" {
   expect tab.is_visible("Time runs down. The server never has to wait for a reply.")
 }
 
+test "a wider window isn't said to close gaps that it would barely narrow" {
+  tab = open_tab("/")
+  tab.click("Satellite to Batanes")
+  tab.type("File size", "50")
+  tab.type("Window", "17")
+  tab.type("Starting window", "4")
+  expect tab.texts(css(".pause")) == ["idle 483 ms", "idle 459 ms", "idle 441 ms"]
+  expect tab.is_visible(
+    "Time runs down. A wider window would leave most of the orange, because of slow start."
+  )
+
+  tab.type("Window", "1000")
+  expect tab.texts(css(".pause")) == ["idle 483 ms", "idle 459 ms", "idle 411 ms"]
+}
+
 test "labels, pauses and ticks are beside the times that they name" {
   tab = open_tab("/")
   tab.click("Blackboard exercise")
