@@ -123,6 +123,22 @@ fn speed_advice(transfer: Transfer) -> Str {
   }
 }
 
+// What the ladder says about its gaps, in which the server sits idle.
+pub fn gap_advice(transfer: Transfer) -> Str {
+  // It promises that they'll close just when a wider window can end at least half of the idle time,
+  // and it never puts them down to slow start when that's off.
+  spec before = transfer.sender.idle()
+  spec after = Transfer(Setup { ..transfer.setup, window_bytes: Int.max_value() }).sender.idle()
+  claim result.ends_with("gaps close.") == (before != 0 and 2 * after <= before)
+  claim if transfer.setup.starting_packets is none { not result.contains("slow start") }
+
+  idle = transfer.sender.idle()
+  if idle == 0 { return "The server never has to wait for a reply." }
+  wider = Transfer(transfer.setup.with_unlimited_window())
+  if wider.sender.idle() < idle { return "Widen the window, and watch the orange gaps close." }
+  "The orange gaps come from slow start, so a wider window won't close them."
+}
+
 // The smallest window of full packets that lasts until the first of them is acknowledged.
 pub fn window_to_fill(transfer: Transfer) -> Int {
   // The present window may be so small that it shrinks the packets, which a larger one wouldn't.

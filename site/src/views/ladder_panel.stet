@@ -3,11 +3,10 @@ import icons { Icon }
 import ../entry { Quantity }
 import ../ladder { Ladder }
 import ../playback
-import ../setup { Setup }
 import ../state
 import ../timeline { Timeline }
-import ../transfer { Transfer }
 import ../units { size_text, time_text }
+import ../verdict { gap_advice }
 import ./ladder_picture { LadderPicture }
 import ./player { Player }
 
@@ -23,7 +22,7 @@ pub view LadderPanel() {
 
   <section class="panel" aria-labelledby="ladder-title">
     <h2 id="ladder-title">"Messages and replies"</h2>
-    <p class="lead">"Time runs down. {suggestion()}"</p>
+    <p class="lead">"Time runs down. {gap_advice(state.download)}"</p>
     <div class="controls">
       <WindowSlider/>
       <Pager/>
@@ -37,16 +36,6 @@ pub view LadderPanel() {
     />
     <Key is_thinned={@ladder.is_thinned}/>
   </section>
-}
-
-fn suggestion() -> Text {
-  if state.download.sender.idle() == 0 { return "The server never has to wait for a reply." }
-  wider = Transfer(Setup { ..state.current, window_bytes: state.current.file_bytes })
-  if wider.sender.idle() < state.download.sender.idle() {
-    "Widen the window, and watch the orange gaps close."
-  } else {
-    "The orange gaps come from slow start, so a wider window won't close them."
-  }
 }
 
 view WindowSlider() {
