@@ -66,6 +66,7 @@ overflowing, is only tested, across the form's whole range and at mixes of its l
 | **A download that's mostly sending is never blamed on the handshake, distance or slow start.** When sending is blamed, headers are named if they outweigh the file, and otherwise the slowest link. | `bottleneck.stet` |
 | The handshake or distance is blamed only if it takes some time, and no less than the other or the waiting does. | `bottleneck.stet` |
 | **No reason ends "More speed would help." when links twice as fast save less than a tenth.** The slowest link's reason ends that way whenever they save a tenth or more, and otherwise says that they'd save little. | `verdict.stet` |
+| The ladder says that widening the window closes its gaps just when an unlimited one would end at least half of the idle time. It never puts them down to slow start when that's off. | `verdict.stet` |
 | Links twice as fast never make a download longer, and at best they halve it. | `transfer.stet` |
 | The table of doublings has one row for each input. A row doubles that input and no other, and its total is that download's. Its effect says "saves" just when the time is shorter, and gives the difference. | `doubling.stet` |
 | Each number comes from its own field of the form. The server's window, starting window and packet size are those, except that packets shrink to fit the window. | `draft.stet`, `transfer.stet` |

@@ -2,6 +2,7 @@
 part proofs/verdict
 
 import ./bottleneck { Bottleneck, find_bottleneck }
+import ./sender { ample_window_keeps_the_pace, never_beats_the_pace }
 import ./setup { Setup, header_bytes }
 import ./shares { Shares }
 import ./transfer { Transfer }
@@ -135,7 +136,11 @@ pub fn gap_advice(transfer: Transfer) -> Str {
   idle = transfer.sender.idle()
   if idle == 0 { return "The server never has to wait for a reply." }
   wider = Transfer(transfer.setup.with_unlimited_window())
-  if wider.sender.idle() < idle { return "Widen the window, and watch the orange gaps close." }
+  proof ample_start_never_idles(wider)
+  proof idle_is_never_negative(transfer)
+  left = wider.sender.idle()
+  if 2 * left <= idle { return "Widen the window, and watch the orange gaps close." }
+  if left < idle { return "A wider window would leave most of the orange, because of slow start." }
   "The orange gaps come from slow start, so a wider window won't close them."
 }
 

@@ -1,4 +1,5 @@
-// Steps toward showing that no other reason ends by advising more speed.
+// Steps toward showing that no other reason ends by advising more speed, and that the ladder's gaps
+// aren't put down to slow start when it's off.
 part of verdict
 
 // Two letters tell that advice from every other ending: the last of "help", and the last of
@@ -9,4 +10,19 @@ spec fn could_advise_speed(text: Str) -> Bool {
 
 proof fn advice_has_its_letters(text: Str) {
   claim if text.ends_with("More speed would help.") { could_advise_speed(text) }
+}
+
+proof fn ample_start_never_idles(unlimited: Transfer) {
+  require unlimited.setup.window_bytes == Int.max_value()
+  claim if unlimited.setup.starting_packets is none { unlimited.sender.idle() == 0 }
+
+  if unlimited.setup.starting_packets is none {
+    ample_window_keeps_the_pace(unlimited.sender, unlimited.sender.packets.count - 1)
+  }
+}
+
+proof fn idle_is_never_negative(transfer: Transfer) {
+  claim transfer.sender.idle() >= 0
+
+  never_beats_the_pace(transfer.sender, transfer.sender.packets.count - 1)
 }
