@@ -140,7 +140,10 @@ pub fn gap_advice(transfer: Transfer) -> Str {
   proof idle_is_never_negative(transfer)
   left = wider.sender.idle()
   if 2 * left <= idle { return "Widen the window, and watch the orange gaps close." }
-  if left < idle { return "A wider window would leave most of the orange, because of slow start." }
+  if left < idle {
+    return "A wider window would leave most of the orange, because of slow start."
+  }
+
   "The orange gaps come from slow start, so a wider window won't close them."
 }
 

@@ -40,7 +40,6 @@ proof fn slow_start_only_adds(transfer: Transfer, turned_off: Transfer) {
 
   spec last = transfer.sender.packets.count - 1
   prove transfer.sender.packets == turned_off.sender.packets
-  prove transfer.route == turned_off.route
   full_start_is_never_later(transfer.sender, turned_off.sender, last)
   full_start_is_never_later(transfer.sender, turned_off.sender, max(last - 1, 0))
 }

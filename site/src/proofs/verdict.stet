@@ -17,6 +17,7 @@ proof fn ample_start_never_idles(unlimited: Transfer) {
   claim if unlimited.setup.starting_packets is none { unlimited.sender.idle() == 0 }
 
   if unlimited.setup.starting_packets is none {
+    // The window has room for the whole file from the start.
     ample_window_keeps_the_pace(unlimited.sender, unlimited.sender.packets.count - 1)
   }
 }
