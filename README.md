@@ -19,6 +19,21 @@ It's written in Stet, whose pages are experimental. It has only been tried in Ch
     stet test --thorough --scripts
     stet release                      # writes the site to site/dist
 
+## Open questions
+
+- **Should the window be named when widening it saves almost nothing?** Take "Photo from California"
+  with a file of 3 GB and a window of 3.85 MB. The file itself is 95% of the time and waiting is 2%,
+  yet the window is named, since faster links would save even less. The slowest link could be named
+  instead whenever a wider window saves less than a tenth.
+- **Should it be named when widening it saves nothing at all?** That's been seen only for two
+  packets that were shrunk to fit the window. Take 1,470 B in packets of 1,500 bytes, on an open
+  connection over eight links of 8 Mbps and 0.2 ms, with a window of 735 B that starts at 1 packet.
+  It takes 19.44 ms with that window or an unlimited one, since slow start then holds the second
+  packet back. Slow start could be named instead, though turning it off alone saves nothing either.
+- **Should the address hold the whole form?** It holds only the download. So a reload forgets a
+  starting window that's switched off, and gives an unnamed link its stand-in name for good. An
+  address that's written by hand can also give a link a name longer than the form's 24 characters.
+
 ## The model
 
 The brief leaves these open, so they're this page's choices.
@@ -87,6 +102,8 @@ The proofs stop at these places, and the rest is only tested:
 - **Turning text into numbers and back.** The claims say which field is read and which number is
   shown, but not that its digits and unit are right. Tests read back sizes, speeds and times of many
   lengths, and the doublings' labels, values and percentages.
+- **That a good form is accepted.** The claims say what a form's download is if it has one, and not
+  when it has one. Nor do they cover how **Try** fills in the form.
 - **What the views draw.** No claim covers a view. `figures.tests` opens drawn downloads in the page,
   and compares the total, the throughput, the packets' sum, the saving at twice the speed and the
   whole table of doublings, in its order, with the simulation.

@@ -5,5 +5,5 @@ import ./setup { Setup }
 
 pub fn address_of(setup: Setup) -> Href { "?download={json.encode(setup)}" }
 
-// Anyone can write an address, so it has to pass the same limits as the form.
+// Anyone can write an address, so its numbers have to pass the same limits as the form's.
 pub fn read_shared(text: Str) -> Setup? { Draft(try json.try_decode<Setup>(text)).setup() }
