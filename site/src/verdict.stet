@@ -68,7 +68,10 @@ pub fn Verdict.new(transfer: Transfer) -> Verdict {
 
 fn reason(bottleneck: Bottleneck, transfer: Transfer) -> Text {
   claim if bottleneck is :link { result.ends_with(speed_advice(transfer)) }
-  claim if bottleneck is not :link { not could_advise_speed(result) }
+  claim if bottleneck is not :link or 10 * transfer.saved_at_twice_the_speed() < transfer.total() {
+    not could_advise_speed(result)
+  }
+
   claim if bottleneck is :slow_start {
     result.ends_with("unless the window were wider too.")
       == keeps_most_waiting(transfer, transfer.setup.without_slow_start())
