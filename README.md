@@ -19,28 +19,13 @@ It's written in Stet, whose pages are experimental. It has only been tried in Ch
     stet test --thorough --scripts
     stet release                      # writes the site to site/dist
 
-## Open questions
-
-- **Should the window be named when widening it saves almost nothing?** Take "Photo from California"
-  with a file of 3 GB and a window of 3.85 MB. The file itself is 95% of the time and waiting is 2%,
-  yet the window is named, since faster links would save even less. The slowest link could be named
-  instead whenever a wider window saves less than a tenth.
-- **Should it be named when widening it saves nothing at all?** That's been seen only for two
-  packets that were shrunk to fit the window. Take 1,470 B in packets of 1,500 bytes, on an open
-  connection over eight links of 8 Mbps and 0.2 ms, with a window of 735 B that starts at 1 packet.
-  It takes 19.44 ms with that window or an unlimited one, since slow start then holds the second
-  packet back. Slow start could be named instead, though turning it off alone saves nothing either.
-- **Should the address hold the whole form?** It holds only the download. So a reload forgets a
-  starting window that's switched off, and gives an unnamed link its stand-in name for good. An
-  address that's written by hand can also give a link a name longer than the form's 24 characters.
-
 ## The model
 
 The brief leaves these open, so they're this page's choices.
 
 - The clock runs from the student's first message until the last byte arrives. 1 KB is 1,000 bytes.
 - A packet's size includes a 40-byte header. Replies, handshakes and the request are bare headers.
-- Routers store and forward. A link has the same speed and delay both ways. Nothing is lost.
+- Routers store and forward. A link has the same speed and delay both ways.
 - The window is in bytes, so a short last packet may fit where a full one wouldn't. A window that's
   smaller than a packet shrinks the packets. With slow start, it grows by a packet for each reply.
 - The server spaces its packets to suit the slowest link, which changes no arrival time. So "idle"
@@ -56,13 +41,64 @@ The brief leaves these open, so they're this page's choices.
 - Where slow start would still be named, the window is named in its place if an unlimited window
   saves more than turning slow start off. If the one that's named would leave most of the waiting
   when it's changed alone, its reason says that the other has to change too.
+- The window stays named when widening it saves only a little, since it's what limits the rate. But
+  it's never named if an unlimited one would save nothing. Lost packets are named then if any are
+  lost, and otherwise slow start.
 - The slowest link's reason ends "More speed would help." if making every link twice as fast saves
   at least a tenth of the total, and otherwise says that faster links alone would save little. This
   compares exact times too, so a saving that's shown as 10% may fall just short.
 - The form takes sizes up to 1,000 GB, and up to eight links of 1 kbps to 1,000 Gbps with delays of
   up to an hour. While a field has a mistake, the last good results stay, dimmed.
 - The address holds the last download that had no mistake, and a reload opens that. So while a field
-  has a mistake, the browser asks before it reloads or leaves.
+  has a mistake, the browser asks before it reloads or leaves. It holds only the download, and not
+  a field that's switched off.
+
+### Lost packets
+
+Loss is none, one packet, or one in every N, which is packets N, 2N and so on. A number past the
+last packet loses nothing, and losing more than 100,000 packets is a mistake. The timeout is from 0
+to 60,000 ms, and one that's shorter than the shown round trip counts as that round trip. A link
+from before there was loss opens with none. The server recovers by Go-Back-N:
+
+- Each chosen packet is lost once, on the first copy that the student would have kept. It crosses
+  every link, and is lost as it arrives. Nothing else is lost.
+- The student throws away later packets, without replying, until that one comes. The server goes on
+  sending as its window allows.
+- The timeout runs from when the lost copy began to leave. Then the server goes back to that packet
+  and sends on from there, with nothing counted as in flight. With slow start, the window starts
+  again from one packet. Without it, the window stays whole.
+- Each packet has a turn, as long as the slowest link needs for it. A turn that's under way at the
+  timeout is finished first, and one that would begin just then doesn't.
+
+In the results:
+
+- "Lost packets" is the total less the total with nothing lost. The other six shares are those of
+  the download with nothing lost.
+- Lost packets are the bottleneck if their share is larger than the cost that would be named with
+  nothing lost: waiting, handshakes, distance or all of sending. Otherwise that verdict stands.
+- "Sent as" and throughput count each byte once. Faster links, the doublings and all advice count
+  the losses. The timeout is doubled as it was entered.
+
+These must always hold:
+
+- Every byte of the file is kept exactly once and in order, however often it's sent, and throughput
+  never exceeds the slowest link.
+- A loss never makes a download shorter, and the seven shares add up to the total. With nothing
+  lost, every time is what it would be with loss off.
+- The window is blamed only when the server sits idle waiting for a reply that comes. A timeout is
+  never put down to it.
+
+### How this differs from real TCP
+
+- Real TCP keeps the packets that arrive after a gap, and replies to each. Those duplicate or
+  selective acknowledgments let the server send just the missing packet about a round trip later,
+  so most losses cause no timeout. Here every loss costs one, and all that followed is sent again.
+- Its timeout is worked out from the round trips that it measures, and doubles each time that it
+  runs out. Here it's fixed.
+- After a loss it cuts its window, and then grows it slowly, which is called congestion avoidance.
+  Here the window doubles all the way back, or never shrinks.
+- Real losses come at random and in bursts, often from a full queue, so sending faster causes more.
+  Replies, handshakes and a packet that's sent again can be lost too.
 
 ## Its rules
 
