@@ -80,11 +80,20 @@ pub fn find_bottleneck(transfer: Transfer) -> Bottleneck {
 fn largest_cost(setup: Setup, shares: Shares) -> Bottleneck {
   sending = sending_that_counts(setup, shares)
   if shares.waiting > max(sending, max(shares.handshakes, shares.distance)) {
-    return if 2 * slow_start_waiting(setup) > shares.waiting { :slow_start } else { :window }
+    return cause_of_waiting(setup, shares)
   }
 
   if sending >= max(shares.handshakes, shares.distance) { return cause_of_sending(shares) }
   if shares.handshakes > shares.distance { :handshakes } else { :distance }
+}
+
+fn cause_of_waiting(setup: Setup, shares: Shares) -> Bottleneck {
+  left = slow_start_waiting(setup)
+  if 2 * left > shares.waiting { return :slow_start }
+
+  // Packets that were shrunk to fit the window grow with it, and take longer to relay. That can use
+  // up all that's saved, as long as slow start still holds one back.
+  if left > 0 and not does_widening_save(setup) { :slow_start } else { :window }
 }
 
 fn cause_of_sending(shares: Shares) -> Bottleneck {
@@ -102,6 +111,10 @@ fn sending_that_counts(setup: Setup, shares: Shares) -> Picos {
 // The waiting that would be left if the window could grow without limit.
 fn slow_start_waiting(setup: Setup) -> Picos {
   Shares(Transfer(setup.with_unlimited_window())).waiting
+}
+
+fn does_widening_save(setup: Setup) -> Bool {
+  Transfer(setup.with_unlimited_window()).total() < Transfer(setup).total()
 }
 
 // Whether a window without a limit would save more than turning slow start off.

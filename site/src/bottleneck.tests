@@ -1,4 +1,5 @@
 import ./lifelike { Lifelike }
+import ./picos { microsecond }
 import ./samples { link, simple }
 import ./simulation { Small, simulate_download }
 
@@ -82,4 +83,20 @@ test "sending outranks distance from just over half of the time" {
   expect 2 * (shares.file + shares.headers + shares.relaying) == shares.total
   expect bottleneck(half) == :distance
   expect bottleneck(Setup { ..half, file_bytes: 20_161 }) == :link
+}
+
+test "slow start is named, and not the window, when an unlimited one would save nothing" {
+  setup = Setup {
+    file_bytes: 1470,
+    links: List.filled(8, Link { ..link(8, 0), delay_microseconds: 200 }),
+    packet_bytes: 1500,
+    window_bytes: 735,
+    starting_packets: 1,
+    handshake: :open,
+  }
+
+  expect Transfer(setup).total() == 19_440 * microsecond
+  expect Transfer(setup.with_unlimited_window()).total() == 19_440 * microsecond
+  expect bottleneck(setup) == :slow_start
+  expect bottleneck(setup.without_slow_start()) == :window
 }
