@@ -1,5 +1,5 @@
 // Setups for tests, with numbers that are easy to work with by hand.
-import ./setup { Link, Setup }
+import ./setup { Chosen, Link, Loss, Setup }
 
 pub fn link(megabits: Int, milliseconds: Int, name: Str = "Link") -> Link {
   Link { name, bits_per_second: megabits * 1_000_000, delay_microseconds: milliseconds * 1000 }
@@ -16,4 +16,9 @@ pub fn simple() -> Setup {
     starting_packets: none,
     handshake: :tcp,
   }
+}
+
+// The same ten packets on an open connection, which take 64.12 ms if none is lost.
+pub fn losing(chosen: Chosen, timeout_microseconds: Int = 200_000) -> Setup {
+  Setup { ..simple(), handshake: :open, loss: Loss { chosen, timeout_microseconds } }
 }

@@ -24,6 +24,13 @@ pub table Handshake | label: Str            | round_trips: Size {
   tls12             | "TCP and TLS 1.2"     | 3
 }
 
+pub type Period = Int where it >= 2
+
+// Which packets are lost, counting from 1. One in every N is packets N, 2N and so on.
+pub type Chosen = only(Positive) | one_in(Period)
+
+pub data Loss { chosen: Chosen, timeout_microseconds: Int where it >= 0 }
+
 pub data Setup is Json {
   file_bytes: Positive,
   links: Links,
@@ -34,6 +41,7 @@ pub data Setup is Json {
   // With slow start, the window begins at this many packets. Without it, the window begins full.
   starting_packets: Positive?,
   handshake: Handshake,
+  loss: Loss? = none,
 }
 
 // The position of the slowest link, or of the first of them if several tie.
@@ -68,3 +76,5 @@ pub fn Setup.with_unlimited_window(self) -> Setup {
 }
 
 pub fn Setup.without_slow_start(self) -> Setup { Setup { ..self, starting_packets: none } }
+
+pub fn Setup.without_loss(self) -> Setup { Setup { ..self, loss: none } }

@@ -1,6 +1,7 @@
 // A slow, plain download to compare the calculator with. It follows every packet and every reply
 // through every link, and shares no code with the calculator. Its server doesn't pace itself, but
-// sends as fast as its own link and the window allow.
+// sends as fast as its own link and the window allow. Losses are left to `go_back_n`.
+import ./go_back_n { simulate_losses }
 import ./setup { Handshake, Link, Setup }
 
 pub data Simulated {
@@ -14,9 +15,9 @@ pub data Simulated {
 }
 
 // One direction of one link.
-data Wire { link: Link, free_at: i128 = 0 }
+pub data Wire { link: Link, free_at: i128 = 0 }
 
-fn carry(edit wires: List<Wire>, bytes: Int, from: i128) -> i128 {
+pub fn carry(edit wires: List<Wire>, bytes: Int, from: i128) -> i128 {
   var now = from
   for edit wire in wires {
     speed = wire.link.bits_per_second
@@ -27,7 +28,7 @@ fn carry(edit wires: List<Wire>, bytes: Int, from: i128) -> i128 {
   now
 }
 
-table handshake_trips(handshake: Handshake) -> Int {
+pub table handshake_trips(handshake: Handshake) -> Int {
   :open  => 0
   :tcp   => 1
   :tls13 => 2
@@ -35,6 +36,7 @@ table handshake_trips(handshake: Handshake) -> Int {
 }
 
 pub fn simulate_download(setup: Setup) -> Simulated {
+  if setup.loss is not none { return simulate_losses(setup).summary() }
   var down = setup.links.map(link => Wire { link }), up = down.reversed()
   var now: i128 = 0
   for _ in 0..handshake_trips(setup.handshake) {

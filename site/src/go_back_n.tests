@@ -1,0 +1,188 @@
+// A slow, plain download in which packets get lost. It follows every copy and every reply through
+// every link, and shares no code with the calculator.
+import ./lifelike { Lifelike, Nudge }
+import ./samples { losing }
+import ./setup { Chosen, Loss, Setup }
+import ./simulation { Simulated, Small, Wire, carry, handshake_trips, simulate_download }
+
+pub type End = kept | lost | thrown_away
+
+// One sending of a packet. The packets are numbered from 1.
+pub data Sending {
+  packet: Int,
+  bytes: Int,
+  is_again: Bool,
+  end: End,
+  sent_at: i128,
+  turn_ends_at: i128,
+  arrived_at: i128,
+  // When its reply reaches the server, if it gets one.
+  replied_at: i128?,
+}
+
+pub data Span { from: i128, to: i128 }
+
+pub data Played {
+  copies: List<Sending> = [],
+  // When the server waited for a reply that came, and when for a timeout.
+  reply_waits: List<Span> = [],
+  timeout_waits: List<Span> = [],
+  // When it went back.
+  restarts: List<i128> = [],
+}
+
+fn is_chosen(setup: Setup, packet: Int) -> Bool {
+  loss = setup.loss else return false
+  match loss.chosen {
+    :only(number) => packet == number
+    :one_in(period) => packet % period == 0
+  }
+}
+
+pub fn simulate_losses(setup: Setup) -> Played {
+  var down = setup.links.map(link => Wire { link }), up = down.reversed()
+  var now: i128 = 0
+  for _ in 0..handshake_trips(setup.handshake) {
+    now = carry(edit down, 40, carry(edit up, 40, now))
+  }
+
+  now = carry(edit up, 40, now)
+
+  most = min(setup.packet_bytes - 40, setup.window_bytes)
+  speed = setup.links.map(link => link.bits_per_second).min() else panic("there's a link")
+  entered = i128(setup.loss?.timeout_microseconds else 0) * 1_000_000
+  timeout = max(entered, lone_round_trip(setup, min(most, setup.file_bytes)))
+
+  var played = Played {}, replies = Deque<(i128, Int)>(), timer: i128? = none
+  var window = if setup.starting_packets is some(count) { count * most } else { setup.window_bytes }
+  var next = 1, furthest = 0, in_flight = 0
+  var expected = 1, last_lost = 0
+  while (expected - 1) * most < setup.file_bytes {
+    if timer is some(runs_out_at) and now >= runs_out_at {
+      expect replies.all(reply => reply.0 <= now)
+      (next, in_flight, timer) = (last_lost, 0, none)
+      replies.clear()
+      if setup.starting_packets is not none { window = most }
+      played.restarts.push(now)
+    }
+
+    bytes = min(setup.file_bytes - (next - 1) * most, most)
+    if bytes <= 0 or in_flight + bytes > min(window, setup.window_bytes) {
+      if bytes > 0 and replies.pop_front() is some((replied_at, acknowledged)) {
+        if replied_at > now { played.reply_waits.push(Span { from: now, to: replied_at }) }
+        now = max(now, replied_at)
+        in_flight -= acknowledged
+        window += acknowledged
+      } else {
+        runs_out_at = timer else panic("only a loss leaves nothing to wait for")
+        played.timeout_waits.push(Span { from: now, to: runs_out_at })
+        now = runs_out_at
+      }
+
+      continue
+    }
+
+    arrived_at = carry(edit down, bytes + 40, now)
+    var end = End.thrown_away, replied_at: i128? = none
+    if next == expected and is_chosen(setup, next) and next != last_lost {
+      (end, last_lost, timer) = (:lost, next, now + timeout)
+    } else if next == expected {
+      back_at = carry(edit up, 40, arrived_at)
+      replies.push_back((back_at, bytes))
+      (end, replied_at, expected) = (:kept, back_at, expected + 1)
+    }
+
+    turn_ends_at = now + (i128(bytes + 40) * 8_000_000_000_000 + speed - 1) / speed
+    played.copies.push(Sending {
+      packet: next,
+      bytes,
+      is_again: next <= furthest,
+      end,
+      sent_at: now,
+      turn_ends_at,
+      arrived_at,
+      replied_at,
+    })
+
+    (now, furthest, next) = (turn_ends_at, max(furthest, next), next + 1)
+    in_flight += bytes
+  }
+
+  played
+}
+
+fn lone_round_trip(setup: Setup, bytes: Int) -> i128 {
+  var down = setup.links.map(link => Wire { link }), up = down.reversed()
+  carry(edit up, 40, carry(edit down, bytes + 40, 0))
+}
+
+pub fn Played.total(self) -> i128 { @copies[@copies.size - 1].arrived_at }
+pub fn Played.lost(self) -> Int { @copies.count(sent => sent.end == :lost) }
+pub fn Played.extra_copies(self) -> Int { @copies.count(sent => sent.is_again) }
+pub fn Played.idle(self) -> i128 { @reply_waits.sum(wait => wait.to - wait.from) }
+
+// What the student keeps.
+pub fn Played.summary(self) -> Simulated {
+  kept = @copies.filter(sent => sent.end == :kept)
+  Simulated {
+    total: @total(),
+    arrivals: kept.map(sent => sent.arrived_at),
+    contents: kept.map(sent => sent.bytes),
+    idle: @idle(),
+  }
+}
+
+// A timeout is most telling near the round trip, where the server may still be sending.
+pub type Wait = none_at_all | usual | short(Microseconds)
+pub type Microseconds = Int where 0 <= it <= 400_000
+
+fn Wait.microseconds(self) -> Int {
+  match self {
+    :none_at_all => 0
+    :usual => 200_000
+    :short(microseconds) => microseconds
+  }
+}
+
+fn with_loss(setup: Setup, number: Int, is_repeated: Bool, wait: Wait) -> Setup {
+  chosen = if is_repeated { Chosen.one_in(number + 1) } else { :only(number) }
+  Setup { ..setup, loss: Loss { chosen, timeout_microseconds: wait.microseconds() } }
+}
+
+pub data SmallLossy { small: Small, number: Int where 1 <= it <= 40, is_repeated: Bool, wait: Wait }
+
+pub fn SmallLossy.setup(self) -> Setup {
+  var setup = @small.setup()
+
+  // Each loss may send the rest of the file again, so packets that shrink get a smaller file.
+  setup.file_bytes = min(setup.file_bytes, 160 * setup.window_bytes)
+  with_loss(setup, @number, @is_repeated, @wait)
+}
+
+pub data LifelikeLossy { lifelike: Lifelike, nudge: Nudge, is_repeated: Bool, wait: Wait }
+
+pub fn LifelikeLossy.setup(self) -> Setup {
+  least = if @is_repeated { 400 } else { 1 }
+  with_loss(@lifelike.setup(), least + @nudge, @is_repeated, @wait)
+}
+
+test "the packets after a lost one are thrown away, and sent again after the timeout" {
+  played = simulate_losses(losing(:only(3)))
+  expect played.copies.map(sent => sent.packet) == [1, 2, 3, 4, 5, 6, 3, 4, 5, 6, 7, 8, 9, 10]
+  expect played.copies.filter(sent => sent.end == :thrown_away).map(sent => sent.packet)
+    == [4, 5, 6]
+  expect played.restarts == [played.copies[0].sent_at + 202_000_000_000]
+  expect played.total() == 247_080_000_000 and played.extra_copies() == 4
+}
+
+test "a chosen packet is lost though its first copy was thrown away" {
+  played = simulate_losses(losing(:one_in(3)))
+  expect played.copies.filter(sent => sent.packet == 6).map(sent => sent.end)
+    == [:thrown_away, :lost, :kept]
+  expect played.total() == 630_040_000_000 and played.lost() == 3 and played.extra_copies() == 10
+}
+
+test "the two simulations agree when nothing is lost" (small: Small) {
+  expect simulate_losses(small.setup()).summary().arrivals
+    == simulate_download(small.setup()).arrivals
+}
