@@ -30,6 +30,13 @@ pub fn Packets.bytes_in(self, packet: Int) -> Positive {
   if packet == @count - 1 { @last_bytes } else { @full_bytes }
 }
 
+// The packets from one on, numbered from 0 again.
+pub fn Packets.starting_at(self, first: Int) -> Packets {
+  require 0 <= first < @count
+
+  Packets { ..self, file_bytes: @file_bytes - first * @full_bytes, count: @count - first }
+}
+
 // How much of the file the first `count` packets hold between them.
 pub fn Packets.bytes_in_first(self, count: Int) -> Int {
   require 0 <= count <= @count

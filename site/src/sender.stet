@@ -78,7 +78,14 @@ pub fn Sender.idle(self) -> Picos {
   claim result == range_list(1, @packets.count).sum(packet => plain_idle_before(self, packet))
 
   proof idle_times_add_up(self, @packets.count)
-  @sent_at(@packets.last()) - @packets.last() * @pace
+  @idle_until(@packets.last())
+}
+
+// How long it has sat idle by the time that it sends a packet.
+pub fn Sender.idle_until(self, packet: Int) -> Picos {
+  require 0 <= packet < @packets.count
+
+  @sent_at(packet) - packet * @pace
 }
 
 // How many full packets the window holds, once it has finished growing.

@@ -29,6 +29,13 @@ pub type Period = Int where it >= 2
 // Which packets are lost, counting from 1. One in every N is packets N, 2N and so on.
 pub type Chosen = only(Positive) | one_in(Period)
 
+pub fn Chosen.first(self) -> Positive {
+  match self {
+    :only(number) => number
+    :one_in(period) => period
+  }
+}
+
 pub data Loss { chosen: Chosen, timeout_microseconds: Int where it >= 0 }
 
 pub data Setup is Json {

@@ -2,6 +2,7 @@
 // student, in that order, and times count from the start of the first handshake.
 import ./picos { Picos }
 import ./route { Route }
+import ./search { first_failing }
 import ./transfer { Transfer, arrival }
 
 pub type Timeline {
@@ -56,11 +57,5 @@ pub fn Timeline.acknowledged_by(self, time: Picos) -> Int {
 
 // Counts the packets that pass a test, where those all come before the ones that don't.
 fn Timeline.count_first(self, passes: fn(Int) -> Bool) -> Int {
-  var low = 0, high: Int = @transfer.sender.packets.count
-  while low < high {
-    middle = (low + high) / 2
-    if passes(middle) { low = middle + 1 } else { high = middle }
-  }
-
-  low
+  first_failing(0, @transfer.sender.packets.count, passes)
 }

@@ -1,6 +1,7 @@
 // A whole download, from the first handshake until the last byte arrives.
 part proofs/transfer
 
+import ./losses { Losses, Tally }
 import ./packets { Packets }
 import ./picos { Picos, second }
 import ./route {
@@ -13,7 +14,11 @@ import ./setup { Link, Setup, header_bytes }
 pub type Transfer {
   pub readonly setup: Setup,
   pub readonly route: Route,
+  // The server as it would be if nothing were lost.
   pub readonly sender: Sender,
+  pub readonly losses: Losses,
+  // All of the attempts that lose a packet.
+  pub readonly cut_short: Tally,
   // From when the first packet starts to leave until the last has arrived.
   pub readonly delivery: Picos,
 }
@@ -25,7 +30,7 @@ pub type Transfer {
   claim is_route_of(@route, @setup.links, @sender.packets)
   claim @sender.pace == @route.pace and @sender.round_trip == @route.full_trip + @route.bare_trip
   claim every link in @setup.links { allows_for(@route, link, @sender.packets) }
-  claim @delivery == plain_arrival(@sender, @route)
+  claim @delivery == @cut_short.length + plain_arrival(@losses.sender_of(@losses.count), @route)
 
 pub fn Transfer.new(setup: Setup) -> Transfer {
   claim result.setup == setup
@@ -40,8 +45,15 @@ pub fn Transfer.new(setup: Setup) -> Transfer {
     round_trip: route.round_trip(),
   }
 
-  Transfer { setup, route, sender, delivery: arrival(sender, route, packets.last()) }
+  losses = Losses(setup, sender, arrival(sender, route, 0) + route.bare_trip)
+  cut_short = losses.tally_before(losses.count)
+  final = losses.sender_of(losses.count)
+  delivery = cut_short.length + arrival(final, route, final.packets.last())
+  Transfer { setup, route, sender, losses, cut_short, delivery }
 }
+
+// How long the server sits idle, waiting for replies that come.
+pub fn Transfer.idle(self) -> Picos { @cut_short.idle + @losses.sender_of(@losses.count).idle() }
 
 pub fn Transfer.handshake_time(self) -> Picos {
   @setup.handshake.round_trips * 2 * @route.bare_trip
