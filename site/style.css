@@ -15,6 +15,7 @@
   --handshakes: light-dark(#8a55d0, #b58cf0);
   --waiting: light-dark(#f0971a, #f5ab3d);
   --waiting-text: light-dark(#9a5300, #f5ab3d);
+  --lost: light-dark(#d2303f, #ff6b78);
 }
 
 .share-file, .blame-link { --share: var(--file) }
@@ -23,6 +24,7 @@
 .share-distance, .blame-distance { --share: var(--distance) }
 .share-handshakes, .blame-handshakes { --share: var(--handshakes) }
 .share-waiting, .blame-window, .blame-slow_start { --share: var(--waiting) }
+.share-lost, .blame-lost_packets { --share: var(--lost) }
 
 body { background: var(--paper) }
 

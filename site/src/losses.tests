@@ -10,7 +10,7 @@ fn outcome(setup: Setup) -> List<Int> {
   [
     Int((transfer.total() + microsecond / 2) / microsecond),
     transfer.losses.count,
-    Int(transfer.cut_short.wasted_copies),
+    transfer.extra_copies(),
   ]
 }
 
@@ -69,7 +69,7 @@ fn check_losses(setup: Setup) {
   (transfer, played) = (Transfer(setup), simulate_losses(setup))
   expect transfer.total() == played.total() and transfer.idle() == played.idle()
   expect transfer.losses.count == played.lost()
-  expect transfer.cut_short.wasted_copies == played.extra_copies()
+  expect transfer.extra_copies() == played.extra_copies()
   for at, time in played.restarts {
     expect transfer.started_at() + transfer.losses.tally_before(at + 1).length == time
   }
@@ -104,5 +104,5 @@ test "the times and the counts are the simulation's with 100,000 lost" {
   (transfer, played) = (Transfer(setup), simulate_losses(setup))
   expect transfer.losses.count == 100_000 and transfer.total() == played.total()
   expect transfer.idle() == played.idle()
-  expect transfer.cut_short.wasted_copies == played.extra_copies()
+  expect transfer.extra_copies() == played.extra_copies()
 }

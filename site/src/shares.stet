@@ -1,4 +1,5 @@
-// Divides a download's time among the things that it goes on.
+// Divides a download's time among the things that it goes on. All but the last of them are what
+// they would be if nothing were lost.
 part proofs/shares
 
 import ./picos { Picos }
@@ -9,7 +10,7 @@ import ./route {
 }
 import ./sender { Sender, ample_window_keeps_the_pace, never_beats_the_pace, plain_sent_at }
 import ./setup { Link, header_bytes }
-import ./transfer { Transfer, plain_arrival }
+import ./transfer { Transfer, arrival, plain_arrival }
 
 pub table Share | label: Str            | meaning: Str {
   file          | "The file itself"     | "The slowest link sending the file's own bytes"
@@ -18,6 +19,7 @@ pub table Share | label: Str            | meaning: Str {
   distance      | "Distance"            | "The request's trip there, and the last byte's trip back"
   handshakes    | "Handshakes"          | "Round trips before the file can be asked for"
   waiting       | "Waiting for replies" | "Time lost while the window is full"
+  lost          | "Lost packets"        | "Waiting for timeouts, and sending packets again"
 }
 
 pub type Shares {
@@ -28,10 +30,11 @@ pub type Shares {
   pub readonly distance: Picos,
   pub readonly handshakes: Picos,
   pub readonly waiting: Picos,
+  pub readonly lost: Picos,
 }
-  claim @file + @headers + @relaying + @distance + @handshakes + @waiting == @total
+  claim @file + @headers + @relaying + @distance + @handshakes + @waiting + @lost == @total
   claim @file > 0 and @headers >= 0 and @relaying >= 0
-  claim @distance >= 0 and @handshakes >= 0 and @waiting >= 0
+  claim @distance >= 0 and @handshakes >= 0 and @waiting >= 0 and @lost >= 0
 
 pub fn Shares.new(transfer: Transfer) -> Shares {
   claim result.total == transfer.total()
@@ -54,7 +57,9 @@ pub fn Shares.new(transfer: Transfer) -> Shares {
     starting_packets: transfer.sender.packets.count,
   }
 
-  claim result.waiting == transfer.delivery - plain_arrival(unhindered_sender, transfer.route)
+  claim result.waiting
+    == plain_arrival(transfer.sender, transfer.route)
+      - plain_arrival(unhindered_sender, transfer.route)
 
   // No more time is put down to waiting than the sender really sits idle.
   claim result.waiting <= transfer.sender.idle()
@@ -67,6 +72,7 @@ pub fn Shares.new(transfer: Transfer) -> Shares {
   // The request is a header too.
   busy = hop.bare + packets.last() * hop.full + hop.last
   unhindered = delivery_without_waits(transfer)
+  lossless = arrival(transfer.sender, route, packets.last())
   proof packets_outlast_the_file(slowest, packets)
   proof waits_only_add(transfer)
   proof ample_window_keeps_the_pace(unhindered_sender, packets.count - 1)
@@ -79,7 +85,8 @@ pub fn Shares.new(transfer: Transfer) -> Shares {
     relaying: route.bare_trip + unhindered - 2 * route.delay - busy,
     distance: 2 * route.delay,
     handshakes: transfer.handshake_time(),
-    waiting: transfer.delivery - unhindered,
+    waiting: lossless - unhindered,
+    lost: transfer.delivery - lossless,
   }
 }
 
@@ -98,6 +105,7 @@ pub fn Shares.of(self, share: Share) -> Picos {
     :distance => @distance
     :handshakes => @handshakes
     :waiting => @waiting
+    :lost => @lost
   }
 }
 

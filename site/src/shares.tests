@@ -1,6 +1,7 @@
+import ./go_back_n { SmallLossy }
 import ./lifelike { Lifelike }
 import ./picos { microsecond }
-import ./samples { link, simple }
+import ./samples { link, losing, simple }
 import ./setup { Setup }
 import ./simulation { Small, simulate_download }
 
@@ -11,12 +12,12 @@ fn microseconds(setup: Setup) -> List<Int> {
 
 test "each share is what a hand count gives" {
   // There are eleven headers with the request's, and two pauses of 21.04 ms less 4 ms of sending.
-  expect microseconds(simple()) == [9600, 440, 0, 20_000, 20_080, 34_080]
+  expect microseconds(simple()) == [9600, 440, 0, 20_000, 20_080, 34_080, 0]
 }
 
 test "a faster link after the slowest adds only the time to relay the request and one packet" {
   setup = Setup { ..simple(), links: [link(8, 10), link(16, 0)], window_bytes: 9600 }
-  expect microseconds(setup) == [9600, 440, 520, 20_000, 20_120, 0]
+  expect microseconds(setup) == [9600, 440, 520, 20_000, 20_120, 0, 0]
 }
 
 test "waiting is what the simulation saves when no reply is needed" (small: Small) {
@@ -44,4 +45,20 @@ fn check_waiting(setup: Setup) {
 
 test "one link has no relaying" (small: Small) {
   expect Shares(Transfer(Small { ..small, other_links: [] }.setup())).relaying == 0
+}
+
+test "a loss has a share of its own, and leaves the others as they were" {
+  expect microseconds(losing(:only(3))) == [9600, 440, 0, 20_000, 0, 34_080, 182_960]
+  expect microseconds(losing(:only(3), timeout_microseconds: 0))[5..] == [34_080, 4000]
+  expect microseconds(Setup {
+    ..losing(:one_in(3), timeout_microseconds: 0),
+    file_bytes: 96_000,
+  })[5..] == [408_960, 285_360]
+}
+
+test "lost packets are what the simulation saves when nothing is lost" (lossy: SmallLossy) {
+  (setup, lossless) = (lossy.setup(), Setup { ..lossy.setup(), loss: none })
+  (shares, before) = (Shares(Transfer(setup)), Shares(Transfer(lossless)))
+  expect shares.lost == simulate_download(setup).total - simulate_download(lossless).total
+  expect Share.all.all(share => share == :lost or shares.of(share) == before.of(share))
 }

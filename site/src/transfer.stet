@@ -52,6 +52,9 @@ pub fn Transfer.new(setup: Setup) -> Transfer {
   Transfer { setup, route, sender, losses, cut_short, delivery }
 }
 
+// How many copies are sent, beyond one of each packet.
+pub fn Transfer.extra_copies(self) -> Int { Int(@cut_short.wasted_copies) }
+
 // How long the server sits idle, waiting for replies that come.
 pub fn Transfer.idle(self) -> Picos { @cut_short.idle + @losses.sender_of(@losses.count).idle() }
 

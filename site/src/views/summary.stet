@@ -3,7 +3,7 @@ import ../facts { contents_text, throughput_of }
 import ../shares { Share, Shares }
 import ../transfer { Transfer }
 import ../units {
-  fraction, packets_text, percent_text, seconds_text, size_text, speed_text, time_text,
+  count_text, fraction, packets_text, percent_text, seconds_text, size_text, speed_text, time_text,
 }
 import ../picos { Picos }
 import ../verdict { Verdict }
@@ -25,7 +25,7 @@ pub view Summary(transfer: Transfer) {
       </div>
     </div>
     <TimeBar shares={@shares} full_width={@shares.total}/>
-    <Legend shares={@shares}/>
+    <Legend shares={@shares} has_loss={transfer.setup.loss is not none}/>
     <Facts transfer={transfer}/>
   </section>
 }
@@ -42,9 +42,9 @@ pub view TimeBar(shares: Shares, full_width: Picos) {
   </div>
 }
 
-view Legend(shares: Shares) {
+view Legend(shares: Shares, has_loss: Bool) {
   <dl class="legend">
-    for share in Share.all {
+    for share in Share.all if has_loss or share != :lost {
       <div class="share-{share.name}" class.nothing={shares.of(share) == 0}>
         <dt>{share.label}</dt>
         <dd class="amount">
@@ -84,5 +84,12 @@ view Facts(transfer: Transfer) {
       <dd><b>{packets_text(packets.count)}</b></dd>
       <dd>{contents_text(packets)}</dd>
     </div>
+    if transfer.setup.loss is not none {
+      <div id="losses">
+        <dt>"Lost"</dt>
+        <dd><b>{packets_text(transfer.losses.count)}</b></dd>
+        <dd>"{count_text(transfer.extra_copies(), "extra copy", "extra copies")} sent"</dd>
+      </div>
+    }
   </dl>
 }

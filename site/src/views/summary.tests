@@ -31,7 +31,7 @@ test "the bar gives each share its part of the width" {
   tab = open_tab("/")
   tab.click("Blackboard exercise")
   expect Share.all.map(share => percent(tab, ".summary .time-bar .share-{share.name}", "width"))
-    == ["21.4", "0.9", "0.4", "8.8", "8.9", "59.6"]
+    == ["21.4", "0.9", "0.4", "8.8", "8.9", "59.6", "0.0"]
 }
 
 test "each example's verdict gives its own figures" {
