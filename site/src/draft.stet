@@ -1,9 +1,21 @@
 // The form as it's been typed, which may not make a setup yet.
 import ./entry { Entry, Mistake, Quantity }
-import ./setup { Handshake, Link, Links, Positive, Setup }
+import ./losses { lost_count }
+import ./setup { Chosen, Handshake, Link, Links, Loss, Positive, Setup }
+import ./units { packets_text }
 
 // More than this can't be told apart in the ladder.
 pub const max_links = 8
+
+pub const max_lost = 100_000
+
+pub table LossKind | label: Str {
+  off              | "None"
+  only             | "One packet"
+  one_in           | "One in every N"
+}
+
+pub data LossDraft { kind: LossKind, packet: Entry, period: Entry, timeout: Entry }
 
 pub data LinkDraft { key id: Int, name: Text, speed: Entry, delay: Entry }
 
@@ -15,6 +27,7 @@ pub data Draft {
   has_slow_start: Bool,
   starting: Entry,
   handshake: Handshake,
+  loss: LossDraft,
 }
 
 pub fn Draft.new(setup: Setup) -> Draft {
@@ -26,6 +39,7 @@ pub fn Draft.new(setup: Setup) -> Draft {
     has_slow_start: setup.starting_packets is not none,
     starting: Quantity.count.entry(setup.starting_packets else 10),
     handshake: setup.handshake,
+    loss: LossDraft(setup.loss),
   }
 }
 
@@ -35,6 +49,32 @@ fn LinkDraft.new(id: Int, link: Link) -> LinkDraft {
     name: link.name,
     speed: Quantity.speed.entry(link.bits_per_second),
     delay: Quantity.delay.entry(link.delay_microseconds),
+  }
+}
+
+fn LossDraft.new(loss: Loss?) -> LossDraft {
+  var draft = LossDraft {
+    kind: :off,
+    packet: Quantity.packet_number.entry(3),
+    period: Quantity.period.entry(100),
+    timeout: Quantity.timeout.entry(200_000),
+  }
+
+  if loss is some(entered) { draft.set(entered) }
+  draft
+}
+
+fn LossDraft.set(edit self, loss: Loss) {
+  Quantity.timeout.set(edit @timeout, loss.timeout_microseconds)
+  match loss.chosen {
+    :only(number) => {
+      @kind = :only
+      Quantity.packet_number.set(edit @packet, number)
+    }
+    :one_in(period) => {
+      @kind = :one_in
+      Quantity.period.set(edit @period, period)
+    }
   }
 }
 
@@ -55,6 +95,18 @@ pub fn Draft.setup(self) -> Setup? {
       }
   }
 
+  setup = try @read()
+  if lost_count(setup) > max_lost { none } else { setup }
+}
+
+// What to tell the student if every field is fine by itself, but too many packets would be lost.
+pub fn Draft.excess_loss(self) -> Text? {
+  lost = lost_count(try @read())
+  if lost <= max_lost { return none }
+  "That loses {packets_text(lost)}. Lose at most {max_lost.with_commas()}."
+}
+
+fn Draft.read(self) -> Setup? {
   if @links.size > max_links { return none }
   {
     Setup {
@@ -68,10 +120,21 @@ pub fn Draft.setup(self) -> Setup? {
         none
       },
       handshake: @handshake,
+      loss: @loss.read(),
     }
   } catch _ {
     none
   }
+}
+
+fn LossDraft.read(self) -> Loss? fails Mistake {
+  chosen: Chosen = match @kind {
+    :off => return none
+    :only => :only(Quantity.packet_number.read(@packet))
+    :one_in => :one_in(Quantity.period.read(@period))
+  }
+
+  Loss { chosen, timeout_microseconds: Quantity.timeout.read(@timeout) }
 }
 
 fn LinkDraft.read(self, position: Int) -> Link fails Mistake {
@@ -104,6 +167,7 @@ pub fn Draft.set_numbers(edit self, setup: Setup) {
   Quantity.packet.set(edit @packet, setup.packet_bytes)
   Quantity.size.set(edit @window, setup.window_bytes)
   if setup.starting_packets is some(count) { Quantity.count.set(edit @starting, count) }
+  if setup.loss is some(loss) { @loss.set(loss) }
   for at, link in setup.links {
     Quantity.speed.set(edit @links[at].speed, link.bits_per_second)
     Quantity.delay.set(edit @links[at].delay, link.delay_microseconds)

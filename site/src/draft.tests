@@ -1,5 +1,6 @@
 import ./doubling { doublings_of, effect_text }
 import ./facts { contents_text, throughput_of }
+import ./go_back_n { SmallLossy }
 import ./ladder { Ladder }
 import ./shares { Shares }
 import ./snapshot { Snapshot }
@@ -9,7 +10,7 @@ import ./transfer { Transfer }
 import ./units { time_text }
 import ./verdict { Verdict }
 import ./examples { Example }
-import ./samples { simple }
+import ./samples { losing, simple }
 import ./simulation { Small }
 
 test "a setup comes back from its form unchanged" (small: Small, example: Example) {
@@ -31,6 +32,30 @@ test "the starting window's mistake counts only while slow start is on" {
   expect draft.setup() == simple()
   draft.has_slow_start = true
   expect draft.setup() is none
+}
+
+test "a loss comes back from its form unchanged" (lossy: SmallLossy) {
+  expect Draft(lossy.setup()).setup() == lossy.setup()
+}
+
+test "a loss's mistakes count only while their fields are shown" {
+  var draft = Draft(losing(:only(3)))
+  draft.loss.period.text = "1"
+  expect draft.setup() == losing(:only(3))
+  draft.loss.kind = :one_in
+  expect draft.setup() is none
+  (draft.loss.kind, draft.loss.timeout.text) = (:off, "")
+  expect draft.setup() == losing(:only(3)).without_loss()
+}
+
+test "100,000 packets may be lost, and no more" {
+  // One packet short of 100,001 periods, and then a byte of that packet.
+  most = Setup { ..losing(:one_in(3)), file_bytes: 300_002 * 960 }
+  expect can_enter(most) and Draft(most).excess_loss() is none
+  expect not can_enter(Setup { ..most, file_bytes: most.file_bytes + 1 })
+
+  // Packets that shrink to fit the window are counted.
+  expect not can_enter(Setup { ..most, window_bytes: 959 })
 }
 
 test "a chain has from one link to eight, each with its own id" {

@@ -4,22 +4,29 @@ import ./units { Unit, best_unit, decimal_text, exact_text, size_units, speed_un
 
 const tera = 1_000_000_000_000
 
+// A packet's number may be far past the last packet, so this only keeps it inside an Int.
+const largest_number = 100_000 * tera
+
 // The limits are far beyond any real network's, and keep every sum well inside its type.
-pub table Quantity | least: Int       | most: Int     | whole: Str {
-  size             | 1                | tera          | "bytes"
-  speed            | 1000             | tera          | "bits per second"
-  delay            | 0                | 3_600_000_000 | "microseconds"
-  packet           | header_bytes + 1 | 65_535        | "bytes"
-  count            | 1                | 1000          | "packets"
+pub table Quantity | least: Int       | most: Int      | whole: Str {
+  size             | 1                | tera           | "bytes"
+  speed            | 1000             | tera           | "bits per second"
+  delay            | 0                | 3_600_000_000  | "microseconds"
+  packet           | header_bytes + 1 | 65_535         | "bytes"
+  count            | 1                | 1000           | "packets"
+  packet_number    | 1                | largest_number | "packets"
+  period           | 2                | largest_number | "packets"
+  timeout          | 0                | 60_000_000     | "microseconds"
 }
 
 pub fn Quantity.units(self) -> List<Unit> {
   match self {
     :size => size_units
     :speed => speed_units
-    :delay => [:milliseconds]
+    :delay | :timeout => [:milliseconds]
     :packet => [:bytes]
-    :count => [:packets]
+    :count | :period => [:packets]
+    :packet_number => [:plain]
   }
 }
 
@@ -89,6 +96,7 @@ fn Quantity.advice(self, mistake: Mistake) -> Text {
     :too_precise => "That isn't a whole number of {@whole}."
     :too_small if self == :packet => "A packet must be larger than its header of {header_bytes} B."
     :too_small if self == :count => "Enter at least 1 packet."
+    :too_small if self == :packet_number => "Packets are numbered from 1."
     :too_small => "Enter at least {exact_text(@least, @units())}."
     :too_large => "Enter at most {exact_text(@most, @units())}."
   }

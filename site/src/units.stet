@@ -12,6 +12,7 @@ pub table Unit | label: Str | scale: Int {
   gbps         | "Gbps"     | 1_000_000_000
   milliseconds | "ms"       | 1000
   packets      | "packets"  | 1
+  plain        | ""         | 1
 }
 
 pub const size_units: List<Unit> = [:bytes, :kilobytes, :megabytes, :gigabytes]
@@ -32,7 +33,8 @@ pub fn decimal_text(value: Int, scale: Int) -> Text {
 
 pub fn exact_text(value: Int, units: [Unit]) -> Text {
   unit = best_unit(value, units)
-  "{decimal_text(value, unit.scale)} {unit.label}"
+  number = decimal_text(value, unit.scale)
+  if unit == :plain { number } else { "{number} {unit.label}" }
 }
 
 pub fn size_text(bytes: Int) -> Text { exact_text(bytes, size_units) }

@@ -2,17 +2,19 @@
 import page
 import ../entry { Entry, Quantity }
 
-// `owner` tells apart the fields that several links have, for a screen reader.
+// `owner` tells apart the fields that several links have, for a screen reader. `conflict` is a
+// mistake that comes from the other fields as well as this one.
 pub view Field(
   label: Str,
   quantity: Quantity,
   entry: Entry,
   owner: Str = "",
   hint: Str = "",
+  conflict: Text? = none,
   on.edit: Entry,
 ) {
   var id = page.uuid()
-  live problem = quantity.problem(entry)
+  live problem = quantity.problem(entry) else conflict
   live name = if owner.is_empty() { label } else { "{label} of {owner}" }
 
   <div class="field">

@@ -1,4 +1,6 @@
 // Everything that the student enters.
+import ../draft { LossKind }
+import ../picos { microsecond }
 import ../setup { Handshake, header_bytes }
 import ../state
 import ../units { bytes_text, packets_text, time_text }
@@ -38,6 +40,7 @@ pub view Inputs() {
       />
     </div>
     <Opening/>
+    <LossFields/>
   </section>
 }
 
@@ -70,7 +73,7 @@ view Opening() {
       />
     }
   </div>
-  <label class="handshake">
+  <label class="choice">
     "Handshake"
     <select value={state.form.handshake} on.change={state.change(it => it.handshake = value)}>
       for handshake in Handshake.all {
@@ -78,4 +81,58 @@ view Opening() {
       }
     </select>
   </label>
+}
+
+view LossFields() {
+  live loss = state.form.loss
+
+  <label class="choice">
+    "Loss"
+    <select value={@loss.kind} on.change={state.change(it => it.loss.kind = value)}>
+      for kind in LossKind.all {
+        <option value={kind.name}>{kind.label}</option>
+      }
+    </select>
+  </label>
+  if @loss.kind != :off {
+    <div class="pair">
+      if @loss.kind == :only {
+        <Field
+          label="Packet to lose"
+          quantity={:packet_number}
+          entry={@loss.packet}
+          hint={loss_hint("Counting from 1.")}
+          on.edit={state.change_in("lost packet", it => it.loss.packet = value)}
+        />
+      } else {
+        <Field
+          label="One in every"
+          quantity={:period}
+          entry={@loss.period}
+          hint={loss_hint("Packets N, 2N and so on.")}
+          conflict={state.form.excess_loss()}
+          on.edit={state.change_in("period", it => it.loss.period = value)}
+        />
+      }
+      <Field
+        label="Timeout"
+        quantity={:timeout}
+        entry={@loss.timeout}
+        hint={timeout_hint()}
+        on.edit={state.change_in("timeout", it => it.loss.timeout = value)}
+      />
+    </div>
+  }
+}
+
+fn loss_hint(usual: Str) -> Text {
+  if state.has_mistake or state.download.losses.count > 0 { return usual }
+  "That's past the last packet, so nothing is lost."
+}
+
+fn timeout_hint() -> Text {
+  counted = state.download.losses.timeout
+  entered = (state.current.loss?.timeout_microseconds else 0) * microsecond
+  if state.has_mistake or entered == counted { return "Before sending it again." }
+  "Shorter than the round trip, so it counts as {time_text(counted)}."
 }
