@@ -1,5 +1,5 @@
 // Names what holds a download back, by weighing the waiting, the handshakes, the distance and the
-// sending against each other.
+// sending against each other, and then the lost packets against the largest of those.
 part proofs/bottleneck
 
 import ./picos { Picos }
@@ -11,7 +11,7 @@ import ./setup { Link, Setup, header_bytes }
 import ./shares { Shares }
 import ./transfer { Transfer }
 
-pub type Bottleneck = link | headers | distance | handshakes | window | slow_start
+pub type Bottleneck = link | headers | distance | handshakes | window | slow_start | lost_packets
 
 // Whether a window holds the whole file, or enough packets to keep some link busy until the first
 // one's reply is back. It looks only at what was entered.
@@ -63,7 +63,30 @@ pub fn find_bottleneck(transfer: Transfer) -> Bottleneck {
   claim if result is :link | :headers { (result is :headers) == (time.headers > time.file) }
 
   shares = Shares(transfer)
+  otherwise = find_lossless_bottleneck(Transfer(transfer.setup.without_loss()))
+  if transfer.losses.count == 0 { return otherwise }
+  if shares.lost > otherwise.cost(shares) { return :lost_packets }
+
+  // A wider window also sends more copies that are thrown away, which can use up all that it saves.
+  if otherwise == :window and not does_widening_save(transfer.setup) { return :lost_packets }
+  otherwise
+}
+
+fn Bottleneck.cost(self, shares: Shares) -> Picos {
+  match self {
+    :link | :headers => shares.sending()
+    :distance => shares.distance
+    :handshakes => shares.handshakes
+    :window | :slow_start => shares.waiting
+    :lost_packets => shares.lost
+  }
+}
+
+fn find_lossless_bottleneck(transfer: Transfer) -> Bottleneck {
+  shares = Shares(transfer)
   largest = largest_cost(transfer.setup, shares)
+  spec unlimited = Transfer(Setup { ..transfer.setup, window_bytes: Int.max_value() })
+  spec turned_off = Transfer(Setup { ..transfer.setup, starting_packets: none })
   proof enough_window_costs_nothing(transfer, unlimited)
   proof enough_start_costs_nothing(unlimited)
   proof slow_start_only_adds(transfer, turned_off)
@@ -113,7 +136,7 @@ fn slow_start_waiting(setup: Setup) -> Picos {
   Shares(Transfer(setup.with_unlimited_window())).waiting
 }
 
-fn does_widening_save(setup: Setup) -> Bool {
+pub fn does_widening_save(setup: Setup) -> Bool {
   Transfer(setup.with_unlimited_window()).total() < Transfer(setup).total()
 }
 

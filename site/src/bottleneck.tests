@@ -1,6 +1,8 @@
+import ./go_back_n { LifelikeLossy, SmallLossy }
 import ./lifelike { Lifelike }
 import ./picos { microsecond }
-import ./samples { link, simple }
+import ./samples { link, losing, simple }
+import ./setup { Chosen, Loss }
 import ./simulation { Small, simulate_download }
 
 fn bottleneck(setup: Setup) -> Bottleneck { find_bottleneck(Transfer(setup)) }
@@ -37,6 +39,18 @@ test "the window is blamed only if the simulated server idles, and a larger one 
 
 test "the window is blamed only if the simulated server idles, at real sizes" (lifelike: Lifelike) {
   check_blame(lifelike.setup())
+}
+
+test "with losses, the window is blamed only if the server waits for a reply that comes" (
+  lossy: SmallLossy,
+) {
+  check_blame(lossy.setup())
+}
+
+test "with losses, the window is blamed only if the server waits for a reply, at real sizes" (
+  lossy: LifelikeLossy,
+) {
+  check_blame(lossy.setup())
 }
 
 fn check_blame(setup: Setup) {
@@ -99,4 +113,38 @@ test "slow start is named, and not the window, when an unlimited one would save 
   expect Transfer(setup.with_unlimited_window()).total() == 19_440 * microsecond
   expect bottleneck(setup) == :slow_start
   expect bottleneck(setup.without_slow_start()) == :window
+}
+
+test "lost packets are named only if they cost more than the waiting that would be named" {
+  // They cost the timeout less 17.04 ms, and the waiting is 34.08 ms.
+  expect bottleneck(losing(:only(3), timeout_microseconds: each(0, 51_120))) == :window
+  expect bottleneck(losing(:only(3), timeout_microseconds: each(51_121, 200_000))) == :lost_packets
+}
+
+test "lost packets are weighed against all of the sending, the handshakes or the distance" {
+  // Losing the last packet costs just the timeout.
+  roomy = Setup { ..simple(), window_bytes: 1_000_000 }
+  cases: List<(Setup, Bottleneck, Int)> = [
+    (Setup { ..roomy, file_bytes: 96_000 }, :link, 100_040),
+    (Setup { ..roomy, file_bytes: 48_000, packet_bytes: 64 }, :headers, 128_040),
+    (Setup { ..roomy, handshake: :tls12 }, :handshakes, 60_240),
+  ]
+
+  for (setup, usual, cost) in cases {
+    chosen = Chosen.only(Transfer(setup).sender.packets.count)
+    expect bottleneck(Setup { ..setup, loss: Loss { chosen, timeout_microseconds: cost } }) == usual
+    expect bottleneck(Setup { ..setup, loss: Loss { chosen, timeout_microseconds: cost + 1 } })
+      == :lost_packets
+  }
+
+  // A timeout lasts at least a round trip, which is more than the distance.
+  lone = Setup { ..losing(:only(1), timeout_microseconds: 0), file_bytes: 500 }
+  expect bottleneck(lone.without_loss()) == :distance and bottleneck(lone) == :lost_packets
+}
+
+test "lost packets are named, and not the window, when an unlimited one would save nothing" {
+  setup = Setup { ..losing(:one_in(3), timeout_microseconds: 0), file_bytes: 96_000 }
+  expect Transfer(setup).total() == 814_360 * microsecond
+  expect Transfer(setup.with_unlimited_window()).total() == 839_320 * microsecond
+  expect bottleneck(setup) == :lost_packets
 }

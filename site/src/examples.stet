@@ -1,5 +1,5 @@
 // Downloads to start from. Between them they show every kind of bottleneck.
-import ./setup { Link, Setup }
+import ./setup { Link, Loss, Setup }
 
 pub table Example | label: Str {
   slides          | "Slides from Singapore"
@@ -8,6 +8,7 @@ pub table Example | label: Str {
   photo           | "Photo from California"
   satellite       | "Satellite to Batanes"
   sensor          | "Tiny packets"
+  wifi | "Crowded Wi-Fi"
   blackboard      | "Blackboard exercise"
 }
 
@@ -55,6 +56,10 @@ pub fn Example.setup(self) -> Setup {
       ..usual(20 * kilo, [link("Radio", 250 * kilo, 2), link("Campus network", giga, 1)], 4 * kilo),
       packet_bytes: 64,
       handshake: :tcp,
+    }
+    :wifi => Setup {
+      ..usual(3 * mega, [data_center, undersea, link("Campus Wi-Fi", 20 * mega, 6)], 256 * kilo),
+      loss: Loss { chosen: :one_in(50), timeout_microseconds: 200_000 },
     }
     :blackboard => Setup {
       file_bytes: 30_500,

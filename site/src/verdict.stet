@@ -1,7 +1,7 @@
 // Puts a download's bottleneck into words.
 part proofs/verdict
 
-import ./bottleneck { Bottleneck, find_bottleneck }
+import ./bottleneck { Bottleneck, does_widening_save, find_bottleneck }
 import ./sender { ample_window_keeps_the_pace, never_beats_the_pace }
 import ./setup { Setup, header_bytes }
 import ./shares { Shares }
@@ -57,6 +57,7 @@ pub fn Verdict.new(transfer: Transfer) -> Verdict {
     :handshakes => "the handshake"
     :window => "the window"
     :slow_start => "slow start"
+    :lost_packets => "lost packets"
   }
 
   words = reason(bottleneck, transfer)
@@ -84,7 +85,7 @@ fn reason(bottleneck: Bottleneck, transfer: Transfer) -> Text {
 
   (setup, sender, shares) = (transfer.setup, transfer.sender, Shares(transfer))
   slowest = setup.slowest()
-  idle = "The server sits idle for {time_text(sender.idle())}, waiting for replies."
+  idle = "The server sits idle for {time_text(transfer.idle())}, waiting for replies."
 
   match bottleneck {
     :link => "At {speed_text(slowest.bits_per_second)}, {slowest.name} needs "
@@ -111,11 +112,21 @@ fn reason(bottleneck: Bottleneck, transfer: Transfer) -> Text {
       } else {
         ""
       }
+    :lost_packets => "Losing {packets_text(transfer.losses.count)} costs {time_text(shares.lost)}. "
+      + "The server notices a loss only after a timeout of {time_text(transfer.losses.timeout)}, "
+      + "and then sends everything from that packet on again."
+      + if shares.waiting >= shares.lost and not does_widening_save(setup) {
+        " Waiting for replies takes at least as long, but a wider window would save nothing."
+      } else {
+        ""
+      }
   }
 }
 
 // The window and slow start can cause the same waiting, and then both have to change.
 fn keeps_most_waiting(transfer: Transfer, changed: Setup) -> Bool {
+  // The share leaves out the waits that follow a timeout, so with losses it's the idle time.
+  if transfer.losses.count > 0 { return 2 * Transfer(changed).idle() > transfer.idle() }
   2 * Shares(Transfer(changed)).waiting > Shares(transfer).waiting
 }
 
@@ -131,17 +142,18 @@ fn speed_advice(transfer: Transfer) -> Str {
 pub fn gap_advice(transfer: Transfer) -> Str {
   // It promises that they'll close just when a wider window can end at least half of the idle time,
   // and it never puts them down to slow start when that's off.
-  spec before = transfer.sender.idle()
-  spec after = Transfer(Setup { ..transfer.setup, window_bytes: Int.max_value() }).sender.idle()
+  spec before = transfer.idle()
+  spec after = Transfer(Setup { ..transfer.setup, window_bytes: Int.max_value() }).idle()
   claim result.ends_with("gaps close.") == (before != 0 and 2 * after <= before)
   claim if transfer.setup.starting_packets is none { not result.contains("slow start") }
 
-  idle = transfer.sender.idle()
+  idle = transfer.idle()
+  if idle == 0 and transfer.losses.count > 0 { return "Only a loss can keep the server waiting." }
   if idle == 0 { return "The server never has to wait for a reply." }
   wider = Transfer(transfer.setup.with_unlimited_window())
   proof ample_start_never_idles(wider)
   proof idle_is_never_negative(transfer)
-  left = wider.sender.idle()
+  left = wider.idle()
   if 2 * left <= idle { return "Widen the window, and watch the orange gaps close." }
   if left < idle {
     return "A wider window would leave most of the orange, because of slow start."

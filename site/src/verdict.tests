@@ -1,13 +1,14 @@
 import ./examples { Example }
+import ./go_back_n { SmallLossy, simulate_losses }
 import ./lifelike { Lifelike }
 import ./picos { microsecond }
-import ./samples { link, simple }
+import ./samples { link, losing, simple }
 import ./setup { Handshake, Link }
 import ./simulation { Small, simulate_download }
 
 test "the examples show every bottleneck" {
   expect Example.all.map(example => Verdict(Transfer(example.setup())).bottleneck)
-    == [:window, :link, :handshakes, :slow_start, :distance, :headers, :window]
+    == [:window, :link, :handshakes, :slow_start, :distance, :headers, :lost_packets, :window]
 }
 
 test "the advised window ends the waiting, and a packet less doesn't" (small: Small) {
@@ -60,6 +61,10 @@ test "what's said about more speed is what the simulation finds, at real sizes" 
   check_speed_advice(lifelike.setup())
 }
 
+test "what's said about more speed counts the losses" (lossy: SmallLossy) {
+  check_speed_advice(lossy.setup())
+}
+
 fn check_speed_advice(setup: Setup) {
   links = setup.links.map(slow => Link { ..slow, bits_per_second: 2 * slow.bits_per_second })
   faster = Setup { ..setup, links }
@@ -70,7 +75,40 @@ fn check_speed_advice(setup: Setup) {
   is_link = verdict.bottleneck == :link
   expect verdict.reason.contains("More speed would help") == (is_link and saves_a_tenth)
   expect verdict.reason.contains("would save little") == (is_link and not saves_a_tenth)
-  if is_link and not saves_a_tenth {
-    expect Transfer(faster).sender.idle() > Transfer(setup).sender.idle()
+  if is_link and not saves_a_tenth { expect all_waits(faster) > all_waits(setup) }
+}
+
+// In a timeout the server is waiting for a reply too, though it never comes.
+fn all_waits(setup: Setup) -> i128 {
+  Transfer(setup).idle() + simulate_losses(setup).timeout_waits.sum(wait => wait.to - wait.from)
+}
+
+test "the window's reason counts waits for replies that come, and no timeout" {
+  // Packet 1 is lost at once, and its timeout of 21.04 ms follows 4 ms of sending.
+  transfer = Transfer(losing(:only(1), timeout_microseconds: 0))
+  expect Verdict(transfer).reason.starts_with("The server sits idle for 34.1 ms, waiting")
+}
+
+test "advice on the window counts the slow start that follows a loss" {
+  // With nothing lost, the window starts with room for the whole file.
+  setup = Setup {
+    ..losing(:only(1), timeout_microseconds: 0),
+    file_bytes: 19_200,
+    window_bytes: 1920,
+    starting_packets: 20,
   }
+
+  lossless = Transfer(setup.without_loss())
+  expect Verdict(lossless).reason.ends_with("route full.")
+  expect gap_advice(lossless) == "Widen the window, and watch the orange gaps close."
+
+  shorter = Transfer(Setup { ..setup, file_bytes: 9600 })
+  expect Verdict(shorter).reason.ends_with("unless slow start were off too.")
+  expect gap_advice(shorter)
+    == "A wider window would leave most of the orange, because of slow start."
+}
+
+test "the ladder doesn't put a timeout down to the window" {
+  expect gap_advice(Transfer(Setup { ..losing(:only(3)), window_bytes: 9600 }))
+    == "Only a loss can keep the server waiting."
 }

@@ -111,3 +111,52 @@ test "a copied link keeps the loss, and the timeout as it was entered" {
   expect friend.value("Packet to lose") == number and friend.value("Timeout") == "0.5"
   expect total(friend) == total(tab)
 }
+
+fn verdict(tab: BrowserTab) -> List<Text> { tab.texts(css(".verdict mark, .verdict p")) }
+
+test "the reason gives how many packets were lost, and what they cost" {
+  tab = open_download(losing(:one_in(3)))
+  expect verdict(tab) == [
+    "lost packets",
+    "Losing 3 packets costs 566 ms. The server notices a loss only after a timeout of 200 ms, and "
+      + "then sends everything from that packet on again.",
+  ]
+
+  tab.type("Timeout", "0")
+  tab.type("File size", "96")
+  expect verdict(tab) == [
+    "lost packets",
+    "Losing 33 packets costs 285 ms. The server notices a loss only after a timeout of 21 ms, and "
+      + "then sends everything from that packet on again. Waiting for replies takes at least as "
+      + "long, but a wider window would save nothing.",
+  ]
+}
+
+test "a small loss leaves the bottleneck as it was" {
+  tab = open_download(losing(:only(3), timeout_microseconds: 0))
+  expect verdict(tab)[0] == "the window"
+  tab.type("Timeout", "30.5")
+  tab.type("File size", "96")
+  tab.type("Window", "1000")
+  expect total(tab) == "0.151040 s" and verdict(tab)[0] == "the slowest link"
+  expect tab.texts(css(".legend .share-lost b")) == ["31 ms"]
+  expect tab.texts(css("#losses dd")) == ["1 packet", "31 extra copies sent"]
+}
+
+test "faster links hardly help a video that loses one packet in every hundred" {
+  tab = open_tab("/")
+  tab.click("Video on mobile data")
+  tab.type("Loss", "One in every N")
+  expect verdict(tab)[0] == "lost packets" and tab.texts(css("#twice-as-fast b")) == ["save 4%"]
+  expect tab.texts(css(".faster .lead b")) == ["4% less"]
+  tab.type("One in every", "1000")
+  expect total(tab) == "73.687680 s" and verdict(tab)[0] == "the slowest link"
+}
+
+test "crowded Wi-Fi is held back by lost packets" {
+  tab = open_tab("/")
+  tab.click("Crowded Wi-Fi")
+  expect tab.texts(css(".verdict h2")) == ["The bottleneck is lost packets"]
+  expect tab.attribute("Crowded Wi-Fi", "aria-pressed") == "true"
+  expect tab.value("One in every") == "50" and tab.texts(css("#losses b")) == ["41 packets"]
+}
