@@ -1,13 +1,22 @@
 // What doubling each input would do to a download.
 import ./picos { Picos }
-import ./setup { Setup }
+import ./setup { Loss, Setup }
 import ./transfer { Transfer }
 import ./units {
   bytes_text, delay_text, packets_text, percent_text, size_text, speed_text, time_text,
 }
 
 // A link's speed and delay are known by the link's position.
-pub type Input = window | starting_window | every_speed | speed(Size) | packet | delay(Size) | file
+pub type Input =
+  | window
+  | starting_window
+  | every_speed
+  | speed(Size)
+  | packet
+  | delay(Size)
+  | file
+  | timeout
+  | period
 
 // Whether a setup has an input. With one link, every speed is the same as that link's.
 spec fn has_input(setup: Setup, input: Input) -> Bool {
@@ -16,6 +25,8 @@ spec fn has_input(setup: Setup, input: Input) -> Bool {
     :every_speed => setup.links.size > 1
     :speed(at) | :delay(at) => at < setup.links.size
     :window | :packet | :file => true
+    :timeout => setup.loss is not none
+    :period => setup.loss?.chosen is some(:one_in(_))
   }
 }
 
@@ -27,6 +38,7 @@ spec fn doubles_only(input: Input, before: Setup, after: Setup) -> Bool {
     and (after.starting_packets else 0)
       == twice_if(input is :starting_window, before.starting_packets else 0)
     and after.handshake == before.handshake
+    and doubles_loss(input, before.loss, after.loss)
     and after.links.size == before.links.size
     and every at, link in before.links {
       after.links[at].name == link.name
@@ -35,6 +47,14 @@ spec fn doubles_only(input: Input, before: Setup, after: Setup) -> Bool {
         and after.links[at].delay_microseconds
           == twice_if(input == :delay(at), link.delay_microseconds)
     }
+}
+
+spec fn doubles_loss(input: Input, before: Loss?, after: Loss?) -> Bool {
+  was = before else return after is none
+  now = after else return false
+  now.timeout_microseconds == twice_if(input is :timeout, was.timeout_microseconds)
+    and (now.chosen is :only(_)) == (was.chosen is :only(_))
+    and now.chosen.first() == twice_if(input is :period, was.chosen.first())
 }
 
 spec fn twice_if(is_doubled: Bool, value: Int) -> Int {
@@ -103,6 +123,11 @@ pub fn inputs_of(setup: Setup) -> List<Input> {
   }
 
   inputs.push(:file)
+  if setup.loss is some(loss) {
+    inputs.push(:timeout)
+    if loss.chosen is :one_in(_) { inputs.push(:period) }
+  }
+
   inputs
 }
 
@@ -115,6 +140,10 @@ pub fn Input.doubled_in(self, take setup: Setup) -> Setup {
     :packet => setup.packet_bytes *= 2
     :delay(at) => setup.links[at].delay_microseconds *= 2
     :file => setup.file_bytes *= 2
+    :timeout => if edit setup.loss is some(loss) { loss.timeout_microseconds *= 2 }
+    :period => if edit setup.loss is some(loss) {
+      if loss.chosen is :one_in(period) { loss.chosen = :one_in(2 * period) }
+    }
   }
 
   setup
@@ -129,6 +158,8 @@ pub fn Input.label(self, setup: Setup) -> Text {
     :packet => "Packet size"
     :delay(at) => "Delay of {setup.links[at].name}"
     :file => "File size"
+    :timeout => "Timeout"
+    :period => "N, for one lost in every N"
   }
 }
 
@@ -145,5 +176,11 @@ pub fn Input.value_text(self, setup: Setup) -> Text {
     :packet => bytes_text(setup.packet_bytes)
     :delay(at) => delay_text(setup.links[at].delay_microseconds)
     :file => size_text(setup.file_bytes)
+    :timeout => if setup.loss is some(loss) {
+      delay_text(loss.timeout_microseconds)
+    } else {
+      "none"
+    }
+    :period => if setup.loss is some(loss) { packets_text(loss.chosen.first()) } else { "none" }
   }
 }

@@ -1,7 +1,8 @@
+import ./go_back_n { SmallLossy }
 import ./lifelike { Lifelike }
 import ./reading { figure }
 import ./samples { simple }
-import ./setup { Link }
+import ./setup { Link, Loss }
 import ./simulation { Small, simulate_download }
 
 test effect_text {
@@ -22,6 +23,11 @@ test "each row's total is the simulation's" (small: Small) { check_rows(small.se
 test "each row's total is the simulation's, at real sizes" (lifelike: Lifelike) {
   set_time_limit(120s)
   check_rows(lifelike.setup())
+}
+
+test "each row's total is the simulation's, with losses" (lossy: SmallLossy) {
+  set_time_limit(120s)
+  check_rows(lossy.setup())
 }
 
 fn check_rows(setup: Setup) {
@@ -85,6 +91,23 @@ pub fn doubled_by_hand(setup: Setup) -> List<ByHand> {
 
   file_bytes = 2 * setup.file_bytes
   rows.push(ByHand { label: "File size", value: file_bytes, setup: Setup { ..setup, file_bytes } })
+
+  loss = setup.loss else return rows
+  timeout_microseconds = 2 * loss.timeout_microseconds
+  rows.push(ByHand {
+    label: "Timeout",
+    value: 1_000_000 * timeout_microseconds,
+    setup: Setup { ..setup, loss: Loss { ..loss, timeout_microseconds } },
+  })
+
+  if loss.chosen is :one_in(period) {
+    rows.push(ByHand {
+      label: "N, for one lost in every N",
+      value: 2 * period,
+      setup: Setup { ..setup, loss: Loss { ..loss, chosen: :one_in(2 * period) } },
+    })
+  }
+
   rows
 }
 

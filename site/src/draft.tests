@@ -18,9 +18,10 @@ test "a setup comes back from its form unchanged" (small: Small, example: Exampl
   expect Draft(example.setup()).setup() == example.setup()
 }
 
-test "a form that's given a doubling's numbers makes that very download" (small: Small) {
-  for row in doublings_of(small.setup()) {
-    var draft = Draft(small.setup())
+test "a form that's given a doubling's numbers makes that very download" (lossy: SmallLossy) {
+  setup = each(lossy.small.setup(), lossy.setup())
+  for row in doublings_of(setup) {
+    var draft = Draft(setup)
     draft.set_numbers(row.setup)
     expect draft.setup() == row.setup
   }

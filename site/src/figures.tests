@@ -1,6 +1,7 @@
 // Opens downloads in the page, and compares the figures that it shows with the simulation.
 import test_tabs { BrowserTab, css, open_tab }
 import ./doubling { doubled_by_hand }
+import ./go_back_n { LifelikeLossy, simulate_losses }
 import ./lifelike { Lifelike }
 import ./reading { figure, listed_contents, shows_throughput, shows_time, whole_number }
 import ./setup { Link, Setup }
@@ -15,6 +16,22 @@ test "the summary and the doublings are the simulation's, at real sizes" (lifeli
   tab = open_tab("/{address_of(setup)}")
   check_summary(tab, setup)
   check_doublings(tab, setup)
+}
+
+test "the summary and the doublings are the simulation's, with losses" (lossy: LifelikeLossy) {
+  set_time_limit(120s)
+  setup = lossy.setup()
+  tab = open_tab("/{address_of(setup)}")
+  check_summary(tab, setup)
+  check_doublings(tab, setup)
+
+  played = simulate_losses(setup)
+  expect tab.texts(css("#losses dd")).map(line => whole_number(line.cut(' ').0))
+    == [i128(played.lost()), i128(played.extra_copies())]
+  expect shows_time(
+    text_of(tab, ".legend .share-lost b"),
+    played.total() - simulate_download(lossy.lifelike.setup()).total,
+  )
 }
 
 // Typing is too slow to do for every drawn download. No two numbers here are alike, so one that

@@ -1,5 +1,8 @@
 import test_tabs { BrowserTab, css, open_tab }
 import ../measuring { percent }
+import ../samples { losing }
+import ../setup { Setup }
+import ./losses { open_download }
 
 with test_tabs
 
@@ -71,6 +74,41 @@ test "trying a doubling keeps a starting window that's switched off, and a link 
   tab.click("Add a link")
   expect tab.texts(css(".spans span:first-child"))
     == ["Undersea cable", "Home broadband", "Link 3", "Link 4"]
+}
+
+fn row_of(tab: BrowserTab, label: Str) -> List<Text> {
+  at = column(tab, 1).find(label) else return []
+  [2, 3, 4].map(number => column(tab, number)[at])
+}
+
+const period_label = "N, for one lost in every N"
+
+test "with loss on, the timeout is doubled as it was entered" {
+  tab = open_download(losing(:only(3)))
+  expect row_of(tab, "Timeout") == ["400 ms", "447 ms", "adds 200 ms (81%)"]
+  expect row_of(tab, period_label).is_empty()
+  tab.click("Try doubling: Timeout")
+  expect tab.value("Timeout") == "400" and tab.texts(css("#exact-total")) == ["0.447080 s"]
+
+  // Both of these count as the round trip of 21.04 ms.
+  tab.type("Timeout", "10")
+  expect row_of(tab, "Timeout") == ["20 ms", "68.1 ms", "no change"]
+}
+
+test "N is doubled if there is one, and trying it leaves the timeout as it was typed" {
+  tab = open_download(losing(:one_in(3)))
+  tab.type("Timeout", "200.0")
+  expect row_of(tab, period_label) == ["6 packets", "264 ms", "saves 366 ms (58%)"]
+  tab.click("Try doubling: {period_label}")
+  expect tab.value("One in every") == "6" and tab.value("Timeout") == "200.0"
+  expect tab.texts(css("#exact-total")) == ["0.264120 s"]
+}
+
+test "a doubling that would lose too many packets, or time out too late, can't be tried" {
+  setup = losing(:one_in(2), timeout_microseconds: 30_000_001)
+  tab = open_download(Setup { ..setup, file_bytes: 100_002 * 960 })
+  expect tab.is_disabled("Try doubling: File size") and tab.is_disabled("Try doubling: Timeout")
+  expect not tab.is_disabled("Try doubling: {period_label}")
 }
 
 const form_fields: List<Text> = [
