@@ -94,6 +94,18 @@ pub fn Losses.attempt(self, number: Int) -> Attempt {
 // How long the server waits for replies that come. The wait for the timeout isn't part of it.
 pub fn Attempt.idle(self) -> Picos { @sender.idle_until(@sent - 1) }
 
+// How many of an attempt's packets have been sent before. They come first, and it may not get
+// through them all.
+pub fn Losses.sent_before(self, number: Int) -> Int {
+  require 0 <= number <= @count
+
+  if number == 0 { return 0 }
+
+  // Each attempt gets as far as the one before, except that the first may start with more room.
+  furthest = max(@attempt(0).sent, @first_of(number - 1) + @attempt(number - 1).sent)
+  furthest - @first_of(number)
+}
+
 // What some attempts add up to. A copy is wasted if it's lost or thrown away.
 pub data Tally { length: Picos = 0, idle: Picos = 0, wasted_copies: i128 = 0 }
 

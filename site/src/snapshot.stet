@@ -9,6 +9,9 @@ pub table Activity | description: Str {
   asking           | "The request is on its way to the server."
   sending          | "The window has room, so the server is sending."
   idle             | "The window is full. The server is waiting for a reply."
+  wasting          | "The server is sending, but whatever follows a lost packet is thrown away."
+  timing_out       | "A lost packet gets no reply. The server is waiting for its timeout."
+  resending        | "The server has gone back, and is sending packets again."
   finishing        | "Everything is sent, and the last packets are on their way."
   done             | "The whole file has arrived."
 }
@@ -19,29 +22,39 @@ pub data Snapshot {
   in_flight_bytes: Int,
   // What the window has grown to.
   window_bytes: Int,
+  // What the student has kept.
   arrived_bytes: Int,
 }
 
-pub fn Snapshot.new(timeline: Timeline, time: Picos) -> Snapshot {
-  (setup, packets) = (timeline.transfer.setup, timeline.transfer.sender.packets)
+pub fn Snapshot.new(download: Timeline, time: Picos) -> Snapshot {
+  timeline = download.during(time)
+  (setup, sender) = (timeline.transfer.setup, timeline.attempt.sender)
+  packets = sender.packets
   (sent, acknowledged) = (timeline.sent_by(time), timeline.acknowledged_by(time))
-  grown = setup.starting_packets.map(count => (count + acknowledged) * packets.full_bytes)
+  grown =
+    setup.starting_packets.map(_ => (sender.starting_packets + acknowledged) * packets.full_bytes)
+  kept_earlier = setup.file_bytes - packets.file_bytes
 
   Snapshot {
     activity: activity(timeline, time, sent),
     in_flight_bytes: packets.bytes_in_first(sent) - packets.bytes_in_first(acknowledged),
     window_bytes: min(grown else setup.window_bytes, setup.window_bytes),
-    arrived_bytes: packets.bytes_in_first(timeline.arrived_by(time)),
+    arrived_bytes: kept_earlier + packets.bytes_in_first(timeline.arrived_by(time)),
   }
 }
 
 fn activity(timeline: Timeline, time: Picos, sent: Int) -> Activity {
-  transfer = timeline.transfer
+  (transfer, attempt) = (timeline.transfer, timeline.attempt)
   if time >= transfer.total() { return :done }
   if time < transfer.handshake_time() { return :greeting }
   if sent == 0 { return :asking }
-  bytes = transfer.sender.packets.bytes_in(sent - 1) + header_bytes
+  bytes = attempt.sender.packets.bytes_in(sent - 1) + header_bytes
   finished_at = timeline.sent_at(sent - 1) + sending_time(transfer.setup.slowest(), bytes)
-  if time < finished_at { return :sending }
-  if sent == transfer.sender.packets.count { :finishing } else { :idle }
+  if time < finished_at {
+    if sent - 1 > attempt.kept { return :wasting }
+    return if sent <= transfer.losses.sent_before(timeline.number) { :resending } else { :sending }
+  }
+
+  if sent < attempt.sent { return :idle }
+  if timeline.lost_at() is none { :finishing } else { :timing_out }
 }

@@ -1,4 +1,5 @@
 import ./examples { Example }
+import ./go_back_n { Played, SmallLossy, simulate_losses }
 import ./lifelike { Lifelike }
 import ./picos { millisecond, second }
 import ./setup { Setup }
@@ -48,5 +49,63 @@ test "the server is sending for just as long as the slowest link needs for each 
     is_followed_at_once = packet + 1 < contents.size and timeline.sent_at(packet + 1) == end
     expect Snapshot(timeline, end - 1).activity == :sending
     expect (Snapshot(timeline, end).activity == :sending) == is_followed_at_once
+  }
+}
+
+test "with losses, each instant is the simulation's" (lossy: SmallLossy, place: Size) {
+  setup = lossy.setup()
+  (timeline, played) = (Timeline(Transfer(setup)), simulate_losses(setup))
+
+  // Things change as a copy leaves, ends its turn, arrives or is replied to.
+  for step in 0..12 {
+    sent = played.copies[(place + step * played.copies.size / 12) % played.copies.size]
+    for time in [
+      sent.sent_at,
+      sent.turn_ends_at,
+      sent.arrived_at,
+      sent.replied_at else sent.sent_at,
+    ] {
+      for instant in [time - 1, time] {
+        // Playback stops when the last byte arrives, while the last replies are still on their way.
+        if not played.copies[0].sent_at <= instant <= played.total() { continue }
+        expect Snapshot(timeline, instant) == simulated_at(setup, played, instant)
+      }
+    }
+  }
+}
+
+fn simulated_at(setup: Setup, played: Played, time: Picos) -> Snapshot {
+  restart = played.restarts.last_where(at => at <= time)
+  recent = played.copies.filter(sent => (restart else 0) <= sent.sent_at <= time)
+  answered = recent.count(sent => sent.replied_at is some(at) and at <= time)
+  most = min(setup.packet_bytes - 40, setup.window_bytes)
+  grown = setup.starting_packets.map(count => (if restart is none { count } else { 1 }) + answered)
+  latest = recent[recent.size - 1]
+
+  activity: Activity = if time >= played.total() {
+    :done
+  } else if time < latest.turn_ends_at {
+    if latest.end == :thrown_away {
+      :wasting
+    } else if latest.is_again {
+      :resending
+    } else {
+      :sending
+    }
+  } else if played.reply_waits.any(wait => wait.from <= time < wait.to) {
+    :idle
+  } else if played.timeout_waits.any(wait => wait.from <= time < wait.to) {
+    :timing_out
+  } else {
+    :finishing
+  }
+
+  Snapshot {
+    activity,
+    in_flight_bytes: recent[answered..].sum(sent => sent.bytes),
+    window_bytes: min(grown.map(count => count * most) else setup.window_bytes, setup.window_bytes),
+    arrived_bytes: played.copies
+      .filter(sent => sent.end == :kept and sent.arrived_at <= time)
+      .sum(sent => sent.bytes),
   }
 }

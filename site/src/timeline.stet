@@ -1,12 +1,18 @@
 // When each message of a download passes each stop. The stops are the server, each router and the
 // student, in that order, and times count from the start of the first handshake.
+import ./losses { Attempt }
 import ./picos { Picos }
 import ./route { Route }
 import ./search { first_failing }
 import ./transfer { Transfer, arrival }
 
+// A timeline follows one attempt, and numbers packets as that does. If nothing is lost, the first
+// attempt is the whole download.
 pub type Timeline {
   pub readonly transfer: Transfer,
+  pub readonly number: Int,
+  pub readonly attempt: Attempt,
+  pub readonly began_at: Picos,
   // The route from the server to each stop.
   routes: List<Route>,
 }
@@ -14,19 +20,41 @@ pub type Timeline {
 pub fn Timeline.new(transfer: Transfer) -> Timeline {
   links = transfer.setup.links
   routes = List.filled_by(links.size + 1, stop => Route(links[..stop], transfer.sender.packets))
-  Timeline { transfer, routes }
+  attempt = transfer.losses.attempt(0)
+  Timeline { transfer, number: 0, attempt, began_at: transfer.started_at(), routes }
 }
 
-pub fn Timeline.sent_at(self, packet: Int) -> Picos {
-  @transfer.started_at() + @transfer.sender.sent_at(packet)
+pub fn Timeline.of_attempt(self, number: Int) -> Timeline {
+  Timeline {
+    ..self,
+    number,
+    attempt: @transfer.losses.attempt(number),
+    began_at: @start_of(number),
+  }
 }
+
+// The timeline of the attempt that's under way at a time. The opening goes with the first.
+pub fn Timeline.during(self, time: Picos) -> Timeline {
+  @of_attempt(first_failing(0, @transfer.losses.count, number => @start_of(number + 1) <= time))
+}
+
+fn Timeline.start_of(self, number: Int) -> Picos {
+  @transfer.started_at() + @transfer.losses.tally_before(number).length
+}
+
+// When the attempt's lost copy reaches the student, if it has one.
+pub fn Timeline.lost_at(self) -> Picos? {
+  if @attempt.kept < @attempt.sent { @arrived_at(@attempt.kept) } else { none }
+}
+
+pub fn Timeline.sent_at(self, packet: Int) -> Picos { @began_at + @attempt.sender.sent_at(packet) }
 
 pub fn Timeline.arrived_at(self, packet: Int) -> Picos {
-  @transfer.started_at() + arrival(@transfer.sender, @transfer.route, packet)
+  @began_at + arrival(@attempt.sender, @transfer.route, packet)
 }
 
 pub fn Timeline.packet_times(self, packet: Int) -> List<Picos> {
-  @routes.map(route => @transfer.started_at() + arrival(@transfer.sender, route, packet))
+  @routes.map(route => @began_at + arrival(@attempt.sender, route, packet))
 }
 
 pub fn Timeline.reply_times(self, packet: Int) -> List<Picos> { @times_up(@arrived_at(packet)) }
@@ -43,19 +71,15 @@ pub fn Timeline.times_down(self, start: Picos) -> List<Picos> {
 
 // How many packets have started to leave by a time.
 pub fn Timeline.sent_by(self, time: Picos) -> Int {
-  @count_first(packet => @sent_at(packet) <= time)
+  first_failing(0, @attempt.sent, packet => @sent_at(packet) <= time)
 }
 
+// How many packets the student has kept by a time.
 pub fn Timeline.arrived_by(self, time: Picos) -> Int {
-  @count_first(packet => @arrived_at(packet) <= time)
+  first_failing(0, @attempt.kept, packet => @arrived_at(packet) <= time)
 }
 
 // How many replies have reached the server by a time.
 pub fn Timeline.acknowledged_by(self, time: Picos) -> Int {
   @arrived_by(time - @transfer.route.bare_trip)
-}
-
-// Counts the packets that pass a test, where those all come before the ones that don't.
-fn Timeline.count_first(self, passes: fn(Int) -> Bool) -> Int {
-  first_failing(0, @transfer.sender.packets.count, passes)
 }

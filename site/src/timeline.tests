@@ -1,6 +1,8 @@
 import ./examples { Example }
+import ./go_back_n { LifelikeLossy, SmallLossy, simulate_losses }
 import ./lifelike { Lifelike }
 import ./picos { microsecond }
+import ./setup { Setup }
 import ./simulation { Small, simulate_download }
 
 fn microseconds(times: [Picos]) -> List<Int> { times.map(time => Int(time / microsecond)) }
@@ -28,4 +30,36 @@ test "every packet arrives just when it does in the simulation, at real sizes" (
   for packet, time in simulate_download(lifelike.setup()).arrivals {
     expect timeline.arrived_at(packet) == time
   }
+}
+
+test "every copy leaves and arrives just when it does in the simulation" (lossy: SmallLossy) {
+  check_copies(lossy.setup())
+}
+
+test "every copy leaves and arrives just when it does in the simulation, at real sizes" (
+  lossy: LifelikeLossy,
+) {
+  check_copies(lossy.setup())
+}
+
+fn check_copies(setup: Setup) {
+  (download, copies) = (Timeline(Transfer(setup)), simulate_losses(setup).copies)
+  losses = download.transfer.losses
+  var at = 0
+  for number in 0..=losses.count {
+    timeline = download.of_attempt(number)
+    repeated = losses.sent_before(number)
+    for packet in 0..timeline.attempt.sent {
+      sent = copies[at + packet]
+      expect losses.first_of(number) + packet + 1 == sent.packet
+      expect timeline.sent_at(packet) == sent.sent_at
+        and timeline.arrived_at(packet) == sent.arrived_at
+      expect (packet < timeline.attempt.kept) == (sent.end == :kept)
+      expect (packet < repeated) == sent.is_again
+    }
+
+    at += timeline.attempt.sent
+  }
+
+  expect at == copies.size
 }

@@ -21,6 +21,7 @@ p { margin: 0 }
 .readout { display: grid; grid-template-columns: 1.8fr 1fr 1fr; gap: 0.2rem 1rem; align-items: center }
 .readout p { font-weight: 600 }
 .idle p { color: var(--waiting-text) }
+.losing p { color: var(--lost) }
 
 .gauge { min-width: 0; font-size: 0.75rem }
 .gauge span { display: block; overflow: hidden; text-overflow: ellipsis; white-space: nowrap }

@@ -43,7 +43,11 @@ pub view Player(timeline: Timeline) {
 view Readout(timeline: Timeline, time: Picos) {
   live now = Snapshot(timeline, time)
 
-  <div class="readout" class.idle={@now.activity == :idle}>
+  <div
+    class="readout"
+    class.idle={@now.activity == :idle}
+    class.losing={@now.activity is :wasting | :timing_out}
+  >
     <p id="activity">{@now.activity.description}</p>
     <Gauge label="In flight" part={@now.in_flight_bytes} whole={@now.window_bytes}/>
     <Gauge label="Arrived" part={@now.arrived_bytes} whole={timeline.transfer.setup.file_bytes}/>

@@ -1,5 +1,8 @@
 import test_tabs { BrowserTab, css, open_tab, wait }
 import ../measuring { percent }
+import ../samples { losing }
+import ../setup { Setup }
+import ./losses { open_download }
 
 with test_tabs
 
@@ -70,4 +73,37 @@ test "the server has finished as soon as a short last packet is sent" {
   tab.type("Time", "954")
   expect tab.texts(css("#activity"))
     == ["Everything is sent, and the last packets are on their way."]
+}
+
+fn readout(tab: BrowserTab) -> List<Text> { tab.texts(css("#activity, .gauge")) }
+
+// The server starts at 10.04 ms and goes back at 212.04. A stretch is 178.36 ms long.
+test "playback follows a loss, its timeout and the packets that are sent again" {
+  tab = open_download(Setup { ..losing(:only(3)), starting_packets: 4 })
+  tab.type("Time", "76")
+  expect readout(tab) == [
+    "The server is sending, but whatever follows a lost packet is thrown away.",
+    "In flight: 3.84 KB of 3.84 KB",
+    "Arrived: 0 B of 9.6 KB",
+  ]
+
+  tab.type("Time", "500")
+  expect readout(tab) == [
+    "A lost packet gets no reply. The server is waiting for its timeout.",
+    "In flight: 3.84 KB of 3.84 KB",
+    "Arrived: 1.92 KB of 9.6 KB",
+  ]
+
+  // The last stretch begins at 107.8 ms.
+  tab.click("Later")
+  tab.type("Time", "587")
+  expect readout(tab) == [
+    "The server has gone back, and is sending packets again.",
+    "In flight: 960 B of 960 B",
+    "Arrived: 1.92 KB of 9.6 KB",
+  ]
+
+  tab.type("Time", "1000")
+  expect readout(tab)[0] == "The whole file has arrived."
+  expect readout(tab)[2] == "Arrived: 9.6 KB of 9.6 KB"
 }
