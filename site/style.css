@@ -16,6 +16,10 @@
   --waiting: light-dark(#f0971a, #f5ab3d);
   --waiting-text: light-dark(#9a5300, #f5ab3d);
   --lost: light-dark(#d2303f, #ff6b78);
+
+  /* The ladder's packets that are sent again, and its waits for a timeout. */
+  --resent: light-dark(#c21fa8, #f58be4);
+  --timeout: repeating-linear-gradient(135deg, var(--lost) 0 3px, var(--card) 3px 6px);
 }
 
 .share-file, .blame-link { --share: var(--file) }

@@ -131,7 +131,7 @@ fn work_out_and_draw(setup: Setup) {
 
   for number in [0, last_stretch(transfer) / 2, last_stretch(transfer)] {
     stretch = Stretch(transfer, number)
-    expect 0 < Ladder(Timeline(transfer), stretch).bursts.sum(burst => burst.packets.size) < 250
+    expect 0 < Ladder(Timeline(transfer), stretch).bursts.sum(burst => burst.packets().size) < 250
     labels = stretch.ticks().map(tick => stretch.clock_text(tick))
     expect 3 <= labels.size <= 11 and Set.of(labels).size == labels.size
     expect Snapshot(Timeline(transfer), stretch.to).arrived_bytes <= setup.file_bytes

@@ -83,3 +83,11 @@ pub fn Timeline.arrived_by(self, time: Picos) -> Int {
 pub fn Timeline.acknowledged_by(self, time: Picos) -> Int {
   @arrived_by(time - @transfer.route.bare_trip)
 }
+
+// How many packets are over and done with by a time. One that isn't kept gets no reply, and so ends
+// as it arrives.
+pub fn Timeline.ended_by(self, time: Picos) -> Int {
+  acknowledged = @acknowledged_by(time)
+  if acknowledged < @attempt.kept { return acknowledged }
+  first_failing(@attempt.kept, @attempt.sent, packet => @arrived_at(packet) <= time)
+}

@@ -1,5 +1,7 @@
 import test_tabs { css, open_tab }
 import ../measuring { percent }
+import ../samples { losing }
+import ./losses { open_download }
 
 with test_tabs
 
@@ -99,4 +101,32 @@ test "the key doesn't say that packets are missing when each has a line" {
   tab.type("Window", "1.46")
   expect tab.texts(css("#packets b")) == ["4 packets"] and tab.count(css(".packets polyline")) == 4
   expect tab.texts(css(".key .share-file")) == ["Packet"]
+}
+
+test "the ladder shows a lost copy, those thrown away, the timeout and those sent again" {
+  tab = open_download(losing(:only(3), timeout_microseconds: 50_000))
+
+  // It's 97.08 ms tall. Packet 3 leaves at 12.04 ms and is lost at 23.04. Packet 6 has left by
+  // 33.08, and the server goes back at 62.04.
+  expect tab.attribute(css(".lost polyline"), "points") == "0.00,12.40 100.00,23.73"
+  expect percent(tab, ".cross", "top") == "23.7"
+  expect percent(tab, ".timeout", "top") == "34.1" and percent(tab, ".timeout", "height") == "29.8"
+  expect tab.texts(css(".timeout")) == ["waits 29 ms for the timeout"]
+  expect tab.texts(css(".pause")) == ["idle 17 ms", "idle 17 ms"]
+  expect tab.count(css(".thrown_away polyline")) == 3 and tab.count(css(".resent polyline")) == 4
+  expect tab.count(css(".packets polyline")) == 14 and tab.count(css(".replies polyline")) == 10
+  expect tab.texts(css(".round"))
+    == ["Round 1 4 packets", "Round 2 2 packets", "Round 1 4 packets", "Round 2 4 packets"]
+  expect tab.texts(css(".key li"))[4..]
+    == ["Server idle", "Lost", "Thrown away", "Sent again", "Waiting for a timeout"]
+
+  tab.type("Loss", "None")
+  expect tab.texts(css(".key li")).last() == "Server idle"
+  expect tab.count(css(".cross, .timeout, .thrown_away, .resent")) == 0
+}
+
+test "a round that a timeout cuts short gives up its label to the next" {
+  tab = open_download(losing(:only(3), timeout_microseconds: 0))
+  expect tab.texts(css(".round")) == ["Round 1 4 packets", "Round 1 4 packets", "Round 2 4 packets"]
+  expect tab.count(css(".timeout")) == 0
 }

@@ -25,8 +25,13 @@ line, polyline { fill: none; vector-effect: non-scaling-stroke }
 .router { stroke: var(--input); stroke-dasharray: 2 4 }
 .opener { stroke: var(--handshakes); stroke-width: 1.75 }
 .request { stroke: var(--distance) }
-.packets polyline { stroke: var(--file); stroke-width: 1.25 }
-.packets polygon { fill: var(--file); opacity: 0.14 }
+.packets { --ink: var(--file) }
+.resent { --ink: var(--resent) }
+.packets polyline { stroke: var(--ink); stroke-width: 1.25 }
+.packets polygon { fill: var(--ink); opacity: 0.14 }
+.thrown_away polyline { stroke-dasharray: 3 5; stroke-width: 1 }
+.thrown_away polygon { opacity: 0.05 }
+.lost polyline { stroke: var(--lost); stroke-width: 2 }
 .replies polyline { stroke: var(--relaying); stroke-width: 0.75; opacity: 0.75 }
 .replies polygon { fill: var(--relaying); opacity: 0.08 }
 
@@ -37,10 +42,11 @@ line, polyline { fill: none; vector-effect: non-scaling-stroke }
 .greeting { position: absolute; right: calc(100% + 0.6rem); translate: 0 -50%; color: var(--muted-foreground); white-space: nowrap }
 .greeting:not(.from-server) { right: 0.4rem; padding: 0 0.2rem; border-radius: 3px; background: var(--card) }
 
-.pause { position: absolute; left: -5px; display: flex; align-items: center }
-.pause::before { content: ""; width: 8px; height: 100%; border-radius: 4px; background: var(--waiting) }
+.pause, .timeout { position: absolute; left: -5px; display: flex; align-items: center }
+.pause::before, .timeout::before { content: ""; width: 8px; height: 100%; border-radius: 4px; background: var(--waiting) }
+.timeout::before { background: var(--timeout) }
 
-.pause span {
+.pause span, .timeout span {
   margin-left: 0.25rem;
   padding: 0 0.25rem;
   border-radius: 3px;
@@ -49,6 +55,12 @@ line, polyline { fill: none; vector-effect: non-scaling-stroke }
   font-weight: 600;
   white-space: nowrap;
 }
+
+.timeout span { color: var(--lost) }
+
+.cross { position: absolute; left: 100%; display: flex; translate: -50% -50%; color: var(--lost); font-size: 1.3rem }
+.cross :global(svg) { width: 1em; height: 1em; stroke-width: 3.5 }
+.cross.reached { z-index: 1 }
 
 .clock span { position: absolute; left: 0.5rem; right: 0; translate: 0 -50%; color: var(--muted-foreground); overflow-wrap: anywhere }
 

@@ -1,5 +1,6 @@
 // Draws one stretch of the ladder. The lines are an SVG that's stretched to fit, and the words lie
 // over it as HTML, so that they keep their size on a phone.
+import icons { Icon }
 import ../ladder { Burst, Ladder, Line, Opener, Pause }
 import ../picos { Picos }
 import ../setup { Link }
@@ -9,13 +10,16 @@ import ../units { packets_text, speed_text, time_text }
 // The least height, out of 100, that a line of words fits in.
 const room_for_words = 2.2
 
+// The height of a round's label, which has two lines and a bar.
+const room_for_round = 5.5
+
 pub view LadderPicture(ladder: Ladder, stretch: Stretch, links: [Link], playhead: Picos?) {
   live most_packets = ladder.bursts.map(burst => burst.round.count()).max() else 1
 
   <div class="ladder">
     <Stops links={links}/>
     <div class="rounds">
-      for burst in ladder.bursts if -room_for_words < burst.top < 100.0 key burst.round.number {
+      for at, burst in ladder.bursts if has_label(ladder, at) key at {
         <RoundLabel burst={burst} most_packets={@most_packets}/>
       }
     </div>
@@ -38,9 +42,13 @@ pub view LadderPicture(ladder: Ladder, stretch: Stretch, links: [Link], playhead
             y2="100"
           />
         }
-        for burst in ladder.bursts key burst.round.number {
+        for at, burst in ladder.bursts key at {
           <g class="replies"><Lines lines={burst.replies}/></g>
-          <g class="packets"><Lines lines={burst.packets}/></g>
+          for position, band in burst.bands key position {
+            <g class="packets {band.fate.name}" class.resent={band.is_resent}>
+              <Lines lines={band.lines}/>
+            </g>
+          }
         }
         for opener in ladder.openers key opener.name {
           <polyline
@@ -52,6 +60,10 @@ pub view LadderPicture(ladder: Ladder, stretch: Stretch, links: [Link], playhead
       </svg>
       for opener in ladder.openers key opener.name { <OpenerLabel opener={opener}/> }
       for at, pause in ladder.pauses key at { <PauseMark pause={pause}/> }
+      for at, pause in ladder.timeouts key at { <TimeoutMark pause={pause}/> }
+      for at, top in ladder.crosses key at {
+        <span class="cross" class.reached={playhead is some(now) and top <= stretch.y(now)} style.top="{top}%"><Icon name={icons.x}/></span>
+      }
       if playhead is some(time) {
         <div class="playhead" style.top="{stretch.y(time)}%">
           <span>{stretch.clock_text(time)}</span>
@@ -88,6 +100,13 @@ view Lines(lines: [Line]) {
   for at, line in lines key at { <polyline points={points(line).join(" ")}/> }
 }
 
+// A timeout can cut a round short, and leave it no room for a label before the next.
+fn has_label(ladder: Ladder, at: Int) -> Bool {
+  burst = ladder.bursts[at]
+  is_crowded = ladder.bursts.get(at + 1) is some(next) and next.attempt != burst.attempt and next.top - burst.top < room_for_round
+  -room_for_words < burst.top < 100.0 and not is_crowded
+}
+
 view RoundLabel(burst: Burst, most_packets: Int) {
   <p class="round" style.top="{burst.top}%">
     <span>"Round {burst.round.number.with_commas()} "</span>
@@ -113,6 +132,14 @@ view PauseMark(pause: Pause) {
 
   <div class="pause" style.top="{pause.top}%" style.height="{height}%">
     if height >= room_for_words { <span>"idle {time_text(pause.length)}"</span> }
+  </div>
+}
+
+view TimeoutMark(pause: Pause) {
+  height = pause.bottom - pause.top
+
+  <div class="timeout" style.top="{pause.top}%" style.height="{height}%">
+    if height >= room_for_words { <span>"waits {time_text(pause.length)} for the timeout"</span> }
   </div>
 }
 
