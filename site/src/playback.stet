@@ -1,7 +1,7 @@
 // Which stretch of the ladder is showing, and where its playhead is.
 import ./picos { Picos }
 import ./state
-import ./stretch { Stretch, last_stretch }
+import ./stretch { Stretch, last_stretch, stretch_at }
 
 // Playing takes this long to go down one stretch.
 const stretch_milliseconds = 14_000
@@ -27,6 +27,13 @@ pub fn show_all() {
 // Stops the playhead part of the way down the stretch.
 pub fn seek(thousandths: Int) {
   @playhead = @shown.from + @shown.length() * thousandths / 1000
+  @is_playing = false
+}
+
+// Stops the playhead at a time, in whichever stretch that is.
+pub fn go_to(time: Picos) {
+  if not @shown.from < time <= @shown.to { @stretch_number = stretch_at(state.download, time) }
+  @playhead = time
   @is_playing = false
 }
 

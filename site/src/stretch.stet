@@ -13,8 +13,11 @@ fn stretch_length(transfer: Transfer) -> Picos {
   transfer.started_at() + 8 * round_trip
 }
 
-pub fn last_stretch(transfer: Transfer) -> Int {
-  Int((transfer.total() - 1) / stretch_length(transfer))
+pub fn last_stretch(transfer: Transfer) -> Int { stretch_at(transfer, transfer.total()) }
+
+// The number of the first stretch that reaches a time.
+pub fn stretch_at(transfer: Transfer, time: Picos) -> Int {
+  Int((time - 1) / stretch_length(transfer))
 }
 
 // Stretches are numbered from 0. They're all one length, so the last may overlap the one before.

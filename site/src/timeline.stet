@@ -47,6 +47,13 @@ pub fn Timeline.lost_at(self) -> Picos? {
   if @attempt.kept < @attempt.sent { @arrived_at(@attempt.kept) } else { none }
 }
 
+// When the first loss after a time happens, in any attempt.
+pub fn Timeline.next_loss(self, time: Picos) -> Picos? {
+  current = @during(time)
+  lost_at = try current.lost_at()
+  if lost_at > time { lost_at } else { @of_attempt(current.number + 1).lost_at() }
+}
+
 pub fn Timeline.sent_at(self, packet: Int) -> Picos { @began_at + @attempt.sender.sent_at(packet) }
 
 pub fn Timeline.arrived_at(self, packet: Int) -> Picos {

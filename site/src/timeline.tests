@@ -62,4 +62,13 @@ fn check_copies(setup: Setup) {
   }
 
   expect at == copies.size
+
+  var time: Picos = 0
+  for sent in copies.filter(sent => sent.end == :lost) {
+    expect download.next_loss(time) == sent.arrived_at
+    expect download.next_loss(sent.arrived_at - 1) == sent.arrived_at
+    time = sent.arrived_at
+  }
+
+  expect download.next_loss(time) is none
 }

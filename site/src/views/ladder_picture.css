@@ -88,3 +88,6 @@ line, polyline { fill: none; vector-effect: non-scaling-stroke }
   color: var(--background);
   white-space: nowrap;
 }
+
+/* The playhead's time makes way for a cross. */
+.plot:has(.cross) .playhead span { margin-left: 0.25rem }

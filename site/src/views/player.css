@@ -10,7 +10,7 @@
 
 .player:has(.readout) { position: sticky; z-index: 2; top: 0 }
 
-.transport { display: flex; align-items: center; gap: 0.7rem }
+.transport { display: flex; flex-wrap: wrap; align-items: center; gap: 0.7rem }
 .transport .primary { min-width: 5.6rem }
 .transport input { flex: 1; width: 0; min-width: 0 }
 
@@ -30,5 +30,7 @@ p { margin: 0 }
 .idle p + .gauge i { background: var(--waiting) }
 
 @media (max-width: 40rem) {
+  /* Beside three buttons, the slider would have no room. */
+  .transport:has(.next-loss) input { order: 1; flex-basis: 100% }
   .readout { min-height: 5.6rem; grid-template-columns: minmax(0, 1fr) }
 }

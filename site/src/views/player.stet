@@ -17,6 +17,7 @@ pub view Player(timeline: Timeline) {
         <Icon name={if playback.is_playing { icons.pause } else { icons.play }}/>
         if playback.is_playing { "Pause" } else { "Play" }
       </button>
+      if timeline.transfer.setup.loss is not none { <NextLoss at={timeline.next_loss(@time)}/> }
       <input
         type="range"
         aria-label="Time"
@@ -38,6 +39,16 @@ pub view Player(timeline: Timeline) {
       </p>
     }
   </div>
+}
+
+view NextLoss(at: Picos?) {
+  <button
+    class="next-loss"
+    disabled={at is none}
+    on.click={if at is some(time) { playback.go_to(time) }}
+  >
+    "Next loss"
+  </button>
 }
 
 view Readout(timeline: Timeline, time: Picos) {

@@ -107,3 +107,24 @@ test "playback follows a loss, its timeout and the packets that are sent again" 
   expect readout(tab)[0] == "The whole file has arrived."
   expect readout(tab)[2] == "Arrived: 9.6 KB of 9.6 KB"
 }
+
+test "a button steps through the losses, from wherever the ladder is" {
+  // Each attempt after the first lasts 203 ms, and loses its fourth packet after 14 ms.
+  tab = open_download(losing(:one_in(3)))
+  for time in ["23 ms", "226 ms", "429 ms"] {
+    tab.click("Next loss")
+    expect clock(tab) == [time] and tab.count(css(".cross.reached")) == 1
+  }
+
+  expect tab.texts(css("#stretch")) == ["357 ms to 535 ms"] and tab.is_disabled("Next loss")
+  tab.click("Earlier")
+  tab.click("Next loss")
+  expect clock(tab) == ["226 ms"]
+}
+
+test "there's no next loss if none is lost, and no button with loss off" {
+  tab = open_download(losing(:only(11)))
+  expect tab.is_disabled("Next loss")
+  tab.type("Loss", "None")
+  expect not tab.is_visible("Next loss")
+}
