@@ -18,7 +18,7 @@
   --lost: light-dark(#d2303f, #ff6b78);
 
   /* The ladder's packets that are sent again, and its waits for a timeout. */
-  --resent: light-dark(#c21fa8, #f58be4);
+  --resent: light-dark(#2b2622, #f3efe8);
   --timeout: repeating-linear-gradient(135deg, var(--lost) 0 3px, var(--card) 3px 6px);
 }
 

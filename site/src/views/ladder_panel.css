@@ -8,6 +8,7 @@
 .pager span { min-width: 9rem; text-align: center }
 
 .key { display: flex; flex-wrap: wrap; justify-content: center; gap: 0.3rem 1.2rem; margin: 0; padding: 0; list-style: none; font-size: 0.8rem }
+.key + .key { margin-top: 0.3rem }
 .key li { display: flex; align-items: center; gap: 0.4rem; margin: 0 }
 .key li::before { content: ""; width: 1.1rem; height: 3px; background: var(--share) }
 .key .share-lost :global(svg) { margin-left: -0.8rem; color: var(--lost); stroke-width: 3.5 }

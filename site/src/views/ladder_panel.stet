@@ -34,7 +34,8 @@ pub view LadderPanel() {
       links={state.current.links}
       playhead={playback.playhead}
     />
-    <Key is_thinned={@ladder.is_thinned} has_loss={state.current.loss is not none}/>
+    <Key is_thinned={@ladder.is_thinned}/>
+    if state.current.loss is not none { <LossKey/> }
   </section>
 }
 
@@ -88,7 +89,7 @@ view Turn(label: Str, to: Int, children: view()) {
   </button>
 }
 
-view Key(is_thinned: Bool, has_loss: Bool) {
+view Key(is_thinned: Bool) {
   <ul class="key">
     <li class="share-handshakes">"Handshake"</li>
     <li class="share-distance">"Request"</li>
@@ -97,11 +98,14 @@ view Key(is_thinned: Bool, has_loss: Bool) {
     </li>
     <li class="share-relaying">"Reply"</li>
     <li class="share-waiting">"Server idle"</li>
-    if has_loss {
-      <li class="share-lost"><Icon name={icons.x}/>"Lost"</li>
-      <li class="key-thrown-away">"Thrown away"</li>
-      <li class="key-resent">"Sent again"</li>
-      <li class="key-timeout">"Waiting for a timeout"</li>
-    }
+  </ul>
+}
+
+view LossKey() {
+  <ul class="key">
+    <li class="share-lost"><Icon name={icons.x}/>"Lost"</li>
+    <li class="key-thrown-away">"Thrown away"</li>
+    <li class="key-resent">"Sent again"</li>
+    <li class="key-timeout">"Waiting for a timeout"</li>
   </ul>
 }
