@@ -112,15 +112,24 @@ fn reason(bottleneck: Bottleneck, transfer: Transfer) -> Text {
       } else {
         ""
       }
-    :lost_packets => "Losing {packets_text(transfer.losses.count)} costs {time_text(shares.lost)}. "
-      + "The server notices a loss only after a timeout of {time_text(transfer.losses.timeout)}, "
-      + "and then sends everything from that packet on again."
-      + if shares.waiting >= shares.lost and not does_widening_save(setup) {
-        " Waiting for replies takes at least as long, but a wider window would save nothing."
-      } else {
-        ""
-      }
+    :lost_packets => loss_reason(transfer, shares)
   }
+}
+
+fn loss_reason(transfer: Transfer, shares: Shares) -> Text {
+  losses = transfer.losses
+  var words = "Losing {packets_text(losses.count)} costs {time_text(shares.lost)}. The server "
+    + "notices a loss only after a timeout of {time_text(losses.timeout)}, and then sends "
+    + "everything from that packet on again."
+  if transfer.setup.starting_packets is not none {
+    words += " Slow start begins again too, from one packet."
+  }
+
+  if shares.waiting >= shares.lost and not does_widening_save(transfer.setup) {
+    words += " Waiting for replies takes at least as long, but a wider window would save nothing."
+  }
+
+  words
 }
 
 // The window and slow start can cause the same waiting, and then both have to change.

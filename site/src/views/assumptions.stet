@@ -9,7 +9,7 @@ pub view Assumptions() {
         "and 1 KB is 1,000 bytes."
       </li>
       <li>
-        <b>"Every packet gets a reply,"</b>
+        <b>"Every packet that's kept gets a reply,"</b>
         " called an acknowledgment. Replies, handshakes and the request are each a bare 40-byte "
         "header."
       </li>
@@ -46,9 +46,26 @@ pub view Assumptions() {
         "a tenth of the total. Times are compared before they're rounded."
       </li>
       <li>
-        <b>"Nothing goes wrong."</b>
-        " No packet is lost, nobody shares the links, and computers take no time to think. Real "
-        "downloads take longer still."
+        <b>"A lost packet"</b>
+        " crosses every link, and is lost once, as it arrives. You throw away what follows it. A "
+        "timeout after it began to leave, the server finishes the packet that it's sending, goes "
+        "back, and sends on from there. Slow start then begins again from one packet. This is "
+        "Go-Back-N, and real TCP usually recovers sooner."
+      </li>
+      <li>
+        <b>"What losses cost"</b>
+        " is the total less the total with nothing lost, and the other shares are those of that "
+        "download. They're the bottleneck if they cost more than what would be named without them."
+      </li>
+      <li>
+        <b>"If an unlimited window would save nothing,"</b>
+        " the window is never named. In its place, it's lost packets if any are lost, and otherwise "
+        "slow start."
+      </li>
+      <li>
+        <b>"Nothing else goes wrong."</b>
+        " Only the packets that you choose are lost, nobody shares the links, and computers take "
+        "no time to think."
       </li>
     </ul>
   </section>

@@ -157,6 +157,15 @@ test "crowded Wi-Fi is held back by lost packets" {
   tab = open_tab("/")
   tab.click("Crowded Wi-Fi")
   expect tab.texts(css(".verdict h2")) == ["The bottleneck is lost packets"]
+  expect verdict(tab)[1].starts_with("Losing 41 packets costs 17.7 s.")
+  expect verdict(tab)[1].ends_with("on again. Slow start begins again too, from one packet.")
   expect tab.attribute("Crowded Wi-Fi", "aria-pressed") == "true"
   expect tab.value("One in every") == "50" and tab.texts(css("#losses b")) == ["41 packets"]
+}
+
+test "the page explains losses, and no longer says that there are none" {
+  notes = open_tab("/").texts(css(".assumptions li"))
+  expect notes.any(note => note.starts_with("A lost packet") and note.contains("Go-Back-N"))
+  expect notes.any(note => note.starts_with("If an unlimited window would save nothing"))
+  expect not notes.any(note => note.contains("No packet is lost"))
 }
