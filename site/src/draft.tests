@@ -2,13 +2,14 @@ import ./doubling { doublings_of, effect_text }
 import ./facts { contents_text, throughput_of }
 import ./go_back_n { SmallLossy }
 import ./ladder { Ladder }
+import ./packets { Packets }
 import ./shares { Shares }
 import ./snapshot { Snapshot }
 import ./stretch { Stretch, last_stretch }
 import ./timeline { Timeline }
 import ./transfer { Transfer }
 import ./units { time_text }
-import ./verdict { Verdict }
+import ./verdict { Verdict, gap_advice }
 import ./examples { Example }
 import ./samples { losing, simple }
 import ./simulation { Small }
@@ -80,6 +81,7 @@ test "anything that the form allows can be worked out and drawn" (
   other_links: List<(Place, Place)>,
   starting: Place?,
   handshake: Handshake,
+  loss: (Place, Bool, Place)?,
 ) {
   links = ([first_link] + other_links[..min(other_links.size, max_links - 1)]).map(
     ((speed, delay)) => Link {
@@ -98,20 +100,45 @@ test "anything that the form allows can be worked out and drawn" (
   }
 
   work_out_and_draw(setup)
+  if loss is some((number, is_repeated, timeout)) {
+    period = max(Packets(setup).count >> number.halvings, least_period(setup))
+    chosen = if is_repeated { Chosen.one_in(period) } else { :only(period - 1) }
+    work_out_and_draw(Setup {
+      ..setup,
+      loss: Loss { chosen, timeout_microseconds: timeout.of(:timeout) },
+    })
+  }
 }
 
+// The N that loses as many packets as the form allows.
+fn least_period(setup: Setup) -> Int { max(Packets(setup).count / (max_lost + 1) + 1, 2) }
+
 // An overflow needs several limits at once, which drawn values seldom reach.
-test "every mix of the form's limits can be worked out and drawn" {
+test "every mix of the form's limits can be worked out and drawn" { work_out_and_draw(at_limits()) }
+
+test "every mix of the form's limits can be worked out and drawn, with losses" {
+  set_time_limit(120s)
+  setup = at_limits()
+  chosen = each(
+    Chosen.only(1),
+    :only(Packets(setup).count),
+    :one_in(least_period(setup)),
+    :one_in(Quantity.period.most),
+  )
+  work_out_and_draw(Setup { ..setup, loss: Loss { chosen, timeout_microseconds: limit(:timeout) } })
+}
+
+fn at_limits() -> Setup {
   link = Link { name: "Link", bits_per_second: limit(:speed), delay_microseconds: limit(:delay) }
   others = List.filled(each(0, max_links - 1), Link { ..link, bits_per_second: limit(:speed) })
-  work_out_and_draw(Setup {
+  Setup {
     file_bytes: limit(:size),
     links: [link] + others,
     packet_bytes: limit(:packet),
     window_bytes: limit(:size),
     starting_packets: if each(false, true) { Positive(limit(:count)) } else { none },
     handshake: each(Handshake.open, :tls12),
-  })
+  }
 }
 
 fn limit(quantity: Quantity) -> Int { each(quantity.least, quantity.most) }
@@ -121,6 +148,7 @@ fn work_out_and_draw(setup: Setup) {
 
   transfer = Transfer(setup)
   expect not Verdict(transfer).reason.is_empty() and transfer.throughput() >= 0
+  expect transfer.extra_copies() >= transfer.losses.count and not gap_advice(transfer).is_empty()
   expect not throughput_of(transfer).is_empty()
   expect not contents_text(transfer.sender.packets).is_empty()
   expect Shares(Transfer(setup.sped_up(16))).total <= transfer.total()
@@ -131,7 +159,12 @@ fn work_out_and_draw(setup: Setup) {
 
   for number in [0, last_stretch(transfer) / 2, last_stretch(transfer)] {
     stretch = Stretch(transfer, number)
-    expect 0 < Ladder(Timeline(transfer), stretch).bursts.sum(burst => burst.packets().size) < 250
+    ladder = Ladder(Timeline(transfer), stretch)
+    lines = ladder.bursts.sum(burst => burst.packets().size)
+
+    // A timeout can fill a whole stretch.
+    expect (lines > 0 or not ladder.timeouts.is_empty()) and lines < 250
+    expect Timeline(transfer).next_loss(stretch.to).map(time => time > stretch.to) != false
     labels = stretch.ticks().map(tick => stretch.clock_text(tick))
     expect 3 <= labels.size <= 11 and Set.of(labels).size == labels.size
     expect Snapshot(Timeline(transfer), stretch.to).arrived_bytes <= setup.file_bytes
