@@ -2,14 +2,17 @@
 // sending against each other, and then the lost packets against the largest of those.
 part proofs/bottleneck
 
-import ./picos { Picos }
-import ./route { exact_time, lone_trip }
+import ./losses { losses_leave_some_idle }
+import ./packets { Packets }
+import ./picos { Picos, microsecond, second }
+import ./route { busy_time, exact_time, lone_trip }
 import ./sender {
-  ample_window_keeps_the_pace, full_start_is_never_later, wider_window_changes_nothing,
+  Sender, has_room, plain_idle_until, plain_sent_at, ample_window_keeps_the_pace,
+  full_start_is_never_later, wider_window_changes_nothing,
 }
 import ./setup { Link, Setup, header_bytes }
-import ./shares { Shares }
-import ./transfer { Transfer }
+import ./shares { Shares, losses_add_one_share }
+import ./transfer { Transfer, losses_never_shorten }
 
 pub type Bottleneck = link | headers | distance | handshakes | window | slow_start | lost_packets
 
@@ -22,7 +25,84 @@ spec fn is_enough(setup: Setup, window_bytes: Int) -> Bool {
     or any link in setup.links { packets * exact_time(link, setup.packet_bytes) >= round_trip }
 }
 
+// Whether each link takes over a picosecond for a header, as it does at 300 times the form's limit.
+spec fn are_measurable(links: [Link]) -> Bool {
+  every link in links { link.bits_per_second <= 300_000_000_000_000 }
+}
+
 pub fn find_bottleneck(transfer: Transfer) -> Bottleneck {
+  // The verdict with nothing lost stands, unless the lost packets cost more than what it names, or
+  // it names a window that no widening would help.
+  spec setup = transfer.setup
+  spec lossless = Transfer(Setup { ..setup, loss: none })
+  spec unlimited = Transfer(Setup { ..setup, window_bytes: Int.max_value() })
+  spec usual = find_lossless_bottleneck(lossless)
+  spec time = Shares(lossless)
+  spec named = match usual {
+    :link | :headers => time.file + time.headers + time.relaying
+    :distance => time.distance
+    :handshakes => time.handshakes
+    else => time.waiting
+  }
+
+  spec is_outweighed = transfer.total() - lossless.total() > named
+  claim if transfer.losses.count == 0 {
+    result == find_lossless_bottleneck(transfer)
+  } else if is_outweighed or (usual is :window and unlimited.total() >= transfer.total()) {
+    result is :lost_packets
+  } else {
+    result == usual
+  }
+
+  // Lost packets are blamed only if some are lost.
+  claim if result is :lost_packets { transfer.losses.count > 0 }
+
+  // The window, or slow start, is blamed only if the server sits idle for a reply that comes.
+  claim if result is :window | :slow_start { transfer.idle() > 0 }
+
+  // The window is never blamed if an unlimited one would save nothing, losses and all.
+  claim if result is :window and are_measurable(setup.links) {
+    unlimited.total() < transfer.total()
+  }
+
+  // A download that's mostly spent waiting is blamed on that, unless no widening would help it.
+  claim if 2 * Shares(transfer).waiting > transfer.total() {
+    result is :window | :slow_start
+      or (result is :lost_packets and unlimited.total() >= transfer.total())
+  }
+
+  proof losses_leave_some_idle(transfer.losses)
+  if transfer.losses.count == 0 { return find_lossless_bottleneck(transfer) }
+
+  without = Transfer(transfer.setup.without_loss())
+  otherwise = find_lossless_bottleneck(without)
+  proof losses_add_one_share(transfer, without)
+  proof losses_never_shorten(transfer, without)
+  prove if otherwise is :window | :slow_start {
+    plain_idle_until(without.sender, without.sender.packets.count - 1) > 0
+  }
+
+  if Shares(transfer).lost > otherwise.cost(Shares(without)) { return :lost_packets }
+
+  // A wider window also sends more copies that are thrown away, which can use up all that it saves.
+  if otherwise == :window and not does_widening_save(transfer) { return :lost_packets }
+  otherwise
+}
+
+fn Bottleneck.cost(self, shares: Shares) -> Picos {
+  match self {
+    :link | :headers => shares.sending()
+    :distance => shares.distance
+    :handshakes => shares.handshakes
+    :window | :slow_start => shares.waiting
+    :lost_packets => shares.lost
+  }
+}
+
+fn find_lossless_bottleneck(transfer: Transfer) -> Bottleneck {
+  proved require transfer.losses.count == 0
+  claim result is not :lost_packets
+
   // The window, whether it's full or still growing, is blamed only if the sender sits idle.
   claim if result is :window | :slow_start { transfer.sender.idle() > 0 }
 
@@ -39,6 +119,11 @@ pub fn find_bottleneck(transfer: Transfer) -> Bottleneck {
   spec unlimited = Transfer(Setup { ..setup, window_bytes: Int.max_value() })
   spec turned_off = Transfer(Setup { ..setup, starting_packets: none })
   claim if result is :slow_start { turned_off.total() <= unlimited.total() }
+
+  // The window is never blamed if an unlimited one would save nothing.
+  claim if result is :window and are_measurable(setup.links) {
+    unlimited.total() < transfer.total()
+  }
 
   // Nobody is told to buy a faster link for a download that's mostly spent waiting.
   claim if 2 * Shares(transfer).waiting > transfer.total() { result is :window | :slow_start }
@@ -63,33 +148,11 @@ pub fn find_bottleneck(transfer: Transfer) -> Bottleneck {
   claim if result is :link | :headers { (result is :headers) == (time.headers > time.file) }
 
   shares = Shares(transfer)
-  otherwise = find_lossless_bottleneck(Transfer(transfer.setup.without_loss()))
-  if transfer.losses.count == 0 { return otherwise }
-  if shares.lost > otherwise.cost(shares) { return :lost_packets }
-
-  // A wider window also sends more copies that are thrown away, which can use up all that it saves.
-  if otherwise == :window and not does_widening_save(transfer.setup) { return :lost_packets }
-  otherwise
-}
-
-fn Bottleneck.cost(self, shares: Shares) -> Picos {
-  match self {
-    :link | :headers => shares.sending()
-    :distance => shares.distance
-    :handshakes => shares.handshakes
-    :window | :slow_start => shares.waiting
-    :lost_packets => shares.lost
-  }
-}
-
-fn find_lossless_bottleneck(transfer: Transfer) -> Bottleneck {
-  shares = Shares(transfer)
-  largest = largest_cost(transfer.setup, shares)
-  spec unlimited = Transfer(Setup { ..transfer.setup, window_bytes: Int.max_value() })
-  spec turned_off = Transfer(Setup { ..transfer.setup, starting_packets: none })
+  largest = largest_cost(transfer, shares)
   proof enough_window_costs_nothing(transfer, unlimited)
   proof enough_start_costs_nothing(unlimited)
   proof slow_start_only_adds(transfer, turned_off)
+  proof ending_the_waits_saves_time(transfer, unlimited)
 
   // A window that only just fills the route leaves faster links almost nothing to save, so a small
   // cost can outweigh sending even though the links are busy nearly all the time.
@@ -100,23 +163,23 @@ fn find_lossless_bottleneck(transfer: Transfer) -> Bottleneck {
   largest
 }
 
-fn largest_cost(setup: Setup, shares: Shares) -> Bottleneck {
-  sending = sending_that_counts(setup, shares)
+fn largest_cost(transfer: Transfer, shares: Shares) -> Bottleneck {
+  sending = sending_that_counts(transfer.setup, shares)
   if shares.waiting > max(sending, max(shares.handshakes, shares.distance)) {
-    return cause_of_waiting(setup, shares)
+    return cause_of_waiting(transfer, shares)
   }
 
   if sending >= max(shares.handshakes, shares.distance) { return cause_of_sending(shares) }
   if shares.handshakes > shares.distance { :handshakes } else { :distance }
 }
 
-fn cause_of_waiting(setup: Setup, shares: Shares) -> Bottleneck {
-  left = slow_start_waiting(setup)
+fn cause_of_waiting(transfer: Transfer, shares: Shares) -> Bottleneck {
+  left = slow_start_waiting(transfer.setup)
   if 2 * left > shares.waiting { return :slow_start }
 
   // Packets that were shrunk to fit the window grow with it, and take longer to relay. That can use
   // up all that's saved, as long as slow start still holds one back.
-  if left > 0 and not does_widening_save(setup) { :slow_start } else { :window }
+  if left > 0 and not does_widening_save(transfer) { :slow_start } else { :window }
 }
 
 fn cause_of_sending(shares: Shares) -> Bottleneck {
@@ -136,8 +199,8 @@ fn slow_start_waiting(setup: Setup) -> Picos {
   Shares(Transfer(setup.with_unlimited_window())).waiting
 }
 
-pub fn does_widening_save(setup: Setup) -> Bool {
-  Transfer(setup.with_unlimited_window()).total() < Transfer(setup).total()
+pub fn does_widening_save(transfer: Transfer) -> Bool {
+  Transfer(transfer.setup.with_unlimited_window()).total() < transfer.total()
 }
 
 // Whether a window without a limit would save more than turning slow start off.

@@ -54,7 +54,8 @@ spec fn doubles_loss(input: Input, before: Loss?, after: Loss?) -> Bool {
   now = after else return false
   now.timeout_microseconds == twice_if(input is :timeout, was.timeout_microseconds)
     and (now.chosen is :only(_)) == (was.chosen is :only(_))
-    and now.chosen.first() == twice_if(input is :period, was.chosen.first())
+    and now.chosen.first()
+      == twice_if(input is :period and was.chosen is :one_in(_), was.chosen.first())
 }
 
 spec fn twice_if(is_doubled: Bool, value: Int) -> Int {

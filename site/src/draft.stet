@@ -78,6 +78,14 @@ fn LossDraft.set(edit self, loss: Loss) {
   }
 }
 
+spec fn is_loss_of(entered: Loss?, draft: LossDraft) -> Bool fails Mistake {
+  loss = entered else return draft.kind is :off
+  loss.timeout_microseconds == Quantity.timeout.read(draft.timeout) and match loss.chosen {
+    :only(number) => draft.kind is :only and number == Quantity.packet_number.read(draft.packet)
+    :one_in(period) => draft.kind is :one_in and period == Quantity.period.read(draft.period)
+  }
+}
+
 // This is none while any field has a mistake.
 pub fn Draft.setup(self) -> Setup? {
   // Each number comes from its own field, and slow start is on just when its switch is.
@@ -88,12 +96,16 @@ pub fn Draft.setup(self) -> Setup? {
       and (setup.starting_packets is not none) == @has_slow_start
       and (if setup.starting_packets is some(count) { count == Quantity.count.read(@starting) })
       and setup.handshake == @handshake
+      and is_loss_of(setup.loss, @loss)
       and setup.links.size == @links.size
       and every at, link in setup.links {
         link.bits_per_second == Quantity.speed.read(@links[at].speed)
           and link.delay_microseconds == Quantity.delay.read(@links[at].delay)
       }
   }
+
+  // No download that loses too many packets gets through.
+  claim if result is some(setup) { lost_count(setup) <= max_lost }
 
   setup = try @read()
   if lost_count(setup) > max_lost { none } else { setup }

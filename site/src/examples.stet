@@ -8,7 +8,7 @@ pub table Example | label: Str {
   photo           | "Photo from California"
   satellite       | "Satellite to Batanes"
   sensor          | "Tiny packets"
-  wifi | "Crowded Wi-Fi"
+  wifi            | "Crowded Wi-Fi"
   blackboard      | "Blackboard exercise"
 }
 

@@ -1,5 +1,6 @@
 // Follows each packet and each reply over each link, where it may have to queue. None of this runs.
-// It's here to prove that the calculator's few sums for a whole route give the same times.
+// It's here to prove that the calculator's few sums for a whole route give the same times. Each
+// attempt is followed by itself, over links that start out empty.
 part proofs/journey
 
 import ./picos { microsecond }
@@ -44,30 +45,34 @@ spec fn reply_at(sender: Sender, links: [Link], crossed: Int, packet: Int) -> In
 }
 
 // Every packet arrives just when following it link by link says, and the last ends the download.
-pub proof fn packets_arrive_as_followed(transfer: Transfer, packet: Int) {
-  require 0 <= packet < transfer.sender.packets.count
+pub proof fn packets_arrive_as_followed(transfer: Transfer, attempt: Int, packet: Int) {
+  require 0 <= attempt <= transfer.losses.count
+  require 0 <= packet < transfer.losses.sender_of(attempt).packets.count
 
-  spec sender = transfer.sender
+  spec sender = transfer.losses.sender_of(attempt)
   spec links = transfer.setup.links
   spec followed = packet_at(sender, links, links.size, packet)
   claim arrival(sender, transfer.route, packet) == followed
-  claim if packet == sender.packets.count - 1 { transfer.delivery == followed }
+  claim if attempt == transfer.losses.count and packet == sender.packets.count - 1 {
+    transfer.delivery == transfer.cut_short.length + followed
+  }
 
   if packet < sender.packets.count - 1 {
-    full_packets_never_queue(transfer, links.size, packet)
+    full_packets_never_queue(transfer, attempt, links.size, packet)
   } else {
-    last_packet_may_queue(transfer, links.size)
+    last_packet_may_queue(transfer, attempt, links.size)
   }
 }
 
 // The reply that the server waits for is really back after one round trip, no sooner and no later.
 // Nothing waits for the last packet's.
-pub proof fn replies_take_one_round_trip(transfer: Transfer, packet: Int) {
-  require 0 <= packet < transfer.sender.packets.count - 1
+pub proof fn replies_take_one_round_trip(transfer: Transfer, attempt: Int, packet: Int) {
+  require 0 <= attempt <= transfer.losses.count
+  require 0 <= packet < transfer.losses.sender_of(attempt).packets.count - 1
 
-  spec sender = transfer.sender
+  spec sender = transfer.losses.sender_of(attempt)
   spec links = transfer.setup.links
   claim reply_at(sender, links, links.size, packet) == sender.sent_at(packet) + sender.round_trip
 
-  replies_never_queue(transfer, links.size, packet)
+  replies_never_queue(transfer, attempt, links.size, packet)
 }

@@ -1,10 +1,15 @@
 // Go-Back-N. Losses cut a download into attempts, each of which sends what's left of the file as if
 // it were a new one. Every attempt but the last loses a packet, and the next begins with that one.
+part proofs/losses
+
 import ./packets { Packets }
 import ./picos { Picos, microsecond }
-import ./route { sending_time }
+import ./route { exact_time, sending_time }
 import ./search { first_failing }
-import ./sender { Sender }
+import ./sender {
+  Sender, ample_window_keeps_the_pace, has_room, never_beats_the_pace, packets_are_spaced,
+  plain_idle_until, plain_sent_at,
+}
 import ./setup { Positive, Setup, header_bytes }
 
 pub type Losses {
@@ -19,8 +24,43 @@ pub type Losses {
   // What the window starts at after a timeout.
   pub readonly restarting_packets: Positive,
 }
+  claim 0 <= @count and @count * @period <= @sender.packets.count and (@count <= 1 or @period >= 2)
+  claim @timeout > 0 and (@sender.packets.count == 1 or @timeout >= @sender.round_trip)
+  claim 0 < @last_turn <= @sender.pace
+  claim @restarting_packets == 1
+    or @restarting_packets == @sender.starting_packets >= @sender.packets.count
+
+// Whether a packet is one that's to be lost, counting from 1.
+pub spec fn is_chosen(setup: Setup, packet: Int) -> Bool {
+  loss = setup.loss else return false
+  match loss.chosen {
+    :only(number) => packet == number
+    :one_in(period) => packet % period == 0
+  }
+}
+
+// Whether the losses are the ones that were entered, for a first packet with this round trip.
+pub spec fn are_losses_of(losses: Losses, setup: Setup, round_trip: Int) -> Bool {
+  packets = losses.sender.packets
+  entered = (setup.loss?.timeout_microseconds else 0) * Int(microsecond)
+  losses.count == plain_lost_count(setup, packets.count)
+    and losses.period == (if setup.loss is some(loss) { loss.chosen.first() } else { 1 })
+    and losses.timeout == max(entered, round_trip)
+    and losses.last_turn == exact_time(setup.slowest(), packets.last_bytes + header_bytes)
+    and losses.restarting_packets == if setup.starting_packets is none { packets.count } else { 1 }
+}
+
+pub spec fn plain_lost_count(setup: Setup, packets: Int) -> Int {
+  loss = setup.loss else return 0
+  match loss.chosen {
+    :only(number) => if number <= packets { 1 } else { 0 }
+    :one_in(period) => packets / period
+  }
+}
 
 pub fn lost_count(setup: Setup) -> Int {
+  claim result == plain_lost_count(setup, Packets(setup).count)
+
   loss = setup.loss else return 0
   match loss.chosen {
     :only(number) => Int(number <= Packets(setup).count)
@@ -29,6 +69,19 @@ pub fn lost_count(setup: Setup) -> Int {
 }
 
 pub fn Losses.new(setup: Setup, sender: Sender, round_trip: Picos) -> Losses {
+  proved require sender.packets == Packets(setup)
+  proved require sender.starting_packets == (setup.starting_packets else sender.packets.count)
+  proved require sender.pace
+    >= exact_time(setup.slowest(), sender.packets.full_bytes + header_bytes)
+  proved require round_trip > 0 and (sender.packets.count == 1 or round_trip == sender.round_trip)
+  claim result.sender == sender and are_losses_of(result, setup, round_trip)
+
+  // The packets that are lost are just the chosen ones.
+  claim every packet in 1..=sender.packets.count {
+    is_chosen(setup, packet)
+      == (packet % result.period == 0 and packet / result.period <= result.count)
+  }
+
   Losses {
     sender,
     count: lost_count(setup),
@@ -42,6 +95,7 @@ pub fn Losses.new(setup: Setup, sender: Sender, round_trip: Picos) -> Losses {
 // The packet that an attempt begins with. Attempts are numbered from 0, as packets are.
 pub fn Losses.first_of(self, number: Int) -> Int {
   require 0 <= number <= @count
+  claim 0 <= result < @sender.packets.count and if number == 0 { result == 0 }
 
   max(number * @period - 1, 0)
 }
@@ -54,6 +108,61 @@ pub fn Losses.sender_of(self, number: Int) -> Sender {
     packets: @sender.packets.starting_at(@first_of(number)),
     starting_packets: if number == 0 { @sender.starting_packets } else { @restarting_packets },
   }
+}
+
+// Whether a packet leaves before the server goes back to a lost one. Only the packets before that
+// one get replies, and a turn that would begin just at the timeout doesn't.
+pub spec fn goes_out(sender: Sender, lost: Int, timeout: Int, packet: Int) -> Bool {
+  0 <= packet < sender.packets.count
+    and sender.replies_needed(packet) <= lost
+    and plain_sent_at(sender, packet) < plain_sent_at(sender, lost) + timeout
+}
+
+// The first packet, from this one on, that doesn't go out.
+pub spec fn first_unsent(sender: Sender, lost: Int, timeout: Int, packet: Int) -> Int {
+  decreases max(sender.packets.count - packet, 0)
+  claim packet <= result <= max(packet, sender.packets.count)
+  claim not goes_out(sender, lost, timeout, result)
+  claim result == packet or goes_out(sender, lost, timeout, result - 1)
+
+  if goes_out(sender, lost, timeout, packet) {
+    first_unsent(sender, lost, timeout, packet + 1)
+  } else {
+    packet
+  }
+}
+
+// When the server goes back: at the timeout, or once the turn that's under way then is finished.
+pub spec fn goes_back_at(sender: Sender, lost: Int, timeout: Int, last_turn: Int) -> Int {
+  sent = first_unsent(sender, lost, timeout, lost + 1)
+  turn = if sent == sender.packets.count { last_turn } else { Int(sender.pace) }
+  max(plain_sent_at(sender, lost) + timeout, plain_sent_at(sender, sent - 1) + turn)
+}
+
+// These four give the rule for an attempt that loses a packet.
+pub spec fn plain_kept(losses: Losses, number: Int) -> Int {
+  if number == 0 { losses.period - 1 } else { losses.period }
+}
+
+pub spec fn plain_sent(losses: Losses, number: Int) -> Int {
+  if number < 0 or number >= losses.count { return 0 }
+  kept = plain_kept(losses, number)
+  first_unsent(losses.sender_of(number), kept, losses.timeout, kept + 1)
+}
+
+pub spec fn plain_length(losses: Losses, number: Int) -> Int {
+  if number < 0 or number >= losses.count { return 0 }
+  goes_back_at(
+    losses.sender_of(number),
+    plain_kept(losses, number),
+    losses.timeout,
+    losses.last_turn,
+  )
+}
+
+pub spec fn plain_idle(losses: Losses, number: Int) -> Int {
+  if number < 0 or number >= losses.count { return 0 }
+  plain_idle_until(losses.sender_of(number), plain_sent(losses, number) - 1)
 }
 
 // An attempt's packets and times count from its own start.
@@ -71,6 +180,23 @@ pub data Attempt {
 
 pub fn Losses.attempt(self, number: Int) -> Attempt {
   require 0 <= number <= @count
+  claim result.sender == @sender_of(number)
+  claim 0 <= result.kept <= result.sent <= result.sender.packets.count
+  claim if number < @count {
+    result.kept == plain_kept(self, number)
+      and result.kept < result.sent
+      and result.sent == plain_sent(self, number)
+      and result.length == plain_length(self, number)
+  }
+
+  // Every byte is kept once and in order, since the next attempt begins just where this one's kept
+  // packets end, and the last keeps all that's left. A packet holds the same bytes in each.
+  spec first = @first_of(number)
+  claim first + result.kept
+    == if number < @count { @first_of(number + 1) } else { @sender.packets.count }
+  claim every packet in 0..result.sent {
+    result.sender.packets.bytes_in(packet) == @sender.packets.bytes_in(first + packet)
+  }
 
   sender = @sender_of(number)
   count = sender.packets.count
@@ -87,6 +213,7 @@ pub fn Losses.attempt(self, number: Int) -> Attempt {
     packet => sender.replies_needed(packet) <= kept and sender.sent_at(packet) < runs_out_at,
   )
 
+  proof only_one_end(sender, kept, @timeout, sent)
   finished_at = sender.sent_at(sent - 1) + if sent == count { @last_turn } else { sender.pace }
   Attempt { sender, kept, sent, finished_at, length: max(runs_out_at, finished_at) }
 }
@@ -109,15 +236,49 @@ pub fn Losses.sent_before(self, number: Int) -> Int {
 // What some attempts add up to. A copy is wasted if it's lost or thrown away.
 pub data Tally { length: Picos = 0, idle: Picos = 0, wasted_copies: i128 = 0 }
 
+// Whether a tally is what adding up the attempts before one gives, one at a time.
+pub spec fn is_tally_before(tally: Tally, losses: Losses, number: Int) -> Bool {
+  tally.length == length_before(losses, number)
+    and tally.idle == idle_before(losses, number)
+    and tally.wasted_copies == wasted_before(losses, number)
+}
+
+pub spec fn length_before(losses: Losses, number: Int) -> Int {
+  if number <= 0 {
+    0
+  } else {
+    length_before(losses, number - 1) + plain_length(losses, number - 1)
+  }
+}
+
+pub spec fn idle_before(losses: Losses, number: Int) -> Int {
+  if number <= 0 {
+    0
+  } else {
+    idle_before(losses, number - 1) + plain_idle(losses, number - 1)
+  }
+}
+
+pub spec fn wasted_before(losses: Losses, number: Int) -> Int {
+  if number <= 0 { return 0 }
+  wasted_before(losses, number - 1)
+    + plain_sent(losses, number - 1)
+    - plain_kept(losses, number - 1)
+}
+
 // Adds up the attempts before one. There may be very many, but they fall into a few runs of like
 // ones.
 pub fn Losses.tally_before(self, number: Int) -> Tally {
   require 0 <= number <= @count
+  claim is_tally_before(result, self, number)
 
   var tally = Tally {}, next = 0
   while next < number {
+    invariant 0 <= next <= number and is_tally_before(tally, self, next)
+
     attempt = @attempt(next)
-    times = if next == 0 { 1 } else { min(attempt.times_alike(@period, @timeout), number - next) }
+    times = if next == 0 { 1 } else { min(@times_alike(next, attempt), number - next) }
+    proof run_adds_up(self, next, times)
     tally.length += times * attempt.length
     tally.idle += times * attempt.idle()
     tally.wasted_copies += i128(times) * (attempt.sent - attempt.kept)
@@ -135,19 +296,119 @@ pub fn Losses.tally_before(self, number: Int) -> Tally {
 
 // How many attempts in a row, from this one, are sure to last as long and idle as long. After the
 // first attempt, they differ only in how many packets are left.
-fn Attempt.times_alike(self, period: Positive, timeout: Picos) -> Int {
-  (last, idle) = (@sender.packets.last(), @idle())
+fn Losses.times_alike(self, number: Int, attempt: Attempt) -> Positive {
+  proved require 1 <= number < @count and attempt.sender == @sender_of(number)
+  proved require attempt.kept == @period and attempt.sent == plain_sent(self, number)
+  proved require attempt.length == plain_length(self, number)
+  claim every other in number..min(number + result, @count) { are_alike(self, number, other) }
+
+  (sender, idle) = (attempt.sender, attempt.idle())
+  last = sender.packets.last()
 
   // The last packet may be short, so it makes no difference only while it comes after this one.
-  settled = if @sent <= last {
+  settled = if attempt.sent <= last {
     // It's never reached.
-    @sent
-  } else if @length == @sender.sent_at(@kept) + timeout {
+    attempt.sent
+  } else if attempt.length == sender.sent_at(attempt.kept) + @timeout {
     // It follows the last pause, and is out of the way by the timeout.
-    first_failing(@kept, last, packet => @sender.idle_until(packet) < idle)
+    first_failing(
+      attempt.kept,
+      last,
+      packet => sender.sent_at(packet) - packet * sender.pace < idle,
+    )
   } else {
     last
   }
 
-  max((last - settled).ceil_div(period), 1)
+  times = max((last - settled).ceil_div(@period), 1)
+  proof attempt_holds_its_loss(self, number)
+  prove idle == plain_idle_until(sender, attempt.sent - 1)
+  prove times == 1 or (times - 1) * @period < last - settled
+  prove settled == last or is_settled(sender, @period, @timeout, @last_turn, settled)
+  prove every other in number + 1..min(number + times, @count) {
+    are_alike(self, number, other)
+  } by {
+    later_attempt_is_alike(self, number, other, settled)
+  }
+
+  times
+}
+
+// A loss never sends a packet sooner than it would have gone with nothing lost. Once something has
+// been lost, it isn't even sent before the reply to the packet ahead of it would have been back.
+pub proof fn losses_only_delay(losses: Losses, number: Int, packet: Int) {
+  require 0 <= number <= losses.count and 0 <= packet < losses.sender_of(number).packets.count
+  decreases number
+
+  spec first = losses.first_of(number)
+  claim length_before(losses, number) + plain_sent_at(losses.sender_of(number), packet)
+    >= plain_sent_at(losses.sender, first + packet)
+  claim if number > 0 {
+    length_before(losses, number) >= plain_sent_at(losses.sender, first) + losses.timeout
+  }
+
+  if number > 0 {
+    attempt_holds_its_loss(losses, number - 1)
+    losses_only_delay(losses, number - 1, plain_kept(losses, number - 1))
+    restart_is_never_sooner(losses.sender, losses.sender_of(number), first, losses.timeout, packet)
+  } else {
+    prove losses.sender_of(0) == losses.sender
+  }
+}
+
+// How long the server waits for replies that come, in all of the attempts.
+pub spec fn all_idle(losses: Losses) -> Int {
+  final = losses.sender_of(losses.count)
+  idle_before(losses, losses.count) + plain_idle_until(final, final.packets.count - 1)
+}
+
+// A server that would wait for a reply with nothing lost still waits for one that comes.
+pub proof fn losses_leave_some_idle(losses: Losses) {
+  claim all_idle(losses) >= 0
+  claim if plain_idle_until(losses.sender, losses.sender.packets.count - 1) > 0 {
+    all_idle(losses) > 0
+  }
+
+  spec final = losses.sender_of(losses.count)
+  prove losses.sender_of(0) == losses.sender
+  never_beats_the_pace(final, final.packets.count - 1)
+  idle_only_grows(losses, losses.count)
+  if losses.count > 0 and plain_idle_until(losses.sender, losses.sender.packets.count - 1) > 0 {
+    first_reply_is_awaited(losses.sender)
+    if losses.period == 1 {
+      // The very first packet is lost, so the whole file is sent afresh.
+      prove final.packets == losses.sender.packets
+      first_reply_is_awaited(final)
+    } else {
+      spec sent = plain_sent(losses, 0)
+      spec kept = plain_kept(losses, 0)
+      attempt_holds_its_loss(losses, 0)
+      never_beats_the_pace(losses.sender, kept)
+      prove goes_out(losses.sender, kept, losses.timeout, losses.sender.first_window())
+      if sent <= losses.sender.first_window() {
+        earlier_goes_out(losses.sender, kept, losses.timeout, sent, losses.sender.first_window())
+      }
+
+      packets_are_spaced(losses.sender, losses.sender.first_window(), sent - 1)
+      prove plain_idle(losses, 0) > 0
+    }
+  }
+}
+
+// Without slow start, a window that holds the whole file never waits for a reply that comes.
+pub proof fn ample_window_never_idles(losses: Losses, number: Int) {
+  require losses.sender.window_bytes >= losses.sender.packets.file_bytes
+  require losses.restarting_packets == losses.sender.starting_packets == losses.sender.packets.count
+  require 0 <= number <= losses.count
+  decreases number
+
+  spec sender = losses.sender_of(number)
+  claim idle_before(losses, number) == 0 and plain_idle_until(sender, sender.packets.count - 1) == 0
+
+  ample_window_keeps_the_pace(sender, sender.packets.count - 1)
+  if number > 0 {
+    ample_window_never_idles(losses, number - 1)
+    attempt_holds_its_loss(losses, number - 1)
+    ample_window_keeps_the_pace(losses.sender_of(number - 1), plain_sent(losses, number - 1) - 1)
+  }
 }

@@ -106,3 +106,17 @@ test "the times and the counts are the simulation's with 100,000 lost" {
   expect transfer.idle() == played.idle()
   expect transfer.extra_copies() == played.extra_copies()
 }
+
+// The round trip is three turns. Rounded up, it's a picosecond more at 11 Mbps, but not at 22.
+test "rounding can cost a turn at one speed, so that faster links more than halve a download" {
+  setup = Setup {
+    ..losing(:only(2), timeout_microseconds: 0),
+    file_bytes: 240,
+    links: [link(11, 0), link(11, 0)],
+    packet_bytes: 80,
+  }
+
+  check_losses(setup)
+  check_losses(setup.sped_up(2))
+  expect 2 * Transfer(setup).saved_at_twice_the_speed() > Transfer(setup).total()
+}

@@ -46,6 +46,7 @@ pub type Route {
 }
   claim 0 <= @delay and 0 <= @pace and @delay + @pace <= @full_trip
   claim @delay <= @bare_trip and @delay <= @last_trip and @delay <= @queued_trip
+  claim @queued_trip <= @full_trip + @last_trip
 
 // Whether a route's times allow for what one of its links takes.
 pub spec fn allows_for(route: Route, link: Link, packets: Packets) -> Bool {

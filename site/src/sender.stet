@@ -81,9 +81,14 @@ pub fn Sender.idle(self) -> Picos {
   @idle_until(@packets.last())
 }
 
+pub spec fn plain_idle_until(sender: Sender, packet: Int) -> Int {
+  plain_sent_at(sender, packet) - packet * sender.pace
+}
+
 // How long it has sat idle by the time that it sends a packet.
 pub fn Sender.idle_until(self, packet: Int) -> Picos {
   require 0 <= packet < @packets.count
+  claim result == plain_idle_until(self, packet)
 
   @sent_at(packet) - packet * @pace
 }

@@ -9,8 +9,8 @@ import ./route {
   sending_time,
 }
 import ./sender { Sender, ample_window_keeps_the_pace, never_beats_the_pace, plain_sent_at }
-import ./setup { Link, header_bytes }
-import ./transfer { Transfer, arrival, plain_arrival }
+import ./setup { Link, Setup, header_bytes }
+import ./transfer { Transfer, arrival, losses_never_shorten, plain_arrival }
 
 pub table Share | label: Str            | meaning: Str {
   file          | "The file itself"     | "The slowest link sending the file's own bytes"
@@ -60,6 +60,9 @@ pub fn Shares.new(transfer: Transfer) -> Shares {
   claim result.waiting
     == plain_arrival(transfer.sender, transfer.route)
       - plain_arrival(unhindered_sender, transfer.route)
+
+  // Lost packets are the total less the total with nothing lost.
+  claim result.lost == transfer.delivery - plain_arrival(transfer.sender, transfer.route)
 
   // No more time is put down to waiting than the sender really sits idle.
   claim result.waiting <= transfer.sender.idle()
@@ -111,3 +114,16 @@ pub fn Shares.of(self, share: Share) -> Picos {
 
 // The file itself, headers and relaying are together called sending.
 pub fn Shares.sending(self) -> Picos { @file + @headers + @relaying }
+
+// Losses only add their own share to the total, and leave the other six as they were.
+pub proof fn losses_add_one_share(transfer: Transfer, lossless: Transfer) {
+  require lossless.setup == Setup { ..transfer.setup, loss: none }
+
+  spec shares = Shares(transfer)
+  spec without = Shares(lossless)
+  claim shares.lost == transfer.total() - lossless.total()
+  claim shares == Shares { ..without, total: shares.total, lost: shares.lost }
+
+  losses_never_shorten(transfer, lossless)
+  prove lossless.setup.slowest().bits_per_second == transfer.setup.slowest().bits_per_second
+}

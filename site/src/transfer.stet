@@ -1,14 +1,18 @@
 // A whole download, from the first handshake until the last byte arrives.
 part proofs/transfer
 
-import ./losses { Losses, Tally }
+import ./losses {
+  Losses, Tally, all_idle, are_losses_of, attempt_holds_its_loss, earlier_goes_out, first_unsent,
+  goes_back_at, is_tally_before, length_before, losses_leave_some_idle, losses_only_delay,
+  plain_kept, plain_length, wasted_before,
+}
 import ./packets { Packets }
-import ./picos { Picos, second }
+import ./picos { Picos, microsecond, second }
 import ./route {
   Route, allows_for, busy_time, exact_time, is_route_of, second_trip, lone_trip,
   packets_take_as_long_as_the_file,
 }
-import ./sender { Sender, never_beats_the_pace, plain_sent_at }
+import ./sender { Sender, never_beats_the_pace, packets_are_spaced, plain_sent_at }
 import ./setup { Link, Setup, header_bytes }
 
 pub type Transfer {
@@ -30,7 +34,17 @@ pub type Transfer {
   claim is_route_of(@route, @setup.links, @sender.packets)
   claim @sender.pace == @route.pace and @sender.round_trip == @route.full_trip + @route.bare_trip
   claim every link in @setup.links { allows_for(@route, link, @sender.packets) }
+  claim @losses.sender == @sender
+    and are_losses_of(@losses, @setup, first_trip(@sender, @route) + @route.bare_trip)
+  claim is_tally_before(@cut_short, @losses, @losses.count)
   claim @delivery == @cut_short.length + plain_arrival(@losses.sender_of(@losses.count), @route)
+  // A loss never makes a download shorter, and with nothing lost the losses play no part.
+  claim @delivery >= plain_arrival(@sender, @route)
+  claim if @losses.count == 0 { @delivery == plain_arrival(@sender, @route) }
+
+spec fn first_trip(sender: Sender, route: Route) -> Int {
+  if sender.packets.count == 1 { route.last_trip } else { route.full_trip }
+}
 
 pub fn Transfer.new(setup: Setup) -> Transfer {
   claim result.setup == setup
@@ -49,14 +63,25 @@ pub fn Transfer.new(setup: Setup) -> Transfer {
   cut_short = losses.tally_before(losses.count)
   final = losses.sender_of(losses.count)
   delivery = cut_short.length + arrival(final, route, final.packets.last())
+  proof losses_delay_the_end(losses, route)
   Transfer { setup, route, sender, losses, cut_short, delivery }
 }
 
 // How many copies are sent, beyond one of each packet.
-pub fn Transfer.extra_copies(self) -> Int { Int(@cut_short.wasted_copies) }
+pub fn Transfer.extra_copies(self) -> Int {
+  claim result == wasted_before(@losses, @losses.count)
+
+  Int(@cut_short.wasted_copies)
+}
 
 // How long the server sits idle, waiting for replies that come.
-pub fn Transfer.idle(self) -> Picos { @cut_short.idle + @losses.sender_of(@losses.count).idle() }
+pub fn Transfer.idle(self) -> Picos {
+  claim result == all_idle(@losses) and result >= 0
+  claim if @losses.count == 0 { result == @sender.idle() }
+
+  proof losses_leave_some_idle(@losses)
+  @cut_short.idle + @losses.sender_of(@losses.count).idle()
+}
 
 pub fn Transfer.handshake_time(self) -> Picos {
   @setup.handshake.round_trips * 2 * @route.bare_trip
@@ -79,6 +104,10 @@ pub fn Transfer.first_round_trip(self) -> Picos {
   claim result
     == lone_trip(@setup.links, contents + header_bytes) + lone_trip(@setup.links, header_bytes)
 
+  // A shorter timeout counts as this.
+  claim @losses.timeout
+    == max((@setup.loss?.timeout_microseconds else 0) * Int(microsecond), result)
+
   // No packet takes longer to arrive than the whole file does.
   claim result <= @delivery + @route.bare_trip
 
@@ -87,12 +116,14 @@ pub fn Transfer.first_round_trip(self) -> Picos {
 
 // The time that making every link twice as fast would save.
 pub fn Transfer.saved_at_twice_the_speed(self) -> Picos {
-  // Faster links never make a download longer, and at best they halve it.
-  claim 0 <= 2 * result <= @total()
+  // Faster links never make a download longer, and at best they halve it, apart from a turn for
+  // each loss. A timeout may fall a picosecond into a turn at one speed, and not at the other.
+  claim 0 <= 2 * result <= @total() + @losses.count * @route.pace
 
   spec faster = Transfer(@setup.sped_up(2))
-  proof total_scales(self, faster, 1)
-  proof total_scales(faster, self, 2)
+  proof doubling_speeds_up(self, faster)
+  proof faster_is_never_longer(self, faster)
+  proof faster_at_best_halves(self, faster)
   @total() - Transfer(@setup.sped_up(2)).total()
 }
 
@@ -139,4 +170,14 @@ pub proof fn never_beats_a_link(transfer: Transfer, link: Link) {
 
   delivery_outlasts(transfer, link)
   packets_take_as_long_as_the_file(link, transfer.sender.packets)
+}
+
+// A loss never makes a download shorter. One that loses nothing changes no time at all.
+pub proof fn losses_never_shorten(transfer: Transfer, lossless: Transfer) {
+  require lossless.setup == Setup { ..transfer.setup, loss: none }
+  claim lossless.sender == transfer.sender and lossless.route == transfer.route
+  claim transfer.total() >= lossless.total()
+  claim if transfer.losses.count == 0 { transfer.total() == lossless.total() }
+
+  prove lossless.sender.packets == transfer.sender.packets
 }

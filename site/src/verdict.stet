@@ -2,7 +2,7 @@
 part proofs/verdict
 
 import ./bottleneck { Bottleneck, does_widening_save, find_bottleneck }
-import ./sender { ample_window_keeps_the_pace, never_beats_the_pace }
+import ./losses { ample_window_never_idles }
 import ./setup { Setup, header_bytes }
 import ./shares { Shares }
 import ./transfer { Transfer }
@@ -19,6 +19,14 @@ pub fn Verdict.new(transfer: Transfer) -> Verdict {
   // The words blame the window, or slow start, just when that's the bottleneck.
   claim (result.culprit == "the window") == (result.bottleneck is :window)
   claim (result.culprit == "slow start") == (result.bottleneck is :slow_start)
+  claim (result.culprit == "lost packets") == (result.bottleneck is :lost_packets)
+
+  // The reason for lost packets says how many there are, and what they cost.
+  claim if result.bottleneck is :lost_packets {
+    result.reason.starts_with(
+      "Losing {packets_text(transfer.losses.count)} costs {time_text(Shares(transfer).lost)}."
+    )
+  }
 
   // No reason ends by advising more speed unless links twice as fast save a tenth of the total.
   spec saved = transfer.total() - Transfer(transfer.setup.sped_up(2)).total()
@@ -35,18 +43,28 @@ pub fn Verdict.new(transfer: Transfer) -> Verdict {
     }
   }
 
-  // Slow start's reason warns just when turning it off would leave most of the waiting.
+  // Slow start's reason warns just when turning it off would leave most of the waiting. If packets
+  // are lost, that's all of the time spent waiting for replies that come.
+  spec has_losses = transfer.losses.count > 0
   spec turned_off = Transfer(Setup { ..transfer.setup, starting_packets: none })
   claim if result.bottleneck is :slow_start {
     result.reason.ends_with("unless the window were wider too.")
-      == (2 * Shares(turned_off).waiting > Shares(transfer).waiting)
+      == if has_losses {
+        2 * turned_off.idle() > transfer.idle()
+      } else {
+        2 * Shares(turned_off).waiting > Shares(transfer).waiting
+      }
   }
 
   // So does the window's, when no widening would end most of it.
   spec unlimited = Transfer(Setup { ..transfer.setup, window_bytes: Int.max_value() })
   claim if result.bottleneck is :window {
     result.reason.ends_with("unless slow start were off too.")
-      == (2 * Shares(unlimited).waiting > Shares(transfer).waiting)
+      == if has_losses {
+        2 * unlimited.idle() > transfer.idle()
+      } else {
+        2 * Shares(unlimited).waiting > Shares(transfer).waiting
+      }
   }
 
   bottleneck = find_bottleneck(transfer)
@@ -83,6 +101,8 @@ fn reason(bottleneck: Bottleneck, transfer: Transfer) -> Text {
       == keeps_most_waiting(transfer, transfer.setup.with_unlimited_window())
   }
 
+  claim if bottleneck is :lost_packets { result == loss_reason(transfer, Shares(transfer)) }
+
   (setup, sender, shares) = (transfer.setup, transfer.sender, Shares(transfer))
   slowest = setup.slowest()
   idle = "The server sits idle for {time_text(transfer.idle())}, waiting for replies."
@@ -117,6 +137,11 @@ fn reason(bottleneck: Bottleneck, transfer: Transfer) -> Text {
 }
 
 fn loss_reason(transfer: Transfer, shares: Shares) -> Text {
+  claim result.starts_with(
+    "Losing {packets_text(transfer.losses.count)} costs {time_text(shares.lost)}."
+  )
+  claim not could_advise_speed(result)
+
   losses = transfer.losses
   var words = "Losing {packets_text(losses.count)} costs {time_text(shares.lost)}. The server "
     + "notices a loss only after a timeout of {time_text(losses.timeout)}, and then sends "
@@ -125,7 +150,7 @@ fn loss_reason(transfer: Transfer, shares: Shares) -> Text {
     words += " Slow start begins again too, from one packet."
   }
 
-  if shares.waiting >= shares.lost and not does_widening_save(transfer.setup) {
+  if shares.waiting >= shares.lost and not does_widening_save(transfer) {
     words += " Waiting for replies takes at least as long, but a wider window would save nothing."
   }
 
@@ -161,7 +186,6 @@ pub fn gap_advice(transfer: Transfer) -> Str {
   if idle == 0 { return "The server never has to wait for a reply." }
   wider = Transfer(transfer.setup.with_unlimited_window())
   proof ample_start_never_idles(wider)
-  proof idle_is_never_negative(transfer)
   left = wider.idle()
   if 2 * left <= idle { return "Widen the window, and watch the orange gaps close." }
   if left < idle {

@@ -3,7 +3,7 @@ import ./go_back_n { SmallLossy, simulate_losses }
 import ./lifelike { Lifelike }
 import ./picos { microsecond }
 import ./samples { link, losing, simple }
-import ./setup { Handshake, Link }
+import ./setup { Handshake, Link, Loss }
 import ./simulation { Small, simulate_download }
 
 test "the examples show every bottleneck" {
@@ -111,4 +111,11 @@ test "advice on the window counts the slow start that follows a loss" {
 test "the ladder doesn't put a timeout down to the window" {
   expect gap_advice(Transfer(Setup { ..losing(:only(3)), window_bytes: 9600 }))
     == "Only a loss can keep the server waiting."
+}
+
+test "a loss that's past the last packet changes no verdict or advice" (small: Small) {
+  lossless = Transfer(small.setup())
+  loss = Loss { chosen: :only(lossless.sender.packets.count + 1), timeout_microseconds: 200_000 }
+  transfer = Transfer(Setup { ..small.setup(), loss })
+  expect Verdict(transfer) == Verdict(lossless) and gap_advice(transfer) == gap_advice(lossless)
 }

@@ -2,28 +2,32 @@
 // pace suits every link, so only a short last packet ever has to queue.
 part of journey
 
-proof fn full_packets_never_queue(transfer: Transfer, crossed: Int, packet: Int) {
+proof fn full_packets_never_queue(transfer: Transfer, attempt: Int, crossed: Int, packet: Int) {
+  require 0 <= attempt <= transfer.losses.count
   require 0 <= crossed <= transfer.setup.links.size
-  require 0 <= packet < transfer.sender.packets.count - 1
+  require 0 <= packet < transfer.losses.sender_of(attempt).packets.count - 1
   decreases (crossed, packet)
 
-  spec sender = transfer.sender
+  spec sender = transfer.losses.sender_of(attempt)
   spec links = transfer.setup.links
   claim packet_at(sender, links, crossed, packet)
     == plain_sent_at(sender, packet)
       + lone_trip(links[..crossed], sender.packets.full_bytes + header_bytes)
 
   if crossed > 0 {
-    full_packets_never_queue(transfer, crossed - 1, packet)
-    if packet > 0 { full_packets_never_queue(transfer, crossed, packet - 1) }
+    full_packets_never_queue(transfer, attempt, crossed - 1, packet)
+    if packet > 0 {
+      full_packets_never_queue(transfer, attempt, crossed, packet - 1)
+    }
   }
 }
 
-proof fn last_packet_may_queue(transfer: Transfer, crossed: Int) {
+proof fn last_packet_may_queue(transfer: Transfer, attempt: Int, crossed: Int) {
+  require 0 <= attempt <= transfer.losses.count
   require 0 <= crossed <= transfer.setup.links.size
   decreases crossed
 
-  spec sender = transfer.sender
+  spec sender = transfer.losses.sender_of(attempt)
   spec links = transfer.setup.links
   spec last = sender.packets.count - 1
   spec full_size = sender.packets.full_bytes + header_bytes
@@ -35,17 +39,20 @@ proof fn last_packet_may_queue(transfer: Transfer, crossed: Int) {
     == if last == 0 { alone } else { max(alone, queued) }
 
   if crossed > 0 {
-    last_packet_may_queue(transfer, crossed - 1)
-    if last > 0 { full_packets_never_queue(transfer, crossed, last - 1) }
+    last_packet_may_queue(transfer, attempt, crossed - 1)
+    if last > 0 {
+      full_packets_never_queue(transfer, attempt, crossed, last - 1)
+    }
   }
 }
 
-proof fn replies_never_queue(transfer: Transfer, crossed: Int, packet: Int) {
+proof fn replies_never_queue(transfer: Transfer, attempt: Int, crossed: Int, packet: Int) {
+  require 0 <= attempt <= transfer.losses.count
   require 0 <= crossed <= transfer.setup.links.size
-  require 0 <= packet < transfer.sender.packets.count - 1
+  require 0 <= packet < transfer.losses.sender_of(attempt).packets.count - 1
   decreases (crossed, packet)
 
-  spec sender = transfer.sender
+  spec sender = transfer.losses.sender_of(attempt)
   spec links = transfer.setup.links
   claim reply_at(sender, links, crossed, packet)
     == plain_sent_at(sender, packet)
@@ -53,9 +60,9 @@ proof fn replies_never_queue(transfer: Transfer, crossed: Int, packet: Int) {
       + lone_trip(links[links.size - crossed..], header_bytes)
 
   if crossed == 0 {
-    full_packets_never_queue(transfer, links.size, packet)
+    full_packets_never_queue(transfer, attempt, links.size, packet)
   } else {
-    replies_never_queue(transfer, crossed - 1, packet)
-    if packet > 0 { replies_never_queue(transfer, crossed, packet - 1) }
+    replies_never_queue(transfer, attempt, crossed - 1, packet)
+    if packet > 0 { replies_never_queue(transfer, attempt, crossed, packet - 1) }
   }
 }

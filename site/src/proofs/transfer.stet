@@ -10,6 +10,20 @@ proof fn delivery_outlasts(transfer: Transfer, link: Link) {
   if packets.count > 1 { never_beats_the_pace(transfer.sender, packets.count - 2) }
 }
 
+proof fn losses_delay_the_end(losses: Losses, route: Route) {
+  require losses.sender.round_trip >= route.full_trip
+
+  spec final = losses.sender_of(losses.count)
+  spec delivery = length_before(losses, losses.count) + plain_arrival(final, route)
+  claim delivery >= plain_arrival(losses.sender, route)
+  claim if losses.count == 0 { delivery == plain_arrival(losses.sender, route) }
+
+  spec last = final.packets.count - 1
+  prove losses.sender_of(0) == losses.sender
+  losses_only_delay(losses, losses.count, last)
+  losses_only_delay(losses, losses.count, max(last - 1, 0))
+}
+
 // Whether two chains have the same delays, and no link of the other is over `factor` times as slow.
 spec fn is_within(links: [Link], others: [Link], factor: Int) -> Bool {
   links.size == others.size and every at, link in links {
@@ -18,11 +32,30 @@ spec fn is_within(links: [Link], others: [Link], factor: Int) -> Bool {
   }
 }
 
-proof fn total_scales(transfer: Transfer, other: Transfer, factor: Int) {
+// Whether two downloads send the same packets and lose the same ones, and nothing in the other
+// takes over `factor` times as long.
+spec fn takes_within(transfer: Transfer, other: Transfer, factor: Int) -> Bool {
+  (route, losses) = (transfer.route, transfer.losses)
+  other.sender
+      == Sender { ..transfer.sender, pace: other.sender.pace, round_trip: other.sender.round_trip }
+    and other.setup.handshake == transfer.setup.handshake
+    and other.losses.count == losses.count
+    and other.losses.period == losses.period
+    and other.losses.restarting_packets == losses.restarting_packets
+    and other.losses.timeout <= factor * losses.timeout
+    and other.losses.last_turn <= factor * losses.last_turn
+    and other.route.pace <= factor * route.pace
+    and other.route.full_trip <= factor * route.full_trip
+    and other.route.bare_trip <= factor * route.bare_trip
+    and other.route.last_trip <= factor * route.last_trip
+    and other.route.queued_trip <= factor * route.queued_trip
+}
+
+proof fn times_scale(transfer: Transfer, other: Transfer, factor: Int) {
   require factor == 1 or factor == 2
   require other.setup == Setup { ..transfer.setup, links: other.setup.links }
   require is_within(transfer.setup.links, other.setup.links, factor)
-  claim other.total() <= factor * transfer.total()
+  claim takes_within(transfer, other, factor)
 
   spec packets = transfer.sender.packets
   spec full = packets.full_bytes + header_bytes
@@ -41,8 +74,161 @@ proof fn total_scales(transfer: Transfer, other: Transfer, factor: Int) {
     time_scales(transfer.setup.links[at], link, factor, full)
   }
 
-  sending_scales(transfer.sender, other.sender, factor, packets.count - 1)
-  sending_scales(transfer.sender, other.sender, factor, max(packets.count - 2, 0))
+  prove transfer.setup.slowest().bits_per_second
+    <= transfer.setup.links[other.setup.slowest_at()].bits_per_second
+  time_scales(
+    transfer.setup.slowest(),
+    other.setup.slowest(),
+    factor,
+    packets.last_bytes + header_bytes,
+  )
+}
+
+// Whether each turn and each round trip is shorter by enough to make up for finishing one turn.
+spec fn gains_a_turn(sender: Sender, faster: Sender) -> Bool {
+  faster == Sender { ..sender, pace: faster.pace, round_trip: faster.round_trip }
+    and 0 < faster.pace <= sender.pace < sender.round_trip
+    and 2 * faster.pace - 1 <= sender.pace
+    and sender.round_trip - faster.round_trip >= sender.pace - faster.pace
+}
+
+proof fn doubling_speeds_up(transfer: Transfer, faster: Transfer) {
+  require faster.setup == transfer.setup.sped_up(2)
+  claim takes_within(transfer, faster, 1) and takes_within(faster, transfer, 2)
+  claim gains_a_turn(transfer.sender, faster.sender)
+
+  spec links = transfer.setup.links
+  spec others = faster.setup.links
+  spec full = transfer.sender.packets.full_bytes + header_bytes
+  times_scale(transfer, faster, 1)
+  times_scale(faster, transfer, 2)
+  prove every at, link in others { 2 * exact_time(link, full) - 1 <= transfer.route.pace } by {
+    prove 2 * exact_time(link, full) - 1 <= exact_time(links[at], full)
+  }
+
+  prove every at, link in links {
+    faster.route.full_trip + exact_time(link, full) - faster.route.pace <= transfer.route.full_trip
+  } by {
+    trip_gains(links, others, at, full)
+  }
+
+  prove exact_time(links[0], header_bytes) > 0
+}
+
+// A trip gains at least what any one of its links does.
+proof fn trip_gains(links: [Link], others: [Link], at: Int, bytes: Int) {
+  require is_within(links, others, 1) and 0 <= at < links.size and bytes >= 0
+  claim lone_trip(links, bytes) - lone_trip(others, bytes)
+    >= exact_time(links[at], bytes) - exact_time(others[at], bytes)
+
+  spec last = links.size - 1
+  time_scales(links[last], others[last], 1, bytes)
+  if at == last {
+    trips_scale(links[..last], others[..last], 1, bytes, bytes)
+  } else {
+    trip_gains(links[..last], others[..last], at, bytes)
+  }
+}
+
+proof fn sending_gains(sender: Sender, faster: Sender, packet: Int) {
+  require gains_a_turn(sender, faster) and 0 <= packet < sender.packets.count
+  decreases packet
+  claim plain_sent_at(sender, packet) - plain_sent_at(faster, packet)
+    >= if packet == 0 { 0 } else { faster.pace - 1 }
+
+  if packet > 0 {
+    sending_gains(sender, faster, packet - 1)
+    spec needed = sender.replies_needed(packet)
+    if needed > 0 { sending_gains(sender, faster, needed - 1) }
+  }
+}
+
+// Faster links may start one more turn just before the timeout. They've gained that much by the
+// time that the lost packet leaves, unless it's the very first.
+spec fn unearned_turn(faster: Sender, lost: Int) -> Int {
+  if lost == 0 and faster.packets.count > 2 { faster.pace - 1 } else { 0 }
+}
+
+proof fn faster_attempt_is_no_longer(transfer: Transfer, faster: Transfer, number: Int) {
+  require takes_within(transfer, faster, 1) and gains_a_turn(transfer.sender, faster.sender)
+  require 0 <= number < transfer.losses.count
+
+  spec lost = plain_kept(transfer.losses, number)
+  spec slow = transfer.losses.sender_of(number)
+  spec fast = faster.losses.sender_of(number)
+  claim plain_length(faster.losses, number)
+    <= plain_length(transfer.losses, number) + unearned_turn(fast, lost)
+
+  attempt_holds_its_loss(transfer.losses, number)
+  prove gains_a_turn(slow, fast)
+  spec sent = first_unsent(slow, lost, transfer.losses.timeout, lost + 1)
+  spec fast_sent = first_unsent(fast, lost, faster.losses.timeout, lost + 1)
+  sending_gains(slow, fast, lost)
+  sending_gains(slow, fast, fast_sent - 1)
+  if fast_sent <= sent {
+    packets_are_spaced(slow, fast_sent - 1, sent - 1)
+  } else {
+    prove plain_sent_at(fast, fast_sent - 1) < plain_sent_at(fast, lost) + faster.losses.timeout
+    prove lost > 0 or slow.packets.count > 2
+  }
+}
+
+proof fn faster_attempts_are_no_longer(transfer: Transfer, faster: Transfer, number: Int) {
+  require takes_within(transfer, faster, 1) and gains_a_turn(transfer.sender, faster.sender)
+  require 0 <= number <= transfer.losses.count
+  decreases number
+  claim length_before(faster.losses, number)
+    <= length_before(transfer.losses, number)
+      + if number > 0 { unearned_turn(faster.sender, transfer.losses.period - 1) } else { 0 }
+
+  if number > 0 {
+    faster_attempts_are_no_longer(transfer, faster, number - 1)
+    faster_attempt_is_no_longer(transfer, faster, number - 1)
+  }
+}
+
+proof fn faster_is_never_longer(transfer: Transfer, faster: Transfer) {
+  require takes_within(transfer, faster, 1) and gains_a_turn(transfer.sender, faster.sender)
+  claim faster.total() <= transfer.total()
+
+  spec count = transfer.losses.count
+  spec slow = transfer.losses.sender_of(count)
+  spec fast = faster.losses.sender_of(count)
+  faster_attempts_are_no_longer(transfer, faster, count)
+  prove gains_a_turn(slow, fast)
+  sending_gains(slow, fast, slow.packets.count - 1)
+  sending_gains(slow, fast, max(slow.packets.count - 2, 0))
+  prove if transfer.losses.period == 1 { slow.packets.count == transfer.sender.packets.count }
+  prove faster.delivery <= transfer.delivery
+}
+
+proof fn attempts_at_best_halve(transfer: Transfer, faster: Transfer, number: Int) {
+  require takes_within(faster, transfer, 2) and 0 <= number <= transfer.losses.count
+  decreases number
+  claim length_before(transfer.losses, number)
+    <= 2 * length_before(faster.losses, number) + number * transfer.route.pace
+
+  if number > 0 {
+    spec lost = plain_kept(transfer.losses, number - 1)
+    spec slow = transfer.losses.sender_of(number - 1)
+    attempts_at_best_halve(transfer, faster, number - 1)
+    attempt_holds_its_loss(transfer.losses, number - 1)
+    sending_scales(faster.losses.sender_of(number - 1), slow, 2, lost)
+    prove plain_length(transfer.losses, number - 1)
+      <= plain_sent_at(slow, lost) + transfer.losses.timeout + slow.pace
+  }
+}
+
+proof fn faster_at_best_halves(transfer: Transfer, faster: Transfer) {
+  require takes_within(faster, transfer, 2)
+  claim transfer.total() <= 2 * faster.total() + transfer.losses.count * transfer.route.pace
+
+  spec count = transfer.losses.count
+  spec slow = transfer.losses.sender_of(count)
+  spec fast = faster.losses.sender_of(count)
+  attempts_at_best_halve(transfer, faster, count)
+  sending_scales(fast, slow, 2, slow.packets.count - 1)
+  sending_scales(fast, slow, 2, max(slow.packets.count - 2, 0))
 }
 
 proof fn time_scales(link: Link, other: Link, factor: Int, bytes: Int) {

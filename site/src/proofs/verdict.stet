@@ -14,16 +14,10 @@ proof fn advice_has_its_letters(text: Str) {
 
 proof fn ample_start_never_idles(unlimited: Transfer) {
   require unlimited.setup.window_bytes == Int.max_value()
-  claim if unlimited.setup.starting_packets is none { unlimited.sender.idle() == 0 }
+  claim if unlimited.setup.starting_packets is none { unlimited.idle() == 0 }
 
   if unlimited.setup.starting_packets is none {
     // The window has room for the whole file from the start.
-    ample_window_keeps_the_pace(unlimited.sender, unlimited.sender.packets.count - 1)
+    ample_window_never_idles(unlimited.losses, unlimited.losses.count)
   }
-}
-
-proof fn idle_is_never_negative(transfer: Transfer) {
-  claim transfer.sender.idle() >= 0
-
-  never_beats_the_pace(transfer.sender, transfer.sender.packets.count - 1)
 }

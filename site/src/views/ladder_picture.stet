@@ -62,7 +62,13 @@ pub view LadderPicture(ladder: Ladder, stretch: Stretch, links: [Link], playhead
       for at, pause in ladder.pauses key at { <PauseMark pause={pause}/> }
       for at, pause in ladder.timeouts key at { <TimeoutMark pause={pause}/> }
       for at, top in ladder.crosses key at {
-        <span class="cross" class.reached={playhead is some(now) and top <= stretch.y(now)} style.top="{top}%"><Icon name={icons.x}/></span>
+        <span
+          class="cross"
+          class.reached={playhead is some(now) and top <= stretch.y(now)}
+          style.top="{top}%"
+        >
+          <Icon name={icons.x}/>
+        </span>
       }
       if playhead is some(time) {
         <div class="playhead" style.top="{stretch.y(time)}%">
@@ -103,7 +109,9 @@ view Lines(lines: [Line]) {
 // A timeout can cut a round short, and leave it no room for a label before the next.
 fn has_label(ladder: Ladder, at: Int) -> Bool {
   burst = ladder.bursts[at]
-  is_crowded = ladder.bursts.get(at + 1) is some(next) and next.attempt != burst.attempt and next.top - burst.top < room_for_round
+  is_crowded = ladder.bursts.get(at + 1) is some(next)
+    and next.attempt != burst.attempt
+    and next.top - burst.top < room_for_round
   -room_for_words < burst.top < 100.0 and not is_crowded
 }
 
@@ -139,7 +147,9 @@ view TimeoutMark(pause: Pause) {
   height = pause.bottom - pause.top
 
   <div class="timeout" style.top="{pause.top}%" style.height="{height}%">
-    if height >= room_for_words { <span>"waits {time_text(pause.length)} for the timeout"</span> }
+    if height >= room_for_words {
+      <span>"waits {time_text(pause.length)} for the timeout"</span>
+    }
   </div>
 }
 

@@ -1,0 +1,237 @@
+// Steps toward showing that counting runs of like attempts gives the same sums as following each
+// attempt, and that a loss only ever delays a packet.
+part of losses
+
+pub proof fn attempt_holds_its_loss(losses: Losses, number: Int) {
+  require 0 <= number < losses.count
+  claim losses.first_of(number + 1) == losses.first_of(number) + plain_kept(losses, number)
+  claim 0 <= plain_kept(losses, number) < losses.sender_of(number).packets.count
+}
+
+pub proof fn earlier_goes_out(sender: Sender, lost: Int, timeout: Int, earlier: Int, later: Int) {
+  require 0 <= earlier <= later and goes_out(sender, lost, timeout, later)
+  claim goes_out(sender, lost, timeout, earlier)
+
+  packets_are_spaced(sender, earlier, later)
+  prove sender.replies_needed(earlier) <= sender.replies_needed(later)
+}
+
+// Wherever a packet goes out and the next doesn't, that's the first that doesn't.
+proof fn only_one_end(sender: Sender, lost: Int, timeout: Int, end: Int) {
+  require 0 <= lost < end and not goes_out(sender, lost, timeout, end)
+  require end == lost + 1 or goes_out(sender, lost, timeout, end - 1)
+  claim first_unsent(sender, lost, timeout, lost + 1) == end
+
+  spec first = first_unsent(sender, lost, timeout, lost + 1)
+  if first < end { earlier_goes_out(sender, lost, timeout, first, end - 1) }
+  if end < first { earlier_goes_out(sender, lost, timeout, end, first - 1) }
+}
+
+// Whether two servers differ only in that one has fewer packets left.
+spec fn is_shorter(shorter: Sender, sender: Sender) -> Bool {
+  shorter == Sender { ..sender, packets: shorter.packets }
+    and shorter.packets.full_bytes == sender.packets.full_bytes
+    and shorter.packets.count < sender.packets.count
+}
+
+proof fn shorter_starts_alike(shorter: Sender, sender: Sender, packet: Int) {
+  require is_shorter(shorter, sender) and 0 <= packet < shorter.packets.count
+  decreases packet
+  claim shorter.replies_needed(packet) <= sender.replies_needed(packet)
+  claim plain_sent_at(shorter, packet) <= plain_sent_at(sender, packet)
+  claim if packet < shorter.packets.count - 1 {
+    shorter.replies_needed(packet) == sender.replies_needed(packet)
+      and plain_sent_at(shorter, packet) == plain_sent_at(sender, packet)
+  }
+
+  spec needed = shorter.replies_needed(packet)
+  prove needed <= sender.replies_needed(packet)
+  if packet > 0 { shorter_starts_alike(shorter, sender, packet - 1) }
+  if needed > 0 {
+    shorter_starts_alike(shorter, sender, needed - 1)
+    packets_are_spaced(sender, needed - 1, sender.replies_needed(packet) - 1)
+  }
+}
+
+// Whether having fewer packets changes no time, as long as the last still comes after this one.
+spec fn is_settled(sender: Sender, lost: Int, timeout: Int, last_turn: Int, packet: Int) -> Bool {
+  sent = first_unsent(sender, lost, timeout, lost + 1)
+  if sent < sender.packets.count { return packet == sent }
+  lost <= packet < sent
+    and goes_back_at(sender, lost, timeout, last_turn) == plain_sent_at(sender, lost) + timeout
+    and plain_idle_until(sender, packet) >= plain_idle_until(sender, sent - 1)
+}
+
+proof fn shorter_ends_alike(
+  shorter: Sender,
+  sender: Sender,
+  lost: Int,
+  timeout: Int,
+  last_turn: Int,
+  settled: Int,
+) {
+  require is_shorter(shorter, sender) and is_settled(sender, lost, timeout, last_turn, settled)
+  require 0 <= lost and settled < shorter.packets.count - 1
+
+  spec sent = first_unsent(sender, lost, timeout, lost + 1)
+  spec fewer = min(sent, shorter.packets.count)
+  claim first_unsent(shorter, lost, timeout, lost + 1) == fewer
+  claim goes_back_at(shorter, lost, timeout, last_turn)
+    == goes_back_at(sender, lost, timeout, last_turn)
+  claim plain_idle_until(shorter, fewer - 1) == plain_idle_until(sender, sent - 1)
+
+  shorter_starts_alike(shorter, sender, lost)
+  shorter_starts_alike(shorter, sender, fewer - 1)
+  if sent < sender.packets.count {
+    shorter_starts_alike(shorter, sender, sent)
+  } else {
+    earlier_goes_out(sender, lost, timeout, fewer - 1, sent - 1)
+    shorter_starts_alike(shorter, sender, settled)
+    packets_are_spaced(shorter, settled, fewer - 1)
+    packets_are_spaced(sender, fewer - 1, sent - 1)
+  }
+
+  only_one_end(shorter, lost, timeout, fewer)
+}
+
+spec fn are_alike(losses: Losses, number: Int, other: Int) -> Bool {
+  sent = plain_sent(losses, number)
+  reaches_the_end = sent == losses.sender.packets.count - losses.first_of(number)
+  plain_length(losses, other) == plain_length(losses, number)
+    and plain_idle(losses, other) == plain_idle(losses, number)
+    and plain_sent(losses, other)
+      == if reaches_the_end { sent - (other - number) * losses.period } else { sent }
+}
+
+proof fn later_attempt_is_alike(losses: Losses, number: Int, other: Int, settled: Int) {
+  require 1 <= number < other < losses.count
+  require is_settled(
+    losses.sender_of(number),
+    losses.period,
+    losses.timeout,
+    losses.last_turn,
+    settled,
+  )
+  require settled + (other - number) * losses.period < losses.sender_of(number).packets.count - 1
+  claim are_alike(losses, number, other)
+
+  prove losses.first_of(other) == losses.first_of(number) + (other - number) * losses.period
+
+  shorter_ends_alike(
+    losses.sender_of(other),
+    losses.sender_of(number),
+    losses.period,
+    losses.timeout,
+    losses.last_turn,
+    settled,
+  )
+}
+
+proof fn run_adds_up(losses: Losses, number: Int, times: Int) {
+  require 0 <= number and 1 <= times and number + times <= losses.count
+  require times == 1 or number > 0
+  require every other in number + 1..number + times { are_alike(losses, number, other) }
+  decreases times
+
+  spec end = number + times
+  spec sent = plain_sent(losses, number)
+  spec step = if sent == losses.sender.packets.count - losses.first_of(number) {
+    Int(losses.period)
+  } else {
+    0
+  }
+
+  claim length_before(losses, end)
+    == length_before(losses, number) + times * plain_length(losses, number)
+  claim idle_before(losses, end) == idle_before(losses, number) + times * plain_idle(losses, number)
+  claim wasted_before(losses, end)
+    == wasted_before(losses, number)
+      + times * (sent - plain_kept(losses, number))
+      - times * (times - 1) / 2 * step
+
+  if times > 1 {
+    run_adds_up(losses, number, times - 1)
+    prove are_alike(losses, number, end - 1)
+    prove times * (times - 1) / 2 == (times - 1) * (times - 2) / 2 + times - 1
+  }
+}
+
+// Starting afresh a timeout after a packet left sends nothing sooner than carrying on would have.
+proof fn restart_is_never_sooner(
+  sender: Sender,
+  restarted: Sender,
+  first: Int,
+  timeout: Int,
+  packet: Int,
+) {
+  require 0 <= first and 0 <= packet and first + packet < sender.packets.count
+  require restarted == Sender {
+    ..sender,
+    packets: sender.packets.starting_at(first),
+    starting_packets: restarted.starting_packets,
+  }
+
+  require restarted.starting_packets <= sender.starting_packets
+  require timeout >= 0 and (sender.packets.count == 1 or timeout >= sender.round_trip)
+  decreases packet
+  claim plain_sent_at(sender, first + packet)
+    <= plain_sent_at(sender, first) + timeout + plain_sent_at(restarted, packet)
+
+  if packet > 0 {
+    restart_is_never_sooner(sender, restarted, first, timeout, packet - 1)
+    never_beats_the_pace(restarted, packet)
+    spec awaited = sender.replies_needed(first + packet) - 1
+    if awaited >= first {
+      prove awaited - first <= restarted.replies_needed(packet) - 1
+      restart_is_never_sooner(sender, restarted, first, timeout, awaited - first)
+      packets_are_spaced(restarted, awaited - first, restarted.replies_needed(packet) - 1)
+    } else if awaited >= 0 {
+      packets_are_spaced(sender, awaited, first)
+    }
+  }
+}
+
+proof fn idle_only_grows(losses: Losses, number: Int) {
+  require 0 <= number <= losses.count
+  decreases number
+  claim idle_before(losses, number) >= if number > 0 { max(plain_idle(losses, 0), 0) } else { 0 }
+
+  if number > 0 {
+    idle_only_grows(losses, number - 1)
+    attempt_holds_its_loss(losses, number - 1)
+    never_beats_the_pace(losses.sender_of(number - 1), plain_sent(losses, number - 1) - 1)
+  }
+}
+
+// A server idles just if its first window runs out before the first reply is back.
+proof fn first_reply_is_awaited(sender: Sender) {
+  spec window = sender.first_window()
+  spec last = sender.packets.count - 1
+  spec runs_out = not has_room(sender, last, 0) and window * sender.pace < sender.round_trip
+  claim (plain_idle_until(sender, last) > 0) == runs_out
+  claim if runs_out {
+    window <= last
+      and sender.replies_needed(window) == 1
+      and plain_sent_at(sender, window) == sender.round_trip
+  }
+
+  if runs_out {
+    prove window <= last
+    prove sender.replies_needed(window) == 1
+    first_window_keeps_the_pace(sender, window - 1)
+    packets_are_spaced(sender, window, last)
+  } else {
+    ample_window_keeps_the_pace(sender, last)
+  }
+}
+
+proof fn first_window_keeps_the_pace(sender: Sender, packet: Int) {
+  require 0 <= packet < min(sender.first_window(), sender.packets.count)
+  decreases packet
+  claim plain_sent_at(sender, packet) == packet * sender.pace
+
+  if packet > 0 {
+    first_window_keeps_the_pace(sender, packet - 1)
+    prove sender.replies_needed(packet) == 0
+  }
+}
