@@ -7,8 +7,8 @@ import ./packets { Packets }
 import ./picos { Picos, microsecond, second }
 import ./route { busy_time, exact_time, lone_trip }
 import ./sender {
-  Sender, has_room, plain_idle_until, plain_sent_at, ample_window_keeps_the_pace,
-  full_start_is_never_later, wider_window_changes_nothing,
+  Sender, plain_idle_until, plain_sent_at, ample_window_keeps_the_pace, full_start_is_never_later,
+  wider_window_changes_nothing,
 }
 import ./setup { Link, Setup, header_bytes }
 import ./shares { Shares, losses_add_one_share }

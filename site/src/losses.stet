@@ -274,6 +274,7 @@ pub fn Losses.tally_before(self, number: Int) -> Tally {
 
   var tally = Tally {}, next = 0
   while next < number {
+    // The tally is what adding up the earlier attempts one by one would give.
     invariant 0 <= next <= number and is_tally_before(tally, self, next)
 
     attempt = @attempt(next)
@@ -322,7 +323,6 @@ fn Losses.times_alike(self, number: Int, attempt: Attempt) -> Positive {
 
   times = max((last - settled).ceil_div(@period), 1)
   proof attempt_holds_its_loss(self, number)
-  prove idle == plain_idle_until(sender, attempt.sent - 1)
   prove times == 1 or (times - 1) * @period < last - settled
   prove settled == last or is_settled(sender, @period, @timeout, @last_turn, settled)
   prove every other in number + 1..min(number + times, @count) {
@@ -348,11 +348,8 @@ pub proof fn losses_only_delay(losses: Losses, number: Int, packet: Int) {
   }
 
   if number > 0 {
-    attempt_holds_its_loss(losses, number - 1)
     losses_only_delay(losses, number - 1, plain_kept(losses, number - 1))
     restart_is_never_sooner(losses.sender, losses.sender_of(number), first, losses.timeout, packet)
-  } else {
-    prove losses.sender_of(0) == losses.sender
   }
 }
 
@@ -370,7 +367,6 @@ pub proof fn losses_leave_some_idle(losses: Losses) {
   }
 
   spec final = losses.sender_of(losses.count)
-  prove losses.sender_of(0) == losses.sender
   never_beats_the_pace(final, final.packets.count - 1)
   idle_only_grows(losses, losses.count)
   if losses.count > 0 and plain_idle_until(losses.sender, losses.sender.packets.count - 1) > 0 {
@@ -382,15 +378,11 @@ pub proof fn losses_leave_some_idle(losses: Losses) {
     } else {
       spec sent = plain_sent(losses, 0)
       spec kept = plain_kept(losses, 0)
-      attempt_holds_its_loss(losses, 0)
-      never_beats_the_pace(losses.sender, kept)
-      prove goes_out(losses.sender, kept, losses.timeout, losses.sender.first_window())
       if sent <= losses.sender.first_window() {
         earlier_goes_out(losses.sender, kept, losses.timeout, sent, losses.sender.first_window())
       }
 
       packets_are_spaced(losses.sender, losses.sender.first_window(), sent - 1)
-      prove plain_idle(losses, 0) > 0
     }
   }
 }
@@ -408,7 +400,6 @@ pub proof fn ample_window_never_idles(losses: Losses, number: Int) {
   ample_window_keeps_the_pace(sender, sender.packets.count - 1)
   if number > 0 {
     ample_window_never_idles(losses, number - 1)
-    attempt_holds_its_loss(losses, number - 1)
     ample_window_keeps_the_pace(losses.sender_of(number - 1), plain_sent(losses, number - 1) - 1)
   }
 }

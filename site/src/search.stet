@@ -9,8 +9,6 @@ pub fn first_failing(low: Int, high: Int, passes: fn(Int) -> Bool) -> Int {
   var from = low, to = high
   while from < to {
     invariant low <= from <= to <= high
-    invariant if from > low { passes(from - 1) }
-    invariant if to < high { not passes(to) }
 
     middle = from + (to - from) / 2
     if passes(middle) { from = middle + 1 } else { to = middle }

@@ -36,9 +36,7 @@ proof fn enough_start_costs_nothing(unlimited: Transfer) {
     spec sender = unlimited.sender
     spec contents = setup.packet_bytes - header_bytes
     prove sender.packets.full_bytes == contents
-    if sender.starting_packets * contents >= setup.file_bytes {
-      prove has_room(sender, sender.packets.count - 1, 0)
-    } else {
+    if sender.starting_packets * contents < setup.file_bytes {
       prove sender.first_window() == sender.starting_packets
       prove sender.starting_packets * contents / contents == sender.starting_packets
       prove every link in setup.links {
@@ -84,14 +82,11 @@ proof fn ending_the_waits_saves_time(transfer: Transfer, unlimited: Transfer) {
     prove small == large
     prove transfer.route == unlimited.route
   } else if ends_them and are_measurable(links) {
-    prove small.count > 1
     one_packet_a_round_trip(transfer.sender, small.count - 1)
     larger_packets_cross_sooner(links, small, large)
     prove transfer.delivery
       >= (small.count - 1) * transfer.sender.round_trip + transfer.route.last_trip
     unhindered_is_no_slower_than_one_by_one(unlimited)
-    prove unlimited.delivery
-      <= (large.count - 1) * unlimited.route.full_trip + unlimited.route.last_trip
   }
 }
 
@@ -112,10 +107,7 @@ proof fn one_packet_a_round_trip(sender: Sender, packet: Int) {
   decreases packet
   claim plain_sent_at(sender, packet) >= packet * sender.round_trip
 
-  if packet > 0 {
-    one_packet_a_round_trip(sender, packet - 1)
-    prove sender.replies_needed(packet) == packet
-  }
+  if packet > 0 { one_packet_a_round_trip(sender, packet - 1) }
 }
 
 // How long packets take if each sets out only when the one before has arrived, and `gap` later.
@@ -140,7 +132,6 @@ proof fn larger_packets_cross_sooner(links: [Link], small: Packets, large: Packe
     prove lone_trip(links, header_bytes) >= lone_trip(earlier, header_bytes) + 2
     prove (small.count - 1) * lone_trip(links, header_bytes)
       >= (small.count - 1) * (lone_trip(earlier, header_bytes) + 2)
-    prove large.count * link.delay_microseconds <= small.count * link.delay_microseconds
   }
 }
 
@@ -152,10 +143,6 @@ proof fn one_more_link(links: [Link], packets: Packets) {
   spec delay = link.delay_microseconds * Int(microsecond)
   claim one_by_one(links, packets, 0)
     == one_by_one(earlier, packets, 0) + busy_time(link, packets) + packets.count * delay
-
-  prove every bytes: Int {
-    lone_trip(links, bytes) == lone_trip(earlier, bytes) + exact_time(link, bytes) + delay
-  }
 }
 
 // They have fewer headers, though each one's time is rounded up.
@@ -164,7 +151,6 @@ proof fn fewer_packets_are_sent_sooner(link: Link, small: Packets, large: Packet
   claim busy_time(link, large) < busy_time(link, small) + large.count
 
   busy_time_is_nearly_exact(link, small)
-  busy_time_is_nearly_exact(link, large)
 }
 
 proof fn busy_time_is_nearly_exact(link: Link, packets: Packets) {

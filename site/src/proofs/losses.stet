@@ -12,7 +12,6 @@ pub proof fn earlier_goes_out(sender: Sender, lost: Int, timeout: Int, earlier: 
   require 0 <= earlier <= later and goes_out(sender, lost, timeout, later)
   claim goes_out(sender, lost, timeout, earlier)
 
-  packets_are_spaced(sender, earlier, later)
   prove sender.replies_needed(earlier) <= sender.replies_needed(later)
 }
 
@@ -24,7 +23,6 @@ proof fn only_one_end(sender: Sender, lost: Int, timeout: Int, end: Int) {
 
   spec first = first_unsent(sender, lost, timeout, lost + 1)
   if first < end { earlier_goes_out(sender, lost, timeout, first, end - 1) }
-  if end < first { earlier_goes_out(sender, lost, timeout, end, first - 1) }
 }
 
 // Whether two servers differ only in that one has fewer packets left.
@@ -85,7 +83,6 @@ proof fn shorter_ends_alike(
   if sent < sender.packets.count {
     shorter_starts_alike(shorter, sender, sent)
   } else {
-    earlier_goes_out(sender, lost, timeout, fewer - 1, sent - 1)
     shorter_starts_alike(shorter, sender, settled)
     packets_are_spaced(shorter, settled, fewer - 1)
     packets_are_spaced(sender, fewer - 1, sent - 1)
@@ -114,8 +111,6 @@ proof fn later_attempt_is_alike(losses: Losses, number: Int, other: Int, settled
   )
   require settled + (other - number) * losses.period < losses.sender_of(number).packets.count - 1
   claim are_alike(losses, number, other)
-
-  prove losses.first_of(other) == losses.first_of(number) + (other - number) * losses.period
 
   shorter_ends_alike(
     losses.sender_of(other),
@@ -182,10 +177,10 @@ proof fn restart_is_never_sooner(
     never_beats_the_pace(restarted, packet)
     spec awaited = sender.replies_needed(first + packet) - 1
     if awaited >= first {
-      prove awaited - first <= restarted.replies_needed(packet) - 1
       restart_is_never_sooner(sender, restarted, first, timeout, awaited - first)
       packets_are_spaced(restarted, awaited - first, restarted.replies_needed(packet) - 1)
     } else if awaited >= 0 {
+      // It was sent before the lost packet, so its reply would have been back by the timeout.
       packets_are_spaced(sender, awaited, first)
     }
   }
@@ -198,7 +193,6 @@ proof fn idle_only_grows(losses: Losses, number: Int) {
 
   if number > 0 {
     idle_only_grows(losses, number - 1)
-    attempt_holds_its_loss(losses, number - 1)
     never_beats_the_pace(losses.sender_of(number - 1), plain_sent(losses, number - 1) - 1)
   }
 }
@@ -216,7 +210,6 @@ proof fn first_reply_is_awaited(sender: Sender) {
   }
 
   if runs_out {
-    prove window <= last
     prove sender.replies_needed(window) == 1
     first_window_keeps_the_pace(sender, window - 1)
     packets_are_spaced(sender, window, last)
@@ -230,8 +223,5 @@ proof fn first_window_keeps_the_pace(sender: Sender, packet: Int) {
   decreases packet
   claim plain_sent_at(sender, packet) == packet * sender.pace
 
-  if packet > 0 {
-    first_window_keeps_the_pace(sender, packet - 1)
-    prove sender.replies_needed(packet) == 0
-  }
+  if packet > 0 { first_window_keeps_the_pace(sender, packet - 1) }
 }

@@ -19,7 +19,6 @@ proof fn losses_delay_the_end(losses: Losses, route: Route) {
   claim if losses.count == 0 { delivery == plain_arrival(losses.sender, route) }
 
   spec last = final.packets.count - 1
-  prove losses.sender_of(0) == losses.sender
   losses_only_delay(losses, losses.count, last)
   losses_only_delay(losses, losses.count, max(last - 1, 0))
 }
@@ -111,8 +110,6 @@ proof fn doubling_speeds_up(transfer: Transfer, faster: Transfer) {
   } by {
     trip_gains(links, others, at, full)
   }
-
-  prove exact_time(links[0], header_bytes) > 0
 }
 
 // A trip gains at least what any one of its links does.
@@ -198,8 +195,6 @@ proof fn faster_is_never_longer(transfer: Transfer, faster: Transfer) {
   prove gains_a_turn(slow, fast)
   sending_gains(slow, fast, slow.packets.count - 1)
   sending_gains(slow, fast, max(slow.packets.count - 2, 0))
-  prove if transfer.losses.period == 1 { slow.packets.count == transfer.sender.packets.count }
-  prove faster.delivery <= transfer.delivery
 }
 
 proof fn attempts_at_best_halve(transfer: Transfer, faster: Transfer, number: Int) {
