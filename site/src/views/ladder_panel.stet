@@ -43,6 +43,9 @@ view WindowSlider() {
   live bytes = state.current.window_bytes
   live stop: Int = window_stops.find_last_where(kilobytes => kilobytes * 1000 <= @bytes) else 0
 
+  // A window that shrinks the packets can lose too many of them, and sliding back has to mend that.
+  live is_locked = state.has_mistake and state.form.excess_loss() is none
+
   fn resize(to: Int) {
     state.change_in("window slider", it => it.window = Quantity.size.entry(window_stops[to] * 1000))
   }
@@ -55,7 +58,7 @@ view WindowSlider() {
       aria-valuetext={size_text(@bytes)}
       min="0"
       max={window_stops.size - 1}
-      disabled={state.has_mistake}
+      disabled={@is_locked}
       value={@stop}
       on.input={resize(value)}
     />

@@ -85,6 +85,16 @@ test "losing more than 100,000 packets is a mistake in the loss's field" {
   expect tab.attribute("One in every", "aria-invalid") == "true" and tab.is_visible(role(:alert))
 }
 
+test "the window's slider can take back a window that loses too many packets" {
+  tab = open_download(Setup { ..losing(:one_in(2)), file_bytes: 250_000_000, packet_bytes: 1500 })
+  tab.type("Resize the window", "0")
+  expect tab.texts(css(".problem")) == ["That loses 125,000 packets. Lose at most 100,000."]
+  tab.type("Resize the window", "1")
+  expect tab.value("Window") == "2" and not tab.is_visible(role(:alert))
+  tab.type("Timeout", "")
+  expect tab.is_disabled("Resize the window")
+}
+
 test "undo keeps the loss and the timeout" {
   undo = css(".inputs button", text: "Undo")
   tab = open_download(losing(:one_in(3)))
