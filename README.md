@@ -1,13 +1,15 @@
 # Why downloads take longer
 
 A calculator for students who expect a link twice as fast to halve every download. It divides a
-download's time among the file itself, headers, relaying, distance, handshakes and waiting for
-replies, and names the bottleneck. It's one web page, with no server.
+download's time among the file itself, headers, relaying, distance, handshakes, waiting for replies
+and lost packets, and names the bottleneck. It's one web page, with no server.
 
 Pick an example, or enter a file size, a chain of links, the packet size and the window. Then:
 
 - Read the ladder of messages and replies. Drag the window's slider to close its gaps, or play it
   in slow motion to watch the window fill.
+- Lose a packet, or one in every N, and watch the server time out and go back. **Next loss** moves
+  the playhead to each loss in turn.
 - See what faster links would really do, and what doubling each input would save. **Try** makes
   that change and no other, and **Undo** takes it back.
 - **Copy link** gives an address that opens the same download for someone else.
@@ -18,6 +20,14 @@ It's written in Stet, whose pages are experimental. It has only been tried in Ch
     stet prove --thorough
     stet test --thorough --scripts
     stet release                      # writes the site to site/dist
+
+## Open questions
+
+- **Should a timeout that's within rounding of a turn's start count as falling on it?** Each link's
+  time for a packet is rounded up to a picosecond, and that can put the timeout just inside a turn,
+  which is then finished. So links twice as fast can slightly more than halve a download with
+  losses. Take 240 B in packets of 80 B over two links of 11 Mbps and 0 ms, on an open connection
+  without slow start, and lose packet 2 with a timeout of 0. It's been seen only with no delay.
 
 ## The model
 
@@ -56,9 +66,10 @@ The brief leaves these open, so they're this page's choices.
 ### Lost packets
 
 Loss is none, one packet, or one in every N, which is packets N, 2N and so on. A number past the
-last packet loses nothing, and losing more than 100,000 packets is a mistake. The timeout is from 0
-to 60,000 ms, and one that's shorter than the shown round trip counts as that round trip. A link
-from before there was loss opens with none. The server recovers by Go-Back-N:
+last packet loses nothing, though the form reads none above 10^17. Losing more than 100,000 packets
+is a mistake. The timeout is from 0 to 60,000 ms, and one that's shorter than the shown round trip
+counts as that round trip. A link from before there was loss opens with none. The server recovers
+by Go-Back-N:
 
 - Each chosen packet is lost once, on the first copy that the student would have kept. It crosses
   every link, and is lost as it arrives. Nothing else is lost.
@@ -78,15 +89,12 @@ In the results:
   nothing lost: waiting, handshakes, distance or all of sending. Otherwise that verdict stands.
 - "Sent as" and throughput count each byte once. Faster links, the doublings and all advice count
   the losses. The timeout is doubled as it was entered.
-
-These must always hold:
-
-- Every byte of the file is kept exactly once and in order, however often it's sent, and throughput
-  never exceeds the slowest link.
-- A loss never makes a download shorter, and the seven shares add up to the total. With nothing
-  lost, every time is what it would be with loss off.
-- The window is blamed only when the server sits idle waiting for a reply that comes. A timeout is
-  never put down to it.
+- The idle time in a reason, and the ladder's orange, are the waits for replies that come, before
+  and after each loss. So with losses they differ from the share for waiting, and it's them that the
+  advice on the window and slow start is about.
+- The ladder draws a lost copy in red with a cross, those thrown away dashed, those sent again in
+  the color of the text, and the wait for a timeout striped. It counts rounds afresh after each
+  timeout.
 
 ### How this differs from real TCP
 
@@ -108,25 +116,30 @@ overflowing, is only tested, across the form's whole range and at mixes of its l
 | Rule | Where |
 |-|-|
 | **The packets' contents add up to the file's size, to the byte.** None is empty, and only the last can be short. | `packets.stet` |
+| **Every byte is kept exactly once and in order, however often it's sent.** After a loss, the server starts again just where the kept packets end. The lost packets are just the chosen ones. | `losses.stet` |
+| **A loss never makes a download shorter.** One that loses nothing changes no time. | `transfer.stet` |
+| The quick calculation of the total, the idle time and the extra copies equals going through the losses one by one. A short timeout counts as the shown round trip. | `losses.stet`, `transfer.stet` |
 | The sum under "Sent as" is true, comes to the file's size, and counts every packet. | `facts.stet` |
 | **Throughput never exceeds any link's speed,** even with the handshakes and the request left out. | `transfer.stet` |
 | Nor does the rounded throughput that's shown. It's at most 1% below the true one, in whole bits a second. | `facts.stet` |
-| **The window, or slow start, is blamed only if the server sits idle.** One of them is always blamed if most of the time is waiting. | `bottleneck.stet` |
+| **The window, or slow start, is blamed only if the server sits idle waiting for a reply that comes,** and never for a timeout. One of them is always blamed if most of the time is waiting, unless packets are lost and an unlimited window would save nothing. | `bottleneck.stet` |
+| **The window is never blamed if an unlimited one would save nothing.** That's for links of up to 300 times the form's top speed. | `bottleneck.stet` |
+| Lost packets are blamed just when some are lost, and they either outweigh what would be named without them or leave nothing for a wider window to save where the window would be named. Otherwise that verdict stands. Their reason gives their number and cost. | `bottleneck.stet`, `verdict.stet` |
 | **A window that holds the whole file, or lasts a round trip, is never blamed.** Nor is slow start, if it's off or starts with that much. | `bottleneck.stet` |
-| **Slow start is never blamed if an unlimited window would save more than turning it off.** The reason for either warns just when changing it alone would leave most of the waiting. | `bottleneck.stet`, `verdict.stet` |
+| **Slow start is never blamed if an unlimited window would save more than turning it off,** with nothing lost. With losses, that's only tested. The reason for either warns just when changing it alone would leave most of the waiting. | `bottleneck.stet`, `verdict.stet` |
 | **A download that's mostly sending is never blamed on the handshake, distance or slow start.** When sending is blamed, headers are named if they outweigh the file, and otherwise the slowest link. | `bottleneck.stet` |
 | The handshake or distance is blamed only if it takes some time, and no less than the other or the waiting does. | `bottleneck.stet` |
 | **No reason ends "More speed would help." when links twice as fast save less than a tenth.** The slowest link's reason ends that way whenever they save a tenth or more, and otherwise says that they'd save little. | `verdict.stet` |
 | The ladder says that widening the window closes its gaps just when an unlimited one would end at least half of the idle time. It never puts them down to slow start when that's off. | `verdict.stet` |
-| Links twice as fast never make a download longer, and at best they halve it. | `transfer.stet` |
+| Links twice as fast never make a download longer, and at best they halve it, apart from one turn for each loss. | `transfer.stet` |
 | The table of doublings has one row for each input. A row doubles that input and no other, and its total is that download's. Its effect says "saves" just when the time is shorter, and gives the difference. | `doubling.stet` |
-| Each number comes from its own field of the form. The server's window, starting window and packet size are those, except that packets shrink to fit the window. | `draft.stet`, `transfer.stet` |
+| Each number comes from its own field of the form, and no download that loses over 100,000 packets is accepted. The server's window, starting window and packet size are those, except that packets shrink to fit the window. | `draft.stet`, `transfer.stet` |
 | The server's pace and round trip are just what the links take, and no longer. | `route.stet`, `transfer.stet` |
 | The round trip that's shown is the first packet's, even if the file doesn't fill it. | `transfer.stet` |
-| Each packet arrives, and each awaited reply is back, just when following it over every link says. The total is the handshakes, the request and the time until the last packet arrives. | `journey.stet`, `transfer.stet` |
-| The server is idle only while the window has no room, and the reply that makes room ends the wait. It never sends more than the window allows. | `sender.stet` |
+| Each packet arrives, and each awaited reply is back, just when following it over every link says, if the links are empty when the server goes back. The total is the handshakes, the request and the time until the last packet arrives. | `journey.stet`, `transfer.stet` |
+| Apart from timeouts, the server is idle only while the window has no room, and the reply that makes room ends the wait. It never sends more than the window allows. | `sender.stet` |
 | The quick calculation of when a packet is sent equals following the packets one by one. | `sender.stet` |
-| The six shares add up to the total, and none is negative. Each is what its label says, and relaying is what's left. Waiting is what a server that never waited would save, and no more than the idle time. | `shares.stet` |
+| **The seven shares add up to the total,** and none is negative. Each is what its label says, and relaying is what's left. With nothing lost, waiting is what a server that never waited would save, and no more than the idle time. Losses add their own share, and change no other. | `shares.stet` |
 
 The proofs stop at these places, and the rest is only tested:
 
@@ -135,6 +148,11 @@ The proofs stop at these places, and the rest is only tested:
   picosecond, with a separate simulation whose server doesn't (`simulation.tests`). That also checks
   the constants that the claims share with the code, such as the header's size and each handshake's
   round trips.
+- **That the student and the links do what the server counts on after a loss.** The proofs take it
+  that the student keeps just the packets before the lost one, and that a copy that's sent again
+  never queues behind one that's thrown away. A second simulation (`go_back_n.tests`) has a student
+  who decides on each copy, and follows it over every link. Each copy's times and fate, the ladder
+  and playback are compared with it.
 - **Turning text into numbers and back.** The claims say which field is read and which number is
   shown, but not that its digits and unit are right. Tests read back sizes, speeds and times of many
   lengths, and the doublings' labels, values and percentages.
@@ -151,13 +169,15 @@ The proofs stop at these places, and the rest is only tested:
 
 The simulation gets small downloads, and lifelike ones (`lifelike.tests`) of up to 7,000 packets of
 576 to 65,535 bytes, over up to eight links of 56 kbps to 800 Gbps. It also gets the examples, and
-files of 1 GB and 5 GB. Larger ones rest on the proofs.
+files of 1 GB and 5 GB. The one with losses gets the same small and lifelike downloads, a grid of
+small files, and one that loses 100,000 packets. Larger ones rest on the proofs.
 
 ## The code
 
-In site/src, `setup`, `packets`, `sender`, `route`, `transfer`, `shares`, `bottleneck` and
-`doubling` are the rules, and `verdict` and `facts` put them into words. `journey` is a model that
-only the prover uses. Their longer proofs are in `proofs/`.
+In site/src, `setup`, `packets`, `sender`, `route`, `losses`, `transfer`, `shares`, `bottleneck`
+and `doubling` are the rules, and `verdict` and `facts` put them into words. `losses` cuts a download
+into attempts and adds up like ones together, so 100,000 losses take about as long to work out as a
+few. `journey` is a model that only the prover uses. Their longer proofs are in `proofs/`.
 `timeline`, `rounds`, `stretch`, `ladder` and `snapshot` lay out the ladder. `entry` and `draft`
 read the form. `state` and `playback` hold the vars, and `views/` draws the page.
 

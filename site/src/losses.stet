@@ -334,8 +334,8 @@ fn Losses.times_alike(self, number: Int, attempt: Attempt) -> Positive {
   times
 }
 
-// A loss never sends a packet sooner than it would have gone with nothing lost. Once something has
-// been lost, it isn't even sent before the reply to the packet ahead of it would have been back.
+// A loss never sends a packet sooner than it would have gone with nothing lost. A lost packet is
+// sent again at least a timeout later than that.
 pub proof fn losses_only_delay(losses: Losses, number: Int, packet: Int) {
   require 0 <= number <= losses.count and 0 <= packet < losses.sender_of(number).packets.count
   decreases number
