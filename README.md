@@ -10,6 +10,8 @@ Pick an example, or enter a file size, a chain of links, the packet size and the
   in slow motion to watch the window fill.
 - Lose a packet, or one in every N, and watch the server time out and go back. **Next loss** moves
   the playhead to each loss in turn.
+- Compare it with a browser's report, by the wait for the **First packet** and the speed **Once it
+  starts**.
 - See what faster links would really do, and what doubling each input would save. **Try** makes
   that change and no other, and **Undo** takes it back.
 - **Copy link** gives an address that opens the same download for someone else.
@@ -20,14 +22,6 @@ It's written in Stet, whose pages are experimental. It has only been tried in Ch
     stet prove --thorough
     stet test --thorough --scripts
     stet release                      # writes the site to site/dist
-
-## Open questions
-
-- **Should a timeout that's within rounding of a turn's start count as falling on it?** Each link's
-  time for a packet is rounded up to a picosecond, and that can put the timeout just inside a turn,
-  which is then finished. So links twice as fast can slightly more than halve a download with
-  losses. Take 240 B in packets of 80 B over two links of 11 Mbps and 0 ms, on an open connection
-  without slow start, and lose packet 2 with a timeout of 0. It's been seen only with no delay.
 
 ## The model
 
@@ -63,6 +57,18 @@ The brief leaves these open, so they're this page's choices.
   has a mistake, the browser asks before it reloads or leaves. It holds only the download, and not
   a field that's switched off.
 
+### As a browser would report it
+
+- **First packet** runs from the student's first message until all of the first packet has arrived.
+  That's the handshakes, the request and that packet's trip. If it's lost, it's until the copy
+  that's kept has arrived, so the timeout counts too.
+- **Once it starts** lasts for the rest of the total. Its speed is the file, less what the first
+  packet held, divided by that time, and it's rounded down as Throughput is. A file of one packet
+  has nothing after it, so it's "Too short to measure".
+- That speed is a throughput, so it never exceeds the slowest link either. The division alone can,
+  in a file of few packets, because a short last packet crosses the other links sooner than the
+  first did. Then the page shows the slowest link's speed, and says that it's capped.
+
 ### Lost packets
 
 Loss is none, one packet, or one in every N, which is packets N, 2N and so on. A number past the
@@ -80,6 +86,13 @@ by Go-Back-N:
   again from one packet. Without it, the window stays whole.
 - Each packet has a turn, as long as the slowest link needs for it. A turn that's under way at the
   timeout is finished first, and one that would begin just then doesn't.
+- A timeout that's within rounding of a turn's start falls on it, as it would by hand. Each link's
+  time for a message is rounded up to a picosecond, so a round trip of exactly three turns can come
+  out a little longer. The fourth turn still doesn't begin. Only a timeout that counts as the round
+  trip needs this, since a longer one isn't rounded.
+- Where no link has a delay, the hand count settles it both ways, so a turn that by hand begins a
+  fraction of a picosecond before the timeout is finished. Otherwise it would begin on slow links
+  and not on fast ones, and links twice as fast could more than halve the download.
 
 In the results:
 
@@ -95,6 +108,8 @@ In the results:
 - The ladder draws a lost copy in red with a cross, those thrown away dashed, those sent again in
   the color of the text, and the wait for a timeout striped. It counts rounds afresh after each
   timeout.
+- Earlier, Later and playback pass over any stretch of the ladder that holds nothing but the wait
+  for a timeout. One in which a copy or a reply is still on its way is shown.
 
 ### How this differs from real TCP
 
