@@ -1,4 +1,4 @@
-// Puts the throughput and the packets' contents into the words that the page shows.
+// Puts the throughputs and the packets' contents into the words that the page shows.
 import ./packets { Packets }
 import ./picos { second }
 import ./transfer { Transfer }
@@ -13,6 +13,29 @@ pub fn throughput_of(transfer: Transfer) -> Text {
     and every link in transfer.setup.links { shown <= link.bits_per_second }
 
   throughput_text(transfer.throughput())
+}
+
+// The throughput after the first packet, and whether it had to be held to the slowest link's speed.
+pub data Flow { speed: Text, is_capped: Bool = false }
+
+pub fn once_started(transfer: Transfer) -> Flow {
+  // It's rounded as the throughput is, and is never shown as above a link's speed.
+  claim if transfer.sender.packets.count == 1 {
+    result == Flow { speed: "Too short to measure" }
+  } else {
+    exact = transfer.throughput_once_started()
+    shown = rounded_down(exact)
+    result.speed == (if exact == 0 { "under 1 bps" } else { speed_text(shown) })
+      and 99 * exact <= 100 * shown <= 100 * exact
+      and (every link in transfer.setup.links { shown <= link.bits_per_second })
+      and result.is_capped == (transfer.arrival_rate() > transfer.setup.slowest().bits_per_second)
+  }
+
+  if transfer.sender.packets.count == 1 { return Flow { speed: "Too short to measure" } }
+  Flow {
+    speed: throughput_text(transfer.throughput_once_started()),
+    is_capped: transfer.arrival_rate() > transfer.throughput_once_started(),
+  }
 }
 
 spec fn written(bytes: Int) -> [u8] { decimal_with_commas(bytes) + " B".bytes }

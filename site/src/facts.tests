@@ -1,5 +1,6 @@
+import ./go_back_n { SmallLossy }
 import ./lifelike { Lifelike }
-import ./reading { figure, listed_contents, shows_throughput }
+import ./reading { figure, listed_contents, shows_flow, shows_throughput }
 import ./samples { link, simple }
 import ./setup { Link, Setup }
 import ./simulation { Small, simulate_download }
@@ -24,6 +25,10 @@ test "the sum and the throughput read back as the simulation's, at real sizes" (
   check_facts(lifelike.setup())
 }
 
+test "the sum and the throughput read back as the simulation's, with losses" (lossy: SmallLossy) {
+  check_facts(lossy.setup())
+}
+
 fn check_facts(setup: Setup) {
   (transfer, simulated) = (Transfer(setup), simulate_download(setup))
   (listed, total) = listed_contents(contents_text(transfer.sender.packets))
@@ -34,6 +39,10 @@ fn check_facts(setup: Setup) {
   if throughput != "under 1 bps" {
     expect setup.links.all(link => figure(throughput) <= link.bits_per_second)
   }
+
+  expect transfer.until_first_packet() == simulated.arrivals[0]
+  expect transfer.after_first_packet() == simulated.total - simulated.arrivals[0]
+  expect shows_flow(once_started(transfer).speed, setup, simulated)
 }
 
 test "a throughput that would round up past its link's speed is rounded down" {

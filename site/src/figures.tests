@@ -3,7 +3,7 @@ import test_tabs { BrowserTab, css, open_tab }
 import ./doubling { doubled_by_hand }
 import ./go_back_n { LifelikeLossy, simulate_losses }
 import ./lifelike { Lifelike }
-import ./reading { figure, listed_contents, shows_throughput, shows_time, whole_number }
+import ./reading { figure, listed_contents, shows_flow, shows_throughput, shows_time, whole_number }
 import ./setup { Link, Setup }
 import ./sharing { address_of }
 import ./simulation { simulate_download }
@@ -107,6 +107,11 @@ fn check_summary(tab: BrowserTab, setup: Setup) {
   expect shows_throughput(throughput, setup.file_bytes, simulated.total)
   expect limit.starts_with("of ") and limit.ends_with(" on {slowest.name}")
   expect figure(throughput) <= figure(limit[3..].cut_text(" on ").0) == slowest.bits_per_second
+
+  flow = tab.texts(css("#once-it-starts dd"))
+  expect shows_time(text_of(tab, "#first-packet b"), simulated.arrivals[0])
+  expect shows_flow(flow[0], setup, simulated)
+  expect shows_time(flow[1].replace("for ", ""), simulated.total - simulated.arrivals[0])
 }
 
 fn check_doublings(tab: BrowserTab, setup: Setup) {

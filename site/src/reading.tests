@@ -1,5 +1,7 @@
 // Reads figures back from the text that the page shows, as a student would. It shares no code with
 // what writes them.
+import ./setup { Setup }
+import ./simulation { Simulated }
 
 // How many bytes, bits per second, packets or picoseconds a unit is.
 fn worth(unit: Str) -> i128 {
@@ -54,6 +56,15 @@ pub fn shows_time(text: Str, time: i128) -> Bool {
 pub fn shows_throughput(text: Str, file_bytes: Int, total: i128) -> Bool {
   exact = i128(file_bytes) * 8 * worth("s") / total
   if text == "under 1 bps" { exact == 0 } else { 99 * exact <= 100 * figure(text) <= 100 * exact }
+}
+
+// Whether a speed is what came after the first packet, or the slowest link's if that's less.
+pub fn shows_flow(text: Str, setup: Setup, simulated: Simulated) -> Bool {
+  if simulated.contents.size == 1 { return text == "Too short to measure" }
+  slowest = setup.links.map(link => link.bits_per_second).min() else panic("there's a link")
+  (bytes, time) = (simulated.contents[1..].sum(), simulated.total - simulated.arrivals[0])
+  if i128(bytes) * 8 * worth("s") / time <= slowest { return shows_throughput(text, bytes, time) }
+  99 * slowest <= 100 * figure(text) <= 100 * slowest
 }
 
 // Each packet's contents, and their total, from a text such as "2 × 960 B + 80 B = 2,000 B".

@@ -3,7 +3,7 @@ part proofs/transfer
 
 import ./losses {
   Losses, Tally, all_idle, are_losses_of, attempt_holds_its_loss, earlier_goes_out, first_unsent,
-  goes_back_at, is_tally_before, length_before, losses_leave_some_idle, losses_only_delay,
+  goes_back_at, is_chosen, is_tally_before, length_before, losses_leave_some_idle, losses_only_delay,
   plain_kept, plain_length, wasted_before,
 }
 import ./packets { Packets }
@@ -98,6 +98,27 @@ pub fn Transfer.total(self) -> Picos {
   @started_at() + @delivery
 }
 
+// From the student's first message until the first packet has arrived, and is kept.
+pub fn Transfer.until_first_packet(self) -> Picos {
+  // It follows the handshakes and the request, and a whole attempt too if its first copy is lost.
+  spec contents = min(@setup.file_bytes, @sender.packets.full_bytes)
+  claim result
+    == (2 * @setup.handshake.round_trips + 1) * lone_trip(@setup.links, header_bytes)
+      + (if is_chosen(@setup, 1) { plain_length(@losses, 0) } else { 0 })
+      + lone_trip(@setup.links, contents + header_bytes)
+
+  wasted = if @losses.count > 0 and @losses.period == 1 { @cut_short.length } else { 0 }
+  @started_at() + wasted + arrival(@sender, @route, 0)
+}
+
+// From then until the last byte arrives.
+pub fn Transfer.after_first_packet(self) -> Picos {
+  claim @until_first_packet() + result == @total()
+  claim if @sender.packets.count == 1 { result == 0 } else { result > 0 }
+
+  @total() - @until_first_packet()
+}
+
 // From when the first packet starts to leave until its reply is back.
 pub fn Transfer.first_round_trip(self) -> Picos {
   spec contents = min(@setup.file_bytes, @sender.packets.full_bytes)
@@ -161,6 +182,24 @@ pub fn Transfer.throughput(self) -> Int {
   }
 
   Int(scaled_bits / total)
+}
+
+// The bits of the file that arrive in a second, after the first packet. This can beat the slowest
+// link, since a short last packet crosses the others sooner than the first did.
+pub fn Transfer.arrival_rate(self) -> i128 {
+  require @sender.packets.count > 1
+  claim result == (@setup.file_bytes - @sender.packets.full_bytes) * 8 * second / @after_first_packet()
+
+  i128(@setup.file_bytes - @sender.packets.full_bytes) * 8 * second / @after_first_packet()
+}
+
+// No throughput may exceed the slowest link, so it's that rate or that link's speed.
+pub fn Transfer.throughput_once_started(self) -> Int {
+  require @sender.packets.count > 1
+  claim result >= 0 and every link in @setup.links { result <= link.bits_per_second }
+  claim result == @arrival_rate() or result == @setup.slowest().bits_per_second < @arrival_rate()
+
+  Int(min(@arrival_rate(), @setup.slowest().bits_per_second))
 }
 
 // Even leaving out the handshakes and the request, the file never comes faster than any one link.

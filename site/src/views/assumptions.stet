@@ -9,6 +9,12 @@ pub view Assumptions() {
         "and 1 KB is 1,000 bytes."
       </li>
       <li>
+        <b>"First packet"</b>
+        " is the time until the first packet that you keep has arrived. Once it starts is the rest "
+        "of the file, divided by the rest of the time. A short last packet can catch up and make "
+        "that seem faster than the slowest link, so it's capped at that link's speed."
+      </li>
+      <li>
         <b>"Every packet that's kept gets a reply,"</b>
         " called an acknowledgment. Replies, handshakes and the request are each a bare 40-byte "
         "header."

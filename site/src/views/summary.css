@@ -32,8 +32,8 @@
 .amount span { color: var(--muted-foreground) }
 .meaning, .facts dd { color: var(--muted-foreground); font-size: 0.8rem; overflow-wrap: anywhere }
 
-.facts { grid-template-columns: none; grid-auto-flow: column; margin: 1.1rem 0 0; padding-top: 1rem; border-top: 1px solid var(--border) }
+.facts { grid-template-columns: repeat(4, 1fr); margin: 1.1rem 0 0; padding-top: 1rem; border-top: 1px solid var(--border) }
 
 @media (max-width: 40rem) {
-  .legend, .facts { grid-template-columns: 1fr 1fr; grid-auto-flow: row }
+  .legend, .facts { grid-template-columns: 1fr 1fr }
 }

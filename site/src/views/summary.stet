@@ -1,5 +1,5 @@
 // The total time, the bottleneck, and where the time goes.
-import ../facts { contents_text, throughput_of }
+import ../facts { contents_text, once_started, throughput_of }
 import ../shares { Share, Shares }
 import ../transfer { Transfer }
 import ../units {
@@ -62,6 +62,7 @@ view Facts(transfer: Transfer) {
   packets = transfer.sender.packets
   slowest = transfer.setup.slowest()
   saved = transfer.saved_at_twice_the_speed()
+  flow = once_started(transfer)
 
   <dl class="facts">
     <div id="twice-as-fast">
@@ -73,6 +74,17 @@ view Facts(transfer: Transfer) {
       <dt>"Throughput"</dt>
       <dd><b>{throughput_of(transfer)}</b></dd>
       <dd>"of {speed_text(slowest.bits_per_second)} on {slowest.name}"</dd>
+    </div>
+    <div id="first-packet">
+      <dt>"First packet"</dt>
+      <dd><b>{time_text(transfer.until_first_packet())}</b></dd>
+      <dd>"after your first message"</dd>
+    </div>
+    <div id="once-it-starts">
+      <dt>"Once it starts"</dt>
+      <dd><b>{flow.speed}</b></dd>
+      <dd>"for {time_text(transfer.after_first_packet())}"</dd>
+      if flow.is_capped { <dd>"capped by the slowest link"</dd> }
     </div>
     <div id="round-trip">
       <dt>"Round trip"</dt>

@@ -1,5 +1,8 @@
-import test_tabs { css, open_tab }
+import test_tabs { BrowserTab, css, open_tab }
 import ../measuring { percent }
+import ../samples { link, simple }
+import ../setup { Setup }
+import ./losses { open_download }
 
 with test_tabs
 
@@ -59,4 +62,47 @@ test "a file that's smaller than a packet has its own packet's round trip" {
 
   // The packet's 100 bytes take 0.6 ms to send, the reply 0.24, and the distance 50.
   expect tab.texts(css("#round-trip b")) == ["50.8 ms"]
+}
+
+fn split(tab: BrowserTab) -> List<Text> { tab.texts(css("#first-packet b, #once-it-starts dd")) }
+
+test "the examples are split into the wait for the first packet, and the rest" {
+  tab = open_tab("/")
+  expect tab.texts(css(".facts dt"))[1..4] == ["Throughput", "First packet", "Once it starts"]
+  expect tab.texts(css("#exact-total, #throughput b")) == ["2.628154 s", "9.13 Mbps"]
+  expect split(tab) == ["151 ms", "9.68 Mbps", "for 2.48 s"]
+  tab.click("Video on mobile data")
+  expect split(tab) == ["266 ms", "7.76 Mbps", "for 51.5 s"]
+  tab.click("Crowded Wi-Fi")
+  expect split(tab) == ["151 ms", "1.26 Mbps", "for 19 s"]
+}
+
+test "a lost first packet counts from the copy that's kept" {
+  tab = open_tab("/")
+  tab.type("Loss", "One packet")
+  tab.type("Packet to lose", "1")
+  expect tab.value("Timeout") == "200" and tab.texts(css("#exact-total")) == ["2.983033 s"]
+  expect split(tab) == ["351 ms", "9.11 Mbps", "for 2.63 s"]
+  tab.type("Packet to lose", "2")
+  expect tab.texts(css("#exact-total")) == ["2.983033 s"]
+  expect split(tab) == ["151 ms", "8.46 Mbps", "for 2.83 s"]
+}
+
+test "a file of one packet is too short to measure" {
+  tab = open_tab("/")
+  tab.type("File size", "0.00146")
+  expect tab.texts(css("#total")) == ["151 ms"]
+  expect split(tab) == ["151 ms", "Too short to measure", "for 0 ms"]
+}
+
+test "a short last packet that catches up isn't shown as beating the slowest link" {
+  // The first packet takes 1 ms and then 0.5 ms. The second follows in 0.5 ms and 0.25 ms, so its
+  // 460 bytes come 0.25 ms later, which would be 14.72 Mbps.
+  setup = Setup { ..simple(), links: [link(8, 0), link(16, 0)], file_bytes: 1420, handshake: :open }
+  expect split(open_download(setup))
+    == ["1.56 ms", "8 Mbps", "for 250 µs", "capped by the slowest link"]
+
+  // A full one comes 1 ms later.
+  expect split(open_download(Setup { ..setup, file_bytes: 1920 }))
+    == ["1.56 ms", "7.68 Mbps", "for 1 ms"]
 }
