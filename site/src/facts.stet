@@ -72,3 +72,13 @@ pub fn contents_text(packets: Packets) -> Text {
 
   "{sum} = {bytes_text(packets.file_bytes)}"
 }
+
+// The pieces of that sum that a line may break between. A number stays with its unit.
+pub fn unbroken_pieces(sum: Str) -> List<Text> {
+  var pieces = List<Text>()
+  for word in sum.split(' ') {
+    if word == "B" { pieces[pieces.size - 1].add(" B") } else { pieces.push(word) }
+  }
+
+  pieces
+}

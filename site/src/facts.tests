@@ -15,6 +15,11 @@ test contents {
   1_000_000_000_000 => "1,041,666,666 × 960 B + 640 B = 1,000,000,000,000 B"
 }
 
+test "a sum may break anywhere but between a number and its unit" {
+  expect unbroken_pieces(contents(961)) == ["1", "×", "960 B", "+", "1 B", "=", "961 B"]
+  expect unbroken_pieces(contents(960)) == ["holding", "960 B"]
+}
+
 test "the sum and the throughput read back as the simulation's" (small: Small) {
   check_facts(small.setup())
 }

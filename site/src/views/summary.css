@@ -33,6 +33,7 @@
 .meaning, .facts dd { color: var(--muted-foreground); font-size: 0.8rem; overflow-wrap: anywhere }
 
 .facts { grid-template-columns: repeat(4, 1fr); margin: 1.1rem 0 0; padding-top: 1rem; border-top: 1px solid var(--border) }
+.unbroken { white-space: nowrap }
 
 @media (max-width: 40rem) {
   .legend, .facts { grid-template-columns: 1fr 1fr }

@@ -1,5 +1,5 @@
 // The total time, the bottleneck, and where the time goes.
-import ../facts { contents_text, once_started, throughput_of }
+import ../facts { contents_text, once_started, throughput_of, unbroken_pieces }
 import ../shares { Share, Shares }
 import ../transfer { Transfer }
 import ../units {
@@ -94,7 +94,12 @@ view Facts(transfer: Transfer) {
     <div id="packets">
       <dt>"Sent as"</dt>
       <dd><b>{packets_text(packets.count)}</b></dd>
-      <dd>{contents_text(packets)}</dd>
+      <dd>
+        for at, piece in unbroken_pieces(contents_text(packets)) key at {
+          if at > 0 { " " }
+          <span class="unbroken">{piece}</span>
+        }
+      </dd>
     </div>
     if transfer.setup.loss is not none {
       <div id="losses">

@@ -106,3 +106,21 @@ test "a short last packet that catches up isn't shown as beating the slowest lin
   expect split(open_download(Setup { ..setup, file_bytes: 1920 }))
     == ["1.56 ms", "7.68 Mbps", "for 1 ms"]
 }
+
+test "the sum keeps each number on one line with its unit, and the facts fit" {
+  set_time_limit(120s)
+  tab = open_tab("/")
+  tab.click("Video on mobile data")
+  tab.type("Loss", "One in every N")
+  tab.type("One in every", "1000")
+  for width in [1280, 1000, 700, 390, 360] {
+    tab.resize(width, 800)
+    line = tab.bounding_box(css("#packets span", text: "=")).height
+    for piece in ["1,460 B", "840 B", "50,000,000 B"] {
+      expect tab.bounding_box(css("#packets span", text: piece)).height == line
+    }
+
+    expect not tab.overflows_horizontally(css("html"))
+    expect not tab.overflows_horizontally(css(".facts"))
+  }
+}
