@@ -1,7 +1,8 @@
 // Which stretch of the ladder is showing, and where its playhead is.
 import ./picos { Picos }
 import ./state
-import ./stretch { Stretch, last_stretch, stretch_at }
+import ./stretch { Stretch, last_stretch, stretch_after, stretch_at, stretch_before }
+import ./timeline { Timeline }
 
 // Playing takes this long to go down one stretch.
 const stretch_milliseconds = 14_000
@@ -10,8 +11,11 @@ pub var stretch_number = 0
 pub var playhead: Picos? = none
 pub var is_playing = false
 
+pub live timeline = Timeline(state.download)
 pub live final_stretch = last_stretch(state.download)
 pub live shown = Stretch(state.download, @stretch_number)
+pub live earlier = stretch_before(@timeline, @stretch_number)
+pub live later = stretch_after(@timeline, @stretch_number)
 
 pub fn turn_to(number: Int) {
   @stretch_number = number.clamp(0, @final_stretch)
@@ -68,7 +72,9 @@ fn advance(microseconds: Int) {
   // It's rounded up, so that even the briefest download moves on.
   step = @shown.length() * microseconds / (1000 * stretch_milliseconds) + 1
   time = min(from + step, state.download.total())
-  @playhead = time
-  if time > @shown.to { @stretch_number += 1 }
+  if time > @shown.to { @stretch_number = @later }
+
+  // The playhead jumps over any stretches that were passed over.
+  @playhead = max(time, @shown.from)
   if time == state.download.total() { @is_playing = false }
 }

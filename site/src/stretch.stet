@@ -1,5 +1,6 @@
 // A download can last for millions of round trips, so the ladder shows a stretch of it at a time.
 import ./picos { Picos, microsecond, millisecond, second }
+import ./timeline { Timeline }
 import ./transfer { Transfer }
 import ./units { decimal_text, fraction }
 
@@ -25,6 +26,26 @@ pub fn Stretch.new(transfer: Transfer, number: Int) -> Stretch {
   length = stretch_length(transfer)
   to = min((number + 1) * length, transfer.total())
   Stretch { from: to - length, to }
+}
+
+// The number of the next stretch, passing over any that hold nothing but the wait for a timeout.
+pub fn stretch_after(download: Timeline, number: Int) -> Int {
+  wait = wait_that_fills(download, number + 1) else return number + 1
+  stretch_at(download.transfer, wait.to + 1)
+}
+
+pub fn stretch_before(download: Timeline, number: Int) -> Int {
+  wait = wait_that_fills(download, number - 1) else return number - 1
+  stretch_at(download.transfer, wait.from)
+}
+
+// The time from when an attempt's last message arrives until the server goes back, if all of a
+// stretch lies in that.
+fn wait_that_fills(download: Timeline, number: Int) -> Stretch? {
+  stretch = Stretch(download.transfer, number)
+  timeline = download.during(stretch.from)
+  wait = Stretch { from: timeline.quiet_at(), to: timeline.began_at + timeline.attempt.length }
+  if wait.from <= stretch.from and stretch.to <= wait.to { wait } else { none }
 }
 
 pub fn Stretch.length(self) -> Picos { @to - @from }

@@ -54,6 +54,13 @@ pub fn Timeline.next_loss(self, time: Picos) -> Picos? {
   if lost_at > time { lost_at } else { @of_attempt(current.number + 1).lost_at() }
 }
 
+// When the last of the attempt's copies and replies has arrived.
+pub fn Timeline.quiet_at(self) -> Picos {
+  last_copy = @arrived_at(@attempt.sent - 1)
+  if @attempt.kept == 0 { return last_copy }
+  max(last_copy, @arrived_at(@attempt.kept - 1) + @transfer.route.bare_trip)
+}
+
 pub fn Timeline.sent_at(self, packet: Int) -> Picos { @began_at + @attempt.sender.sent_at(packet) }
 
 pub fn Timeline.arrived_at(self, packet: Int) -> Picos {

@@ -4,7 +4,6 @@ import ../entry { Quantity }
 import ../ladder { Ladder }
 import ../playback
 import ../state
-import ../timeline { Timeline }
 import ../units { size_text, time_text }
 import ../verdict { gap_advice }
 import ./ladder_picture { LadderPicture }
@@ -17,8 +16,7 @@ const window_stops: List<Int> = [
 ]
 
 pub view LadderPanel() {
-  live timeline = Timeline(state.download)
-  live ladder = Ladder(@timeline, playback.shown)
+  live ladder = Ladder(playback.timeline, playback.shown)
 
   <section class="panel" aria-labelledby="ladder-title">
     <h2 id="ladder-title">"Messages and replies"</h2>
@@ -27,7 +25,7 @@ pub view LadderPanel() {
       <WindowSlider/>
       <Pager/>
     </div>
-    <Player timeline={@timeline}/>
+    <Player timeline={playback.timeline}/>
     <LadderPicture
       ladder={@ladder}
       stretch={playback.shown}
@@ -67,15 +65,15 @@ view WindowSlider() {
 }
 
 view Pager() {
-  (number, stretch) = (playback.stretch_number, playback.shown)
+  stretch = playback.shown
 
   <div class="pager">
     <Turn label="To the start" to={0}><Icon name={icons.chevrons_up}/></Turn>
-    <Turn label="Earlier" to={number - 1}><Icon name={icons.chevron_up}/></Turn>
+    <Turn label="Earlier" to={playback.earlier}><Icon name={icons.chevron_up}/></Turn>
     <span id="stretch">
       "{stretch.clock_text(stretch.from)} to {stretch.clock_text(stretch.to)}"
     </span>
-    <Turn label="Later" to={number + 1}><Icon name={icons.chevron_down}/></Turn>
+    <Turn label="Later" to={playback.later}><Icon name={icons.chevron_down}/></Turn>
     <Turn label="To the end" to={playback.final_stretch}><Icon name={icons.chevrons_down}/></Turn>
   </div>
 }

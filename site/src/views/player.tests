@@ -128,3 +128,34 @@ test "there's no next loss if none is lost, and no button with loss off" {
   tab.type("Loss", "None")
   expect not tab.is_visible("Next loss")
 }
+
+// The server goes back at 3,012.04 ms, in the 17th stretch of 18.
+fn long_timeout() -> BrowserTab {
+  open_download(losing(:only(3), timeout_microseconds: 3_000_000))
+}
+
+test "Later and Earlier pass over the stretches that hold only the wait for a timeout" {
+  tab = long_timeout()
+  expect tab.texts(css("#stretch")) == ["0 ms to 178 ms"]
+  tab.click("Later")
+  expect tab.texts(css("#stretch")) == ["2.854 s to 3.032 s"]
+  expect tab.texts(css(".round")) == ["Round 1 4 packets"]
+  tab.click("Later")
+  expect tab.texts(css("#stretch")) == ["2.869 s to 3.047 s"] and tab.is_disabled("Later")
+  tab.click("Earlier")
+  tab.click("Earlier")
+  expect tab.texts(css("#stretch")) == ["0 ms to 178 ms"] and tab.is_disabled("Earlier")
+}
+
+test "playback passes over them too" {
+  tab = long_timeout()
+  tab.set_frame_rate(5)
+  tab.click("Play")
+  wait(13s)
+  expect tab.texts(css("#stretch")) == ["0 ms to 178 ms"]
+  wait(2s)
+  expect tab.texts(css("#stretch")) == ["2.854 s to 3.032 s"] and tab.is_visible("Pause")
+  expect clock(tab)[0].starts_with("2.86")
+  wait(16s)
+  expect clock(tab) == ["3.047 s"] and tab.is_visible("The whole file has arrived.")
+}
