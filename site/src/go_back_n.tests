@@ -1,5 +1,6 @@
 // A slow, plain download in which packets get lost. It follows every copy and every reply through
 // every link, and shares no code with the calculator.
+import big { Integer }
 import ./lifelike { Lifelike, Nudge }
 import ./samples { losing }
 import ./setup { Chosen, Loss, Setup }
@@ -39,6 +40,26 @@ fn is_chosen(setup: Setup, packet: Int) -> Bool {
   }
 }
 
+// Times as they'd be by hand, with no rounding. A picosecond is all of the speeds multiplied.
+data Hand { per_picosecond: Integer, per_byte: Integer, round_trip: Integer }
+
+fn Hand.new(setup: Setup, bytes: Int, slowest: Int) -> Hand {
+  var scale = Integer.from_int(1), round_trip = Integer.from_int(0)
+  for link in setup.links { scale = scale.mul_int(link.bits_per_second) }
+  for link in setup.links {
+    round_trip = round_trip
+      .add(exactly(scale, bytes + 80, link.bits_per_second))
+      .add(scale.mul_int(2_000_000 * link.delay_microseconds))
+  }
+
+  Hand { per_picosecond: scale, per_byte: exactly(scale, 1, slowest), round_trip }
+}
+
+fn exactly(scale: Integer, bytes: Int, speed: Int) -> Integer {
+  share = scale.div_rem_floor(Integer.from_int(speed)) else panic("no speed is 0")
+  share.quotient.mul_int(bytes * 8_000_000_000_000)
+}
+
 pub fn simulate_losses(setup: Setup) -> Played {
   var down = setup.links.map(link => Wire { link }), up = down.reversed()
   var now: i128 = 0
@@ -51,14 +72,35 @@ pub fn simulate_losses(setup: Setup) -> Played {
   most = min(setup.packet_bytes - 40, setup.window_bytes)
   speed = setup.links.map(link => link.bits_per_second).min() else panic("there's a link")
   entered = i128(setup.loss?.timeout_microseconds else 0) * 1_000_000
-  timeout = max(entered, lone_round_trip(setup, min(most, setup.file_bytes)))
+  round_trip = lone_round_trip(setup, min(most, setup.file_bytes))
+  timeout = max(entered, round_trip)
 
-  var played = Played {}, replies = Deque<(i128, Int)>(), timer: i128? = none
+  // A second clock runs by hand, to tell whether a timeout falls on a turn's start.
+  hand = Hand(setup, most, speed)
+  is_round_trip = entered < round_trip + 2 * setup.links.size
+  is_hand_final = is_round_trip and setup.links.all(link => link.delay_microseconds == 0)
+  hand_timeout = if is_round_trip {
+    hand.round_trip
+  } else {
+    hand.per_picosecond.mul(Integer.from_i128(entered))
+  }
+
+  var hand_now = Integer.from_int(0), hand_timer = Integer.from_int(0)
+
+  var played = Played {}, replies = Deque<(i128, Integer, Int)>(), timer: i128? = none
   var window = if setup.starting_packets is some(count) { count * most } else { setup.window_bytes }
   var next = 1, furthest = 0, in_flight = 0
   var expected = 1, last_lost = 0
   while (expected - 1) * most < setup.file_bytes {
-    if timer is some(runs_out_at) and now >= runs_out_at {
+    if timer is some(runs_out_at)
+        and (hand_now.compare(hand_timer) >= 0 or (now >= runs_out_at and not is_hand_final)) {
+      // Only rounding can be left of the wait.
+      expect runs_out_at - now < 4 * setup.links.size
+      if runs_out_at > now {
+        played.timeout_waits.push(Span { from: now, to: runs_out_at })
+      }
+
+      now = max(now, runs_out_at)
       expect replies.all(reply => reply.0 <= now)
       (next, in_flight, timer) = (last_lost, 0, none)
       replies.clear()
@@ -68,15 +110,19 @@ pub fn simulate_losses(setup: Setup) -> Played {
 
     bytes = min(setup.file_bytes - (next - 1) * most, most)
     if bytes <= 0 or in_flight + bytes > min(window, setup.window_bytes) {
-      if bytes > 0 and replies.pop_front() is some((replied_at, acknowledged)) {
+      if bytes > 0 and replies.pop_front() is some((replied_at, by_hand, acknowledged)) {
         if replied_at > now { played.reply_waits.push(Span { from: now, to: replied_at }) }
         now = max(now, replied_at)
+        if by_hand.compare(hand_now) > 0 { hand_now = by_hand }
         in_flight -= acknowledged
         window += acknowledged
       } else {
         runs_out_at = timer else panic("only a loss leaves nothing to wait for")
-        played.timeout_waits.push(Span { from: now, to: runs_out_at })
-        now = runs_out_at
+        if runs_out_at > now {
+          played.timeout_waits.push(Span { from: now, to: runs_out_at })
+        }
+
+        (now, hand_now) = (max(now, runs_out_at), hand_timer)
       }
 
       continue
@@ -86,9 +132,10 @@ pub fn simulate_losses(setup: Setup) -> Played {
     var end = End.thrown_away, replied_at: i128? = none
     if next == expected and is_chosen(setup, next) and next != last_lost {
       (end, last_lost, timer) = (:lost, next, now + timeout)
+      hand_timer = hand_now.add(hand_timeout)
     } else if next == expected {
       back_at = carry(edit up, 40, arrived_at)
-      replies.push_back((back_at, bytes))
+      replies.push_back((back_at, hand_now.add(hand.round_trip), bytes))
       (end, replied_at, expected) = (:kept, back_at, expected + 1)
     }
 
@@ -106,6 +153,7 @@ pub fn simulate_losses(setup: Setup) -> Played {
 
     (now, furthest, next) = (turn_ends_at, max(furthest, next), next + 1)
     in_flight += bytes
+    hand_now = hand_now.add(hand.per_byte.mul_int(bytes + 40))
   }
 
   played

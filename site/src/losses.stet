@@ -11,6 +11,7 @@ import ./sender {
   plain_idle_until, plain_sent_at,
 }
 import ./setup { Positive, Setup, header_bytes }
+import ./turns { rounding, turns_in_round_trip }
 
 pub type Losses {
   // The server of the first attempt, which has the whole file.
@@ -19,6 +20,9 @@ pub type Losses {
   pub readonly count: Int,
   pub readonly period: Positive,
   pub readonly timeout: Picos,
+  // If the timeout is the round trip, to within rounding, this many turns begin in that time. A
+  // longer one is exact, and rounding only ever makes a turn begin later.
+  pub readonly turns: i128?,
   // How long the slowest link needs for the last packet. Every other packet's turn is the pace.
   pub readonly last_turn: Picos,
   // What the window starts at after a timeout.
@@ -26,6 +30,9 @@ pub type Losses {
 }
   claim 0 <= @count and @count * @period <= @sender.packets.count and (@count <= 1 or @period >= 2)
   claim @timeout > 0 and (@sender.packets.count == 1 or @timeout >= @sender.round_trip)
+  claim if @turns is some(turns) {
+    turns >= 1 and (turns + 1) * @sender.pace >= @sender.round_trip
+  }
   claim 0 < @last_turn <= @sender.pace
   claim @restarting_packets == 1
     or @restarting_packets == @sender.starting_packets >= @sender.packets.count
@@ -46,6 +53,7 @@ pub spec fn are_losses_of(losses: Losses, setup: Setup, round_trip: Int) -> Bool
   losses.count == plain_lost_count(setup, packets.count)
     and losses.period == (if setup.loss is some(loss) { loss.chosen.first() } else { 1 })
     and losses.timeout == max(entered, round_trip)
+    and losses.turns == turns_within(setup, losses.sender, losses.timeout)
     and losses.last_turn == exact_time(setup.slowest(), packets.last_bytes + header_bytes)
     and losses.restarting_packets == if setup.starting_packets is none { packets.count } else { 1 }
 }
@@ -68,6 +76,13 @@ pub fn lost_count(setup: Setup) -> Int {
   }
 }
 
+fn turns_within(setup: Setup, sender: Sender, timeout: Picos) -> i128? {
+  require sender.pace > 0
+
+  if timeout - sender.round_trip >= rounding(setup.links) { return none }
+  turns_in_round_trip(setup, sender)
+}
+
 pub fn Losses.new(setup: Setup, sender: Sender, round_trip: Picos) -> Losses {
   proved require sender.packets == Packets(setup)
   proved require sender.starting_packets == (setup.starting_packets else sender.packets.count)
@@ -82,11 +97,13 @@ pub fn Losses.new(setup: Setup, sender: Sender, round_trip: Picos) -> Losses {
       == (packet % result.period == 0 and packet / result.period <= result.count)
   }
 
+  timeout = max((setup.loss?.timeout_microseconds else 0) * microsecond, round_trip)
   Losses {
     sender,
     count: lost_count(setup),
     period: if setup.loss is some(loss) { loss.chosen.first() } else { 1 },
-    timeout: max((setup.loss?.timeout_microseconds else 0) * microsecond, round_trip),
+    timeout,
+    turns: turns_within(setup, sender, timeout),
     last_turn: sending_time(setup.slowest(), sender.packets.last_bytes + header_bytes),
     restarting_packets: if setup.starting_packets is none { sender.starting_packets } else { 1 },
   }
@@ -109,6 +126,17 @@ pub fn Losses.sender_of(self, number: Int) -> Sender {
     starting_packets: if number == 0 { @sender.starting_packets } else { @restarting_packets },
   }
 }
+
+// Which packets beat a timeout is settled by an attempt's server and the timeout as these two give
+// them. They count in turns if the timeout is the round trip, so that rounding plays no part.
+pub fn Losses.counted_sender(self, number: Int) -> Sender {
+  require 0 <= number <= @count
+
+  turns = @turns else return @sender_of(number)
+  Sender { ..@sender_of(number), pace: 1, round_trip: turns }
+}
+
+pub fn Losses.counted_timeout(self) -> Picos { @turns else @timeout }
 
 // Whether a packet leaves before the server goes back to a lost one. Only the packets before that
 // one get replies, and a turn that would begin just at the timeout doesn't.
@@ -133,8 +161,13 @@ pub spec fn first_unsent(sender: Sender, lost: Int, timeout: Int, packet: Int) -
 }
 
 // When the server goes back: at the timeout, or once the turn that's under way then is finished.
-pub spec fn goes_back_at(sender: Sender, lost: Int, timeout: Int, last_turn: Int) -> Int {
-  sent = first_unsent(sender, lost, timeout, lost + 1)
+pub spec fn goes_back_at(
+  sender: Sender,
+  lost: Int,
+  timeout: Int,
+  last_turn: Int,
+  sent: Int,
+) -> Int {
   turn = if sent == sender.packets.count { last_turn } else { Int(sender.pace) }
   max(plain_sent_at(sender, lost) + timeout, plain_sent_at(sender, sent - 1) + turn)
 }
@@ -147,7 +180,7 @@ pub spec fn plain_kept(losses: Losses, number: Int) -> Int {
 pub spec fn plain_sent(losses: Losses, number: Int) -> Int {
   if number < 0 or number >= losses.count { return 0 }
   kept = plain_kept(losses, number)
-  first_unsent(losses.sender_of(number), kept, losses.timeout, kept + 1)
+  first_unsent(losses.counted_sender(number), kept, losses.counted_timeout(), kept + 1)
 }
 
 pub spec fn plain_length(losses: Losses, number: Int) -> Int {
@@ -157,6 +190,7 @@ pub spec fn plain_length(losses: Losses, number: Int) -> Int {
     plain_kept(losses, number),
     losses.timeout,
     losses.last_turn,
+    plain_sent(losses, number),
   )
 }
 
@@ -207,13 +241,15 @@ pub fn Losses.attempt(self, number: Int) -> Attempt {
 
   kept = @first_of(number + 1) - @first_of(number)
   runs_out_at = sender.sent_at(kept) + @timeout
+  counted = @counted_sender(number)
+  cutoff = counted.sent_at(kept) + @counted_timeout()
   sent = first_failing(
     kept + 1,
     count,
-    packet => sender.replies_needed(packet) <= kept and sender.sent_at(packet) < runs_out_at,
+    packet => counted.replies_needed(packet) <= kept and counted.sent_at(packet) < cutoff,
   )
 
-  proof only_one_end(sender, kept, @timeout, sent)
+  proof only_one_end(counted, kept, @counted_timeout(), sent)
   finished_at = sender.sent_at(sent - 1) + if sent == count { @last_turn } else { sender.pace }
   Attempt { sender, kept, sent, finished_at, length: max(runs_out_at, finished_at) }
 }
@@ -324,7 +360,7 @@ fn Losses.times_alike(self, number: Int, attempt: Attempt) -> Positive {
   times = max((last - settled).ceil_div(@period), 1)
   proof attempt_holds_its_loss(self, number)
   prove times == 1 or (times - 1) * @period < last - settled
-  prove settled == last or is_settled(sender, @period, @timeout, @last_turn, settled)
+  prove settled == last or is_settled(self, number, settled)
   prove every other in number + 1..min(number + times, @count) {
     are_alike(self, number, other)
   } by {
@@ -379,7 +415,10 @@ pub proof fn losses_leave_some_idle(losses: Losses) {
       spec sent = plain_sent(losses, 0)
       spec kept = plain_kept(losses, 0)
       if sent <= losses.sender.first_window() {
-        earlier_goes_out(losses.sender, kept, losses.timeout, sent, losses.sender.first_window())
+        spec counted = losses.counted_sender(0)
+        first_window_keeps_the_pace(counted, counted.first_window() - 1)
+        first_window_keeps_the_pace(counted, kept)
+        earlier_goes_out(counted, kept, losses.counted_timeout(), sent, counted.first_window())
       }
 
       packets_are_spaced(losses.sender, losses.sender.first_window(), sent - 1)

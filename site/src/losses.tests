@@ -107,16 +107,70 @@ test "the times and the counts are the simulation's with 100,000 lost" {
   expect transfer.extra_copies() == played.extra_copies()
 }
 
-// The round trip is three turns. Rounded up, it's a picosecond more at 11 Mbps, but not at 22.
-test "rounding can cost a turn at one speed, so that faster links more than halve a download" {
-  setup = Setup {
+// Six packets of 80 bytes, of which the second is lost, with a timeout that counts as the round
+// trip.
+fn brief(speeds: [Int]) -> Setup {
+  Setup {
     ..losing(:only(2), timeout_microseconds: 0),
     file_bytes: 240,
-    links: [link(11, 0), link(11, 0)],
+    links: speeds.map(speed => Link { ..link(1, 0), bits_per_second: speed }),
     packet_bytes: 80,
+    window_bytes: 64_000,
   }
+}
 
+fn check_halving(setup: Setup) {
   check_losses(setup)
   check_losses(setup.sped_up(2))
-  expect 2 * Transfer(setup).saved_at_twice_the_speed() > Transfer(setup).total()
+  expect 0 <= 2 * Transfer(setup).saved_at_twice_the_speed() <= Transfer(setup).total()
+}
+
+// The round trip is three turns. Rounded up, it's a picosecond more at 11 Mbps, but not at 22.
+test "a timeout that's within rounding of a turn's start falls on it" {
+  setup = brief([11_000_000, 11_000_000])
+  expect outcome(setup) == [640, 1, 3] and outcome(setup.sped_up(2)) == [320, 1, 3]
+  check_halving(setup)
+}
+
+test "it falls on a turn's start over links with a delay too" {
+  // A turn is 80 µs. The round trip is 120 µs, 40 µs on each of three links, and 80 µs of delay.
+  var setup = brief([8_000_000, 24_000_000, 24_000_000, 24_000_000])
+  setup.links[0].delay_microseconds = 40
+  expect Transfer(setup).first_round_trip() == 320 * microsecond + 3
+  expect outcome(setup)[2] == 4
+  check_halving(setup)
+}
+
+test "with no delay, a turn that by hand begins just before the timeout is finished at any speed" {
+  // The round trip is two turns, and then a hundredth of a picosecond more, or less at each
+  // doubling.
+  factor = each(1, 2, 4, 8, 16)
+  (even, uneven) = (brief([110_000_000, 330_000_000]), brief([110_000_000, 329_999_999]))
+  expect outcome(even.sped_up(factor))[2] == 2 and outcome(uneven.sped_up(factor))[2] == 3
+  check_halving(uneven.sped_up(factor))
+}
+
+// These chains put the round trip on or beside a whole number of turns.
+test "links twice as fast at best halve a download whose timeout is near a turn's start" {
+  set_time_limit(120s)
+  chosen = each(Chosen.only(1), :only(2), :one_in(3), :one_in(7))
+  (count, times) = (each(2, 4, 8), each(1, 3))
+  for speed in [7000, 11_000_000, 13_000_000, 110_000_000, 7_000_000_001, 333_000_000_000] {
+    for nudge in [0, -1, 1] {
+      var setup =
+        brief(List.filled_by(count, at => if at == 0 { speed } else { times * speed + nudge }))
+      setup.file_bytes = 1190
+      setup.loss = Loss { chosen, timeout_microseconds: 0 }
+      for window_bytes in [80, 120, 150, 240, 280, 64_000] {
+        check_halving(Setup { ..setup, window_bytes })
+        check_halving(Setup { ..setup, window_bytes, starting_packets: 1 })
+      }
+    }
+  }
+}
+
+test "links twice as fast at best halve a download with losses and no delay" (lossy: SmallLossy) {
+  var setup = lossy.setup()
+  for edit each_link in setup.links { each_link.delay_microseconds = 0 }
+  check_halving(setup)
 }

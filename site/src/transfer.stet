@@ -3,8 +3,8 @@ part proofs/transfer
 
 import ./losses {
   Losses, Tally, all_idle, are_losses_of, attempt_holds_its_loss, earlier_goes_out, first_unsent,
-  goes_back_at, is_chosen, is_tally_before, length_before, losses_leave_some_idle, losses_only_delay,
-  plain_kept, plain_length, wasted_before,
+  goes_back_at, is_chosen, is_tally_before, length_before, losses_leave_some_idle,
+  losses_only_delay, plain_kept, plain_length, wasted_before,
 }
 import ./packets { Packets }
 import ./picos { Picos, microsecond, second }
@@ -188,7 +188,8 @@ pub fn Transfer.throughput(self) -> Int {
 // link, since a short last packet crosses the others sooner than the first did.
 pub fn Transfer.arrival_rate(self) -> i128 {
   require @sender.packets.count > 1
-  claim result == (@setup.file_bytes - @sender.packets.full_bytes) * 8 * second / @after_first_packet()
+  claim result
+    == (@setup.file_bytes - @sender.packets.full_bytes) * 8 * second / @after_first_packet()
 
   i128(@setup.file_bytes - @sender.packets.full_bytes) * 8 * second / @after_first_packet()
 }

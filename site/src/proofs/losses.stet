@@ -52,43 +52,35 @@ proof fn shorter_starts_alike(shorter: Sender, sender: Sender, packet: Int) {
 }
 
 // Whether having fewer packets changes no time, as long as the last still comes after this one.
-spec fn is_settled(sender: Sender, lost: Int, timeout: Int, last_turn: Int, packet: Int) -> Bool {
-  sent = first_unsent(sender, lost, timeout, lost + 1)
+spec fn is_settled(losses: Losses, number: Int, packet: Int) -> Bool {
+  if number < 1 or number >= losses.count { return false }
+  (sender, sent) = (losses.sender_of(number), plain_sent(losses, number))
   if sent < sender.packets.count { return packet == sent }
-  lost <= packet < sent
-    and goes_back_at(sender, lost, timeout, last_turn) == plain_sent_at(sender, lost) + timeout
+  losses.period <= packet < sent
+    and plain_length(losses, number) == plain_sent_at(sender, losses.period) + losses.timeout
     and plain_idle_until(sender, packet) >= plain_idle_until(sender, sent - 1)
 }
 
-proof fn shorter_ends_alike(
-  shorter: Sender,
-  sender: Sender,
-  lost: Int,
-  timeout: Int,
-  last_turn: Int,
-  settled: Int,
-) {
-  require is_shorter(shorter, sender) and is_settled(sender, lost, timeout, last_turn, settled)
-  require 0 <= lost and settled < shorter.packets.count - 1
+proof fn shorter_ends_alike(shorter: Sender, sender: Sender, lost: Int, timeout: Int) {
+  require is_shorter(shorter, sender) and 0 <= lost < shorter.packets.count - 1
 
   spec sent = first_unsent(sender, lost, timeout, lost + 1)
   spec fewer = min(sent, shorter.packets.count)
-  claim first_unsent(shorter, lost, timeout, lost + 1) == fewer
-  claim goes_back_at(shorter, lost, timeout, last_turn)
-    == goes_back_at(sender, lost, timeout, last_turn)
-  claim plain_idle_until(shorter, fewer - 1) == plain_idle_until(sender, sent - 1)
-
-  shorter_starts_alike(shorter, sender, lost)
-  shorter_starts_alike(shorter, sender, fewer - 1)
-  if sent < sender.packets.count {
-    shorter_starts_alike(shorter, sender, sent)
-  } else {
-    shorter_starts_alike(shorter, sender, settled)
-    packets_are_spaced(shorter, settled, fewer - 1)
-    packets_are_spaced(sender, fewer - 1, sent - 1)
+  claim if sent == sender.packets.count or sent < shorter.packets.count - 1 {
+    first_unsent(shorter, lost, timeout, lost + 1) == fewer
   }
 
-  only_one_end(shorter, lost, timeout, fewer)
+  if sent == sender.packets.count or sent < shorter.packets.count - 1 {
+    shorter_starts_alike(shorter, sender, lost)
+    shorter_starts_alike(shorter, sender, fewer - 1)
+    if sent < sender.packets.count {
+      shorter_starts_alike(shorter, sender, sent)
+    } else {
+      earlier_goes_out(sender, lost, timeout, fewer - 1, sent - 1)
+    }
+
+    only_one_end(shorter, lost, timeout, fewer)
+  }
 }
 
 spec fn are_alike(losses: Losses, number: Int, other: Int) -> Bool {
@@ -102,24 +94,30 @@ spec fn are_alike(losses: Losses, number: Int, other: Int) -> Bool {
 
 proof fn later_attempt_is_alike(losses: Losses, number: Int, other: Int, settled: Int) {
   require 1 <= number < other < losses.count
-  require is_settled(
-    losses.sender_of(number),
-    losses.period,
-    losses.timeout,
-    losses.last_turn,
-    settled,
-  )
+  require is_settled(losses, number, settled)
   require settled + (other - number) * losses.period < losses.sender_of(number).packets.count - 1
   claim are_alike(losses, number, other)
 
+  spec shorter = losses.sender_of(other)
+  spec sender = losses.sender_of(number)
+  spec sent = plain_sent(losses, number)
+  spec fewer = min(sent, shorter.packets.count)
+  prove shorter.packets.count == sender.packets.count - (other - number) * losses.period
   shorter_ends_alike(
-    losses.sender_of(other),
-    losses.sender_of(number),
+    losses.counted_sender(other),
+    losses.counted_sender(number),
     losses.period,
-    losses.timeout,
-    losses.last_turn,
-    settled,
+    losses.counted_timeout(),
   )
+
+  prove plain_sent(losses, other) == fewer
+  shorter_starts_alike(shorter, sender, losses.period)
+  shorter_starts_alike(shorter, sender, fewer - 1)
+  if sent == sender.packets.count {
+    shorter_starts_alike(shorter, sender, settled)
+    packets_are_spaced(shorter, settled, fewer - 1)
+    packets_are_spaced(sender, fewer - 1, sent - 1)
+  }
 }
 
 proof fn run_adds_up(losses: Losses, number: Int, times: Int) {

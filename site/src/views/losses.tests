@@ -1,6 +1,6 @@
 // Enters losses as a student would, and reads back what they do.
 import test_tabs { BrowserTab, css, open_tab, role, wait }
-import ../samples { losing }
+import ../samples { link, losing }
 import ../setup { Setup }
 import ../sharing { address_of }
 
@@ -178,4 +178,17 @@ test "the page explains losses, and no longer says that there are none" {
   expect notes.any(note => note.starts_with("A lost packet") and note.contains("Go-Back-N"))
   expect notes.any(note => note.starts_with("If an unlimited window would save nothing"))
   expect not notes.any(note => note.contains("No packet is lost"))
+}
+
+test "a round trip of exactly three turns sends three, so faster links just halve it" {
+  tab = open_download(Setup {
+    ..losing(:only(2), timeout_microseconds: 0),
+    file_bytes: 240,
+    links: [link(11, 0), link(11, 0)],
+    packet_bytes: 80,
+    window_bytes: 64_000,
+  })
+
+  expect tab.texts(css("#total, #twice-as-fast b")) == ["640 µs", "save 50%"]
+  expect tab.texts(css("#losses dd")) == ["1 packet", "3 extra copies sent"]
 }

@@ -1,0 +1,58 @@
+// Counts the turns that begin within a round trip. Each link's time for a message is rounded up to
+// a picosecond, so a round trip of exactly three turns can seem to reach into a fourth.
+import ./picos { Picos, microsecond, second }
+import ./sender { Sender }
+import ./setup { Link, Setup, header_bytes }
+
+// The most that rounding adds to a round trip, which is a picosecond for each link each way.
+pub fn rounding(links: [Link]) -> Picos { 2 * i128(links.size) }
+
+// A round trip on a clock that has `speed` ticks to a picosecond. If that's the slowest link's
+// speed a turn is a whole number of ticks, and the same number however much all of the links are
+// sped up. The other links' times are rounded down, so that they never reach into a turn that they
+// shouldn't.
+spec fn round_trip_ticks(links: [Link], bytes: Int, speed: Int) -> Int {
+  links.sum(link => ticks_on(link, bytes, speed) + ticks_on(link, header_bytes, speed))
+}
+
+spec fn ticks_on(link: Link, bytes: Int, speed: Int) -> Int {
+  bytes * 8 * Int(second) * speed / link.bits_per_second
+    + link.delay_microseconds * Int(microsecond) * speed
+}
+
+spec fn plain_by_hand(setup: Setup, bytes: Int) -> Int {
+  round_trip_ticks(setup.links, bytes, setup.slowest().bits_per_second)
+    .ceil_div(bytes * 8 * Int(second))
+}
+
+fn turns_by_hand(setup: Setup, bytes: Int) -> i128 {
+  require bytes >= 1
+  claim result == plain_by_hand(setup, bytes)
+
+  speed = i128(setup.slowest().bits_per_second)
+  (turn, bare) = (i128(bytes) * 8 * second, i128(header_bytes) * 8 * second)
+  var ticks: i128 = 0
+  for link in setup.links {
+    ticks += turn * speed / link.bits_per_second + bare * speed / link.bits_per_second
+    ticks += 2 * link.delay_microseconds * microsecond * speed
+  }
+
+  (ticks + turn - 1) / turn
+}
+
+pub fn turns_in_round_trip(setup: Setup, sender: Sender) -> i128 {
+  require sender.pace > 0
+  claim result >= 1 and (result + 1) * sender.pace >= sender.round_trip
+
+  as_timed = (sender.round_trip + sender.pace - 1) / sender.pace
+  by_hand = turns_by_hand(setup, sender.packets.full_bytes + header_bytes)
+
+  // A turn doesn't begin if either count has it fall on the timeout. But with no delay, links twice
+  // as fast halve every time exactly, so they mustn't lose a turn to rounding that slower ones
+  // kept.
+  has_delay = setup.links.any(link => link.delay_microseconds > 0)
+  turns = if has_delay { min(by_hand, as_timed) } else { by_hand }
+
+  // Rounding adds up to more than a turn only on links that are far faster than the form's.
+  max(turns, as_timed - 1)
+}
