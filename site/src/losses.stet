@@ -7,11 +7,11 @@ import ./picos { Picos, microsecond }
 import ./route { exact_time, sending_time }
 import ./search { first_failing }
 import ./sender {
-  Sender, ample_window_keeps_the_pace, has_room, never_beats_the_pace, packets_are_spaced,
-  plain_idle_until, plain_sent_at,
+  Sender, ample_window_keeps_the_pace, gap_after_loss, has_room, is_in_reach, never_beats_the_pace,
+  packets_are_spaced, plain_idle_until, plain_sent_at,
 }
 import ./setup { Positive, Setup, header_bytes }
-import ./turns { rounding, turns_in_round_trip }
+import ./turns { plain_turns, rounding, turns_in_round_trip }
 
 pub type Losses {
   // The server of the first attempt, which has the whole file.
@@ -53,7 +53,9 @@ pub spec fn are_losses_of(losses: Losses, setup: Setup, round_trip: Int) -> Bool
   losses.count == plain_lost_count(setup, packets.count)
     and losses.period == (if setup.loss is some(loss) { loss.chosen.first() } else { 1 })
     and losses.timeout == max(entered, round_trip)
-    and losses.turns == turns_within(setup, losses.sender, losses.timeout)
+    and (losses.turns is none)
+      == (losses.timeout >= losses.sender.round_trip + 2 * setup.links.size)
+    and (if losses.turns is some(turns) { turns == plain_turns(setup, losses.sender) })
     and losses.last_turn == exact_time(setup.slowest(), packets.last_bytes + header_bytes)
     and losses.restarting_packets == if setup.starting_packets is none { packets.count } else { 1 }
 }
@@ -76,13 +78,6 @@ pub fn lost_count(setup: Setup) -> Int {
   }
 }
 
-fn turns_within(setup: Setup, sender: Sender, timeout: Picos) -> i128? {
-  require sender.pace > 0
-
-  if timeout - sender.round_trip >= rounding(setup.links) { return none }
-  turns_in_round_trip(setup, sender)
-}
-
 pub fn Losses.new(setup: Setup, sender: Sender, round_trip: Picos) -> Losses {
   proved require sender.packets == Packets(setup)
   proved require sender.starting_packets == (setup.starting_packets else sender.packets.count)
@@ -98,12 +93,13 @@ pub fn Losses.new(setup: Setup, sender: Sender, round_trip: Picos) -> Losses {
   }
 
   timeout = max((setup.loss?.timeout_microseconds else 0) * microsecond, round_trip)
+  is_round_trip = timeout < sender.round_trip + rounding(setup.links)
   Losses {
     sender,
     count: lost_count(setup),
     period: if setup.loss is some(loss) { loss.chosen.first() } else { 1 },
     timeout,
-    turns: turns_within(setup, sender, timeout),
+    turns: if is_round_trip { turns_in_round_trip(setup, sender) } else { none },
     last_turn: sending_time(setup.slowest(), sender.packets.last_bytes + header_bytes),
     restarting_packets: if setup.starting_packets is none { sender.starting_packets } else { 1 },
   }

@@ -4,7 +4,7 @@ part proofs/transfer
 import ./losses {
   Losses, Tally, all_idle, are_losses_of, attempt_holds_its_loss, earlier_goes_out, first_unsent,
   goes_back_at, is_chosen, is_tally_before, length_before, losses_leave_some_idle,
-  losses_only_delay, plain_kept, plain_length, wasted_before,
+  losses_only_delay, plain_kept, plain_length, plain_sent, goes_out, sent_is_counted, wasted_before,
 }
 import ./packets { Packets }
 import ./picos { Picos, microsecond, second }
@@ -12,8 +12,14 @@ import ./route {
   Route, allows_for, busy_time, exact_time, is_route_of, second_trip, lone_trip,
   packets_take_as_long_as_the_file,
 }
-import ./sender { Sender, never_beats_the_pace, packets_are_spaced, plain_sent_at }
+import ./sender {
+  Sender, gap_after_loss, is_in_reach, never_beats_the_pace, packets_are_spaced, plain_sent_at,
+}
 import ./setup { Link, Setup, header_bytes }
+import ./turns {
+  are_extra_turns_timely, faster_keeps_its_turns, is_rounding_slight, is_timed_by, rounding,
+  turns_are_near_the_round_trip, plain_turns,
+}
 
 pub type Transfer {
   pub readonly setup: Setup,
@@ -107,6 +113,7 @@ pub fn Transfer.until_first_packet(self) -> Picos {
       + (if is_chosen(@setup, 1) { plain_length(@losses, 0) } else { 0 })
       + lone_trip(@setup.links, contents + header_bytes)
 
+  proof first_loss_is_the_only_one(self)
   wasted = if @losses.count > 0 and @losses.period == 1 { @cut_short.length } else { 0 }
   @started_at() + wasted + arrival(@sender, @route, 0)
 }
@@ -116,6 +123,8 @@ pub fn Transfer.after_first_packet(self) -> Picos {
   claim @until_first_packet() + result == @total()
   claim if @sender.packets.count == 1 { result == 0 } else { result > 0 }
 
+  proof first_loss_is_the_only_one(self)
+  proof later_packets_arrive_later(self, if is_chosen(@setup, 1) { 1 } else { 0 })
   @total() - @until_first_packet()
 }
 
@@ -137,12 +146,16 @@ pub fn Transfer.first_round_trip(self) -> Picos {
 
 // The time that making every link twice as fast would save.
 pub fn Transfer.saved_at_twice_the_speed(self) -> Picos {
-  // Faster links never make a download longer, and at best they halve it, apart from a turn for
-  // each loss. A timeout may fall a picosecond into a turn at one speed, and not at the other.
-  claim 0 <= 2 * result <= @total() + @losses.count * @route.pace
+  // Faster links never make a download longer, and at best they halve it, losses and all.
+  claim result >= 0
+  claim if is_rounding_slight(@setup) { 2 * result <= @total() }
+
+  // Far beyond the form's limits, they may save up to a turn more for each loss.
+  claim 2 * result <= @total() + @losses.count * @route.pace
 
   spec faster = Transfer(@setup.sped_up(2))
   proof doubling_speeds_up(self, faster)
+  proof doubling_keeps_the_turns(self, faster)
   proof faster_is_never_longer(self, faster)
   proof faster_at_best_halves(self, faster)
   @total() - Transfer(@setup.sped_up(2)).total()
@@ -220,4 +233,29 @@ pub proof fn losses_never_shorten(transfer: Transfer, lossless: Transfer) {
   claim if transfer.losses.count == 0 { transfer.total() == lossless.total() }
 
   prove lossless.sender.packets == transfer.sender.packets
+}
+
+// Counting in turns changes nothing about a packet unless its turn starts within rounding of the
+// timeout. Any other goes out just if it starts before the timeout, and the window has room.
+pub proof fn only_near_ties_are_counted(transfer: Transfer, number: Int, packet: Int) {
+  require 0 <= number < transfer.losses.count and packet > plain_kept(transfer.losses, number)
+
+  spec sender = transfer.losses.sender_of(number)
+  spec lost = plain_kept(transfer.losses, number)
+  spec timeout = transfer.losses.timeout
+  spec margin = plain_sent_at(sender, packet) - plain_sent_at(sender, lost) - timeout
+  claim (packet < plain_sent(transfer.losses, number)) == goes_out(sender, lost, timeout, packet)
+    or -4 * transfer.setup.links.size < margin < 2 * transfer.setup.links.size
+
+  links_time_the_server(transfer)
+  turns_are_near_the_round_trip(transfer.setup, transfer.sender)
+  sent_is_counted(transfer.losses, number, packet)
+  if packet < sender.packets.count { gap_after_loss(sender, lost, packet) }
+  if transfer.losses.turns is some(turns) {
+    if packet - lost < turns {
+      prove (packet - lost) * sender.pace <= (turns - 1) * sender.pace
+    } else {
+      prove (packet - lost) * sender.pace >= turns * sender.pace
+    }
+  }
 }

@@ -1,6 +1,9 @@
 // Counts the turns that begin within a round trip. Each link's time for a message is rounded up to
 // a picosecond, so a round trip of exactly three turns can seem to reach into a fourth.
+part proofs/turns
+
 import ./picos { Picos, microsecond, second }
+import ./route { exact_time, lone_trip, signal_time }
 import ./sender { Sender }
 import ./setup { Link, Setup, header_bytes }
 
@@ -8,9 +11,8 @@ import ./setup { Link, Setup, header_bytes }
 pub fn rounding(links: [Link]) -> Picos { 2 * i128(links.size) }
 
 // A round trip on a clock that has `speed` ticks to a picosecond. If that's the slowest link's
-// speed a turn is a whole number of ticks, and the same number however much all of the links are
-// sped up. The other links' times are rounded down, so that they never reach into a turn that they
-// shouldn't.
+// speed, a turn is a whole number of ticks, which stays the same when every link is sped up. The
+// other links' times are rounded down, so that a whole number of turns never seems to be more.
 spec fn round_trip_ticks(links: [Link], bytes: Int, speed: Int) -> Int {
   links.sum(link => ticks_on(link, bytes, speed) + ticks_on(link, header_bytes, speed))
 }
@@ -40,16 +42,29 @@ fn turns_by_hand(setup: Setup, bytes: Int) -> i128 {
   (ticks + turn - 1) / turn
 }
 
+pub spec fn plain_turns(setup: Setup, sender: Sender) -> Int {
+  if sender.pace == 0 { return 0 }
+  as_timed = Int(sender.round_trip).ceil_div(Int(sender.pace))
+  by_hand = plain_by_hand(setup, sender.packets.full_bytes + header_bytes)
+  turns = if setup.links.any(link => link.delay_microseconds > 0) {
+    min(by_hand, as_timed)
+  } else {
+    by_hand
+  }
+
+  max(turns, as_timed - 1)
+}
+
 pub fn turns_in_round_trip(setup: Setup, sender: Sender) -> i128 {
   require sender.pace > 0
+  claim result == plain_turns(setup, sender)
   claim result >= 1 and (result + 1) * sender.pace >= sender.round_trip
 
   as_timed = (sender.round_trip + sender.pace - 1) / sender.pace
   by_hand = turns_by_hand(setup, sender.packets.full_bytes + header_bytes)
 
   // A turn doesn't begin if either count has it fall on the timeout. But with no delay, links twice
-  // as fast halve every time exactly, so they mustn't lose a turn to rounding that slower ones
-  // kept.
+  // as fast halve every time exactly, so rounding mustn't spare them a turn that slower ones take.
   has_delay = setup.links.any(link => link.delay_microseconds > 0)
   turns = if has_delay { min(by_hand, as_timed) } else { by_hand }
 

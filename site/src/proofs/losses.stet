@@ -223,3 +223,28 @@ proof fn first_window_keeps_the_pace(sender: Sender, packet: Int) {
 
   if packet > 0 { first_window_keeps_the_pace(sender, packet - 1) }
 }
+
+// Counting in turns, a packet goes out just if it's in reach and among the first so many.
+pub proof fn sent_is_counted(losses: Losses, number: Int, packet: Int) {
+  require 0 <= number < losses.count and packet > plain_kept(losses, number)
+
+  spec sender = losses.sender_of(number)
+  spec lost = plain_kept(losses, number)
+  claim (packet < plain_sent(losses, number))
+    == if losses.turns is some(turns) {
+      is_in_reach(sender, lost, packet) and packet - lost < turns
+    } else {
+      goes_out(sender, lost, losses.timeout, packet)
+    }
+
+  spec counted = losses.counted_sender(number)
+  spec sent = plain_sent(losses, number)
+  attempt_holds_its_loss(losses, number)
+  if packet < sent {
+    earlier_goes_out(counted, lost, losses.counted_timeout(), packet, sent - 1)
+  } else if goes_out(counted, lost, losses.counted_timeout(), packet) {
+    earlier_goes_out(counted, lost, losses.counted_timeout(), sent, packet)
+  }
+
+  if packet < sender.packets.count { gap_after_loss(counted, lost, packet) }
+}

@@ -3,6 +3,8 @@ part of sender
 
 // What `pauses_before` works out, without its shortcut for the rounds that have a full window.
 spec fn pauses(sender: Sender, packet: Int, window: Int) -> Int {
+  claim result >= 0
+
   if window < 1 or packet < window { return 0 }
   max(sender.round_trip - window * sender.pace, 0)
     + pauses(sender, packet - window, min(2 * window, sender.full_window()))
@@ -62,4 +64,77 @@ proof fn idle_times_add_up(sender: Sender, count: Int) {
     == plain_sent_at(sender, count - 1) - (count - 1) * sender.pace
 
   if count > 1 { idle_times_add_up(sender, count - 1) }
+}
+
+// Where the round that holds a packet ends, and how large it is. Neither depends on any time.
+spec fn round_end(full_window: Int, packet: Int, window: Int) -> Int {
+  if window < 1 or packet < window { return window }
+  window + round_end(full_window, packet - window, min(2 * window, full_window))
+}
+
+spec fn round_size(full_window: Int, packet: Int, window: Int) -> Int {
+  if window < 1 or packet < window { return window }
+  round_size(full_window, packet - window, min(2 * window, full_window))
+}
+
+proof fn one_pause_follows(sender: Sender, earlier: Int, packet: Int, window: Int) {
+  require 1 <= window <= sender.full_window() and 0 <= earlier <= packet
+  decreases earlier
+
+  spec end = round_end(sender.full_window(), earlier, window)
+  spec size = round_size(sender.full_window(), earlier, window)
+  spec added = pauses(sender, packet, window) - pauses(sender, earlier, window)
+  spec pause = max(sender.round_trip - size * sender.pace, 0)
+  claim end > earlier and size >= 1
+  claim if packet < end { added == 0 } else { added >= pause }
+  claim if packet < end + size { added <= pause }
+
+  if earlier >= window {
+    one_pause_follows(
+      sender,
+      earlier - window,
+      packet - window,
+      min(2 * window, sender.full_window()),
+    )
+  }
+}
+
+// Whether the window lets a packet leave within a round trip of a lost one, on fast enough links.
+pub spec fn is_in_reach(sender: Sender, lost: Int, packet: Int) -> Bool {
+  (full, first) = (sender.full_window(), sender.first_window())
+  0 <= lost < packet < sender.packets.count
+    and sender.replies_needed(packet) <= lost
+    and (packet < lost + round_size(full, lost, first) or packet <= round_end(full, lost, first))
+}
+
+// A packet in reach leaves a whole number of turns after the lost one, or else a turn or more
+// before the round trip is over. So only that number of turns is ever close to a round trip.
+pub proof fn gap_after_loss(sender: Sender, lost: Int, packet: Int) {
+  require 0 <= lost < packet < sender.packets.count
+
+  spec gap = plain_sent_at(sender, packet) - plain_sent_at(sender, lost)
+  claim gap >= (packet - lost) * sender.pace
+  claim if is_in_reach(sender, lost, packet) {
+    gap <= max((packet - lost) * sender.pace, sender.round_trip - sender.pace)
+  } else {
+    gap >= sender.round_trip
+  }
+
+  spec size = round_size(sender.full_window(), lost, sender.first_window())
+  spec needed = sender.replies_needed(packet)
+  packets_are_spaced(sender, lost, packet)
+  rounds_match_packets(sender, lost)
+  rounds_match_packets(sender, packet - 1)
+  one_pause_follows(sender, lost, packet - 1, sender.first_window())
+  if needed > lost {
+    packets_are_spaced(sender, lost, needed - 1)
+  } else if needed > 0 {
+    packets_are_spaced(sender, needed - 1, lost)
+  }
+
+  if packet - lost < size {
+    prove (packet - lost + 1) * sender.pace <= size * sender.pace
+  } else {
+    prove (packet - lost) * sender.pace >= size * sender.pace
+  }
 }

@@ -23,6 +23,31 @@ proof fn losses_delay_the_end(losses: Losses, route: Route) {
   losses_only_delay(losses, losses.count, max(last - 1, 0))
 }
 
+proof fn first_loss_is_the_only_one(transfer: Transfer) {
+  spec losses = transfer.losses
+  claim is_chosen(transfer.setup, 1) == (losses.count > 0 and losses.period == 1)
+  claim if is_chosen(transfer.setup, 1) {
+    losses.count == 1 and transfer.cut_short.length == plain_length(losses, 0)
+  }
+
+  prove length_before(losses, 1) == plain_length(losses, 0)
+}
+
+proof fn later_packets_arrive_later(transfer: Transfer, number: Int) {
+  require 0 <= number <= transfer.losses.count
+
+  spec sender = transfer.losses.sender_of(number)
+  claim if sender.packets.count > 1 {
+    plain_arrival(sender, transfer.route) > transfer.route.full_trip
+  }
+
+  spec links = transfer.setup.links
+  spec last_size = sender.packets.last_bytes + header_bytes
+  prove exact_time(links[links.size - 1], last_size) > 0
+  prove transfer.route.queued_trip > transfer.route.full_trip
+  if sender.packets.count > 1 { never_beats_the_pace(sender, sender.packets.count - 2) }
+}
+
 // Whether two chains have the same delays, and no link of the other is over `factor` times as slow.
 spec fn is_within(links: [Link], others: [Link], factor: Int) -> Bool {
   links.size == others.size and every at, link in links {
@@ -91,6 +116,46 @@ spec fn gains_a_turn(sender: Sender, faster: Sender) -> Bool {
     and sender.round_trip - faster.round_trip >= sender.pace - faster.pace
 }
 
+proof fn links_time_the_server(transfer: Transfer) {
+  claim is_timed_by(transfer.sender, transfer.setup) and transfer.sender.pace > 0
+
+  spec full = transfer.sender.packets.full_bytes + header_bytes
+  prove every link in transfer.setup.links {
+    exact_time(link, full) <= exact_time(transfer.setup.slowest(), full)
+  } by {
+    time_scales(transfer.setup.slowest(), link, 1, full)
+  }
+}
+
+// Whether the turns that each download counts before its timeout suit those that the other does.
+spec fn turns_agree(transfer: Transfer, faster: Transfer) -> Bool {
+  (slow, fast) = (transfer.sender, faster.sender)
+  turns = transfer.losses.turns
+    else return faster.losses.turns is none and faster.losses.timeout == transfer.losses.timeout
+
+  fast_turns = plain_turns(faster.setup, fast)
+  are_extra_turns_timely(slow, turns, fast, fast_turns)
+    and (turns <= fast_turns
+      or slow.round_trip + slow.pace <= 2 * fast.round_trip
+      or not is_rounding_slight(transfer.setup))
+    and if faster.losses.turns is some(more) {
+      more == fast_turns
+    } else {
+      (fast_turns - 1) * fast.pace < faster.losses.timeout
+    }
+}
+
+proof fn doubling_keeps_the_turns(transfer: Transfer, faster: Transfer) {
+  require faster.setup == transfer.setup.sped_up(2)
+  require takes_within(transfer, faster, 1) and gains_a_turn(transfer.sender, faster.sender)
+  claim transfer.sender.packets.count == 1 or turns_agree(transfer, faster)
+
+  links_time_the_server(transfer)
+  links_time_the_server(faster)
+  faster_keeps_its_turns(transfer.setup, transfer.sender, faster.setup, faster.sender)
+  turns_are_near_the_round_trip(faster.setup, faster.sender)
+}
+
 proof fn doubling_speeds_up(transfer: Transfer, faster: Transfer) {
   require faster.setup == transfer.setup.sped_up(2)
   claim takes_within(transfer, faster, 1) and takes_within(faster, transfer, 2)
@@ -147,6 +212,7 @@ spec fn unearned_turn(faster: Sender, lost: Int) -> Int {
 }
 
 proof fn faster_attempt_is_no_longer(transfer: Transfer, faster: Transfer, number: Int) {
+  require transfer.sender.packets.count == 1 or turns_agree(transfer, faster)
   require takes_within(transfer, faster, 1) and gains_a_turn(transfer.sender, faster.sender)
   require 0 <= number < transfer.losses.count
 
@@ -158,19 +224,27 @@ proof fn faster_attempt_is_no_longer(transfer: Transfer, faster: Transfer, numbe
 
   attempt_holds_its_loss(transfer.losses, number)
   prove gains_a_turn(slow, fast)
-  spec sent = first_unsent(slow, lost, transfer.losses.timeout, lost + 1)
-  spec fast_sent = first_unsent(fast, lost, faster.losses.timeout, lost + 1)
+  spec sent = plain_sent(transfer.losses, number)
+  spec fast_sent = plain_sent(faster.losses, number)
   sending_gains(slow, fast, lost)
   sending_gains(slow, fast, fast_sent - 1)
   if fast_sent <= sent {
     packets_are_spaced(slow, fast_sent - 1, sent - 1)
   } else {
+    sent_is_counted(transfer.losses, number, fast_sent - 1)
+    sent_is_counted(faster.losses, number, fast_sent - 1)
+    gap_after_loss(fast, lost, fast_sent - 1)
+    prove is_in_reach(slow, lost, fast_sent - 1) == is_in_reach(fast, lost, fast_sent - 1)
+    if faster.losses.turns is some(turns) {
+      prove (fast_sent - 1 - lost) * fast.pace <= (turns - 1) * fast.pace
+    }
+
     prove plain_sent_at(fast, fast_sent - 1) < plain_sent_at(fast, lost) + faster.losses.timeout
-    prove lost > 0 or slow.packets.count > 2
   }
 }
 
 proof fn faster_attempts_are_no_longer(transfer: Transfer, faster: Transfer, number: Int) {
+  require transfer.sender.packets.count == 1 or turns_agree(transfer, faster)
   require takes_within(transfer, faster, 1) and gains_a_turn(transfer.sender, faster.sender)
   require 0 <= number <= transfer.losses.count
   decreases number
@@ -185,6 +259,7 @@ proof fn faster_attempts_are_no_longer(transfer: Transfer, faster: Transfer, num
 }
 
 proof fn faster_is_never_longer(transfer: Transfer, faster: Transfer) {
+  require transfer.sender.packets.count == 1 or turns_agree(transfer, faster)
   require takes_within(transfer, faster, 1) and gains_a_turn(transfer.sender, faster.sender)
   claim faster.total() <= transfer.total()
 
@@ -197,26 +272,62 @@ proof fn faster_is_never_longer(transfer: Transfer, faster: Transfer) {
   sending_gains(slow, fast, max(slow.packets.count - 2, 0))
 }
 
+// What an attempt may last beyond twice the faster one's time.
+spec fn allowance(transfer: Transfer) -> Int {
+  if is_rounding_slight(transfer.setup) { 0 } else { transfer.route.pace }
+}
+
+proof fn attempt_at_best_halves(transfer: Transfer, faster: Transfer, number: Int) {
+  require transfer.sender.packets.count == 1 or turns_agree(transfer, faster)
+  require takes_within(faster, transfer, 2) and 0 <= number < transfer.losses.count
+  claim plain_length(transfer.losses, number)
+    <= 2 * plain_length(faster.losses, number) + allowance(transfer)
+
+  spec lost = plain_kept(transfer.losses, number)
+  spec slow = transfer.losses.sender_of(number)
+  spec fast = faster.losses.sender_of(number)
+  spec last = plain_sent(transfer.losses, number) - 1
+  spec fast_last = plain_sent(faster.losses, number) - 1
+  attempt_holds_its_loss(transfer.losses, number)
+  sending_scales(fast, slow, 2, lost)
+  if last <= fast_last {
+    sending_scales(fast, slow, 2, last)
+    packets_are_spaced(fast, last, fast_last)
+  } else {
+    // The slower links finish a turn that the faster don't begin, but their timeout makes up for
+    // it.
+    sent_is_counted(transfer.losses, number, last)
+    sent_is_counted(faster.losses, number, last)
+    gap_after_loss(slow, lost, last)
+    gap_after_loss(fast, lost, last)
+    prove is_in_reach(slow, lost, last) == is_in_reach(fast, lost, last)
+    if transfer.losses.turns is some(turns) {
+      spec fast_turns = plain_turns(faster.setup, faster.sender)
+      prove (last - lost) * slow.pace <= (turns - 1) * slow.pace
+      prove if turns <= fast_turns { (last - lost) * fast.pace <= (fast_turns - 1) * fast.pace }
+      prove turns > fast_turns
+      prove plain_sent_at(slow, last) < plain_sent_at(slow, lost) + slow.round_trip
+    }
+  }
+}
+
 proof fn attempts_at_best_halve(transfer: Transfer, faster: Transfer, number: Int) {
+  require transfer.sender.packets.count == 1 or turns_agree(transfer, faster)
   require takes_within(faster, transfer, 2) and 0 <= number <= transfer.losses.count
   decreases number
   claim length_before(transfer.losses, number)
-    <= 2 * length_before(faster.losses, number) + number * transfer.route.pace
+    <= 2 * length_before(faster.losses, number) + number * allowance(transfer)
 
   if number > 0 {
-    spec lost = plain_kept(transfer.losses, number - 1)
-    spec slow = transfer.losses.sender_of(number - 1)
     attempts_at_best_halve(transfer, faster, number - 1)
-    attempt_holds_its_loss(transfer.losses, number - 1)
-    sending_scales(faster.losses.sender_of(number - 1), slow, 2, lost)
-    prove plain_length(transfer.losses, number - 1)
-      <= plain_sent_at(slow, lost) + transfer.losses.timeout + slow.pace
+    attempt_at_best_halves(transfer, faster, number - 1)
   }
 }
 
 proof fn faster_at_best_halves(transfer: Transfer, faster: Transfer) {
+  require transfer.sender.packets.count == 1 or turns_agree(transfer, faster)
   require takes_within(faster, transfer, 2)
-  claim transfer.total() <= 2 * faster.total() + transfer.losses.count * transfer.route.pace
+  claim transfer.total() <= 2 * faster.total() + transfer.losses.count * allowance(transfer)
 
   spec count = transfer.losses.count
   spec slow = transfer.losses.sender_of(count)

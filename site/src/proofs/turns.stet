@@ -1,0 +1,162 @@
+// Steps toward showing that counting turns by hand differs from timing them only by rounding, and
+// that links twice as fast don't count fewer.
+part of turns
+
+// Whether a server's pace and round trip are what a setup's links take.
+pub spec fn is_timed_by(sender: Sender, setup: Setup) -> Bool {
+  bytes = sender.packets.full_bytes + header_bytes
+  sender.pace == exact_time(setup.slowest(), bytes)
+    and sender.round_trip == lone_trip(setup.links, bytes) + lone_trip(setup.links, header_bytes)
+}
+
+proof fn ticks_are_near_time(link: Link, bytes: Int, speed: Int) {
+  require bytes >= 1 and 1 <= speed <= link.bits_per_second
+
+  spec sending = bytes * 8 * Int(second) * speed / link.bits_per_second
+  claim (exact_time(link, bytes) - 1) * speed <= sending <= exact_time(link, bytes) * speed
+  claim sending <= bytes * 8 * Int(second)
+
+  prove (exact_time(link, bytes) - 1) * speed * link.bits_per_second
+    <= bytes * 8 * Int(second) * speed
+  prove bytes * 8 * Int(second) * speed <= exact_time(link, bytes) * speed * link.bits_per_second
+}
+
+proof fn round_trip_is_near(links: [Link], bytes: Int, speed: Int) {
+  require bytes >= header_bytes and speed >= 1
+  require every link in links { speed <= link.bits_per_second }
+
+  spec ticks = round_trip_ticks(links, bytes, speed)
+  spec round_trip = lone_trip(links, bytes) + lone_trip(links, header_bytes)
+  claim (round_trip - 2 * links.size) * speed <= ticks <= round_trip * speed
+  claim ticks <= 2 * links.size * bytes * 8 * Int(second) + 2 * signal_time(links) * speed
+  claim if links.any(link => link.delay_microseconds > 0) {
+    signal_time(links) >= microsecond
+  } else {
+    signal_time(links) == 0
+  }
+
+  if links.last() is some(link) {
+    round_trip_is_near(links[..links.size - 1], bytes, speed)
+    ticks_are_near_time(link, bytes, speed)
+    ticks_are_near_time(link, header_bytes, speed)
+  }
+}
+
+// The last turn that's counted begins before the round trip ends, and the next doesn't, to within
+// rounding.
+pub proof fn turns_are_near_the_round_trip(setup: Setup, sender: Sender) {
+  require is_timed_by(sender, setup) and sender.pace > 0
+
+  spec bytes = sender.packets.full_bytes + header_bytes
+  spec by_hand = plain_by_hand(setup, bytes)
+  spec turns = plain_turns(setup, sender)
+  claim by_hand * sender.pace >= sender.round_trip - rounding(setup.links)
+  claim turns * sender.pace >= sender.round_trip - rounding(setup.links)
+  claim (turns - 1) * sender.pace < sender.round_trip + rounding(setup.links)
+  claim if 2 * signal_time(setup.links) < sender.pace { by_hand <= rounding(setup.links) + 1 }
+
+  spec speed = setup.slowest().bits_per_second
+  spec turn = bytes * 8 * Int(second)
+  spec ticks = round_trip_ticks(setup.links, bytes, speed)
+  round_trip_is_near(setup.links, bytes, speed)
+  prove (by_hand - 1) * turn < ticks <= by_hand * turn
+  prove (sender.pace - 1) * speed < turn <= sender.pace * speed
+  prove by_hand >= 0
+  prove by_hand * turn <= by_hand * sender.pace * speed
+  prove by_hand * sender.pace >= sender.round_trip - rounding(setup.links)
+  if 2 * signal_time(setup.links) < sender.pace {
+    prove 2 * signal_time(setup.links) * speed < turn
+    prove by_hand - 1 <= rounding(setup.links)
+    if by_hand >= 1 {
+      prove (by_hand - 1) * (sender.pace - 1) * speed <= (by_hand - 1) * turn
+      prove (by_hand - 1) * (sender.pace - 1) < sender.round_trip
+    }
+  }
+}
+
+proof fn only_delays_gain_ticks(links: [Link], faster: [Link], bytes: Int, speed: Int) {
+  require bytes >= 1 and speed >= 1 and links.size == faster.size
+  require every at, link in links {
+    faster[at].bits_per_second == 2 * link.bits_per_second
+      and faster[at].delay_microseconds == link.delay_microseconds
+  }
+
+  claim signal_time(faster) == signal_time(links) >= 0
+  claim round_trip_ticks(faster, bytes, 2 * speed)
+    == round_trip_ticks(links, bytes, speed) + 2 * signal_time(links) * speed
+  claim 2 * lone_trip(faster, bytes) >= lone_trip(links, bytes) + signal_time(links)
+  claim 2 * lone_trip(faster, header_bytes) >= lone_trip(links, header_bytes) + signal_time(links)
+
+  if links.size > 0 {
+    spec last = links.size - 1
+    only_delays_gain_ticks(links[..last], faster[..last], bytes, speed)
+    same_ticks(links[last], faster[last], bytes, speed)
+    same_ticks(links[last], faster[last], header_bytes, speed)
+  }
+}
+
+proof fn same_ticks(link: Link, faster: Link, bytes: Int, speed: Int) {
+  require bytes >= 1 and speed >= 1 and faster.bits_per_second == 2 * link.bits_per_second
+  claim bytes * 8 * Int(second) * (2 * speed) / faster.bits_per_second
+    == bytes * 8 * Int(second) * speed / link.bits_per_second
+  claim 2 * exact_time(faster, bytes) >= exact_time(link, bytes)
+}
+
+proof fn more_ticks_are_more_turns(ticks: Int, more: Int, turn: Int) {
+  require ticks <= more and turn > 0
+  claim ticks.ceil_div(turn) <= more.ceil_div(turn)
+}
+
+// Whether rounding a round trip adds less than a turn, as it does for anything that the form takes.
+pub spec fn is_rounding_slight(setup: Setup) -> Bool {
+  setup.links.size <= 100 and setup.slowest().bits_per_second <= 1_000_000_000_000
+}
+
+// Whether whichever server counts more turns begins them all within its round trip.
+pub spec fn are_extra_turns_timely(sender: Sender, turns: Int, faster: Sender, more: Int) -> Bool {
+  (turns <= more or (turns - 1) * sender.pace < sender.round_trip)
+    and (more <= turns or (more - 1) * faster.pace < faster.round_trip)
+}
+
+// Faster links count as many turns, unless the delay alone saves them from halving a turn's time.
+pub proof fn faster_keeps_its_turns(setup: Setup, sender: Sender, other: Setup, faster: Sender) {
+  require other == setup.sped_up(2) and faster.packets == sender.packets
+  require is_timed_by(sender, setup) and is_timed_by(faster, other)
+  require faster.pace > 0 and 2 * faster.pace - 1 <= sender.pace
+
+  spec turns = plain_turns(setup, sender)
+  spec more = plain_turns(other, faster)
+  claim are_extra_turns_timely(sender, turns, faster, more)
+  claim if is_rounding_slight(setup) {
+    turns <= more or sender.round_trip + sender.pace <= 2 * faster.round_trip
+  }
+
+  spec bytes = sender.packets.full_bytes + header_bytes
+  spec speed = setup.slowest().bits_per_second
+  spec by_hand = plain_by_hand(setup, bytes)
+  spec delay = signal_time(setup.links)
+  prove speed <= setup.links[other.slowest_at()].bits_per_second
+  prove other.slowest().bits_per_second <= other.links[setup.slowest_at()].bits_per_second
+  prove other.slowest().bits_per_second == 2 * speed
+  only_delays_gain_ticks(setup.links, other.links, bytes, speed)
+  round_trip_is_near(setup.links, bytes, speed)
+  round_trip_is_near(other.links, bytes, 2 * speed)
+  turns_are_near_the_round_trip(setup, sender)
+  prove delay * speed >= 0
+  more_ticks_are_more_turns(
+    round_trip_ticks(setup.links, bytes, speed),
+    round_trip_ticks(other.links, bytes, 2 * speed),
+    bytes * 8 * Int(second),
+  )
+  prove plain_by_hand(other, bytes) >= by_hand
+  prove if delay == 0 { plain_by_hand(other, bytes) == by_hand }
+  if is_rounding_slight(setup) and 2 * delay < sender.pace {
+    prove sender.pace >= 200
+    prove turns <= by_hand
+    if delay > 0 {
+      prove (turns - 1) * sender.pace < sender.round_trip
+      prove (turns - 1) * (2 * faster.pace - 1) <= (turns - 1) * sender.pace
+      prove (turns - 1) * faster.pace < faster.round_trip
+    }
+  }
+}
