@@ -354,7 +354,6 @@ fn Losses.times_alike(self, number: Int, attempt: Attempt) -> Positive {
   }
 
   times = max((last - settled).ceil_div(@period), 1)
-  proof attempt_holds_its_loss(self, number)
   prove times == 1 or (times - 1) * @period < last - settled
   prove settled == last or is_settled(self, number, settled)
   prove every other in number + 1..min(number + times, @count) {
@@ -412,7 +411,6 @@ pub proof fn losses_leave_some_idle(losses: Losses) {
       spec kept = plain_kept(losses, 0)
       if sent <= losses.sender.first_window() {
         spec counted = losses.counted_sender(0)
-        first_window_keeps_the_pace(counted, counted.first_window() - 1)
         first_window_keeps_the_pace(counted, kept)
         earlier_goes_out(counted, kept, losses.counted_timeout(), sent, counted.first_window())
       }

@@ -125,5 +125,4 @@ pub proof fn losses_add_one_share(transfer: Transfer, lossless: Transfer) {
   claim shares == Shares { ..without, total: shares.total, lost: shares.lost }
 
   losses_never_shorten(transfer, lossless)
-  prove lossless.setup.slowest().bits_per_second == transfer.setup.slowest().bits_per_second
 }

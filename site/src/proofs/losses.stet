@@ -102,7 +102,6 @@ proof fn later_attempt_is_alike(losses: Losses, number: Int, other: Int, settled
   spec sender = losses.sender_of(number)
   spec sent = plain_sent(losses, number)
   spec fewer = min(sent, shorter.packets.count)
-  prove shorter.packets.count == sender.packets.count - (other - number) * losses.period
   shorter_ends_alike(
     losses.counted_sender(other),
     losses.counted_sender(number),
@@ -110,7 +109,6 @@ proof fn later_attempt_is_alike(losses: Losses, number: Int, other: Int, settled
     losses.counted_timeout(),
   )
 
-  prove plain_sent(losses, other) == fewer
   shorter_starts_alike(shorter, sender, losses.period)
   shorter_starts_alike(shorter, sender, fewer - 1)
   if sent == sender.packets.count {
@@ -172,7 +170,6 @@ proof fn restart_is_never_sooner(
 
   if packet > 0 {
     restart_is_never_sooner(sender, restarted, first, timeout, packet - 1)
-    never_beats_the_pace(restarted, packet)
     spec awaited = sender.replies_needed(first + packet) - 1
     if awaited >= first {
       restart_is_never_sooner(sender, restarted, first, timeout, awaited - first)
@@ -239,7 +236,6 @@ pub proof fn sent_is_counted(losses: Losses, number: Int, packet: Int) {
 
   spec counted = losses.counted_sender(number)
   spec sent = plain_sent(losses, number)
-  attempt_holds_its_loss(losses, number)
   if packet < sent {
     earlier_goes_out(counted, lost, losses.counted_timeout(), packet, sent - 1)
   } else if goes_out(counted, lost, losses.counted_timeout(), packet) {

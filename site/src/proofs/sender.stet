@@ -120,21 +120,12 @@ pub proof fn gap_after_loss(sender: Sender, lost: Int, packet: Int) {
     gap >= sender.round_trip
   }
 
-  spec size = round_size(sender.full_window(), lost, sender.first_window())
   spec needed = sender.replies_needed(packet)
-  packets_are_spaced(sender, lost, packet)
   rounds_match_packets(sender, lost)
-  rounds_match_packets(sender, packet - 1)
   one_pause_follows(sender, lost, packet - 1, sender.first_window())
   if needed > lost {
     packets_are_spaced(sender, lost, needed - 1)
   } else if needed > 0 {
     packets_are_spaced(sender, needed - 1, lost)
-  }
-
-  if packet - lost < size {
-    prove (packet - lost + 1) * sender.pace <= size * sender.pace
-  } else {
-    prove (packet - lost) * sender.pace >= size * sender.pace
   }
 }

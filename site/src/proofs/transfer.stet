@@ -98,8 +98,6 @@ proof fn times_scale(transfer: Transfer, other: Transfer, factor: Int) {
     time_scales(transfer.setup.links[at], link, factor, full)
   }
 
-  prove transfer.setup.slowest().bits_per_second
-    <= transfer.setup.links[other.setup.slowest_at()].bits_per_second
   time_scales(
     transfer.setup.slowest(),
     other.setup.slowest(),
@@ -122,8 +120,6 @@ proof fn links_time_the_server(transfer: Transfer) {
   spec full = transfer.sender.packets.full_bytes + header_bytes
   prove every link in transfer.setup.links {
     exact_time(link, full) <= exact_time(transfer.setup.slowest(), full)
-  } by {
-    time_scales(transfer.setup.slowest(), link, 1, full)
   }
 }
 
@@ -151,7 +147,6 @@ proof fn doubling_keeps_the_turns(transfer: Transfer, faster: Transfer) {
   claim transfer.sender.packets.count == 1 or turns_agree(transfer, faster)
 
   links_time_the_server(transfer)
-  links_time_the_server(faster)
   faster_keeps_its_turns(transfer.setup, transfer.sender, faster.setup, faster.sender)
   turns_are_near_the_round_trip(faster.setup, faster.sender)
 }

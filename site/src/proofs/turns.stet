@@ -15,10 +15,6 @@ proof fn ticks_are_near_time(link: Link, bytes: Int, speed: Int) {
   spec sending = bytes * 8 * Int(second) * speed / link.bits_per_second
   claim (exact_time(link, bytes) - 1) * speed <= sending <= exact_time(link, bytes) * speed
   claim sending <= bytes * 8 * Int(second)
-
-  prove (exact_time(link, bytes) - 1) * speed * link.bits_per_second
-    <= bytes * 8 * Int(second) * speed
-  prove bytes * 8 * Int(second) * speed <= exact_time(link, bytes) * speed * link.bits_per_second
 }
 
 proof fn round_trip_is_near(links: [Link], bytes: Int, speed: Int) {
@@ -135,14 +131,10 @@ pub proof fn faster_keeps_its_turns(setup: Setup, sender: Sender, other: Setup, 
   spec speed = setup.slowest().bits_per_second
   spec by_hand = plain_by_hand(setup, bytes)
   spec delay = signal_time(setup.links)
-  prove speed <= setup.links[other.slowest_at()].bits_per_second
-  prove other.slowest().bits_per_second <= other.links[setup.slowest_at()].bits_per_second
-  prove other.slowest().bits_per_second == 2 * speed
   only_delays_gain_ticks(setup.links, other.links, bytes, speed)
   round_trip_is_near(setup.links, bytes, speed)
   round_trip_is_near(other.links, bytes, 2 * speed)
   turns_are_near_the_round_trip(setup, sender)
-  prove delay * speed >= 0
   more_ticks_are_more_turns(
     round_trip_ticks(setup.links, bytes, speed),
     round_trip_ticks(other.links, bytes, 2 * speed),
@@ -151,12 +143,9 @@ pub proof fn faster_keeps_its_turns(setup: Setup, sender: Sender, other: Setup, 
   prove plain_by_hand(other, bytes) >= by_hand
   prove if delay == 0 { plain_by_hand(other, bytes) == by_hand }
   if is_rounding_slight(setup) and 2 * delay < sender.pace {
+    // A turn outlasts the rounding of a round trip, so no more are counted than there are by hand.
     prove sender.pace >= 200
     prove turns <= by_hand
-    if delay > 0 {
-      prove (turns - 1) * sender.pace < sender.round_trip
-      prove (turns - 1) * (2 * faster.pace - 1) <= (turns - 1) * sender.pace
-      prove (turns - 1) * faster.pace < faster.round_trip
-    }
+    if delay > 0 { prove (turns - 1) * faster.pace < faster.round_trip }
   }
 }
