@@ -1,11 +1,11 @@
 import ./doubling { doublings_of, effect_text }
-import ./facts { contents_text, throughput_of }
+import ./facts { contents_text, once_started, throughput_of }
 import ./go_back_n { SmallLossy }
 import ./ladder { Ladder }
 import ./packets { Packets }
 import ./shares { Shares }
 import ./snapshot { Snapshot }
-import ./stretch { Stretch, last_stretch }
+import ./stretch { Stretch, last_stretch, stretch_after, stretch_before }
 import ./timeline { Timeline }
 import ./transfer { Transfer }
 import ./units { time_text }
@@ -150,6 +150,9 @@ fn work_out_and_draw(setup: Setup) {
   expect not Verdict(transfer).reason.is_empty() and transfer.throughput() >= 0
   expect transfer.extra_copies() >= transfer.losses.count and not gap_advice(transfer).is_empty()
   expect not throughput_of(transfer).is_empty()
+  expect not once_started(transfer).speed.is_empty()
+  expect not time_text(transfer.until_first_packet()).is_empty()
+  expect not time_text(transfer.after_first_packet()).is_empty()
   expect not contents_text(transfer.sender.packets).is_empty()
   expect Shares(Transfer(setup.sped_up(16))).total <= transfer.total()
   for row in doublings_of(setup) {
@@ -168,5 +171,7 @@ fn work_out_and_draw(setup: Setup) {
     labels = stretch.ticks().map(tick => stretch.clock_text(tick))
     expect 3 <= labels.size <= 11 and Set.of(labels).size == labels.size
     expect Snapshot(Timeline(transfer), stretch.to).arrived_bytes <= setup.file_bytes
+    expect -1 <= stretch_before(Timeline(transfer), number) < number
+    expect number < stretch_after(Timeline(transfer), number) <= last_stretch(transfer) + 1
   }
 }

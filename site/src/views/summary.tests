@@ -124,3 +124,12 @@ test "the sum keeps each number on one line with its unit, and the facts fit" {
     expect not tab.overflows_horizontally(css(".facts"))
   }
 }
+
+test "the longest sum fits too" {
+  tab = open_download(Setup { ..simple(), file_bytes: 1_000_000_000_000, packet_bytes: 43 })
+  for width in [1280, 961, 641, 320] {
+    tab.resize(width, 800)
+    expect not tab.overflows_horizontally(css(".facts"))
+    expect not tab.overflows_horizontally(css("#packets"))
+  }
+}
