@@ -88,8 +88,8 @@ by Go-Back-N:
   timeout is finished first, and one that would begin just then doesn't.
 - A timeout that's within rounding of a turn's start falls on it, as it would by hand. Each link's
   time for a message is rounded up to a picosecond, so a round trip of exactly three turns can come
-  out a little longer. The fourth turn still doesn't begin. Only a timeout that counts as the round
-  trip needs this, since a longer one isn't rounded.
+  out a little longer. The fourth turn still doesn't begin. Only a timeout that's the round trip, to
+  within that rounding, needs this. A longer one is exact, and rounding never makes a turn early.
 - Where no link has a delay, the hand count settles it both ways, so a turn that by hand begins a
   fraction of a picosecond before the timeout is finished. Otherwise it would begin on slow links
   and not on fast ones, and links twice as fast could more than halve the download.
@@ -137,6 +137,8 @@ overflowing, is only tested, across the form's whole range and at mixes of its l
 | The sum under "Sent as" is true, comes to the file's size, and counts every packet. | `facts.stet` |
 | **Throughput never exceeds any link's speed,** even with the handshakes and the request left out. | `transfer.stet` |
 | Nor does the rounded throughput that's shown. It's at most 1% below the true one, in whole bits a second. | `facts.stet` |
+| **The time to the first packet and the time after it add up to the total,** before rounding. The first is the handshakes, the request and that packet's trip, and the attempt that lost it if one did. The second is 0 just for a file of one packet, which is "Too short to measure". | `transfer.stet`, `facts.stet` |
+| **The speed once it starts never exceeds any link's.** It's the bits after the first packet over the time after it, or the slowest link's speed if that's less, and is said to be capped just then. It's rounded as Throughput is. | `transfer.stet`, `facts.stet` |
 | **The window, or slow start, is blamed only if the server sits idle waiting for a reply that comes,** and never for a timeout. One of them is always blamed if most of the time is waiting, unless packets are lost and an unlimited window would save nothing. | `bottleneck.stet` |
 | **The window is never blamed if an unlimited one would save nothing.** That's for links of up to 300 times the form's top speed. | `bottleneck.stet` |
 | Lost packets are blamed just when some are lost, and they either outweigh what would be named without them or leave nothing for a wider window to save where the window would be named. Otherwise that verdict stands. Their reason gives their number and cost. | `bottleneck.stet`, `verdict.stet` |
@@ -146,7 +148,8 @@ overflowing, is only tested, across the form's whole range and at mixes of its l
 | The handshake or distance is blamed only if it takes some time, and no less than the other or the waiting does. | `bottleneck.stet` |
 | **No reason ends "More speed would help." when links twice as fast save less than a tenth.** The slowest link's reason ends that way whenever they save a tenth or more, and otherwise says that they'd save little. | `verdict.stet` |
 | The ladder says that widening the window closes its gaps just when an unlimited one would end at least half of the idle time. It never puts them down to slow start when that's off. | `verdict.stet` |
-| Links twice as fast never make a download longer, and at best they halve it, apart from one turn for each loss. | `transfer.stet` |
+| **Links twice as fast never make a download longer, and at best they halve it, losses included.** The halving is for up to 100 links whose slowest is at most 1,000 Gbps, which covers all that the form takes. Beyond that, they may save one turn more for each loss. | `transfer.stet` |
+| **Settling a timeout by hand changes whether a packet is sent only if its turn starts within rounding of the timeout,** which is under 4 picoseconds for each link. Any other is sent just if it starts before the timeout and the window has room. | `transfer.stet` |
 | The table of doublings has one row for each input. A row doubles that input and no other, and its total is that download's. Its effect says "saves" just when the time is shorter, and gives the difference. | `doubling.stet` |
 | Each number comes from its own field of the form, and no download that loses over 100,000 packets is accepted. The server's window, starting window and packet size are those, except that packets shrink to fit the window. | `draft.stet`, `transfer.stet` |
 | The server's pace and round trip are just what the links take, and no longer. | `route.stet`, `transfer.stet` |
@@ -168,19 +171,24 @@ The proofs stop at these places, and the rest is only tested:
   never queues behind one that's thrown away. A second simulation (`go_back_n.tests`) has a student
   who decides on each copy, and follows it over every link. Each copy's times and fate, the ladder
   and playback are compared with it.
+- **That a timeout near a turn's start is settled as it would be by hand.** The claims say that
+  nothing else changes, and that the halving holds. That second simulation keeps an exact clock
+  beside its rounded one, and is compared with the calculator on and beside such ties. The server
+  still goes back at the rounded timeout, so a total can be some picoseconds above the one by hand.
 - **Turning text into numbers and back.** The claims say which field is read and which number is
   shown, but not that its digits and unit are right. Tests read back sizes, speeds and times of many
   lengths, and the doublings' labels, values and percentages.
 - **That a good form is accepted.** The claims say what a form's download is if it has one, and not
   when it has one. Nor do they cover how **Try** fills in the form.
 - **What the views draw.** No claim covers a view. `figures.tests` opens drawn downloads in the page,
-  and compares the total, the throughput, the packets' sum, the saving at twice the speed and the
-  whole table of doublings, in its order, with the simulation.
+  and compares the total, the throughput, the first packet, the speed once it starts, the packets'
+  sum, the saving at twice the speed and the whole table of doublings, in its order, with the
+  simulation.
 - **Which cause is named** in the cases that the rules above leave open, and the window that's
   advised.
 - **The ladder, playback, the chart of faster links, undo and links.** Page tests compare their
-  figures with ones worked out by hand. Times are shown to three digits, so the shown shares may not
-  add up exactly.
+  figures with ones worked out by hand, and the stretches that are passed over are compared with the
+  simulation. Times are shown to three digits, so the shown ones may not add up exactly.
 
 The simulation gets small downloads, and lifelike ones (`lifelike.tests`) of up to 7,000 packets of
 576 to 65,535 bytes, over up to eight links of 56 kbps to 800 Gbps. It also gets the examples, and
@@ -189,10 +197,11 @@ small files, and one that loses 100,000 packets. Larger ones rest on the proofs.
 
 ## The code
 
-In site/src, `setup`, `packets`, `sender`, `route`, `losses`, `transfer`, `shares`, `bottleneck`
-and `doubling` are the rules, and `verdict` and `facts` put them into words. `losses` cuts a download
-into attempts and adds up like ones together, so 100,000 losses take about as long to work out as a
-few. `journey` is a model that only the prover uses. Their longer proofs are in `proofs/`.
+In site/src, `setup`, `packets`, `sender`, `route`, `turns`, `losses`, `transfer`, `shares`,
+`bottleneck` and `doubling` are the rules, and `verdict` and `facts` put them into words. `losses`
+cuts a download into attempts and adds up like ones together, so 100,000 losses take about as long
+to work out as a few. `turns` counts the turns in a round trip as they'd be counted by hand.
+`journey` is a model that only the prover uses. Their longer proofs are in `proofs/`.
 `timeline`, `rounds`, `stretch`, `ladder` and `snapshot` lay out the ladder. `entry` and `draft`
 read the form. `state` and `playback` hold the vars, and `views/` draws the page.
 
