@@ -128,6 +128,23 @@ test "every mix of the form's limits can be worked out and drawn, with losses" {
   work_out_and_draw(Setup { ..setup, loss: Loss { chosen, timeout_microseconds: limit(:timeout) } })
 }
 
+test "a stretch with a loss in every round trip can be drawn" {
+  fast = Link {
+    name: "Link",
+    bits_per_second: Quantity.speed.most,
+    delay_microseconds: Quantity.delay.most,
+  }
+
+  work_out_and_draw(Setup {
+    ..losing(:one_in(3)),
+    file_bytes: 238_418,
+    links: [fast, fast, Link { ..fast, bits_per_second: 1000 }],
+    packet_bytes: 41,
+    window_bytes: Quantity.size.most,
+    handshake: :tls12,
+  })
+}
+
 fn at_limits() -> Setup {
   link = Link { name: "Link", bits_per_second: limit(:speed), delay_microseconds: limit(:delay) }
   others = List.filled(each(0, max_links - 1), Link { ..link, bits_per_second: limit(:speed) })
@@ -166,7 +183,12 @@ fn work_out_and_draw(setup: Setup) {
     lines = ladder.bursts.sum(burst => burst.packets().size)
 
     // A timeout can fill a whole stretch.
-    expect (lines > 0 or not ladder.timeouts.is_empty()) and lines < 250
+    expect lines > 0 or not ladder.timeouts.is_empty()
+
+    // A stretch has room for 150 lines, and an eighth more may be in flight as it begins. Besides
+    // those, both ends of each band are drawn. It holds up to 16 attempts, of about five bands.
+    bands = ladder.bursts.sum(burst => burst.bands.size)
+    expect lines < 175 + 2 * bands and bands < 80
     expect Timeline(transfer).next_loss(stretch.to).map(time => time > stretch.to) != false
     labels = stretch.ticks().map(tick => stretch.clock_text(tick))
     expect 3 <= labels.size <= 11 and Set.of(labels).size == labels.size
