@@ -32,8 +32,9 @@ The brief leaves these open, so they're this page's choices.
 - Routers store and forward. A link has the same speed and delay both ways.
 - The window is in bytes, so a short last packet may fit where a full one wouldn't. A window that's
   smaller than a packet shrinks the packets. With slow start, it grows by a packet for each reply.
-- The server spaces its packets to suit the slowest link, which changes no arrival time. So "idle"
-  means that the window held a packet back, and not that a fast server is ahead of a slow link.
+- The server spaces its packets to suit the slowest link. So "idle" means that the window held a
+  packet back, and not that a fast server is ahead of a slow link. With nothing lost, the spacing
+  changes no arrival time. With losses it can, since a timeout runs from when its packet left.
 - Sending is the file itself, headers and relaying together. The bottleneck is the largest of
   waiting, handshakes, distance and sending, where sending counts only for what instant links would
   save. Waiting is put down to slow start if most of it would be left with an unlimited window, and
@@ -128,6 +129,14 @@ In the results:
 These are proved for every input on which the calculation returns. That it does return, without
 overflowing, is only tested, across the form's whole range and at mixes of its limits.
 
+The rules are about the page's own clock, which rounds each link's time for a message up to a
+picosecond. That can differ from working by hand in two ways:
+
+- The rounding adds up, by as much as a microsecond for each million packets sent. So the last
+  digits of a large download's total can be off, and a very long timeout can hold one turn too few.
+- A window that by hand lasts exactly a round trip can seem a picosecond short. The page then
+  shows a tiny wait, suggests widening the window, and advises one packet too many.
+
 | Rule | Where |
 |-|-|
 | **The packets' contents add up to the file's size, to the byte.** None is empty, and only the last can be short. | `packets.stet` |
@@ -137,19 +146,19 @@ overflowing, is only tested, across the form's whole range and at mixes of its l
 | The sum under "Sent as" is true, comes to the file's size, and counts every packet. | `facts.stet` |
 | **Throughput never exceeds any link's speed,** even with the handshakes and the request left out. | `transfer.stet` |
 | Nor does the rounded throughput that's shown. It's at most 1% below the true one, in whole bits a second. | `facts.stet` |
-| **The time to the first packet and the time after it add up to the total,** before rounding. The first is the handshakes, the request and that packet's trip, and the attempt that lost it if one did. The second is 0 just for a file of one packet, which is "Too short to measure". | `transfer.stet`, `facts.stet` |
-| **The speed once it starts never exceeds any link's.** It's the bits after the first packet over the time after it, or the slowest link's speed if that's less, and is said to be capped just then. It's rounded as Throughput is. | `transfer.stet`, `facts.stet` |
-| **The window, or slow start, is blamed only if the server sits idle waiting for a reply that comes,** and never for a timeout. One of them is always blamed if most of the time is waiting, unless packets are lost and an unlimited window would save nothing. | `bottleneck.stet` |
-| **The window is never blamed if an unlimited one would save nothing.** That's for links of up to 300 times the form's top speed. | `bottleneck.stet` |
-| Lost packets are blamed just when some are lost, and they either outweigh what would be named without them or leave nothing for a wider window to save where the window would be named. Otherwise that verdict stands. Their reason gives their number and cost. | `bottleneck.stet`, `verdict.stet` |
+| **The time to the first packet and the time after it add up to the total,** before rounding. The first is the handshakes, the request and that packet's trip, plus the time until the server goes back if that packet is lost. A file of one packet has no time after it, and is "Too short to measure". Any other has some. | `transfer.stet`, `facts.stet` |
+| **The speed once it starts never exceeds any link's.** It's the bits after the first packet over the time after it, or the slowest link's speed if that's less. Only then is it called capped. It's rounded as Throughput is. | `transfer.stet`, `facts.stet` |
+| **The window, or slow start, is blamed only if the server sits idle waiting for a reply that comes,** and never for a timeout. One of them is always blamed if the share for waiting is over half of the total, unless packets are lost and an unlimited window would save nothing. | `bottleneck.stet` |
+| **The window is never blamed if an unlimited one would save nothing.** That's proved for links of up to 300 times the form's top speed. | `bottleneck.stet` |
+| When packets are lost, they're blamed if they cost more than what would be named without them. They're also blamed in place of the window, if an unlimited one would save nothing. Otherwise the bottleneck is the same as with nothing lost. Their reason gives their number and cost. | `bottleneck.stet`, `verdict.stet` |
 | **A window that holds the whole file, or lasts a round trip, is never blamed.** Nor is slow start, if it's off or starts with that much. | `bottleneck.stet` |
 | **Slow start is never blamed if an unlimited window would save more than turning it off,** with nothing lost. With losses, that's only tested. The reason for either warns just when changing it alone would leave most of the waiting. | `bottleneck.stet`, `verdict.stet` |
 | **A download that's mostly sending is never blamed on the handshake, distance or slow start.** When sending is blamed, headers are named if they outweigh the file, and otherwise the slowest link. | `bottleneck.stet` |
 | The handshake or distance is blamed only if it takes some time, and no less than the other or the waiting does. | `bottleneck.stet` |
 | **No reason ends "More speed would help." when links twice as fast save less than a tenth.** The slowest link's reason ends that way whenever they save a tenth or more, and otherwise says that they'd save little. | `verdict.stet` |
 | The ladder says that widening the window closes its gaps just when an unlimited one would end at least half of the idle time. It never puts them down to slow start when that's off. | `verdict.stet` |
-| **Links twice as fast never make a download longer, and at best they halve it, losses included.** The halving is for up to 100 links whose slowest is at most 1,000 Gbps, which covers all that the form takes. Beyond that, they may save one turn more for each loss. | `transfer.stet` |
-| **Settling a timeout by hand changes whether a packet is sent only if its turn starts within rounding of the timeout,** which is under 4 picoseconds for each link. Any other is sent just if it starts before the timeout and the window has room. | `transfer.stet` |
+| **Links twice as fast never make a download longer, and at best they halve it, losses included.** The halving is for up to 100 links whose slowest is at most 1,000 Gbps, which covers all that the form takes. Beyond that, they may save half, plus one packet's turn for each loss. | `transfer.stet` |
+| **After a loss, the server sends each packet that the window has room for and whose turn starts before the timeout, and no other.** The one exception is a turn that starts within rounding of the timeout, which is under 4 picoseconds for each link. | `transfer.stet` |
 | The table of doublings has one row for each input. A row doubles that input and no other, and its total is that download's. Its effect says "saves" just when the time is shorter, and gives the difference. | `doubling.stet` |
 | Each number comes from its own field of the form, and no download that loses over 100,000 packets is accepted. The server's window, starting window and packet size are those, except that packets shrink to fit the window. | `draft.stet`, `transfer.stet` |
 | The server's pace and round trip are just what the links take, and no longer. | `route.stet`, `transfer.stet` |
@@ -161,11 +170,11 @@ overflowing, is only tested, across the form's whole range and at mixes of its l
 
 The proofs stop at these places, and the rest is only tested:
 
-- **That spacing the packets changes no arrival.** The proofs are about a server that does space
-  them. The total, each packet's arrival and the time lost to waiting are compared, to the
-  picosecond, with a separate simulation whose server doesn't (`simulation.tests`). That also checks
-  the constants that the claims share with the code, such as the header's size and each handshake's
-  round trips.
+- **That spacing the packets changes no arrival, with nothing lost.** The proofs are about a server
+  that does space them. The total, each packet's arrival and the time lost to waiting are compared,
+  to the picosecond, with a separate simulation whose server doesn't (`simulation.tests`). That also
+  checks the constants that the claims share with the code, such as the header's size and each
+  handshake's round trips.
 - **That the student and the links do what the server counts on after a loss.** The proofs take it
   that the student keeps just the packets before the lost one, and that a copy that's sent again
   never queues behind one that's thrown away. A second simulation (`go_back_n.tests`) has a student
@@ -174,7 +183,7 @@ The proofs stop at these places, and the rest is only tested:
 - **That a timeout near a turn's start is settled as it would be by hand.** The claims say that
   nothing else changes, and that the halving holds. That second simulation keeps an exact clock
   beside its rounded one, and is compared with the calculator on and beside such ties. The server
-  still goes back at the rounded timeout, so a total can be some picoseconds above the one by hand.
+  still goes back at the rounded timeout.
 - **Turning text into numbers and back.** The claims say which field is read and which number is
   shown, but not that its digits and unit are right. Tests read back sizes, speeds and times of many
   lengths, and the doublings' labels, values and percentages.
