@@ -132,7 +132,7 @@ overflowing, is only tested, across the form's whole range and at mixes of its l
 The rules are about the page's own clock, which rounds each link's time for a message up to a
 picosecond. That can differ from working by hand in two ways:
 
-- The rounding adds up, by as much as a microsecond for each million packets sent. So the last
+- The rounding adds up, often by about a microsecond for each million packets sent. So the last
   digits of a large download's total can be off, and a very long timeout can hold one turn too few.
 - A window that by hand lasts exactly a round trip can seem a picosecond short. The page then
   shows a tiny wait, suggests widening the window, and advises one packet too many.
