@@ -56,3 +56,61 @@ connection and no loss.
   and a reload over a mistake.
 - Too slight to count: a reload within 0.3 s of a change misses that change. On a phone, the
   playhead's label can push the page a few pixels sideways late in a very long download.
+
+## 2027-01-09, a second review, of f1d224e
+
+No wrong figure was found. There are two small bugs in the layout, both of which hide numbers. The
+code is as it was for the review above, so its two bugs are still open.
+
+### Bugs
+
+**1. On a narrow phone, a link's speed and delay read as other numbers.** Open the page on a touch
+screen 320 pixels wide, and look at the form. Touch has to be emulated too, since with a mouse these
+numbers fit.
+
+- Right: "Slides from Singapore" has links of 10 Gbps and 25 Mbps, and a delay of 18 ms. A student
+  has to be able to read the numbers that the results are for.
+- The page: they read "1.. Gbps", "2. Mbps" and "1. ms". Every example has at least one field that's
+  cut. The ladder's "To the end" button also pushes the page 27 pixels sideways. At 360 pixels the
+  examples fit, but a delay of 1000 ms reads "1… ms".
+
+**2. At 1,024 pixels wide, playback hides the window's size.** Open "Slides from Singapore" in a
+window of 1,024 by 768, as on a projector, and drag Time nine tenths of the way along.
+
+- Right: "In flight: 62.78 KB of 64 KB" and "Arrived: 353.32 KB of 3 MB", as at 1,280. Playback is
+  there to watch the window fill, and this is the only place that gives the size it has grown to.
+- The page: "In flight: 62.78 KB of …" and "Arrived: 353.32 KB of…", with no tooltip or scrolling to
+  show the rest. It's so from 961 to about 1,080 pixels, and from 641 to about 660.
+
+### For the owner to decide
+
+- **The ladder blames slow start alone for a gap that the window causes too.** Take "Slides from
+  Singapore" with a file of 20 KB and a window of 15 KB, so that the window starts full. The ladder
+  says "The orange gaps come from slow start, so a wider window won't close them." Turning slow start
+  off changes nothing: the gap is still 45.7 ms, and the total 0.202365 s. Both have to change. The
+  bottleneck's reason warns of that when it names either one, but here it names the handshake.
+- **The table of doublings doesn't fit from 961 to about 1,175 pixels.** At 1,024, it ends at
+  "saves 45.7" and "saves 1.18", where one is ms and the other s. The units, the percentages and Try
+  are there only after scrolling it sideways.
+- **Try can move its own row,** so a second click in the same place doubles something else. In
+  "Slides from Singapore", three clicks on the window's Try double it twice, and then every link's
+  speed. Another row ends up under the pointer after 18 of the examples' 82 Try buttons. A quick
+  double click counted once, and Undo takes each change back.
+
+### What was tried
+
+- About 960 drawn downloads in the released page, in Chromium, against a new simulation that follows
+  each copy and reply. It rounds as the page does, and left out timeouts within rounding of a turn.
+  It compared what the review above didn't: the seven shares, the bottleneck, the advised window,
+  10,000 rows of doublings and the chart of faster links. In 2,100 stretches of the ladder it
+  compared each line, gap and stripe and the number of crosses, and 21,000 readings of playback.
+  Nothing differed.
+- About 170,000 lifelike downloads in that simulation alone, following each piece of advice to see
+  whether it helps. That found the ladder's sentence above.
+- About 1,000 mixes of the form's limits, going through Next loss, Later, Earlier and the end of
+  playback. None panicked or took a second.
+- Moving links by mouse and by keyboard, and then editing, Try and Undo. Try in a table that's sorted
+  another way, Back after opening another link, a link with a tracking parameter added, and Copy
+  link over plain HTTP. Widths from 320 to 1,400 pixels, and phones and tablets with touch.
+- Too slight to count: a reload turns an unnamed link's "Link 4" into its name, so after removing one
+  link and adding another, two can be called "Link 4".
