@@ -1,12 +1,15 @@
 // Checks that figures are whole on narrow screens, with a mouse or with touch.
 import test_tabs { BrowserTab, css, open_blank_tab }
+import ../examples { Example }
+import ../setup { Link, Setup }
+import ../sharing { address_of }
 
 with test_tabs
 
-fn open_page(has_touch: Bool) -> BrowserTab {
+fn open_page(has_touch: Bool, setup: Setup = Example.slides.setup()) -> BrowserTab {
   tab = open_blank_tab()
   if has_touch { tab.add_touch_screen() }
-  tab.visit("/")
+  tab.visit("/{address_of(setup)}")
   tab
 }
 
@@ -36,4 +39,41 @@ test "a narrow touch screen shows all of each link's speed and delay" {
     tab.resize(width, 700)
     expect not tab.overflows_horizontally(css("html, .field input, .field select"))
   }
+}
+
+// The narrowest that each layout gets, and some usual screens.
+const widths: List<Int> = [320, 360, 390, 641, 769, 961, 1024, 1200, 1280]
+
+// Names may be shortened. The rest are hidden, or hang their marks and labels outside themselves.
+const may_overflow = ".title input, .spans span:first-child, .sr-only, .ladder, .stops, .plot, "
+  + ".playhead, .bar, option, svg, svg *"
+
+fn check_nothing_is_cut(tab: BrowserTab) {
+  tab.type("Time", "900")
+  words = tab.texts(css(".savings td:is(:nth-child(2), :nth-child(3))"))
+  for width in widths {
+    tab.resize(width, 800)
+    expect not tab.overflows_horizontally(css("html, .panel, .panel :not({may_overflow})"))
+
+    // A cell that's narrower than one of its words would break it, as in "3,0" above "00 B".
+    for at, cell in tab.bounding_boxes(css(".savings td:is(:nth-child(2), :nth-child(3))")) {
+      expect words[at].words().list().all(word => cell.width >= 6.0 * F64(word.char_count()))
+    }
+  }
+}
+
+test "nothing but a name is cut off in any example" {
+  set_time_limit(120s)
+  check_nothing_is_cut(open_page(each(false, true), each(Example.all).setup()))
+}
+
+test "nothing but a name is cut off when links have four digits, and the longest names" {
+  set_time_limit(120s)
+  links = List.filled_by(each(1, 3, 8), at => Link {
+    name: "W".repeat(24),
+    bits_per_second: [888_800_000, 8_888_000, 1_000_000_000_000][at % 3],
+    delay_microseconds: [888_800, 8_888_000, 8888][at % 3],
+  })
+
+  check_nothing_is_cut(open_page(each(false, true), Setup { ..Example.slides.setup(), links }))
 }
