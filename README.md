@@ -57,6 +57,9 @@ The brief leaves these open, so they're this page's choices.
 - The address holds the last download that had no mistake, and a reload opens that. So while a field
   has a mistake, the browser asks before it reloads or leaves. It holds only the download, and not
   a field that's switched off.
+- From 320 pixels up, with a mouse or touch, the examples' figures and their units are whole, and so
+  is a link's speed or delay of up to four digits. Neither the page nor the table scrolls sideways
+  for them. Names may be shortened.
 
 ### As a browser would report it
 
@@ -192,7 +195,7 @@ The proofs stop at these places, and the rest is only tested:
 - **What the views draw.** No claim covers a view. `figures.tests` opens drawn downloads in the page,
   and compares the total, the throughput, the first packet, the speed once it starts, the packets'
   sum, the saving at twice the speed and the whole table of doublings, in its order, with the
-  simulation.
+  simulation. `layout.tests` measures every panel at nine widths, for anything that's cut off.
 - **Which cause is named** in the cases that the rules above leave open, and the window that's
   advised.
 - **The ladder, playback, the chart of faster links, undo and links.** Page tests compare their

@@ -76,5 +76,15 @@ body { background: var(--paper) }
 .panel .lead { margin: 0.2rem 0 1rem; color: var(--muted-foreground) }
 .panel > header { display: flex; flex-wrap: wrap; justify-content: space-between; align-items: center; --gap: 0 }
 
-.savings { --background: var(--card) }
+.savings { container-type: inline-size; --background: var(--card) }
 .savings th:nth-child(4) { text-align: start }
+
+/* The table wraps in place of scrolling sideways. Only a name may break in the middle of a word. */
+.savings td { white-space: normal; overflow-wrap: normal }
+.savings td:first-child { overflow-wrap: anywhere }
+.savings td:nth-child(2) { min-width: 4em }
+.savings td.numeric { white-space: nowrap }
+
+@media (60rem < width < 75rem) {
+  .savings :is(th, td) { padding-inline: 0 0.9rem; font-size: 0.875rem }
+}

@@ -5,8 +5,13 @@
 .stop { display: flex; align-items: center; gap: 0.45rem; margin: 0; font-weight: 600 }
 .stop button { margin-left: auto }
 
-.link-fields { display: grid; flex: 1; grid-template-columns: 3fr 2fr; gap: 0 0.5rem; min-width: 0 }
-.title { display: flex; grid-column: 1 / -1; align-items: center; gap: 0.25rem }
+/* Each field keeps room for four digits and its unit. If both don't fit, the delay goes below. */
+.link-fields { display: flex; flex: 1; flex-wrap: wrap; gap: 0.15rem 0.5rem; min-width: 0 }
+.link-fields :global(.field) { flex: 1 1 16ch }
+.link-fields :global(.field + .field) { flex-basis: 11.5ch }
+.link-fields :global(.field input) { padding-right: 0 }
+
+.title { display: flex; width: 100%; align-items: center; gap: 0.25rem }
 
 .title input {
   flex: 1;

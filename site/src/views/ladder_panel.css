@@ -7,6 +7,12 @@
 .pager { display: flex; align-items: center }
 .pager span { min-width: 9rem; text-align: center }
 
+/* Beside four buttons that suit a finger, the times may need two lines. */
+@media (max-width: 24rem) {
+  .pager { width: 100% }
+  .pager span { flex: 1; min-width: 0 }
+}
+
 .key { display: flex; flex-wrap: wrap; justify-content: center; gap: 0.3rem 1.2rem; margin: 0; padding: 0; list-style: none; font-size: 0.8rem }
 .key + .key { margin-top: 0.3rem }
 .key li { display: flex; align-items: center; gap: 0.4rem; margin: 0 }

@@ -13,7 +13,8 @@ p { margin: 0 }
 .ends { display: flex; justify-content: space-between; margin: 0 -0.8rem 0.2rem -1.3rem; font-size: 0.9rem }
 .spans { display: flex; align-items: end }
 .spans p { flex: 1; min-width: 0; padding: 0 0.2rem; text-align: center }
-.spans span { display: block; overflow: hidden; text-overflow: ellipsis }
+.spans span { display: block }
+.spans span:first-child { overflow: hidden; text-overflow: ellipsis }
 .spans span + span { color: var(--muted-foreground) }
 
 .rounds, .plot, .clock { position: relative; grid-row: 2 }
@@ -43,7 +44,7 @@ line, polyline { fill: none; vector-effect: non-scaling-stroke }
 .greeting:not(.from-server) { right: 0.4rem; padding: 0 0.2rem; border-radius: 3px; background: var(--card) }
 
 .pause, .timeout { position: absolute; left: -5px; display: flex; align-items: center }
-.pause::before, .timeout::before { content: ""; width: 8px; height: 100%; border-radius: 4px; background: var(--waiting) }
+.pause::before, .timeout::before { content: ""; flex: none; width: 8px; height: 100%; border-radius: 4px; background: var(--waiting) }
 .timeout::before { background: var(--timeout) }
 
 .pause span, .timeout span {
@@ -56,7 +57,7 @@ line, polyline { fill: none; vector-effect: non-scaling-stroke }
   white-space: nowrap;
 }
 
-.timeout span { color: var(--lost) }
+.timeout span { color: var(--lost); white-space: normal }
 
 .cross { position: absolute; left: 100%; display: flex; translate: -50% -50%; color: var(--lost); font-size: 1.3rem }
 .cross :global(svg) { width: 1em; height: 1em; stroke-width: 3.5 }
@@ -66,7 +67,9 @@ line, polyline { fill: none; vector-effect: non-scaling-stroke }
 
 @media (max-width: 40rem) {
   .ladder { grid-template-columns: 5rem minmax(0, 1fr) 3.2rem; font-size: 0.7rem }
-  .crowded p { display: grid; align-content: center; max-height: 6rem; padding: 0; writing-mode: vertical-rl; text-align: end; white-space: nowrap }
+
+  /* Eight links leave room for only one line each, in which the name gives way to the speed. */
+  .crowded p { display: flex; justify-content: end; align-items: center; gap: 0.4rem; max-height: 9rem; padding: 0; writing-mode: vertical-rl; white-space: nowrap }
 }
 
 /* It veils what hasn't happened yet. */

@@ -1,4 +1,5 @@
 .player {
+  container-type: inline-size;
   display: grid;
   grid-template-columns: minmax(0, 1fr);
   gap: 0.4rem;
@@ -18,16 +19,21 @@ p { margin: 0 }
 .invitation, .readout { min-height: 2rem; align-content: center; font-size: 0.85rem; line-height: 1.25 }
 .invitation { color: var(--muted-foreground) }
 
-.readout { display: grid; grid-template-columns: 1.8fr 1fr 1fr; gap: 0.2rem 1rem; align-items: center }
+.readout { display: grid; grid-template-columns: 1.4fr 1fr 1fr; gap: 0.2rem 1rem; align-items: center }
 .readout p { font-weight: 600 }
 .idle p { color: var(--waiting-text) }
 .losing p { color: var(--lost) }
 
 .gauge { min-width: 0; font-size: 0.75rem }
-.gauge span { display: block; overflow: hidden; text-overflow: ellipsis; white-space: nowrap }
+.gauge span { display: block }
 .gauge div { height: 6px; margin-top: 3px; overflow: hidden; border-radius: 3px; background: var(--accent) }
 .gauge i { display: block; height: 100%; background: var(--file) }
 .idle p + .gauge i { background: var(--waiting) }
+
+@container (width < 46rem) {
+  .readout { grid-template-columns: 1fr 1fr }
+  .readout p { grid-column: 1 / -1 }
+}
 
 @media (max-width: 40rem) {
   /* Beside three buttons, the slider would have no room. */
