@@ -1,5 +1,8 @@
 // Reads back the bottleneck and its reason, for downloads that are entered as a student would.
 import test_tabs { BrowserTab, css, open_tab }
+import ../samples { link, simple }
+import ../setup { Setup }
+import ./losses { open_download }
 
 with test_tabs
 
@@ -190,4 +193,34 @@ test "slow start's reason says so when the window would have to be wider too" {
   tab.click("Slow start")
   expect tab.texts(css("#total, .verdict mark")) == ["2.06 s", "slow start"]
   expect reason(tab).ends_with("in each round trip of 507 ms.")
+}
+
+// 60 KB in one packet, which takes 480.32 ms on each link. The request takes 0.32 ms on each.
+fn store_and_forward(link_count: Int) -> Setup {
+  Setup {
+    ..simple(),
+    file_bytes: 60_000,
+    links: List.filled(link_count, link(1, 0)),
+    packet_bytes: 65_535,
+    window_bytes: 64_000,
+    handshake: :open,
+  }
+}
+
+test "relaying is blamed when it takes longer than the file and its headers" {
+  tab = open_download(store_and_forward(8))
+  expect headline(tab) == ["3.845120 s", "relaying"]
+  expect reason(tab)
+    == "Relaying takes 3.36 s, since each router must receive a whole packet before passing it on."
+
+  tab.type("Packet size", "1500")
+  expect headline(tab) == ["0.580000 s", "the slowest link"]
+
+  three = open_download(store_and_forward(3))
+  expect headline(three) == ["1.441920 s", "relaying"]
+  expect reason(three).starts_with("Relaying takes 961 ms,")
+}
+
+test "the slowest link is blamed when relaying only ties with it" {
+  expect headline(open_download(store_and_forward(2))) == ["0.961280 s", "the slowest link"]
 }
