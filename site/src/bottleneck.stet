@@ -144,6 +144,10 @@ fn find_lossless_bottleneck(transfer: Transfer) -> Bottleneck {
     time.distance > 0 and time.distance >= max(time.handshakes, time.waiting)
   }
 
+  // The slowest link's own work is never blamed when relaying takes longer, beyond rounding.
+  spec is_relaying_larger = time.relaying > time.file + time.headers + 2 * setup.links.size
+  claim if result is :link | :headers { not is_relaying_larger }
+
   // Sending is put down to headers if they outweigh the file, and otherwise to the slowest link.
   claim if result is :link | :headers { (result is :headers) == (time.headers > time.file) }
 
