@@ -38,8 +38,9 @@ The brief leaves these open, so they're this page's choices.
 - Sending is the file itself, headers and relaying together. The bottleneck is the largest of
   waiting, handshakes, distance and sending, where sending counts only for what instant links would
   save. Waiting is put down to slow start if most of it would be left with an unlimited window, and
-  otherwise to the window. Sending is put down to headers if they outweigh the file, and otherwise
-  to the slowest link.
+  otherwise to the window. Sending is put down to relaying if that's larger than the file and headers
+  together. Otherwise it's put down to headers if they outweigh the file, or else to the slowest
+  link. Relaying that's ahead by at most 2 picoseconds for each link may be rounding, and is a tie.
 - But when all of the sending is more than half of the total, it's named in place of the handshake,
   distance or slow start. The window may still be named. The exact times are compared, and exactly
   half isn't more than half.
@@ -156,7 +157,7 @@ picosecond. That can differ from working by hand in two ways:
 | When packets are lost, they're blamed if they cost more than what would be named without them. They're also blamed in place of the window, if an unlimited one would save nothing. Otherwise the bottleneck is the same as with nothing lost. Their reason gives their number and cost. | `bottleneck.stet`, `verdict.stet` |
 | **A window that holds the whole file, or lasts a round trip, is never blamed.** Nor is slow start, if it's off or starts with that much. | `bottleneck.stet` |
 | **Slow start is never blamed if an unlimited window would save more than turning it off,** with nothing lost. With losses, that's only tested. The reason for either warns just when changing it alone would leave most of the waiting. | `bottleneck.stet`, `verdict.stet` |
-| **A download that's mostly sending is never blamed on the handshake, distance or slow start.** When sending is blamed, headers are named if they outweigh the file, and otherwise the slowest link. | `bottleneck.stet` |
+| **A download that's mostly sending is never blamed on the handshake, distance or slow start.** When sending is blamed, relaying is named just if it outweighs the file and headers by more than rounding. Otherwise headers are named if they outweigh the file, or else the slowest link. | `bottleneck.stet` |
 | The handshake or distance is blamed only if it takes some time, and no less than the other or the waiting does. | `bottleneck.stet` |
 | **No reason ends "More speed would help." when links twice as fast save less than a tenth.** The slowest link's reason ends that way whenever they save a tenth or more, and otherwise says that they'd save little. | `verdict.stet` |
 | The ladder says that widening the window closes its gaps just when an unlimited one would end at least half of the idle time. It never puts them down to slow start when that's off. | `verdict.stet` |

@@ -24,7 +24,7 @@
 
 .share-file, .blame-link { --share: var(--file) }
 .share-headers, .blame-headers { --share: var(--headers) }
-.share-relaying { --share: var(--relaying) }
+.share-relaying, .blame-relaying { --share: var(--relaying) }
 .share-distance, .blame-distance { --share: var(--distance) }
 .share-handshakes, .blame-handshakes { --share: var(--handshakes) }
 .share-waiting, .blame-window, .blame-slow_start { --share: var(--waiting) }

@@ -13,8 +13,17 @@ import ./sender {
 import ./setup { Link, Setup, header_bytes }
 import ./shares { Shares, losses_add_one_share }
 import ./transfer { Transfer, losses_never_shorten }
+import ./turns { rounding }
 
-pub type Bottleneck = link | headers | distance | handshakes | window | slow_start | lost_packets
+pub type Bottleneck =
+  | link
+  | headers
+  | relaying
+  | distance
+  | handshakes
+  | window
+  | slow_start
+  | lost_packets
 
 // Whether a window holds the whole file, or enough packets to keep some link busy until the first
 // one's reply is back. It looks only at what was entered.
@@ -39,7 +48,7 @@ pub fn find_bottleneck(transfer: Transfer) -> Bottleneck {
   spec usual = find_lossless_bottleneck(lossless)
   spec time = Shares(lossless)
   spec named = match usual {
-    :link | :headers => time.file + time.headers + time.relaying
+    :link | :headers | :relaying => time.file + time.headers + time.relaying
     :distance => time.distance
     :handshakes => time.handshakes
     else => time.waiting
@@ -91,7 +100,7 @@ pub fn find_bottleneck(transfer: Transfer) -> Bottleneck {
 
 fn Bottleneck.cost(self, shares: Shares) -> Picos {
   match self {
-    :link | :headers => shares.sending()
+    :link | :headers | :relaying => shares.sending()
     :distance => shares.distance
     :handshakes => shares.handshakes
     :window | :slow_start => shares.waiting
@@ -131,7 +140,7 @@ fn find_lossless_bottleneck(transfer: Transfer) -> Bottleneck {
   // A download that's mostly sending is never blamed on the handshake, distance or slow start.
   spec time = Shares(transfer)
   claim if 2 * (time.file + time.headers + time.relaying) > transfer.total() {
-    result is :link | :headers | :window
+    result is :link | :headers | :relaying | :window
   }
 
   // The handshake or distance is blamed only if it takes some time, and no less than the other or
@@ -144,11 +153,11 @@ fn find_lossless_bottleneck(transfer: Transfer) -> Bottleneck {
     time.distance > 0 and time.distance >= max(time.handshakes, time.waiting)
   }
 
-  // The slowest link's own work is never blamed when relaying takes longer, beyond rounding.
+  // Sending is put down to relaying just if that outweighs the file and headers, beyond rounding.
   spec is_relaying_larger = time.relaying > time.file + time.headers + 2 * setup.links.size
-  claim if result is :link | :headers { not is_relaying_larger }
+  claim if result is :link | :headers | :relaying { (result is :relaying) == is_relaying_larger }
 
-  // Sending is put down to headers if they outweigh the file, and otherwise to the slowest link.
+  // Otherwise it's put down to headers if they outweigh the file, or else to the slowest link.
   claim if result is :link | :headers { (result is :headers) == (time.headers > time.file) }
 
   shares = Shares(transfer)
@@ -160,7 +169,9 @@ fn find_lossless_bottleneck(transfer: Transfer) -> Bottleneck {
 
   // A window that only just fills the route leaves faster links almost nothing to save, so a small
   // cost can outweigh sending even though the links are busy nearly all the time.
-  if largest != :window and 2 * shares.sending() > shares.total { return cause_of_sending(shares) }
+  if largest != :window and 2 * shares.sending() > shares.total {
+    return cause_of_sending(transfer, shares)
+  }
 
   // A narrow window leaves slow start little room to grow in, and so little to cost.
   if largest == :slow_start and is_widening_better(transfer.setup) { return :window }
@@ -173,7 +184,10 @@ fn largest_cost(transfer: Transfer, shares: Shares) -> Bottleneck {
     return cause_of_waiting(transfer, shares)
   }
 
-  if sending >= max(shares.handshakes, shares.distance) { return cause_of_sending(shares) }
+  if sending >= max(shares.handshakes, shares.distance) {
+    return cause_of_sending(transfer, shares)
+  }
+
   if shares.handshakes > shares.distance { :handshakes } else { :distance }
 }
 
@@ -186,7 +200,12 @@ fn cause_of_waiting(transfer: Transfer, shares: Shares) -> Bottleneck {
   if left > 0 and not does_widening_save(transfer) { :slow_start } else { :window }
 }
 
-fn cause_of_sending(shares: Shares) -> Bottleneck {
+fn cause_of_sending(transfer: Transfer, shares: Shares) -> Bottleneck {
+  // Relaying is rounded up on more links than the others are, which mustn't break a tie.
+  if shares.relaying > shares.file + shares.headers + rounding(transfer.setup.links) {
+    return :relaying
+  }
+
   if shares.headers > shares.file { :headers } else { :link }
 }
 

@@ -80,6 +80,18 @@ test "two equally slow links are blamed, though speeding up either alone wouldn'
   expect bottleneck(Setup { ..simple(), links, file_bytes: 960_000, window_bytes: 9600 }) == :link
 }
 
+test "relaying is named from just over the file and headers, and rounding doesn't break a tie" {
+  // The two faster links together take just as long as the slowest.
+  megabits = each(1, 3, 7, 11, 13)
+  links = [link(megabits, 0), link(2 * megabits, 0), link(2 * megabits, 0)]
+  var setup = Setup { ..simple(), links, file_bytes: 500, handshake: :open }
+  expect bottleneck(setup) == :link
+  expect bottleneck(Setup { ..setup, file_bytes: 10 }) == :headers
+  setup.links[2].bits_per_second -= 1000
+  expect bottleneck(setup) == :relaying
+  expect bottleneck(Setup { ..setup, file_bytes: 10 }) == :relaying
+}
+
 test "sending outranks the handshake from just over half of the time" {
   // The handshakes take 60.24 ms and the distance 20. The request, 80 full packets and a last one
   // of 200 bytes take 80.24 ms to send.
@@ -127,6 +139,7 @@ test "lost packets are weighed against all of the sending, the handshakes or the
   cases: List<(Setup, Bottleneck, Int)> = [
     (Setup { ..roomy, file_bytes: 96_000 }, :link, 100_040),
     (Setup { ..roomy, file_bytes: 48_000, packet_bytes: 64 }, :headers, 128_040),
+    (Setup { ..roomy, links: List.filled(8, link(8, 0)), file_bytes: 1920 }, :relaying, 9320),
     (Setup { ..roomy, handshake: :tls12 }, :handshakes, 60_240),
   ]
 

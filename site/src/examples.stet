@@ -1,4 +1,4 @@
-// Downloads to start from. Between them they show every kind of bottleneck.
+// Downloads to start from. Between them they show every kind of bottleneck but relaying.
 import ./setup { Link, Loss, Setup }
 
 pub table Example | label: Str {

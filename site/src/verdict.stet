@@ -71,6 +71,7 @@ pub fn Verdict.new(transfer: Transfer) -> Verdict {
   culprit = match bottleneck {
     :link => "the slowest link"
     :headers => "headers"
+    :relaying => "relaying"
     :distance => "distance"
     :handshakes => "the handshake"
     :window => "the window"
@@ -113,6 +114,8 @@ fn reason(bottleneck: Bottleneck, transfer: Transfer) -> Text {
     :headers => "At {bytes_text(header_bytes)} a message, the headers come to "
       + "{size_text((sender.packets.count + 1) * header_bytes)} for a file of "
       + "{size_text(setup.file_bytes)}. Most of what {slowest.name} sends isn't the file at all."
+    :relaying => "Relaying takes {time_text(shares.relaying)}, since each router must receive a "
+      + "whole packet before passing it on."
     :distance => "The request's trip there and the file's trip back take "
       + "{time_text(shares.distance)}, however fast the links are. A nearer server would help."
     :handshakes => "Saying hello takes "

@@ -6,7 +6,7 @@ import ./samples { link, losing, simple }
 import ./setup { Handshake, Link, Loss }
 import ./simulation { Small, simulate_download }
 
-test "the examples show every bottleneck" {
+test "the examples show every bottleneck but relaying" {
   expect Example.all.map(example => Verdict(Transfer(example.setup())).bottleneck)
     == [:window, :link, :handshakes, :slow_start, :distance, :headers, :lost_packets, :window]
 }

@@ -43,8 +43,12 @@ pub view Assumptions() {
       <li>
         <b>"When sending is more than half"</b>
         " of the total, the handshake, distance and slow start are never named, though the window "
-        "still may be. In their place, it's headers if they outweigh the file, and otherwise the "
-        "slowest link."
+        "still may be. Sending is named in their place."
+      </li>
+      <li>
+        <b>"Sending"</b>
+        " is put down to relaying if that takes longer than the file and headers together. "
+        "Otherwise, it's headers if they outweigh the file, or else the slowest link."
       </li>
       <li>
         <b>"More speed"</b>

@@ -132,8 +132,11 @@ test "the page explains when sending or slow start is blamed, and when more spee
   notes = open_tab("/").texts(css(".assumptions li"))
   expect notes.has(
     "When sending is more than half of the total, the handshake, distance and slow start are "
-      + "never named, though the window still may be. In their place, it's headers if they "
-      + "outweigh the file, and otherwise the slowest link."
+      + "never named, though the window still may be. Sending is named in their place."
+  )
+  expect notes.has(
+    "Sending is put down to relaying if that takes longer than the file and headers together. "
+      + "Otherwise, it's headers if they outweigh the file, or else the slowest link."
   )
   expect notes.has(
     "Slow start is named for the waiting if an unlimited window would leave most of it, and would "
