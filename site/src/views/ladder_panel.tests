@@ -1,4 +1,4 @@
-import test_tabs { css, open_tab }
+import test_tabs { BrowserTab, css, open_tab }
 import ../measuring { percent }
 import ../samples { losing }
 import ./losses { open_download }
@@ -80,6 +80,39 @@ test "a wider window isn't said to close gaps that it would barely narrow" {
 
   tab.type("Window", "1000")
   expect tab.texts(css(".pause")) == ["idle 483 ms", "idle 459 ms", "idle 411 ms"]
+}
+
+fn advice(tab: BrowserTab) -> Text {
+  tab.texts(css("#ladder-title + .lead")).join("").replace("Time runs down. ", "")
+}
+
+test "gaps aren't put down to slow start alone when turning it off would leave them" {
+  tab = open_tab("/")
+  tab.type("File size", "0.02")
+  tab.type("Window", "15")
+  expect tab.texts(css("#exact-total, .pause")) == ["0.202365 s", "idle 45.7 ms"]
+  expect advice(tab)
+    == "The orange gaps come from slow start and the window, so both have to change."
+
+  tab.click("Slow start")
+  expect advice(tab) == "Widen the window, and watch the orange gaps close."
+  tab.click("Slow start")
+  tab.type("Window", "64")
+  expect advice(tab) == "The orange gaps come from slow start, so a wider window won't close them."
+  tab.click("Crowded Wi-Fi")
+  expect advice(tab) == "The orange gaps come from slow start, so a wider window won't close them."
+}
+
+test "a wider window isn't advised when it would save no time" {
+  tab = open_download(losing(:one_in(3)))
+  expect tab.texts(css("#exact-total")) == ["0.630040 s"]
+  expect advice(tab) == "A wider window would shrink the orange gaps, but save no time."
+  tab.type("Window", "1000")
+  expect tab.texts(css("#exact-total")) == ["0.630040 s"]
+
+  tab.type("Window", "3.84")
+  tab.type("Loss", "None")
+  expect advice(tab) == "Widen the window, and watch the orange gaps close."
 }
 
 test "labels, pauses and ticks are beside the times that they name" {
