@@ -184,6 +184,15 @@ pub fn gap_advice(transfer: Transfer) -> Str {
   claim result.ends_with("gaps close.") == (before != 0 and 2 * after <= before)
   claim if transfer.setup.starting_packets is none { not result.contains("slow start") }
 
+  // Following it never leaves a student where they were. Widening the window is advised only if
+  // that saves time, and slow start is named alone only if turning it off ends half the idle time.
+  spec unlimited = Transfer(Setup { ..transfer.setup, window_bytes: Int.max_value() })
+  spec turned_off = Transfer(Setup { ..transfer.setup, starting_packets: none })
+  claim if result.starts_with("Widen") { before > 0 and unlimited.total() < transfer.total() }
+  claim if result.contains("slow start") and not result.ends_with("both have to change.") {
+    2 * turned_off.idle() <= before
+  }
+
   idle = transfer.idle()
   if idle == 0 and transfer.losses.count > 0 { return "Only a loss can keep the server waiting." }
   if idle == 0 { return "The server never has to wait for a reply." }
