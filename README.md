@@ -50,6 +50,10 @@ The brief leaves these open, so they're this page's choices.
 - The window stays named when widening it saves only a little, since it's what limits the rate. But
   it's never named if an unlimited one would save nothing. Lost packets are named then if any are
   lost, and otherwise slow start.
+- The ladder says to widen the window if an unlimited one would end at least half of the idle time,
+  unless that wouldn't shorten the download, and then it says so. Otherwise it puts the gaps down to
+  slow start. But if turning that off alone would leave more than half of the idle time too, it says
+  that both have to change, whether or not a wider window would narrow them a little.
 - The slowest link's reason ends "More speed would help." if making every link twice as fast saves
   at least a tenth of the total, and otherwise says that faster links alone would save little. This
   compares exact times too, so a saving that's shown as 10% may fall just short.
@@ -160,7 +164,7 @@ picosecond. That can differ from working by hand in two ways:
 | **A download that's mostly sending is never blamed on the handshake, distance or slow start.** When sending is blamed, relaying is named just if it outweighs the file and headers by more than rounding. Otherwise headers are named if they outweigh the file, or else the slowest link. | `bottleneck.stet` |
 | The handshake or distance is blamed only if it takes some time, and no less than the other or the waiting does. | `bottleneck.stet` |
 | **No reason ends "More speed would help." when links twice as fast save less than a tenth.** The slowest link's reason ends that way whenever they save a tenth or more, and otherwise says that they'd save little. | `verdict.stet` |
-| The ladder says that widening the window closes its gaps just when an unlimited one would end at least half of the idle time. It never puts them down to slow start when that's off. | `verdict.stet` |
+| **The ladder says to widen the window just when an unlimited one would end at least half of the idle time, and shorten the download.** If it would do only the first, the ladder says that it saves no time. It says that both have to change just when neither the window nor slow start would end half alone. It names slow start alone only if turning that off would, and never when it's off. | `verdict.stet` |
 | **Links twice as fast never make a download longer, and at best they halve it, losses included.** The halving is for up to 100 links whose slowest is at most 1,000 Gbps, which covers all that the form takes. Beyond that, they may save half, plus one packet's turn for each loss. | `transfer.stet` |
 | **After a loss, the server sends each packet that the window has room for and whose turn starts before the timeout, and no other.** The one exception is a turn that starts within rounding of the timeout, which is under 4 picoseconds for each link. | `transfer.stet` |
 | The table of doublings has one row for each input. A row doubles that input and no other, and its total is that download's. Its effect says "saves" just when the time is shorter, and gives the difference. | `doubling.stet` |

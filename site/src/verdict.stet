@@ -177,21 +177,26 @@ fn speed_advice(transfer: Transfer) -> Str {
 
 // What the ladder says about its gaps, in which the server sits idle.
 pub fn gap_advice(transfer: Transfer) -> Str {
-  // It promises that they'll close just when a wider window can end at least half of the idle time,
-  // and it never puts them down to slow start when that's off.
   spec before = transfer.idle()
-  spec after = Transfer(Setup { ..transfer.setup, window_bytes: Int.max_value() }).idle()
-  claim result.ends_with("gaps close.") == (before != 0 and 2 * after <= before)
-  claim if transfer.setup.starting_packets is none { not result.contains("slow start") }
+  spec unlimited = Transfer(Setup { ..transfer.setup, window_bytes: Int.max_value() })
+  spec turned_off = Transfer(Setup { ..transfer.setup, starting_packets: none })
 
   // Following it never leaves a student where they were. Widening the window is advised only if
   // that saves time, and slow start is named alone only if turning it off ends half the idle time.
-  spec unlimited = Transfer(Setup { ..transfer.setup, window_bytes: Int.max_value() })
-  spec turned_off = Transfer(Setup { ..transfer.setup, starting_packets: none })
   claim if result.starts_with("Widen") { before > 0 and unlimited.total() < transfer.total() }
   claim if result.contains("slow start") and not result.ends_with("both have to change.") {
     2 * turned_off.idle() <= before
   }
+
+  // If a wider window can end at least half of the idle time, it says whether that saves any time.
+  spec would_close = before != 0 and 2 * unlimited.idle() <= before
+  claim result.ends_with("gaps close.") == (would_close and unlimited.total() < transfer.total())
+  claim result.ends_with("save no time.") == (would_close and unlimited.total() >= transfer.total())
+
+  // Both have to change just when neither would end half of it alone.
+  claim result.ends_with("both have to change.")
+    == (before != 0 and 2 * unlimited.idle() > before and 2 * turned_off.idle() > before)
+  claim if transfer.setup.starting_packets is none { not result.contains("slow start") }
 
   idle = transfer.idle()
   if idle == 0 and transfer.losses.count > 0 { return "Only a loss can keep the server waiting." }
@@ -199,7 +204,15 @@ pub fn gap_advice(transfer: Transfer) -> Str {
   wider = Transfer(transfer.setup.with_unlimited_window())
   proof ample_start_never_idles(wider)
   left = wider.idle()
-  if 2 * left <= idle { return "Widen the window, and watch the orange gaps close." }
+  if 2 * left <= idle {
+    if does_widening_save(transfer) { return "Widen the window, and watch the orange gaps close." }
+    return "A wider window would shrink the orange gaps, but save no time."
+  }
+
+  if 2 * Transfer(transfer.setup.without_slow_start()).idle() > idle {
+    return "The orange gaps come from slow start and the window, so both have to change."
+  }
+
   if left < idle {
     return "A wider window would leave most of the orange, because of slow start."
   }

@@ -105,7 +105,7 @@ test "advice on the window counts the slow start that follows a loss" {
   shorter = Transfer(Setup { ..setup, file_bytes: 9600 })
   expect Verdict(shorter).reason.ends_with("unless slow start were off too.")
   expect gap_advice(shorter)
-    == "A wider window would leave most of the orange, because of slow start."
+    == "The orange gaps come from slow start and the window, so both have to change."
 }
 
 test "the ladder doesn't put a timeout down to the window" {

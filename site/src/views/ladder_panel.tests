@@ -74,12 +74,16 @@ test "a wider window isn't said to close gaps that it would barely narrow" {
   tab.type("Window", "17")
   tab.type("Starting window", "4")
   expect tab.texts(css(".pause")) == ["idle 483 ms", "idle 459 ms", "idle 441 ms"]
-  expect tab.is_visible(
-    "Time runs down. A wider window would leave most of the orange, because of slow start."
-  )
+  expect advice(tab)
+    == "The orange gaps come from slow start and the window, so both have to change."
 
   tab.type("Window", "1000")
   expect tab.texts(css(".pause")) == ["idle 483 ms", "idle 459 ms", "idle 411 ms"]
+
+  // There are five gaps now. A wider window leaves all five, and turning slow start off leaves two.
+  tab.type("Window", "22")
+  tab.type("Starting window", "1")
+  expect advice(tab) == "A wider window would leave most of the orange, because of slow start."
 }
 
 fn advice(tab: BrowserTab) -> Text {
