@@ -1,0 +1,61 @@
+// Reads back downloads whose round trip is a whole number of turns by hand, or very nearly.
+import test_tabs { BrowserTab, css }
+import ../samples { link, simple }
+import ../setup { Link, Setup }
+import ./losses { open_download }
+
+with test_tabs
+
+// A turn is 4 ms. With delays of 1,280 µs, the round trip is 20 ms, which the window just fills.
+fn three_links(delay_microseconds: Int) -> Setup {
+  Setup {
+    ..simple(),
+    file_bytes: 3_000_000,
+    links: List.filled(3, Link { ..link(3, 0), delay_microseconds }),
+    packet_bytes: 1500,
+    window_bytes: 7300,
+    handshake: :open,
+  }
+}
+
+fn total_and_waiting(tab: BrowserTab) -> List<Text> {
+  tab.texts(css("#exact-total, .legend .share-waiting b"))
+}
+
+fn window_effect(tab: BrowserTab) -> Text {
+  at = tab.texts(css(".savings td:first-child")).find("Window") else panic("it has a row")
+  tab.texts(css(".effect"))[at]
+}
+
+test "a window that exactly fills the route leaves no wait, and is the one that's advised" {
+  tab = open_download(three_links(1280))
+  expect total_and_waiting(tab) == ["8.235200 s", "0 ms"]
+  expect window_effect(tab) == "no change" and tab.count(css(".pause")) == 0
+  expect tab.is_visible("Time runs down. The server never has to wait for a reply.")
+  tab.type("Window", "1.46")
+  expect tab.has_text(css(".verdict"), "it would take 7.3 KB to keep the route full.")
+}
+
+test "a wait of a few microseconds still counts" {
+  tab = open_download(three_links(1281))
+  expect total_and_waiting(tab) == ["8.237666 s", "2.46 ms"]
+  expect window_effect(tab) == "saves 2.46 ms (<1%)" and tab.count(css(".pause")) > 0
+  expect tab.is_visible("Time runs down. Widen the window, and watch the orange gaps close.")
+  tab.type("Window", "1.46")
+  expect tab.has_text(css(".verdict"), "it would take 8.76 KB to keep the route full.")
+}
+
+test "a window can exactly fill a route that has no delay" {
+  links = [link(11, 0), link(11, 0)]
+  tab = open_download(Setup {
+    ..three_links(0),
+    file_bytes: 2400,
+    links,
+    packet_bytes: 80,
+    window_bytes: 120,
+  })
+
+  expect total_and_waiting(tab) == ["0.003607 s", "0 ms"]
+  tab.type("Window", "40")
+  expect tab.has_text(css(".verdict"), "it would take 120 B to keep the route full.")
+}
