@@ -18,7 +18,7 @@ import ./sender {
 import ./setup { Link, Setup, header_bytes }
 import ./turns {
   are_extra_turns_timely, faster_keeps_its_turns, is_rounding_slight, is_timed_by, rounding,
-  turns_are_near_the_round_trip, plain_turns,
+  turns_are_near_the_round_trip, plain_turns, exact_round_trip, is_slow_enough,
 }
 
 pub type Transfer {
@@ -233,6 +233,27 @@ pub proof fn losses_never_shorten(transfer: Transfer, lossless: Transfer) {
   claim if transfer.losses.count == 0 { transfer.total() == lossless.total() }
 
   prove lossless.sender.packets == transfer.sender.packets
+}
+
+// If some turns last a round trip by hand, a window of that many packets never waits for a reply.
+// If they fall short by more than rounding, the reply does come after them.
+pub proof fn rounding_is_no_wait(transfer: Transfer, turns: Int, ticks: Int) {
+  require turns >= 1 and ticks >= 1
+  require every link in transfer.setup.links { ticks % link.bits_per_second == 0 }
+
+  spec setup = transfer.setup
+  spec sender = transfer.sender
+  spec bytes = sender.packets.full_bytes + header_bytes
+  spec turn = bytes * 8 * Int(second) * (ticks / setup.slowest().bits_per_second)
+  spec wait = exact_round_trip(setup.links, bytes, ticks) - turns * turn
+  claim if wait <= 0 and is_slow_enough(setup) {
+    sender.round_trip <= turns * sender.pace
+      and if sender.first_window() >= turns { sender.idle() == 0 }
+  }
+
+  claim if wait >= (turns + 2 * setup.links.size) * ticks {
+    sender.round_trip > turns * sender.pace
+  }
 }
 
 // Counting in turns changes nothing about a packet unless its turn starts within rounding of the

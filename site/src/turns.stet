@@ -3,7 +3,7 @@
 part proofs/turns
 
 import ./picos { Picos, microsecond, second }
-import ./route { exact_time, lone_trip, signal_time }
+import ./route { exact_time, lone_trip, sending_time, signal_time }
 import ./sender { Sender }
 import ./setup { Link, Setup, header_bytes }
 
@@ -40,6 +40,21 @@ fn turns_by_hand(setup: Setup, bytes: Int) -> i128 {
   }
 
   (ticks + turn - 1) / turn
+}
+
+// Whether the slowest link takes long enough over a header to tell a wait from rounding. Eight
+// links do at ten times the form's top speed.
+pub fn is_slow_enough(setup: Setup) -> Bool {
+  sending_time(setup.slowest(), header_bytes) >= 2 * rounding(setup.links)
+}
+
+// A round trip with no rounding at all, on a clock that has `ticks` to a picosecond. Every link's
+// speed has to divide that number.
+pub spec fn exact_round_trip(links: [Link], bytes: Int, ticks: Int) -> Int {
+  links.sum(
+    link => (bytes + header_bytes) * 8 * Int(second) * (ticks / link.bits_per_second)
+      + 2 * link.delay_microseconds * Int(microsecond) * ticks
+  )
 }
 
 pub spec fn plain_turns(setup: Setup, sender: Sender) -> Int {
