@@ -35,6 +35,9 @@ The brief leaves these open, so they're this page's choices.
 - The server spaces its packets to suit the slowest link. So "idle" means that the window held a
   packet back, and not that a fast server is ahead of a slow link. With nothing lost, the spacing
   changes no arrival time. With losses it can, since a timeout runs from when its packet left.
+- A wait that comes only from rounding is no wait. If some packets last a round trip by hand, the
+  first one's reply counts as back when they've been sent, though rounding may make it up to 2
+  picoseconds late for each link. That's then the round trip, for a timeout too.
 - Sending is the file itself, headers and relaying together. The bottleneck is the largest of
   waiting, handshakes, distance and sending, where sending counts only for what instant links would
   save. Waiting is put down to slow start if most of it would be left with an unlimited window, and
@@ -138,12 +141,14 @@ These are proved for every input on which the calculation returns. That it does 
 overflowing, is only tested, across the form's whole range and at mixes of its limits.
 
 The rules are about the page's own clock, which rounds each link's time for a message up to a
-picosecond. That can differ from working by hand in two ways:
+picosecond. That can differ from working by hand:
 
 - The rounding adds up, often by about a microsecond for each million packets sent. So the last
   digits of a large download's total can be off, and a very long timeout can hold one turn too few.
-- A window that by hand lasts exactly a round trip can seem a picosecond short. The page then
-  shows a tiny wait, suggests widening the window, and advises one packet too many.
+- A real wait can be missed if it's under a picosecond for each packet in the window, plus 2 for
+  each link. The advised window is then a packet short of the one by hand.
+- A wait can't be told from rounding if the slowest link sends a header in under 4 picoseconds for
+  each link. That takes over ten times the form's top speed, which only the chart's last bar reaches.
 
 | Rule | Where |
 |-|-|
@@ -169,9 +174,10 @@ picosecond. That can differ from working by hand in two ways:
 | **After a loss, the server sends each packet that the window has room for and whose turn starts before the timeout, and no other.** The one exception is a turn that starts within rounding of the timeout, which is under 4 picoseconds for each link. | `transfer.stet` |
 | The table of doublings has one row for each input. A row doubles that input and no other, and its total is that download's. Its effect says "saves" just when the time is shorter, and gives the difference. | `doubling.stet` |
 | Each number comes from its own field of the form, and no download that loses over 100,000 packets is accepted. The server's window, starting window and packet size are those, except that packets shrink to fit the window. | `draft.stet`, `transfer.stet` |
-| The server's pace and round trip are just what the links take, and no longer. | `route.stet`, `transfer.stet` |
+| The server's pace is just what the links take. So is its round trip, less at most 2 picoseconds of rounding for each link. | `route.stet`, `transfer.stet` |
+| **If some packets last a round trip by hand, with no rounding at all, their first reply is back in time.** With nothing lost, a window that starts with that many never leaves the server idle. If they fall short, the reply is late. Both hold within the limits above. | `transfer.stet` |
 | The round trip that's shown is the first packet's, even if the file doesn't fill it. | `transfer.stet` |
-| Each packet arrives, and each awaited reply is back, just when following it over every link says, if the links are empty when the server goes back. The total is the handshakes, the request and the time until the last packet arrives. | `journey.stet`, `transfer.stet` |
+| Each packet arrives, and each awaited reply is back, just when following it over every link says, if the links are empty when the server goes back. The server may count a reply as back sooner, by that rounding. The total is the handshakes, the request and the time until the last packet arrives. | `journey.stet`, `transfer.stet` |
 | Apart from timeouts, the server is idle only while the window has no room, and the reply that makes room ends the wait. It never sends more than the window allows. | `sender.stet` |
 | The quick calculation of when a packet is sent equals following the packets one by one. | `sender.stet` |
 | **The seven shares add up to the total,** and none is negative. Each is what its label says, and relaying is what's left. With nothing lost, waiting is what a server that never waited would save, and no more than the idle time. Losses add their own share, and change no other. | `shares.stet` |
@@ -190,8 +196,10 @@ The proofs stop at these places, and the rest is only tested:
   and playback are compared with it.
 - **That a timeout near a turn's start is settled as it would be by hand.** The claims say that
   nothing else changes, and that the halving holds. That second simulation keeps an exact clock
-  beside its rounded one, and is compared with the calculator on and beside such ties. The server
-  still goes back at the rounded timeout.
+  beside its rounded one, and is compared with the calculator on and beside such ties.
+- **That the ladder and the advised window take no rounding for a wait.** `turns.tests` compares
+  downloads with slower twins whose times need no rounding. The second simulation checks each of its
+  waits on its exact clock.
 - **Turning text into numbers and back.** The claims say which field is read and which number is
   shown, but not that its digits and unit are right. Tests read back sizes, speeds and times of many
   lengths, and the doublings' labels, values and percentages.
@@ -217,8 +225,8 @@ small files, and one that loses 100,000 packets. Larger ones rest on the proofs.
 In site/src, `setup`, `packets`, `sender`, `route`, `turns`, `losses`, `transfer`, `shares`,
 `bottleneck` and `doubling` are the rules, and `verdict` and `facts` put them into words. `losses`
 cuts a download into attempts and adds up like ones together, so 100,000 losses take about as long
-to work out as a few. `turns` counts the turns in a round trip as they'd be counted by hand.
-`journey` is a model that only the prover uses. Their longer proofs are in `proofs/`.
+to work out as a few. `turns` counts the turns in a round trip as they'd be counted by hand, and
+keeps the round trip within them. `journey` is a model that only the prover uses. Their longer proofs are in `proofs/`.
 `timeline`, `rounds`, `stretch`, `ladder` and `snapshot` lay out the ladder. `entry` and `draft`
 read the form. `state` and `playback` hold the vars, and `views/` draws the page.
 

@@ -60,6 +60,19 @@ fn exactly(scale: Integer, bytes: Int, speed: Int) -> Integer {
   share.quotient.mul_int(bytes * 8_000_000_000_000)
 }
 
+// How much sooner than the links say the server counts a reply as back. It's whatever a round trip
+// would outlast some turns by, when by hand it doesn't.
+pub fn rounded_off(setup: Setup) -> i128 {
+  most = min(setup.packet_bytes - 40, setup.window_bytes)
+  speed = setup.links.map(link => link.bits_per_second).min() else panic("there's a link")
+  hand = Hand(setup, most, speed)
+  turn = (i128(most + 40) * 8_000_000_000_000 + speed - 1) / speed
+  round_trip = lone_round_trip(setup, most)
+  turns = Int(round_trip / turn)
+  is_covered = hand.per_byte.mul_int(turns * (most + 40)).compare(hand.round_trip) >= 0
+  if is_covered { round_trip % turn } else { 0 }
+}
+
 pub fn simulate_losses(setup: Setup) -> Played {
   var down = setup.links.map(link => Wire { link }), up = down.reversed()
   var now: i128 = 0
@@ -72,7 +85,13 @@ pub fn simulate_losses(setup: Setup) -> Played {
   most = min(setup.packet_bytes - 40, setup.window_bytes)
   speed = setup.links.map(link => link.bits_per_second).min() else panic("there's a link")
   entered = i128(setup.loss?.timeout_microseconds else 0) * 1_000_000
-  round_trip = lone_round_trip(setup, min(most, setup.file_bytes))
+  early = rounded_off(setup)
+  round_trip = if setup.file_bytes <= most {
+    lone_round_trip(setup, setup.file_bytes)
+  } else {
+    lone_round_trip(setup, most) - early
+  }
+
   timeout = max(entered, round_trip)
 
   // A second clock runs by hand, to tell whether a timeout falls on a turn's start.
@@ -111,7 +130,12 @@ pub fn simulate_losses(setup: Setup) -> Played {
     bytes = min(setup.file_bytes - (next - 1) * most, most)
     if bytes <= 0 or in_flight + bytes > min(window, setup.window_bytes) {
       if bytes > 0 and replies.pop_front() is some((replied_at, by_hand, acknowledged)) {
-        if replied_at > now { played.reply_waits.push(Span { from: now, to: replied_at }) }
+        if replied_at > now {
+          // It's a wait by hand too.
+          expect by_hand.compare(hand_now) > 0
+          played.reply_waits.push(Span { from: now, to: replied_at })
+        }
+
         now = max(now, replied_at)
         if by_hand.compare(hand_now) > 0 { hand_now = by_hand }
         in_flight -= acknowledged
@@ -134,7 +158,7 @@ pub fn simulate_losses(setup: Setup) -> Played {
       (end, last_lost, timer) = (:lost, next, now + timeout)
       hand_timer = hand_now.add(hand_timeout)
     } else if next == expected {
-      back_at = carry(edit up, 40, arrived_at)
+      back_at = carry(edit up, 40, arrived_at) - early
       replies.push_back((back_at, hand_now.add(hand.round_trip), bytes))
       (end, replied_at, expected) = (:kept, back_at, expected + 1)
     }

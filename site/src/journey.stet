@@ -64,15 +64,17 @@ pub proof fn packets_arrive_as_followed(transfer: Transfer, attempt: Int, packet
   }
 }
 
-// The reply that the server waits for is really back after one round trip, no sooner and no later.
-// Nothing waits for the last packet's.
+// The reply that the server waits for is really back after one round trip, no sooner, and no later
+// but for the rounding that the server leaves out. Nothing waits for the last packet's.
 pub proof fn replies_take_one_round_trip(transfer: Transfer, attempt: Int, packet: Int) {
   require 0 <= attempt <= transfer.losses.count
   require 0 <= packet < transfer.losses.sender_of(attempt).packets.count - 1
 
   spec sender = transfer.losses.sender_of(attempt)
   spec links = transfer.setup.links
-  claim reply_at(sender, links, links.size, packet) == sender.sent_at(packet) + sender.round_trip
+  spec taken = reply_at(sender, links, links.size, packet) - sender.sent_at(packet)
+  claim taken == transfer.route.full_trip + transfer.route.bare_trip
+  claim 0 <= taken - sender.round_trip <= 2 * links.size
 
   replies_never_queue(transfer, attempt, links.size, packet)
 }

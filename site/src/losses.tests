@@ -136,7 +136,8 @@ test "it falls on a turn's start over links with a delay too" {
   // A turn is 80 µs. The round trip is 120 µs, 40 µs on each of three links, and 80 µs of delay.
   var setup = brief([8_000_000, 24_000_000, 24_000_000, 24_000_000])
   setup.links[0].delay_microseconds = 40
-  expect Transfer(setup).first_round_trip() == 320 * microsecond + 3
+  expect Transfer(setup).route.round_trip() == 320 * microsecond + 3
+  expect Transfer(setup).first_round_trip() == 320 * microsecond
   expect outcome(setup)[2] == 4
   check_halving(setup)
 }

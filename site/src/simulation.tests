@@ -1,7 +1,7 @@
 // A slow, plain download to compare the calculator with. It follows every packet and every reply
 // through every link, and shares no code with the calculator. Its server doesn't pace itself, but
 // sends as fast as its own link and the window allow. Losses are left to `go_back_n`.
-import ./go_back_n { simulate_losses }
+import ./go_back_n { rounded_off, simulate_losses }
 import ./setup { Handshake, Link, Setup }
 
 pub data Simulated {
@@ -46,6 +46,7 @@ pub fn simulate_download(setup: Setup) -> Simulated {
   now = carry(edit up, 40, now)
 
   most = min(setup.packet_bytes - 40, setup.window_bytes)
+  early = rounded_off(setup)
   var window = if setup.starting_packets is some(count) { count * most } else { setup.window_bytes }
   var replies = Deque<(i128, Int)>(), arrivals = List<i128>(), contents = List<Int>()
   var left: Int = setup.file_bytes, in_flight = 0, idle: i128 = 0
@@ -63,7 +64,7 @@ pub fn simulate_download(setup: Setup) -> Simulated {
     arrived_at = carry(edit down, bytes + 40, now)
     arrivals.push(arrived_at)
     contents.push(bytes)
-    replies.push_back((carry(edit up, 40, arrived_at), bytes))
+    replies.push_back((carry(edit up, 40, arrived_at) - early, bytes))
     in_flight += bytes
     left -= bytes
   }

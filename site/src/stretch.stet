@@ -9,7 +9,7 @@ pub data Stretch { from: Picos, to: Picos }
 // A stretch has room for the opening and eight round trips, or a little more to fit a whole
 // download.
 fn stretch_length(transfer: Transfer) -> Picos {
-  round_trip = transfer.route.round_trip()
+  round_trip = transfer.sender.round_trip
   if transfer.delivery <= 10 * round_trip { return transfer.total() }
   transfer.started_at() + 8 * round_trip
 }

@@ -58,7 +58,7 @@ pub fn Timeline.next_loss(self, time: Picos) -> Picos? {
 pub fn Timeline.quiet_at(self) -> Picos {
   last_copy = @arrived_at(@attempt.sent - 1)
   if @attempt.kept == 0 { return last_copy }
-  max(last_copy, @arrived_at(@attempt.kept - 1) + @transfer.route.bare_trip)
+  max(last_copy, @arrived_at(@attempt.kept - 1) + @transfer.reply_trip())
 }
 
 pub fn Timeline.sent_at(self, packet: Int) -> Picos { @began_at + @attempt.sender.sent_at(packet) }
@@ -71,7 +71,10 @@ pub fn Timeline.packet_times(self, packet: Int) -> List<Picos> {
   @routes.map(route => @began_at + arrival(@attempt.sender, route, packet))
 }
 
-pub fn Timeline.reply_times(self, packet: Int) -> List<Picos> { @times_up(@arrived_at(packet)) }
+pub fn Timeline.reply_times(self, packet: Int) -> List<Picos> {
+  start = @arrived_at(packet)
+  @times_up(start).map(time => min(time, start + @transfer.reply_trip()))
+}
 
 // The times of a bare message that leaves the student at `start`.
 pub fn Timeline.times_up(self, start: Picos) -> List<Picos> {
@@ -95,7 +98,7 @@ pub fn Timeline.arrived_by(self, time: Picos) -> Int {
 
 // How many replies have reached the server by a time.
 pub fn Timeline.acknowledged_by(self, time: Picos) -> Int {
-  @arrived_by(time - @transfer.route.bare_trip)
+  @arrived_by(time - @transfer.reply_trip())
 }
 
 // How many packets are over and done with by a time. One that isn't kept gets no reply, and so ends

@@ -13,12 +13,14 @@ import ./route {
   packets_take_as_long_as_the_file,
 }
 import ./sender {
-  Sender, gap_after_loss, is_in_reach, never_beats_the_pace, packets_are_spaced, plain_sent_at,
+  Sender, ample_window_keeps_the_pace, gap_after_loss, is_in_reach, never_beats_the_pace,
+  packets_are_spaced, plain_sent_at,
 }
 import ./setup { Link, Setup, header_bytes }
 import ./turns {
   are_extra_turns_timely, faster_keeps_its_turns, is_rounding_slight, is_timed_by, rounding,
-  turns_are_near_the_round_trip, plain_turns, exact_round_trip, is_slow_enough,
+  turns_are_near_the_round_trip, plain_turns, exact_round_trip, is_slow_enough, plain_round_trip,
+  settled_round_trip, hand_count_is_near_exact, faster_round_trip,
 }
 
 pub type Transfer {
@@ -38,18 +40,21 @@ pub type Transfer {
   // The window starts as it was entered. Without slow start, it has nothing to grow into.
   claim @sender.starting_packets == (@setup.starting_packets else @sender.packets.count)
   claim is_route_of(@route, @setup.links, @sender.packets)
-  claim @sender.pace == @route.pace and @sender.round_trip == @route.full_trip + @route.bare_trip
+  claim @sender.pace == @route.pace
+  // The server's round trip is what the links take, less at most their rounding.
+  claim @sender.round_trip == plain_round_trip(@setup, @sender.packets.full_bytes + header_bytes)
+  claim 0 <= @route.full_trip + @route.bare_trip - @sender.round_trip <= 2 * @setup.links.size
   claim every link in @setup.links { allows_for(@route, link, @sender.packets) }
   claim @losses.sender == @sender
-    and are_losses_of(@losses, @setup, first_trip(@sender, @route) + @route.bare_trip)
+    and are_losses_of(@losses, @setup, round_trip_of_first(@sender, @route))
   claim is_tally_before(@cut_short, @losses, @losses.count)
   claim @delivery == @cut_short.length + plain_arrival(@losses.sender_of(@losses.count), @route)
   // A loss never makes a download shorter, and with nothing lost the losses play no part.
   claim @delivery >= plain_arrival(@sender, @route)
   claim if @losses.count == 0 { @delivery == plain_arrival(@sender, @route) }
 
-spec fn first_trip(sender: Sender, route: Route) -> Int {
-  if sender.packets.count == 1 { route.last_trip } else { route.full_trip }
+fn round_trip_of_first(sender: Sender, route: Route) -> Picos {
+  if sender.packets.count == 1 { route.last_trip + route.bare_trip } else { sender.round_trip }
 }
 
 pub fn Transfer.new(setup: Setup) -> Transfer {
@@ -62,10 +67,10 @@ pub fn Transfer.new(setup: Setup) -> Transfer {
     window_bytes: setup.window_bytes,
     starting_packets: setup.starting_packets else packets.count,
     pace: route.pace,
-    round_trip: route.round_trip(),
+    round_trip: settled_round_trip(setup, packets.full_bytes + header_bytes, route.round_trip()),
   }
 
-  losses = Losses(setup, sender, arrival(sender, route, 0) + route.bare_trip)
+  losses = Losses(setup, sender, round_trip_of_first(sender, route))
   cut_short = losses.tally_before(losses.count)
   final = losses.sender_of(losses.count)
   delivery = cut_short.length + arrival(final, route, final.packets.last())
@@ -132,7 +137,11 @@ pub fn Transfer.after_first_packet(self) -> Picos {
 pub fn Transfer.first_round_trip(self) -> Picos {
   spec contents = min(@setup.file_bytes, @sender.packets.full_bytes)
   claim result
-    == lone_trip(@setup.links, contents + header_bytes) + lone_trip(@setup.links, header_bytes)
+    == if @sender.packets.count == 1 {
+      lone_trip(@setup.links, contents + header_bytes) + lone_trip(@setup.links, header_bytes)
+    } else {
+      plain_round_trip(@setup, contents + header_bytes)
+    }
 
   // A shorter timeout counts as this.
   claim @losses.timeout
@@ -141,8 +150,11 @@ pub fn Transfer.first_round_trip(self) -> Picos {
   // No packet takes longer to arrive than the whole file does.
   claim result <= @delivery + @route.bare_trip
 
-  arrival(@sender, @route, 0) + @route.bare_trip
+  round_trip_of_first(@sender, @route)
 }
+
+// A reply's trip as the server counts it, which may leave out some rounding.
+pub fn Transfer.reply_trip(self) -> Picos { @sender.round_trip - @route.full_trip }
 
 // The time that making every link twice as fast would save.
 pub fn Transfer.saved_at_twice_the_speed(self) -> Picos {
@@ -253,6 +265,12 @@ pub proof fn rounding_is_no_wait(transfer: Transfer, turns: Int, ticks: Int) {
 
   claim if wait >= (turns + 2 * setup.links.size) * ticks {
     sender.round_trip > turns * sender.pace
+  }
+
+  links_time_the_server(transfer)
+  hand_count_is_near_exact(setup, bytes, turns, ticks)
+  if sender.round_trip <= turns * sender.pace and sender.first_window() >= turns {
+    ample_window_keeps_the_pace(sender, sender.packets.count - 1)
   }
 }
 

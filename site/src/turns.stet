@@ -1,5 +1,6 @@
 // Counts the turns that begin within a round trip. Each link's time for a message is rounded up to
-// a picosecond, so a round trip of exactly three turns can seem to reach into a fourth.
+// a picosecond, so a round trip of exactly three turns can seem to reach into a fourth. That
+// would let one more packet beat a timeout, and make a window of three wait for its reply.
 part proofs/turns
 
 import ./picos { Picos, microsecond, second }
@@ -46,6 +47,27 @@ fn turns_by_hand(setup: Setup, bytes: Int) -> i128 {
 // links do at ten times the form's top speed.
 pub fn is_slow_enough(setup: Setup) -> Bool {
   sending_time(setup.slowest(), header_bytes) >= 2 * rounding(setup.links)
+}
+
+pub spec fn plain_round_trip(setup: Setup, bytes: Int) -> Int {
+  opaque
+
+  as_timed = lone_trip(setup.links, bytes) + lone_trip(setup.links, header_bytes)
+  if not is_slow_enough(setup) { return as_timed }
+  min(as_timed, plain_by_hand(setup, bytes) * exact_time(setup.slowest(), bytes))
+}
+
+// The round trip that the server goes by. It never outlasts the turns that cover it by hand, since
+// the server would then wait for nothing but rounding.
+pub fn settled_round_trip(setup: Setup, bytes: Int, as_timed: Picos) -> Picos {
+  require bytes >= header_bytes
+  proved require as_timed == lone_trip(setup.links, bytes) + lone_trip(setup.links, header_bytes)
+  claim result == plain_round_trip(setup, bytes)
+  claim as_timed - rounding(setup.links) <= result <= as_timed
+
+  proof hand_count_covers_the_round_trip(setup, bytes)
+  if not is_slow_enough(setup) { return as_timed }
+  min(as_timed, turns_by_hand(setup, bytes) * sending_time(setup.slowest(), bytes))
 }
 
 // A round trip with no rounding at all, on a clock that has `ticks` to a picosecond. Every link's

@@ -13,11 +13,23 @@ proof fn enough_window_costs_nothing(transfer: Transfer, unlimited: Transfer) {
   spec setup = transfer.setup
   spec last = transfer.sender.packets.count - 1
   if is_enough(setup, setup.window_bytes) and last > 0 {
-    prove transfer.sender.packets == unlimited.sender.packets
+    enough_window_keeps_the_packets(setup, transfer.sender.packets, unlimited.sender.packets)
     prove transfer.route == unlimited.route
     wider_window_changes_nothing(transfer.sender, unlimited.sender, last)
     wider_window_changes_nothing(transfer.sender, unlimited.sender, last - 1)
   }
+}
+
+proof fn enough_window_keeps_the_packets(setup: Setup, packets: Packets, unlimited: Packets) {
+  require is_enough(setup, setup.window_bytes) and packets.count > 1
+  require packets.file_bytes == unlimited.file_bytes == setup.file_bytes
+  require packets.full_bytes == min(setup.packet_bytes - header_bytes, setup.window_bytes)
+  require unlimited.full_bytes == setup.packet_bytes - header_bytes
+  claim packets == unlimited
+
+  prove lone_trip(setup.links, header_bytes) > 0
+  prove lone_trip(setup.links, setup.packet_bytes) > 0
+  prove packets.full_bytes == unlimited.full_bytes
 }
 
 proof fn enough_start_costs_nothing(unlimited: Transfer) {
@@ -84,6 +96,9 @@ proof fn ending_the_waits_saves_time(transfer: Transfer, unlimited: Transfer) {
   } else if ends_them and are_measurable(links) {
     one_packet_a_round_trip(transfer.sender, small.count - 1)
     larger_packets_cross_sooner(links, small, large)
+    prove transfer.sender.round_trip >= transfer.route.full_trip + 2 * links.size
+    prove (small.count - 1) * transfer.sender.round_trip
+      >= (small.count - 1) * (transfer.route.full_trip + 2 * links.size)
     prove transfer.delivery
       >= (small.count - 1) * transfer.sender.round_trip + transfer.route.last_trip
     unhindered_is_no_slower_than_one_by_one(unlimited)
@@ -119,8 +134,8 @@ spec fn one_by_one(links: [Link], packets: Packets, gap: Int) -> Int {
 proof fn larger_packets_cross_sooner(links: [Link], small: Packets, large: Packets) {
   require small.file_bytes == large.file_bytes and large.count <= small.count and small.count > 1
   require are_measurable(links)
-  claim one_by_one(links, large, 0) + links.size
-    <= one_by_one(links, small, lone_trip(links, header_bytes))
+  claim one_by_one(links, large, 0) + links.size <= one_by_one(links, small, 2 * links.size)
+  claim lone_trip(links, header_bytes) >= 2 * links.size
 
   if links.last() is some(link) {
     spec earlier = links[..links.size - 1]
@@ -130,8 +145,6 @@ proof fn larger_packets_cross_sooner(links: [Link], small: Packets, large: Packe
     one_more_link(links, large)
     prove exact_time(link, header_bytes) >= 2
     prove lone_trip(links, header_bytes) >= lone_trip(earlier, header_bytes) + 2
-    prove (small.count - 1) * lone_trip(links, header_bytes)
-      >= (small.count - 1) * (lone_trip(earlier, header_bytes) + 2)
   }
 }
 

@@ -68,6 +68,7 @@ spec fn takes_within(transfer: Transfer, other: Transfer, factor: Int) -> Bool {
     and other.losses.restarting_packets == losses.restarting_packets
     and other.losses.timeout <= factor * losses.timeout
     and other.losses.last_turn <= factor * losses.last_turn
+    and other.sender.round_trip <= factor * transfer.sender.round_trip
     and other.route.pace <= factor * route.pace
     and other.route.full_trip <= factor * route.full_trip
     and other.route.bare_trip <= factor * route.bare_trip
@@ -79,6 +80,7 @@ proof fn times_scale(transfer: Transfer, other: Transfer, factor: Int) {
   require factor == 1 or factor == 2
   require other.setup == Setup { ..transfer.setup, links: other.setup.links }
   require is_within(transfer.setup.links, other.setup.links, factor)
+  require other.sender.round_trip <= factor * transfer.sender.round_trip
   claim takes_within(transfer, other, factor)
 
   spec packets = transfer.sender.packets
@@ -159,17 +161,15 @@ proof fn doubling_speeds_up(transfer: Transfer, faster: Transfer) {
   spec links = transfer.setup.links
   spec others = faster.setup.links
   spec full = transfer.sender.packets.full_bytes + header_bytes
+  prove faster.sender.packets == transfer.sender.packets
+  faster_round_trip(transfer.setup, faster.setup, full)
+  links_time_the_server(transfer)
+  links_time_the_server(faster)
+  prove faster.setup.slowest().bits_per_second == 2 * transfer.setup.slowest().bits_per_second
+  trip_gains(links, others, transfer.setup.slowest_at(), full)
+  trip_gains(links, others, transfer.setup.slowest_at(), header_bytes)
   times_scale(transfer, faster, 1)
   times_scale(faster, transfer, 2)
-  prove every at, link in others { 2 * exact_time(link, full) - 1 <= transfer.route.pace } by {
-    prove 2 * exact_time(link, full) - 1 <= exact_time(links[at], full)
-  }
-
-  prove every at, link in links {
-    faster.route.full_trip + exact_time(link, full) - faster.route.pace <= transfer.route.full_trip
-  } by {
-    trip_gains(links, others, at, full)
-  }
 }
 
 // A trip gains at least what any one of its links does.

@@ -6,7 +6,7 @@ part of turns
 pub spec fn is_timed_by(sender: Sender, setup: Setup) -> Bool {
   bytes = sender.packets.full_bytes + header_bytes
   sender.pace == exact_time(setup.slowest(), bytes)
-    and sender.round_trip == lone_trip(setup.links, bytes) + lone_trip(setup.links, header_bytes)
+    and sender.round_trip == plain_round_trip(setup, bytes)
 }
 
 proof fn ticks_are_near_time(link: Link, bytes: Int, speed: Int) {
@@ -38,6 +38,85 @@ proof fn round_trip_is_near(links: [Link], bytes: Int, speed: Int) {
   }
 }
 
+// The turns that are counted by hand last a round trip, to within rounding.
+proof fn hand_count_covers_the_round_trip(setup: Setup, bytes: Int) {
+  require bytes >= header_bytes
+
+  spec by_hand = plain_by_hand(setup, bytes)
+  spec pace = exact_time(setup.slowest(), bytes)
+  spec round_trip = lone_trip(setup.links, bytes) + lone_trip(setup.links, header_bytes)
+  claim by_hand * pace >= round_trip - rounding(setup.links)
+
+  spec speed = setup.slowest().bits_per_second
+  spec turn = bytes * 8 * Int(second)
+  spec ticks = round_trip_ticks(setup.links, bytes, speed)
+  round_trip_is_near(setup.links, bytes, speed)
+  prove (by_hand - 1) * turn < ticks <= by_hand * turn
+  prove (pace - 1) * speed < turn <= pace * speed
+  prove by_hand >= 0
+  prove by_hand * turn <= by_hand * pace * speed
+}
+
+proof fn message_is_near_exact(link: Link, bytes: Int, speed: Int, ticks: Int) {
+  require bytes >= 1 and speed >= 1 and ticks >= 1 and ticks % link.bits_per_second == 0
+
+  spec work = bytes * 8 * Int(second)
+  spec exact = work * (ticks / link.bits_per_second)
+  claim work * speed / link.bits_per_second * ticks <= exact * speed
+  claim (exact_time(link, bytes) - 1) * ticks <= exact <= exact_time(link, bytes) * ticks
+
+  spec share = ticks / link.bits_per_second
+  prove ticks == share * link.bits_per_second and share >= 1
+  prove work * speed / link.bits_per_second * link.bits_per_second * share <= work * speed * share
+  prove work * share <= exact_time(link, bytes) * link.bits_per_second * share
+  prove (exact_time(link, bytes) - 1) * link.bits_per_second * share <= work * share
+}
+
+proof fn trip_is_near_exact(links: [Link], bytes: Int, speed: Int, ticks: Int) {
+  require bytes >= 1 and speed >= 1 and ticks >= 1
+  require every link in links { ticks % link.bits_per_second == 0 }
+
+  spec exact = exact_round_trip(links, bytes, ticks)
+  claim round_trip_ticks(links, bytes, speed) * ticks <= exact * speed
+  claim exact <= (lone_trip(links, bytes) + lone_trip(links, header_bytes)) * ticks
+
+  if links.last() is some(link) {
+    trip_is_near_exact(links[..links.size - 1], bytes, speed, ticks)
+    message_is_near_exact(link, bytes, speed, ticks)
+    message_is_near_exact(link, header_bytes, speed, ticks)
+  }
+}
+
+pub proof fn hand_count_is_near_exact(setup: Setup, bytes: Int, turns: Int, ticks: Int) {
+  require bytes >= header_bytes and turns >= 1 and ticks >= 1
+  require every link in setup.links { ticks % link.bits_per_second == 0 }
+
+  spec speed = setup.slowest().bits_per_second
+  spec pace = exact_time(setup.slowest(), bytes)
+  spec turn = bytes * 8 * Int(second) * (ticks / speed)
+  spec wait = exact_round_trip(setup.links, bytes, ticks) - turns * turn
+  claim if wait <= 0 and is_slow_enough(setup) { plain_round_trip(setup, bytes) <= turns * pace }
+  claim if wait >= (turns + 2 * setup.links.size) * ticks {
+    plain_round_trip(setup, bytes) > turns * pace
+  }
+
+  spec work = bytes * 8 * Int(second)
+  spec as_timed = lone_trip(setup.links, bytes) + lone_trip(setup.links, header_bytes)
+  trip_is_near_exact(setup.links, bytes, speed, ticks)
+  hand_count_covers_the_round_trip(setup, bytes)
+  prove turn * speed == work * ticks
+  if wait <= 0 {
+    prove exact_round_trip(setup.links, bytes, ticks) * speed <= turns * work * ticks
+    prove round_trip_ticks(setup.links, bytes, speed) <= turns * work
+    prove plain_by_hand(setup, bytes) <= turns
+  } else if wait >= (turns + 2 * setup.links.size) * ticks {
+    prove (pace - 1) * ticks * speed < work * ticks
+    prove (pace - 1) * ticks < turn
+    prove turns * (pace - 1) * ticks < turns * turn
+    prove (turns * pace + 2 * setup.links.size) * ticks < as_timed * ticks
+  }
+}
+
 // The last turn that's counted begins before the round trip ends, and the next doesn't, to within
 // rounding.
 pub proof fn turns_are_near_the_round_trip(setup: Setup, sender: Sender) {
@@ -55,11 +134,9 @@ pub proof fn turns_are_near_the_round_trip(setup: Setup, sender: Sender) {
   spec turn = bytes * 8 * Int(second)
   spec ticks = round_trip_ticks(setup.links, bytes, speed)
   round_trip_is_near(setup.links, bytes, speed)
+  hand_count_covers_the_round_trip(setup, bytes)
   prove (by_hand - 1) * turn < ticks <= by_hand * turn
   prove (sender.pace - 1) * speed < turn <= sender.pace * speed
-  prove by_hand >= 0
-  prove by_hand * turn <= by_hand * sender.pace * speed
-  prove by_hand * sender.pace >= sender.round_trip - rounding(setup.links)
   if 2 * signal_time(setup.links) < sender.pace {
     prove 2 * signal_time(setup.links) * speed < turn
     prove by_hand - 1 <= rounding(setup.links)
@@ -103,6 +180,41 @@ proof fn more_ticks_are_more_turns(ticks: Int, more: Int, turn: Int) {
   claim ticks.ceil_div(turn) <= more.ceil_div(turn)
 }
 
+// With links twice as fast, the server's round trip is at best halved. Leaving out its rounding
+// costs it no more than the slowest link gains on a reply.
+pub proof fn faster_round_trip(setup: Setup, other: Setup, bytes: Int) {
+  require other == setup.sped_up(2) and bytes >= header_bytes
+
+  spec slowest = setup.slowest()
+  spec as_timed = lone_trip(setup.links, bytes) + lone_trip(setup.links, header_bytes)
+  spec faster_as_timed = lone_trip(other.links, bytes) + lone_trip(other.links, header_bytes)
+  spec faster = plain_round_trip(other, bytes)
+  spec gain = exact_time(slowest, header_bytes) - exact_time(other.slowest(), header_bytes)
+  claim plain_round_trip(setup, bytes) <= 2 * faster
+  claim as_timed - gain <= plain_round_trip(setup, bytes) <= as_timed
+  claim faster == faster_as_timed
+    or (faster == plain_by_hand(other, bytes) * exact_time(other.slowest(), bytes)
+      and faster < faster_as_timed
+      and plain_round_trip(setup, bytes)
+        <= plain_by_hand(setup, bytes) * exact_time(slowest, bytes))
+  claim 2 * exact_time(other.slowest(), bytes) - 1 <= exact_time(slowest, bytes)
+
+  spec speed = slowest.bits_per_second
+  prove other.slowest().bits_per_second == 2 * speed
+  hand_count_covers_the_round_trip(setup, bytes)
+  only_delays_gain_ticks(setup.links, other.links, bytes, speed)
+  more_ticks_are_more_turns(
+    round_trip_ticks(setup.links, bytes, speed),
+    round_trip_ticks(other.links, bytes, 2 * speed),
+    bytes * 8 * Int(second),
+  )
+  same_ticks(slowest, other.slowest(), bytes, speed)
+  prove 2 * gain + 1 >= exact_time(slowest, header_bytes) and gain >= 0
+  prove 0 <= plain_by_hand(setup, bytes) <= plain_by_hand(other, bytes)
+  prove plain_by_hand(setup, bytes) * exact_time(slowest, bytes)
+    <= 2 * plain_by_hand(other, bytes) * exact_time(other.slowest(), bytes)
+}
+
 // Whether rounding a round trip adds less than a turn, as it does for anything that the form takes.
 pub spec fn is_rounding_slight(setup: Setup) -> Bool {
   setup.links.size <= 100 and setup.slowest().bits_per_second <= 1_000_000_000_000
@@ -112,6 +224,27 @@ pub spec fn is_rounding_slight(setup: Setup) -> Bool {
 pub spec fn are_extra_turns_timely(sender: Sender, turns: Int, faster: Sender, more: Int) -> Bool {
   (turns <= more or (turns - 1) * sender.pace < sender.round_trip)
     and (more <= turns or (more - 1) * faster.pace < faster.round_trip)
+}
+
+proof fn extra_turns_are_timely(setup: Setup, sender: Sender, other: Setup, faster: Sender) {
+  require other == setup.sped_up(2) and faster.packets == sender.packets
+  require sender.pace > 0 and faster.pace > 0
+  claim are_extra_turns_timely(
+    sender,
+    plain_turns(setup, sender),
+    faster,
+    plain_turns(other, faster),
+  )
+
+  spec bytes = sender.packets.full_bytes + header_bytes
+  spec speed = setup.slowest().bits_per_second
+  prove other.slowest().bits_per_second == 2 * speed
+  only_delays_gain_ticks(setup.links, other.links, bytes, speed)
+  round_trip_is_near(setup.links, bytes, speed)
+  round_trip_is_near(other.links, bytes, 2 * speed)
+  prove if signal_time(setup.links) == 0 {
+    plain_by_hand(other, bytes) == plain_by_hand(setup, bytes)
+  }
 }
 
 // Faster links count as many turns, unless the delay alone saves them from halving a turn's time.
@@ -142,10 +275,23 @@ pub proof fn faster_keeps_its_turns(setup: Setup, sender: Sender, other: Setup, 
   )
   prove plain_by_hand(other, bytes) >= by_hand
   prove if delay == 0 { plain_by_hand(other, bytes) == by_hand }
-  if is_rounding_slight(setup) and 2 * delay < sender.pace {
+  extra_turns_are_timely(setup, sender, other, faster)
+  faster_round_trip(setup, other, bytes)
+  if faster.round_trip < lone_trip(other.links, bytes) + lone_trip(other.links, header_bytes) {
+    // The faster round trip was cut to its turns by hand, so the slower is no longer than its own.
+    prove turns <= by_hand
+    prove faster.round_trip == plain_by_hand(other, bytes) * faster.pace
+    prove Int(faster.round_trip).ceil_div(Int(faster.pace)) >= plain_by_hand(other, bytes)
+    prove more >= turns
+  } else if is_rounding_slight(setup) and 2 * delay < sender.pace {
     // A turn outlasts the rounding of a round trip, so no more are counted than there are by hand.
     prove sender.pace >= 200
     prove turns <= by_hand
-    if delay > 0 { prove (turns - 1) * faster.pace < faster.round_trip }
+    if delay > 0 {
+      prove (turns - 1) * sender.pace < sender.round_trip
+      prove 0 <= turns - 1 <= 200
+      prove (turns - 1) * (2 * faster.pace - 1) <= (turns - 1) * sender.pace
+      prove (turns - 1) * faster.pace < faster.round_trip
+    }
   }
 }

@@ -22,7 +22,8 @@ pub view Assumptions() {
       <li>
         <b>"The window"</b>
         " is how much of the file may be sent before a reply is needed. With slow start, it grows "
-        "by a packet for each reply."
+        "by a packet for each reply. One that lasts exactly a round trip leaves no wait, since a "
+        "wait that comes only from rounding doesn't count."
       </li>
       <li>
         <b>"The server"</b>
