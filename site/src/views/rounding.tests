@@ -1,6 +1,6 @@
 // Reads back downloads whose round trip is a whole number of turns by hand, or very nearly.
 import test_tabs { BrowserTab, css }
-import ../samples { link, simple }
+import ../samples { link, losing, simple }
 import ../setup { Link, Setup }
 import ./losses { open_download }
 
@@ -58,4 +58,28 @@ test "a window can exactly fill a route that has no delay" {
   expect total_and_waiting(tab) == ["0.003607 s", "0 ms"]
   tab.type("Window", "40")
   expect tab.has_text(css(".verdict"), "it would take 120 B to keep the route full.")
+}
+
+const saves_no_time =
+  "Time runs down. A wider window would shrink the orange gaps, but save no time."
+
+test "a wait that the last packet would have spent queueing costs nothing" {
+  // The server waits as long as 80 B take, and the last packet is just that much short.
+  links = [link(3, 0), link(3, 0)]
+  tab = open_download(Setup { ..three_links(0), links, file_bytes: 4300, window_bytes: 2920 })
+  expect total_and_waiting(tab) == ["0.016000 s", "0 ms"] and tab.count(css(".pause")) == 1
+  expect window_effect(tab) == "no change" and tab.is_visible(saves_no_time)
+}
+
+test "a wider window saves nothing if the copies that it wastes take as long as the waits did" {
+  // The round trip is a turn and a quarter.
+  tab = open_download(Setup {
+    ..losing(:one_in(2), timeout_microseconds: 0),
+    file_bytes: 400,
+    links: [link(3, 0)],
+    packet_bytes: 160,
+    window_bytes: 120,
+  })
+
+  expect window_effect(tab) == "no change" and tab.is_visible(saves_no_time)
 }
