@@ -1,12 +1,15 @@
 // Compares downloads that have to be rounded with twins that don't. A twin's links are some times
 // as slow and as long, so by hand it's the same download, and takes just that many times as long.
+import ./bottleneck { find_bottleneck }
+import ./doubling { doublings_of }
 import ./ladder { Ladder }
 import ./samples { link, simple }
 import ./setup { Chosen, Loss, Positive }
+import ./shares { Shares }
 import ./stretch { Stretch }
 import ./timeline { Timeline }
 import ./transfer { Transfer }
-import ./verdict { window_to_fill }
+import ./verdict { gap_advice, window_to_fill }
 
 // These have round trips of a whole number of turns, or of simple fractions of one.
 fn twins(factor: Int) -> List<Setup> {
@@ -52,5 +55,23 @@ test "rounding makes no wait, and hides none" {
     expect (rounded.idle() > 0) == (exact.idle() > 0)
     expect window_to_fill(rounded) == window_to_fill(exact)
     expect Ladder(Timeline(rounded), Stretch(rounded, 0)).pauses.all(gap => gap.length > 1000)
+  }
+}
+
+test "a wait costs time, and a wider window saves some, just when that's so by hand" {
+  set_time_limit(120s)
+  factor = each(3, 7, 11)
+  for twin in twins(factor) {
+    (rounded, exact) = (Transfer(shortened(twin, factor)), Transfer(twin))
+    expect (Shares(rounded).waiting > 0) == (Shares(exact).waiting > 0)
+    if find_bottleneck(rounded) == :window or gap_advice(rounded).starts_with("Widen") {
+      expect Transfer(twin.with_unlimited_window()).total() < exact.total()
+    }
+
+    for row in doublings_of(rounded.setup) {
+      if row.input is not (:window | :starting_window) { continue }
+      doubled = Transfer(row.input.doubled_in(twin))
+      expect (row.total < rounded.total()) == (doubled.total() < exact.total())
+    }
   }
 }
