@@ -38,6 +38,10 @@ The brief leaves these open, so they're this page's choices.
 - A wait that comes only from rounding is no wait. If some packets last a round trip by hand, the
   first one's reply counts as back when they've been sent, though rounding may make it up to 2
   picoseconds late for each link. That's then the round trip, for a timeout too.
+- A real wait can cost nothing, if a short last packet would have queued that long, or a wider window
+  would waste as much on copies. So a change of window or starting window saves nothing if the totals
+  are within 4 picoseconds for each link, and as much again for each lost packet. Likewise, the share
+  for waiting is 0 if a short last packet makes up all but 4 picoseconds for each link.
 - Sending is the file itself, headers and relaying together. The bottleneck is the largest of
   waiting, handshakes, distance and sending, where sending counts only for what instant links would
   save. Waiting is put down to slow start if most of it would be left with an unlimited window, and
@@ -147,6 +151,8 @@ picosecond. That can differ from working by hand:
   digits of a large download's total can be off, and a very long timeout can hold one turn too few.
 - A real wait can be missed if it's under a picosecond for each packet in the window, plus 2 for
   each link. The advised window is then a packet short of the one by hand.
+- Rounding can tip a comparison that by hand is a tie, such as two equal costs, or exactly half of
+  the idle time. Over many turns it can also make a wider window seem to add a tiny time.
 - A wait can't be told from rounding if the slowest link sends a header in under 4 picoseconds for
   each link. That takes over ten times the form's top speed, which only the chart's last bar reaches.
 
@@ -161,18 +167,18 @@ picosecond. That can differ from working by hand:
 | Nor does the rounded throughput that's shown. It's at most 1% below the true one, in whole bits a second. | `facts.stet` |
 | **The time to the first packet and the time after it add up to the total,** before rounding. The first is the handshakes, the request and that packet's trip, plus the time until the server goes back if that packet is lost. A file of one packet has no time after it, and is "Too short to measure". Any other has some. | `transfer.stet`, `facts.stet` |
 | **The speed once it starts never exceeds any link's.** It's the bits after the first packet over the time after it, or the slowest link's speed if that's less. Only then is it called capped. It's rounded as Throughput is. | `transfer.stet`, `facts.stet` |
-| **The window, or slow start, is blamed only if the server sits idle waiting for a reply that comes,** and never for a timeout. One of them is always blamed if the share for waiting is over half of the total, unless packets are lost and an unlimited window would save nothing. | `bottleneck.stet` |
-| **The window is never blamed if an unlimited one would save nothing.** That's proved for links of up to 300 times the form's top speed. | `bottleneck.stet` |
-| When packets are lost, they're blamed if they cost more than what would be named without them. They're also blamed in place of the window, if an unlimited one would save nothing. Otherwise the bottleneck is the same as with nothing lost. Their reason gives their number and cost. | `bottleneck.stet`, `verdict.stet` |
+| **The window, or slow start, is blamed only if the server sits idle waiting for a reply that comes,** and never for a timeout. One of them is always blamed if the share for waiting is over half of the total, unless packets are lost and an unlimited window would save nothing but rounding. | `bottleneck.stet` |
+| **The window is never blamed if an unlimited one would save nothing.** That's proved for links of up to 300 times the form's top speed. That a saving of only rounding is nothing here too is only tested, unless packets are lost. | `bottleneck.stet` |
+| When packets are lost, they're blamed if they cost more than what would be named without them. They're also blamed in place of the window, if an unlimited one would save nothing but rounding. Otherwise the bottleneck is the same as with nothing lost. Their reason gives their number and cost. | `bottleneck.stet`, `verdict.stet` |
 | **A window that holds the whole file, or lasts a round trip, is never blamed.** Nor is slow start, if it's off or starts with that much. | `bottleneck.stet` |
-| **Slow start is never blamed if an unlimited window would save more than turning it off,** with nothing lost. With losses, that's only tested. The reason for either warns just when changing it alone would leave most of the waiting. | `bottleneck.stet`, `verdict.stet` |
+| **Slow start is never blamed if an unlimited window would save more than turning it off,** with nothing lost, and unless it would save only rounding. With losses, that's only tested. The reason for either warns just when changing it alone would leave most of the waiting. | `bottleneck.stet`, `verdict.stet` |
 | **A download that's mostly sending is never blamed on the handshake, distance or slow start.** When sending is blamed, relaying is named just if it outweighs the file and headers by more than rounding. Otherwise headers are named if they outweigh the file, or else the slowest link. | `bottleneck.stet` |
 | The handshake or distance is blamed only if it takes some time, and no less than the other or the waiting does. | `bottleneck.stet` |
 | **No reason ends "More speed would help." when links twice as fast save less than a tenth.** The slowest link's reason ends that way whenever they save a tenth or more, and otherwise says that they'd save little. | `verdict.stet` |
-| **The ladder says to widen the window just when an unlimited one would end at least half of the idle time, and shorten the download.** If it would do only the first, the ladder says that it saves no time. It says that both have to change just when neither the window nor slow start would end half alone. It names slow start alone only if turning that off would, and never when it's off. | `verdict.stet` |
+| **The ladder says to widen the window just when an unlimited one would end at least half of the idle time, and shorten the download by more than rounding.** If it would do only the first, the ladder says that it saves no time. It says that both have to change just when neither the window nor slow start would end half alone. It names slow start alone only if turning that off would, and never when it's off. | `verdict.stet` |
 | **Links twice as fast never make a download longer, and at best they halve it, losses included.** The halving is for up to 100 links whose slowest is at most 1,000 Gbps, which covers all that the form takes. Beyond that, they may save half, plus one packet's turn for each loss. | `transfer.stet` |
 | **After a loss, the server sends each packet that the window has room for and whose turn starts before the timeout, and no other.** The one exception is a turn that starts within rounding of the timeout, which is under 4 picoseconds for each link. | `transfer.stet` |
-| The table of doublings has one row for each input. A row doubles that input and no other, and its total is that download's. Its effect says "saves" just when the time is shorter, and gives the difference. | `doubling.stet` |
+| The table of doublings has one row for each input. A row doubles that input and no other, and its total is that download's, except that a window's row leaves out a difference that's only rounding. Its effect says "saves" just when the time is shorter, and gives the difference. | `doubling.stet` |
 | Each number comes from its own field of the form, and no download that loses over 100,000 packets is accepted. The server's window, starting window and packet size are those, except that packets shrink to fit the window. | `draft.stet`, `transfer.stet` |
 | The server's pace is just what the links take. So is its round trip, less at most 2 picoseconds of rounding for each link. | `route.stet`, `transfer.stet` |
 | **If some packets last a round trip by hand, with no rounding at all, their first reply is back in time.** With nothing lost, a window that starts with that many never leaves the server idle. If they fall short, the reply is late. Both hold within the limits above. | `transfer.stet` |
@@ -180,7 +186,7 @@ picosecond. That can differ from working by hand:
 | Each packet arrives, and each awaited reply is back, just when following it over every link says, if the links are empty when the server goes back. The server may count a reply as back sooner, by that rounding. The total is the handshakes, the request and the time until the last packet arrives. | `journey.stet`, `transfer.stet` |
 | Apart from timeouts, the server is idle only while the window has no room, and the reply that makes room ends the wait. It never sends more than the window allows. | `sender.stet` |
 | The quick calculation of when a packet is sent equals following the packets one by one. | `sender.stet` |
-| **The seven shares add up to the total,** and none is negative. Each is what its label says, and relaying is what's left. With nothing lost, waiting is what a server that never waited would save, and no more than the idle time. Losses add their own share, and change no other. | `shares.stet` |
+| **The seven shares add up to the total,** and none is negative. Each is what its label says, and relaying is what's left. With nothing lost, waiting is what a server that never waited would save, unless only rounding is left of that, and no more than the idle time. Losses add their own share, and change no other. | `shares.stet` |
 
 The proofs stop at these places, and the rest is only tested:
 
@@ -197,7 +203,7 @@ The proofs stop at these places, and the rest is only tested:
 - **That a timeout near a turn's start is settled as it would be by hand.** The claims say that
   nothing else changes, and that the halving holds. That second simulation keeps an exact clock
   beside its rounded one, and is compared with the calculator on and beside such ties.
-- **That the ladder and the advised window take no rounding for a wait.** `turns.tests` compares
+- **That the ladder, the advised window and what a window saves are as they'd be by hand.** `turns.tests` compares
   downloads with slower twins whose times need no rounding. The second simulation checks each of its
   waits on its exact clock.
 - **Turning text into numbers and back.** The claims say which field is read and which number is

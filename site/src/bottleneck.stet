@@ -45,6 +45,7 @@ pub fn find_bottleneck(transfer: Transfer) -> Bottleneck {
   spec setup = transfer.setup
   spec lossless = Transfer(Setup { ..setup, loss: none })
   spec unlimited = Transfer(Setup { ..setup, window_bytes: Int.max_value() })
+  spec saves_nothing = not does_widening_save(transfer)
   spec usual = find_lossless_bottleneck(lossless)
   spec time = Shares(lossless)
   spec named = match usual {
@@ -57,7 +58,7 @@ pub fn find_bottleneck(transfer: Transfer) -> Bottleneck {
   spec is_outweighed = transfer.total() - lossless.total() > named
   claim if transfer.losses.count == 0 {
     result == find_lossless_bottleneck(transfer)
-  } else if is_outweighed or (usual is :window and unlimited.total() >= transfer.total()) {
+  } else if is_outweighed or (usual is :window and saves_nothing) {
     result is :lost_packets
   } else {
     result == usual
@@ -76,8 +77,7 @@ pub fn find_bottleneck(transfer: Transfer) -> Bottleneck {
 
   // A download that's mostly spent waiting is blamed on that, unless no widening would help it.
   claim if 2 * Shares(transfer).waiting > transfer.total() {
-    result is :window | :slow_start
-      or (result is :lost_packets and unlimited.total() >= transfer.total())
+    result is :window | :slow_start or (result is :lost_packets and saves_nothing)
   }
 
   proof losses_leave_some_idle(transfer.losses)
@@ -127,7 +127,7 @@ fn find_lossless_bottleneck(transfer: Transfer) -> Bottleneck {
   // Slow start is never blamed when lifting the window's limit would save more than turning it off.
   spec unlimited = Transfer(Setup { ..setup, window_bytes: Int.max_value() })
   spec turned_off = Transfer(Setup { ..setup, starting_packets: none })
-  claim if result is :slow_start { turned_off.total() <= unlimited.total() }
+  claim if result is :slow_start { turned_off.total() <= transfer.total_with(unlimited.setup) }
 
   // The window is never blamed if an unlimited one would save nothing.
   claim if result is :window and are_measurable(setup.links) {
@@ -174,7 +174,7 @@ fn find_lossless_bottleneck(transfer: Transfer) -> Bottleneck {
   }
 
   // A narrow window leaves slow start little room to grow in, and so little to cost.
-  if largest == :slow_start and is_widening_better(transfer.setup) { return :window }
+  if largest == :slow_start and is_widening_better(transfer) { return :window }
   largest
 }
 
@@ -192,12 +192,17 @@ fn largest_cost(transfer: Transfer, shares: Shares) -> Bottleneck {
 }
 
 fn cause_of_waiting(transfer: Transfer, shares: Shares) -> Bottleneck {
-  left = slow_start_waiting(transfer.setup)
-  if 2 * left > shares.waiting { return :slow_start }
+  // Whatever waiting is left when the window can grow without limit is slow start's.
+  unlimited = Transfer(transfer.setup.with_unlimited_window())
+  if 2 * Shares(unlimited).waiting > shares.waiting { return :slow_start }
 
   // Packets that were shrunk to fit the window grow with it, and take longer to relay. That can use
   // up all that's saved, as long as slow start still holds one back.
-  if left > 0 and not does_widening_save(transfer) { :slow_start } else { :window }
+  if unlimited.sender.idle() > 0 and not does_widening_save(transfer) {
+    :slow_start
+  } else {
+    :window
+  }
 }
 
 fn cause_of_sending(transfer: Transfer, shares: Shares) -> Bottleneck {
@@ -217,16 +222,17 @@ fn sending_that_counts(setup: Setup, shares: Shares) -> Picos {
   min(saved, shares.sending())
 }
 
-// The waiting that would be left if the window could grow without limit.
-fn slow_start_waiting(setup: Setup) -> Picos {
-  Shares(Transfer(setup.with_unlimited_window())).waiting
-}
-
 pub fn does_widening_save(transfer: Transfer) -> Bool {
-  Transfer(transfer.setup.with_unlimited_window()).total() < transfer.total()
+  // An unlimited window has to save more than rounding could.
+  spec unlimited = Transfer(Setup { ..transfer.setup, window_bytes: Int.max_value() })
+  spec slack = 4 * transfer.setup.links.size * (transfer.losses.count + 1)
+  claim result == (transfer.total() - unlimited.total() > slack)
+
+  transfer.total_with(transfer.setup.with_unlimited_window()) < transfer.total()
 }
 
 // Whether a window without a limit would save more than turning slow start off.
-fn is_widening_better(setup: Setup) -> Bool {
-  Transfer(setup.with_unlimited_window()).total() < Transfer(setup.without_slow_start()).total()
+fn is_widening_better(transfer: Transfer) -> Bool {
+  transfer.total_with(transfer.setup.with_unlimited_window())
+    < Transfer(transfer.setup.without_slow_start()).total()
 }

@@ -3,7 +3,7 @@ import ./lifelike { Lifelike }
 import ./picos { microsecond }
 import ./samples { link, losing, simple }
 import ./setup { Chosen, Loss }
-import ./simulation { Small, simulate_download }
+import ./simulation { Small, simulate_download, simulate_window }
 
 fn bottleneck(setup: Setup) -> Bottleneck { find_bottleneck(Transfer(setup)) }
 
@@ -59,12 +59,12 @@ fn check_blame(setup: Setup) {
   match bottleneck(setup) {
     :window => {
       expect simulated.idle > 0
-      expect simulate_download(larger).total < simulated.total
+      expect simulate_window(setup, larger) < simulated.total
     }
     :slow_start => {
       expect simulated.idle > 0 and setup.starting_packets is not none
       turned_off = Setup { ..setup, starting_packets: none }
-      expect simulate_download(turned_off).total <= simulate_download(larger).total
+      expect simulate_download(turned_off).total <= simulate_window(setup, larger)
     }
     else => {}
   }

@@ -69,15 +69,28 @@ pub fn doublings_of(setup: Setup) -> List<Doubling> {
   // There's a row for each input, in order.
   claim result.map(row => row.input) == inputs_of(setup)
 
-  // A row doubles its own input and no other, and its total is that download's.
+  // A row doubles its own input and no other, and its total is that download's. A window's row
+  // leaves out a difference that's only rounding.
   claim every row in result {
-    doubles_only(row.input, setup, row.setup) and row.total == Transfer(row.setup).total()
+    doubles_only(row.input, setup, row.setup)
+      and row.total
+        == if row.input is :window | :starting_window {
+          Transfer(setup).total_with(row.setup)
+        } else {
+          Transfer(row.setup).total()
+        }
   }
 
+  before = Transfer(setup)
   inputs_of(setup).map(input => {
     doubled = input.doubled_in(copy setup)
-    Doubling { input, total: Transfer(doubled).total(), setup: doubled }
+    Doubling { input, total: total_after(before, input, doubled), setup: doubled }
   })
+}
+
+fn total_after(before: Transfer, input: Input, doubled: Setup) -> Picos {
+  if input is :window | :starting_window { return before.total_with(doubled) }
+  Transfer(doubled).total()
 }
 
 pub fn effect_text(before: Picos, after: Picos) -> Text {

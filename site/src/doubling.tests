@@ -3,7 +3,7 @@ import ./lifelike { Lifelike }
 import ./reading { figure }
 import ./samples { simple }
 import ./setup { Link, Loss }
-import ./simulation { Small, simulate_download }
+import ./simulation { Small, simulate_download, simulate_window }
 
 test effect_text {
   1000, 1000 => "no change"
@@ -36,12 +36,17 @@ fn check_rows(setup: Setup) {
   for at, row in rows {
     expect row.input.label(setup) == expected[at].label
     expect figure(row.input.value_text(row.setup).replace(" and up", "")) == expected[at].value
-    expect row.total == simulate_download(expected[at].setup).total
+    expect row.total == expected[at].total(setup)
   }
 }
 
 // What a row should say, and the download that it stands for.
 pub data ByHand { label: Text, value: i128, setup: Setup }
+
+pub fn ByHand.total(self, before: Setup) -> i128 {
+  if @label is "Window" | "Starting window" { return simulate_window(before, @setup) }
+  simulate_download(@setup).total
+}
 
 // Doubles each input in turn, without the calculator's help.
 pub fn doubled_by_hand(setup: Setup) -> List<ByHand> {

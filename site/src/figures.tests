@@ -125,7 +125,7 @@ fn check_doublings(tab: BrowserTab, setup: Setup) {
   var shortest: i128 = 0
   for at, label in labels {
     row = expected.first_where(other => other.label == label) else panic("the labels match")
-    after = simulate_download(row.setup).total
+    after = row.total(setup)
     expect figure(values[at].replace(" and up", "")) == row.value
     expect shows_time(totals[at], after)
     expect shows_effect(effects[at], before, after)

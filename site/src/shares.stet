@@ -11,6 +11,7 @@ import ./route {
 import ./sender { Sender, ample_window_keeps_the_pace, never_beats_the_pace, plain_sent_at }
 import ./setup { Link, Setup, header_bytes }
 import ./transfer { Transfer, arrival, losses_never_shorten, plain_arrival }
+import ./turns { rounding }
 
 pub table Share | label: Str            | meaning: Str {
   file          | "The file itself"     | "The slowest link sending the file's own bytes"
@@ -50,16 +51,18 @@ pub fn Shares.new(transfer: Transfer) -> Shares {
   claim result.handshakes
     == 2 * transfer.setup.handshake.round_trips * lone_trip(links, header_bytes)
 
-  // Waiting is what would be saved by a server that never had to wait.
+  // Waiting is what would be saved by a server that never had to wait, unless all but rounding of
+  // the idle time is made up.
   spec unhindered_sender = Sender {
     ..transfer.sender,
     window_bytes: max(transfer.setup.file_bytes, transfer.setup.window_bytes),
     starting_packets: transfer.sender.packets.count,
   }
 
+  spec saved = plain_arrival(transfer.sender, transfer.route)
+    - plain_arrival(unhindered_sender, transfer.route)
   claim result.waiting
-    == plain_arrival(transfer.sender, transfer.route)
-      - plain_arrival(unhindered_sender, transfer.route)
+    == if saved < transfer.sender.idle() and saved <= 4 * links.size { 0 } else { saved }
 
   // Lost packets are the total less the total with nothing lost.
   claim result.lost == transfer.delivery - plain_arrival(transfer.sender, transfer.route)
@@ -81,14 +84,19 @@ pub fn Shares.new(transfer: Transfer) -> Shares {
   proof ample_window_keeps_the_pace(unhindered_sender, packets.count - 1)
   proof ample_window_keeps_the_pace(unhindered_sender, max(packets.count - 2, 0))
 
+  // A short last packet makes up for a wait with time that it would have spent queueing.
+  late = lossless - unhindered
+  is_made_up = late < transfer.sender.idle() and late <= 2 * rounding(transfer.setup.links)
+  waiting = if is_made_up { 0 } else { late }
+
   Shares {
     total: transfer.total(),
     file,
     headers: busy - file,
-    relaying: route.bare_trip + unhindered - 2 * route.delay - busy,
+    relaying: route.bare_trip + lossless - waiting - 2 * route.delay - busy,
     distance: 2 * route.delay,
     handshakes: transfer.handshake_time(),
-    waiting: lossless - unhindered,
+    waiting,
     lost: transfer.delivery - lossless,
   }
 }

@@ -40,7 +40,10 @@ fn check_waiting(setup: Setup) {
     starting_packets: none,
   }
 
-  expect waiting == simulated.total - simulate_download(unlimited).total
+  // Only rounding may be left of a wait that a short last packet makes up.
+  saved = simulated.total - simulate_download(unlimited).total
+  is_made_up = saved <= 4 * setup.links.size and saved < Transfer(setup).idle()
+  expect waiting == if is_made_up { 0 } else { saved }
 }
 
 test "one link has no relaying" (small: Small) {

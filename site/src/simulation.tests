@@ -72,6 +72,13 @@ pub fn simulate_download(setup: Setup) -> Simulated {
   Simulated { total: arrivals[arrivals.size - 1], arrivals, contents, idle }
 }
 
+// The total with another window, which is the same if they differ only by rounding.
+pub fn simulate_window(setup: Setup, changed: Setup) -> i128 {
+  (before, after) = (simulate_download(setup).total, simulate_download(changed).total)
+  attempts = 1 + if setup.loss is none { 0 } else { simulate_losses(setup).lost() }
+  if (after - before).abs() <= 4 * setup.links.size * attempts { before } else { after }
+}
+
 pub type FewPackets = Int where 1 <= it <= 12
 pub data SmallLink { kilobits: Int where 1 <= it <= 20_000, delay: Int where 0 <= it <= 60_000 }
 

@@ -156,6 +156,19 @@ pub fn Transfer.first_round_trip(self) -> Picos {
 // A reply's trip as the server counts it, which may leave out some rounding.
 pub fn Transfer.reply_trip(self) -> Picos { @sender.round_trip - @route.full_trip }
 
+// The total with another window. Ending a real wait can save exactly nothing by hand, if a packet
+// would then queue or be thrown away. The totals may still differ by rounding, which is left out.
+pub fn Transfer.total_with(self, changed: Setup) -> Picos {
+  // It's that download's total, unless that's within 4 picoseconds for each link and attempt.
+  spec other = Transfer(changed).total()
+  spec slack = 4 * @setup.links.size * (@losses.count + 1)
+  claim result == if -slack <= other - @total() <= slack { @total() } else { other }
+
+  total = Transfer(changed).total()
+  is_tie = (total - @total()).abs() <= 2 * rounding(@setup.links) * (@losses.count + 1)
+  if is_tie { @total() } else { total }
+}
+
 // The time that making every link twice as fast would save.
 pub fn Transfer.saved_at_twice_the_speed(self) -> Picos {
   // Faster links never make a download longer, and at best they halve it, losses and all.

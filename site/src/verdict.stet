@@ -190,8 +190,9 @@ pub fn gap_advice(transfer: Transfer) -> Str {
 
   // If a wider window can end at least half of the idle time, it says whether that saves any time.
   spec would_close = before != 0 and 2 * unlimited.idle() <= before
-  claim result.ends_with("gaps close.") == (would_close and unlimited.total() < transfer.total())
-  claim result.ends_with("save no time.") == (would_close and unlimited.total() >= transfer.total())
+  spec would_save = does_widening_save(transfer)
+  claim result.ends_with("gaps close.") == (would_close and would_save)
+  claim result.ends_with("save no time.") == (would_close and not would_save)
 
   // Both have to change just when neither would end half of it alone.
   claim result.ends_with("both have to change.")

@@ -42,7 +42,7 @@ proof fn enough_start_costs_nothing(unlimited: Transfer) {
     true
   }
 
-  claim if starts_with_enough { Shares(unlimited).waiting == 0 }
+  claim if starts_with_enough { unlimited.sender.idle() == 0 }
 
   if starts_with_enough {
     spec sender = unlimited.sender
@@ -84,7 +84,7 @@ proof fn ending_the_waits_saves_time(transfer: Transfer, unlimited: Transfer) {
   require unlimited.setup == Setup { ..transfer.setup, window_bytes: Int.max_value() }
 
   spec links = transfer.setup.links
-  spec ends_them = Shares(transfer).waiting > 0 and Shares(unlimited).waiting == 0
+  spec ends_them = Shares(transfer).waiting > 0 and unlimited.sender.idle() == 0
   claim if ends_them and are_measurable(links) { unlimited.total() < transfer.total() }
 
   wider_window_loses_no_more(transfer, unlimited)
@@ -106,7 +106,7 @@ proof fn ending_the_waits_saves_time(transfer: Transfer, unlimited: Transfer) {
 }
 
 proof fn unhindered_is_no_slower_than_one_by_one(transfer: Transfer) {
-  require transfer.losses.count == 0 and Shares(transfer).waiting == 0
+  require transfer.losses.count == 0 and transfer.sender.idle() == 0
 
   spec last = transfer.sender.packets.count - 1
   claim transfer.delivery <= last * transfer.route.full_trip + transfer.route.last_trip
