@@ -148,6 +148,16 @@ test "the page explains when sending or slow start is blamed, and when more spee
   )
 }
 
+test "the page says that spacing the packets changes no arrival only with nothing lost" {
+  expect open_tab("/")
+    .texts(css(".assumptions li"))
+    .has(
+      "The server spaces its packets to suit the slowest link. With nothing lost, sending sooner "
+        + "would only queue them at a router, and none would arrive earlier. With losses one could, "
+        + "since the timeout would run out sooner too."
+    )
+}
+
 test "the window is blamed, and not slow start, when only a wider window saves a round" {
   tab = example("Blackboard exercise")
   tab.click("Remove Second link")
