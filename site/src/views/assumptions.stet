@@ -27,8 +27,9 @@ pub view Assumptions() {
       </li>
       <li>
         <b>"The server"</b>
-        " spaces its packets to suit the slowest link. Sending sooner would only queue them at a "
-        "router, and none would arrive earlier."
+        " spaces its packets to suit the slowest link. With nothing lost, sending sooner would "
+        "only queue them at a router, and none would arrive earlier. With losses one could, since "
+        "the timeout would run out sooner too."
       </li>
       <li>
         <b>"The bottleneck"</b>
