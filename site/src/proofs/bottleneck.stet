@@ -28,8 +28,6 @@ proof fn enough_window_keeps_the_packets(setup: Setup, packets: Packets, unlimit
   claim packets == unlimited
 
   prove lone_trip(setup.links, header_bytes) > 0
-  prove lone_trip(setup.links, setup.packet_bytes) > 0
-  prove packets.full_bytes == unlimited.full_bytes
 }
 
 proof fn enough_start_costs_nothing(unlimited: Transfer) {
@@ -47,7 +45,6 @@ proof fn enough_start_costs_nothing(unlimited: Transfer) {
   if starts_with_enough {
     spec sender = unlimited.sender
     spec contents = setup.packet_bytes - header_bytes
-    prove sender.packets.full_bytes == contents
     if sender.starting_packets * contents < setup.file_bytes {
       prove sender.first_window() == sender.starting_packets
       prove sender.starting_packets * contents / contents == sender.starting_packets
@@ -142,9 +139,6 @@ proof fn larger_packets_cross_sooner(links: [Link], small: Packets, large: Packe
     larger_packets_cross_sooner(earlier, small, large)
     fewer_packets_are_sent_sooner(link, small, large)
     one_more_link(links, small)
-    one_more_link(links, large)
-    prove exact_time(link, header_bytes) >= 2
-    prove lone_trip(links, header_bytes) >= lone_trip(earlier, header_bytes) + 2
   }
 }
 

@@ -41,9 +41,6 @@ proof fn later_packets_arrive_later(transfer: Transfer, number: Int) {
     plain_arrival(sender, transfer.route) > transfer.route.full_trip
   }
 
-  spec links = transfer.setup.links
-  spec last_size = sender.packets.last_bytes + header_bytes
-  prove exact_time(links[links.size - 1], last_size) > 0
   prove transfer.route.queued_trip > transfer.route.full_trip
   if sender.packets.count > 1 { never_beats_the_pace(sender, sender.packets.count - 2) }
 }
@@ -161,11 +158,9 @@ proof fn doubling_speeds_up(transfer: Transfer, faster: Transfer) {
   spec links = transfer.setup.links
   spec others = faster.setup.links
   spec full = transfer.sender.packets.full_bytes + header_bytes
-  prove faster.sender.packets == transfer.sender.packets
   faster_round_trip(transfer.setup, faster.setup, full)
   links_time_the_server(transfer)
   links_time_the_server(faster)
-  prove faster.setup.slowest().bits_per_second == 2 * transfer.setup.slowest().bits_per_second
   trip_gains(links, others, transfer.setup.slowest_at(), full)
   trip_gains(links, others, transfer.setup.slowest_at(), header_bytes)
   times_scale(transfer, faster, 1)
@@ -300,8 +295,6 @@ proof fn attempt_at_best_halves(transfer: Transfer, faster: Transfer, number: In
       spec fast_turns = plain_turns(faster.setup, faster.sender)
       prove (last - lost) * slow.pace <= (turns - 1) * slow.pace
       prove if turns <= fast_turns { (last - lost) * fast.pace <= (fast_turns - 1) * fast.pace }
-      prove turns > fast_turns
-      prove plain_sent_at(slow, last) < plain_sent_at(slow, lost) + slow.round_trip
     }
   }
 }

@@ -49,9 +49,7 @@ proof fn hand_count_covers_the_round_trip(setup: Setup, bytes: Int) {
 
   spec speed = setup.slowest().bits_per_second
   spec turn = bytes * 8 * Int(second)
-  spec ticks = round_trip_ticks(setup.links, bytes, speed)
   round_trip_is_near(setup.links, bytes, speed)
-  prove (by_hand - 1) * turn < ticks <= by_hand * turn
   prove (pace - 1) * speed < turn <= pace * speed
   prove by_hand >= 0
   prove by_hand * turn <= by_hand * pace * speed
@@ -64,12 +62,6 @@ proof fn message_is_near_exact(link: Link, bytes: Int, speed: Int, ticks: Int) {
   spec exact = work * (ticks / link.bits_per_second)
   claim work * speed / link.bits_per_second * ticks <= exact * speed
   claim (exact_time(link, bytes) - 1) * ticks <= exact <= exact_time(link, bytes) * ticks
-
-  spec share = ticks / link.bits_per_second
-  prove ticks == share * link.bits_per_second and share >= 1
-  prove work * speed / link.bits_per_second * link.bits_per_second * share <= work * speed * share
-  prove work * share <= exact_time(link, bytes) * link.bits_per_second * share
-  prove (exact_time(link, bytes) - 1) * link.bits_per_second * share <= work * share
 }
 
 proof fn trip_is_near_exact(links: [Link], bytes: Int, speed: Int, ticks: Int) {
@@ -104,15 +96,12 @@ pub proof fn hand_count_is_near_exact(setup: Setup, bytes: Int, turns: Int, tick
   spec as_timed = lone_trip(setup.links, bytes) + lone_trip(setup.links, header_bytes)
   trip_is_near_exact(setup.links, bytes, speed, ticks)
   hand_count_covers_the_round_trip(setup, bytes)
-  prove turn * speed == work * ticks
   if wait <= 0 {
     prove exact_round_trip(setup.links, bytes, ticks) * speed <= turns * work * ticks
     prove round_trip_ticks(setup.links, bytes, speed) <= turns * work
     prove plain_by_hand(setup, bytes) <= turns
   } else if wait >= (turns + 2 * setup.links.size) * ticks {
-    prove (pace - 1) * ticks * speed < work * ticks
     prove (pace - 1) * ticks < turn
-    prove turns * (pace - 1) * ticks < turns * turn
     prove (turns * pace + 2 * setup.links.size) * ticks < as_timed * ticks
   }
 }
@@ -142,6 +131,9 @@ pub proof fn turns_are_near_the_round_trip(setup: Setup, sender: Sender) {
     prove by_hand - 1 <= rounding(setup.links)
     if by_hand >= 1 {
       prove (by_hand - 1) * (sender.pace - 1) * speed <= (by_hand - 1) * turn
+      prove (by_hand - 1) * (sender.pace - 1)
+        < lone_trip(setup.links, bytes) + lone_trip(setup.links, header_bytes)
+      prove (by_hand - 1) * (sender.pace - 1) < by_hand * sender.pace
       prove (by_hand - 1) * (sender.pace - 1) < sender.round_trip
     }
   }
@@ -200,7 +192,6 @@ pub proof fn faster_round_trip(setup: Setup, other: Setup, bytes: Int) {
   claim 2 * exact_time(other.slowest(), bytes) - 1 <= exact_time(slowest, bytes)
 
   spec speed = slowest.bits_per_second
-  prove other.slowest().bits_per_second == 2 * speed
   hand_count_covers_the_round_trip(setup, bytes)
   only_delays_gain_ticks(setup.links, other.links, bytes, speed)
   more_ticks_are_more_turns(
@@ -238,7 +229,6 @@ proof fn extra_turns_are_timely(setup: Setup, sender: Sender, other: Setup, fast
 
   spec bytes = sender.packets.full_bytes + header_bytes
   spec speed = setup.slowest().bits_per_second
-  prove other.slowest().bits_per_second == 2 * speed
   only_delays_gain_ticks(setup.links, other.links, bytes, speed)
   round_trip_is_near(setup.links, bytes, speed)
   round_trip_is_near(other.links, bytes, 2 * speed)
@@ -274,7 +264,6 @@ pub proof fn faster_keeps_its_turns(setup: Setup, sender: Sender, other: Setup, 
     bytes * 8 * Int(second),
   )
   prove plain_by_hand(other, bytes) >= by_hand
-  prove if delay == 0 { plain_by_hand(other, bytes) == by_hand }
   extra_turns_are_timely(setup, sender, other, faster)
   faster_round_trip(setup, other, bytes)
   if faster.round_trip < lone_trip(other.links, bytes) + lone_trip(other.links, header_bytes) {
@@ -282,14 +271,11 @@ pub proof fn faster_keeps_its_turns(setup: Setup, sender: Sender, other: Setup, 
     prove turns <= by_hand
     prove faster.round_trip == plain_by_hand(other, bytes) * faster.pace
     prove Int(faster.round_trip).ceil_div(Int(faster.pace)) >= plain_by_hand(other, bytes)
-    prove more >= turns
   } else if is_rounding_slight(setup) and 2 * delay < sender.pace {
     // A turn outlasts the rounding of a round trip, so no more are counted than there are by hand.
     prove sender.pace >= 200
     prove turns <= by_hand
     if delay > 0 {
-      prove (turns - 1) * sender.pace < sender.round_trip
-      prove 0 <= turns - 1 <= 200
       prove (turns - 1) * (2 * faster.pace - 1) <= (turns - 1) * sender.pace
       prove (turns - 1) * faster.pace < faster.round_trip
     }
