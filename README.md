@@ -38,16 +38,18 @@ The brief leaves these open, so they're this page's choices.
 - A wait that comes only from rounding is no wait. If some packets last a round trip by hand, the
   first one's reply counts as back when they've been sent, though rounding may make it up to 2
   picoseconds late for each link. That's then the round trip, for a timeout too.
-- A real wait can cost nothing, if a short last packet would have queued that long, or a wider window
-  would waste as much on copies. So a change of window or starting window saves nothing if the totals
-  are within 4 picoseconds for each link, and as much again for each lost packet. Likewise, the share
-  for waiting is 0 if a short last packet makes up all but 4 picoseconds for each link.
+- A real wait can cost nothing, if a short last packet would have queued that long, or a wider
+  window would waste as much on copies. So a change of window or starting window saves nothing if
+  the totals are within 4 picoseconds for each link, and as much again for each lost packet.
+  Likewise, the share for waiting is 0 if a short last packet makes up all but 4 picoseconds for
+  each link.
 - Sending is the file itself, headers and relaying together. The bottleneck is the largest of
   waiting, handshakes, distance and sending, where sending counts only for what instant links would
   save. Waiting is put down to slow start if most of it would be left with an unlimited window, and
-  otherwise to the window. Sending is put down to relaying if that's larger than the file and headers
-  together. Otherwise it's put down to headers if they outweigh the file, or else to the slowest
-  link. Relaying that's ahead by at most 2 picoseconds for each link may be rounding, and is a tie.
+  otherwise to the window. Sending is put down to relaying if that's larger than the file and
+  headers together. Otherwise it's put down to headers if they outweigh the file, or else to the
+  slowest link. Relaying that's ahead by at most 2 picoseconds for each link may be rounding, and is
+  a tie.
 - But when all of the sending is more than half of the total, it's named in place of the handshake,
   distance or slow start. The window may still be named. The exact times are compared, and exactly
   half isn't more than half.
@@ -150,11 +152,12 @@ picosecond. That can differ from working by hand:
 - The rounding adds up, often by about a microsecond for each million packets sent. So the last
   digits of a large download's total can be off, and a very long timeout can hold one turn too few.
 - A real wait can be missed if it's under a picosecond for each packet in the window, plus 2 for
-  each link. The advised window is then a packet short of the one by hand.
+  each link. The advised window can then be a little short of the one by hand.
 - Rounding can tip a comparison that by hand is a tie, such as two equal costs, or exactly half of
   the idle time. Over many turns it can also make a wider window seem to add a tiny time.
 - A wait can't be told from rounding if the slowest link sends a header in under 4 picoseconds for
-  each link. That takes over ten times the form's top speed, which only the chart's last bar reaches.
+  each link. That takes over ten times the form's top speed, which only the chart's last bar can
+  reach.
 
 | Rule | Where |
 |-|-|
@@ -168,10 +171,10 @@ picosecond. That can differ from working by hand:
 | **The time to the first packet and the time after it add up to the total,** before rounding. The first is the handshakes, the request and that packet's trip, plus the time until the server goes back if that packet is lost. A file of one packet has no time after it, and is "Too short to measure". Any other has some. | `transfer.stet`, `facts.stet` |
 | **The speed once it starts never exceeds any link's.** It's the bits after the first packet over the time after it, or the slowest link's speed if that's less. Only then is it called capped. It's rounded as Throughput is. | `transfer.stet`, `facts.stet` |
 | **The window, or slow start, is blamed only if the server sits idle waiting for a reply that comes,** and never for a timeout. One of them is always blamed if the share for waiting is over half of the total, unless packets are lost and an unlimited window would save nothing but rounding. | `bottleneck.stet` |
-| **The window is never blamed if an unlimited one would save nothing.** That's proved for links of up to 300 times the form's top speed. That a saving of only rounding is nothing here too is only tested, unless packets are lost. | `bottleneck.stet` |
+| **The window is never blamed if an unlimited one would save nothing.** That's proved for links of up to 300 times the form's top speed. With losses, it has to save more than rounding. With none, that much is only tested. | `bottleneck.stet` |
 | When packets are lost, they're blamed if they cost more than what would be named without them. They're also blamed in place of the window, if an unlimited one would save nothing but rounding. Otherwise the bottleneck is the same as with nothing lost. Their reason gives their number and cost. | `bottleneck.stet`, `verdict.stet` |
 | **A window that holds the whole file, or lasts a round trip, is never blamed.** Nor is slow start, if it's off or starts with that much. | `bottleneck.stet` |
-| **Slow start is never blamed if an unlimited window would save more than turning it off,** with nothing lost, and unless it would save only rounding. With losses, that's only tested. The reason for either warns just when changing it alone would leave most of the waiting. | `bottleneck.stet`, `verdict.stet` |
+| **Slow start is never blamed if an unlimited window would save more than turning it off,** unless all that it saves is rounding. That's with nothing lost, and with losses it's only tested. The reason for either warns just when changing it alone would leave most of the waiting. | `bottleneck.stet`, `verdict.stet` |
 | **A download that's mostly sending is never blamed on the handshake, distance or slow start.** When sending is blamed, relaying is named just if it outweighs the file and headers by more than rounding. Otherwise headers are named if they outweigh the file, or else the slowest link. | `bottleneck.stet` |
 | The handshake or distance is blamed only if it takes some time, and no less than the other or the waiting does. | `bottleneck.stet` |
 | **No reason ends "More speed would help." when links twice as fast save less than a tenth.** The slowest link's reason ends that way whenever they save a tenth or more, and otherwise says that they'd save little. | `verdict.stet` |
@@ -203,18 +206,18 @@ The proofs stop at these places, and the rest is only tested:
 - **That a timeout near a turn's start is settled as it would be by hand.** The claims say that
   nothing else changes, and that the halving holds. That second simulation keeps an exact clock
   beside its rounded one, and is compared with the calculator on and beside such ties.
-- **That the ladder, the advised window and what a window saves are as they'd be by hand.** `turns.tests` compares
-  downloads with slower twins whose times need no rounding. The second simulation checks each of its
-  waits on its exact clock.
+- **That rounding makes no gap in the ladder, and changes neither the advised window nor whether a
+  wider one saves time.** `turns.tests` compares downloads with slower twins whose times need no
+  rounding. The second simulation checks each of its waits on its exact clock.
 - **Turning text into numbers and back.** The claims say which field is read and which number is
   shown, but not that its digits and unit are right. Tests read back sizes, speeds and times of many
   lengths, and the doublings' labels, values and percentages.
 - **That a good form is accepted.** The claims say what a form's download is if it has one, and not
   when it has one. Nor do they cover how **Try** fills in the form.
-- **What the views draw.** No claim covers a view. `figures.tests` opens drawn downloads in the page,
-  and compares the total, the throughput, the first packet, the speed once it starts, the packets'
-  sum, the saving at twice the speed and the whole table of doublings, in its order, with the
-  simulation. `layout.tests` measures every panel at nine widths, for anything that's cut off.
+- **What the views draw.** No claim covers a view. `figures.tests` opens drawn downloads in the
+  page, and compares the total, the throughput, the first packet, the speed once it starts, the
+  packets' sum, the saving at twice the speed and the whole table of doublings, in its order, with
+  the simulation. `layout.tests` measures every panel at nine widths, for anything that's cut off.
 - **Which cause is named** in the cases that the rules above leave open, and the window that's
   advised.
 - **The ladder, playback, the chart of faster links, undo and links.** Page tests compare their
@@ -232,9 +235,10 @@ In site/src, `setup`, `packets`, `sender`, `route`, `turns`, `losses`, `transfer
 `bottleneck` and `doubling` are the rules, and `verdict` and `facts` put them into words. `losses`
 cuts a download into attempts and adds up like ones together, so 100,000 losses take about as long
 to work out as a few. `turns` counts the turns in a round trip as they'd be counted by hand, and
-keeps the round trip within them. `journey` is a model that only the prover uses. Their longer proofs are in `proofs/`.
-`timeline`, `rounds`, `stretch`, `ladder` and `snapshot` lay out the ladder. `entry` and `draft`
-read the form. `state` and `playback` hold the vars, and `views/` draws the page.
+keeps the round trip within them. `journey` is a model that only the prover uses. Their longer
+proofs are in `proofs/`. `timeline`, `rounds`, `stretch`, `ladder` and `snapshot` lay out the
+ladder. `entry` and `draft` read the form. `state` and `playback` hold the vars, and `views/` draws
+the page.
 
 It uses Stet's look, data_table, sortable, undo, toasts, tooltips and icons. It leaves out
 extra/zoomable, which magnifies one fixed picture, since the ladder may span millions of round
