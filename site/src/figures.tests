@@ -1,19 +1,19 @@
 // Opens downloads in the page, and compares the figures that it shows with the simulation.
-import test_tabs { BrowserTab, css, open_tab }
+import test_tabs { BrowserTab, css }
 import ./doubling { doubled_by_hand }
 import ./go_back_n { LifelikeLossy, simulate_losses }
 import ./lifelike { Lifelike }
 import ./reading { figure, listed_contents, shows_flow, shows_throughput, shows_time, whole_number }
 import ./setup { Link, Setup }
-import ./sharing { address_of }
 import ./simulation { simulate_download }
+import ./views/helpers { doubling_rows, open_download, open_example, text_of, total }
 
 with test_tabs
 
 test "the summary and the doublings are the simulation's, at real sizes" (lifelike: Lifelike) {
   set_time_limit(120s)
   setup = lifelike.setup()
-  tab = open_tab("/{address_of(setup)}")
+  tab = open_download(setup)
   check_summary(tab, setup)
   check_doublings(tab, setup)
 }
@@ -21,7 +21,7 @@ test "the summary and the doublings are the simulation's, at real sizes" (lifeli
 test "the summary and the doublings are the simulation's, with losses" (lossy: LifelikeLossy) {
   set_time_limit(120s)
   setup = lossy.setup()
-  tab = open_tab("/{address_of(setup)}")
+  tab = open_download(setup)
   check_summary(tab, setup)
   check_doublings(tab, setup)
 
@@ -59,8 +59,7 @@ test "the summary and the doublings are the simulation's for a download that's t
 fn thousandths(number: Int) -> Text { "{number / 1000}.{(number % 1000).zero_pad(3)}" }
 
 fn entered(setup: Setup) -> BrowserTab {
-  tab = open_tab("/")
-  tab.click("Blackboard exercise")
+  tab = open_example("Blackboard exercise")
   tab.click("Remove Second link")
   tab.type("Name of link 1", "Link 1")
   for _ in 1..setup.links.size { tab.click("Add a link") }
@@ -83,12 +82,10 @@ fn entered(setup: Setup) -> BrowserTab {
   tab
 }
 
-fn text_of(tab: BrowserTab, selector: Str) -> Text { tab.texts(css(selector)).join("") }
-
 fn check_summary(tab: BrowserTab, setup: Setup) {
   simulated = simulate_download(setup)
   expect shows_time(text_of(tab, "#total"), simulated.total)
-  expect (figure(text_of(tab, "#exact-total")) - simulated.total).abs() <= 500_000
+  expect (figure(total(tab)) - simulated.total).abs() <= 500_000
 
   links = setup.links.map(link => Link { ..link, bits_per_second: 2 * link.bits_per_second })
   [percent, saved] = tab.texts(css("#twice-as-fast dd")) else panic("the saving has two lines")
@@ -115,20 +112,17 @@ fn check_summary(tab: BrowserTab, setup: Setup) {
 }
 
 fn check_doublings(tab: BrowserTab, setup: Setup) {
-  [labels, values, totals, effects] = [1, 2, 3, 4].map(
-    column => tab.texts(css(".savings tbody tr > :nth-child({column})"))
-  ) else panic("there are four columns")
+  (rows, expected) = (doubling_rows(tab), doubled_by_hand(setup))
   before = simulate_download(setup).total
-  expected = doubled_by_hand(setup)
-  expect labels.sorted() == expected.map(row => row.label).sorted()
+  expect rows.map(row => row.input).sorted() == expected.map(row => row.label).sorted()
 
   var shortest: i128 = 0
-  for at, label in labels {
-    row = expected.first_where(other => other.label == label) else panic("the labels match")
-    after = row.total(setup)
-    expect figure(values[at].replace(" and up", "")) == row.value
-    expect shows_time(totals[at], after)
-    expect shows_effect(effects[at], before, after)
+  for row in rows {
+    by_hand = expected.first_where(other => other.label == row.input) else panic("the labels match")
+    after = by_hand.total(setup)
+    expect figure(row.doubled.replace(" and up", "")) == by_hand.value
+    expect shows_time(row.total, after)
+    expect shows_effect(row.effect, before, after)
 
     // The best come first.
     expect after >= shortest

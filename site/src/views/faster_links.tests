@@ -1,12 +1,11 @@
-import test_tabs { css, open_tab }
-import ../measuring { percent }
+import test_tabs { css }
+import ./helpers { open_example, percent }
 
 with test_tabs
 
 // Of the blackboard exercise's 569.28 ms, 500 are twenty trips of 25 ms. Only the rest shrinks.
 test "faster links shrink only the time that goes on sending" {
-  tab = open_tab("/")
-  tab.click("Blackboard exercise")
+  tab = open_example("Blackboard exercise")
   expect tab.texts(css(".faster .lead b")) == ["6% less"]
   expect tab.texts(css(".faster .factor"))
     == ["Now", "2× speed", "4× speed", "8× speed", "16× speed"]
@@ -16,8 +15,7 @@ test "faster links shrink only the time that goes on sending" {
 }
 
 test "the bars share one scale" {
-  tab = open_tab("/")
-  tab.click("Blackboard exercise")
+  tab = open_example("Blackboard exercise")
 
   // At twice the speed the file takes 61 ms, out of the 569.28 that fill a bar.
   expect percent(tab, ".faster li:nth-child(2) .share-file", "width") == "10.7"
@@ -26,7 +24,6 @@ test "the bars share one scale" {
 
 // Its 51.37 s of sending are halved, but some 0.45 s of round trips aren't.
 test "a download that the link holds back is all but halved" {
-  tab = open_tab("/")
-  tab.click("Video on mobile data")
+  tab = open_example("Video on mobile data")
   expect tab.texts(css(".faster .lead b")) == ["49% less"]
 }

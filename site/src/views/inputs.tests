@@ -1,17 +1,10 @@
-import test_tabs { BrowserTab, css, open_tab, role }
+import test_tabs { css, role }
+import ./helpers { open_example, total }
 
 with test_tabs
 
-fn blackboard() -> BrowserTab {
-  tab = open_tab("/")
-  tab.click("Blackboard exercise")
-  tab
-}
-
-fn total(tab: BrowserTab) -> Text { tab.texts(css("#exact-total")).join("") }
-
 test "a textbook problem, typed in, gives the textbook's answer" {
-  tab = blackboard()
+  tab = open_example("Blackboard exercise")
   tab.click("Remove Second link")
   tab.type("File size", "9.6")
   tab.type("Speed of First link", "8")
@@ -32,13 +25,13 @@ test "a textbook problem, typed in, gives the textbook's answer" {
 
 test "a larger starting window skips a round" {
   // Rounds of 2 and then 4 leave seven pauses and a lone last packet, which takes 28.24 ms.
-  tab = blackboard()
+  tab = open_example("Blackboard exercise")
   tab.type("Starting window", "2")
   expect total(tab) == "0.555800 s"
 }
 
 test "a mistake is pointed out, and the results are marked as old until it's mended" {
-  tab = blackboard()
+  tab = open_example("Blackboard exercise")
   tab.type("File size", "")
   tab.type("Packet size", "40")
   expect tab.texts(css(".problem"))
@@ -52,21 +45,21 @@ test "a mistake is pointed out, and the results are marked as old until it's men
 }
 
 test "an example replaces a form that has a mistake" {
-  tab = blackboard()
+  tab = open_example("Blackboard exercise")
   tab.type("Window", "lots")
   tab.click("Blackboard exercise")
   expect tab.value("Window") == "4" and tab.count(css(".problem")) == 0
 }
 
 test "a window smaller than a packet shrinks the packets, and says so" {
-  tab = blackboard()
+  tab = open_example("Blackboard exercise")
   tab.type("Window", "0.5")
   expect tab.is_visible("Packets shrink to fit it.")
   expect tab.texts(css("#packets dd")) == ["61 packets", "61 × 500 B = 30,500 B"]
 }
 
 test "links can be added up to eight, and named, and the slowest is marked" {
-  tab = blackboard()
+  tab = open_example("Blackboard exercise")
   expect tab.count(css("li:nth-child(2) .badge")) == 1 and tab.count(css(".chain .badge")) == 1
   tab.click("Add a link")
   tab.type("Speed of Link 3, unit", "kbps")
@@ -79,7 +72,7 @@ test "links can be added up to eight, and named, and the slowest is marked" {
 }
 
 test "a link keeps its numbers when it's moved" {
-  tab = blackboard()
+  tab = open_example("Blackboard exercise")
   tab.focus(css(".chain li:first-child > button"))
   tab.press("space")
   tab.press("down")
@@ -88,7 +81,7 @@ test "a link keeps its numbers when it's moved" {
 }
 
 test "the longest download that can be entered is still worked out" {
-  tab = blackboard()
+  tab = open_example("Blackboard exercise")
   tab.click("Remove Second link")
   tab.type("Speed of First link", "1")
   tab.type("Speed of First link, unit", "kbps")

@@ -1,13 +1,11 @@
 import test_tabs { BrowserTab, css, open_tab }
-import ../measuring { percent }
 import ../samples { losing }
-import ./losses { open_download }
+import ./helpers { open_download, open_example, percent, text_of, total }
 
 with test_tabs
 
 test "the ladder shows each message, round and pause of the blackboard exercise" {
-  tab = open_tab("/")
-  tab.click("Blackboard exercise")
+  tab = open_example("Blackboard exercise")
   expect tab.texts(css(".greeting")) == ["← SYN", "SYN-ACK →", "← Request"]
   expect tab.texts(css(".round b")) == ["1 packet", "2 packets"] + List.filled(7, Text("4 packets"))
   expect tab.texts(css(".pause"))
@@ -18,8 +16,7 @@ test "the ladder shows each message, round and pause of the blackboard exercise"
 }
 
 test "lines pass each stop at the right height" {
-  tab = open_tab("/")
-  tab.click("Blackboard exercise")
+  tab = open_example("Blackboard exercise")
 
   // The ladder is 569.28 ms tall. The first packet is at 75.72, 87.8 and 106.96 ms, and its reply
   // is at the router at 122.12 ms and the server at 132.2.
@@ -31,8 +28,7 @@ test "lines pass each stop at the right height" {
 }
 
 test "widening the window closes the gaps, and fills in the form" {
-  tab = open_tab("/")
-  tab.click("Blackboard exercise")
+  tab = open_example("Blackboard exercise")
   tab.click("Slow start")
   expect tab.count(css(".pause")) == 7
   tab.type("Resize the window", "7")
@@ -68,8 +64,7 @@ test "a wider window is suggested only where it would close a gap" {
 }
 
 test "a wider window isn't said to close gaps that it would barely narrow" {
-  tab = open_tab("/")
-  tab.click("Satellite to Batanes")
+  tab = open_example("Satellite to Batanes")
   tab.type("File size", "50")
   tab.type("Window", "17")
   tab.type("Starting window", "4")
@@ -87,7 +82,7 @@ test "a wider window isn't said to close gaps that it would barely narrow" {
 }
 
 fn advice(tab: BrowserTab) -> Text {
-  tab.texts(css("#ladder-title + .lead")).join("").replace("Time runs down. ", "")
+  text_of(tab, "#ladder-title + .lead").replace("Time runs down. ", "")
 }
 
 test "gaps aren't put down to slow start alone when turning it off would leave them" {
@@ -109,10 +104,10 @@ test "gaps aren't put down to slow start alone when turning it off would leave t
 
 test "a wider window isn't advised when it would save no time" {
   tab = open_download(losing(:one_in(3)))
-  expect tab.texts(css("#exact-total")) == ["0.630040 s"]
+  expect total(tab) == "0.630040 s"
   expect advice(tab) == "A wider window would shrink the orange gaps, but save no time."
   tab.type("Window", "1000")
-  expect tab.texts(css("#exact-total")) == ["0.630040 s"]
+  expect total(tab) == "0.630040 s"
 
   tab.type("Window", "3.84")
   tab.type("Loss", "None")
@@ -120,8 +115,7 @@ test "a wider window isn't advised when it would save no time" {
 }
 
 test "labels, pauses and ticks are beside the times that they name" {
-  tab = open_tab("/")
-  tab.click("Blackboard exercise")
+  tab = open_example("Blackboard exercise")
 
   // The first pause runs from 79.88 ms until the second round starts, at 132.2.
   expect percent(tab, ".greeting + .pause", "top") == "14.0"

@@ -1,17 +1,13 @@
 // Enters losses as a student would, and reads back what they do.
-import test_tabs { BrowserTab, css, open_tab, role, wait }
+import test_tabs { BrowserTab, css, open_tab, role }
 import ../samples { link, losing }
 import ../setup { Setup }
-import ../sharing { address_of }
+import ./helpers { culprit, open_download, open_example, reason, total }
 
 with test_tabs
 
-pub fn open_download(setup: Setup) -> BrowserTab { open_tab("/{address_of(setup)}") }
-
 // Ten packets that take 1 ms each, with a window of four and a round trip of 21.04 ms.
 fn lossless() -> BrowserTab { open_download(losing(:only(3)).without_loss()) }
-
-fn total(tab: BrowserTab) -> Text { tab.texts(css("#exact-total")).join("") }
 
 test "loss is off at first, and its fields, share and counts come with it" {
   tab = lossless()
@@ -70,8 +66,7 @@ test "a loss's mistakes are pointed out" {
 }
 
 test "losing more than 100,000 packets is a mistake in the loss's field" {
-  tab = open_tab("/")
-  tab.click("Video on mobile data")
+  tab = open_example("Video on mobile data")
   tab.type("Loss", "One in every N")
   tab.type("One in every", "100")
   expect total(tab) == "271.601091 s"
@@ -122,53 +117,47 @@ test "a copied link keeps the loss, and the timeout as it was entered" {
   expect total(friend) == total(tab)
 }
 
-fn verdict(tab: BrowserTab) -> List<Text> { tab.texts(css(".verdict mark, .verdict p")) }
-
 test "the reason gives how many packets were lost, and what they cost" {
   tab = open_download(losing(:one_in(3)))
-  expect verdict(tab) == [
-    "lost packets",
-    "Losing 3 packets costs 566 ms. The server notices a loss only after a timeout of 200 ms, and "
-      + "then sends everything from that packet on again.",
-  ]
+  expect culprit(tab) == "lost packets"
+  expect reason(tab)
+    == "Losing 3 packets costs 566 ms. The server notices a loss only after a timeout of 200 ms, and "
+      + "then sends everything from that packet on again."
 
   tab.type("Timeout", "0")
   tab.type("File size", "96")
-  expect verdict(tab) == [
-    "lost packets",
-    "Losing 33 packets costs 285 ms. The server notices a loss only after a timeout of 21 ms, and "
+  expect culprit(tab) == "lost packets"
+  expect reason(tab)
+    == "Losing 33 packets costs 285 ms. The server notices a loss only after a timeout of 21 ms, and "
       + "then sends everything from that packet on again. Waiting for replies takes at least as "
-      + "long, but a wider window would save nothing.",
-  ]
+      + "long, but a wider window would save nothing."
 }
 
 test "a small loss leaves the bottleneck as it was" {
   tab = open_download(losing(:only(3), timeout_microseconds: 0))
-  expect verdict(tab)[0] == "the window"
+  expect culprit(tab) == "the window"
   tab.type("Timeout", "30.5")
   tab.type("File size", "96")
   tab.type("Window", "1000")
-  expect total(tab) == "0.151040 s" and verdict(tab)[0] == "the slowest link"
+  expect total(tab) == "0.151040 s" and culprit(tab) == "the slowest link"
   expect tab.texts(css(".legend .share-lost b")) == ["31 ms"]
   expect tab.texts(css("#losses dd")) == ["1 packet", "31 extra copies sent"]
 }
 
 test "faster links hardly help a video that loses one packet in every hundred" {
-  tab = open_tab("/")
-  tab.click("Video on mobile data")
+  tab = open_example("Video on mobile data")
   tab.type("Loss", "One in every N")
-  expect verdict(tab)[0] == "lost packets" and tab.texts(css("#twice-as-fast b")) == ["save 4%"]
+  expect culprit(tab) == "lost packets" and tab.texts(css("#twice-as-fast b")) == ["save 4%"]
   expect tab.texts(css(".faster .lead b")) == ["4% less"]
   tab.type("One in every", "1000")
-  expect total(tab) == "73.687680 s" and verdict(tab)[0] == "the slowest link"
+  expect total(tab) == "73.687680 s" and culprit(tab) == "the slowest link"
 }
 
 test "crowded Wi-Fi is held back by lost packets" {
-  tab = open_tab("/")
-  tab.click("Crowded Wi-Fi")
+  tab = open_example("Crowded Wi-Fi")
   expect tab.texts(css(".verdict h2")) == ["The bottleneck is lost packets"]
-  expect verdict(tab)[1].starts_with("Losing 41 packets costs 17.7 s.")
-  expect verdict(tab)[1].ends_with("on again. Slow start begins again too, from one packet.")
+  expect reason(tab).starts_with("Losing 41 packets costs 17.7 s.")
+  expect reason(tab).ends_with("on again. Slow start begins again too, from one packet.")
   expect tab.attribute("Crowded Wi-Fi", "aria-pressed") == "true"
   expect tab.value("One in every") == "50" and tab.texts(css("#losses b")) == ["41 packets"]
 }

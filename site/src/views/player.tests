@@ -1,17 +1,9 @@
-import test_tabs { BrowserTab, css, open_tab, wait }
-import ../measuring { percent }
+import test_tabs { BrowserTab, css, wait }
 import ../samples { losing }
 import ../setup { Setup }
-import ./losses { open_download }
+import ./helpers { open_download, open_example, percent }
 
 with test_tabs
-
-fn open_example(name: Str) -> BrowserTab {
-  tab = open_tab("/")
-  tab.set_frame_rate(5)
-  tab.click(name)
-  tab
-}
 
 fn clock(tab: BrowserTab) -> List<Text> { tab.texts(css(".playhead")) }
 
@@ -32,6 +24,7 @@ test "dragging through time shows the window at that instant" {
 
 test "playing can be paused, stops at the end, and starts again from the top" {
   tab = open_example("Blackboard exercise")
+  tab.set_frame_rate(5)
   tab.click("Play")
   wait(3s)
   tab.click("Pause")
@@ -48,6 +41,7 @@ test "playing can be paused, stops at the end, and starts again from the top" {
 
 test "playing goes on into the next stretch, and a change to the download stops it" {
   tab = open_example("Slides from Singapore")
+  tab.set_frame_rate(5)
   tab.click("Play")
   wait(15s)
   expect tab.texts(css("#stretch")) == ["0.529 s to 1.058 s"] and tab.is_visible("Pause")
@@ -58,6 +52,7 @@ test "playing goes on into the next stretch, and a change to the download stops 
 
 test "dragging through time while it plays takes over" {
   tab = open_example("Blackboard exercise")
+  tab.set_frame_rate(5)
   tab.click("Play")
   wait(1s)
   tab.type("Time", "500")

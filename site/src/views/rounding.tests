@@ -2,7 +2,7 @@
 import test_tabs { BrowserTab, css }
 import ../samples { link, losing, simple }
 import ../setup { Link, Setup }
-import ./losses { open_download }
+import ./helpers { doubling_of, open_download }
 
 with test_tabs
 
@@ -22,15 +22,10 @@ fn total_and_waiting(tab: BrowserTab) -> List<Text> {
   tab.texts(css("#exact-total, .legend .share-waiting b"))
 }
 
-fn window_effect(tab: BrowserTab) -> Text {
-  at = tab.texts(css(".savings td:first-child")).find("Window") else panic("it has a row")
-  tab.texts(css(".effect"))[at]
-}
-
 test "a window that exactly fills the route leaves no wait, and is the one that's advised" {
   tab = open_download(three_links(1280))
   expect total_and_waiting(tab) == ["8.235200 s", "0 ms"]
-  expect window_effect(tab) == "no change" and tab.count(css(".pause")) == 0
+  expect doubling_of(tab, "Window")?.effect == "no change" and tab.count(css(".pause")) == 0
   expect tab.is_visible("Time runs down. The server never has to wait for a reply.")
   tab.type("Window", "1.46")
   expect tab.has_text(css(".verdict"), "it would take 7.3 KB to keep the route full.")
@@ -39,7 +34,8 @@ test "a window that exactly fills the route leaves no wait, and is the one that'
 test "a wait of a few microseconds still counts" {
   tab = open_download(three_links(1281))
   expect total_and_waiting(tab) == ["8.237666 s", "2.46 ms"]
-  expect window_effect(tab) == "saves 2.46 ms (<1%)" and tab.count(css(".pause")) > 0
+  expect doubling_of(tab, "Window")?.effect == "saves 2.46 ms (<1%)"
+    and tab.count(css(".pause")) > 0
   expect tab.is_visible("Time runs down. Widen the window, and watch the orange gaps close.")
   tab.type("Window", "1.46")
   expect tab.has_text(css(".verdict"), "it would take 8.76 KB to keep the route full.")
@@ -68,7 +64,7 @@ test "a wait that the last packet would have spent queueing costs nothing" {
   links = [link(3, 0), link(3, 0)]
   tab = open_download(Setup { ..three_links(0), links, file_bytes: 4300, window_bytes: 2920 })
   expect total_and_waiting(tab) == ["0.016000 s", "0 ms"] and tab.count(css(".pause")) == 1
-  expect window_effect(tab) == "no change" and tab.is_visible(saves_no_time)
+  expect doubling_of(tab, "Window")?.effect == "no change" and tab.is_visible(saves_no_time)
 }
 
 test "a wider window saves nothing if the copies that it wastes take as long as the waits did" {
@@ -81,5 +77,5 @@ test "a wider window saves nothing if the copies that it wastes take as long as 
     window_bytes: 120,
   })
 
-  expect window_effect(tab) == "no change" and tab.is_visible(saves_no_time)
+  expect doubling_of(tab, "Window")?.effect == "no change" and tab.is_visible(saves_no_time)
 }

@@ -1,28 +1,15 @@
-import test_tabs { BrowserTab, css, open_tab }
-import ../measuring { percent }
+import test_tabs { css, open_tab }
 import ../samples { losing }
 import ../setup { Setup }
-import ./losses { open_download }
+import ./helpers { doubling_of, doubling_rows, open_download, open_example, percent, total }
 
 with test_tabs
-
-fn column(tab: BrowserTab, number: Int) -> List<Text> {
-  tab.texts(css(".savings tbody tr > :nth-child({number})"))
-}
-
-fn blackboard() -> BrowserTab {
-  tab = open_tab("/")
-  tab.click("Blackboard exercise")
-  tab
-}
 
 // Each total is the opening, the rounds that end in a pause, and the last round. With the window
 // doubled, for one, that's 75.72 + 5 × 56.48 + (6 × 4.16 + 33.4) = 416.48 ms.
 test "each input's doubling is listed, with the best first" {
-  tab = blackboard()
-  rows = List.filled_by(9, at => [1, 2, 3, 4].map(number => column(tab, number)[at]).join(" | "))
-  expect column(tab, 1).size == 9
-  expect rows == [
+  tab = open_example("Blackboard exercise")
+  expect doubling_rows(tab).map(row => row.line()) == [
     "Window | 8 KB | 416 ms | saves 153 ms (27%)",
     "Every link's speed | 4 Mbps and up | 535 ms | saves 34.6 ms (6%)",
     "Speed of Second link | 4 Mbps | 544 ms | saves 24.8 ms (4%)",
@@ -36,17 +23,17 @@ test "each input's doubling is listed, with the best first" {
 }
 
 test "trying a doubling gives the total that its row promised" {
-  tab = blackboard()
+  tab = open_example("Blackboard exercise")
   tab.click("Try doubling: Window")
-  expect tab.value("Window") == "8" and tab.texts(css("#exact-total")) == ["0.416480 s"]
+  expect tab.value("Window") == "8" and total(tab) == "0.416480 s"
   tab.click("Try doubling: Window")
   tab.click("Try doubling: Window")
   expect tab.value("Window") == "32"
-  expect column(tab, 4)[column(tab, 1).find("Window") else 0] == "no change"
+  expect doubling_of(tab, "Window")?.effect == "no change"
 }
 
 test "a doubling can't be tried past a limit, or over a mistake" {
-  tab = blackboard()
+  tab = open_example("Blackboard exercise")
   tab.type("Packet size", "40000")
   expect tab.is_disabled("Try doubling: Packet size")
     and not tab.is_disabled("Try doubling: Window")
@@ -55,7 +42,7 @@ test "a doubling can't be tried past a limit, or over a mistake" {
 }
 
 test "each bar is as long as its effect, and only a saving is marked as one" {
-  tab = blackboard()
+  tab = open_example("Blackboard exercise")
   expect percent(tab, ".savings tbody tr:first-child .track i", "width") == "26.8"
   expect percent(tab, ".savings tbody tr:last-child .track i", "width") == "78.3"
   expect tab.count(css(".effect.saves")) == 5
@@ -76,32 +63,28 @@ test "trying a doubling keeps a starting window that's switched off, and a link 
     == ["Undersea cable", "Home broadband", "Link 3", "Link 4"]
 }
 
-fn row_of(tab: BrowserTab, label: Str) -> List<Text> {
-  at = column(tab, 1).find(label) else return []
-  [2, 3, 4].map(number => column(tab, number)[at])
-}
-
 const period_label = "N, for one lost in every N"
 
 test "with loss on, the timeout is doubled as it was entered" {
   tab = open_download(losing(:only(3)))
-  expect row_of(tab, "Timeout") == ["400 ms", "447 ms", "adds 200 ms (81%)"]
-  expect row_of(tab, period_label).is_empty()
+  expect doubling_of(tab, "Timeout")?.line() == "Timeout | 400 ms | 447 ms | adds 200 ms (81%)"
+  expect doubling_of(tab, period_label) is none
   tab.click("Try doubling: Timeout")
-  expect tab.value("Timeout") == "400" and tab.texts(css("#exact-total")) == ["0.447080 s"]
+  expect tab.value("Timeout") == "400" and total(tab) == "0.447080 s"
 
   // Both of these count as the round trip of 21.04 ms.
   tab.type("Timeout", "10")
-  expect row_of(tab, "Timeout") == ["20 ms", "68.1 ms", "no change"]
+  expect doubling_of(tab, "Timeout")?.line() == "Timeout | 20 ms | 68.1 ms | no change"
 }
 
 test "N is doubled if there is one, and trying it leaves the timeout as it was typed" {
   tab = open_download(losing(:one_in(3)))
   tab.type("Timeout", "200.0")
-  expect row_of(tab, period_label) == ["6 packets", "264 ms", "saves 366 ms (58%)"]
+  expect doubling_of(tab, period_label)?.line()
+    == "{period_label} | 6 packets | 264 ms | saves 366 ms (58%)"
   tab.click("Try doubling: {period_label}")
   expect tab.value("One in every") == "6" and tab.value("Timeout") == "200.0"
-  expect tab.texts(css("#exact-total")) == ["0.264120 s"]
+  expect total(tab) == "0.264120 s"
 }
 
 test "a doubling that would lose too many packets, or time out too late, can't be tried" {
@@ -120,7 +103,7 @@ const form_fields: List<Text> = [
 // Each number is written in a way that the page wouldn't write it.
 test "trying any doubling changes its own fields, and leaves the rest as they were typed" {
   set_time_limit(120s)
-  tab = blackboard()
+  tab = open_example("Blackboard exercise")
   typed = [
     "0.50", "MB", "1,040", "0.004", "MB", "03", "TCP", "", "4,000", "kbps", "10.0", " Modem",
     "0.002", "Gbps", "15.",
@@ -128,7 +111,7 @@ test "trying any doubling changes its own fields, and leaves the rest as they we
   for at, field in form_fields { tab.type(field, typed[at]) }
   before = form_fields.map(field => tab.value(field))
 
-  row = each(column(tab, 1))
+  row = each(doubling_rows(tab).map(shown => shown.input))
   is_switched_off = row != "Starting window" and each(false, true)
   if is_switched_off { tab.click("Slow start") }
   tab.click("Try doubling: {row}")

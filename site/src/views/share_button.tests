@@ -1,4 +1,5 @@
 import test_tabs { css, open_tab, wait }
+import ./helpers { open_example }
 
 with test_tabs
 
@@ -18,8 +19,7 @@ test "a reload keeps the download" {
 }
 
 test "a link that's copied at once opens the same download for someone else" {
-  tab = open_tab("/")
-  tab.click("Blackboard exercise")
+  tab = open_example("Blackboard exercise")
   tab.click("Copy link")
   expect tab.is_visible("Copied a link to this download.")
   (site, query) = (tab.copied() else "").cut('?')

@@ -1,8 +1,7 @@
 import test_tabs { BrowserTab, css, open_tab }
-import ../measuring { percent }
 import ../samples { link, simple }
 import ../setup { Setup }
-import ./losses { open_download }
+import ./helpers { open_download, open_example, percent, reason, total }
 
 with test_tabs
 
@@ -10,11 +9,10 @@ with test_tabs
 // 0.08 and 0.16 ms. So a bare message's trip is 25.24 ms, and a round trip is 56.48 ms. The 31
 // packets go in rounds of 1, 2 and then 4, with eight pauses.
 test "the blackboard exercise reads as it's worked out by hand" {
-  tab = open_tab("/")
-  tab.click("Blackboard exercise")
+  tab = open_example("Blackboard exercise")
 
   // 75.72 ms to ask, 8 × 56.48 for the rounds, then 2 × 4.16 + 31.24 + 2.16 for the last round.
-  expect tab.texts(css("#exact-total")) == ["0.569280 s"]
+  expect total(tab) == "0.569280 s"
   expect tab.texts(css("#total")) == ["569 ms"]
   expect tab.texts(css(".legend dt"))
     == ["The file itself", "Headers", "Relaying", "Distance", "Handshakes", "Waiting for replies"]
@@ -24,22 +22,19 @@ test "the blackboard exercise reads as it's worked out by hand" {
   expect tab.texts(css("#throughput dd")) == ["428 kbps", "of 2 Mbps on Second link"]
   expect tab.texts(css("#round-trip b")) == ["56.5 ms"]
   expect tab.texts(css("#packets dd")) == ["31 packets", "30 × 1,000 B + 500 B = 30,500 B"]
-  expect tab.texts(css(".verdict p")) == [
-    "The server sits idle for 340 ms, waiting for replies. It may send only 4 KB ahead of them, "
-      + "and it would take 14 KB to keep the route full.",
-  ]
+  expect reason(tab)
+    == "The server sits idle for 340 ms, waiting for replies. It may send only 4 KB ahead of them, "
+      + "and it would take 14 KB to keep the route full."
 }
 
 test "the bar gives each share its part of the width" {
-  tab = open_tab("/")
-  tab.click("Blackboard exercise")
+  tab = open_example("Blackboard exercise")
   expect Share.all.map(share => percent(tab, ".summary .time-bar .share-{share.name}", "width"))
     == ["21.4", "0.9", "0.4", "8.8", "8.9", "59.6", "0.0"]
 }
 
 test "each example's verdict gives its own figures" {
-  tab = open_tab("/")
-  tab.click("Video on mobile data")
+  tab = open_example("Video on mobile data")
   expect tab.has_text(css(".verdict"), "At 8 Mbps, 4G needs 50 s just to send the file.")
   tab.click("A login page")
   expect tab.has_text(css(".verdict"), "takes 3 round trips, or 474 ms, before")
@@ -55,8 +50,7 @@ test "each example's verdict gives its own figures" {
 }
 
 test "a file that's smaller than a packet has its own packet's round trip" {
-  tab = open_tab("/")
-  tab.click("Blackboard exercise")
+  tab = open_example("Blackboard exercise")
   tab.type("File size", "0.06")
   tab.type("Packet size", each("100", "4,000"))
 
@@ -81,10 +75,10 @@ test "a lost first packet counts from the copy that's kept" {
   tab = open_tab("/")
   tab.type("Loss", "One packet")
   tab.type("Packet to lose", "1")
-  expect tab.value("Timeout") == "200" and tab.texts(css("#exact-total")) == ["2.983033 s"]
+  expect tab.value("Timeout") == "200" and total(tab) == "2.983033 s"
   expect split(tab) == ["351 ms", "9.11 Mbps", "for 2.63 s"]
   tab.type("Packet to lose", "2")
-  expect tab.texts(css("#exact-total")) == ["2.983033 s"]
+  expect total(tab) == "2.983033 s"
   expect split(tab) == ["151 ms", "8.46 Mbps", "for 2.83 s"]
 }
 
@@ -109,8 +103,7 @@ test "a short last packet that catches up isn't shown as beating the slowest lin
 
 test "the sum keeps each number on one line with its unit, and the facts fit" {
   set_time_limit(120s)
-  tab = open_tab("/")
-  tab.click("Video on mobile data")
+  tab = open_example("Video on mobile data")
   tab.type("Loss", "One in every N")
   tab.type("One in every", "1000")
   for width in [1280, 1000, 700, 390, 360] {

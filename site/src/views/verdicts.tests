@@ -1,104 +1,93 @@
 // Reads back the bottleneck and its reason, for downloads that are entered as a student would.
-import test_tabs { BrowserTab, css, open_tab }
+import test_tabs { css, open_tab }
 import ../samples { link, simple }
 import ../setup { Setup }
-import ./losses { open_download }
+import ./helpers { culprit, open_download, open_example, reason, text_of, total }
 
 with test_tabs
 
 const saves_little =
   "Faster links alone would save little, since the server would wait longer for replies."
 
-fn example(label: Str) -> BrowserTab {
-  tab = open_tab("/")
-  tab.click(label)
-  tab
-}
-
-// The exact total, and the bottleneck's name.
-fn headline(tab: BrowserTab) -> List<Text> { tab.texts(css("#exact-total, .verdict mark")) }
-
-fn reason(tab: BrowserTab) -> Text { tab.texts(css(".verdict p")).join("") }
-
 test "each example has its own total, bottleneck and reason" {
-  tab = example("Slides from Singapore")
-  expect headline(tab) == ["2.628154 s", "the window"]
+  tab = open_example("Slides from Singapore")
+  expect total(tab) == "2.628154 s" and culprit(tab) == "the window"
   expect reason(tab)
     == "The server sits idle for 1.49 s, waiting for replies. It may send only "
       + "64 KB ahead of them, and it would take 155 KB to keep the route full."
 
   tab.click("Video on mobile data")
-  expect headline(tab) == ["51.797756 s", "the slowest link"]
+  expect total(tab) == "51.797756 s" and culprit(tab) == "the slowest link"
   expect reason(tab) == "At 8 Mbps, 4G needs 50 s just to send the file. More speed would help."
 
   tab.click("A login page")
-  expect headline(tab) == ["0.632507 s", "the handshake"]
+  expect total(tab) == "0.632507 s" and culprit(tab) == "the handshake"
   expect reason(tab)
     == "Saying hello takes 3 round trips, or 474 ms, before the file can even be asked for."
 
   tab.click("Photo from California")
-  expect headline(tab) == ["1.606541 s", "slow start"]
+  expect total(tab) == "1.606541 s" and culprit(tab) == "slow start"
   expect reason(tab)
     == "The server sits idle for 1.04 s, waiting for replies. Its window starts "
       + "at 10 packets, and can only double once in each round trip of 160 ms."
 
   tab.click("Satellite to Batanes")
-  expect headline(tab) == ["0.550216 s", "distance"]
+  expect total(tab) == "0.550216 s" and culprit(tab) == "distance"
   expect reason(tab)
     == "The request's trip there and the file's trip back take 500 ms, however "
       + "fast the links are. A nearer server would help."
 
   tab.click("Tiny packets")
-  expect headline(tab) == ["1.723361 s", "headers"]
+  expect total(tab) == "1.723361 s" and culprit(tab) == "headers"
   expect reason(tab)
     == "At 40 B a message, the headers come to 33.4 KB for a file of 20 KB. Most "
       + "of what Radio sends isn't the file at all."
 
   tab.click("Blackboard exercise")
-  expect headline(tab) == ["0.569280 s", "the window"]
+  expect total(tab) == "0.569280 s" and culprit(tab) == "the window"
   expect reason(tab)
     == "The server sits idle for 340 ms, waiting for replies. It may send only "
       + "4 KB ahead of them, and it would take 14 KB to keep the route full."
 }
 
 test "a window that's a little too small is blamed, though most of the time is sending" {
-  tab = example("Slides from Singapore")
+  tab = open_example("Slides from Singapore")
   tab.type("Window", "128")
-  expect headline(tab) == ["1.450082 s", "the window"]
+  expect total(tab) == "1.450082 s" and culprit(tab) == "the window"
 }
 
 test "the handshake is blamed while sending is under half of the time" {
-  tab = example("Photo from California")
+  tab = open_example("Photo from California")
   tab.type("File size", "10")
   tab.type("Window", "3.9")
   tab.click("Slow start")
-  expect headline(tab) == ["0.890983 s", "the handshake"]
+  expect total(tab) == "0.890983 s" and culprit(tab) == "the handshake"
 }
 
 test "a large file with the advised window is held back by the slowest link" {
-  tab = example("Photo from California")
+  tab = open_example("Photo from California")
   tab.type("File size", "300")
   tab.type("Window", "1")
   expect tab.has_text(css(".verdict"), "it would take 3.9 MB to keep the route full.")
 
   tab.type("Window", "3.9")
-  expect headline(tab) == ["13.942867 s", "the slowest link"]
+  expect total(tab) == "13.942867 s" and culprit(tab) == "the slowest link"
   expect reason(tab) == "At 200 Mbps, Home fiber needs 12 s just to send the file. {saves_little}"
   tab.click("Slow start")
-  expect headline(tab) == ["12.808791 s", "the slowest link"]
+  expect total(tab) == "12.808791 s" and culprit(tab) == "the slowest link"
   expect reason(tab) == "At 200 Mbps, Home fiber needs 12 s just to send the file. {saves_little}"
 }
 
 test "slides with the advised window, or more, are held back by the slowest link" {
-  tab = example("Slides from Singapore")
+  tab = open_example("Slides from Singapore")
   tab.type("Window", "155")
-  expect headline(tab) == ["1.266408 s", "the slowest link"]
+  expect total(tab) == "1.266408 s" and culprit(tab) == "the slowest link"
   tab.type("Window", "192")
-  expect headline(tab) == ["1.266408 s", "the slowest link"]
+  expect total(tab) == "1.266408 s" and culprit(tab) == "the slowest link"
 }
 
 test "more speed is advised only if the window leaves room to use it" {
-  tab = example("Slides from Singapore")
+  tab = open_example("Slides from Singapore")
   tab.type("Window", "192")
   expect tab.texts(css("#twice-as-fast b")) == ["save 15%"]
   expect reason(tab)
@@ -109,14 +98,14 @@ test "more speed is advised only if the window leaves room to use it" {
     == "At 25 Mbps, Home broadband needs 960 ms just to send the file. {saves_little}"
 
   tab.type("File size", "30")
-  expect headline(tab) == ["10.143119 s", "the slowest link"]
+  expect total(tab) == "10.143119 s" and culprit(tab) == "the slowest link"
   expect tab.texts(css("#twice-as-fast b")) == ["save 1%"]
   expect reason(tab)
     == "At 25 Mbps, Home broadband needs 9.6 s just to send the file. {saves_little}"
 }
 
 test "tiny packets that fill the route are held back by their headers" {
-  tab = example("Blackboard exercise")
+  tab = open_example("Blackboard exercise")
   tab.click("Remove Second link")
   tab.type("File size", "50")
   tab.type("Speed of First link", "1")
@@ -125,7 +114,7 @@ test "tiny packets that fill the route are held back by their headers" {
   tab.type("Window", "4.8")
   tab.click("Slow start")
   tab.type("Handshake", "TCP and TLS 1.3")
-  expect headline(tab) == ["1.368480 s", "headers"]
+  expect total(tab) == "1.368480 s" and culprit(tab) == "headers"
 }
 
 test "the page explains when sending or slow start is blamed, and when more speed is advised" {
@@ -159,7 +148,7 @@ test "the page says that spacing the packets changes no arrival only with nothin
 }
 
 test "the window is blamed, and not slow start, when only a wider window saves a round" {
-  tab = example("Blackboard exercise")
+  tab = open_example("Blackboard exercise")
   tab.click("Remove Second link")
   tab.type("File size", "50")
   tab.type("Speed of First link", "25")
@@ -170,41 +159,42 @@ test "the window is blamed, and not slow start, when only a wider window saves a
   tab.type("Handshake", "None (already open)")
 
   // The 35 packets go in rounds of 10, 10, 10 and 5, with slow start or without.
-  expect headline(tab) == ["0.203539 s", "the window"]
+  expect total(tab) == "0.203539 s" and culprit(tab) == "the window"
   expect reason(tab).ends_with(
     "route full. Widening it would leave most of the waiting, unless slow start were off too."
   )
   tab.click("Slow start")
-  expect headline(tab) == ["0.203539 s", "the window"] and reason(tab).ends_with("route full.")
+  expect total(tab) == "0.203539 s" and culprit(tab) == "the window"
+  expect reason(tab).ends_with("route full.")
   tab.click("Slow start")
 
   // With room for 11 packets, slow start costs only one packet's time.
   tab.type("Window", "16.1")
-  expect headline(tab) == ["0.202579 s", "the window"]
+  expect total(tab) == "0.202579 s" and culprit(tab) == "the window"
 
   // Now the rounds are 10, 20 and 5.
   tab.type("Window", "155")
-  expect headline(tab) == ["0.153046 s", "slow start"]
+  expect total(tab) == "0.153046 s" and culprit(tab) == "slow start"
 }
 
 test "slow start's reason says so when the window would have to be wider too" {
   // The 35 packets take four rounds, unless slow start is off and the window is wider as well.
-  tab = example("Satellite to Batanes")
+  tab = open_example("Satellite to Batanes")
   tab.type("File size", "50")
   tab.type("Window", "17")
   tab.type("Starting window", "4")
-  expect tab.texts(css("#total, .verdict mark")) == ["2.09 s", "slow start"]
+  expect text_of(tab, "#total") == "2.09 s" and culprit(tab) == "slow start"
   expect reason(tab)
     == "The server sits idle for 1.38 s, waiting for replies. Its window starts at 4 packets, and "
       + "can only double once in each round trip of 507 ms. Turning it off would leave most of the "
       + "waiting, unless the window were wider too."
 
   tab.click("Slow start")
-  expect tab.texts(css("#total, .verdict mark")) == ["2.03 s", "the window"]
+  expect text_of(tab, "#total") == "2.03 s" and culprit(tab) == "the window"
   tab.type("Window", "64")
-  expect tab.texts(css("#total, .verdict mark")) == ["706 ms", "distance"]
+  expect text_of(tab, "#total") == "706 ms" and culprit(tab) == "distance"
   tab.click("Slow start")
-  expect tab.texts(css("#total, .verdict mark")) == ["2.06 s", "slow start"]
+  expect text_of(tab, "#total") == "2.06 s" and culprit(tab) == "slow start"
   expect reason(tab).ends_with("in each round trip of 507 ms.")
 }
 
@@ -222,18 +212,19 @@ fn store_and_forward(link_count: Int) -> Setup {
 
 test "relaying is blamed when it takes longer than the file and its headers" {
   tab = open_download(store_and_forward(8))
-  expect headline(tab) == ["3.845120 s", "relaying"]
+  expect total(tab) == "3.845120 s" and culprit(tab) == "relaying"
   expect reason(tab)
     == "Relaying takes 3.36 s, since each router must receive a whole packet before passing it on."
 
   tab.type("Packet size", "1500")
-  expect headline(tab) == ["0.580000 s", "the slowest link"]
+  expect total(tab) == "0.580000 s" and culprit(tab) == "the slowest link"
 
   three = open_download(store_and_forward(3))
-  expect headline(three) == ["1.441920 s", "relaying"]
+  expect total(three) == "1.441920 s" and culprit(three) == "relaying"
   expect reason(three).starts_with("Relaying takes 961 ms,")
 }
 
 test "the slowest link is blamed when relaying only ties with it" {
-  expect headline(open_download(store_and_forward(2))) == ["0.961280 s", "the slowest link"]
+  tab = open_download(store_and_forward(2))
+  expect total(tab) == "0.961280 s" and culprit(tab) == "the slowest link"
 }
