@@ -1,5 +1,5 @@
 import test_tabs { css }
-import ./helpers { open_example, percent }
+import ./helpers { culprit, open_example, percent, total }
 
 with test_tabs
 
@@ -26,4 +26,13 @@ test "the bars share one scale" {
 test "a download that the link holds back is all but halved" {
   tab = open_example("Video on mobile data")
   expect tab.texts(css(".faster .lead b")) == ["49% less"]
+}
+
+test "faster links hardly help a video that loses one packet in every hundred" {
+  tab = open_example("Video on mobile data")
+  tab.type("Loss", "One in every N")
+  expect culprit(tab) == "lost packets" and tab.texts(css("#twice-as-fast b")) == ["save 4%"]
+  expect tab.texts(css(".faster .lead b")) == ["4% less"]
+  tab.type("One in every", "1000")
+  expect total(tab) == "73.687680 s" and culprit(tab) == "the slowest link"
 }

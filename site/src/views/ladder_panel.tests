@@ -1,5 +1,6 @@
-import test_tabs { BrowserTab, css, open_tab }
+import test_tabs { BrowserTab, css, open_tab, role }
 import ../samples { losing }
+import ../setup { Setup }
 import ./helpers { open_download, open_example, percent, text_of, total }
 
 with test_tabs
@@ -160,4 +161,14 @@ test "a round that a timeout cuts short gives up its label to the next" {
   tab = open_download(losing(:only(3), timeout_microseconds: 0))
   expect tab.texts(css(".round")) == ["Round 1 4 packets", "Round 1 4 packets", "Round 2 4 packets"]
   expect tab.count(css(".timeout")) == 0
+}
+
+test "the window's slider can take back a window that loses too many packets" {
+  tab = open_download(Setup { ..losing(:one_in(2)), file_bytes: 250_000_000, packet_bytes: 1500 })
+  tab.type("Resize the window", "0")
+  expect tab.texts(css(".problem")) == ["That loses 125,000 packets. Lose at most 100,000."]
+  tab.type("Resize the window", "1")
+  expect tab.value("Window") == "2" and not tab.is_visible(role(:alert))
+  tab.type("Timeout", "")
+  expect tab.is_disabled("Resize the window")
 }

@@ -1,8 +1,10 @@
 // Checks that figures are whole on narrow screens, with a mouse or with touch.
-import test_tabs { BrowserTab, css, open_blank_tab }
+import test_tabs { BrowserTab, css, open_blank_tab, open_tab }
 import ../examples { Example }
+import ../samples { simple }
 import ../setup { Link, Setup }
 import ../sharing { address_of }
+import ./helpers { open_download, open_example }
 
 with test_tabs
 
@@ -76,4 +78,40 @@ test "nothing but a name is cut off when links have four digits, and the longest
   })
 
   check_nothing_is_cut(open_page(each(false, true), Setup { ..Example.slides.setup(), links }))
+}
+
+test "the sum keeps each number on one line with its unit, and the facts fit" {
+  set_time_limit(120s)
+  tab = open_example("Video on mobile data")
+  tab.type("Loss", "One in every N")
+  tab.type("One in every", "1000")
+  for width in [1280, 1000, 700, 390, 360] {
+    tab.resize(width, 800)
+    line = tab.bounding_box(css("#packets span", text: "=")).height
+    for piece in ["1,460 B", "840 B", "50,000,000 B"] {
+      expect tab.bounding_box(css("#packets span", text: piece)).height == line
+    }
+
+    expect not tab.overflows_horizontally(css("html"))
+    expect not tab.overflows_horizontally(css(".facts"))
+  }
+}
+
+test "the longest sum fits too" {
+  tab = open_download(Setup { ..simple(), file_bytes: 1_000_000_000_000, packet_bytes: 43 })
+  for width in [1280, 961, 641, 320] {
+    tab.resize(width, 800)
+    expect not tab.overflows_horizontally(css(".facts"))
+    expect not tab.overflows_horizontally(css("#packets"))
+  }
+}
+
+test "every example fits a phone, where the form has a total of its own" {
+  tab = open_tab("/")
+  tab.resize(360, 740)
+  expect tab.texts(css(".running-total")) == ["2.63 s, held back by the window"]
+  for example in Example.all {
+    tab.click(example.label)
+    expect not tab.overflows_horizontally(css("html"))
+  }
 }

@@ -79,3 +79,16 @@ test "a wider window saves nothing if the copies that it wastes take as long as 
 
   expect doubling_of(tab, "Window")?.effect == "no change" and tab.is_visible(saves_no_time)
 }
+
+test "a round trip of exactly three turns sends three, so faster links just halve it" {
+  tab = open_download(Setup {
+    ..losing(:only(2), timeout_microseconds: 0),
+    file_bytes: 240,
+    links: [link(11, 0), link(11, 0)],
+    packet_bytes: 80,
+    window_bytes: 64_000,
+  })
+
+  expect tab.texts(css("#total, #twice-as-fast b")) == ["640 µs", "save 50%"]
+  expect tab.texts(css("#losses dd")) == ["1 packet", "3 extra copies sent"]
+}

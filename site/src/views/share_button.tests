@@ -1,5 +1,6 @@
 import test_tabs { css, open_tab, wait }
-import ./helpers { open_example }
+import ../samples { losing }
+import ./helpers { open_download, open_example, total }
 
 with test_tabs
 
@@ -58,4 +59,16 @@ test "the address catches up without asking, though a mistake comes just after a
   wait(1s)
   expect tab.browser_messages().is_empty()
   expect open_tab(tab.address(), browser: "phone").value("File size") == "7"
+}
+
+test "a copied link keeps the loss, and the timeout as it was entered" {
+  number = each("3", "99999999999999999")
+  tab = open_download(losing(:only(3)).without_loss())
+  tab.type("Loss", "One packet")
+  tab.type("Packet to lose", number)
+  tab.type("Timeout", "0.5")
+  tab.click("Copy link")
+  friend = open_tab(tab.address(), browser: "phone")
+  expect friend.value("Packet to lose") == number and friend.value("Timeout") == "0.5"
+  expect total(friend) == total(tab)
 }

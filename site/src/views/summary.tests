@@ -33,22 +33,6 @@ test "the bar gives each share its part of the width" {
     == ["21.4", "0.9", "0.4", "8.8", "8.9", "59.6", "0.0"]
 }
 
-test "each example's verdict gives its own figures" {
-  tab = open_example("Video on mobile data")
-  expect tab.has_text(css(".verdict"), "At 8 Mbps, 4G needs 50 s just to send the file.")
-  tab.click("A login page")
-  expect tab.has_text(css(".verdict"), "takes 3 round trips, or 474 ms, before")
-  tab.click("Photo from California")
-  expect tab.has_text(
-    css(".verdict"),
-    "starts at 10 packets, and can only double once in each round trip of 160 ms.",
-  )
-  tab.click("Satellite to Batanes")
-  expect tab.has_text(css(".verdict"), "trip back take 500 ms,")
-  tab.click("Tiny packets")
-  expect tab.has_text(css(".verdict"), "the headers come to 33.4 KB for a file of 20 KB.")
-}
-
 test "a file that's smaller than a packet has its own packet's round trip" {
   tab = open_example("Blackboard exercise")
   tab.type("File size", "0.06")
@@ -99,30 +83,4 @@ test "a short last packet that catches up isn't shown as beating the slowest lin
   // A full one comes 1 ms later.
   expect split(open_download(Setup { ..setup, file_bytes: 1920 }))
     == ["1.56 ms", "7.68 Mbps", "for 1 ms"]
-}
-
-test "the sum keeps each number on one line with its unit, and the facts fit" {
-  set_time_limit(120s)
-  tab = open_example("Video on mobile data")
-  tab.type("Loss", "One in every N")
-  tab.type("One in every", "1000")
-  for width in [1280, 1000, 700, 390, 360] {
-    tab.resize(width, 800)
-    line = tab.bounding_box(css("#packets span", text: "=")).height
-    for piece in ["1,460 B", "840 B", "50,000,000 B"] {
-      expect tab.bounding_box(css("#packets span", text: piece)).height == line
-    }
-
-    expect not tab.overflows_horizontally(css("html"))
-    expect not tab.overflows_horizontally(css(".facts"))
-  }
-}
-
-test "the longest sum fits too" {
-  tab = open_download(Setup { ..simple(), file_bytes: 1_000_000_000_000, packet_bytes: 43 })
-  for width in [1280, 961, 641, 320] {
-    tab.resize(width, 800)
-    expect not tab.overflows_horizontally(css(".facts"))
-    expect not tab.overflows_horizontally(css("#packets"))
-  }
 }

@@ -1,4 +1,6 @@
 import test_tabs { css, open_tab }
+import ../samples { losing }
+import ./helpers { open_download, total }
 
 with test_tabs
 
@@ -36,4 +38,18 @@ test "a removed link and a doubling can each be taken back" {
   tab.click(css(".savings button", text: "Undo"))
   tab.click(undo)
   expect tab.attribute("Slides from Singapore", "aria-pressed") == "true"
+}
+
+test "undo keeps the loss and the timeout" {
+  tab = open_download(losing(:one_in(3)))
+  tab.type("One in every", "6")
+  tab.type("Timeout", "400")
+  tab.click("Blackboard exercise")
+  expect not tab.is_visible("Timeout")
+  tab.click(undo)
+  expect tab.value("One in every") == "6" and tab.value("Timeout") == "400"
+  tab.click(undo)
+  expect total(tab) == "0.264120 s"
+  tab.click(undo)
+  expect total(tab) == "0.630040 s"
 }

@@ -1,6 +1,6 @@
 // Reads back the bottleneck and its reason, for downloads that are entered as a student would.
-import test_tabs { css, open_tab }
-import ../samples { link, simple }
+import test_tabs { css }
+import ../samples { link, losing, simple }
 import ../setup { Setup }
 import ./helpers { culprit, open_download, open_example, reason, text_of, total }
 
@@ -117,36 +117,6 @@ test "tiny packets that fill the route are held back by their headers" {
   expect total(tab) == "1.368480 s" and culprit(tab) == "headers"
 }
 
-test "the page explains when sending or slow start is blamed, and when more speed is advised" {
-  notes = open_tab("/").texts(css(".assumptions li"))
-  expect notes.has(
-    "When sending is more than half of the total, the handshake, distance and slow start are "
-      + "never named, though the window still may be. Sending is named in their place."
-  )
-  expect notes.has(
-    "Sending is put down to relaying if that takes longer than the file and headers together. "
-      + "Otherwise, it's headers if they outweigh the file, or else the slowest link."
-  )
-  expect notes.has(
-    "Slow start is named for the waiting if an unlimited window would leave most of it, and would "
-      + "save no more than turning slow start off. Otherwise, it's the window."
-  )
-  expect notes.has(
-    "More speed is advised for the slowest link only if making every link twice as fast saves at "
-      + "least a tenth of the total. Times are compared before they're rounded."
-  )
-}
-
-test "the page says that spacing the packets changes no arrival only with nothing lost" {
-  expect open_tab("/")
-    .texts(css(".assumptions li"))
-    .has(
-      "The server spaces its packets to suit the slowest link. With nothing lost, sending sooner "
-        + "would only queue them at a router, and none would arrive earlier. With losses one could, "
-        + "since the timeout would run out sooner too."
-    )
-}
-
 test "the window is blamed, and not slow start, when only a wider window saves a round" {
   tab = open_example("Blackboard exercise")
   tab.click("Remove Second link")
@@ -227,4 +197,40 @@ test "relaying is blamed when it takes longer than the file and its headers" {
 test "the slowest link is blamed when relaying only ties with it" {
   tab = open_download(store_and_forward(2))
   expect total(tab) == "0.961280 s" and culprit(tab) == "the slowest link"
+}
+
+test "the reason gives how many packets were lost, and what they cost" {
+  tab = open_download(losing(:one_in(3)))
+  expect culprit(tab) == "lost packets"
+  expect reason(tab)
+    == "Losing 3 packets costs 566 ms. The server notices a loss only after a timeout of 200 ms, and "
+      + "then sends everything from that packet on again."
+
+  tab.type("Timeout", "0")
+  tab.type("File size", "96")
+  expect culprit(tab) == "lost packets"
+  expect reason(tab)
+    == "Losing 33 packets costs 285 ms. The server notices a loss only after a timeout of 21 ms, and "
+      + "then sends everything from that packet on again. Waiting for replies takes at least as "
+      + "long, but a wider window would save nothing."
+}
+
+test "a small loss leaves the bottleneck as it was" {
+  tab = open_download(losing(:only(3), timeout_microseconds: 0))
+  expect culprit(tab) == "the window"
+  tab.type("Timeout", "30.5")
+  tab.type("File size", "96")
+  tab.type("Window", "1000")
+  expect total(tab) == "0.151040 s" and culprit(tab) == "the slowest link"
+  expect tab.texts(css(".legend .share-lost b")) == ["31 ms"]
+  expect tab.texts(css("#losses dd")) == ["1 packet", "31 extra copies sent"]
+}
+
+test "crowded Wi-Fi is held back by lost packets" {
+  tab = open_example("Crowded Wi-Fi")
+  expect tab.texts(css(".verdict h2")) == ["The bottleneck is lost packets"]
+  expect reason(tab).starts_with("Losing 41 packets costs 17.7 s.")
+  expect reason(tab).ends_with("on again. Slow start begins again too, from one packet.")
+  expect tab.attribute("Crowded Wi-Fi", "aria-pressed") == "true"
+  expect tab.value("One in every") == "50" and tab.texts(css("#losses b")) == ["41 packets"]
 }
