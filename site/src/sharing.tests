@@ -24,3 +24,12 @@ test "a link from before there was loss opens with none, and is still written th
     + `"delay_microseconds":10000}],"packet_bytes":1000,"window_bytes":3840,"handshake":"tcp"}`
   expect read_shared(written) == simple() and json.encode(simple()) == written
 }
+
+test "a link with slow start and a loss is written in a way that mustn't change" {
+  written = `{"file_bytes":9600,"links":[{"name":"Link","bits_per_second":8000000,`
+    + `"delay_microseconds":10000}],"packet_bytes":1000,"window_bytes":3840,`
+    + `"starting_packets":10,"handshake":"open",`
+    + `"loss":{"chosen":{"one_in":3},"timeout_microseconds":200000}}`
+  setup = Setup { ..losing(:one_in(3)), starting_packets: 10 }
+  expect read_shared(written) == setup and json.encode(setup) == written
+}

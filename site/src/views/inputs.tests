@@ -1,5 +1,7 @@
-import test_tabs { css, role }
-import ./helpers { open_example, total }
+import test_tabs { css, open_tab, role }
+import ../samples { link, simple }
+import ../setup { Setup }
+import ./helpers { doubling_of, open_download, open_example, reason, text_of, total }
 
 with test_tabs
 
@@ -44,6 +46,24 @@ test "a mistake is pointed out, and the results are marked as old until it's men
   expect not tab.is_visible(role(:alert)) and total(tab) == "0.106960 s"
 }
 
+test "a starting window's mistake is explained, and goes when slow start is turned off" {
+  tab = open_tab("/")
+  for (text, problem) in [
+    ("0", "Enter at least 1 packet."),
+    ("1001", "Enter at most 1,000 packets."),
+    ("2.5", "That isn't a whole number of packets."),
+  ] {
+    // It's pasted, since typing 1001 a key at a time would enter 100, which is no mistake.
+    tab.type("Starting window", "")
+    tab.paste("Starting window", text)
+    expect text_of(tab, ".problem") == problem and total(tab) == "2.628154 s"
+  }
+
+  tab.click("Slow start")
+  expect tab.count(css(".problem")) == 0 and not tab.is_visible(role(:alert))
+  expect total(tab) == "2.540102 s"
+}
+
 test "an example replaces a form that has a mistake" {
   tab = open_example("Blackboard exercise")
   tab.type("Window", "lots")
@@ -69,6 +89,24 @@ test "links can be added up to eight, and named, and the slowest is marked" {
 
   for _ in 3..8 { tab.click("Add a link") }
   expect tab.is_disabled("Add a link")
+}
+
+test "links that tie are both marked as slowest, and doubling only one of them saves little" {
+  links = [link(8, 1, name: "Uplink"), link(100, 1, name: "Core"), link(8, 1, name: "Downlink")]
+  tab = open_download(Setup {
+    ..simple(),
+    file_bytes: 96_000,
+    links,
+    window_bytes: 64_000,
+    handshake: :open,
+  })
+
+  expect total(tab) == "0.107163 s" and reason(tab).starts_with("At 8 Mbps, Uplink needs")
+  expect [1, 2, 3].map(at => tab.texts(css(".chain li:nth-child({at}) .badge")).join(""))
+    == ["slowest", "", "slowest"]
+  expect doubling_of(tab, "Speed of Uplink")?.effect == "saves 520 µs (<1%)"
+  expect doubling_of(tab, "Speed of Downlink")?.effect == "saves 520 µs (<1%)"
+  expect doubling_of(tab, "Every link's speed")?.effect == "saves 50.6 ms (47%)"
 }
 
 test "a link keeps its numbers when it's moved" {

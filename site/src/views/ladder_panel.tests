@@ -1,6 +1,6 @@
 import test_tabs { BrowserTab, css, open_tab, role }
-import ../samples { losing }
-import ../setup { Setup }
+import ../samples { link, losing, simple }
+import ../setup { Loss, Setup }
 import ./helpers { open_download, open_example, percent, text_of, total }
 
 with test_tabs
@@ -14,6 +14,13 @@ test "the ladder shows each message, round and pause of the blackboard exercise"
   expect tab.count(css(".packets polyline")) == 31
   expect tab.texts(css(".spans span")) == ["First link", "4 Mbps", "Second link", "2 Mbps"]
   expect tab.is_disabled("Earlier") and tab.is_disabled("Later")
+}
+
+test "the longest handshake names each of its messages" {
+  expect open_example("A login page").texts(css(".greeting")) == [
+    "← SYN", "SYN-ACK →", "← ClientHello", "ServerHello →", "← Key exchange", "Finished →",
+    "← Request",
+  ]
 }
 
 test "lines pass each stop at the right height" {
@@ -125,6 +132,20 @@ test "labels, pauses and ticks are beside the times that they name" {
   expect percent(tab, ".round:nth-child(2) i", "width") == "50.0"
   expect tab.texts(css(".clock span")) == ["0 ms", "100 ms", "200 ms", "300 ms", "400 ms", "500 ms"]
   expect percent(tab, ".clock span:last-child", "top") == "87.8"
+}
+
+test "a download that takes under a millisecond is marked in microseconds" {
+  tab = open_download(Setup {
+    ..simple(),
+    file_bytes: 2920,
+    links: [link(1000, 0)],
+    packet_bytes: 1500,
+    window_bytes: 64_000,
+    handshake: :open,
+  })
+
+  expect text_of(tab, "#total") == "24.3 µs" and text_of(tab, "#stretch") == "0 µs to 24.3 µs"
+  expect tab.texts(css(".clock span")) == ["0 µs", "5 µs", "10 µs", "15 µs", "20 µs"]
 }
 
 test "the key doesn't say that packets are missing when each has a line" {

@@ -32,6 +32,16 @@ test "trying a doubling gives the total that its row promised" {
   expect doubling_of(tab, "Window")?.effect == "no change"
 }
 
+test "a table that's sorted by its inputs keeps its order when a row is tried" {
+  tab = open_example("Blackboard exercise")
+  tab.click("Double this")
+  order = doubling_rows(tab).map(row => row.input)
+  expect order[0] == "Delay of First link"
+  tab.click("Try doubling: Delay of First link")
+  expect tab.value("Delay of First link") == "20" and total(tab) == "0.769280 s"
+  expect doubling_rows(tab).map(row => row.input) == order
+}
+
 test "a doubling can't be tried past a limit, or over a mistake" {
   tab = open_example("Blackboard exercise")
   tab.type("Packet size", "40000")

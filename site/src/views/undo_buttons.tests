@@ -1,6 +1,6 @@
 import test_tabs { css, open_tab }
 import ../samples { losing }
-import ./helpers { open_download, total }
+import ./helpers { open_download, text_of, total }
 
 with test_tabs
 
@@ -52,4 +52,23 @@ test "undo keeps the loss and the timeout" {
   expect total(tab) == "0.264120 s"
   tab.click(undo)
   expect total(tab) == "0.630040 s"
+}
+
+test "a link's mistake goes with the link, and comes back with it" {
+  tab = open_tab("/")
+  tab.type("Speed of Undersea cable", "fast")
+  expect tab.count(css(".chain .badge")) == 0 and tab.is_disabled("Copy link")
+  tab.click("Remove Undersea cable")
+  expect tab.count(css(".problem")) == 0 and total(tab) == "1.042992 s"
+  tab.click(undo)
+  expect tab.value("Speed of Undersea cable") == "fast"
+  expect text_of(tab, ".problem") == "Enter a number, in digits." and total(tab) == "1.042992 s"
+}
+
+test "a change after an undo leaves nothing to redo" {
+  tab = open_tab("/")
+  tab.type("File size", "7")
+  tab.click(undo)
+  tab.type("Window", "32")
+  expect tab.is_disabled(redo) and tab.value("File size") == "3" and total(tab) == "5.103925 s"
 }

@@ -1,7 +1,7 @@
 // Reads back the bottleneck and its reason, for downloads that are entered as a student would.
 import test_tabs { css }
 import ../samples { link, losing, simple }
-import ../setup { Setup }
+import ../setup { Loss, Setup }
 import ./helpers { culprit, open_download, open_example, reason, text_of, total }
 
 with test_tabs
@@ -197,6 +197,13 @@ test "relaying is blamed when it takes longer than the file and its headers" {
 test "the slowest link is blamed when relaying only ties with it" {
   tab = open_download(store_and_forward(2))
   expect total(tab) == "0.961280 s" and culprit(tab) == "the slowest link"
+}
+
+test "a loss that costs exactly as much as all of the sending leaves relaying blamed" {
+  loss = Loss { chosen: :only(1), timeout_microseconds: 0 }
+  tab = open_download(Setup { ..store_and_forward(8), loss })
+  expect total(tab) == "7.690240 s" and culprit(tab) == "relaying"
+  expect text_of(tab, ".legend .share-lost b") == "3.85 s"
 }
 
 test "the reason gives how many packets were lost, and what they cost" {
