@@ -1,9 +1,8 @@
-import ./go_back_n { LifelikeLossy, SmallLossy }
-import ./lifelike { Lifelike }
+import ./generated { Lifelike, LifelikeLossy, Small, SmallLossy }
 import ./picos { microsecond }
 import ./samples { link, losing, simple }
 import ./setup { Chosen, Loss }
-import ./simulation { Small, simulate_download, simulate_window }
+import ./simulation { simulate_download, simulate_window }
 
 fn bottleneck(setup: Setup) -> Bottleneck { find_bottleneck(Transfer(setup)) }
 

@@ -1,9 +1,8 @@
-import ./go_back_n { SmallLossy }
-import ./lifelike { Lifelike }
+import ./generated { Lifelike, Small, SmallLossy }
 import ./reading { figure }
 import ./samples { simple }
 import ./setup { Link, Loss }
-import ./simulation { Small, simulate_download, simulate_window }
+import ./simulation { simulate_download, simulate_window }
 
 test effect_text {
   1000, 1000 => "no change"

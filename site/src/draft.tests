@@ -1,6 +1,6 @@
 import ./doubling { doublings_of, effect_text }
 import ./facts { contents_text, once_started, throughput_of }
-import ./go_back_n { SmallLossy }
+import ./generated { Small, SmallLossy }
 import ./ladder { Ladder }
 import ./packets { Packets }
 import ./shares { Shares }
@@ -12,7 +12,6 @@ import ./units { time_text }
 import ./verdict { Verdict, gap_advice }
 import ./examples { Example }
 import ./samples { losing, simple }
-import ./simulation { Small }
 
 test "a setup comes back from its form unchanged" (small: Small, example: Example) {
   expect Draft(small.setup()).setup() == small.setup()

@@ -1,9 +1,8 @@
-import ./go_back_n { SmallLossy }
-import ./lifelike { Lifelike }
+import ./generated { Lifelike, Small, SmallLossy }
 import ./reading { figure, listed_contents, shows_flow, shows_throughput }
 import ./samples { link, simple }
 import ./setup { Link, Setup }
-import ./simulation { Small, simulate_download }
+import ./simulation { simulate_download }
 
 fn contents(file_bytes: Int) -> Text { contents_text(Packets(Setup { ..simple(), file_bytes })) }
 

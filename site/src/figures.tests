@@ -1,8 +1,8 @@
 // Opens downloads in the page, and compares the figures that it shows with the simulation.
 import test_tabs { BrowserTab, css }
 import ./doubling { doubled_by_hand }
-import ./go_back_n { LifelikeLossy, simulate_losses }
-import ./lifelike { Lifelike }
+import ./generated { Lifelike, LifelikeLossy }
+import ./go_back_n { simulate_losses }
 import ./reading { figure, listed_contents, shows_flow, shows_throughput, shows_time, whole_number }
 import ./setup { Link, Setup }
 import ./simulation { simulate_download }

@@ -1,10 +1,10 @@
 // A slow, plain download in which packets get lost. It follows every copy and every reply through
 // every link, and shares no code with the calculator.
 import big { Integer }
-import ./lifelike { Lifelike, Nudge }
+import ./generated { Small }
 import ./samples { losing }
-import ./setup { Chosen, Loss, Setup }
-import ./simulation { Simulated, Small, Wire, carry, handshake_trips, simulate_download }
+import ./setup { Setup }
+import ./simulation { Simulated, Wire, carry, handshake_trips, simulate_download }
 
 pub type End = kept | lost | thrown_away
 
@@ -202,40 +202,6 @@ pub fn Played.summary(self) -> Simulated {
     contents: kept.map(sent => sent.bytes),
     idle: @idle(),
   }
-}
-
-// A timeout is most telling near the round trip, where the server may still be sending.
-pub type Wait = none_at_all | usual | short(Microseconds)
-pub type Microseconds = Int where 0 <= it <= 400_000
-
-fn Wait.microseconds(self) -> Int {
-  match self {
-    :none_at_all => 0
-    :usual => 200_000
-    :short(microseconds) => microseconds
-  }
-}
-
-fn with_loss(setup: Setup, number: Int, is_repeated: Bool, wait: Wait) -> Setup {
-  chosen = if is_repeated { Chosen.one_in(number + 1) } else { :only(number) }
-  Setup { ..setup, loss: Loss { chosen, timeout_microseconds: wait.microseconds() } }
-}
-
-pub data SmallLossy { small: Small, number: Int where 1 <= it <= 40, is_repeated: Bool, wait: Wait }
-
-pub fn SmallLossy.setup(self) -> Setup {
-  var setup = @small.setup()
-
-  // Each loss may send the rest of the file again, so packets that shrink get a smaller file.
-  setup.file_bytes = min(setup.file_bytes, 160 * setup.window_bytes)
-  with_loss(setup, @number, @is_repeated, @wait)
-}
-
-pub data LifelikeLossy { lifelike: Lifelike, nudge: Nudge, is_repeated: Bool, wait: Wait }
-
-pub fn LifelikeLossy.setup(self) -> Setup {
-  least = if @is_repeated { 400 } else { 1 }
-  with_loss(@lifelike.setup(), least + @nudge, @is_repeated, @wait)
 }
 
 test "the packets after a lost one are thrown away, and sent again after the timeout" {

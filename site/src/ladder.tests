@@ -1,9 +1,8 @@
 import ./examples { Example }
-import ./go_back_n { End, LifelikeLossy, SmallLossy, Span, simulate_losses }
-import ./lifelike { Lifelike }
+import ./generated { Lifelike, LifelikeLossy, Small, SmallLossy }
+import ./go_back_n { End, Span, simulate_losses }
 import ./picos { millisecond }
 import ./setup { Setup }
-import ./simulation { Small }
 import ./stretch { last_stretch }
 import ./transfer { Transfer }
 import ./units { fraction }

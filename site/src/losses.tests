@@ -1,5 +1,6 @@
 import ./examples { Example }
-import ./go_back_n { LifelikeLossy, SmallLossy, simulate_losses }
+import ./generated { LifelikeLossy, SmallLossy }
+import ./go_back_n { simulate_losses }
 import ./samples { link, losing }
 import ./setup { Chosen, Link, Loss }
 import ./transfer { Transfer }

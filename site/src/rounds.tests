@@ -1,7 +1,6 @@
-import ./lifelike { Lifelike }
+import ./generated { Lifelike, Small }
 import ./samples { simple }
 import ./setup { Setup }
-import ./simulation { Small }
 import ./transfer { Transfer }
 
 fn counts(setup: Setup) -> List<Int> {

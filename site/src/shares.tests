@@ -1,9 +1,8 @@
-import ./go_back_n { SmallLossy }
-import ./lifelike { Lifelike }
+import ./generated { Lifelike, Small, SmallLossy }
 import ./picos { microsecond }
 import ./samples { link, losing, simple }
 import ./setup { Setup }
-import ./simulation { Small, simulate_download }
+import ./simulation { simulate_download }
 
 fn microseconds(setup: Setup) -> List<Int> {
   shares = Shares(Transfer(setup))

@@ -78,34 +78,3 @@ pub fn simulate_window(setup: Setup, changed: Setup) -> i128 {
   attempts = 1 + if setup.loss is none { 0 } else { simulate_losses(setup).lost() }
   if (after - before).abs() <= 4 * setup.links.size * attempts { before } else { after }
 }
-
-pub type FewPackets = Int where 1 <= it <= 12
-pub data SmallLink { kilobits: Int where 1 <= it <= 20_000, delay: Int where 0 <= it <= 60_000 }
-
-// A setup that's small enough to simulate.
-pub data Small {
-  first_link: SmallLink,
-  other_links: List<SmallLink> where it.size <= 4,
-  full_packets: Int where 0 <= it <= 150,
-  extra_bytes: Int where 1 <= it <= 200,
-  contents: Int where 1 <= it <= 200,
-  window_packets: Int where 0 <= it <= 40,
-  window_extra: Int where 1 <= it <= 200,
-  starting_packets: FewPackets?,
-  handshake: Handshake,
-}
-
-pub fn Small.setup(self) -> Setup {
-  Setup {
-    file_bytes: @full_packets * @contents + @extra_bytes,
-    links: ([@first_link] + @other_links).map(link => Link {
-      name: "Link",
-      bits_per_second: link.kilobits * 1000,
-      delay_microseconds: link.delay,
-    }),
-    packet_bytes: @contents + 40,
-    window_bytes: @window_packets * @contents + @window_extra,
-    starting_packets: @starting_packets.map(count => count),
-    handshake: @handshake,
-  }
-}

@@ -1,9 +1,9 @@
 import ./examples { Example }
-import ./go_back_n { Played, SmallLossy, simulate_losses }
-import ./lifelike { Lifelike }
+import ./generated { Lifelike, Small, SmallLossy }
+import ./go_back_n { Played, simulate_losses }
 import ./picos { millisecond, second }
 import ./setup { Setup }
-import ./simulation { Small, simulate_download }
+import ./simulation { simulate_download }
 import ./transfer { Transfer }
 
 test "the blackboard exercise goes through each activity" {

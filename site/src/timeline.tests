@@ -1,9 +1,9 @@
 import ./examples { Example }
-import ./go_back_n { LifelikeLossy, SmallLossy, simulate_losses }
-import ./lifelike { Lifelike }
+import ./generated { Lifelike, LifelikeLossy, Small, SmallLossy }
+import ./go_back_n { simulate_losses }
 import ./picos { microsecond }
 import ./setup { Setup }
-import ./simulation { Small, simulate_download }
+import ./simulation { simulate_download }
 
 fn microseconds(times: [Picos]) -> List<Int> { times.map(time => Int(time / microsecond)) }
 

@@ -1,8 +1,8 @@
 import ./examples { Example }
-import ./lifelike { Lifelike }
+import ./generated { Lifelike, Small }
 import ./picos { microsecond }
 import ./samples { link, simple }
-import ./simulation { Small, simulate_download }
+import ./simulation { simulate_download }
 
 test "a download with two pauses takes what a hand count gives" {
   // The handshake takes 20.08 ms and the request 10.04. Two rounds of 21.04 ms follow, then 2 ms

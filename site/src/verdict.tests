@@ -1,10 +1,10 @@
 import ./examples { Example }
-import ./go_back_n { SmallLossy, simulate_losses }
-import ./lifelike { Lifelike }
+import ./generated { Lifelike, Small, SmallLossy }
+import ./go_back_n { simulate_losses }
 import ./picos { microsecond }
 import ./samples { link, losing, simple }
 import ./setup { Handshake, Link, Loss }
-import ./simulation { Small, simulate_download }
+import ./simulation { simulate_download }
 
 test "the examples show every bottleneck but relaying" {
   expect Example.all.map(example => Verdict(Transfer(example.setup())).bottleneck)
