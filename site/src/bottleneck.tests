@@ -2,7 +2,8 @@ import ./generated { Lifelike, LifelikeLossy, Small, SmallLossy }
 import ./picos { microsecond }
 import ./samples { link, losing, simple }
 import ./setup { Chosen, Loss }
-import ./simulation { simulate_download, simulate_window }
+import ./simulations/either { does_either_wait, simulate_either, simulate_window }
+import ./simulations/lossless { simulate_lossless }
 
 fn bottleneck(setup: Setup) -> Bottleneck { find_bottleneck(Transfer(setup)) }
 
@@ -26,7 +27,7 @@ test "the window is named when a faster link wouldn't help, though sending is th
 test "a server that idles behind a busy link doesn't get the window blamed" {
   links = [link(1000, 1), link(8, 1)]
   setup = Setup { ..simple(), links, file_bytes: 96_000, window_bytes: 9600 }
-  expect simulate_download(setup).idle > 0
+  expect simulate_lossless(setup).link_idle > 0
   expect bottleneck(setup) == :link
 }
 
@@ -53,17 +54,16 @@ test "with losses, the window is blamed only if the server waits for a reply, at
 }
 
 fn check_blame(setup: Setup) {
-  simulated = simulate_download(setup)
   larger = Setup { ..setup, window_bytes: 1_000_000_000 }
   match bottleneck(setup) {
     :window => {
-      expect simulated.idle > 0
-      expect simulate_window(setup, larger) < simulated.total
+      expect does_either_wait(setup)
+      expect simulate_window(setup, larger) < simulate_either(setup).total
     }
     :slow_start => {
-      expect simulated.idle > 0 and setup.starting_packets is not none
+      expect does_either_wait(setup) and setup.starting_packets is not none
       turned_off = Setup { ..setup, starting_packets: none }
-      expect simulate_download(turned_off).total <= simulate_window(setup, larger)
+      expect simulate_either(turned_off).total <= simulate_window(setup, larger)
     }
     else => {}
   }

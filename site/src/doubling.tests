@@ -2,7 +2,7 @@ import ./generated { Lifelike, Small, SmallLossy }
 import ./reading { figure }
 import ./samples { simple }
 import ./setup { Link, Loss }
-import ./simulation { simulate_download, simulate_window }
+import ./simulations/either { simulate_either, simulate_window }
 
 test effect_text {
   1000, 1000 => "no change"
@@ -44,7 +44,7 @@ pub data ByHand { label: Text, value: i128, setup: Setup }
 
 pub fn ByHand.total(self, before: Setup) -> i128 {
   if @label is "Window" | "Starting window" { return simulate_window(before, @setup) }
-  simulate_download(@setup).total
+  simulate_either(@setup).total
 }
 
 // Doubles each input in turn, without the calculator's help.

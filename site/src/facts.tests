@@ -2,7 +2,7 @@ import ./generated { Lifelike, Small, SmallLossy }
 import ./reading { figure, listed_contents, shows_flow, shows_throughput }
 import ./samples { link, simple }
 import ./setup { Link, Setup }
-import ./simulation { simulate_download }
+import ./simulations/either { simulate_either }
 
 fn contents(file_bytes: Int) -> Text { contents_text(Packets(Setup { ..simple(), file_bytes })) }
 
@@ -34,7 +34,7 @@ test "the sum and the throughput read back as the simulation's, with losses" (lo
 }
 
 fn check_facts(setup: Setup) {
-  (transfer, simulated) = (Transfer(setup), simulate_download(setup))
+  (transfer, simulated) = (Transfer(setup), simulate_either(setup))
   (listed, total) = listed_contents(contents_text(transfer.sender.packets))
   expect listed == simulated.contents and listed.sum() == total and total == setup.file_bytes
 

@@ -2,10 +2,11 @@
 import test_tabs { BrowserTab, css }
 import ./doubling { doubled_by_hand }
 import ./generated { Lifelike, LifelikeLossy }
-import ./go_back_n { simulate_losses }
 import ./reading { figure, listed_contents, shows_flow, shows_throughput, shows_time, whole_number }
 import ./setup { Link, Setup }
-import ./simulation { simulate_download }
+import ./simulations/either { simulate_either }
+import ./simulations/go_back_n { simulate_losses }
+import ./simulations/lossless { simulate_lossless }
 import ./views/helpers { doubling_rows, open_download, open_example, text_of, total }
 
 with test_tabs
@@ -30,7 +31,7 @@ test "the summary and the doublings are the simulation's, with losses" (lossy: L
     == [i128(played.lost()), i128(played.extra_copies())]
   expect shows_time(
     text_of(tab, ".legend .share-lost b"),
-    played.total() - simulate_download(lossy.lifelike.setup()).total,
+    played.total() - simulate_lossless(lossy.lifelike.setup()).total(),
   )
 }
 
@@ -83,7 +84,7 @@ fn entered(setup: Setup) -> BrowserTab {
 }
 
 fn check_summary(tab: BrowserTab, setup: Setup) {
-  simulated = simulate_download(setup)
+  simulated = simulate_either(setup)
   expect shows_time(text_of(tab, "#total"), simulated.total)
   expect (figure(total(tab)) - simulated.total).abs() <= 500_000
 
@@ -92,7 +93,7 @@ fn check_summary(tab: BrowserTab, setup: Setup) {
   expect shows_effect(
     "saves {saved.replace("which is ", "")} ({percent.replace("save ", "")})",
     simulated.total,
-    simulate_download(Setup { ..setup, links }).total,
+    simulate_either(Setup { ..setup, links }).total,
   )
 
   [count, sum] = tab.texts(css("#packets dd")) else panic("the packets have two lines")
@@ -113,7 +114,7 @@ fn check_summary(tab: BrowserTab, setup: Setup) {
 
 fn check_doublings(tab: BrowserTab, setup: Setup) {
   (rows, expected) = (doubling_rows(tab), doubled_by_hand(setup))
-  before = simulate_download(setup).total
+  before = simulate_either(setup).total
   expect rows.map(row => row.input).sorted() == expected.map(row => row.label).sorted()
 
   var shortest: i128 = 0

@@ -1,8 +1,8 @@
 import ./examples { Example }
 import ./generated { Lifelike, LifelikeLossy, Small, SmallLossy }
-import ./go_back_n { End, Span, simulate_losses }
 import ./picos { millisecond }
 import ./setup { Setup }
+import ./simulations/go_back_n { Span, simulate_losses }
 import ./stretch { last_stretch }
 import ./transfer { Transfer }
 import ./units { fraction }

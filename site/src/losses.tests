@@ -1,8 +1,8 @@
 import ./examples { Example }
 import ./generated { LifelikeLossy, SmallLossy }
-import ./go_back_n { simulate_losses }
 import ./samples { link, losing }
 import ./setup { Chosen, Link, Loss }
+import ./simulations/go_back_n { simulate_losses }
 import ./transfer { Transfer }
 
 // The total in microseconds, how many packets are lost, and how many extra copies are sent.

@@ -1,7 +1,7 @@
 // Reads figures back from the text that the page shows, as a student would. It shares no code with
 // what writes them.
 import ./setup { Setup }
-import ./simulation { Simulated }
+import ./simulations/either { Received }
 
 // How many bytes, bits per second, packets or picoseconds a unit is.
 fn worth(unit: Str) -> i128 {
@@ -59,7 +59,7 @@ pub fn shows_throughput(text: Str, file_bytes: Int, total: i128) -> Bool {
 }
 
 // Whether a speed is what came after the first packet, or the slowest link's if that's less.
-pub fn shows_flow(text: Str, setup: Setup, simulated: Simulated) -> Bool {
+pub fn shows_flow(text: Str, setup: Setup, simulated: Received) -> Bool {
   if simulated.contents.size == 1 { return text == "Too short to measure" }
   slowest = setup.links.map(link => link.bits_per_second).min() else panic("there's a link")
   (bytes, time) = (simulated.contents[1..].sum(), simulated.total - simulated.arrivals[0])

@@ -2,7 +2,8 @@ import ./generated { Lifelike, Small, SmallLossy }
 import ./picos { microsecond }
 import ./samples { link, losing, simple }
 import ./setup { Setup }
-import ./simulation { simulate_download }
+import ./simulations/go_back_n { simulate_losses }
+import ./simulations/lossless { simulate_lossless }
 
 fn microseconds(setup: Setup) -> List<Int> {
   shares = Shares(Transfer(setup))
@@ -28,9 +29,9 @@ test "waiting is what the simulation saves, at real sizes" (lifelike: Lifelike) 
 }
 
 fn check_waiting(setup: Setup) {
-  simulated = simulate_download(setup)
+  simulated = simulate_lossless(setup)
   waiting = Shares(Transfer(setup)).waiting
-  expect waiting <= simulated.idle
+  expect waiting <= simulated.link_idle
 
   unlimited = Setup {
     ..setup,
@@ -40,7 +41,7 @@ fn check_waiting(setup: Setup) {
   }
 
   // Only rounding may be left of a wait that a short last packet makes up.
-  saved = simulated.total - simulate_download(unlimited).total
+  saved = simulated.total() - simulate_lossless(unlimited).total()
   is_made_up = saved <= 4 * setup.links.size and saved < Transfer(setup).idle()
   expect waiting == if is_made_up { 0 } else { saved }
 }
@@ -61,6 +62,6 @@ test "a loss has a share of its own, and leaves the others as they were" {
 test "lost packets are what the simulation saves when nothing is lost" (lossy: SmallLossy) {
   (setup, lossless) = (lossy.setup(), Setup { ..lossy.setup(), loss: none })
   (shares, before) = (Shares(Transfer(setup)), Shares(Transfer(lossless)))
-  expect shares.lost == simulate_download(setup).total - simulate_download(lossless).total
+  expect shares.lost == simulate_losses(setup).total() - simulate_lossless(lossless).total()
   expect Share.all.all(share => share == :lost or shares.of(share) == before.of(share))
 }

@@ -1,9 +1,9 @@
 import ./examples { Example }
 import ./generated { Lifelike, Small, SmallLossy }
-import ./go_back_n { Played, simulate_losses }
 import ./picos { millisecond, second }
 import ./setup { Setup }
-import ./simulation { simulate_download }
+import ./simulations/go_back_n { Played, simulate_losses }
+import ./simulations/lossless { simulate_lossless }
 import ./transfer { Transfer }
 
 test "the blackboard exercise goes through each activity" {
@@ -43,7 +43,7 @@ test "the server is sending for just as long as the slowest link needs for each 
   setup = small.setup()
   timeline = Timeline(Transfer(setup))
   speed = setup.links.map(link => link.bits_per_second).min() else panic("there's a link")
-  contents = simulate_download(setup).contents
+  contents = simulate_lossless(setup).contents
   for packet, bytes in contents {
     end = timeline.sent_at(packet) + (i128(bytes + 40) * 8 * second + speed - 1) / speed
     is_followed_at_once = packet + 1 < contents.size and timeline.sent_at(packet + 1) == end

@@ -1,7 +1,7 @@
 import ./generated { Small, SmallLossy }
-import ./go_back_n { simulate_losses }
 import ./samples { losing }
 import ./setup { Chosen, Setup }
+import ./simulations/go_back_n { simulate_losses }
 
 test "the stretches cover the whole download, without a gap" (small: Small) {
   transfer = Transfer(small.setup())

@@ -1,9 +1,9 @@
 import ./examples { Example }
 import ./generated { Lifelike, LifelikeLossy, Small, SmallLossy }
-import ./go_back_n { simulate_losses }
 import ./picos { microsecond }
 import ./setup { Setup }
-import ./simulation { simulate_download }
+import ./simulations/go_back_n { simulate_losses }
+import ./simulations/lossless { simulate_lossless }
 
 fn microseconds(times: [Picos]) -> List<Int> { times.map(time => Int(time / microsecond)) }
 
@@ -17,7 +17,7 @@ test "a packet and its reply pass each stop when a hand count says" {
 
 test "every packet arrives just when it does in the simulation" (small: Small) {
   timeline = Timeline(Transfer(small.setup()))
-  for packet, time in simulate_download(small.setup()).arrivals {
+  for packet, time in simulate_lossless(small.setup()).arrivals {
     expect timeline.packet_times(packet).last() == time
     expect timeline.arrived_by(time - 1) == packet and timeline.arrived_by(time) == packet + 1
   }
@@ -27,7 +27,7 @@ test "every packet arrives just when it does in the simulation, at real sizes" (
   lifelike: Lifelike,
 ) {
   timeline = Timeline(Transfer(lifelike.setup()))
-  for packet, time in simulate_download(lifelike.setup()).arrivals {
+  for packet, time in simulate_lossless(lifelike.setup()).arrivals {
     expect timeline.arrived_at(packet) == time
   }
 }

@@ -2,7 +2,8 @@ import ./examples { Example }
 import ./generated { Lifelike, Small }
 import ./picos { microsecond }
 import ./samples { link, simple }
-import ./simulation { simulate_download }
+import ./simulations/either { simulate_either }
+import ./simulations/lossless { simulate_lossless }
 
 test "a download with two pauses takes what a hand count gives" {
   // The handshake takes 20.08 ms and the request 10.04. Two rounds of 21.04 ms follow, then 2 ms
@@ -20,17 +21,17 @@ test "a short last packet queues behind the one before it" {
 }
 
 test "the total is that of a simulation of every packet" (small: Small) {
-  expect Transfer(small.setup()).total() == simulate_download(small.setup()).total
+  expect Transfer(small.setup()).total() == simulate_lossless(small.setup()).total()
 }
 
 test "the total is the simulation's for downloads of real sizes" (lifelike: Lifelike) {
   setup = lifelike.setup()
-  expect Transfer(setup).total() == simulate_download(setup).total
+  expect Transfer(setup).total() == simulate_lossless(setup).total()
 }
 
 test "the total is the simulation's for each example" {
   setup = Example.all[each(0..Example.all.size)].setup()
-  expect Transfer(setup).total() == simulate_download(setup).total
+  expect Transfer(setup).total() == simulate_either(setup).total
 }
 
 test "the total is the simulation's for a gigabyte over links of gigabits" {
@@ -45,7 +46,7 @@ test "the total is the simulation's for a gigabyte over links of gigabits" {
     starting_packets: 10,
   }
 
-  expect Transfer(setup).total() == simulate_download(setup).total
+  expect Transfer(setup).total() == simulate_lossless(setup).total()
 }
 
 test "the total is the simulation's for 5 GB in the largest packets, on eight of the fastest links" {
@@ -59,7 +60,7 @@ test "the total is the simulation's for 5 GB in the largest packets, on eight of
     starting_packets: 1000,
   }
 
-  expect Transfer(setup).total() == simulate_download(setup).total
+  expect Transfer(setup).total() == simulate_lossless(setup).total()
 }
 
 test "the total is the simulation's for every small file, window and start" {
@@ -76,7 +77,7 @@ test "the total is the simulation's for every small file, window and start" {
             starting_packets: starting_packets.map(count => count),
           }
 
-          expect Transfer(setup).total() == simulate_download(setup).total
+          expect Transfer(setup).total() == simulate_lossless(setup).total()
         }
       }
     }

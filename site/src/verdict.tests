@@ -1,10 +1,10 @@
 import ./examples { Example }
 import ./generated { Lifelike, Small, SmallLossy }
-import ./go_back_n { simulate_losses }
 import ./picos { microsecond }
 import ./samples { link, losing, simple }
 import ./setup { Handshake, Link, Loss }
-import ./simulation { simulate_download }
+import ./simulations/either { simulate_either }
+import ./simulations/go_back_n { simulate_losses }
 
 test "the examples show every bottleneck but relaying" {
   expect Example.all.map(example => Verdict(Transfer(example.setup())).bottleneck)
@@ -68,8 +68,8 @@ test "what's said about more speed counts the losses" (lossy: SmallLossy) {
 fn check_speed_advice(setup: Setup) {
   links = setup.links.map(slow => Link { ..slow, bits_per_second: 2 * slow.bits_per_second })
   faster = Setup { ..setup, links }
-  total = simulate_download(setup).total
-  saves_a_tenth = 10 * (total - simulate_download(faster).total) >= total
+  total = simulate_either(setup).total
+  saves_a_tenth = 10 * (total - simulate_either(faster).total) >= total
 
   verdict = Verdict(Transfer(setup))
   is_link = verdict.bottleneck == :link

@@ -1,10 +1,10 @@
 // A slow, plain download in which packets get lost. It follows every copy and every reply through
-// every link, and shares no code with the calculator.
+// every link.
 import big { Integer }
-import ./generated { Small }
-import ./samples { losing }
-import ./setup { Setup }
-import ./simulation { Simulated, Wire, carry, handshake_trips, simulate_download }
+import ../samples { losing }
+import ../setup { Setup }
+import ./by_hand { Ticks, rounded_off }
+import ./network { Network, full_contents, lone_round_trip, slowest_speed, time_to_send }
 
 pub type End = kept | lost | thrown_away
 
@@ -40,50 +40,10 @@ fn is_chosen(setup: Setup, packet: Int) -> Bool {
   }
 }
 
-// Times as they'd be by hand, with no rounding. A picosecond is all of the speeds multiplied.
-data Hand { per_picosecond: Integer, per_byte: Integer, round_trip: Integer }
-
-fn Hand.new(setup: Setup, bytes: Int, slowest: Int) -> Hand {
-  var scale = Integer.from_int(1), round_trip = Integer.from_int(0)
-  for link in setup.links { scale = scale.mul_int(link.bits_per_second) }
-  for link in setup.links {
-    round_trip = round_trip
-      .add(exactly(scale, bytes + 80, link.bits_per_second))
-      .add(scale.mul_int(2_000_000 * link.delay_microseconds))
-  }
-
-  Hand { per_picosecond: scale, per_byte: exactly(scale, 1, slowest), round_trip }
-}
-
-fn exactly(scale: Integer, bytes: Int, speed: Int) -> Integer {
-  share = scale.div_rem_floor(Integer.from_int(speed)) else panic("no speed is 0")
-  share.quotient.mul_int(bytes * 8_000_000_000_000)
-}
-
-// How much sooner than the links say the server counts a reply as back. It's whatever a round trip
-// would outlast some turns by, when by hand it doesn't.
-pub fn rounded_off(setup: Setup) -> i128 {
-  most = min(setup.packet_bytes - 40, setup.window_bytes)
-  speed = setup.links.map(link => link.bits_per_second).min() else panic("there's a link")
-  hand = Hand(setup, most, speed)
-  turn = (i128(most + 40) * 8_000_000_000_000 + speed - 1) / speed
-  round_trip = lone_round_trip(setup, most)
-  turns = Int(round_trip / turn)
-  is_covered = hand.per_byte.mul_int(turns * (most + 40)).compare(hand.round_trip) >= 0
-  if is_covered { round_trip % turn } else { 0 }
-}
-
 pub fn simulate_losses(setup: Setup) -> Played {
-  var down = setup.links.map(link => Wire { link }), up = down.reversed()
-  var now: i128 = 0
-  for _ in 0..handshake_trips(setup.handshake) {
-    now = carry(edit down, 40, carry(edit up, 40, now))
-  }
-
-  now = carry(edit up, 40, now)
-
-  most = min(setup.packet_bytes - 40, setup.window_bytes)
-  speed = setup.links.map(link => link.bits_per_second).min() else panic("there's a link")
+  var network = Network(setup)
+  var now = network.open(setup.handshake)
+  (most, speed) = (full_contents(setup), slowest_speed(setup))
   entered = i128(setup.loss?.timeout_microseconds else 0) * 1_000_000
   early = rounded_off(setup)
   round_trip = if setup.file_bytes <= most {
@@ -95,13 +55,13 @@ pub fn simulate_losses(setup: Setup) -> Played {
   timeout = max(entered, round_trip)
 
   // A second clock runs by hand, to tell whether a timeout falls on a turn's start.
-  hand = Hand(setup, most, speed)
+  hand = Ticks(setup)
   is_round_trip = entered < round_trip + 2 * setup.links.size
   is_hand_final = is_round_trip and setup.links.all(link => link.delay_microseconds == 0)
   hand_timeout = if is_round_trip {
     hand.round_trip
   } else {
-    hand.per_picosecond.mul(Integer.from_i128(entered))
+    hand.picosecond.mul(Integer.from_i128(entered))
   }
 
   var hand_now = Integer.from_int(0), hand_timer = Integer.from_int(0)
@@ -152,18 +112,18 @@ pub fn simulate_losses(setup: Setup) -> Played {
       continue
     }
 
-    arrived_at = carry(edit down, bytes + 40, now)
+    arrived_at = network.carry_down(bytes, now)
     var end = End.thrown_away, replied_at: i128? = none
     if next == expected and is_chosen(setup, next) and next != last_lost {
       (end, last_lost, timer) = (:lost, next, now + timeout)
       hand_timer = hand_now.add(hand_timeout)
     } else if next == expected {
-      back_at = carry(edit up, 40, arrived_at) - early
+      back_at = network.carry_up(arrived_at) - early
       replies.push_back((back_at, hand_now.add(hand.round_trip), bytes))
       (end, replied_at, expected) = (:kept, back_at, expected + 1)
     }
 
-    turn_ends_at = now + (i128(bytes + 40) * 8_000_000_000_000 + speed - 1) / speed
+    turn_ends_at = now + time_to_send(bytes + 40, speed)
     played.copies.push(Sending {
       packet: next,
       bytes,
@@ -177,32 +137,16 @@ pub fn simulate_losses(setup: Setup) -> Played {
 
     (now, furthest, next) = (turn_ends_at, max(furthest, next), next + 1)
     in_flight += bytes
-    hand_now = hand_now.add(hand.per_byte.mul_int(bytes + 40))
+    hand_now = hand_now.add(hand.byte.mul_int(bytes + 40))
   }
 
   played
-}
-
-fn lone_round_trip(setup: Setup, bytes: Int) -> i128 {
-  var down = setup.links.map(link => Wire { link }), up = down.reversed()
-  carry(edit up, 40, carry(edit down, bytes + 40, 0))
 }
 
 pub fn Played.total(self) -> i128 { @copies[@copies.size - 1].arrived_at }
 pub fn Played.lost(self) -> Int { @copies.count(sent => sent.end == :lost) }
 pub fn Played.extra_copies(self) -> Int { @copies.count(sent => sent.is_again) }
 pub fn Played.idle(self) -> i128 { @reply_waits.sum(wait => wait.to - wait.from) }
-
-// What the student keeps.
-pub fn Played.summary(self) -> Simulated {
-  kept = @copies.filter(sent => sent.end == :kept)
-  Simulated {
-    total: @total(),
-    arrivals: kept.map(sent => sent.arrived_at),
-    contents: kept.map(sent => sent.bytes),
-    idle: @idle(),
-  }
-}
 
 test "the packets after a lost one are thrown away, and sent again after the timeout" {
   played = simulate_losses(losing(:only(3)))
@@ -218,9 +162,4 @@ test "a chosen packet is lost though its first copy was thrown away" {
   expect played.copies.filter(sent => sent.packet == 6).map(sent => sent.end)
     == [:thrown_away, :lost, :kept]
   expect played.total() == 630_040_000_000 and played.lost() == 3 and played.extra_copies() == 10
-}
-
-test "the two simulations agree when nothing is lost" (small: Small) {
-  expect simulate_losses(small.setup()).summary().arrivals
-    == simulate_download(small.setup()).arrivals
 }
