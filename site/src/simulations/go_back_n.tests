@@ -1,10 +1,9 @@
 // A slow, plain download in which packets get lost. It follows every copy and every reply through
-// every link.
-import big { Integer }
+// every link. The server takes turns to suit the slowest link, and recovers by Go-Back-N.
 import ../samples { losing }
 import ../setup { Setup }
-import ./by_hand { Ticks, rounded_off }
-import ./network { Network, full_contents, lone_round_trip, slowest_speed, time_to_send }
+import ./clocks { Clocks, Time }
+import ./network { Network, full_contents }
 
 pub type End = kept | lost | thrown_away
 
@@ -32,6 +31,37 @@ pub data Played {
   restarts: List<i128> = [],
 }
 
+pub fn Played.total(self) -> i128 { @copies[@copies.size - 1].arrived_at }
+pub fn Played.lost(self) -> Int { @copies.count(sent => sent.end == :lost) }
+pub fn Played.extra_copies(self) -> Int { @copies.count(sent => sent.is_again) }
+pub fn Played.idle(self) -> i128 { @reply_waits.sum(wait => wait.to - wait.from) }
+
+pub fn simulate_losses(setup: Setup) -> Played {
+  var network = Network(setup), student = Student {}
+  var server = Server(setup, network.open(setup.handshake))
+  while student.kept_bytes < setup.file_bytes {
+    if server.has_timed_out() { server.go_back() }
+    if server.may_send() { server.send(edit network, edit student) } else { server.wait() }
+  }
+
+  server.played
+}
+
+data Student { expected: Int = 1, last_lost: Int = 0, kept_bytes: Int = 0 }
+
+// A chosen packet is lost once, on the first copy that would have been kept.
+fn Student.receive(edit self, setup: Setup, packet: Int, bytes: Int) -> End {
+  if packet != @expected { return :thrown_away }
+  if is_chosen(setup, packet) and packet != @last_lost {
+    @last_lost = packet
+    return :lost
+  }
+
+  @expected += 1
+  @kept_bytes += bytes
+  :kept
+}
+
 fn is_chosen(setup: Setup, packet: Int) -> Bool {
   loss = setup.loss else return false
   match loss.chosen {
@@ -40,113 +70,123 @@ fn is_chosen(setup: Setup, packet: Int) -> Bool {
   }
 }
 
-pub fn simulate_losses(setup: Setup) -> Played {
-  var network = Network(setup)
-  var now = network.open(setup.handshake)
-  (most, speed) = (full_contents(setup), slowest_speed(setup))
-  entered = i128(setup.loss?.timeout_microseconds else 0) * 1_000_000
-  early = rounded_off(setup)
-  round_trip = if setup.file_bytes <= most {
-    lone_round_trip(setup, setup.file_bytes)
-  } else {
-    lone_round_trip(setup, most) - early
-  }
+data Reply { back_at: Time, bytes: Int }
+data Timer { lost_packet: Int, runs_out_at: Time }
 
-  timeout = max(entered, round_trip)
-
-  // A second clock runs by hand, to tell whether a timeout falls on a turn's start.
-  hand = Ticks(setup)
-  is_round_trip = entered < round_trip + 2 * setup.links.size
-  is_hand_final = is_round_trip and setup.links.all(link => link.delay_microseconds == 0)
-  hand_timeout = if is_round_trip {
-    hand.round_trip
-  } else {
-    hand.picosecond.mul(Integer.from_i128(entered))
-  }
-
-  var hand_now = Integer.from_int(0), hand_timer = Integer.from_int(0)
-
-  var played = Played {}, replies = Deque<(i128, Integer, Int)>(), timer: i128? = none
-  var window = if setup.starting_packets is some(count) { count * most } else { setup.window_bytes }
-  var next = 1, furthest = 0, in_flight = 0
-  var expected = 1, last_lost = 0
-  while (expected - 1) * most < setup.file_bytes {
-    if timer is some(runs_out_at)
-        and (hand_now.compare(hand_timer) >= 0 or (now >= runs_out_at and not is_hand_final)) {
-      // Only rounding can be left of the wait.
-      expect runs_out_at - now < 4 * setup.links.size
-      if runs_out_at > now {
-        played.timeout_waits.push(Span { from: now, to: runs_out_at })
-      }
-
-      now = max(now, runs_out_at)
-      expect replies.all(reply => reply.0 <= now)
-      (next, in_flight, timer) = (last_lost, 0, none)
-      replies.clear()
-      if setup.starting_packets is not none { window = most }
-      played.restarts.push(now)
-    }
-
-    bytes = min(setup.file_bytes - (next - 1) * most, most)
-    if bytes <= 0 or in_flight + bytes > min(window, setup.window_bytes) {
-      if bytes > 0 and replies.pop_front() is some((replied_at, by_hand, acknowledged)) {
-        if replied_at > now {
-          // It's a wait by hand too.
-          expect by_hand.compare(hand_now) > 0
-          played.reply_waits.push(Span { from: now, to: replied_at })
-        }
-
-        now = max(now, replied_at)
-        if by_hand.compare(hand_now) > 0 { hand_now = by_hand }
-        in_flight -= acknowledged
-        window += acknowledged
-      } else {
-        runs_out_at = timer else panic("only a loss leaves nothing to wait for")
-        if runs_out_at > now {
-          played.timeout_waits.push(Span { from: now, to: runs_out_at })
-        }
-
-        (now, hand_now) = (max(now, runs_out_at), hand_timer)
-      }
-
-      continue
-    }
-
-    arrived_at = network.carry_down(bytes, now)
-    var end = End.thrown_away, replied_at: i128? = none
-    if next == expected and is_chosen(setup, next) and next != last_lost {
-      (end, last_lost, timer) = (:lost, next, now + timeout)
-      hand_timer = hand_now.add(hand_timeout)
-    } else if next == expected {
-      back_at = network.carry_up(arrived_at) - early
-      replies.push_back((back_at, hand_now.add(hand.round_trip), bytes))
-      (end, replied_at, expected) = (:kept, back_at, expected + 1)
-    }
-
-    turn_ends_at = now + time_to_send(bytes + 40, speed)
-    played.copies.push(Sending {
-      packet: next,
-      bytes,
-      is_again: next <= furthest,
-      end,
-      sent_at: now,
-      turn_ends_at,
-      arrived_at,
-      replied_at,
-    })
-
-    (now, furthest, next) = (turn_ends_at, max(furthest, next), next + 1)
-    in_flight += bytes
-    hand_now = hand_now.add(hand.byte.mul_int(bytes + 40))
-  }
-
-  played
+data Server {
+  setup: Setup,
+  clocks: Clocks,
+  now: Time,
+  // What the window has grown to, before its limit is applied.
+  window: Int,
+  in_flight: Int = 0,
+  // The packet that it sends next, and the furthest that it has ever sent.
+  next: Int = 1,
+  furthest: Int = 0,
+  replies: Deque<Reply> = Deque(),
+  timer: Timer? = none,
+  played: Played = Played {},
 }
 
-pub fn Played.total(self) -> i128 { @copies[@copies.size - 1].arrived_at }
-pub fn Played.lost(self) -> Int { @copies.count(sent => sent.end == :lost) }
-pub fn Played.extra_copies(self) -> Int { @copies.count(sent => sent.is_again) }
-pub fn Played.idle(self) -> i128 { @reply_waits.sum(wait => wait.to - wait.from) }
+fn Server.new(setup: Setup, asked_at: i128) -> Server {
+  Server {
+    setup,
+    clocks: Clocks(setup),
+    now: Time(asked_at),
+    window: setup.starting_packets.map(count => count * full_contents(setup))
+      else setup.window_bytes,
+  }
+}
+
+// What the next packet holds, which is nothing once the whole file has gone.
+fn Server.next_bytes(self) -> Int {
+  most = full_contents(@setup)
+  (@setup.file_bytes - (@next - 1) * most).clamp(0, most)
+}
+
+fn Server.may_send(self) -> Bool {
+  @next_bytes() > 0 and @in_flight + @next_bytes() <= min(@window, @setup.window_bytes)
+}
+
+// Takes one turn, and follows that copy to its end.
+fn Server.send(edit self, edit network: Network, edit student: Student) {
+  bytes = @next_bytes()
+  arrived_at = network.carry_down(bytes, @now.rounded)
+  end = student.receive(@setup, @next, bytes)
+  var replied_at: i128? = none
+  match end {
+    :kept => {
+      back_at = @clocks.reply_time(@now, network.carry_up(arrived_at))
+      replied_at = back_at.rounded
+      @replies.push_back(Reply { back_at, bytes })
+    }
+    :lost => @timer = Timer { lost_packet: @next, runs_out_at: @now.plus(@clocks.timeout) }
+    :thrown_away => {}
+  }
+
+  turn_ends_at = @now.plus(@clocks.turn(bytes))
+  @played.copies.push(Sending {
+    packet: @next,
+    bytes,
+    is_again: @next <= @furthest,
+    end,
+    sent_at: @now.rounded,
+    turn_ends_at: turn_ends_at.rounded,
+    arrived_at,
+    replied_at,
+  })
+
+  (@now, @furthest, @next) = (turn_ends_at, max(@furthest, @next), @next + 1)
+  @in_flight += bytes
+}
+
+// Waits for a reply if it has a use for one and one is coming, and otherwise for the timeout.
+fn Server.wait(edit self) {
+  if @next_bytes() > 0 and @replies.pop_front() is some(reply) {
+    @wait_for_reply(reply)
+  } else {
+    @wait_for_timeout()
+  }
+}
+
+fn Server.wait_for_reply(edit self, reply: Reply) {
+  if reply.back_at.rounded > @now.rounded {
+    // It's a wait by hand too.
+    expect @now.is_before_by_hand(reply.back_at)
+    @played.reply_waits.push(Span { from: @now.rounded, to: reply.back_at.rounded })
+  }
+
+  @now = @now.or_later(reply.back_at)
+  @in_flight -= reply.bytes
+  @window += reply.bytes
+}
+
+fn Server.wait_for_timeout(edit self) {
+  end = @timer?.runs_out_at else panic("only a loss leaves nothing to wait for")
+  if end.rounded > @now.rounded {
+    @played.timeout_waits.push(Span { from: @now.rounded, to: end.rounded })
+  }
+
+  @now = @now.or_later(end)
+}
+
+fn Server.has_timed_out(self) -> Bool {
+  @timer is some(timer) and @clocks.has_come(timer.runs_out_at, @now)
+}
+
+fn Server.go_back(edit self) {
+  timer = @timer else panic("its timer has run out")
+
+  // Only rounding can be left of the wait, and every reply is back by the end of it.
+  expect timer.runs_out_at.rounded - @now.rounded < 4 * @setup.links.size
+  @wait_for_timeout()
+  expect @replies.all(reply => reply.back_at.rounded <= @now.rounded)
+
+  (@next, @in_flight, @timer) = (timer.lost_packet, 0, none)
+  @replies.clear()
+  if @setup.starting_packets is not none { @window = full_contents(@setup) }
+  @played.restarts.push(@now.rounded)
+}
 
 test "the packets after a lost one are thrown away, and sent again after the timeout" {
   played = simulate_losses(losing(:only(3)))
