@@ -5,6 +5,7 @@ part proofs/bottleneck
 import ./losses { losses_leave_some_idle }
 import ./packets { Packets }
 import ./picos { Picos, microsecond, second }
+import ./rounding { do_headers_outlast_rounding, relaying_rounding }
 import ./route { busy_time, exact_time, lone_trip }
 import ./sender {
   Sender, plain_idle_until, plain_sent_at, ample_window_keeps_the_pace, full_start_is_never_later,
@@ -13,7 +14,6 @@ import ./sender {
 import ./setup { Link, Setup, header_bytes }
 import ./shares { Shares, losses_add_one_share }
 import ./transfer { Transfer, losses_never_shorten }
-import ./turns { rounding }
 
 pub type Bottleneck =
   | link
@@ -32,11 +32,6 @@ spec fn is_enough(setup: Setup, window_bytes: Int) -> Bool {
   round_trip = lone_trip(setup.links, setup.packet_bytes) + lone_trip(setup.links, header_bytes)
   window_bytes >= setup.file_bytes
     or any link in setup.links { packets * exact_time(link, setup.packet_bytes) >= round_trip }
-}
-
-// Whether each link takes over a picosecond for a header, as it does at 300 times the form's limit.
-spec fn are_measurable(links: [Link]) -> Bool {
-  every link in links { link.bits_per_second <= 300_000_000_000_000 }
 }
 
 pub fn find_bottleneck(transfer: Transfer) -> Bottleneck {
@@ -71,7 +66,7 @@ pub fn find_bottleneck(transfer: Transfer) -> Bottleneck {
   claim if result is :window | :slow_start { transfer.idle() > 0 }
 
   // The window is never blamed if an unlimited one would save nothing, losses and all.
-  claim if result is :window and are_measurable(setup.links) {
+  claim if result is :window and do_headers_outlast_rounding(setup.links) {
     unlimited.total() < transfer.total()
   }
 
@@ -127,10 +122,12 @@ fn find_lossless_bottleneck(transfer: Transfer) -> Bottleneck {
   // Slow start is never blamed when lifting the window's limit would save more than turning it off.
   spec unlimited = Transfer(Setup { ..setup, window_bytes: Int.max_value() })
   spec turned_off = Transfer(Setup { ..setup, starting_packets: none })
-  claim if result is :slow_start { turned_off.total() <= transfer.total_with(unlimited.setup) }
+  claim if result is :slow_start {
+    turned_off.total() <= transfer.total_with_window(unlimited.setup)
+  }
 
   // The window is never blamed if an unlimited one would save nothing.
-  claim if result is :window and are_measurable(setup.links) {
+  claim if result is :window and do_headers_outlast_rounding(setup.links) {
     unlimited.total() < transfer.total()
   }
 
@@ -207,7 +204,7 @@ fn cause_of_waiting(transfer: Transfer, shares: Shares) -> Bottleneck {
 
 fn cause_of_sending(transfer: Transfer, shares: Shares) -> Bottleneck {
   // Relaying is rounded up on more links than the others are, which mustn't break a tie.
-  if shares.relaying > shares.file + shares.headers + rounding(transfer.setup.links) {
+  if shares.relaying > shares.file + shares.headers + relaying_rounding(transfer.setup.links) {
     return :relaying
   }
 
@@ -228,11 +225,11 @@ pub fn does_widening_save(transfer: Transfer) -> Bool {
   spec slack = 4 * transfer.setup.links.size * (transfer.losses.count + 1)
   claim result == (transfer.total() - unlimited.total() > slack)
 
-  transfer.total_with(transfer.setup.with_unlimited_window()) < transfer.total()
+  transfer.total_with_window(transfer.setup.with_unlimited_window()) < transfer.total()
 }
 
 // Whether a window without a limit would save more than turning slow start off.
 fn is_widening_better(transfer: Transfer) -> Bool {
-  transfer.total_with(transfer.setup.with_unlimited_window())
+  transfer.total_with_window(transfer.setup.with_unlimited_window())
     < Transfer(transfer.setup.without_slow_start()).total()
 }

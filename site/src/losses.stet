@@ -4,6 +4,7 @@ part proofs/losses
 
 import ./packets { Packets }
 import ./picos { Picos, microsecond }
+import ./rounding { round_trip_rounding }
 import ./route { exact_time, sending_time }
 import ./search { first_failing }
 import ./sender {
@@ -11,7 +12,7 @@ import ./sender {
   packets_are_spaced, plain_idle_until, plain_sent_at,
 }
 import ./setup { Positive, Setup, header_bytes }
-import ./turns { plain_turns, rounding, turns_in_round_trip }
+import ./turns { plain_turns, turns_in_round_trip }
 
 pub type Losses {
   // The server of the first attempt, which has the whole file.
@@ -93,7 +94,7 @@ pub fn Losses.new(setup: Setup, sender: Sender, round_trip: Picos) -> Losses {
   }
 
   timeout = max((setup.loss?.timeout_microseconds else 0) * microsecond, round_trip)
-  is_round_trip = timeout < sender.round_trip + rounding(setup.links)
+  is_round_trip = timeout < sender.round_trip + round_trip_rounding(setup.links)
   Losses {
     sender,
     count: lost_count(setup),

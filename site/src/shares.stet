@@ -4,6 +4,7 @@ part proofs/shares
 
 import ./picos { Picos }
 import ./packets { Packets }
+import ./rounding { wait_rounding }
 import ./route {
   Hop, allows_for, busy_time, exact_time, lone_trip, signal_time, packets_take_as_long_as_the_file,
   sending_time,
@@ -11,7 +12,6 @@ import ./route {
 import ./sender { Sender, ample_window_keeps_the_pace, never_beats_the_pace, plain_sent_at }
 import ./setup { Link, Setup, header_bytes }
 import ./transfer { Transfer, arrival, losses_never_shorten, plain_arrival }
-import ./turns { rounding }
 
 pub table Share | label: Str            | meaning: Str {
   file          | "The file itself"     | "The slowest link sending the file's own bytes"
@@ -86,7 +86,7 @@ pub fn Shares.new(transfer: Transfer) -> Shares {
 
   // A short last packet makes up for a wait with time that it would have spent queueing.
   late = lossless - unhindered
-  is_made_up = late < transfer.sender.idle() and late <= 2 * rounding(transfer.setup.links)
+  is_made_up = late < transfer.sender.idle() and late <= wait_rounding(transfer.setup.links)
   waiting = if is_made_up { 0 } else { late }
 
   Shares {

@@ -73,6 +73,9 @@ pub fn Timeline.packet_times(self, packet: Int) -> List<Picos> {
 
 pub fn Timeline.reply_times(self, packet: Int) -> List<Picos> {
   start = @arrived_at(packet)
+
+  // The server may count a reply as back sooner than the links say, by leaving out their rounding.
+  // Its line has to end just then, or the packet that it makes room for would leave before it came.
   @times_up(start).map(time => min(time, start + @transfer.reply_trip()))
 }
 

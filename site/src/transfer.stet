@@ -8,6 +8,7 @@ import ./losses {
 }
 import ./packets { Packets }
 import ./picos { Picos, microsecond, second }
+import ./rounding { can_tell_wait_from_rounding, is_rounding_under_a_turn, saving_rounding }
 import ./route {
   Route, allows_for, busy_time, exact_time, is_route_of, second_trip, lone_trip,
   packets_take_as_long_as_the_file,
@@ -18,9 +19,9 @@ import ./sender {
 }
 import ./setup { Link, Setup, header_bytes }
 import ./turns {
-  are_extra_turns_timely, faster_keeps_its_turns, is_rounding_slight, is_timed_by, rounding,
-  turns_are_near_the_round_trip, plain_turns, exact_round_trip, is_slow_enough, plain_round_trip,
-  settled_round_trip, hand_count_is_near_exact, faster_round_trip,
+  are_extra_turns_timely, exact_round_trip, faster_keeps_its_turns, faster_round_trip,
+  hand_count_is_near_exact, is_timed_by, plain_round_trip, plain_turns, settled_round_trip,
+  turns_are_near_the_round_trip,
 }
 
 pub type Transfer {
@@ -156,16 +157,17 @@ pub fn Transfer.first_round_trip(self) -> Picos {
 // A reply's trip as the server counts it, which may leave out some rounding.
 pub fn Transfer.reply_trip(self) -> Picos { @sender.round_trip - @route.full_trip }
 
-// The total with another window. Ending a real wait can save exactly nothing by hand, if a packet
-// would then queue or be thrown away. The totals may still differ by rounding, which is left out.
-pub fn Transfer.total_with(self, changed: Setup) -> Picos {
+// The total with another window or starting window. Ending a real wait can save exactly nothing by
+// hand, if a packet would then queue or be thrown away. The totals may still differ by rounding,
+// which is left out.
+pub fn Transfer.total_with_window(self, changed: Setup) -> Picos {
   // It's that download's total, unless that's within 4 picoseconds for each link and attempt.
   spec other = Transfer(changed).total()
   spec slack = 4 * @setup.links.size * (@losses.count + 1)
   claim result == if -slack <= other - @total() <= slack { @total() } else { other }
 
   total = Transfer(changed).total()
-  is_tie = (total - @total()).abs() <= 2 * rounding(@setup.links) * (@losses.count + 1)
+  is_tie = (total - @total()).abs() <= saving_rounding(@setup.links, @losses.count)
   if is_tie { @total() } else { total }
 }
 
@@ -173,7 +175,7 @@ pub fn Transfer.total_with(self, changed: Setup) -> Picos {
 pub fn Transfer.saved_at_twice_the_speed(self) -> Picos {
   // Faster links never make a download longer, and at best they halve it, losses and all.
   claim result >= 0
-  claim if is_rounding_slight(@setup) { 2 * result <= @total() }
+  claim if is_rounding_under_a_turn(@setup) { 2 * result <= @total() }
 
   // Far beyond the form's limits, they may save up to a turn more for each loss.
   claim 2 * result <= @total() + @losses.count * @route.pace
@@ -271,11 +273,13 @@ pub proof fn rounding_is_no_wait(transfer: Transfer, turns: Int, ticks: Int) {
   spec bytes = sender.packets.full_bytes + header_bytes
   spec turn = bytes * 8 * Int(second) * (ticks / setup.slowest().bits_per_second)
   spec wait = exact_round_trip(setup.links, bytes, ticks) - turns * turn
-  claim if wait <= 0 and is_slow_enough(setup) {
+  claim if wait <= 0 and can_tell_wait_from_rounding(setup) {
     sender.round_trip <= turns * sender.pace
       and if sender.first_window() >= turns { sender.idle() == 0 }
   }
 
+  // Rounding lengthens each turn by under a picosecond, and the server may leave out a round
+  // trip's.
   claim if wait >= (turns + 2 * setup.links.size) * ticks {
     sender.round_trip > turns * sender.pace
   }
@@ -296,6 +300,9 @@ pub proof fn only_near_ties_are_counted(transfer: Transfer, number: Int, packet:
   spec lost = plain_kept(transfer.losses, number)
   spec timeout = transfer.losses.timeout
   spec margin = plain_sent_at(sender, packet) - plain_sent_at(sender, lost) - timeout
+
+  // The turns may end a round trip's rounding to either side of the round trip, and the timeout may
+  // be as much again after it.
   claim (packet < plain_sent(transfer.losses, number)) == goes_out(sender, lost, timeout, packet)
     or -4 * transfer.setup.links.size < margin < 2 * transfer.setup.links.size
 

@@ -4,12 +4,10 @@
 part proofs/turns
 
 import ./picos { Picos, microsecond, second }
+import ./rounding { can_tell_wait_from_rounding, is_rounding_under_a_turn, round_trip_rounding }
 import ./route { exact_time, lone_trip, sending_time, signal_time }
 import ./sender { Sender }
 import ./setup { Link, Setup, header_bytes }
-
-// The most that rounding adds to a round trip, which is a picosecond for each link each way.
-pub fn rounding(links: [Link]) -> Picos { 2 * i128(links.size) }
 
 // A round trip on a clock that has `speed` ticks to a picosecond. If that's the slowest link's
 // speed, a turn is a whole number of ticks, which stays the same when every link is sped up. The
@@ -43,17 +41,11 @@ fn turns_by_hand(setup: Setup, bytes: Int) -> i128 {
   (ticks + turn - 1) / turn
 }
 
-// Whether the slowest link takes long enough over a header to tell a wait from rounding. Eight
-// links do at ten times the form's top speed.
-pub fn is_slow_enough(setup: Setup) -> Bool {
-  sending_time(setup.slowest(), header_bytes) >= 2 * rounding(setup.links)
-}
-
 pub spec fn plain_round_trip(setup: Setup, bytes: Int) -> Int {
   opaque
 
   as_timed = lone_trip(setup.links, bytes) + lone_trip(setup.links, header_bytes)
-  if not is_slow_enough(setup) { return as_timed }
+  if not can_tell_wait_from_rounding(setup) { return as_timed }
   min(as_timed, plain_by_hand(setup, bytes) * exact_time(setup.slowest(), bytes))
 }
 
@@ -63,10 +55,10 @@ pub fn settled_round_trip(setup: Setup, bytes: Int, as_timed: Picos) -> Picos {
   require bytes >= header_bytes
   proved require as_timed == lone_trip(setup.links, bytes) + lone_trip(setup.links, header_bytes)
   claim result == plain_round_trip(setup, bytes)
-  claim as_timed - rounding(setup.links) <= result <= as_timed
+  claim as_timed - round_trip_rounding(setup.links) <= result <= as_timed
 
   proof hand_count_covers_the_round_trip(setup, bytes)
-  if not is_slow_enough(setup) { return as_timed }
+  if not can_tell_wait_from_rounding(setup) { return as_timed }
   min(as_timed, turns_by_hand(setup, bytes) * sending_time(setup.slowest(), bytes))
 }
 

@@ -82,7 +82,7 @@ proof fn ending_the_waits_saves_time(transfer: Transfer, unlimited: Transfer) {
 
   spec links = transfer.setup.links
   spec ends_them = Shares(transfer).waiting > 0 and unlimited.sender.idle() == 0
-  claim if ends_them and are_measurable(links) { unlimited.total() < transfer.total() }
+  claim if ends_them and do_headers_outlast_rounding(links) { unlimited.total() < transfer.total() }
 
   wider_window_loses_no_more(transfer, unlimited)
   spec small = transfer.sender.packets
@@ -90,7 +90,7 @@ proof fn ending_the_waits_saves_time(transfer: Transfer, unlimited: Transfer) {
   if small.full_bytes == large.full_bytes {
     prove small == large
     prove transfer.route == unlimited.route
-  } else if ends_them and are_measurable(links) {
+  } else if ends_them and do_headers_outlast_rounding(links) {
     one_packet_a_round_trip(transfer.sender, small.count - 1)
     larger_packets_cross_sooner(links, small, large)
     prove transfer.sender.round_trip >= transfer.route.full_trip + 2 * links.size
@@ -130,7 +130,7 @@ spec fn one_by_one(links: [Link], packets: Packets, gap: Int) -> Int {
 
 proof fn larger_packets_cross_sooner(links: [Link], small: Packets, large: Packets) {
   require small.file_bytes == large.file_bytes and large.count <= small.count and small.count > 1
-  require are_measurable(links)
+  require do_headers_outlast_rounding(links)
   claim one_by_one(links, large, 0) + links.size <= one_by_one(links, small, 2 * links.size)
   claim lone_trip(links, header_bytes) >= 2 * links.size
 

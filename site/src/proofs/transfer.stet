@@ -132,7 +132,7 @@ spec fn turns_agree(transfer: Transfer, faster: Transfer) -> Bool {
   are_extra_turns_timely(slow, turns, fast, fast_turns)
     and (turns <= fast_turns
       or slow.round_trip + slow.pace <= 2 * fast.round_trip
-      or not is_rounding_slight(transfer.setup))
+      or not is_rounding_under_a_turn(transfer.setup))
     and if faster.losses.turns is some(more) {
       more == fast_turns
     } else {
@@ -262,16 +262,16 @@ proof fn faster_is_never_longer(transfer: Transfer, faster: Transfer) {
   sending_gains(slow, fast, max(slow.packets.count - 2, 0))
 }
 
-// What an attempt may last beyond twice the faster one's time.
-spec fn allowance(transfer: Transfer) -> Int {
-  if is_rounding_slight(transfer.setup) { 0 } else { transfer.route.pace }
+// What an attempt may last beyond twice the faster one's time, if rounding spares that one a turn.
+spec fn spared_turn(transfer: Transfer) -> Int {
+  if is_rounding_under_a_turn(transfer.setup) { 0 } else { transfer.route.pace }
 }
 
 proof fn attempt_at_best_halves(transfer: Transfer, faster: Transfer, number: Int) {
   require transfer.sender.packets.count == 1 or turns_agree(transfer, faster)
   require takes_within(faster, transfer, 2) and 0 <= number < transfer.losses.count
   claim plain_length(transfer.losses, number)
-    <= 2 * plain_length(faster.losses, number) + allowance(transfer)
+    <= 2 * plain_length(faster.losses, number) + spared_turn(transfer)
 
   spec lost = plain_kept(transfer.losses, number)
   spec slow = transfer.losses.sender_of(number)
@@ -304,7 +304,7 @@ proof fn attempts_at_best_halve(transfer: Transfer, faster: Transfer, number: In
   require takes_within(faster, transfer, 2) and 0 <= number <= transfer.losses.count
   decreases number
   claim length_before(transfer.losses, number)
-    <= 2 * length_before(faster.losses, number) + number * allowance(transfer)
+    <= 2 * length_before(faster.losses, number) + number * spared_turn(transfer)
 
   if number > 0 {
     attempts_at_best_halve(transfer, faster, number - 1)
@@ -315,7 +315,7 @@ proof fn attempts_at_best_halve(transfer: Transfer, faster: Transfer, number: In
 proof fn faster_at_best_halves(transfer: Transfer, faster: Transfer) {
   require transfer.sender.packets.count == 1 or turns_agree(transfer, faster)
   require takes_within(faster, transfer, 2)
-  claim transfer.total() <= 2 * faster.total() + transfer.losses.count * allowance(transfer)
+  claim transfer.total() <= 2 * faster.total() + transfer.losses.count * spared_turn(transfer)
 
   spec count = transfer.losses.count
   spec slow = transfer.losses.sender_of(count)

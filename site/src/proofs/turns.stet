@@ -45,7 +45,7 @@ proof fn hand_count_covers_the_round_trip(setup: Setup, bytes: Int) {
   spec by_hand = plain_by_hand(setup, bytes)
   spec pace = exact_time(setup.slowest(), bytes)
   spec round_trip = lone_trip(setup.links, bytes) + lone_trip(setup.links, header_bytes)
-  claim by_hand * pace >= round_trip - rounding(setup.links)
+  claim by_hand * pace >= round_trip - round_trip_rounding(setup.links)
 
   spec speed = setup.slowest().bits_per_second
   spec turn = bytes * 8 * Int(second)
@@ -87,7 +87,10 @@ pub proof fn hand_count_is_near_exact(setup: Setup, bytes: Int, turns: Int, tick
   spec pace = exact_time(setup.slowest(), bytes)
   spec turn = bytes * 8 * Int(second) * (ticks / speed)
   spec wait = exact_round_trip(setup.links, bytes, ticks) - turns * turn
-  claim if wait <= 0 and is_slow_enough(setup) { plain_round_trip(setup, bytes) <= turns * pace }
+  claim if wait <= 0 and can_tell_wait_from_rounding(setup) {
+    plain_round_trip(setup, bytes) <= turns * pace
+  }
+
   claim if wait >= (turns + 2 * setup.links.size) * ticks {
     plain_round_trip(setup, bytes) > turns * pace
   }
@@ -114,10 +117,12 @@ pub proof fn turns_are_near_the_round_trip(setup: Setup, sender: Sender) {
   spec bytes = sender.packets.full_bytes + header_bytes
   spec by_hand = plain_by_hand(setup, bytes)
   spec turns = plain_turns(setup, sender)
-  claim by_hand * sender.pace >= sender.round_trip - rounding(setup.links)
-  claim turns * sender.pace >= sender.round_trip - rounding(setup.links)
-  claim (turns - 1) * sender.pace < sender.round_trip + rounding(setup.links)
-  claim if 2 * signal_time(setup.links) < sender.pace { by_hand <= rounding(setup.links) + 1 }
+  claim by_hand * sender.pace >= sender.round_trip - round_trip_rounding(setup.links)
+  claim turns * sender.pace >= sender.round_trip - round_trip_rounding(setup.links)
+  claim (turns - 1) * sender.pace < sender.round_trip + round_trip_rounding(setup.links)
+  claim if 2 * signal_time(setup.links) < sender.pace {
+    by_hand <= round_trip_rounding(setup.links) + 1
+  }
 
   spec speed = setup.slowest().bits_per_second
   spec turn = bytes * 8 * Int(second)
@@ -128,7 +133,7 @@ pub proof fn turns_are_near_the_round_trip(setup: Setup, sender: Sender) {
   prove (sender.pace - 1) * speed < turn <= sender.pace * speed
   if 2 * signal_time(setup.links) < sender.pace {
     prove 2 * signal_time(setup.links) * speed < turn
-    prove by_hand - 1 <= rounding(setup.links)
+    prove by_hand - 1 <= round_trip_rounding(setup.links)
     if by_hand >= 1 {
       prove (by_hand - 1) * (sender.pace - 1) * speed <= (by_hand - 1) * turn
       prove (by_hand - 1) * (sender.pace - 1)
@@ -206,11 +211,6 @@ pub proof fn faster_round_trip(setup: Setup, other: Setup, bytes: Int) {
     <= 2 * plain_by_hand(other, bytes) * exact_time(other.slowest(), bytes)
 }
 
-// Whether rounding a round trip adds less than a turn, as it does for anything that the form takes.
-pub spec fn is_rounding_slight(setup: Setup) -> Bool {
-  setup.links.size <= 100 and setup.slowest().bits_per_second <= 1_000_000_000_000
-}
-
 // Whether whichever server counts more turns begins them all within its round trip.
 pub spec fn are_extra_turns_timely(sender: Sender, turns: Int, faster: Sender, more: Int) -> Bool {
   (turns <= more or (turns - 1) * sender.pace < sender.round_trip)
@@ -246,7 +246,7 @@ pub proof fn faster_keeps_its_turns(setup: Setup, sender: Sender, other: Setup, 
   spec turns = plain_turns(setup, sender)
   spec more = plain_turns(other, faster)
   claim are_extra_turns_timely(sender, turns, faster, more)
-  claim if is_rounding_slight(setup) {
+  claim if is_rounding_under_a_turn(setup) {
     turns <= more or sender.round_trip + sender.pace <= 2 * faster.round_trip
   }
 
@@ -271,7 +271,7 @@ pub proof fn faster_keeps_its_turns(setup: Setup, sender: Sender, other: Setup, 
     prove turns <= by_hand
     prove faster.round_trip == plain_by_hand(other, bytes) * faster.pace
     prove Int(faster.round_trip).ceil_div(Int(faster.pace)) >= plain_by_hand(other, bytes)
-  } else if is_rounding_slight(setup) and 2 * delay < sender.pace {
+  } else if is_rounding_under_a_turn(setup) and 2 * delay < sender.pace {
     // A turn outlasts the rounding of a round trip, so no more are counted than there are by hand.
     prove sender.pace >= 200
     prove turns <= by_hand
