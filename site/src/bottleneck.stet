@@ -5,6 +5,7 @@ part proofs/bottleneck
 import ./losses { losses_leave_some_idle }
 import ./packets { Packets }
 import ./picos { Picos, microsecond, second }
+import ./remedy { Trial, does_widening_save }
 import ./rounding { do_headers_outlast_rounding, relaying_rounding }
 import ./route { busy_time, exact_time, lone_trip }
 import ./sender {
@@ -87,9 +88,10 @@ pub fn find_bottleneck(transfer: Transfer) -> Bottleneck {
   }
 
   if Shares(transfer).lost > otherwise.cost(Shares(without)) { return :lost_packets }
+  if otherwise == :window {
+    return window_unless_useless(Trial(transfer, :unlimited_window))
+  }
 
-  // A wider window also sends more copies that are thrown away, which can use up all that it saves.
-  if otherwise == :window and not does_widening_save(transfer) { return :lost_packets }
   otherwise
 }
 
@@ -122,9 +124,7 @@ fn find_lossless_bottleneck(transfer: Transfer) -> Bottleneck {
   // Slow start is never blamed when lifting the window's limit would save more than turning it off.
   spec unlimited = Transfer(Setup { ..setup, window_bytes: Int.max_value() })
   spec turned_off = Transfer(Setup { ..setup, starting_packets: none })
-  claim if result is :slow_start {
-    turned_off.total() <= transfer.total_with_window(unlimited.setup)
-  }
+  claim if result is :slow_start { turned_off.total() <= transfer.total_with_window(unlimited) }
 
   // The window is never blamed if an unlimited one would save nothing.
   claim if result is :window and do_headers_outlast_rounding(setup.links) {
@@ -178,7 +178,7 @@ fn find_lossless_bottleneck(transfer: Transfer) -> Bottleneck {
 fn largest_cost(transfer: Transfer, shares: Shares) -> Bottleneck {
   sending = sending_that_counts(transfer.setup, shares)
   if shares.waiting > max(sending, max(shares.handshakes, shares.distance)) {
-    return cause_of_waiting(transfer, shares)
+    return cause_of_waiting(transfer)
   }
 
   if sending >= max(shares.handshakes, shares.distance) {
@@ -188,18 +188,27 @@ fn largest_cost(transfer: Transfer, shares: Shares) -> Bottleneck {
   if shares.handshakes > shares.distance { :handshakes } else { :distance }
 }
 
-fn cause_of_waiting(transfer: Transfer, shares: Shares) -> Bottleneck {
+fn cause_of_waiting(transfer: Transfer) -> Bottleneck {
   // Whatever waiting is left when the window can grow without limit is slow start's.
-  unlimited = Transfer(transfer.setup.with_unlimited_window())
-  if 2 * Shares(unlimited).waiting > shares.waiting { return :slow_start }
+  widened = Trial(transfer, :unlimited_window)
+  if widened.leaves_most_waiting() { :slow_start } else { window_unless_useless(widened) }
+}
+
+// The window is never blamed if an unlimited one would save nothing. What uses up the saving is
+// blamed in its place.
+fn window_unless_useless(widened: Trial) -> Bottleneck {
+  if widened.saved() > 0 { return :window }
+
+  // A wider window sends more copies that are thrown away.
+  if widened.before.losses.count > 0 { return :lost_packets }
 
   // Packets that were shrunk to fit the window grow with it, and take longer to relay. That can use
-  // up all that's saved, as long as slow start still holds one back.
-  if unlimited.sender.idle() > 0 and not does_widening_save(transfer) {
-    :slow_start
-  } else {
-    :window
-  }
+  // up all that's saved, but only if slow start still holds one back.
+  if widened.after.idle() > 0 { :slow_start } else { :window }
+}
+
+fn is_widening_better(transfer: Transfer) -> Bool {
+  Trial(transfer, :unlimited_window).saved() > Trial(transfer, :no_slow_start).saved()
 }
 
 fn cause_of_sending(transfer: Transfer, shares: Shares) -> Bottleneck {
@@ -217,19 +226,4 @@ fn sending_that_counts(setup: Setup, shares: Shares) -> Picos {
   links = setup.links.map(link => Link { ..link, bits_per_second: Int.max_value() })
   saved = shares.total - Transfer(Setup { ..setup, links }).total()
   min(saved, shares.sending())
-}
-
-pub fn does_widening_save(transfer: Transfer) -> Bool {
-  // An unlimited window has to save more than rounding could.
-  spec unlimited = Transfer(Setup { ..transfer.setup, window_bytes: Int.max_value() })
-  spec slack = 4 * transfer.setup.links.size * (transfer.losses.count + 1)
-  claim result == (transfer.total() - unlimited.total() > slack)
-
-  transfer.total_with_window(transfer.setup.with_unlimited_window()) < transfer.total()
-}
-
-// Whether a window without a limit would save more than turning slow start off.
-fn is_widening_better(transfer: Transfer) -> Bool {
-  transfer.total_with_window(transfer.setup.with_unlimited_window())
-    < Transfer(transfer.setup.without_slow_start()).total()
 }

@@ -75,7 +75,7 @@ pub fn doublings_of(setup: Setup) -> List<Doubling> {
     doubles_only(row.input, setup, row.setup)
       and row.total
         == if row.input is :window | :starting_window {
-          Transfer(setup).total_with_window(row.setup)
+          Transfer(setup).total_with_window(Transfer(row.setup))
         } else {
           Transfer(row.setup).total()
         }
@@ -89,8 +89,8 @@ pub fn doublings_of(setup: Setup) -> List<Doubling> {
 }
 
 fn total_after(before: Transfer, input: Input, doubled: Setup) -> Picos {
-  if input is :window | :starting_window { return before.total_with_window(doubled) }
-  Transfer(doubled).total()
+  after = Transfer(doubled)
+  if input is :window | :starting_window { before.total_with_window(after) } else { after.total() }
 }
 
 pub fn effect_text(before: Picos, after: Picos) -> Text {

@@ -160,13 +160,13 @@ pub fn Transfer.reply_trip(self) -> Picos { @sender.round_trip - @route.full_tri
 // The total with another window or starting window. Ending a real wait can save exactly nothing by
 // hand, if a packet would then queue or be thrown away. The totals may still differ by rounding,
 // which is left out.
-pub fn Transfer.total_with_window(self, changed: Setup) -> Picos {
+pub fn Transfer.total_with_window(self, changed: Transfer) -> Picos {
   // It's that download's total, unless that's within 4 picoseconds for each link and attempt.
-  spec other = Transfer(changed).total()
+  spec other = changed.total()
   spec slack = 4 * @setup.links.size * (@losses.count + 1)
   claim result == if -slack <= other - @total() <= slack { @total() } else { other }
 
-  total = Transfer(changed).total()
+  total = changed.total()
   is_tie = (total - @total()).abs() <= saving_rounding(@setup.links, @losses.count)
   if is_tie { @total() } else { total }
 }

@@ -1,8 +1,9 @@
 // Puts a download's bottleneck into words.
 part proofs/verdict
 
-import ./bottleneck { Bottleneck, does_widening_save, find_bottleneck }
+import ./bottleneck { Bottleneck, find_bottleneck }
 import ./losses { ample_window_never_idles }
+import ./remedy { Trial, does_widening_save }
 import ./setup { Setup, header_bytes }
 import ./shares { Shares }
 import ./transfer { Transfer }
@@ -94,12 +95,12 @@ fn reason(bottleneck: Bottleneck, transfer: Transfer) -> Text {
 
   claim if bottleneck is :slow_start {
     result.ends_with("unless the window were wider too.")
-      == keeps_most_waiting(transfer, transfer.setup.without_slow_start())
+      == Trial(transfer, :no_slow_start).leaves_most_waiting()
   }
 
   claim if bottleneck is :window {
     result.ends_with("unless slow start were off too.")
-      == keeps_most_waiting(transfer, transfer.setup.with_unlimited_window())
+      == Trial(transfer, :unlimited_window).leaves_most_waiting()
   }
 
   claim if bottleneck is :lost_packets { result == loss_reason(transfer, Shares(transfer)) }
@@ -123,14 +124,14 @@ fn reason(bottleneck: Bottleneck, transfer: Transfer) -> Text {
       + "{time_text(shares.handshakes)}, before the file can even be asked for."
     :window => "{idle} It may send only {size_text(setup.window_bytes)} ahead of them, and it "
       + "would take {ample_size_text(window_to_fill(transfer))} to keep the route full."
-      + if keeps_most_waiting(transfer, setup.with_unlimited_window()) {
+      + if Trial(transfer, :unlimited_window).leaves_most_waiting() {
         " Widening it would leave most of the waiting, unless slow start were off too."
       } else {
         ""
       }
     :slow_start => "{idle} Its window starts at {packets_text(sender.first_window())}, and can "
       + "only double once in each round trip of {time_text(sender.round_trip)}."
-      + if keeps_most_waiting(transfer, setup.without_slow_start()) {
+      + if Trial(transfer, :no_slow_start).leaves_most_waiting() {
         " Turning it off would leave most of the waiting, unless the window were wider too."
       } else {
         ""
@@ -153,18 +154,11 @@ fn loss_reason(transfer: Transfer, shares: Shares) -> Text {
     words += " Slow start begins again too, from one packet."
   }
 
-  if shares.waiting >= shares.lost and not does_widening_save(transfer) {
+  if shares.waiting >= shares.lost and Trial(transfer, :unlimited_window).saved() <= 0 {
     words += " Waiting for replies takes at least as long, but a wider window would save nothing."
   }
 
   words
-}
-
-// The window and slow start can cause the same waiting, and then both have to change.
-fn keeps_most_waiting(transfer: Transfer, changed: Setup) -> Bool {
-  // The share leaves out the waits that follow a timeout, so with losses it's the idle time.
-  if transfer.losses.count > 0 { return 2 * Transfer(changed).idle() > transfer.idle() }
-  2 * Shares(Transfer(changed)).waiting > Shares(transfer).waiting
 }
 
 fn speed_advice(transfer: Transfer) -> Str {
@@ -202,19 +196,18 @@ pub fn gap_advice(transfer: Transfer) -> Str {
   idle = transfer.idle()
   if idle == 0 and transfer.losses.count > 0 { return "Only a loss can keep the server waiting." }
   if idle == 0 { return "The server never has to wait for a reply." }
-  wider = Transfer(transfer.setup.with_unlimited_window())
-  proof ample_start_never_idles(wider)
-  left = wider.idle()
-  if 2 * left <= idle {
-    if does_widening_save(transfer) { return "Widen the window, and watch the orange gaps close." }
+  widened = Trial(transfer, :unlimited_window)
+  proof ample_start_never_idles(widened.after)
+  if not widened.leaves_most_idle() {
+    if widened.saved() > 0 { return "Widen the window, and watch the orange gaps close." }
     return "A wider window would shrink the orange gaps, but save no time."
   }
 
-  if 2 * Transfer(transfer.setup.without_slow_start()).idle() > idle {
+  if Trial(transfer, :no_slow_start).leaves_most_idle() {
     return "The orange gaps come from slow start and the window, so both have to change."
   }
 
-  if left < idle {
+  if widened.after.idle() < idle {
     return "A wider window would leave most of the orange, because of slow start."
   }
 
