@@ -1,8 +1,9 @@
 // Names what holds a download back, by weighing the waiting, the handshakes, the distance and the
-// sending against each other, and then the lost packets against the largest of those.
+// sending against each other, and then the lost packets against the largest of those. `remedy` says
+// what a wider window or no slow start would do, and `verdict` has the words.
 part proofs/bottleneck
 
-import ./losses { losses_leave_some_idle }
+import ./losses { all_idle, losses_leave_some_idle }
 import ./packets { Packets }
 import ./picos { Picos, microsecond, second }
 import ./remedy { Trial, does_widening_save }
@@ -64,7 +65,7 @@ pub fn find_bottleneck(transfer: Transfer) -> Bottleneck {
   claim if result is :lost_packets { transfer.losses.count > 0 }
 
   // The window, or slow start, is blamed only if the server sits idle for a reply that comes.
-  claim if result is :window | :slow_start { transfer.idle() > 0 }
+  claim if result is :window | :slow_start { all_idle(transfer.losses) > 0 }
 
   // The window is never blamed if an unlimited one would save nothing, losses and all.
   claim if result is :window and do_headers_outlast_rounding(setup.links) {
@@ -76,23 +77,23 @@ pub fn find_bottleneck(transfer: Transfer) -> Bottleneck {
     result is :window | :slow_start or (result is :lost_packets and saves_nothing)
   }
 
-  proof losses_leave_some_idle(transfer.losses)
   if transfer.losses.count == 0 { return find_lossless_bottleneck(transfer) }
 
   without = Transfer(transfer.setup.without_loss())
   otherwise = find_lossless_bottleneck(without)
   proof losses_add_one_share(transfer, without)
   proof losses_never_shorten(transfer, without)
+  proof losses_leave_some_idle(transfer.losses)
   prove if otherwise is :window | :slow_start {
     plain_idle_until(without.sender, without.sender.packets.count - 1) > 0
   }
 
+  prove if otherwise is :window | :slow_start { all_idle(transfer.losses) > 0 }
   if Shares(transfer).lost > otherwise.cost(Shares(without)) { return :lost_packets }
-  if otherwise == :window {
-    return window_unless_useless(Trial(transfer, :unlimited_window))
-  }
+  if otherwise != :window { return otherwise }
 
-  otherwise
+  // A wider window would help with nothing lost, but it may not with the losses.
+  window_unless_useless(Trial(transfer, :unlimited_window))
 }
 
 fn Bottleneck.cost(self, shares: Shares) -> Picos {
@@ -204,9 +205,10 @@ fn window_unless_useless(widened: Trial) -> Bottleneck {
 
   // Packets that were shrunk to fit the window grow with it, and take longer to relay. That can use
   // up all that's saved, but only if slow start still holds one back.
-  if widened.after.idle() > 0 { :slow_start } else { :window }
+  if widened.after.sender.idle() > 0 { :slow_start } else { :window }
 }
 
+// Whether a window without a limit would save more than turning slow start off.
 fn is_widening_better(transfer: Transfer) -> Bool {
   Trial(transfer, :unlimited_window).saved() > Trial(transfer, :no_slow_start).saved()
 }

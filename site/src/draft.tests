@@ -9,7 +9,7 @@ import ./stretch { Stretch, last_stretch, stretch_after, stretch_before }
 import ./timeline { Timeline }
 import ./transfer { Transfer }
 import ./units { time_text }
-import ./verdict { Verdict, gap_advice }
+import ./verdict { Verdict, gap_text }
 import ./examples { Example }
 import ./samples { losing, simple }
 
@@ -164,7 +164,7 @@ fn work_out_and_draw(setup: Setup) {
 
   transfer = Transfer(setup)
   expect not Verdict(transfer).reason.is_empty() and transfer.throughput() >= 0
-  expect transfer.extra_copies() >= transfer.losses.count and not gap_advice(transfer).is_empty()
+  expect transfer.extra_copies() >= transfer.losses.count and not gap_text(transfer).is_empty()
   expect not throughput_of(transfer).is_empty()
   expect not once_started(transfer).speed.is_empty()
   expect not time_text(transfer.until_first_packet()).is_empty()

@@ -1,5 +1,6 @@
 // Compares downloads that have to be rounded with twins that don't. A twin's links are some times
 // as slow and as long, so by hand it's the same download, and takes just that many times as long.
+import ./advice { gap_advice, window_to_fill }
 import ./bottleneck { find_bottleneck }
 import ./doubling { doublings_of }
 import ./ladder { Ladder }
@@ -9,7 +10,6 @@ import ./shares { Shares }
 import ./stretch { Stretch }
 import ./timeline { Timeline }
 import ./transfer { Transfer }
-import ./verdict { gap_advice, window_to_fill }
 
 // These have round trips of a whole number of turns, or of simple fractions of one.
 fn twins(factor: Int) -> List<Setup> {
@@ -64,7 +64,7 @@ test "a wait costs time, and a wider window saves some, just when that's so by h
   for twin in twins(factor) {
     (rounded, exact) = (Transfer(shortened(twin, factor)), Transfer(twin))
     expect (Shares(rounded).waiting > 0) == (Shares(exact).waiting > 0)
-    if find_bottleneck(rounded) == :window or gap_advice(rounded).starts_with("Widen") {
+    if find_bottleneck(rounded) == :window or gap_advice(rounded) == :widen {
       expect Transfer(twin.with_unlimited_window()).total() < exact.total()
     }
 

@@ -2,21 +2,13 @@ import ./examples { Example }
 import ./generated { Lifelike, Small, SmallLossy }
 import ./picos { microsecond }
 import ./samples { link, losing, simple }
-import ./setup { Handshake, Link, Loss }
+import ./setup { Handshake, Link, Loss, Setup }
 import ./simulations/either { simulate_either }
 import ./simulations/go_back_n { simulate_losses }
 
 test "the examples show every bottleneck but relaying" {
   expect Example.all.map(example => Verdict(Transfer(example.setup())).bottleneck)
     == [:window, :link, :handshakes, :slow_start, :distance, :headers, :lost_packets, :window]
-}
-
-test "the advised window ends the waiting, and a packet less doesn't" (small: Small) {
-  setup = Setup { ..small.setup(), file_bytes: 1_000_000_000, starting_packets: none }
-
-  advised = window_to_fill(Transfer(setup))
-  expect Transfer(Setup { ..setup, window_bytes: advised }).sender.idle() == 0
-  expect Transfer(Setup { ..setup, window_bytes: advised - small.contents }).sender.idle() > 0
 }
 
 test "more speed is advised when it saves exactly a tenth, and not for a byte less" {
@@ -100,16 +92,16 @@ test "advice on the window counts the slow start that follows a loss" {
 
   lossless = Transfer(setup.without_loss())
   expect Verdict(lossless).reason.ends_with("route full.")
-  expect gap_advice(lossless) == "Widen the window, and watch the orange gaps close."
+  expect gap_text(lossless) == "Widen the window, and watch the orange gaps close."
 
   shorter = Transfer(Setup { ..setup, file_bytes: 9600 })
   expect Verdict(shorter).reason.ends_with("unless slow start were off too.")
-  expect gap_advice(shorter)
+  expect gap_text(shorter)
     == "The orange gaps come from slow start and the window, so both have to change."
 }
 
 test "the ladder doesn't put a timeout down to the window" {
-  expect gap_advice(Transfer(Setup { ..losing(:only(3)), window_bytes: 9600 }))
+  expect gap_text(Transfer(Setup { ..losing(:only(3)), window_bytes: 9600 }))
     == "Only a loss can keep the server waiting."
 }
 
@@ -117,5 +109,5 @@ test "a loss that's past the last packet changes no verdict or advice" (small: S
   lossless = Transfer(small.setup())
   loss = Loss { chosen: :only(lossless.sender.packets.count + 1), timeout_microseconds: 200_000 }
   transfer = Transfer(Setup { ..small.setup(), loss })
-  expect Verdict(transfer) == Verdict(lossless) and gap_advice(transfer) == gap_advice(lossless)
+  expect Verdict(transfer) == Verdict(lossless) and gap_text(transfer) == gap_text(lossless)
 }

@@ -5,7 +5,7 @@ import ../ladder { Ladder }
 import ../playback
 import ../state
 import ../units { size_text, time_text }
-import ../verdict { gap_advice }
+import ../verdict { gap_text }
 import ./ladder_picture { LadderPicture }
 import ./player { Player }
 
@@ -20,7 +20,7 @@ pub view LadderPanel() {
 
   <section class="panel" aria-labelledby="ladder-title">
     <h2 id="ladder-title">"Messages and replies"</h2>
-    <p class="lead">"Time runs down. {gap_advice(state.download)}"</p>
+    <p class="lead">"Time runs down. {gap_text(state.download)}"</p>
     <div class="controls">
       <WindowSlider/>
       <Pager/>
