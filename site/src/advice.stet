@@ -110,5 +110,5 @@ pub fn gap_advice(transfer: Transfer) -> GapAdvice {
 pub fn window_to_fill(transfer: Transfer) -> Int {
   // The present window may be so small that it shrinks the packets, which a larger one wouldn't.
   sender = Trial(transfer, :unlimited_window).after.sender
-  Int((sender.round_trip + sender.pace - 1) / sender.pace) * sender.packets.full_bytes
+  Int((sender.round_trip + sender.turn - 1) / sender.turn) * sender.packets.full_bytes
 }

@@ -10,7 +10,7 @@ import ./remedy { Trial, does_widening_save }
 import ./rounding { do_headers_outlast_rounding, relaying_rounding }
 import ./route { busy_time, exact_time, lone_trip }
 import ./sender {
-  Sender, plain_idle_until, plain_sent_at, ample_window_keeps_the_pace, full_start_is_never_later,
+  Sender, plain_idle_until, plain_sent_at, ample_window_never_waits, full_start_is_never_later,
   wider_window_changes_nothing,
 }
 import ./setup { Link, Setup, header_bytes }

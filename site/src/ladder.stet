@@ -8,7 +8,7 @@ import ./timeline { Timeline }
 // More packets than this in a stretch would run together, so only some get lines.
 const most_lines = 150
 
-// The messages of a handshake, in turn. A shorter handshake has just the first few.
+// The messages of a handshake, in order. A shorter handshake has just the first few.
 const greetings: List<Text> = [
   "SYN", "SYN-ACK", "ClientHello", "ServerHello", "Key exchange", "Finished",
 ]
@@ -58,7 +58,7 @@ pub fn Ladder.new(download: Timeline, stretch: Stretch) -> Ladder {
 
 fn Ladder.add(edit self, timeline: Timeline, stretch: Stretch) {
   attempt = timeline.attempt
-  stride = Int((stretch.length() - 1) / (most_lines * attempt.sender.pace)) + 1
+  stride = Int((stretch.length() - 1) / (most_lines * attempt.sender.turn)) + 1
   first = timeline.ended_by(stretch.from)
 
   // One more packet is taken, since the pause before it may begin in view.
@@ -97,11 +97,11 @@ fn openers(timeline: Timeline, stretch: Stretch) -> List<Opener> {
   if stretch.from >= transfer.started_at() { return [] }
   greeting_count = 2 * transfer.setup.handshake.round_trips
 
-  List.filled_by(greeting_count + 1, turn => {
-    start = turn * transfer.route.bare_trip
-    is_from_server = turn % 2 == 1
+  List.filled_by(greeting_count + 1, at => {
+    start = at * transfer.route.bare_trip
+    is_from_server = at % 2 == 1
     times = if is_from_server { timeline.times_down(start) } else { timeline.times_up(start) }
-    name = if turn == greeting_count { "Request" } else { greetings[turn] }
+    name = if at == greeting_count { "Request" } else { greetings[at] }
     Opener { name, is_from_server, line: line(stretch, times) }
   })
 }

@@ -27,7 +27,7 @@ fn check_shading(timeline: Timeline, stretch: Stretch) {
   sender = timeline.transfer.sender
   var idle: Picos = 0
   for packet in 1..sender.packets.count {
-    free_at = timeline.sent_at(packet - 1) + sender.pace
+    free_at = timeline.sent_at(packet - 1) + sender.turn
     idle += max(min(timeline.sent_at(packet), stretch.to) - max(free_at, stretch.from), 0)
   }
 

@@ -8,7 +8,7 @@ import ./rounding { round_trip_rounding }
 import ./route { exact_time, sending_time }
 import ./search { first_failing }
 import ./sender {
-  Sender, ample_window_keeps_the_pace, gap_after_loss, has_room, is_in_reach, never_beats_the_pace,
+  Sender, ample_window_never_waits, gap_after_loss, has_room, is_in_reach, each_packet_takes_a_turn,
   packets_are_spaced, plain_idle_until, plain_sent_at,
 }
 import ./setup { Positive, Setup, header_bytes }
@@ -24,7 +24,7 @@ pub type Losses {
   // If the timeout is the round trip, to within rounding, this many turns begin in that time. A
   // longer one is exact, and rounding only ever makes a turn begin later.
   pub readonly turns: i128?,
-  // How long the slowest link needs for the last packet. Every other packet's turn is the pace.
+  // How long the slowest link needs for the last packet. Every other has a full turn.
   pub readonly last_turn: Picos,
   // What the window starts at after a timeout.
   pub readonly restarting_packets: Positive,
@@ -32,9 +32,9 @@ pub type Losses {
   claim 0 <= @count and @count * @period <= @sender.packets.count and (@count <= 1 or @period >= 2)
   claim @timeout > 0 and (@sender.packets.count == 1 or @timeout >= @sender.round_trip)
   claim if @turns is some(turns) {
-    turns >= 1 and (turns + 1) * @sender.pace >= @sender.round_trip
+    turns >= 1 and (turns + 1) * @sender.turn >= @sender.round_trip
   }
-  claim 0 < @last_turn <= @sender.pace
+  claim 0 < @last_turn <= @sender.turn
   claim @restarting_packets == 1
     or @restarting_packets == @sender.starting_packets >= @sender.packets.count
 
@@ -82,7 +82,7 @@ pub fn lost_count(setup: Setup) -> Int {
 pub fn Losses.new(setup: Setup, sender: Sender, round_trip: Picos) -> Losses {
   proved require sender.packets == Packets(setup)
   proved require sender.starting_packets == (setup.starting_packets else sender.packets.count)
-  proved require sender.pace
+  proved require sender.turn
     >= exact_time(setup.slowest(), sender.packets.full_bytes + header_bytes)
   proved require round_trip > 0 and (sender.packets.count == 1 or round_trip == sender.round_trip)
   claim result.sender == sender and are_losses_of(result, setup, round_trip)
@@ -130,7 +130,7 @@ pub fn Losses.counted_sender(self, number: Int) -> Sender {
   require 0 <= number <= @count
 
   turns = @turns else return @sender_of(number)
-  Sender { ..@sender_of(number), pace: 1, round_trip: turns }
+  Sender { ..@sender_of(number), turn: 1, round_trip: turns }
 }
 
 pub fn Losses.counted_timeout(self) -> Picos { @turns else @timeout }
@@ -165,7 +165,7 @@ pub spec fn goes_back_at(
   last_turn: Int,
   sent: Int,
 ) -> Int {
-  turn = if sent == sender.packets.count { last_turn } else { Int(sender.pace) }
+  turn = if sent == sender.packets.count { last_turn } else { Int(sender.turn) }
   max(plain_sent_at(sender, lost) + timeout, plain_sent_at(sender, sent - 1) + turn)
 }
 
@@ -247,7 +247,7 @@ pub fn Losses.attempt(self, number: Int) -> Attempt {
   )
 
   proof only_one_end(counted, kept, @counted_timeout(), sent)
-  finished_at = sender.sent_at(sent - 1) + if sent == count { @last_turn } else { sender.pace }
+  finished_at = sender.sent_at(sent - 1) + if sent == count { @last_turn } else { sender.turn }
   Attempt { sender, kept, sent, finished_at, length: max(runs_out_at, finished_at) }
 }
 
@@ -348,7 +348,7 @@ fn Losses.times_alike(self, number: Int, attempt: Attempt) -> Positive {
     first_failing(
       attempt.kept,
       last,
-      packet => sender.sent_at(packet) - packet * sender.pace < idle,
+      packet => sender.sent_at(packet) - packet * sender.turn < idle,
     )
   } else {
     last
@@ -399,7 +399,7 @@ pub proof fn losses_leave_some_idle(losses: Losses) {
   }
 
   spec final = losses.sender_of(losses.count)
-  never_beats_the_pace(final, final.packets.count - 1)
+  each_packet_takes_a_turn(final, final.packets.count - 1)
   idle_only_grows(losses, losses.count)
   if losses.count > 0 and plain_idle_until(losses.sender, losses.sender.packets.count - 1) > 0 {
     first_reply_is_awaited(losses.sender)
@@ -412,7 +412,7 @@ pub proof fn losses_leave_some_idle(losses: Losses) {
       spec kept = plain_kept(losses, 0)
       if sent <= losses.sender.first_window() {
         spec counted = losses.counted_sender(0)
-        first_window_keeps_the_pace(counted, kept)
+        first_window_never_waits(counted, kept)
         earlier_goes_out(counted, kept, losses.counted_timeout(), sent, counted.first_window())
       }
 
@@ -431,9 +431,9 @@ pub proof fn ample_window_never_idles(losses: Losses, number: Int) {
   spec sender = losses.sender_of(number)
   claim idle_before(losses, number) == 0 and plain_idle_until(sender, sender.packets.count - 1) == 0
 
-  ample_window_keeps_the_pace(sender, sender.packets.count - 1)
+  ample_window_never_waits(sender, sender.packets.count - 1)
   if number > 0 {
     ample_window_never_idles(losses, number - 1)
-    ample_window_keeps_the_pace(losses.sender_of(number - 1), plain_sent(losses, number - 1) - 1)
+    ample_window_never_waits(losses.sender_of(number - 1), plain_sent(losses, number - 1) - 1)
   }
 }

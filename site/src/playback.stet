@@ -17,7 +17,7 @@ pub live shown = Stretch(state.download, @stretch_number)
 pub live earlier = stretch_before(@timeline, @stretch_number)
 pub live later = stretch_after(@timeline, @stretch_number)
 
-pub fn turn_to(number: Int) {
+pub fn show_stretch(number: Int) {
   @stretch_number = number.clamp(0, @final_stretch)
   show_all()
 }
@@ -42,7 +42,7 @@ pub fn go_to(time: Picos) {
 }
 
 pub fn play_or_pause() {
-  if @playhead == state.download.total() { turn_to(0) }
+  if @playhead == state.download.total() { show_stretch(0) }
   @playhead = @playhead else @shown.from
   @is_playing = not @is_playing
 }
@@ -50,7 +50,7 @@ pub fn play_or_pause() {
 task rewind {
   restart on state.current
 
-  turn_to(0)
+  show_stretch(0)
 }
 
 task play {

@@ -33,8 +33,8 @@ pub fn Hop.new(link: Link, packets: Packets) -> Hop {
 pub type Route {
   // The links' delays, added up.
   pub readonly delay: Picos = 0,
-  // How long the slowest link takes to send a full packet.
-  pub readonly pace: Picos = 0,
+  // A turn is how long the slowest link takes to send a full packet.
+  pub readonly turn: Picos = 0,
   pub readonly full_trip: Picos = 0,
   // The trip of a reply, a request or a handshake, which is only a header.
   pub readonly bare_trip: Picos = 0,
@@ -44,7 +44,7 @@ pub type Route {
   // the last packet can arrive, from when that one starts to leave.
   pub readonly queued_trip: Picos = 0,
 }
-  claim 0 <= @delay and 0 <= @pace and @delay + @pace <= @full_trip
+  claim 0 <= @delay and 0 <= @turn and @delay + @turn <= @full_trip
   claim @delay <= @bare_trip and @delay <= @last_trip and @delay <= @queued_trip
   claim @queued_trip <= @full_trip + @last_trip
 
@@ -52,7 +52,7 @@ pub type Route {
 pub spec fn allows_for(route: Route, link: Link, packets: Packets) -> Bool {
   full = exact_time(link, packets.full_bytes + header_bytes)
   last = exact_time(link, packets.last_bytes + header_bytes)
-  route.pace >= full
+  route.turn >= full
     and route.bare_trip >= route.delay + exact_time(link, header_bytes)
     and route.last_trip >= route.delay + last
     and route.queued_trip >= route.delay + full + last
@@ -87,8 +87,8 @@ pub spec fn is_route_of(route: Route, links: [Link], packets: Packets) -> Bool {
     and route.bare_trip == lone_trip(links, header_bytes)
     and route.last_trip == lone_trip(links, last)
     and route.queued_trip == second_trip(links, full, last)
-    and (every link in links { route.pace >= exact_time(link, full) })
-    and (route.pace == 0 or any link in links { route.pace == exact_time(link, full) })
+    and (every link in links { route.turn >= exact_time(link, full) })
+    and (route.turn == 0 or any link in links { route.turn == exact_time(link, full) })
 }
 
 // How long a link is busy with all of a file's packets.
@@ -114,7 +114,7 @@ fn Route.extended(self, hop: Hop, delay: Picos) -> Route {
 
   Route {
     delay: @delay + delay,
-    pace: max(@pace, hop.full),
+    turn: max(@turn, hop.full),
     full_trip: @full_trip + hop.full + delay,
     bare_trip: @bare_trip + hop.bare + delay,
     last_trip: @last_trip + hop.last + delay,

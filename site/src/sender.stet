@@ -11,11 +11,11 @@ pub data Sender {
   window_bytes: Int,
   // The window starts at this many packets, and grows by one for each reply until it's full.
   starting_packets: Positive,
-  // The time from one packet to the next while the window has room.
-  pace: Picos,
+  // A full packet's turn, which is the time from one packet to the next while the window has room.
+  turn: Picos,
   // The time from starting to send a full packet until its reply is back.
   round_trip: Picos,
-} where window_bytes >= packets.full_bytes and 0 <= pace <= round_trip
+} where window_bytes >= packets.full_bytes and 0 <= turn <= round_trip
 
 // Whether the window has room for a packet, once this many replies have come.
 pub spec fn has_room(sender: Sender, packet: Int, replies: Int) -> Bool {
@@ -41,7 +41,7 @@ pub spec fn plain_sent_at(sender: Sender, packet: Int) -> Int {
   decreases max(packet, 0)
 
   if packet <= 0 or packet >= sender.packets.count { return 0 }
-  ready = plain_sent_at(sender, packet - 1) + sender.pace
+  ready = plain_sent_at(sender, packet - 1) + sender.turn
   needed = sender.replies_needed(packet)
   if needed == 0 {
     ready
@@ -56,13 +56,13 @@ pub fn Sender.sent_at(self, packet: Int) -> Picos {
   claim result == plain_sent_at(self, packet)
 
   if packet == 0 or packet < @packets.last() { return @full_sent_at(packet) }
-  ready = @full_sent_at(packet - 1) + @pace
+  ready = @full_sent_at(packet - 1) + @turn
   needed = @replies_needed(packet)
   if needed == 0 { ready } else { max(ready, @full_sent_at(needed - 1) + @round_trip) }
 }
 
 pub spec fn plain_idle_before(sender: Sender, packet: Int) -> Int {
-  plain_sent_at(sender, packet) - plain_sent_at(sender, packet - 1) - sender.pace
+  plain_sent_at(sender, packet) - plain_sent_at(sender, packet - 1) - sender.turn
 }
 
 // How long the sender sits idle just before it sends a packet.
@@ -70,7 +70,7 @@ pub fn Sender.idle_before(self, packet: Int) -> Picos {
   require 0 <= packet < @packets.count
   claim if packet > 0 { result == plain_idle_before(self, packet) }
 
-  if packet == 0 { 0 } else { @sent_at(packet) - @sent_at(packet - 1) - @pace }
+  if packet == 0 { 0 } else { @sent_at(packet) - @sent_at(packet - 1) - @turn }
 }
 
 // How long the sender sits idle in all.
@@ -82,7 +82,7 @@ pub fn Sender.idle(self) -> Picos {
 }
 
 pub spec fn plain_idle_until(sender: Sender, packet: Int) -> Int {
-  plain_sent_at(sender, packet) - packet * sender.pace
+  plain_sent_at(sender, packet) - packet * sender.turn
 }
 
 // How long it has sat idle by the time that it sends a packet.
@@ -90,7 +90,7 @@ pub fn Sender.idle_until(self, packet: Int) -> Picos {
   require 0 <= packet < @packets.count
   claim result == plain_idle_until(self, packet)
 
-  @sent_at(packet) - packet * @pace
+  @sent_at(packet) - packet * @turn
 }
 
 // How many full packets the window holds, once it has finished growing.
@@ -103,7 +103,7 @@ fn Sender.full_sent_at(self, packet: Int) -> Picos {
   claim result == plain_sent_at(self, packet)
 
   proof rounds_match_packets(self, packet)
-  packet * @pace + @pauses_before(packet, @first_window())
+  packet * @turn + @pauses_before(packet, @first_window())
 }
 
 // Packets go in rounds of one window each. If a round is sent in less than a round trip, the sender
@@ -114,7 +114,7 @@ fn Sender.pauses_before(self, packet: Int, window: Positive) -> Picos {
 
   proof full_rounds_are_alike(self, packet)
   if packet < window { return 0 }
-  pause = max(@round_trip - window * @pace, 0)
+  pause = max(@round_trip - window * @turn, 0)
   if window == @full_window() { return packet / window * pause }
   pause + @pauses_before(packet - window, min(2 * window, @full_window()))
 }
@@ -138,27 +138,27 @@ pub proof fn waits_only_for_replies(sender: Sender, packet: Int) {
   }
 }
 
-pub proof fn never_beats_the_pace(sender: Sender, packet: Int) {
+pub proof fn each_packet_takes_a_turn(sender: Sender, packet: Int) {
   require 0 <= packet < sender.packets.count
-  claim plain_sent_at(sender, packet) >= packet * sender.pace
+  claim plain_sent_at(sender, packet) >= packet * sender.turn
 
-  if packet > 0 { never_beats_the_pace(sender, packet - 1) }
+  if packet > 0 { each_packet_takes_a_turn(sender, packet - 1) }
 }
 
 // A window that starts with room for the whole file, or for a round trip's worth of packets, never
 // holds a packet back.
-pub proof fn ample_window_keeps_the_pace(sender: Sender, packet: Int) {
+pub proof fn ample_window_never_waits(sender: Sender, packet: Int) {
   require 0 <= packet < sender.packets.count
   require has_room(sender, sender.packets.count - 1, 0)
-    or sender.first_window() * sender.pace >= sender.round_trip
+    or sender.first_window() * sender.turn >= sender.round_trip
   decreases packet
-  claim plain_sent_at(sender, packet) == packet * sender.pace
+  claim plain_sent_at(sender, packet) == packet * sender.turn
 
   if packet > 0 {
-    ample_window_keeps_the_pace(sender, packet - 1)
+    ample_window_never_waits(sender, packet - 1)
     spec needed = sender.replies_needed(packet)
     if needed > 0 {
-      ample_window_keeps_the_pace(sender, needed - 1)
+      ample_window_never_waits(sender, needed - 1)
 
       // The awaited packet left a whole window ago, so its reply is already back.
       prove packet - (needed - 1) >= sender.first_window()
@@ -172,7 +172,7 @@ pub proof fn wider_window_changes_nothing(sender: Sender, wider: Sender, packet:
   require wider.window_bytes >= sender.window_bytes
   require wider == Sender { ..sender, window_bytes: wider.window_bytes }
   require sender.window_bytes >= sender.packets.file_bytes
-    or sender.full_window() * sender.pace >= sender.round_trip
+    or sender.full_window() * sender.turn >= sender.round_trip
   require 0 <= packet < sender.packets.count
   decreases packet
   claim plain_sent_at(sender, packet) == plain_sent_at(wider, packet)
@@ -185,7 +185,7 @@ pub proof fn wider_window_changes_nothing(sender: Sender, wider: Sender, packet:
     if fewer > 0 { wider_window_changes_nothing(sender, wider, fewer - 1) }
     if fewer < needed {
       prove packet - (needed - 1) >= sender.full_window()
-      prove (packet - (needed - 1)) * sender.pace >= sender.round_trip
+      prove (packet - (needed - 1)) * sender.turn >= sender.round_trip
       packets_are_spaced(sender, needed - 1, packet - 1)
       if fewer > 0 { packets_are_spaced(sender, fewer - 1, needed - 1) }
     }
@@ -212,7 +212,7 @@ pub proof fn full_start_is_never_later(sender: Sender, eager: Sender, packet: In
 pub proof fn packets_are_spaced(sender: Sender, earlier: Int, later: Int) {
   require 0 <= earlier <= later < sender.packets.count
   claim plain_sent_at(sender, later)
-    >= plain_sent_at(sender, earlier) + (later - earlier) * sender.pace
+    >= plain_sent_at(sender, earlier) + (later - earlier) * sender.turn
 
   if later > earlier { packets_are_spaced(sender, earlier, later - 1) }
 }

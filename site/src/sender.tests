@@ -8,7 +8,7 @@ fn sender(file_bytes: Positive, window_bytes: Int, starting_packets: Positive = 
     packets: Packets(Setup { ..simple(), file_bytes }),
     window_bytes,
     starting_packets,
-    pace: millisecond,
+    turn: millisecond,
     round_trip: 20 * millisecond,
   }
 }

@@ -9,7 +9,7 @@ import ./route {
   Hop, allows_for, busy_time, exact_time, lone_trip, signal_time, packets_take_as_long_as_the_file,
   sending_time,
 }
-import ./sender { Sender, ample_window_keeps_the_pace, never_beats_the_pace, plain_sent_at }
+import ./sender { Sender, ample_window_never_waits, each_packet_takes_a_turn, plain_sent_at }
 import ./setup { Link, Setup, header_bytes }
 import ./transfer { Transfer, arrival, losses_never_shorten, plain_arrival }
 
@@ -81,8 +81,8 @@ pub fn Shares.new(transfer: Transfer) -> Shares {
   lossless = arrival(transfer.sender, route, packets.last())
   proof packets_outlast_the_file(slowest, packets)
   proof waits_only_add(transfer)
-  proof ample_window_keeps_the_pace(unhindered_sender, packets.count - 1)
-  proof ample_window_keeps_the_pace(unhindered_sender, max(packets.count - 2, 0))
+  proof ample_window_never_waits(unhindered_sender, packets.count - 1)
+  proof ample_window_never_waits(unhindered_sender, max(packets.count - 2, 0))
 
   // A short last packet makes up for a wait with time that it would have spent queueing.
   late = lossless - unhindered
@@ -105,7 +105,7 @@ pub fn Shares.new(transfer: Transfer) -> Shares {
 fn delivery_without_waits(transfer: Transfer) -> Picos {
   (route, last) = (transfer.route, transfer.sender.packets.last())
   if last == 0 { return route.last_trip }
-  max(last * route.pace + route.last_trip, (last - 1) * route.pace + route.queued_trip)
+  max(last * route.turn + route.last_trip, (last - 1) * route.turn + route.queued_trip)
 }
 
 pub fn Shares.of(self, share: Share) -> Picos {

@@ -14,7 +14,7 @@ import ./route {
   packets_take_as_long_as_the_file,
 }
 import ./sender {
-  Sender, ample_window_keeps_the_pace, gap_after_loss, is_in_reach, never_beats_the_pace,
+  Sender, ample_window_never_waits, gap_after_loss, is_in_reach, each_packet_takes_a_turn,
   packets_are_spaced, plain_sent_at,
 }
 import ./setup { Link, Setup, header_bytes }
@@ -41,7 +41,7 @@ pub type Transfer {
   // The window starts as it was entered. Without slow start, it has nothing to grow into.
   claim @sender.starting_packets == (@setup.starting_packets else @sender.packets.count)
   claim is_route_of(@route, @setup.links, @sender.packets)
-  claim @sender.pace == @route.pace
+  claim @sender.turn == @route.turn
   // The server's round trip is what the links take, less at most their rounding.
   claim @sender.round_trip == plain_round_trip(@setup, @sender.packets.full_bytes + header_bytes)
   claim 0 <= @route.full_trip + @route.bare_trip - @sender.round_trip <= 2 * @setup.links.size
@@ -67,7 +67,7 @@ pub fn Transfer.new(setup: Setup) -> Transfer {
     packets,
     window_bytes: setup.window_bytes,
     starting_packets: setup.starting_packets else packets.count,
-    pace: route.pace,
+    turn: route.turn,
     round_trip: settled_round_trip(setup, packets.full_bytes + header_bytes, route.round_trip()),
   }
 
@@ -178,7 +178,7 @@ pub fn Transfer.saved_at_twice_the_speed(self) -> Picos {
   claim if is_rounding_under_a_turn(@setup) { 2 * result <= @total() }
 
   // Far beyond the form's limits, they may save up to a turn more for each loss.
-  claim 2 * result <= @total() + @losses.count * @route.pace
+  claim 2 * result <= @total() + @losses.count * @route.turn
 
   spec faster = Transfer(@setup.sped_up(2))
   proof doubling_speeds_up(self, faster)
@@ -271,23 +271,23 @@ pub proof fn rounding_is_no_wait(transfer: Transfer, turns: Int, ticks: Int) {
   spec setup = transfer.setup
   spec sender = transfer.sender
   spec bytes = sender.packets.full_bytes + header_bytes
-  spec turn = bytes * 8 * Int(second) * (ticks / setup.slowest().bits_per_second)
-  spec wait = exact_round_trip(setup.links, bytes, ticks) - turns * turn
+  spec turn_ticks = bytes * 8 * Int(second) * (ticks / setup.slowest().bits_per_second)
+  spec wait = exact_round_trip(setup.links, bytes, ticks) - turns * turn_ticks
   claim if wait <= 0 and can_tell_wait_from_rounding(setup) {
-    sender.round_trip <= turns * sender.pace
+    sender.round_trip <= turns * sender.turn
       and if sender.first_window() >= turns { sender.idle() == 0 }
   }
 
   // Rounding lengthens each turn by under a picosecond, and the server may leave out a round
   // trip's.
   claim if wait >= (turns + 2 * setup.links.size) * ticks {
-    sender.round_trip > turns * sender.pace
+    sender.round_trip > turns * sender.turn
   }
 
   links_time_the_server(transfer)
   hand_count_is_near_exact(setup, bytes, turns, ticks)
-  if sender.round_trip <= turns * sender.pace and sender.first_window() >= turns {
-    ample_window_keeps_the_pace(sender, sender.packets.count - 1)
+  if sender.round_trip <= turns * sender.turn and sender.first_window() >= turns {
+    ample_window_never_waits(sender, sender.packets.count - 1)
   }
 }
 
@@ -312,9 +312,9 @@ pub proof fn only_near_ties_are_counted(transfer: Transfer, number: Int, packet:
   if packet < sender.packets.count { gap_after_loss(sender, lost, packet) }
   if transfer.losses.turns is some(turns) {
     if packet - lost < turns {
-      prove (packet - lost) * sender.pace <= (turns - 1) * sender.pace
+      prove (packet - lost) * sender.turn <= (turns - 1) * sender.turn
     } else {
-      prove (packet - lost) * sender.pace >= turns * sender.pace
+      prove (packet - lost) * sender.turn >= turns * sender.turn
     }
   }
 }

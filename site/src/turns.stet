@@ -31,14 +31,14 @@ fn turns_by_hand(setup: Setup, bytes: Int) -> i128 {
   claim result == plain_by_hand(setup, bytes)
 
   speed = i128(setup.slowest().bits_per_second)
-  (turn, bare) = (i128(bytes) * 8 * second, i128(header_bytes) * 8 * second)
+  (turn_ticks, bare_ticks) = (i128(bytes) * 8 * second, i128(header_bytes) * 8 * second)
   var ticks: i128 = 0
   for link in setup.links {
-    ticks += turn * speed / link.bits_per_second + bare * speed / link.bits_per_second
+    ticks += turn_ticks * speed / link.bits_per_second + bare_ticks * speed / link.bits_per_second
     ticks += 2 * link.delay_microseconds * microsecond * speed
   }
 
-  (ticks + turn - 1) / turn
+  (ticks + turn_ticks - 1) / turn_ticks
 }
 
 pub spec fn plain_round_trip(setup: Setup, bytes: Int) -> Int {
@@ -72,8 +72,8 @@ pub spec fn exact_round_trip(links: [Link], bytes: Int, ticks: Int) -> Int {
 }
 
 pub spec fn plain_turns(setup: Setup, sender: Sender) -> Int {
-  if sender.pace == 0 { return 0 }
-  as_timed = Int(sender.round_trip).ceil_div(Int(sender.pace))
+  if sender.turn == 0 { return 0 }
+  as_timed = Int(sender.round_trip).ceil_div(Int(sender.turn))
   by_hand = plain_by_hand(setup, sender.packets.full_bytes + header_bytes)
   turns = if setup.links.any(link => link.delay_microseconds > 0) {
     min(by_hand, as_timed)
@@ -85,11 +85,11 @@ pub spec fn plain_turns(setup: Setup, sender: Sender) -> Int {
 }
 
 pub fn turns_in_round_trip(setup: Setup, sender: Sender) -> i128 {
-  require sender.pace > 0
+  require sender.turn > 0
   claim result == plain_turns(setup, sender)
-  claim result >= 1 and (result + 1) * sender.pace >= sender.round_trip
+  claim result >= 1 and (result + 1) * sender.turn >= sender.round_trip
 
-  as_timed = (sender.round_trip + sender.pace - 1) / sender.pace
+  as_timed = (sender.round_trip + sender.turn - 1) / sender.turn
   by_hand = turns_by_hand(setup, sender.packets.full_bytes + header_bytes)
 
   // A turn doesn't begin if either count has it fall on the timeout. But with no delay, links twice

@@ -50,11 +50,11 @@ proof fn enough_start_costs_nothing(unlimited: Transfer) {
       prove sender.starting_packets * contents / contents == sender.starting_packets
       prove every link in setup.links {
         sender.starting_packets * exact_time(link, setup.packet_bytes)
-          <= sender.starting_packets * sender.pace
+          <= sender.starting_packets * sender.turn
       }
     }
 
-    ample_window_keeps_the_pace(unlimited.sender, unlimited.sender.packets.count - 1)
+    ample_window_never_waits(unlimited.sender, unlimited.sender.packets.count - 1)
   }
 }
 
@@ -108,9 +108,9 @@ proof fn unhindered_is_no_slower_than_one_by_one(transfer: Transfer) {
   spec last = transfer.sender.packets.count - 1
   claim transfer.delivery <= last * transfer.route.full_trip + transfer.route.last_trip
 
-  prove last * transfer.route.pace <= last * transfer.route.full_trip
+  prove last * transfer.route.turn <= last * transfer.route.full_trip
   prove if last > 0 {
-    (last - 1) * transfer.route.pace <= (last - 1) * transfer.route.full_trip
+    (last - 1) * transfer.route.turn <= (last - 1) * transfer.route.full_trip
   }
 }
 

@@ -1,5 +1,5 @@
 // Steps toward showing that a route's sums give the times of following each message. The server's
-// pace suits every link, so only a short last packet ever has to queue.
+// turns suit every link, so only a short last packet ever has to queue.
 part of journey
 
 proof fn full_packets_never_queue(transfer: Transfer, attempt: Int, crossed: Int, packet: Int) {

@@ -188,7 +188,7 @@ proof fn idle_only_grows(losses: Losses, number: Int) {
 
   if number > 0 {
     idle_only_grows(losses, number - 1)
-    never_beats_the_pace(losses.sender_of(number - 1), plain_sent(losses, number - 1) - 1)
+    each_packet_takes_a_turn(losses.sender_of(number - 1), plain_sent(losses, number - 1) - 1)
   }
 }
 
@@ -196,7 +196,7 @@ proof fn idle_only_grows(losses: Losses, number: Int) {
 proof fn first_reply_is_awaited(sender: Sender) {
   spec window = sender.first_window()
   spec last = sender.packets.count - 1
-  spec runs_out = not has_room(sender, last, 0) and window * sender.pace < sender.round_trip
+  spec runs_out = not has_room(sender, last, 0) and window * sender.turn < sender.round_trip
   claim (plain_idle_until(sender, last) > 0) == runs_out
   claim if runs_out {
     window <= last
@@ -206,19 +206,19 @@ proof fn first_reply_is_awaited(sender: Sender) {
 
   if runs_out {
     prove sender.replies_needed(window) == 1
-    first_window_keeps_the_pace(sender, window - 1)
+    first_window_never_waits(sender, window - 1)
     packets_are_spaced(sender, window, last)
   } else {
-    ample_window_keeps_the_pace(sender, last)
+    ample_window_never_waits(sender, last)
   }
 }
 
-proof fn first_window_keeps_the_pace(sender: Sender, packet: Int) {
+proof fn first_window_never_waits(sender: Sender, packet: Int) {
   require 0 <= packet < min(sender.first_window(), sender.packets.count)
   decreases packet
-  claim plain_sent_at(sender, packet) == packet * sender.pace
+  claim plain_sent_at(sender, packet) == packet * sender.turn
 
-  if packet > 0 { first_window_keeps_the_pace(sender, packet - 1) }
+  if packet > 0 { first_window_never_waits(sender, packet - 1) }
 }
 
 // Counting in turns, a packet goes out just if it's in reach and among the first so many.

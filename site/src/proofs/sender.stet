@@ -6,7 +6,7 @@ spec fn pauses(sender: Sender, packet: Int, window: Int) -> Int {
   claim result >= 0
 
   if window < 1 or packet < window { return 0 }
-  max(sender.round_trip - window * sender.pace, 0)
+  max(sender.round_trip - window * sender.turn, 0)
     + pauses(sender, packet - window, min(2 * window, sender.full_window()))
 }
 
@@ -15,7 +15,7 @@ proof fn full_rounds_are_alike(sender: Sender, packet: Int) {
 
   spec window = sender.full_window()
   claim pauses(sender, packet, window)
-    == packet / window * max(sender.round_trip - window * sender.pace, 0)
+    == packet / window * max(sender.round_trip - window * sender.turn, 0)
 
   if packet >= window { full_rounds_are_alike(sender, packet - window) }
 }
@@ -32,7 +32,7 @@ proof fn pauses_follow_replies(sender: Sender, packet: Int, window: Int) {
   spec other = awaited(sender, packet, window)
   claim pauses(sender, packet, window) == max(
     pauses(sender, packet - 1, window),
-    pauses(sender, other, window) + sender.round_trip - (packet - other) * sender.pace,
+    pauses(sender, other, window) + sender.round_trip - (packet - other) * sender.turn,
   )
 
   spec next = min(2 * window, sender.full_window())
@@ -45,7 +45,7 @@ proof fn rounds_match_packets(sender: Sender, packet: Int) {
   require 0 <= packet < sender.packets.count - 1 or packet == 0
   decreases packet
   claim plain_sent_at(sender, packet)
-    == packet * sender.pace + pauses(sender, packet, sender.first_window())
+    == packet * sender.turn + pauses(sender, packet, sender.first_window())
 
   if packet > 0 {
     rounds_match_packets(sender, packet - 1)
@@ -61,7 +61,7 @@ proof fn rounds_match_packets(sender: Sender, packet: Int) {
 proof fn idle_times_add_up(sender: Sender, count: Int) {
   require 1 <= count <= sender.packets.count
   claim range_list(1, count).sum(packet => plain_idle_before(sender, packet))
-    == plain_sent_at(sender, count - 1) - (count - 1) * sender.pace
+    == plain_sent_at(sender, count - 1) - (count - 1) * sender.turn
 
   if count > 1 { idle_times_add_up(sender, count - 1) }
 }
@@ -84,7 +84,7 @@ proof fn one_pause_follows(sender: Sender, earlier: Int, packet: Int, window: In
   spec end = round_end(sender.full_window(), earlier, window)
   spec size = round_size(sender.full_window(), earlier, window)
   spec added = pauses(sender, packet, window) - pauses(sender, earlier, window)
-  spec pause = max(sender.round_trip - size * sender.pace, 0)
+  spec pause = max(sender.round_trip - size * sender.turn, 0)
   claim end > earlier and size >= 1
   claim if packet < end { added == 0 } else { added >= pause }
   claim if packet < end + size { added <= pause }
@@ -113,9 +113,9 @@ pub proof fn gap_after_loss(sender: Sender, lost: Int, packet: Int) {
   require 0 <= lost < packet < sender.packets.count
 
   spec gap = plain_sent_at(sender, packet) - plain_sent_at(sender, lost)
-  claim gap >= (packet - lost) * sender.pace
+  claim gap >= (packet - lost) * sender.turn
   claim if is_in_reach(sender, lost, packet) {
-    gap <= max((packet - lost) * sender.pace, sender.round_trip - sender.pace)
+    gap <= max((packet - lost) * sender.turn, sender.round_trip - sender.turn)
   } else {
     gap >= sender.round_trip
   }

@@ -7,12 +7,12 @@ proof fn packets_outlast_the_file(link: Link, packets: Packets) {
 
 proof fn waits_only_add(transfer: Transfer) {
   spec last = transfer.sender.packets.count - 1
-  claim plain_sent_at(transfer.sender, last) >= last * transfer.route.pace
+  claim plain_sent_at(transfer.sender, last) >= last * transfer.route.turn
   claim if last > 0 {
-    (last - 1) * transfer.route.pace
+    (last - 1) * transfer.route.turn
       <= plain_sent_at(transfer.sender, last - 1)
-      <= plain_sent_at(transfer.sender, last) - transfer.route.pace
+      <= plain_sent_at(transfer.sender, last) - transfer.route.turn
   }
 
-  never_beats_the_pace(transfer.sender, last)
+  each_packet_takes_a_turn(transfer.sender, last)
 }

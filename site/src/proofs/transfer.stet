@@ -7,7 +7,7 @@ proof fn delivery_outlasts(transfer: Transfer, link: Link) {
   claim transfer.delivery >= busy_time(link, transfer.sender.packets)
 
   spec packets = transfer.sender.packets
-  if packets.count > 1 { never_beats_the_pace(transfer.sender, packets.count - 2) }
+  if packets.count > 1 { each_packet_takes_a_turn(transfer.sender, packets.count - 2) }
 }
 
 proof fn losses_delay_the_end(losses: Losses, route: Route) {
@@ -42,7 +42,7 @@ proof fn later_packets_arrive_later(transfer: Transfer, number: Int) {
   }
 
   prove transfer.route.queued_trip > transfer.route.full_trip
-  if sender.packets.count > 1 { never_beats_the_pace(sender, sender.packets.count - 2) }
+  if sender.packets.count > 1 { each_packet_takes_a_turn(sender, sender.packets.count - 2) }
 }
 
 // Whether two chains have the same delays, and no link of the other is over `factor` times as slow.
@@ -58,7 +58,7 @@ spec fn is_within(links: [Link], others: [Link], factor: Int) -> Bool {
 spec fn takes_within(transfer: Transfer, other: Transfer, factor: Int) -> Bool {
   (route, losses) = (transfer.route, transfer.losses)
   other.sender
-      == Sender { ..transfer.sender, pace: other.sender.pace, round_trip: other.sender.round_trip }
+      == Sender { ..transfer.sender, turn: other.sender.turn, round_trip: other.sender.round_trip }
     and other.setup.handshake == transfer.setup.handshake
     and other.losses.count == losses.count
     and other.losses.period == losses.period
@@ -66,7 +66,7 @@ spec fn takes_within(transfer: Transfer, other: Transfer, factor: Int) -> Bool {
     and other.losses.timeout <= factor * losses.timeout
     and other.losses.last_turn <= factor * losses.last_turn
     and other.sender.round_trip <= factor * transfer.sender.round_trip
-    and other.route.pace <= factor * route.pace
+    and other.route.turn <= factor * route.turn
     and other.route.full_trip <= factor * route.full_trip
     and other.route.bare_trip <= factor * route.bare_trip
     and other.route.last_trip <= factor * route.last_trip
@@ -92,7 +92,7 @@ proof fn times_scale(transfer: Transfer, other: Transfer, factor: Int) {
   )
   trips_scale(transfer.setup.links, other.setup.links, factor, full, header_bytes)
   prove every at, link in other.setup.links {
-    exact_time(link, full) <= factor * transfer.route.pace
+    exact_time(link, full) <= factor * transfer.route.turn
   } by {
     time_scales(transfer.setup.links[at], link, factor, full)
   }
@@ -107,14 +107,14 @@ proof fn times_scale(transfer: Transfer, other: Transfer, factor: Int) {
 
 // Whether each turn and each round trip is shorter by enough to make up for finishing one turn.
 spec fn gains_a_turn(sender: Sender, faster: Sender) -> Bool {
-  faster == Sender { ..sender, pace: faster.pace, round_trip: faster.round_trip }
-    and 0 < faster.pace <= sender.pace < sender.round_trip
-    and 2 * faster.pace - 1 <= sender.pace
-    and sender.round_trip - faster.round_trip >= sender.pace - faster.pace
+  faster == Sender { ..sender, turn: faster.turn, round_trip: faster.round_trip }
+    and 0 < faster.turn <= sender.turn < sender.round_trip
+    and 2 * faster.turn - 1 <= sender.turn
+    and sender.round_trip - faster.round_trip >= sender.turn - faster.turn
 }
 
 proof fn links_time_the_server(transfer: Transfer) {
-  claim is_timed_by(transfer.sender, transfer.setup) and transfer.sender.pace > 0
+  claim is_timed_by(transfer.sender, transfer.setup) and transfer.sender.turn > 0
 
   spec full = transfer.sender.packets.full_bytes + header_bytes
   prove every link in transfer.setup.links {
@@ -131,12 +131,12 @@ spec fn turns_agree(transfer: Transfer, faster: Transfer) -> Bool {
   fast_turns = plain_turns(faster.setup, fast)
   are_extra_turns_timely(slow, turns, fast, fast_turns)
     and (turns <= fast_turns
-      or slow.round_trip + slow.pace <= 2 * fast.round_trip
+      or slow.round_trip + slow.turn <= 2 * fast.round_trip
       or not is_rounding_under_a_turn(transfer.setup))
     and if faster.losses.turns is some(more) {
       more == fast_turns
     } else {
-      (fast_turns - 1) * fast.pace < faster.losses.timeout
+      (fast_turns - 1) * fast.turn < faster.losses.timeout
     }
 }
 
@@ -186,7 +186,7 @@ proof fn sending_gains(sender: Sender, faster: Sender, packet: Int) {
   require gains_a_turn(sender, faster) and 0 <= packet < sender.packets.count
   decreases packet
   claim plain_sent_at(sender, packet) - plain_sent_at(faster, packet)
-    >= if packet == 0 { 0 } else { faster.pace - 1 }
+    >= if packet == 0 { 0 } else { faster.turn - 1 }
 
   if packet > 0 {
     sending_gains(sender, faster, packet - 1)
@@ -198,7 +198,7 @@ proof fn sending_gains(sender: Sender, faster: Sender, packet: Int) {
 // Faster links may start one more turn just before the timeout. They've gained that much by the
 // time that the lost packet leaves, unless it's the very first.
 spec fn unearned_turn(faster: Sender, lost: Int) -> Int {
-  if lost == 0 and faster.packets.count > 2 { faster.pace - 1 } else { 0 }
+  if lost == 0 and faster.packets.count > 2 { faster.turn - 1 } else { 0 }
 }
 
 proof fn faster_attempt_is_no_longer(transfer: Transfer, faster: Transfer, number: Int) {
@@ -226,7 +226,7 @@ proof fn faster_attempt_is_no_longer(transfer: Transfer, faster: Transfer, numbe
     gap_after_loss(fast, lost, fast_sent - 1)
     prove is_in_reach(slow, lost, fast_sent - 1) == is_in_reach(fast, lost, fast_sent - 1)
     if faster.losses.turns is some(turns) {
-      prove (fast_sent - 1 - lost) * fast.pace <= (turns - 1) * fast.pace
+      prove (fast_sent - 1 - lost) * fast.turn <= (turns - 1) * fast.turn
     }
 
     prove plain_sent_at(fast, fast_sent - 1) < plain_sent_at(fast, lost) + faster.losses.timeout
@@ -264,7 +264,7 @@ proof fn faster_is_never_longer(transfer: Transfer, faster: Transfer) {
 
 // What an attempt may last beyond twice the faster one's time, if rounding spares that one a turn.
 spec fn spared_turn(transfer: Transfer) -> Int {
-  if is_rounding_under_a_turn(transfer.setup) { 0 } else { transfer.route.pace }
+  if is_rounding_under_a_turn(transfer.setup) { 0 } else { transfer.route.turn }
 }
 
 proof fn attempt_at_best_halves(transfer: Transfer, faster: Transfer, number: Int) {
@@ -293,8 +293,8 @@ proof fn attempt_at_best_halves(transfer: Transfer, faster: Transfer, number: In
     prove is_in_reach(slow, lost, last) == is_in_reach(fast, lost, last)
     if transfer.losses.turns is some(turns) {
       spec fast_turns = plain_turns(faster.setup, faster.sender)
-      prove (last - lost) * slow.pace <= (turns - 1) * slow.pace
-      prove if turns <= fast_turns { (last - lost) * fast.pace <= (fast_turns - 1) * fast.pace }
+      prove (last - lost) * slow.turn <= (turns - 1) * slow.turn
+      prove if turns <= fast_turns { (last - lost) * fast.turn <= (fast_turns - 1) * fast.turn }
     }
   }
 }
@@ -354,8 +354,8 @@ proof fn trips_scale(
 
 proof fn sending_scales(sender: Sender, other: Sender, factor: Int, packet: Int) {
   require (factor == 1 or factor == 2) and 0 <= packet < sender.packets.count
-  require other == Sender { ..sender, pace: other.pace, round_trip: other.round_trip }
-  require other.pace <= factor * sender.pace and other.round_trip <= factor * sender.round_trip
+  require other == Sender { ..sender, turn: other.turn, round_trip: other.round_trip }
+  require other.turn <= factor * sender.turn and other.round_trip <= factor * sender.round_trip
   decreases packet
   claim plain_sent_at(other, packet) <= factor * plain_sent_at(sender, packet)
 

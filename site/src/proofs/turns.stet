@@ -2,10 +2,10 @@
 // that links twice as fast don't count fewer.
 part of turns
 
-// Whether a server's pace and round trip are what a setup's links take.
+// Whether a server's turn and round trip are what a setup's links take.
 pub spec fn is_timed_by(sender: Sender, setup: Setup) -> Bool {
   bytes = sender.packets.full_bytes + header_bytes
-  sender.pace == exact_time(setup.slowest(), bytes)
+  sender.turn == exact_time(setup.slowest(), bytes)
     and sender.round_trip == plain_round_trip(setup, bytes)
 }
 
@@ -43,16 +43,16 @@ proof fn hand_count_covers_the_round_trip(setup: Setup, bytes: Int) {
   require bytes >= header_bytes
 
   spec by_hand = plain_by_hand(setup, bytes)
-  spec pace = exact_time(setup.slowest(), bytes)
+  spec turn = exact_time(setup.slowest(), bytes)
   spec round_trip = lone_trip(setup.links, bytes) + lone_trip(setup.links, header_bytes)
-  claim by_hand * pace >= round_trip - round_trip_rounding(setup.links)
+  claim by_hand * turn >= round_trip - round_trip_rounding(setup.links)
 
   spec speed = setup.slowest().bits_per_second
-  spec turn = bytes * 8 * Int(second)
+  spec turn_ticks = bytes * 8 * Int(second)
   round_trip_is_near(setup.links, bytes, speed)
-  prove (pace - 1) * speed < turn <= pace * speed
+  prove (turn - 1) * speed < turn_ticks <= turn * speed
   prove by_hand >= 0
-  prove by_hand * turn <= by_hand * pace * speed
+  prove by_hand * turn_ticks <= by_hand * turn * speed
 }
 
 proof fn message_is_near_exact(link: Link, bytes: Int, speed: Int, ticks: Int) {
@@ -84,15 +84,15 @@ pub proof fn hand_count_is_near_exact(setup: Setup, bytes: Int, turns: Int, tick
   require every link in setup.links { ticks % link.bits_per_second == 0 }
 
   spec speed = setup.slowest().bits_per_second
-  spec pace = exact_time(setup.slowest(), bytes)
-  spec turn = bytes * 8 * Int(second) * (ticks / speed)
-  spec wait = exact_round_trip(setup.links, bytes, ticks) - turns * turn
+  spec turn = exact_time(setup.slowest(), bytes)
+  spec turn_ticks = bytes * 8 * Int(second) * (ticks / speed)
+  spec wait = exact_round_trip(setup.links, bytes, ticks) - turns * turn_ticks
   claim if wait <= 0 and can_tell_wait_from_rounding(setup) {
-    plain_round_trip(setup, bytes) <= turns * pace
+    plain_round_trip(setup, bytes) <= turns * turn
   }
 
   claim if wait >= (turns + 2 * setup.links.size) * ticks {
-    plain_round_trip(setup, bytes) > turns * pace
+    plain_round_trip(setup, bytes) > turns * turn
   }
 
   spec work = bytes * 8 * Int(second)
@@ -104,42 +104,42 @@ pub proof fn hand_count_is_near_exact(setup: Setup, bytes: Int, turns: Int, tick
     prove round_trip_ticks(setup.links, bytes, speed) <= turns * work
     prove plain_by_hand(setup, bytes) <= turns
   } else if wait >= (turns + 2 * setup.links.size) * ticks {
-    prove (pace - 1) * ticks < turn
-    prove (turns * pace + 2 * setup.links.size) * ticks < as_timed * ticks
+    prove (turn - 1) * ticks < turn_ticks
+    prove (turns * turn + 2 * setup.links.size) * ticks < as_timed * ticks
   }
 }
 
 // The last turn that's counted begins before the round trip ends, and the next doesn't, to within
 // rounding.
 pub proof fn turns_are_near_the_round_trip(setup: Setup, sender: Sender) {
-  require is_timed_by(sender, setup) and sender.pace > 0
+  require is_timed_by(sender, setup) and sender.turn > 0
 
   spec bytes = sender.packets.full_bytes + header_bytes
   spec by_hand = plain_by_hand(setup, bytes)
   spec turns = plain_turns(setup, sender)
-  claim by_hand * sender.pace >= sender.round_trip - round_trip_rounding(setup.links)
-  claim turns * sender.pace >= sender.round_trip - round_trip_rounding(setup.links)
-  claim (turns - 1) * sender.pace < sender.round_trip + round_trip_rounding(setup.links)
-  claim if 2 * signal_time(setup.links) < sender.pace {
+  claim by_hand * sender.turn >= sender.round_trip - round_trip_rounding(setup.links)
+  claim turns * sender.turn >= sender.round_trip - round_trip_rounding(setup.links)
+  claim (turns - 1) * sender.turn < sender.round_trip + round_trip_rounding(setup.links)
+  claim if 2 * signal_time(setup.links) < sender.turn {
     by_hand <= round_trip_rounding(setup.links) + 1
   }
 
   spec speed = setup.slowest().bits_per_second
-  spec turn = bytes * 8 * Int(second)
+  spec turn_ticks = bytes * 8 * Int(second)
   spec ticks = round_trip_ticks(setup.links, bytes, speed)
   round_trip_is_near(setup.links, bytes, speed)
   hand_count_covers_the_round_trip(setup, bytes)
-  prove (by_hand - 1) * turn < ticks <= by_hand * turn
-  prove (sender.pace - 1) * speed < turn <= sender.pace * speed
-  if 2 * signal_time(setup.links) < sender.pace {
-    prove 2 * signal_time(setup.links) * speed < turn
+  prove (by_hand - 1) * turn_ticks < ticks <= by_hand * turn_ticks
+  prove (sender.turn - 1) * speed < turn_ticks <= sender.turn * speed
+  if 2 * signal_time(setup.links) < sender.turn {
+    prove 2 * signal_time(setup.links) * speed < turn_ticks
     prove by_hand - 1 <= round_trip_rounding(setup.links)
     if by_hand >= 1 {
-      prove (by_hand - 1) * (sender.pace - 1) * speed <= (by_hand - 1) * turn
-      prove (by_hand - 1) * (sender.pace - 1)
+      prove (by_hand - 1) * (sender.turn - 1) * speed <= (by_hand - 1) * turn_ticks
+      prove (by_hand - 1) * (sender.turn - 1)
         < lone_trip(setup.links, bytes) + lone_trip(setup.links, header_bytes)
-      prove (by_hand - 1) * (sender.pace - 1) < by_hand * sender.pace
-      prove (by_hand - 1) * (sender.pace - 1) < sender.round_trip
+      prove (by_hand - 1) * (sender.turn - 1) < by_hand * sender.turn
+      prove (by_hand - 1) * (sender.turn - 1) < sender.round_trip
     }
   }
 }
@@ -172,9 +172,9 @@ proof fn same_ticks(link: Link, faster: Link, bytes: Int, speed: Int) {
   claim 2 * exact_time(faster, bytes) >= exact_time(link, bytes)
 }
 
-proof fn more_ticks_are_more_turns(ticks: Int, more: Int, turn: Int) {
-  require ticks <= more and turn > 0
-  claim ticks.ceil_div(turn) <= more.ceil_div(turn)
+proof fn more_ticks_are_more_turns(ticks: Int, more: Int, turn_ticks: Int) {
+  require ticks <= more and turn_ticks > 0
+  claim ticks.ceil_div(turn_ticks) <= more.ceil_div(turn_ticks)
 }
 
 // With links twice as fast, the server's round trip is at best halved. Leaving out its rounding
@@ -213,13 +213,13 @@ pub proof fn faster_round_trip(setup: Setup, other: Setup, bytes: Int) {
 
 // Whether whichever server counts more turns begins them all within its round trip.
 pub spec fn are_extra_turns_timely(sender: Sender, turns: Int, faster: Sender, more: Int) -> Bool {
-  (turns <= more or (turns - 1) * sender.pace < sender.round_trip)
-    and (more <= turns or (more - 1) * faster.pace < faster.round_trip)
+  (turns <= more or (turns - 1) * sender.turn < sender.round_trip)
+    and (more <= turns or (more - 1) * faster.turn < faster.round_trip)
 }
 
 proof fn extra_turns_are_timely(setup: Setup, sender: Sender, other: Setup, faster: Sender) {
   require other == setup.sped_up(2) and faster.packets == sender.packets
-  require sender.pace > 0 and faster.pace > 0
+  require sender.turn > 0 and faster.turn > 0
   claim are_extra_turns_timely(
     sender,
     plain_turns(setup, sender),
@@ -241,13 +241,13 @@ proof fn extra_turns_are_timely(setup: Setup, sender: Sender, other: Setup, fast
 pub proof fn faster_keeps_its_turns(setup: Setup, sender: Sender, other: Setup, faster: Sender) {
   require other == setup.sped_up(2) and faster.packets == sender.packets
   require is_timed_by(sender, setup) and is_timed_by(faster, other)
-  require faster.pace > 0 and 2 * faster.pace - 1 <= sender.pace
+  require faster.turn > 0 and 2 * faster.turn - 1 <= sender.turn
 
   spec turns = plain_turns(setup, sender)
   spec more = plain_turns(other, faster)
   claim are_extra_turns_timely(sender, turns, faster, more)
   claim if is_rounding_under_a_turn(setup) {
-    turns <= more or sender.round_trip + sender.pace <= 2 * faster.round_trip
+    turns <= more or sender.round_trip + sender.turn <= 2 * faster.round_trip
   }
 
   spec bytes = sender.packets.full_bytes + header_bytes
@@ -269,15 +269,15 @@ pub proof fn faster_keeps_its_turns(setup: Setup, sender: Sender, other: Setup, 
   if faster.round_trip < lone_trip(other.links, bytes) + lone_trip(other.links, header_bytes) {
     // The faster round trip was cut to its turns by hand, so the slower is no longer than its own.
     prove turns <= by_hand
-    prove faster.round_trip == plain_by_hand(other, bytes) * faster.pace
-    prove Int(faster.round_trip).ceil_div(Int(faster.pace)) >= plain_by_hand(other, bytes)
-  } else if is_rounding_under_a_turn(setup) and 2 * delay < sender.pace {
+    prove faster.round_trip == plain_by_hand(other, bytes) * faster.turn
+    prove Int(faster.round_trip).ceil_div(Int(faster.turn)) >= plain_by_hand(other, bytes)
+  } else if is_rounding_under_a_turn(setup) and 2 * delay < sender.turn {
     // A turn outlasts the rounding of a round trip, so no more are counted than there are by hand.
-    prove sender.pace >= 200
+    prove sender.turn >= 200
     prove turns <= by_hand
     if delay > 0 {
-      prove (turns - 1) * (2 * faster.pace - 1) <= (turns - 1) * sender.pace
-      prove (turns - 1) * faster.pace < faster.round_trip
+      prove (turns - 1) * (2 * faster.turn - 1) <= (turns - 1) * sender.turn
+      prove (turns - 1) * faster.turn < faster.round_trip
     }
   }
 }

@@ -68,23 +68,29 @@ view Pager() {
   stretch = playback.shown
 
   <div class="pager">
-    <Turn label="To the start" to={0}><Icon name={icons.chevrons_up}/></Turn>
-    <Turn label="Earlier" to={playback.earlier}><Icon name={icons.chevron_up}/></Turn>
+    <StretchButton label="To the start" to={0}><Icon name={icons.chevrons_up}/></StretchButton>
+    <StretchButton label="Earlier" to={playback.earlier}>
+      <Icon name={icons.chevron_up}/>
+    </StretchButton>
     <span id="stretch">
       "{stretch.clock_text(stretch.from)} to {stretch.clock_text(stretch.to)}"
     </span>
-    <Turn label="Later" to={playback.later}><Icon name={icons.chevron_down}/></Turn>
-    <Turn label="To the end" to={playback.final_stretch}><Icon name={icons.chevrons_down}/></Turn>
+    <StretchButton label="Later" to={playback.later}>
+      <Icon name={icons.chevron_down}/>
+    </StretchButton>
+    <StretchButton label="To the end" to={playback.final_stretch}>
+      <Icon name={icons.chevrons_down}/>
+    </StretchButton>
   </div>
 }
 
-view Turn(label: Str, to: Int, children: view()) {
+view StretchButton(label: Str, to: Int, children: view()) {
   <button
     class="ghost icon"
     aria-label={label}
     data-tip={label}
     disabled={to == playback.stretch_number or not 0 <= to <= playback.final_stretch}
-    on.click={playback.turn_to(to)}
+    on.click={playback.show_stretch(to)}
   >
     children()
   </button>
