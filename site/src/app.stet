@@ -25,9 +25,9 @@ view Page() {
             "A field has a mistake, so these results are for the last numbers that worked."
           </p>
         }
-        <Summary transfer={state.download}/>
+        <Summary transfer={state.transfer}/>
         <LadderPanel/>
-        <FasterLinks transfer={state.download}/>
+        <FasterLinks transfer={state.transfer}/>
         <Savings/>
         <Assumptions/>
       </div>

@@ -44,13 +44,13 @@ pub data Ladder {
   is_thinned: Bool = false,
 }
 
-pub fn Ladder.new(download: Timeline, stretch: Stretch) -> Ladder {
-  var ladder = Ladder { openers: openers(download, stretch) }
+pub fn Ladder.new(timeline: Timeline, stretch: Stretch) -> Ladder {
+  var ladder = Ladder { openers: openers(timeline, stretch) }
 
   // The last copies of one attempt may still be on their way when the next begins.
-  first = max(download.during(stretch.from).number - 1, 0)
-  for number in first..=download.during(stretch.to).number {
-    ladder.add(download.of_attempt(number), stretch)
+  first = max(timeline.during(stretch.from).number - 1, 0)
+  for number in first..=timeline.during(stretch.to).number {
+    ladder.add(timeline.of_attempt(number), stretch)
   }
 
   ladder
@@ -76,7 +76,7 @@ fn Ladder.add(edit self, timeline: Timeline, stretch: Stretch) {
     if shown.packets().size < to - from { @is_thinned = true }
     @bursts.push(shown)
 
-    idle = attempt.sender.idle_before(round.first)
+    idle = attempt.sender.idle_gap(round.first)
     if pause_until(stretch, timeline.sent_at(round.first), idle) is some(pause) {
       @pauses.push(pause)
     }

@@ -11,9 +11,9 @@ pub var stretch_number = 0
 pub var playhead: Picos? = none
 pub var is_playing = false
 
-pub live timeline = Timeline(state.download)
-pub live final_stretch = last_stretch(state.download)
-pub live shown = Stretch(state.download, @stretch_number)
+pub live timeline = Timeline(state.transfer)
+pub live final_stretch = last_stretch(state.transfer)
+pub live shown = Stretch(state.transfer, @stretch_number)
 pub live earlier = stretch_before(@timeline, @stretch_number)
 pub live later = stretch_after(@timeline, @stretch_number)
 
@@ -36,13 +36,13 @@ pub fn seek(thousandths: Int) {
 
 // Stops the playhead at a time, in whichever stretch that is.
 pub fn go_to(time: Picos) {
-  if not @shown.from < time <= @shown.to { @stretch_number = stretch_at(state.download, time) }
+  if not @shown.from < time <= @shown.to { @stretch_number = stretch_at(state.transfer, time) }
   @playhead = time
   @is_playing = false
 }
 
 pub fn play_or_pause() {
-  if @playhead == state.download.total() { show_stretch(0) }
+  if @playhead == state.transfer.total() { show_stretch(0) }
   @playhead = @playhead else @shown.from
   @is_playing = not @is_playing
 }
@@ -71,10 +71,10 @@ fn advance(microseconds: Int) {
 
   // It's rounded up, so that even the briefest download moves on.
   step = @shown.length() * microseconds / (1000 * stretch_milliseconds) + 1
-  time = min(from + step, state.download.total())
+  time = min(from + step, state.transfer.total())
   if time > @shown.to { @stretch_number = @later }
 
   // The playhead jumps over any stretches that were passed over.
   @playhead = max(time, @shown.from)
-  if time == state.download.total() { @is_playing = false }
+  if time == state.transfer.total() { @is_playing = false }
 }

@@ -33,7 +33,7 @@ fn check_rounds(setup: Setup) {
     expect round.number == at + 1
     for packet in round.first..round.end {
       expect round_of(sender, packet) == round
-      expect packet == round.first or sender.idle_before(packet) == 0
+      expect packet == round.first or sender.idle_gap(packet) == 0
     }
   }
 }

@@ -61,21 +61,21 @@ pub fn Sender.sent_at(self, packet: Int) -> Picos {
   if needed == 0 { ready } else { max(ready, @full_sent_at(needed - 1) + @round_trip) }
 }
 
-pub spec fn plain_idle_before(sender: Sender, packet: Int) -> Int {
+pub spec fn plain_idle_gap(sender: Sender, packet: Int) -> Int {
   plain_sent_at(sender, packet) - plain_sent_at(sender, packet - 1) - sender.turn
 }
 
 // How long the sender sits idle just before it sends a packet.
-pub fn Sender.idle_before(self, packet: Int) -> Picos {
+pub fn Sender.idle_gap(self, packet: Int) -> Picos {
   require 0 <= packet < @packets.count
-  claim if packet > 0 { result == plain_idle_before(self, packet) }
+  claim if packet > 0 { result == plain_idle_gap(self, packet) }
 
   if packet == 0 { 0 } else { @sent_at(packet) - @sent_at(packet - 1) - @turn }
 }
 
 // How long the sender sits idle in all.
 pub fn Sender.idle(self) -> Picos {
-  claim result == range_list(1, @packets.count).sum(packet => plain_idle_before(self, packet))
+  claim result == range_list(1, @packets.count).sum(packet => plain_idle_gap(self, packet))
 
   proof idle_times_add_up(self, @packets.count)
   @idle_until(@packets.last())
@@ -130,8 +130,8 @@ pub proof fn waits_only_for_replies(sender: Sender, packet: Int) {
     sender.sent_at(packet) >= sender.sent_at(needed - 1) + sender.round_trip
   }
 
-  claim sender.idle_before(packet) >= 0
-  claim if sender.idle_before(packet) > 0 {
+  claim sender.idle_gap(packet) >= 0
+  claim if sender.idle_gap(packet) > 0 {
     needed > 0
       and not has_room(sender, packet, needed - 1)
       and sender.sent_at(packet) == sender.sent_at(needed - 1) + sender.round_trip

@@ -20,7 +20,7 @@ fn milliseconds_sent(sender: Sender) -> List<Int> {
 test "the sender stops when the window is full, and goes on as replies come" {
   stalling = sender(9600, 3840)
   expect milliseconds_sent(stalling) == [0, 1, 2, 3, 20, 21, 22, 23, 40, 41]
-  expect stalling.idle_before(4) == 16 * millisecond and stalling.idle_before(5) == 0
+  expect stalling.idle_gap(4) == 16 * millisecond and stalling.idle_gap(5) == 0
   expect stalling.idle() == 32 * millisecond
 }
 

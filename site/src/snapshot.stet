@@ -26,20 +26,20 @@ pub data Snapshot {
   arrived_bytes: Int,
 }
 
-pub fn Snapshot.new(download: Timeline, time: Picos) -> Snapshot {
-  timeline = download.during(time)
-  (setup, sender) = (timeline.transfer.setup, timeline.attempt.sender)
+pub fn Snapshot.new(timeline: Timeline, time: Picos) -> Snapshot {
+  current = timeline.during(time)
+  (setup, sender) = (current.transfer.setup, current.attempt.sender)
   packets = sender.packets
-  (sent, acknowledged) = (timeline.sent_by(time), timeline.acknowledged_by(time))
+  (sent, acknowledged) = (current.sent_by(time), current.acknowledged_by(time))
   grown =
     setup.starting_packets.map(_ => (sender.starting_packets + acknowledged) * packets.full_bytes)
   kept_earlier = setup.file_bytes - packets.file_bytes
 
   Snapshot {
-    activity: activity(timeline, time, sent),
+    activity: activity(current, time, sent),
     in_flight_bytes: packets.bytes_in_first(sent) - packets.bytes_in_first(acknowledged),
     window_bytes: min(grown else setup.window_bytes, setup.window_bytes),
-    arrived_bytes: kept_earlier + packets.bytes_in_first(timeline.arrived_by(time)),
+    arrived_bytes: kept_earlier + packets.bytes_in_first(current.arrived_by(time)),
   }
 }
 

@@ -19,7 +19,7 @@ pub var history = undo.History<Draft>.new()
 var last_field = ""
 
 pub live has_mistake = @form.setup() is none
-pub live download = Transfer(@current)
+pub live transfer = Transfer(@current)
 
 fn shared_setup() -> Setup? { sharing.read_shared(try router.query("download")) }
 

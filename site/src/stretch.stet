@@ -29,22 +29,22 @@ pub fn Stretch.new(transfer: Transfer, number: Int) -> Stretch {
 }
 
 // The number of the next stretch, passing over any that hold nothing but the wait for a timeout.
-pub fn stretch_after(download: Timeline, number: Int) -> Int {
-  wait = wait_that_fills(download, number + 1) else return number + 1
-  stretch_at(download.transfer, wait.to + 1)
+pub fn stretch_after(timeline: Timeline, number: Int) -> Int {
+  wait = wait_that_fills(timeline, number + 1) else return number + 1
+  stretch_at(timeline.transfer, wait.to + 1)
 }
 
-pub fn stretch_before(download: Timeline, number: Int) -> Int {
-  wait = wait_that_fills(download, number - 1) else return number - 1
-  stretch_at(download.transfer, wait.from)
+pub fn stretch_before(timeline: Timeline, number: Int) -> Int {
+  wait = wait_that_fills(timeline, number - 1) else return number - 1
+  stretch_at(timeline.transfer, wait.from)
 }
 
 // The time from when an attempt's last message arrives until the server goes back, if all of a
 // stretch lies in that.
-fn wait_that_fills(download: Timeline, number: Int) -> Stretch? {
-  stretch = Stretch(download.transfer, number)
-  timeline = download.during(stretch.from)
-  wait = Stretch { from: timeline.quiet_at(), to: timeline.began_at + timeline.attempt.length }
+fn wait_that_fills(timeline: Timeline, number: Int) -> Stretch? {
+  stretch = Stretch(timeline.transfer, number)
+  current = timeline.during(stretch.from)
+  wait = Stretch { from: current.quiet_at(), to: current.began_at + current.attempt.length }
   if wait.from <= stretch.from and stretch.to <= wait.to { wait } else { none }
 }
 

@@ -43,32 +43,32 @@ test "every copy leaves and arrives just when it does in the simulation, at real
 }
 
 fn check_copies(setup: Setup) {
-  (download, copies) = (Timeline(Transfer(setup)), simulate_losses(setup).copies)
-  losses = download.transfer.losses
+  (timeline, copies) = (Timeline(Transfer(setup)), simulate_losses(setup).copies)
+  losses = timeline.transfer.losses
   var at = 0
   for number in 0..=losses.count {
-    timeline = download.of_attempt(number)
+    current = timeline.of_attempt(number)
     repeated = losses.sent_before(number)
-    for packet in 0..timeline.attempt.sent {
+    for packet in 0..current.attempt.sent {
       sent = copies[at + packet]
       expect losses.first_of(number) + packet + 1 == sent.packet
-      expect timeline.sent_at(packet) == sent.sent_at
-        and timeline.arrived_at(packet) == sent.arrived_at
-      expect (packet < timeline.attempt.kept) == (sent.end == :kept)
+      expect current.sent_at(packet) == sent.sent_at
+        and current.arrived_at(packet) == sent.arrived_at
+      expect (packet < current.attempt.kept) == (sent.end == :kept)
       expect (packet < repeated) == sent.is_again
     }
 
-    at += timeline.attempt.sent
+    at += current.attempt.sent
   }
 
   expect at == copies.size
 
   var time: Picos = 0
   for sent in copies.filter(sent => sent.end == :lost) {
-    expect download.next_loss(time) == sent.arrived_at
-    expect download.next_loss(sent.arrived_at - 1) == sent.arrived_at
+    expect timeline.next_loss(time) == sent.arrived_at
+    expect timeline.next_loss(sent.arrived_at - 1) == sent.arrived_at
     time = sent.arrived_at
   }
 
-  expect download.next_loss(time) is none
+  expect timeline.next_loss(time) is none
 }

@@ -43,8 +43,8 @@ fn NearlyFull.setup(self) -> Setup {
   setup
 }
 
-test "what's said about more speed is what the simulation finds" (download: NearlyFull) {
-  check_speed_advice(download.setup())
+test "what's said about more speed is what the simulation finds" (nearly_full: NearlyFull) {
+  check_speed_advice(nearly_full.setup())
 }
 
 test "what's said about more speed is what the simulation finds, at real sizes" (

@@ -60,7 +60,7 @@ proof fn rounds_match_packets(sender: Sender, packet: Int) {
 
 proof fn idle_times_add_up(sender: Sender, count: Int) {
   require 1 <= count <= sender.packets.count
-  claim range_list(1, count).sum(packet => plain_idle_before(sender, packet))
+  claim range_list(1, count).sum(packet => plain_idle_gap(sender, packet))
     == plain_sent_at(sender, count - 1) - (count - 1) * sender.turn
 
   if count > 1 { idle_times_add_up(sender, count - 1) }

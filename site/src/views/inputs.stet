@@ -13,8 +13,8 @@ pub view Inputs() {
   <section class="panel inputs" aria-labelledby="inputs-title">
     <header><h2 id="inputs-title">"Your download"</h2><UndoButtons/></header>
     <p class="running-total" aria-hidden="true">
-      <b>{time_text(state.download.total())}</b>
-      ", held back by {Verdict(state.download).culprit}"
+      <b>{time_text(state.transfer.total())}</b>
+      ", held back by {Verdict(state.transfer).culprit}"
     </p>
     <Field
       label="File size"
@@ -50,7 +50,7 @@ fn window_hint() -> Text {
     return "Packets shrink to fit it."
   }
 
-  "{packets_text(state.download.sender.full_window())} before a reply."
+  "{packets_text(state.transfer.sender.full_window())} before a reply."
 }
 
 view Opening() {
@@ -126,12 +126,12 @@ view LossFields() {
 }
 
 fn loss_hint(usual: Str) -> Text {
-  if state.has_mistake or state.download.losses.count > 0 { return usual }
+  if state.has_mistake or state.transfer.losses.count > 0 { return usual }
   "That's past the last packet, so nothing is lost."
 }
 
 fn timeout_hint() -> Text {
-  counted = state.download.losses.timeout
+  counted = state.transfer.losses.timeout
   entered = (state.current.loss?.timeout_microseconds else 0) * microsecond
   if state.has_mistake or entered == counted { return "Before sending it again." }
   "Shorter than the round trip, so it counts as {time_text(counted)}."

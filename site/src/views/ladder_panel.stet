@@ -20,7 +20,7 @@ pub view LadderPanel() {
 
   <section class="panel" aria-labelledby="ladder-title">
     <h2 id="ladder-title">"Messages and replies"</h2>
-    <p class="lead">"Time runs down. {gap_text(state.download)}"</p>
+    <p class="lead">"Time runs down. {gap_text(state.transfer)}"</p>
     <div class="controls">
       <WindowSlider/>
       <Pager/>
@@ -60,7 +60,7 @@ view WindowSlider() {
       value={@stop}
       on.input={resize(value)}
     />
-    <b>"{size_text(@bytes)} → {time_text(state.download.total())}"</b>
+    <b>"{size_text(@bytes)} → {time_text(state.transfer.total())}"</b>
   </div>
 }
 

@@ -54,13 +54,13 @@ fn try_doubling(position: Int) {
 }
 
 pub view Savings() {
-  live rows = rows_for(state.download)
+  live rows = rows_for(state.transfer)
   live table = data_table.table(@rows, row => "{row.position}", columns, default_sort: "-saving")
 
   <section class="panel savings" aria-labelledby="savings-title">
     <header><h2 id="savings-title">"What would doubling save?"</h2><UndoButtons/></header>
     <p class="lead">
-      "Each row doubles one input and leaves the rest. It takes {time_text(state.download.total())} now."
+      "Each row doubles one input and leaves the rest. It takes {time_text(state.transfer.total())} now."
     </p>
     <data_table.Table table={@table} label="What doubling each input would save">
       view cell(row, field) {
