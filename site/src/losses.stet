@@ -144,7 +144,7 @@ pub spec fn goes_out(sender: Sender, lost: Int, timeout: Int, packet: Int) -> Bo
 }
 
 // The first packet, from this one on, that doesn't go out.
-pub spec fn first_unsent(sender: Sender, lost: Int, timeout: Int, packet: Int) -> Int {
+spec fn first_unsent(sender: Sender, lost: Int, timeout: Int, packet: Int) -> Int {
   decreases max(sender.packets.count - packet, 0)
   claim packet <= result <= max(packet, sender.packets.count)
   claim not goes_out(sender, lost, timeout, result)
@@ -158,13 +158,7 @@ pub spec fn first_unsent(sender: Sender, lost: Int, timeout: Int, packet: Int) -
 }
 
 // When the server goes back: at the timeout, or once the turn that's under way then is finished.
-pub spec fn goes_back_at(
-  sender: Sender,
-  lost: Int,
-  timeout: Int,
-  last_turn: Int,
-  sent: Int,
-) -> Int {
+spec fn goes_back_at(sender: Sender, lost: Int, timeout: Int, last_turn: Int, sent: Int) -> Int {
   turn = if sent == sender.packets.count { last_turn } else { Int(sender.turn) }
   max(plain_sent_at(sender, lost) + timeout, plain_sent_at(sender, sent - 1) + turn)
 }

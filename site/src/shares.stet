@@ -5,10 +5,7 @@ part proofs/shares
 import ./picos { Picos }
 import ./packets { Packets }
 import ./rounding { wait_rounding }
-import ./route {
-  Hop, allows_for, busy_time, exact_time, lone_trip, signal_time, packets_take_as_long_as_the_file,
-  sending_time,
-}
+import ./route { Hop, busy_time, exact_time, lone_trip, sending_time, signal_time }
 import ./sender { Sender, ample_window_never_waits, each_packet_takes_a_turn, plain_sent_at }
 import ./setup { Link, Setup, header_bytes }
 import ./transfer { Transfer, arrival, losses_never_shorten, plain_arrival }

@@ -1,10 +1,10 @@
 // A whole download, from the first handshake until the last byte arrives.
-part proofs/transfer
+part proofs/faster_links, proofs/transfer
 
 import ./losses {
-  Losses, Tally, all_idle, are_losses_of, attempt_holds_its_loss, earlier_goes_out, first_unsent,
-  goes_back_at, is_chosen, is_tally_before, length_before, losses_leave_some_idle,
-  losses_only_delay, plain_kept, plain_length, plain_sent, goes_out, sent_is_counted, wasted_before,
+  Losses, Tally, all_idle, are_losses_of, attempt_holds_its_loss, goes_out, is_chosen,
+  is_tally_before, length_before, losses_leave_some_idle, losses_only_delay, plain_kept,
+  plain_length, plain_sent, sent_is_counted, wasted_before,
 }
 import ./packets { Packets }
 import ./picos { Picos, microsecond, second }

@@ -1,5 +1,5 @@
-// Steps toward showing that a window that's enough is never blamed, nor one that no widening
-// would help.
+// Steps toward showing that neither the window nor slow start is blamed when it has room enough,
+// that turning slow start off never adds time, and that a window that's blamed is worth widening.
 part of bottleneck
 
 proof fn enough_window_costs_nothing(transfer: Transfer, unlimited: Transfer) {

@@ -1,5 +1,6 @@
 // Steps toward showing that counting runs of like attempts gives the same sums as following each
-// attempt, and that a loss only ever delays a packet.
+// attempt, that a loss only ever delays a packet, that losses leave some of the waiting for
+// replies, and which packets beat a timeout when it's counted in turns.
 part of losses
 
 pub proof fn attempt_holds_its_loss(losses: Losses, number: Int) {
@@ -8,7 +9,7 @@ pub proof fn attempt_holds_its_loss(losses: Losses, number: Int) {
   claim 0 <= plain_kept(losses, number) < losses.sender_of(number).packets.count
 }
 
-pub proof fn earlier_goes_out(sender: Sender, lost: Int, timeout: Int, earlier: Int, later: Int) {
+proof fn earlier_goes_out(sender: Sender, lost: Int, timeout: Int, earlier: Int, later: Int) {
   require 0 <= earlier <= later and goes_out(sender, lost, timeout, later)
   claim goes_out(sender, lost, timeout, earlier)
 

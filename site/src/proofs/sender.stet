@@ -1,4 +1,6 @@
-// Shows that counting whole rounds gives the same times as following each packet.
+// Steps toward showing that counting whole rounds gives the same times as following each packet,
+// and that the idle gaps add up to the idle time. The second half says which packets can leave
+// within a round trip of a lost one, and how soon, for the proofs about timeouts.
 part of sender
 
 // What `pauses_before` works out, without its shortcut for the rounds that have a full window.

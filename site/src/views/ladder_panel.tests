@@ -1,6 +1,6 @@
 import test_tabs { BrowserTab, css, open_tab, role }
 import ../samples { link, losing, simple }
-import ../setup { Loss, Setup }
+import ../setup { Setup }
 import ./helpers { open_download, open_example, percent, text_of, total }
 
 with test_tabs

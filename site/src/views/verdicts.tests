@@ -210,16 +210,16 @@ test "the reason gives how many packets were lost, and what they cost" {
   tab = open_download(losing(:one_in(3)))
   expect culprit(tab) == "lost packets"
   expect reason(tab)
-    == "Losing 3 packets costs 566 ms. The server notices a loss only after a timeout of 200 ms, and "
-      + "then sends everything from that packet on again."
+    == "Losing 3 packets costs 566 ms. The server notices a loss only after a timeout of 200 ms, "
+      + "and then sends everything from that packet on again."
 
   tab.type("Timeout", "0")
   tab.type("File size", "96")
   expect culprit(tab) == "lost packets"
   expect reason(tab)
-    == "Losing 33 packets costs 285 ms. The server notices a loss only after a timeout of 21 ms, and "
-      + "then sends everything from that packet on again. Waiting for replies takes at least as "
-      + "long, but a wider window would save nothing."
+    == "Losing 33 packets costs 285 ms. The server notices a loss only after a timeout of 21 ms, "
+      + "and then sends everything from that packet on again. Waiting for replies takes at least "
+      + "as long, but a wider window would save nothing."
 }
 
 test "a small loss leaves the bottleneck as it was" {
