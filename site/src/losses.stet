@@ -350,7 +350,6 @@ fn Losses.times_alike(self, number: Int, attempt: Attempt) -> Positive {
 
   times = max((last - settled).ceil_div(@period), 1)
   prove times == 1 or (times - 1) * @period < last - settled
-  prove settled == last or is_settled(self, number, settled)
   prove every other in number + 1..min(number + times, @count) {
     are_alike(self, number, other)
   } by {

@@ -125,9 +125,5 @@ pub proof fn gap_after_loss(sender: Sender, lost: Int, packet: Int) {
   spec needed = sender.replies_needed(packet)
   rounds_match_packets(sender, lost)
   one_pause_follows(sender, lost, packet - 1, sender.first_window())
-  if needed > lost {
-    packets_are_spaced(sender, lost, needed - 1)
-  } else if needed > 0 {
-    packets_are_spaced(sender, needed - 1, lost)
-  }
+  if 0 < needed <= lost { packets_are_spaced(sender, needed - 1, lost) }
 }

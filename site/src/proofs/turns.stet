@@ -50,7 +50,6 @@ proof fn hand_count_covers_the_round_trip(setup: Setup, bytes: Int) {
   spec speed = setup.slowest().bits_per_second
   spec turn_ticks = bytes * 8 * Int(second)
   round_trip_is_near(setup.links, bytes, speed)
-  prove (turn - 1) * speed < turn_ticks <= turn * speed
   prove by_hand >= 0
   prove by_hand * turn_ticks <= by_hand * turn * speed
 }
@@ -131,16 +130,11 @@ pub proof fn turns_are_near_the_round_trip(setup: Setup, sender: Sender) {
   hand_count_covers_the_round_trip(setup, bytes)
   prove (by_hand - 1) * turn_ticks < ticks <= by_hand * turn_ticks
   prove (sender.turn - 1) * speed < turn_ticks <= sender.turn * speed
-  if 2 * signal_time(setup.links) < sender.turn {
-    prove 2 * signal_time(setup.links) * speed < turn_ticks
-    prove by_hand - 1 <= round_trip_rounding(setup.links)
-    if by_hand >= 1 {
-      prove (by_hand - 1) * (sender.turn - 1) * speed <= (by_hand - 1) * turn_ticks
-      prove (by_hand - 1) * (sender.turn - 1)
-        < lone_trip(setup.links, bytes) + lone_trip(setup.links, header_bytes)
-      prove (by_hand - 1) * (sender.turn - 1) < by_hand * sender.turn
-      prove (by_hand - 1) * (sender.turn - 1) < sender.round_trip
-    }
+  if 2 * signal_time(setup.links) < sender.turn and by_hand >= 1 {
+    prove (by_hand - 1) * (sender.turn - 1) * speed <= (by_hand - 1) * turn_ticks
+    prove (by_hand - 1) * (sender.turn - 1)
+      < lone_trip(setup.links, bytes) + lone_trip(setup.links, header_bytes)
+    prove (by_hand - 1) * (sender.turn - 1) < sender.round_trip
   }
 }
 
@@ -275,9 +269,6 @@ pub proof fn faster_keeps_its_turns(setup: Setup, sender: Sender, other: Setup, 
     // A turn outlasts the rounding of a round trip, so no more are counted than there are by hand.
     prove sender.turn >= 200
     prove turns <= by_hand
-    if delay > 0 {
-      prove (turns - 1) * (2 * faster.turn - 1) <= (turns - 1) * sender.turn
-      prove (turns - 1) * faster.turn < faster.round_trip
-    }
+    if delay > 0 { prove (turns - 1) * faster.turn < faster.round_trip }
   }
 }
