@@ -4,7 +4,7 @@ part proofs/advice
 
 import ./bottleneck { Bottleneck }
 import ./losses { ample_window_never_idles }
-import ./remedy { Trial, does_widening_save }
+import ./remedy { Trial, does_widening_save, is_most }
 import ./setup { Setup }
 import ./shares { Shares }
 import ./transfer { Transfer }
@@ -98,12 +98,13 @@ pub fn gap_advice(transfer: Transfer) -> GapAdvice {
 
   widened = Trial(transfer, :unlimited_window)
   proof ample_start_never_idles(widened.after)
-  if not widened.leaves_most_idle() {
+  left = widened.idle_left()
+  if not is_most(left, idle) {
     return if widened.saved() > 0 { :widen } else { :widening_saves_no_time }
   }
 
-  if Trial(transfer, :no_slow_start).leaves_most_idle() { return :change_both }
-  if widened.after.idle() < idle { :mostly_slow_start } else { :all_slow_start }
+  if is_most(Trial(transfer, :no_slow_start).idle_left(), idle) { return :change_both }
+  if left < idle { :mostly_slow_start } else { :all_slow_start }
 }
 
 // The smallest window of full packets that lasts until the first of them is acknowledged.

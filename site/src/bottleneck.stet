@@ -89,7 +89,9 @@ pub fn find_bottleneck(transfer: Transfer) -> Bottleneck {
   }
 
   prove if otherwise is :window | :slow_start { all_idle(transfer.losses) > 0 }
-  if Shares(transfer).lost > otherwise.cost(Shares(without)) { return :lost_packets }
+  // Losses change no other share, so these also give what `otherwise` costs without them.
+  shares = Shares(transfer)
+  if shares.lost > otherwise.cost(shares) { return :lost_packets }
   if otherwise != :window { return otherwise }
 
   // A wider window would help with nothing lost, but it may not with the losses.

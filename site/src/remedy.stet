@@ -22,15 +22,18 @@ pub fn Trial.new(transfer: Transfer, remedy: Remedy) -> Trial {
 // The time that it saves, leaving out rounding. It's negative if the download gets longer.
 pub fn Trial.saved(self) -> Picos { @before.total() - @before.total_with_window(@after) }
 
-// Whether over half of the server's idle time would be left.
-pub fn Trial.leaves_most_idle(self) -> Bool { 2 * @after.idle() > @before.idle() }
+// How long the server would still sit idle.
+pub fn Trial.idle_left(self) -> Picos { @after.idle() }
 
-// Whether over half of the share for waiting would be left. That share leaves out the waits that
-// follow a timeout, so with losses it's the idle time that counts.
+// Whether most of the share for waiting would be left. That share leaves out the waits that follow
+// a timeout, so with losses it's the idle time that counts.
 pub fn Trial.leaves_most_waiting(self) -> Bool {
-  if @before.losses.count > 0 { return @leaves_most_idle() }
-  2 * Shares(@after).waiting > Shares(@before).waiting
+  if @before.losses.count > 0 { return is_most(@idle_left(), @before.idle()) }
+  is_most(Shares(@after).waiting, Shares(@before).waiting)
 }
+
+// Exactly half isn't most.
+pub fn is_most(part: Picos, whole: Picos) -> Bool { 2 * part > whole }
 
 // Whether an unlimited window saves more than rounding could. It's for claims, so it writes out the
 // download and the allowance for itself.

@@ -75,36 +75,44 @@ fn explanation(bottleneck: Bottleneck, transfer: Transfer) -> Text {
     )
   }
 
-  (setup, sender, shares) = (transfer.setup, transfer.sender, Shares(transfer))
-  slowest = setup.slowest()
-  idle = "The server sits idle for {time_text(transfer.idle())}, waiting for replies."
-
+  (setup, sender) = (transfer.setup, transfer.sender)
   match bottleneck {
-    :link => "At {speed_text(slowest.bits_per_second)}, {slowest.name} needs "
-      + "{time_text(shares.file)} just to send the file."
+    :link => {
+      slowest = setup.slowest()
+      "At {speed_text(slowest.bits_per_second)}, {slowest.name} needs "
+        + "{time_text(Shares(transfer).file)} just to send the file."
+    }
     :headers => "At {bytes_text(header_bytes)} a message, the headers come to "
       + "{size_text((sender.packets.count + 1) * header_bytes)} for a file of "
-      + "{size_text(setup.file_bytes)}. Most of what {slowest.name} sends isn't the file at all."
-    :relaying => "Relaying takes {time_text(shares.relaying)}, since each router must receive a "
-      + "whole packet before passing it on."
+      + "{size_text(setup.file_bytes)}. Most of what {setup.slowest().name} sends isn't the file "
+      + "at all."
+    :relaying => "Relaying takes {time_text(Shares(transfer).relaying)}, since each router must "
+      + "receive a whole packet before passing it on."
     :distance => "The request's trip there and the file's trip back take "
-      + "{time_text(shares.distance)}, however fast the links are. A nearer server would help."
+      + "{time_text(Shares(transfer).distance)}, however fast the links are. A nearer server "
+      + "would help."
     :handshakes => "Saying hello takes "
       + "{count_text(setup.handshake.round_trips, "round trip", "round trips")}, or "
-      + "{time_text(shares.handshakes)}, before the file can even be asked for."
-    :window => "{idle} It may send only {size_text(setup.window_bytes)} ahead of them, and it "
-      + "would take {ample_size_text(window_to_fill(transfer))} to keep the route full."
-    :slow_start => "{idle} Its window starts at {packets_text(sender.first_window())}, and can "
-      + "only double once in each round trip of {time_text(sender.round_trip)}."
-    :lost_packets => "Losing {packets_text(transfer.losses.count)} costs {time_text(shares.lost)}. "
-      + "The server notices a loss only after a timeout of {time_text(transfer.losses.timeout)}, "
-      + "and then sends everything from that packet on again."
+      + "{time_text(Shares(transfer).handshakes)}, before the file can even be asked for."
+    :window => "{idle_text(transfer)} It may send only {size_text(setup.window_bytes)} ahead of "
+      + "them, and it would take {ample_size_text(window_to_fill(transfer))} to keep the route "
+      + "full."
+    :slow_start => "{idle_text(transfer)} Its window starts at "
+      + "{packets_text(sender.first_window())}, and can only double once in each round trip of "
+      + "{time_text(sender.round_trip)}."
+    :lost_packets => "Losing {packets_text(transfer.losses.count)} costs "
+      + "{time_text(Shares(transfer).lost)}. The server notices a loss only after a timeout of "
+      + "{time_text(transfer.losses.timeout)}, and then sends everything from that packet on again."
       + if setup.starting_packets is none {
         ""
       } else {
         " Slow start begins again too, from one packet."
       }
   }
+}
+
+fn idle_text(transfer: Transfer) -> Text {
+  "The server sits idle for {time_text(transfer.idle())}, waiting for replies."
 }
 
 fn followed_by(take words: Text, advice: Advice?) -> Text {
