@@ -76,6 +76,9 @@ pub fn gap_advice(transfer: Transfer) -> GapAdvice {
   spec unlimited = Transfer(Setup { ..transfer.setup, window_bytes: Int.max_value() })
   spec turned_off = Transfer(Setup { ..transfer.setup, starting_packets: none })
 
+  // It says that no reply is waited for just when that's so.
+  claim (result is :no_gaps | :only_timeouts) == (before == 0)
+
   // If a wider window can end at least half of the idle time, it's advised just when it saves time.
   spec would_close = before > 0 and 2 * unlimited.idle() <= before
   claim (result is :widen) == (would_close and does_widening_save(transfer))

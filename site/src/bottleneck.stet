@@ -89,6 +89,7 @@ pub fn find_bottleneck(transfer: Transfer) -> Bottleneck {
   }
 
   prove if otherwise is :window | :slow_start { all_idle(transfer.losses) > 0 }
+
   // Losses change no other share, so these also give what `otherwise` costs without them.
   shares = Shares(transfer)
   if shares.lost > otherwise.cost(shares) { return :lost_packets }
